@@ -1,0 +1,111 @@
+// Looks for the marks that damage leaves in text. Each function but `has_damage` takes the text as
+// its reader sees it.
+import unicode
+import ./code_pages { CodePage }
+import ./escapes
+import ./oddness
+import ./syntax { Syntax }
+
+// HTML has one layer of references of its own, which its reader doesn't see.
+pub fn visible(syntax: Syntax, text: Str) -> Text {
+  if syntax.is_html { escapes.decode_references(text) } else { text }
+}
+
+pub fn has_damage(syntax: Syntax, text: Str) -> Bool {
+  seen = visible(syntax, text)
+  has_stray_reference(syntax, seen) or has_stray_backslash(seen) or has_misreading(seen)
+}
+
+fn has_stray_reference(syntax: Syntax, seen: Str) -> Bool {
+  escapes.references(seen).any(found => syntax != :markdown or not is_deliberate(found.character))
+}
+
+// Markdown's authors write a reference for a character that would be markup, or can't be seen.
+fn is_deliberate(character: Char) -> Bool {
+  not Syntax.markdown.may_restore(character)
+    or character == '\\'
+    or unicode.category(character) is :space_separator | :format
+}
+
+// A doubled backslash isn't evidence by itself, since \\server is written that way.
+pub fn has_stray_backslash(seen: Str) -> Bool {
+  seen.has('\\')
+    and (seen.contains(`\'`)
+      or seen.contains(`\"`)
+      or escapes.backslash_escapes(seen).any(found => found.character != '\\'))
+}
+
+fn has_misreading(seen: Str) -> Bool {
+  if seen.bytes.is_ascii() { return false }
+  characters = seen.char_list()
+  characters.any(character => 0x80 <= Int(character) <= 0x9f)
+    or CodePage.all.any(page => has_clump(characters, page))
+}
+
+// A clump is a run of characters that reads clearly better once it's decoded as UTF-8.
+fn has_clump(characters: [Char], page: CodePage) -> Bool {
+  // A character that the code page lacks is given a byte that UTF-8 never uses.
+  bytes = characters.map(character => page.byte(character) else 0xff)
+  var start = 0
+  while start < bytes.size {
+    var end = start, decoded = ""
+    while bytes.decode_char(end) is some((character, size)) and size > 1 {
+      decoded.push_char(character)
+      end += size
+    }
+
+    if end > start and reads_better(characters, start, end, decoded) { return true }
+    start = end + 1
+  }
+
+  false
+}
+
+fn reads_better(characters: [Char], start: Size, end: Size, decoded: Str) -> Bool {
+  left = Text.from_chars(characters[..start].last_items(1))
+  right = Text.from_chars(characters[end..].first_items(1))
+  clump = Text.from_chars(characters[start..end])
+  oddness.score("{left}{decoded}{right}") + oddness.margin <= oddness.score("{left}{clump}{right}")
+}
+
+// Returns whether a character was replaced or dropped, which no reversal can put right.
+pub fn has_loss(seen: Str) -> Bool {
+  seen.contains("\u{fffd}")
+    or seen.contains("ï¿½")
+    or has_lost_apostrophe(seen)
+    or has_cut_clump(seen)
+}
+
+const letters = ascii_set_where(c => c.is_letter())
+const contraction_endings: List<Text> = ["s", "t", "d", "m", "re", "ve", "ll"]
+
+// Finds don?t and it???s, but not the address page?s=1.
+fn has_lost_apostrophe(seen: [u8]) -> Bool {
+  seen.find_all_bytes("?").any(at => {
+    if not (seen.get(at - 1) is some(byte) and byte.is_letter()) { return false }
+    start = seen.skip(at, "?")
+    end = seen.skip(start, letters)
+    contraction_endings.any(ending => ending.bytes == seen[start..end]) and seen.get(end) != '='
+  })
+}
+
+// Finds the start of a common clump without its end. Systems drop the control characters in a
+// clump, or write ? for them, and turn its no-break spaces into spaces.
+fn has_cut_clump(seen: Str) -> Bool {
+  if seen.bytes.is_ascii() { return false }
+  characters = " {seen} ".char_list()
+  for at in 1..characters.size {
+    is_cut = match characters[at..] {
+      ['â', '?', '?', ..] => true
+
+      // After & or \, the rest of the clump may be under another layer.
+      ['â', '€', next, ..] => Int(next) < 128 and next is not '&' | '\\'
+      ['Ã' | 'Â', ' ' | '?' | '\r' | '\n', ..] => not unicode.is_upper(characters[at - 1])
+      else => false
+    }
+
+    if is_cut { return true }
+  }
+
+  false
+}

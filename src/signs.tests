@@ -1,0 +1,44 @@
+test has_damage {
+  :text, "Q&amp;A"                    => true
+  :markdown, "Q&amp;A"                => true
+  :html, "Q&amp;A"                    => false
+  :html, "Q&amp;amp;A"                => true
+  :text, "a&nbsp;&lt;b&gt;"           => true
+  :markdown, "a&nbsp;&lt;b&gt; &#42;" => false
+  :text, `it\'s`                      => true
+  :text, `it\\'s`                     => true
+  :html, `it\&#39;s`                  => true
+  :text, `it\u2019s`                  => true
+  :text, `\\server\share`             => false
+  :text, "déjà vu, cafÃ©"             => true
+  :html, "caf&Atilde;&copy;"          => true
+  :text, "it\u{92}s"                  => true
+}
+
+test "good writing has no signs of damage" {
+  text = each(
+    "“CAFÉ” — São Paulo, NÃO, âme, Ærø",
+    "„Fuß“ ist größer",
+    "¿Qué? ¡SÍ! 5 °C, m², NESCAFÉ®",
+    "Ці файли відкрито. Всё хорошо.",
+    "设置Wi-Fi网络",
+    "Tiếng Việt ĐÃ LƯU",
+  )
+  expect not has_damage(each(Syntax.all), text) and not has_loss(text)
+}
+
+test has_loss {
+  "caf\u{fffd}"                  => true
+  "cafï¿½"                       => true
+  "don?t"                        => true
+  "it???s"                       => true
+  "itâ??s"                       => true
+  "â€œyesâ€ he said"             => true
+  "â€œyesâ€"                     => true
+  "voilÃ  tout"                  => true
+  "Done.Â Next"                  => true
+  "â€œyesâ€\u{9d}"               => false
+  "itâ€&trade;s"                 => false
+  "Why?Then page?s=1 or page?id" => false
+  "IRMÃ E"                       => false
+}
