@@ -13,7 +13,11 @@ pub fn visible(syntax: Syntax, text: Str) -> Text {
 
 pub fn has_damage(syntax: Syntax, text: Str) -> Bool {
   seen = visible(syntax, text)
-  has_stray_reference(syntax, seen) or has_stray_backslash(seen) or has_misreading(seen)
+
+  // A clump can end in a reference that would be deliberate by itself, as Â&nbsp; does.
+  has_stray_reference(syntax, seen)
+    or has_stray_backslash(seen)
+    or has_misreading(escapes.decode_references(seen))
 }
 
 fn has_stray_reference(syntax: Syntax, seen: Str) -> Bool {

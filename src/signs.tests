@@ -13,6 +13,7 @@ test has_damage {
   :text, "déjà vu, cafÃ©"             => true
   :html, "caf&Atilde;&copy;"          => true
   :text, "it\u{92}s"                  => true
+  :markdown, "5Â&nbsp;km"             => true
 }
 
 test "good writing has no signs of damage" {

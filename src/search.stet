@@ -1,0 +1,113 @@
+// Tries short chains of reversals on a stretch, and decides whether one of them is clearly right.
+import ./code_pages { CodePage }
+import ./damage { Layer }
+import ./escapes
+import ./oddness
+import ./repair { Repair }
+import ./reversals { Reversal }
+import ./signs
+import ./syntax { Syntax }
+
+pub const longest_chain = 8
+
+// Why a stretch was left as it is, for a person to look at.
+pub type Flag =
+  | lost                        // characters were lost outright
+  | tied(readings: List<Text>)  // these are about as plausible as each other
+  | would_be_markup             // the only repairs aren't safe
+  | unexplained                 // no chain removes all of the damage
+
+pub type Outcome = repaired(Repair) | flagged(Flag)
+
+// What the stretch might have said, before `chain` damaged it.
+data Reading { text: Text, chain: List<Layer>, has_damage: Bool }
+
+// A reading with no damage left. Only the stretch as it stands has no repair.
+data Candidate { text: Text, meaning: Text, score: Int, repair: Repair? }
+
+// Returns none if there's nothing wrong with the stretch.
+pub fn judge(syntax: Syntax, stretch: Str) -> Outcome? {
+  claim if result is some(:repaired(made)) { made.before == stretch }
+
+  readings = readings_of(syntax, stretch)
+  if readings.any(reading => signs.has_loss(signs.visible(syntax, reading.text))) {
+    return :flagged(:lost)
+  }
+
+  clean = readings.filter(reading => not reading.has_damage)
+  if clean.is_empty() { return :flagged(:unexplained) }
+  if clean is [only] and only.chain.is_empty() { return none }
+
+  candidates = clean.filter_map(reading => candidate_for(syntax, stretch, reading))
+  best = candidates.min_by(candidate => candidate.score) else return :flagged(:would_be_markup)
+  if candidates.first_where(other => is_tie(best, other)) is some(rival) {
+    return :flagged(:tied([best.text, rival.text]))
+  }
+
+  :repaired(try best.repair)
+}
+
+fn is_tie(best: Candidate, other: Candidate) -> Bool {
+  other.meaning != best.meaning and other.score < best.score + oddness.margin
+}
+
+// Returns none if the reading isn't safe to write.
+fn candidate_for(syntax: Syntax, stretch: Str, reading: Reading) -> Candidate? {
+  claim if result is some(candidate) and candidate.repair is some(made) { made.before == stretch }
+
+  // Any references that are left belong to the article, and don't change what it says.
+  meaning = escapes.decode_references(reading.text)
+
+  // Each misreading costs a point, so that the shorter of two stories is preferred.
+  score = oddness.score(meaning) + reading.chain.count(layer => layer is :misread(_))
+  if reading.chain.is_empty() {
+    return Candidate { text: stretch, meaning, score, repair: none }
+  }
+
+  made = try repair.check(syntax, stretch, reading.text, reading.chain)
+  Candidate { text: reading.text, meaning, score, repair: made }
+}
+
+// The search is breadth first, so each text is listed once, with its shortest chain.
+fn readings_of(syntax: Syntax, stretch: Str) -> List<Reading> {
+  var readings: List<Reading> = [reading_of(syntax, stretch, [])], next = 0
+  while next < readings.size and readings[next].chain.size < longest_chain {
+    for reversal in reversals_of(syntax, readings[next]) {
+      if readings.any(reading => reading.text == reversal.text) { continue }
+      var chain = copy readings[next].chain
+      chain.insert(0, reversal.layer)
+      readings.push(reading_of(syntax, reversal.text, chain))
+    }
+
+    next += 1
+  }
+
+  readings
+}
+
+fn reading_of(syntax: Syntax, text: Str, take chain: List<Layer>) -> Reading {
+  Reading { text, chain, has_damage: signs.has_damage(syntax, text) }
+}
+
+// Escapes only come off while there's damage to explain. A misreading is always tried, since clumps
+// that prove little one by one can add up over a stretch.
+fn reversals_of(syntax: Syntax, reading: Reading) -> List<Reversal> {
+  text = reading.text
+  var tried = List<Reversal?>()
+  if reading.has_damage {
+    // This reaches the damage under HTML's own layer, and keeps the part of it that HTML needs.
+    if syntax.is_html {
+      tried.push(reversals.undo_entities(text, it => it != '&' and syntax.may_restore(it)))
+    }
+
+    tried.push(reversals.undo_entities(text, it => syntax.may_restore(it)))
+    if signs.has_stray_backslash(text) { tried.push(reversals.undo_backslashes(text)) }
+  }
+
+  if not text.bytes.is_ascii() {
+    for page in CodePage.all { tried.push(reversals.undo_misreading(text, page)) }
+    tried.push(reversals.undo_windows_as_latin_1(text))
+  }
+
+  tried.filter_map(reversal => reversal)
+}
