@@ -1,0 +1,62 @@
+// Divides HTML into prose, tags and code, by reading it as a browser does.
+import html { Token, Tokenizer }
+import ./pieces { Kind, Piece }
+
+pub const code_elements: List<Text> = [
+  "code", "pre", "kbd", "samp", "tt", "var", "script", "style", "textarea", "xmp", "listing",
+]
+
+pub fn divide(article: Str) -> List<Piece> {
+  var pieces = List<Piece>(), tokens = html.tokenizer(article)
+  var prose_start = tokens.position
+  loop {
+    start = tokens.position
+    token = tokens.next()
+    if token is some(:text(_)) { continue }
+
+    add_paragraphs(edit pieces, article, prose_start, start)
+    if start == article.size { return pieces }
+    (end, kind) = finish_markup(edit tokens, token) else (article.size, Kind.unclosed)
+    pieces.push(Piece { start, end, kind })
+    if kind is :unclosed { return pieces }
+    prose_start = end
+  }
+}
+
+// Returns the tag, the comment or the whole code element that begins at `start`.
+pub fn markup_at(text: Str, start: Size) -> Piece {
+  var tokens = html.tokenizer(text[start..])
+  token = tokens.next()
+  (size, kind) = finish_markup(edit tokens, token) else (text.size - start, Kind.unclosed)
+  Piece { start, end: start + size, kind }
+}
+
+// Returns where the markup that begins with `token` ends, or none if it never does.
+fn finish_markup(edit tokens: Tokenizer, token: Token?) -> (Size, Kind)? {
+  match try token {
+    :start(tag) if code_elements.has(tag.name) => {
+      var depth = 1
+      while depth > 0 {
+        inner = try tokens.next()
+        if inner is :start(opened) and opened.name == tag.name { depth += 1 }
+        if inner is :end(name) and name == tag.name { depth -= 1 }
+      }
+
+      (tokens.position, :code)
+    }
+    :comment(_) => (tokens.position, :code)
+    :start(_) | :end(_) | :text(_) => (tokens.position, :markup)
+  }
+}
+
+// Some systems store HTML with blank lines in place of <p>, so those divide prose too.
+fn add_paragraphs(edit pieces: List<Piece>, article: Str, from: Size, to: Size) {
+  var start = from, at = from
+  for line in article[from..to].split_inclusive('\n') {
+    at += line.size
+    if at == to or (line.is_blank() and at - line.size > start) {
+      pieces.push(Piece { start, end: at, kind: :prose(:html) })
+      start = at
+    }
+  }
+}
