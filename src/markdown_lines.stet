@@ -114,10 +114,12 @@ fn kind_of(body: [u8]) -> LineKind {
     return :single
   }
 
-  is_footnote = body.starts_with("[^")
-  if body.starts_with("[") and body.get(body.find_or_end(']') + 1) == ':' and not is_footnote {
-    return :definition
-  }
+  if is_definition(body) { :definition } else { :text }
+}
 
-  :text
+// A footnote is prose. So is a line with a tag or a backtick, since those can run on past it.
+fn is_definition(body: [u8]) -> Bool {
+  body.starts_with("[")
+    and body.get(body.find_or_end(']') + 1) == ':'
+    and not (body.starts_with("[^") or body.has('<') or body.has('`'))
 }
