@@ -7,7 +7,7 @@ fn summary(syntax: Syntax, run: Str) -> Text {
         :flagged(:lost) => "lost"
         :flagged(:tied(_)) => "tied"
         :flagged(:would_be_markup) => "markup"
-        :flagged(:unexplained) => "unexplained"
+        :flagged(other) => "{other}"
       }
 
       "[{run[finding.start..finding.end]} => {verdict}]"

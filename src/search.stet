@@ -16,6 +16,8 @@ pub type Flag =
   | tied(readings: List<Text>)  // these are about as plausible as each other
   | would_be_markup             // the only repairs aren't safe
   | unexplained                 // no chain removes all of the damage
+  | inside_markup               // the damage is in a tag, a link or front matter
+  | after_unclosed              // the damage follows a tag or a link that never ends
 
 pub type Outcome = repaired(Repair) | flagged(Flag)
 

@@ -1,0 +1,52 @@
+// Repairs a whole article.
+import ./html_layout
+import ./markdown_layout
+import ./pieces { Piece }
+import ./prose { Finding }
+import ./rewrite { fits, rewritten, tag_count }
+import ./search { Flag }
+import ./signs
+import ./syntax { Syntax }
+
+pub table Format | syntax: Syntax {
+  text           | :text
+  markdown       | :markdown
+  html           | :html
+}
+
+// The findings are in order, and their positions are in the original.
+pub data Repaired { text: Text, findings: List<Finding> }
+
+pub fn repair(format: Format, article: Str) -> Repaired {
+  // Nothing changes but the stretches that are reported as repaired.
+  claim result.text.bytes == rewritten(article.bytes, result.findings)
+  claim every finding in result.findings { fits(article.bytes, finding) }
+
+  // The article has exactly as many tags as it had.
+  claim tag_count(result.text.bytes) == tag_count(article.bytes)
+
+  findings = findings_in(format, article)
+  Repaired { text: rewrite.apply(article, findings), findings }
+}
+
+fn findings_in(format: Format, article: Str) -> List<Finding> {
+  pieces = match format {
+    :html => html_layout.divide(article)
+    :text | :markdown => markdown_layout.divide(format.syntax, article)
+  }
+
+  pieces.flat_map(piece => examine(format, piece, article[piece.start..piece.end]))
+}
+
+fn examine(format: Format, piece: Piece, text: Str) -> List<Finding> {
+  flag: Flag = match piece.kind {
+    :prose(syntax) => return prose.examine(syntax, text, piece.start)
+
+    // Attributes and front matter have backslashes of their own, and one layer of references.
+    :markup if signs.has_damage(:html, text.replace(`\`, "")) => :inside_markup
+    :unclosed if signs.has_damage(format.syntax, text) or signs.has_loss(text) => :after_unclosed
+    :code | :markup | :unclosed => return []
+  }
+
+  [Finding { start: piece.start, end: piece.start + text.trim_end().size, outcome: :flagged(flag) }]
+}

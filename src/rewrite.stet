@@ -1,0 +1,125 @@
+// Puts the repairs into an article. Every byte that the program writes to an article comes from
+// here.
+import ./prose { Finding }
+import ./syntax { can_follow_bracket, is_inert }
+
+// The findings have to be in order, and each repair has to be of the text at its place.
+pub fn apply(article: Str, findings: [Finding]) -> Text {
+  // Only the repaired stretches change. Flagged stretches, and all between, are copied exactly.
+  claim result.bytes == rewritten(article.bytes, findings)
+
+  // Each repair was made from the very text that it replaces.
+  claim every finding in findings { fits(article.bytes, finding) }
+
+  // No tag is gained or lost, even where a repair meets the text beside it.
+  claim tag_count(result.bytes) == tag_count(article.bytes)
+
+  var output = "", done = 0
+  for index, finding in findings {
+    invariant done == end_of(findings[..index]) and done <= article.size
+    invariant output.bytes == rewritten_so_far(article.bytes, findings[..index])
+    invariant every earlier in findings[..index] { fits(article.bytes, earlier) }
+    invariant has_same_tags(output.bytes, article.bytes[..done])
+
+    gap = article[done..finding.start]
+    stretch = article[finding.start..finding.end]
+    proof both_gain(output.bytes, article.bytes[..done], gap.bytes)
+    prove article.bytes[..done] + gap.bytes == article.bytes[..finding.start]
+    prove article.bytes[..finding.start] + stretch.bytes == article.bytes[..finding.end]
+    output.add(gap)
+    match finding.outcome {
+      :repaired(made) => {
+        if made.before != stretch { panic("a repair is of some other text") }
+        if output.bytes.last() == '<' { panic("a stretch begins inside a tag") }
+        proof inert_adds_nothing(output.bytes, made.after.bytes)
+        proof inert_adds_nothing(article.bytes[..finding.start], stretch.bytes)
+        output.add(made.after)
+      }
+      :flagged(_) => {
+        proof both_gain(output.bytes, article.bytes[..finding.start], stretch.bytes)
+        output.add(stretch)
+      }
+    }
+
+    done = finding.end
+  }
+
+  proof both_gain(output.bytes, article.bytes[..done], article.bytes[done..])
+  output.add(article[done..])
+  output
+}
+
+pub spec fn rewritten(article: [u8], findings: [Finding]) -> [u8] {
+  rewritten_so_far(article, findings) + between(article, end_of(findings), article.size)
+}
+
+spec fn rewritten_so_far(article: [u8], findings: [Finding]) -> [u8] {
+  last = findings.last() else return []
+  earlier = findings[..findings.size - 1]
+  stretch = match last.outcome {
+    :repaired(made) => made.after.bytes
+    :flagged(_) => between(article, last.start, last.end)
+  }
+
+  rewritten_so_far(article, earlier) + between(article, end_of(earlier), last.start) + stretch
+}
+
+pub spec fn fits(article: [u8], finding: Finding) -> Bool {
+  match finding.outcome {
+    :repaired(made) => made.before.bytes == between(article, finding.start, finding.end)
+    :flagged(_) => true
+  }
+}
+
+spec fn end_of(findings: [Finding]) -> Int {
+  if findings.size == 0 { 0 } else { findings[findings.size - 1].end }
+}
+
+spec fn between(article: [u8], start: Int, end: Int) -> [u8] {
+  if 0 <= start <= end <= article.size { article[start..end] } else { [] }
+}
+
+// Counts the places where a browser could begin a tag, a comment or a declaration.
+pub spec fn tag_count(text: [u8]) -> Int {
+  if text.size == 0 { return 0 }
+  rest = text[..text.size - 1]
+  last = text[text.size - 1]
+  is_tag = ends_with_bracket(rest) and last is 'a'..='z' | 'A'..='Z' | '/' | '!' | '?'
+  tag_count(rest) + Int(is_tag)
+}
+
+spec fn ends_with_bracket(text: [u8]) -> Bool { text.size > 0 and text[text.size - 1] == '<' }
+
+spec fn has_same_tags(a: [u8], b: [u8]) -> Bool {
+  tag_count(a) == tag_count(b) and ends_with_bracket(a) == ends_with_bracket(b)
+}
+
+proof fn both_gain(a: [u8], b: [u8], more: [u8]) {
+  require has_same_tags(a, b)
+  claim has_same_tags(a + more, b + more)
+
+  if more.size > 0 {
+    shorter = more[..more.size - 1]
+    both_gain(a, b, shorter)
+    prove (a + more)[..a.size + shorter.size] == a + shorter
+    prove (b + more)[..b.size + shorter.size] == b + shorter
+  }
+}
+
+proof fn inert_adds_nothing(text: [u8], more: [u8]) {
+  require not ends_with_bracket(text), is_inert(more)
+  claim has_same_tags(text + more, text)
+
+  inert_start_adds_nothing(text, more, more.size)
+  prove more[..more.size] == more
+}
+
+proof fn inert_start_adds_nothing(text: [u8], more: [u8], size: Int) {
+  require not ends_with_bracket(text), is_inert(more), 0 <= size <= more.size
+  claim tag_count(text + more[..size]) == tag_count(text)
+
+  if size > 0 {
+    inert_start_adds_nothing(text, more, size - 1)
+    prove (text + more[..size])[..text.size + size - 1] == text + more[..size - 1]
+  }
+}
