@@ -1,0 +1,145 @@
+// Explains what was done to an article, in words for a person and in JSON for a program.
+import json { Json }
+import unicode
+import ./articles { Format }
+import ./damage { Layer, Spellings }
+import ./prose { Finding }
+import ./search { Flag }
+
+pub data Report { articles: List<Article> }
+pub data Article { file: Text, format: Format, stretches: List<Stretch> }
+
+// A stretch has either `repaired` and `damage`, or else `flag`.
+pub data Stretch {
+  line: Int,
+  start: Size,  // in bytes, in the original
+  end: Size,
+  original: Text,
+  repaired: Text? = none,
+  damage: List<Step>? = none,
+  flag: Reason? = none,
+  readings: List<Text>? = none,
+}
+
+pub type Step = entities(Escaping) | backslashes(Escaping) | misread(Misreading)
+pub data Escaping { spellings: Map<Text, Text> }
+pub data Misreading { written_as: Text, read_as: Text }
+
+pub table Reason  | explanation: Str {
+  lost            | "characters were lost outright"
+  tied            | "the evidence is tied"
+  would_be_markup | "a repair would turn text into markup"
+  unexplained     | "no short chain of damage explains it"
+  inside_markup   | "the damage is inside markup"
+  after_unclosed  | "the damage follows a tag or a link that isn't closed"
+}
+
+pub Report is Json
+pub Step is Json { tag = :member("kind") }
+
+pub fn describe(file: Str, format: Format, original: Str, findings: [Finding]) -> Article {
+  var stretches = List<Stretch>(), line = 1, counted = 0
+  for finding in findings {
+    line += original[counted..finding.start].count("\n")
+    counted = finding.start
+    stretches.push(stretch_of(finding, line, original[finding.start..finding.end]))
+  }
+
+  Article { file, format, stretches }
+}
+
+fn stretch_of(finding: Finding, line: Int, original: Str) -> Stretch {
+  place = Stretch { line, start: finding.start, end: finding.end, original }
+  match finding.outcome {
+    :repaired(made) => Stretch { ..place, repaired: made.after, damage: made.chain.map(step_of) }
+    :flagged(:tied(readings)) => Stretch { ..place, flag: :tied, readings }
+    :flagged(flag) => Stretch { ..place, flag: reason_of(flag) }
+  }
+}
+
+table reason_of(flag: Flag) -> Reason {
+  :lost            => :lost
+  :tied(_)         => :tied
+  :would_be_markup => :would_be_markup
+  :unexplained     => :unexplained
+  :inside_markup   => :inside_markup
+  :after_unclosed  => :after_unclosed
+}
+
+fn step_of(layer: Layer) -> Step {
+  match layer {
+    :entities(spellings) => :entities(escaping_of(spellings))
+    :backslashes(spellings) => :backslashes(escaping_of(spellings))
+    :misread(page) => :misread(Misreading { written_as: "UTF-8", read_as: page.label })
+    :windows_as_latin_1 => :misread(Misreading { written_as: "Windows-1252", read_as: "Latin-1" })
+  }
+}
+
+fn escaping_of(spellings: Spellings) -> Escaping {
+  Escaping {
+    spellings: Map.of_pairs(spellings.map((character, written) => ("{character}", written))),
+  }
+}
+
+pub fn Report.to_json(self) -> Text { json.pretty(json.encode(self)) + "\n" }
+
+pub fn Report.flagged_count(self) -> Int {
+  @articles.sum(article => article.stretches.count(stretch => stretch.flag is not none))
+}
+
+pub fn Report.summary(self) -> Text {
+  flagged = @flagged_count()
+  repaired = @articles.sum(article => article.stretches.size) - flagged
+  articles = @articles.size.with_noun("article", "articles")
+  "{articles}: {repaired.with_noun("stretch", "stretches")} repaired, {flagged} flagged"
+}
+
+pub fn Stretch.explanation(self, file: Str) -> Text {
+  verdict: Text = if @flag is some(reason) {
+    "left unchanged: {reason.explanation}"
+  } else {
+    "repaired"
+  }
+
+  // What follows an unclosed tag can be all the rest of the article.
+  original = if @flag == :after_unclosed { @original.cut('\n').0 } else { @original[..] }
+  var lines: List<Text> = ["{shown(file)}:{@line}: {verdict}", "  was: {shown(original)}"]
+  if @repaired is some(text) { lines.push("  now: {shown(text)}") }
+  if @readings is some(readings) {
+    for reading in readings { lines.push("  could be: {shown(reading)}") }
+  }
+
+  if @damage is some(steps) {
+    for index, step in steps { lines.push("  damage {index + 1}: {step.explanation()}") }
+  }
+
+  lines.join("\n")
+}
+
+fn Step.explanation(self) -> Text {
+  match self {
+    :entities(escaping) => "escaped with entities, {escaping.explanation()}"
+    :backslashes(escaping) => "escaped with backslashes, {escaping.explanation()}"
+    :misread(misreading) => "{misreading.written_as} was read as {misreading.read_as}"
+  }
+}
+
+fn Escaping.explanation(self) -> Text {
+  @spellings.map((character, written) => "{shown(character)} as {written}").join(", ")
+}
+
+// Spells out what can't be seen. Backslashes are what the text is about, so none are added.
+fn shown(text: Str) -> Text {
+  var visible = ""
+  for character in text.chars {
+    if character == '\n' {
+      visible.add("↵")
+    } else if character == ' ' or unicode.is_printable(character) {
+      visible.push_char(character)
+    } else {
+      visible.add("⟨U+{Int(character).hex(4).upper_ascii()}⟩")
+    }
+  }
+
+  visible
+}
