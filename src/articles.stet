@@ -50,3 +50,24 @@ fn examine(format: Format, piece: Piece, text: Str) -> List<Finding> {
 
   [Finding { start: piece.start, end: piece.start + text.trim_end().size, outcome: :flagged(flag) }]
 }
+
+table format_of_extension(extension: Str) -> Format? {
+  "txt" or "text"            => :text
+  "md" or "markdown"         => :markdown
+  "html" or "htm" or "xhtml" => :html
+  else                       => none
+}
+
+// Returns none if the name isn't an article's.
+pub fn format_of_name(name: Str) -> Format? {
+  (_, extension) = name.cut_last('.')
+  format_of_extension((try extension).lower_ascii())
+}
+
+// Markdown is the safe guess, since its rules guard both its own markup and HTML's.
+pub fn guess_format(name: Str, article: Str) -> Format {
+  start = article.trim_prefix("\u{feff}").trim_start().bytes
+  is_page =
+    start.starts_with_no_case_ascii("<!doctype html") or start.starts_with_no_case_ascii("<html")
+  format_of_name(name) else if is_page { :html } else { :markdown }
+}

@@ -42,3 +42,10 @@ test "damage where it isn't safe to repair is flagged" {
   expect flags(:markdown, "[a](?b&amp;amp;c)") == [:inside_markup]
   expect flags(:markdown, "If x<y then it\\'s less") == [:after_unclosed]
 }
+
+test guess_format {
+  "a.TXT", "<html>"       => :text
+  "a.htm", "a"            => :html
+  "html", "<p>a</p>"      => :markdown
+  "", "\n<!DOCTYPE html>" => :html
+}
