@@ -9,14 +9,14 @@ import ./report { Report }
 // change on standard error. Exits with 1 if a stretch is flagged, and with 2 on an error.
 data Options {
   input: cli.File?,
-  out: cli.File?,     // write the repaired article here, and not to standard output
+  out: cli.File?,     // write the repaired article or folder here
   report: cli.File?,  // also write the explanations here, as JSON
-  format: Format?,    // read the article as this, whatever its name
+  format: Format?,    // read each article as this, whatever its name
   quiet: Bool,        // print the summary without the explanations
 }
 
 Options is cli.Cli {
-  input as "ARTICLE",
+  input as "ARTICLE_OR_FOLDER",
   out as "-o --out",
   report as "-r --report",
   format as "-f --format",
@@ -32,13 +32,21 @@ fn main() -> u8 {
 }
 
 fn run(options: Options) -> u8 {
-  refuse_overlap(options.out, options.input, "--out would overwrite the input")
-  refuse_overlap(options.report, options.input, "--report would overwrite the input")
-  refuse_overlap(options.report, options.out, "--report would overwrite the output")
+  refuse_overlap(options.out, options.input, "--out has to be apart from the input")
+  refuse_overlap(options.report, options.input, "--report has to be apart from the input")
+  refuse_overlap(options.report, options.out, "--report has to be apart from --out")
 
-  done = Report { articles: [repair_one(options)] }
+  var done = Report { articles: [] }
+  if options.input is some(input) and io.stat(input.path())?.kind == :folder {
+    out = options.out else fail error.other("a folder of articles needs --out")
+    done = repair_folder(options, input.path(), out.path())
+  } else {
+    done.articles.push(repair_one(options))
+  }
+
   if options.report is some(file) { io.save_or_print(file.path(), add => add(done.to_json())) }
   io.print_error(done.summary())
+  if not done.failed.is_empty() { return exit_error }
   if done.flagged_count() > 0 { exit_flagged } else { 0 }
 }
 
@@ -49,6 +57,35 @@ fn refuse_overlap(first: cli.File?, second: cli.File?, message: LogLine) {
       or io.is_within(b.path(), a.path()) {
     fail error.other(message)
   }
+}
+
+// An article that can't be read or written is reported, and doesn't stop the others.
+fn repair_folder(options: Options, folder: Path, out: Path) -> Report {
+  var done = Report { articles: [] }
+  entries = io.walk(folder, enter: below => not below.starts_with(".") and not below.contains("/."))
+  io.make_folders(out)
+  for entry in entries {
+    if entry.stat.kind != :file or articles.format_of_name(entry.name) is none { continue }
+    article = repair(options, entry.name, io.read_text(entry.path), text => {
+      save_inside(out, entry.name, text)
+    }) catch e {
+      _ = io.report(exit_error, "unmangle: {e}")
+      done.failed.push(entry.name)
+      continue
+    }
+
+    done.articles.push(article)
+  }
+
+  done
+}
+
+fn save_inside(folder: Path, name: Str, text: Str) {
+  if name.cut_last('/') is (parent, some(_)) {
+    io.make_folders(folder.inside(parent) else panic("a listed folder has an invalid name"))
+  }
+
+  io.save(folder.inside(name) else panic("a listed file has an invalid name"), text)
 }
 
 fn repair_one(options: Options) -> report.Article {

@@ -1,11 +1,20 @@
 // These tests run the real main on a simulated machine.
-import server/scenarios { CommandResult, read_file, run_command }
+import server/scenarios { CommandResult, check_all_or_nothing, read_file, run_command, write_file }
 
 fn with_tool(scene: fn()) {
   scenarios.run(
     main,
     autostart: false,
-    files: [("a.md", "Itâ€™s `Ã©`\n"), ("lost.txt", "don?t\n"), ("page.html", "Q&amp;amp;A")],
+    files: [
+      ("a.md", "Itâ€™s `Ã©`\n"),
+      ("lost.txt", "don?t\n"),
+      ("page.html", "Q&amp;amp;A"),
+      ("help/a.md", "Q&amp;A"),
+      ("help/billing/b.html", "Q&amp;amp;A"),
+      ("help/sound.txt", "fine"),
+      ("help/style.css", "&amp;"),
+      ("help/.git/c.md", "&amp;"),
+    ],
     scene,
   )
 }
@@ -53,9 +62,9 @@ fn refusal(message: Str) -> CommandResult {
 
 test "an original is never overwritten" with scenarios {
   with_tool(() => {
-    expect run_command("a.md -o ./a.md") == refusal("--out would overwrite the input")
-    expect run_command("a.md -r a.md") == refusal("--report would overwrite the input")
-    expect run_command("a.md -o b -r b") == refusal("--report would overwrite the output")
+    expect run_command("a.md -o ./a.md") == refusal("--out has to be apart from the input")
+    expect run_command("a.md -r a.md") == refusal("--report has to be apart from the input")
+    expect run_command("a.md -o b -r b") == refusal("--report has to be apart from --out")
     expect read_file("a.md") == "Itâ€™s `Ã©`\n"
   })
 }
@@ -65,4 +74,37 @@ test "input that can't be read is an error" with scenarios {
     expect run_command("x") == refusal(`"x": no such file or folder`)
     expect run_command("", input: [0xe9]) == refusal("standard input isn't UTF-8")
   })
+}
+
+test "a folder's articles are written to the same places in another" with scenarios {
+  with_tool(() => {
+    expect run_command("-q help -o fixed")
+      == CommandResult { stderr: "3 articles: 2 stretches repaired, 0 flagged\n" }
+    expect read_file("fixed/a.md") == "Q&A"
+    expect read_file("fixed/billing/b.html") == "Q&amp;A"
+    expect read_file("fixed/sound.txt") == "fine"
+    expect read_file("fixed/style.css") is none and read_file("fixed/.git/c.md") is none
+  })
+}
+
+test "a folder needs an output that's apart from it" with scenarios {
+  with_tool(() => {
+    expect run_command("help") == refusal("a folder of articles needs --out")
+    expect run_command("help -o help/fixed") == refusal("--out has to be apart from the input")
+    expect run_command("help/billing -o help") == refusal("--out has to be apart from the input")
+  })
+}
+
+test "an article that can't be read doesn't stop the others" with scenarios {
+  with_tool(() => {
+    write_file("help/a.md", [0xe9])
+    result = run_command("-q help -o fixed")
+    expect result.exit_code == 2
+    expect result.stderr.contains("a.md") and result.stderr.ends_with("; 1 more failed\n")
+    expect read_file("fixed/a.md") is none and read_file("fixed/billing/b.html") == "Q&amp;A"
+  })
+}
+
+test "whatever fails, an output is the old article or the new one" with scenarios {
+  with_tool(() => check_all_or_nothing("-q a.md -o lost.txt"))
 }

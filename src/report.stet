@@ -6,7 +6,8 @@ import ./damage { Layer, Spellings }
 import ./prose { Finding }
 import ./search { Flag }
 
-pub data Report { articles: List<Article> }
+// `failed` names the files in a folder that couldn't be read or written.
+pub data Report { articles: List<Article>, failed: List<Text> = [] }
 pub data Article { file: Text, format: Format, stretches: List<Stretch> }
 
 // A stretch has either `repaired` and `damage`, or else `flag`.
@@ -91,7 +92,8 @@ pub fn Report.summary(self) -> Text {
   flagged = @flagged_count()
   repaired = @articles.sum(article => article.stretches.size) - flagged
   articles = @articles.size.with_noun("article", "articles")
-  "{articles}: {repaired.with_noun("stretch", "stretches")} repaired, {flagged} flagged"
+  counts = "{articles}: {repaired.with_noun("stretch", "stretches")} repaired, {flagged} flagged"
+  if @failed.is_empty() { counts } else { "{counts}; {@failed.size} more failed" }
 }
 
 pub fn Stretch.explanation(self, file: Str) -> Text {

@@ -32,7 +32,7 @@ test "the JSON has all that's needed to apply the damage again" {
       + `{"line":1,"start":0,"end":14,"original":"&Atilde;&copy;","repaired":"é","damage":[`
       + `{"kind":"misread","written_as":"UTF-8","read_as":"Windows-1252"},`
       + `{"kind":"entities","spellings":{"Ã":"&Atilde;","©":"&copy;"}}]},`
-      + `{"line":3,"start":16,"end":21,"original":"don?t","flag":"lost"}]}]}`
+      + `{"line":3,"start":16,"end":21,"original":"don?t","flag":"lost"}]}],"failed":[]}`
 }
 
 test "the summary counts repairs and flags" {
