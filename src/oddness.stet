@@ -26,10 +26,11 @@ const rare_letter = 5
 pub fn score(text: Str) -> Int {
   if text.bytes.is_ascii() { return 0 }
 
-  var total = 0, previous: Char = ' '
+  var total = 0, earlier: Char = ' ', previous: Char = ' '
   for character in text.chars {
     total += character_score(character) + pair_score(previous, character)
-    previous = character
+    total += lead_score(earlier, previous, character)
+    (earlier, previous) = (previous, character)
   }
 
   total
@@ -52,6 +53,7 @@ fn role_of(character: Char) -> Role {
     :nonspacing_mark | :spacing_mark | :enclosing_mark => :accent
     :decimal_number => :digit
     :space_separator => :space
+    :format => :joiner
     :control | :private_use | :unassigned => :unprintable
     else => if Int(character) < 128 { :joiner } else { :symbol }
   }
@@ -94,11 +96,12 @@ fn pair_score(left: Char, right: Char) -> Int {
     and (second.is_letter() or second is :accent)
     and are_different_scripts(left, right)
 
-  role_pair_score(first, second) + lead_score(left, right) + if is_mixed { 5 } else { 0 }
+  role_pair_score(first, second) + if is_mixed { 5 } else { 0 }
 }
 
 table role_pair_score(first: Role, second: Role) -> Int {
   :lower                        | :upper                                => 4
+  :lower or :upper              | :accent                               => 3
   :upper                        | :digit                                => 3
   :lower or :upper              | :opener or :symbol                    => 3
   :closer or :symbol            | :lower or :upper                      => 3
@@ -116,10 +119,15 @@ fn are_different_scripts(left: Char, right: Char) -> Bool {
 }
 
 // The commonest misreadings begin with these pairs, which real words seldom have.
-fn lead_score(left: Char, right: Char) -> Int {
+fn lead_score(earlier: Char, left: Char, right: Char) -> Int {
   match (left, right) {
+    // A word in capitals can end this way, as the Portuguese “AMANHÃ” does.
+    ('Ã' | 'Â', '”' | '’' | '»' | '…' | '—' | '\u{a0}') if unicode.is_upper(earlier) => 0
     ('Ã' | 'Â' | '√' | '¬', _) if Int(right) >= 128 => 3
-    ('ð', 'Ÿ') | ('р', 'џ') => 3  // emoji
+    ('â', '€' | '†' | '‰' | '˜' | 'š' | 'œ' | 'ž') => 3  // punctuation, arrows and ticks
+    ('\u{201a}', 'Ä' | 'Ü' | 'ú') => 3                   // the same, in Mac Roman
+    ('ð', 'Ÿ') | ('р', 'џ') => 3                         // emoji
+    ('ï', '»') => 3                                      // a byte order mark
     else => 0
   }
 }

@@ -37,6 +37,17 @@ test "the chain is in the order that the damage happened" {
   expect made.chain is [:misread(:windows_1252), :entities(_)]
 }
 
+test "a lone clump for a common character is enough" {
+  text = each("não", "a – b", "a ✓ b", "go→ b", "\u{feff}Help", "MÔNICA", "a ” b")
+  page = each(CodePage.windows_1252, CodePage.latin_1, CodePage.mac_roman)
+  expect repaired(:text, page.decode(text)) == text
+}
+
+test "a word in capitals that only looks like a clump isn't changed" {
+  expect judge(:text, each("“AMANHÃ”", "«IRMÃ»", "«\u{a0}IRMÃ\u{a0}»")) is none
+  expect flag(:text, "AMANHÃ…") == :tied(["AMANHÃ…", "AMANHÅ"])
+}
+
 test "weak clumps add up" {
   expect flag(:text, "Å›wiat") == :tied(["Å›wiat", "świat"])
   expect repaired(:text, "Å›wiat, Å›lad, Å›roda, Å›wit") == "świat, ślad, środa, świt"
