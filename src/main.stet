@@ -32,9 +32,13 @@ fn main() -> u8 {
 }
 
 fn run(options: Options) -> u8 {
-  refuse_overlap(options.out, options.input, "--out has to be apart from the input")
-  refuse_overlap(options.report, options.input, "--report has to be apart from the input")
-  refuse_overlap(options.report, options.out, "--report has to be apart from --out")
+  refuse_overlap(options.out?.path(), options.input?.path(), "--out has to be apart from the input")
+  refuse_overlap(
+    options.report?.path(),
+    options.input?.path(),
+    "--report has to be apart from the input",
+  )
+  refuse_overlap(options.report?.path(), options.out?.path(), "--report has to be apart from --out")
 
   var done = Report { articles: [] }
   if options.input is some(input) and io.stat(input.path())?.kind == :folder {
@@ -50,13 +54,10 @@ fn run(options: Options) -> u8 {
   if done.flagged_count() > 0 { exit_flagged } else { 0 }
 }
 
-fn refuse_overlap(first: cli.File?, second: cli.File?, message: LogLine) {
-  (some(a), some(b)) = (first, second) else return
-  if io.is_same_file(a.path(), b.path())
-      or io.is_within(a.path(), b.path())
-      or io.is_within(b.path(), a.path()) {
-    fail error.other(message)
-  }
+fn refuse_overlap(first: Path?, second: Path?, message: LogLine) {
+  a = first else return
+  b = second else return
+  if io.is_same_file(a, b) or io.is_within(a, b) or io.is_within(b, a) { fail error.other(message) }
 }
 
 // An article that can't be read or written is reported, and doesn't stop the others.
@@ -96,21 +97,22 @@ fn repair_one(options: Options) -> report.Article {
     read_stdin(options).into_text() else fail error.other("standard input isn't UTF-8")
   }
 
-  repair(options, name, original, text => io.save_or_print(options.out?.path(), add => add(text)))
+  out = options.out?.path()
+  repair(options, name, original, text => io.save_or_print(out, add => add(text)))
 }
 
 // After `< article`, the original is a file too, and is protected like one that's named.
 fn read_stdin(options: Options) -> List<u8> {
   input = io.open_stdin() else return io.read_stdin()
-  for output in [options.out, options.report] {
-    if output is some(file)
-        and io.stat(file.path()) is some(stat)
-        and stat.is_same_file(input.stat()) {
-      fail error.other("the output would overwrite standard input")
-    }
+  if is_same_file(input, options.out?.path()) or is_same_file(input, options.report?.path()) {
+    fail error.other("the output would overwrite standard input")
   }
 
   input.read_all()
+}
+
+fn is_same_file(file: io.File, other: Path?) -> Bool {
+  other is some(path) and io.stat(path) is some(stat) and stat.is_same_file(file.stat())
 }
 
 // The changes are explained only once they've been written.
