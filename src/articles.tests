@@ -1,3 +1,5 @@
+import html
+
 fn repaired(format: Format, article: Str) -> Text { repair(format, article).text }
 
 fn flags(format: Format, article: Str) -> List<Flag> {
@@ -48,4 +50,136 @@ test guess_format {
   "a.htm", "a"            => :html
   "html", "<p>a</p>"      => :markdown
   "", "\n<!DOCTYPE html>" => :html
+}
+
+// The tests from here on are generated. Their systems share no code with the program.
+table Sentence | text: Str {
+  apostrophe   | "It’s in the café’s menu."
+  quotes       | `Click "Save", and don't close Q&A.`
+  mixed        | `We're “done” – see C:\Temp & the résumé.`
+  russian      | "Откройте «Настройки» и нажмите 'OK'."
+  emoji        | "Thanks, you're all set 🎉"
+}
+
+type System = html_escaper | numeric_escaper | add_slashes | json_encoder | windows | latin_1
+type Systems = List<System> where it.size <= 5
+
+const windows_extras =
+  "€\u{81}\u{201a}ƒ„…†‡ˆ‰Š\u{2039}Œ\u{8d}Ž\u{8f}\u{90}‘’“”•–—˜™š\u{203a}œ\u{9d}žŸ"
+
+fn System.mangle(self, text: Str) -> Text {
+  match self {
+    :html_escaper => text.replace("&", "&amp;").replace(`"`, "&quot;").replace("'", "&#039;")
+    :numeric_escaper => text.replace("&", "&amp;")
+      .char_list()
+      .map(c => if Int(c) < 160 { "{c}" } else { "&#{Int(c)};" })
+      .join("")
+    :add_slashes => text.replace(`\`, `\\`).replace("'", `\'`).replace(`"`, `\"`)
+    :json_encoder => text
+      .replace(`\`, `\\`)
+      .replace(`"`, `\"`)
+      .to_utf16()
+      .map(unit => if unit < 128 { "{Char(u8(unit))}" } else { "\\u{Int(unit).hex(4)}" })
+      .join("")
+    :windows => Text.from_chars(text.bytes.map(byte => {
+      if 0x80 <= byte <= 0x9f { windows_extras.char_list()[byte - 0x80] } else { Char(byte) }
+    }))
+    :latin_1 => Text.from_latin1(text)
+  }
+}
+
+fn mangled(sentence: Sentence, systems: [System]) -> Text {
+  var text: Text = sentence.text
+  for system in systems { text = system.mangle(text) }
+  text
+}
+
+// A layer that only doubles the backslash in a path leaves no evidence, so it can't be undone.
+// That's a tie, except in Markdown, where the layers above it still come off.
+fn recovered(format: Format, sentence: Sentence, systems: [System]) -> Text {
+  var text: Text = sentence.text, doubled: Text = sentence.text
+  for system in systems {
+    next = system.mangle(text)
+    if system is :add_slashes | :json_encoder {
+      if next != text.replace(`\`, `\\`) { break }
+      doubled = doubled.replace(`\`, `\\`)
+    }
+
+    text = next
+  }
+
+  if doubled == sentence.text or format is :markdown { doubled } else { mangled(sentence, systems) }
+}
+
+test "paragraphs that went through different systems all come back" (
+  first: Sentence,
+  first_systems: Systems,
+  second: Sentence,
+  second_systems: Systems,
+  is_text: Bool,
+) {
+  code = "```\n{mangled(first, second_systems)}\n```"
+  article = "{mangled(first, first_systems)}\n\n{code}\n- {mangled(second, second_systems)}\n"
+  format: Format = if is_text { :text } else { :markdown }
+  first_text = recovered(format, first, first_systems)
+  second_text = recovered(format, second, second_systems)
+  expect repaired(format, article) == "{first_text}\n\n{code}\n- {second_text}\n"
+}
+
+test "a browser shows a repaired page as it was written" (sentence: Sentence, systems: Systems) {
+  page = "<p>{System.html_escaper.mangle(mangled(sentence, systems))}</p>"
+  expect html.unescape(repaired(:html, page)) == "<p>{recovered(:html, sentence, systems)}</p>"
+}
+
+const fragments: List<Text> = [
+  "<",
+  ">",
+  "&",
+  "amp;",
+  "lt;",
+  "gt;",
+  "quot;",
+  "#98;",
+  "#47;",
+  "&lt;",
+  "&gt;",
+  "&quot;",
+  "&#39;",
+  "b",
+  "a x=",
+  `"`,
+  "'",
+  "/",
+  "!--",
+  "-->",
+  "<code>",
+  "</code>",
+  "<title>",
+  "`",
+  `\`,
+  "u003c",
+  " ",
+  "\n",
+  "](",
+  ")",
+  "Ã©",
+  "â€™",
+  "é",
+  "?",
+]
+
+fn tags_in(page: Str) -> List<html.Token> {
+  html.tokens(page).filter(token => token is not :text(_))
+}
+
+test "hostile articles keep their tags, and any damage that's left is flagged" (
+  choices: List<u8>,
+  format: Format,
+) {
+  article = choices.map(choice => fragments[Int(choice) % fragments.size]).join("")
+  once = repaired(format, article)
+  if format is :html { expect tags_in(once) == tags_in(article) }
+
+  // A flagged word can become repairable once the words around it are.
+  if flags(format, article).is_empty() { expect repair(format, once).findings.is_empty() }
 }

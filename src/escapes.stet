@@ -56,7 +56,8 @@ fn reference_at(text: [u8], start: Size) -> Escape? {
   Escape { start, end, character }
 }
 
-fn backslash_escape_at(text: [u8], start: Size) -> Escape? {
+// Reads the escape that begins with the backslash at `start`.
+pub fn backslash_escape_at(text: [u8], start: Size) -> Escape? {
   next = try text.get(start + 1)
   if next is '\'' | '"' | '\\' | '/' {
     return Escape { start, end: start + 2, character: Char(next) }

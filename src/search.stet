@@ -103,7 +103,13 @@ fn reversals_of(syntax: Syntax, reading: Reading) -> List<Reversal> {
     }
 
     tried.push(reversals.undo_entities(text, it => syntax.may_restore(it)))
-    if signs.has_stray_backslash(text) { tried.push(reversals.undo_backslashes(text)) }
+  }
+
+  // C:\\Temp may be damaged, or may be what a settings file needs. Offering both readings makes
+  // that a tie. In Markdown, it's just a way to write C:\Temp.
+  has_doubled_path = not syntax.is_markdown and text.contains(`:\\`)
+  if signs.has_stray_backslash(text) or has_doubled_path {
+    tried.push(reversals.undo_backslashes(text))
   }
 
   if not text.bytes.is_ascii() {

@@ -48,6 +48,12 @@ test "a word in capitals that only looks like a clump isn't changed" {
   expect flag(:text, "AMANHÃ…") == :tied(["AMANHÃ…", "AMANHÅ"])
 }
 
+test "a doubled backslash is undone only along with a stray one" {
+  expect repaired(:text, `It\\u2019s in C:\\\\Temp`) == `It’s in C:\Temp`
+  expect flag(:text, `C:\\Temp`) == :tied([`C:\\Temp`, `C:\Temp`])
+  expect judge(:markdown, `C:\\Temp`) is none
+}
+
 test "weak clumps add up" {
   expect flag(:text, "Å›wiat") == :tied(["Å›wiat", "świat"])
   expect repaired(:text, "Å›wiat, Å›lad, Å›roda, Å›wit") == "świat, ślad, środa, świt"

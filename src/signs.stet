@@ -31,12 +31,12 @@ fn is_deliberate(character: Char) -> Bool {
     or unicode.category(character) is :space_separator | :format
 }
 
-// A doubled backslash isn't evidence by itself, since \\server is written that way.
+// A doubled backslash isn't evidence by itself, since \\server is written that way. But the last of
+// any run of backslashes may be, as in \\u2019.
 pub fn has_stray_backslash(seen: Str) -> Bool {
-  seen.has('\\')
-    and (seen.contains(`\'`)
-      or seen.contains(`\"`)
-      or escapes.backslash_escapes(seen).any(found => found.character != '\\'))
+  seen.bytes.find_all_bytes(`\`).any(at => {
+    escapes.backslash_escape_at(seen, at) is not none and seen[at + 1] != '\\'
+  })
 }
 
 fn has_misreading(seen: Str) -> Bool {
