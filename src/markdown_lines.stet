@@ -23,7 +23,8 @@ const code_indent = 4
 const digits = ascii_set("0123456789")
 const rule_bytes = ascii_set("-=*_ \t\r\n")
 
-// Reads the line at `start`. `margins` has the column of the text of each list item that's open.
+// Reads the line at `start`. `margins` has the column of the text of each list item that's open,
+// from the outermost in.
 pub fn line_at(article: [u8], start: Size, margins: [Int]) -> Line {
   end = line_end(article, start)
   var line = Line {
@@ -45,7 +46,8 @@ pub fn line_at(article: [u8], start: Size, margins: [Int]) -> Line {
 
     if line.new_margins.is_empty() {
       line.column = column
-      margin = max(margin, margins.last_where(open => open <= column) else 0)
+      reached = margins[..margins.partition_point(open => open <= column)]
+      margin = max(margin, reached.last() else 0)
     }
 
     body = article[line.body..end]

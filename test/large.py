@@ -1,0 +1,26 @@
+#!/usr/bin/env python3
+"""Runs articles of a few megabytes, in shapes that would expose any quadratic work."""
+import os
+import subprocess
+
+COUNT = 200_000
+ARTICLES = {
+    "paragraphs": "It&amp;#39;s a cafÃ©.\n\n" * COUNT,
+    "one mixed paragraph": "é itâ€™s Q&amp;A " * COUNT,
+    "deep layers": "&amp;amp;amp;amp; \\\\\\\\\\\\\\' Ã¢â‚¬â„¢ " * (COUNT // 50),
+    "endless layers": "&" + "amp;" * COUNT,
+    "backslashes": "\\" * COUNT + "'",
+    "backticks": "a \\`` " * COUNT,
+    "open tags": "a <code> <!-- <b\n\n" * COUNT,
+    "closed tags": "<b>Ã©</b>" * COUNT,
+    "links": "[a](b " * COUNT,
+    "nested lists": "- " * COUNT + "a" + "\n" * COUNT,
+}
+
+for name, article in ARTICLES.items():
+    for format in ["text", "markdown", "html"]:
+        command = [os.environ["PROGRAM"], "--quiet", "--format", format]
+        run = subprocess.run(command, input=article.encode(), capture_output=True, timeout=30)
+        assert run.returncode in (0, 1), (name, format, run.stderr)
+        if name == "paragraphs" and format != "html":
+            assert run.stdout.decode() == "It's a café.\n\n" * COUNT

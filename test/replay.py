@@ -1,0 +1,79 @@
+#!/usr/bin/env python3
+"""Holds the built program to its JSON report, using Python's codecs and HTML parser.
+
+Applying each reported chain has to give back the original, the output has to be the input with just
+the reported repairs, and a parser has to find the same tags in both.
+"""
+import html
+import json
+import os
+import random
+import subprocess
+from html.parser import HTMLParser
+
+CODECS = {
+    "UTF-8": "utf-8",
+    "Windows-1252": "cp1252",
+    "Latin-1": "latin-1",
+    "Mac Roman": "mac_roman",
+    "Windows-1251": "cp1251",
+    "code page 437": "cp437",
+}
+WORDS = "it’s don't \"Save\" “done” café Q&A – résumé привет 日本語 🎉 £5 the menu opens".split()
+ESCAPED_MARKUP = ["&lt;script&gt;", "&lt;/p&gt;", "&#60;img src=x&#62;", "1 &lt; 2"]
+
+
+def misread(text, written_as, read_as):
+    raw = text.encode(CODECS[written_as])
+    return "".join(bytes([byte]).decode(CODECS[read_as], "ignore") or chr(byte) for byte in raw)
+
+
+def apply(step, text):
+    if step["kind"] == "misread":
+        return misread(text, step["written_as"], step["read_as"])
+    return "".join(step["spellings"].get(character, character) for character in text)
+
+
+def mangle(text):
+    for _ in range(random.randrange(4)):
+        page = random.choice(list(CODECS)[1:])
+        text = random.choice([html.escape(text), json.dumps(text)[1:-1], misread(text, "UTF-8", page)])
+    return text
+
+
+def tags(page):
+    found = []
+    parser = HTMLParser()
+    parser.handle_starttag = lambda *tag: found.append(tag)
+    parser.handle_endtag = found.append
+    parser.feed(page)
+    return found
+
+
+def paragraph():
+    words = random.choices(WORDS, k=8) + random.choices(ESCAPED_MARKUP, k=random.randrange(2))
+    return f"{mangle(' '.join(words))} <b>{mangle(random.choice(WORDS))}</b>\n\n"
+
+
+random.seed(1)
+for name in ["a.txt", "a.md", "a.html"]:
+    original = "".join(paragraph() for _ in range(2000)).encode()
+    with open(name, "wb") as file:
+        file.write(original)
+    run = subprocess.run([os.environ["PROGRAM"], "-q", name, "-r", "report.json"], capture_output=True)
+    with open("report.json", encoding="utf-8") as file:
+        stretches = json.load(file)["articles"][0]["stretches"]
+    repairs = [stretch for stretch in stretches if "repaired" in stretch]
+    assert len(repairs) > 1500, (name, len(repairs))
+    assert run.returncode == int(len(repairs) < len(stretches)), run.stderr
+
+    expected, done = b"", 0
+    for repair in repairs:
+        text = repair["repaired"]
+        for step in repair["damage"]:
+            text = apply(step, text)
+        assert text == repair["original"] == original[repair["start"]:repair["end"]].decode(), repair
+        expected += original[done:repair["start"]] + repair["repaired"].encode()
+        done = repair["end"]
+    assert run.stdout == expected + original[done:], name
+    assert tags(run.stdout.decode()) == tags(original.decode()), name
