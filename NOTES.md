@@ -14,3 +14,26 @@
 4. Code examples are left alone.
 5. Nothing changes without being reported, and text that shows no damage doesn't change.
 6. The original articles are never overwritten.
+
+## Other rules
+- A stretch is repaired completely or not at all.
+- A loss holds back its whole stretch. Where words are judged one by one, a tie holds back one word.
+- Where layers could have come in either order with the same result, one order is reported. Where
+  several code pages give the same text, the likeliest is reported.
+- Code is anything in backticks or a fence, an indented block, a line that begins with `$ `, a
+  comment, or an element such as `<code>`, `<pre>`, `<kbd>` or `<script>`. In an HTML article, only
+  comments and elements count. Damage in code isn't reported.
+- In plain text, any line that's indented by four spaces or a tab is code.
+- Markdown keeps its own backslashes, as in `\*`, and one layer of references for any ASCII character
+  but `'`, `"` and `&`. A reference for an invisible character, such as `&nbsp;`, isn't evidence of
+  damage there. A paragraph that begins with a tag keeps one layer of references, as HTML does.
+- Input with an unknown name is HTML if it begins with `<!doctype html` or `<html`.
+- A reference needs its semicolon, and `\n` and `\t` aren't taken for escapes.
+- A doubled backslash alone isn't evidence. After a colon, as in `C:\\Temp`, it's a tie, except in
+  Markdown.
+- A code that stands alone as a word is a tie if its stretch talks about escaping or encodings, or
+  also has the character that it stands for as a word.
+- An escaped ASCII control character, such as `&#13;`, is never restored.
+- A folder's articles are the files with a known extension. Other files, links and hidden folders
+  are neither read nor copied. An article that can't be read or written doesn't stop the others.
+- `--out` and `--report` can't be the input or each other, or be inside or around either.
