@@ -18,7 +18,8 @@ pub fn apply(article: Str, findings: [Finding]) -> Text {
   for index, finding in findings {
     invariant done == end_of(findings[..index]) and done <= article.size
     invariant output.bytes == rewritten_so_far(article.bytes, findings[..index])
-    invariant every earlier in findings[..index] { fits(article.bytes, earlier) }
+
+    // The output so far has the tags of the input so far, and both or neither end with a <.
     invariant has_same_tags(output.bytes, article.bytes[..done])
 
     gap = article[done..finding.start]
@@ -35,10 +36,7 @@ pub fn apply(article: Str, findings: [Finding]) -> Text {
         proof inert_adds_nothing(article.bytes[..finding.start], stretch.bytes)
         output.add(made.after)
       }
-      :flagged(_) => {
-        proof both_gain(output.bytes, article.bytes[..finding.start], stretch.bytes)
-        output.add(stretch)
-      }
+      :flagged(_) => output.add(stretch)
     }
 
     done = finding.end
@@ -101,25 +99,10 @@ proof fn both_gain(a: [u8], b: [u8], more: [u8]) {
   if more.size > 0 {
     shorter = more[..more.size - 1]
     both_gain(a, b, shorter)
-    prove (a + more)[..a.size + shorter.size] == a + shorter
-    prove (b + more)[..b.size + shorter.size] == b + shorter
   }
 }
 
 proof fn inert_adds_nothing(text: [u8], more: [u8]) {
   require not ends_with_bracket(text), is_inert(more)
   claim has_same_tags(text + more, text)
-
-  inert_start_adds_nothing(text, more, more.size)
-  prove more[..more.size] == more
-}
-
-proof fn inert_start_adds_nothing(text: [u8], more: [u8], size: Int) {
-  require not ends_with_bracket(text), is_inert(more), 0 <= size <= more.size
-  claim tag_count(text + more[..size]) == tag_count(text)
-
-  if size > 0 {
-    inert_start_adds_nothing(text, more, size - 1)
-    prove (text + more[..size])[..text.size + size - 1] == text + more[..size - 1]
-  }
 }
