@@ -108,3 +108,26 @@ test "an article that can't be read doesn't stop the others" with scenarios {
 test "whatever fails, an output is the old article or the new one" with scenarios {
   with_tool(() => check_all_or_nothing("-q a.md -o lost.txt"))
 }
+
+// Returns the exit code and the article that's written.
+fn run_on(format: Format, article: Str) -> (Int, Text) {
+  result = run_command("--format {format}", input: article)
+  (result.exit_code, result.stdout)
+}
+
+test "an example whose tags were escaped is left alone, and flagged if damaged" with scenarios {
+  with_tool(() => {
+    echo = `&lt;code&gt;echo \"hi\"&lt;/code&gt;`
+    expect run_on(each(Format.all), "<p>Itâ€™s easy: {echo} and youâ€™re done.</p>\n")
+      == (1, "<p>It’s easy: {echo} and you’re done.</p>\n")
+
+    script =
+      "&amp;lt;pre class=&amp;quot;js&amp;quot;&amp;gt;\nsay(&amp;#39;it\\&amp;#39;s&amp;#39;)"
+        + "\n\nsay(&amp;quot;\\u00e9&amp;quot;)\n&amp;lt;/pre&amp;gt;"
+    expect run_on(:markdown, "{script}\n\nItâ€™s done.\n") == (1, "{script}\n\nIt’s done.\n")
+
+    sound = "<p>Write &lt;code&gt;x&lt;/code&gt; for code.</p>\n"
+    expect run_on(:html, "{sound}<p>A lone &lt;pre&gt; isnâ€™t an example.</p>\n")
+      == (0, "{sound}<p>A lone &lt;pre&gt; isn’t an example.</p>\n")
+  })
+}
