@@ -131,6 +131,78 @@ test "a browser shows a repaired page as it was written" (sentence: Sentence, sy
   expect html.unescape(repaired(:html, page)) == "<p>{recovered(:html, sentence, systems)}</p>"
 }
 
+// Systems that escape angle brackets, and so the tags around an example.
+type TagEscaper = named | decimal | opening_only | all_punctuation | json
+type TagEscapers = List<TagEscaper> where 1 <= it.size <= 3
+
+fn TagEscaper.mangle(self, text: Str) -> Text {
+  match self {
+    :named => System.html_escaper.mangle(text).replace("<", "&lt;").replace(">", "&gt;")
+    :decimal => text.replace("&", "&#38;").replace("<", "&#60;").replace(">", "&#062;")
+    :opening_only => text.replace("&", "&AMP;").replace("<", "&LT;")
+    :all_punctuation => text.char_list()
+      .map(c => if `<>&#;/\="'`.contains("{c}") { "&#x{Int(c).hex(2)};" } else { "{c}" })
+      .join("")
+    :json => System.json_encoder.mangle(text)
+      .replace("/", `\/`)
+      .replace("&", `\u0026`)
+      .replace("<", `\u003c`)
+      .replace(">", `\u003E`)
+  }
+}
+
+type Element = code | pre | kbd | samp | tt | script | style | textarea | xmp | listing | variable
+type Listing = List<Line> where it.size <= 5
+
+type Line =
+  | sentence(Sentence, Systems)
+  | blank
+  | indented
+  | bullet
+  | code_span
+  | real_tag
+  | same_element
+  | quoted_closing_tag
+
+// Every example has a \" of its own, so it shows damage in every format.
+fn example_of(element: Element, is_fancy: Bool, listing: Listing, escapers: TagEscapers) -> Text {
+  name: Text = if element is :variable { "var" } else { element.name }
+  opening: Text = if is_fancy { "<{name.upper_ascii()} title=\"a > b\"\nid=c>" } else { "<{name}>" }
+  lines: List<Text> = listing.map(line => match line {
+    :sentence(sentence, systems) => "\n{mangled(sentence, systems)}"
+    :blank => "\n\n"
+    :indented => "\n\n    it\\'s "
+    :bullet => "\n- it\\'s "
+    :code_span => " `it\\'s` "
+    :real_tag => "[br]"
+    :same_element => "<{name}>it\\'s</{name}> it\\'s "
+    :quoted_closing_tag => "&lt;/{name}&gt; it\\'s "
+  })
+
+  var example = "{opening}echo \\\"hi\\\" {lines.join("")}</{name}>"
+  for escaper in escapers { example = escaper.mangle(example) }
+  example.replace("[br]", "<br>")
+}
+
+test "however an example's tags were escaped, it's kept and flagged, and the prose is repaired" (
+  element: Element,
+  is_fancy: Bool,
+  listing: Listing,
+  escapers: TagEscapers,
+  later_systems: Systems,
+  format: Format,
+) {
+  var example = example_of(element, is_fancy, listing, escapers)
+  for system in later_systems { example = system.mangle(example) }
+
+  article = "Itâ€™s {example}\n\ncafÃ© {example}\n\nÃ©tÃ©"
+  outcome = repair(format, article)
+  expect outcome.text == "It’s {example}\n\ncafé {example}\n\nété"
+
+  flagged = outcome.findings.filter(finding => finding.outcome is :flagged(_))
+  expect flagged.map(finding => article[finding.start..finding.end]) == [example[..], example[..]]
+}
+
 const fragments: List<Text> = [
   "<",
   ">",
