@@ -11,7 +11,7 @@
 1. Applying the reported damage to a repaired stretch gives back the original exactly.
 2. A repair never turns visible text into an active tag.
 3. A stretch whose evidence is tied, or that has lost characters, stays as it is and is flagged.
-4. Code examples are left alone.
+4. Code examples are left alone, even when their tags were escaped.
 5. Nothing changes without being reported, and text that shows no damage doesn't change.
 6. The original articles are never overwritten.
 
@@ -23,6 +23,13 @@
 - Code is anything in backticks or a fence, an indented block, a line that begins with `$ `, a
   comment, or an element such as `<code>`, `<pre>`, `<kbd>` or `<script>`. In an HTML article, only
   comments and elements count. Damage in code isn't reported.
+- A code element whose tags were escaped, in any way and to any depth, stays as it is from its opening
+  tag through its closing tag, in every format. It's flagged as one stretch if anything in it, tags
+  included, would be repaired or flagged as prose.
+- An escaped opening tag is prose if no escaped closing tag of its name comes after it. If the later
+  ones all belong to other examples, it's kept with the first of those, along with the text between.
+- An escaped opening tag begins no example if it's in backticks, a fence, a `$ ` line, a comment, a
+  real code element or markup. Indentation doesn't stop it, and a closing tag counts wherever it is.
 - In plain text, any line that's indented by four spaces or a tab is code.
 - Markdown keeps its own backslashes, as in `\*`, and one layer of references for any ASCII character
   but `'`, `"` and `&`. A reference for an invisible character, such as `&nbsp;`, isn't evidence of

@@ -1,4 +1,5 @@
 // Repairs a whole article.
+import ./escaped_code
 import ./html_layout
 import ./markdown_layout
 import ./pieces { Piece }
@@ -35,17 +36,19 @@ fn findings_in(format: Format, article: Str) -> List<Finding> {
     :text | :markdown => markdown_layout.divide(format.syntax, article)
   }
 
-  pieces.flat_map(piece => examine(format, piece, article[piece.start..piece.end]))
+  escaped_code.set_apart(article, pieces)
+    .flat_map(piece => examine(format, piece, article[piece.start..piece.end]))
 }
 
 fn examine(format: Format, piece: Piece, text: Str) -> List<Finding> {
   flag: Flag = match piece.kind {
     :prose(syntax) => return prose.examine(syntax, text, piece.start)
+    :escaped_code(syntax) if search.judge(syntax, text) is not none => :inside_escaped_code
 
     // Attributes and front matter have backslashes of their own, and one layer of references.
     :markup if signs.has_damage(:html, text.replace(`\`, "")) => :inside_markup
     :unclosed if signs.has_damage(format.syntax, text) or signs.has_loss(text) => :after_unclosed
-    :code | :markup | :unclosed => return []
+    :code | :escaped_code(_) | :markup | :unclosed => return []
   }
 
   [Finding { start: piece.start, end: piece.start + text.trim_end().size, outcome: :flagged(flag) }]

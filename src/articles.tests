@@ -22,6 +22,16 @@ test "code examples are left alone" {
   expect repaired(:html, "Itâ€™s<pre>{code}</pre>cafÃ©") == "It’s<pre>{code}</pre>café"
 }
 
+test "an example with escaped tags is flagged only if it shows damage by its format's rules" {
+  expect flags(:text, "&lt;tt&gt;x&lt;/tt&gt;") == [:inside_escaped_code]
+  expect flags(:markdown, "&lt;tt&gt;x&lt;/tt&gt;") == []
+  expect flags(:markdown, "&lt;tt&gt;a &amp; b&lt;/tt&gt;") == [:inside_escaped_code]
+  expect flags(:markdown, "<p>&lt;tt&gt;a &amp; b&lt;/tt&gt;</p>") == []
+  expect flags(:html, "&lt;tt&gt;a &amp; b&lt;/tt&gt;") == []
+  expect flags(:html, "&amp;lt;tt&amp;gt;x&amp;lt;/tt&amp;gt;") == [:inside_escaped_code]
+  expect flags(:html, "&lt;tt&gt;caf\u{fffd}&lt;/tt&gt;") == [:inside_escaped_code]
+}
+
 test "escaped markup stays escaped" {
   expect repaired(:html, "<p>&amp;lt;script&amp;gt;</p>") == "<p>&lt;script&gt;</p>"
   expect repaired(:markdown, "&amp;lt;script&amp;gt;") == "&lt;script&gt;"
@@ -164,7 +174,6 @@ type Line =
   | same_element
   | quoted_closing_tag
 
-// Every example has a \" of its own, so it shows damage in every format.
 fn example_of(element: Element, is_fancy: Bool, listing: Listing, escapers: TagEscapers) -> Text {
   name: Text = if element is :variable { "var" } else { element.name }
   opening: Text = if is_fancy { "<{name.upper_ascii()} title=\"a > b\"\nid=c>" } else { "<{name}>" }
@@ -179,9 +188,11 @@ fn example_of(element: Element, is_fancy: Bool, listing: Listing, escapers: TagE
     :quoted_closing_tag => "&lt;/{name}&gt; it\\'s "
   })
 
-  var example = "{opening}echo \\\"hi\\\" {lines.join("")}</{name}>"
+  var example = "{opening}echo \\\"hi\\\" [damage] {lines.join("")}</{name}>"
   for escaper in escapers { example = escaper.mangle(example) }
-  example.replace("[br]", "<br>")
+
+  // Markdown allows a reference for a backslash, so only a bare one shows damage in every format.
+  example.replace("[br]", "<br>").replace("[damage]", `it\'s`)
 }
 
 test "however an example's tags were escaped, it's kept and flagged, and the prose is repaired" (
@@ -226,6 +237,8 @@ const fragments: List<Text> = [
   "-->",
   "<code>",
   "</code>",
+  "&lt;code&gt;",
+  "&lt;/code&gt;",
   "<title>",
   "`",
   `\`,

@@ -32,6 +32,59 @@ pub fn decode(text: Str, escapes: [Escape]) -> Text {
 // Decodes one layer of references, as a browser does.
 pub fn decode_references(text: Str) -> Text { decode(text, references(text)) }
 
+// A place where an escape ended, in the unescaped text and in the original.
+data Landmark { at: Size, in_original: Size }
+
+pub type Unescaped { pub readonly text: Text, landmarks: List<Landmark> }
+
+const escape_marks = ascii_set(`;\`)
+
+// Takes off every layer of escapes, with or without evidence, to see what may be under them.
+pub fn unescape_fully(original: Str) -> Unescaped {
+  var text = "", landmarks = List<Landmark>(), done = 0
+  while done < original.size {
+    // An escape can only end at a semicolon, or within five bytes of a backslash.
+    rest = original[done..]
+    run = if text.bytes.last_items(5).has('\\') {
+      rest.first_chars(1)
+    } else {
+      rest.first_bytes(rest.bytes.find_in_or_end(escape_marks) + 1)
+    }
+
+    text.add(run)
+    done += run.size
+    while final_escape(text) is some(escape) {
+      text.truncate(escape.start)
+      text.push_char(escape.character)
+      while landmarks.last() is some(last) and last.at > escape.start { _ = landmarks.pop() }
+      landmarks.push(Landmark { at: text.size, in_original: done })
+    }
+  }
+
+  Unescaped { text, landmarks }
+}
+
+// Returns where the character that begins at `at` began in the original.
+pub fn Unescaped.place_of(self, at: Size) -> Size {
+  last = @landmarks[..@landmarks.partition_point(it => it.at <= at)].last() else return at
+  last.in_original + at - last.at
+}
+
+// Reads the escape that ends a text which has no other.
+fn final_escape(text: [u8]) -> Escape? {
+  if text.last() == ';' {
+    start = try text[..text.size - 1].find_last_where(byte => not name_bytes.has(byte))
+    return if text[start] == '&' { reference_at(text, start) } else { none }
+  }
+
+  size = if text.get(text.size - 2) == '\\' { 2 } else { 6 }
+  if text.get(text.size - size) == '\\' {
+    backslash_escape_at(text, text.size - size)
+  } else {
+    none
+  }
+}
+
 fn find_all(text: [u8], lead: u8, escape_at: fn(Size) -> Escape?) -> List<Escape> {
   var escapes = List<Escape>(), at = 0
   while text[at..].find(lead) is some(offset) {

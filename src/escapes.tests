@@ -17,3 +17,9 @@ test decode_backslashes {
   `\ud83d! \ud83d\u0041`   => "\u{fffd}! \u{fffd}A"
   `C:\new\users\u12 \`     => `C:\new\users\u12 \`
 }
+
+test "every layer comes off, and each character keeps its place" {
+  plain = unescape_fully(`é&amp;lt&#59;\\u0026#233;\&quot;&x;`)
+  expect plain.text == `é<é"&x;`
+  expect [0, 2, 3, 5, 6, 9].map(at => plain.place_of(at)) == [0, 2, 14, 26, 33, 36]
+}

@@ -1,4 +1,4 @@
-// Divides Markdown or plain text into prose, markup and code. Bullets, blank lines and blocks of
+// Divides Markdown or plain text into prose, markup and code. Bullets, blank lines and indented
 // code belong to no piece.
 import ./html_layout
 import ./markdown_lines { Line, fence_end, line_at, line_end }
@@ -56,8 +56,12 @@ fn Divider.add_block(edit self, start: Size) -> Size {
   }
 
   match line.kind {
-    :blank | :indented | :command => line.end
-    :fence => fence_end(@article, line)
+    :blank | :indented => line.end
+    :command | :fence => {
+      end = if line.kind is :fence { fence_end(@article, line) } else { line.end }
+      @pieces.push(Piece { start: line.body, end, kind: :code })
+      end
+    }
     :single | :text => @add_paragraph(line)
     :definition => {
       // The name is prose, so that it's repaired along with the links that use it.

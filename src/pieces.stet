@@ -3,8 +3,9 @@ import ./syntax { Syntax }
 
 pub type Kind =
   | prose(Syntax)
-  | code      // never looked at
-  | markup    // a tag, a link's target or front matter
-  | unclosed  // follows a tag or a link that never ends, so it may or may not be prose
+  | escaped_code(Syntax)  // an example whose tags were escaped, which is judged but never changed
+  | code                  // never looked at
+  | markup                // a tag, a link's target or front matter
+  | unclosed              // follows a tag or a link that never ends, so it may or may not be prose
 
 pub data Piece { start: Size, end: Size, kind: Kind } where start <= end

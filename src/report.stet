@@ -26,13 +26,14 @@ pub type Step = entities(Escaping) | backslashes(Escaping) | misread(Misreading)
 pub data Escaping { spellings: Map<Text, Text> }
 pub data Misreading { written_as: Text, read_as: Text }
 
-pub table Reason  | explanation: Str {
-  lost            | "characters were lost outright"
-  tied            | "the evidence is tied"
-  would_be_markup | "a repair would turn text into markup"
-  unexplained     | "no short chain of damage explains it"
-  inside_markup   | "the damage is inside markup"
-  after_unclosed  | "the damage follows a tag or a link that isn't closed"
+pub table Reason      | explanation: Str {
+  lost                | "characters were lost outright"
+  tied                | "the evidence is tied"
+  would_be_markup     | "a repair would turn text into markup"
+  unexplained         | "no short chain of damage explains it"
+  inside_markup       | "the damage is inside markup"
+  inside_escaped_code | "the damage is in a code example whose tags were escaped"
+  after_unclosed      | "the damage follows a tag or a link that isn't closed"
 }
 
 pub Report is Json
@@ -59,12 +60,13 @@ fn stretch_of(finding: Finding, line: Int, original: Str) -> Stretch {
 }
 
 table reason_of(flag: Flag) -> Reason {
-  :lost            => :lost
-  :tied(_)         => :tied
-  :would_be_markup => :would_be_markup
-  :unexplained     => :unexplained
-  :inside_markup   => :inside_markup
-  :after_unclosed  => :after_unclosed
+  :lost                => :lost
+  :tied(_)             => :tied
+  :would_be_markup     => :would_be_markup
+  :unexplained         => :unexplained
+  :inside_markup       => :inside_markup
+  :inside_escaped_code => :inside_escaped_code
+  :after_unclosed      => :after_unclosed
 }
 
 fn step_of(layer: Layer) -> Step {

@@ -17,6 +17,7 @@ pub type Flag =
   | would_be_markup             // the only repairs aren't safe
   | unexplained                 // no chain removes all of the damage
   | inside_markup               // the damage is in a tag, a link or front matter
+  | inside_escaped_code         // the damage is in a code example whose tags were escaped
   | after_unclosed              // the damage follows a tag or a link that never ends
 
 pub type Outcome = repaired(Repair) | flagged(Flag)

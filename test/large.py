@@ -13,6 +13,8 @@ ARTICLES = {
     "backticks": "a \\`` " * COUNT,
     "open tags": "a <code> <!-- <b\n\n" * COUNT,
     "closed tags": "<b>Ã©</b>" * COUNT,
+    "escaped examples": "&lt;tt&gt;a&lt;/tt&gt; b " * COUNT,
+    "escaped open tags": "&lt;pre&gt;\n\n" * COUNT + "&lt;/pre&gt;",
     "links": "[a](b " * COUNT,
     "nested lists": "- " * COUNT + "a" + "\n" * COUNT,
 }
