@@ -131,3 +131,17 @@ test "an example whose tags were escaped is left alone, and flagged if damaged" 
       == (0, "{sound}<p>A lone &lt;pre&gt; isn’t an example.</p>\n")
   })
 }
+
+test "an ASCII page in an older encoding stays ASCII" with scenarios {
+  with_tool(() => {
+    latin = "<meta charset=\"iso-8859-1\">\n"
+    expect run_on(:html, "{latin}<p>The caf&eacute; Q&amp;amp;A</p>\n")
+      == (0, "{latin}<p>The caf&eacute; Q&amp;A</p>\n")
+
+    windows = "<meta http-equiv=\"Content-Type\" content=\"text/html; charset=windows-1252\">\n"
+      + "<p>It&acirc;&euro;&trade;s here.</p>\n"
+    result = run_command("--format html", input: "{windows}<p>It&amp;rsquo;s there.</p>\n")
+    expect result.exit_code == 1 and result.stdout == "{windows}<p>It&rsquo;s there.</p>\n"
+    expect result.stderr.contains("encoding") and result.stderr.contains("windows-1252")
+  })
+}
