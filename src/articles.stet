@@ -1,4 +1,5 @@
 // Repairs a whole article.
+import ./encodings { older_encoding }
 import ./escaped_code
 import ./html_layout
 import ./markdown_layout
@@ -25,6 +26,9 @@ pub fn repair(format: Format, article: Str) -> Repaired {
 
   // The article has exactly as many tags as it had.
   claim tag_count(result.text.bytes) == tag_count(article.bytes)
+
+  // An ASCII page that declares an older encoding is still ASCII, so no browser can misread it.
+  claim if format is :html and older_encoding(article) is not none { result.text.bytes.is_ascii() }
 
   findings = findings_in(format, article)
   Repaired { text: rewrite.apply(article, findings), findings }

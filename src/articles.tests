@@ -141,6 +141,42 @@ test "a browser shows a repaired page as it was written" (sentence: Sentence, sy
   expect html.unescape(repaired(:html, page)) == "<p>{recovered(:html, sentence, systems)}</p>"
 }
 
+// Writes the text in ASCII, as a page in any encoding can hold it.
+fn as_ascii_html(text: Str) -> Text {
+  text.char_list().map(c => if Int(c) < 128 and c != '&' { "{c}" } else { "&#{Int(c)};" }).join("")
+}
+
+table Separator | text: Str {
+  nothing       | ""
+  space         | " "
+  bracket       | " <"
+  paragraph     | "<p>"
+}
+
+type Parts = List<(Sentence, Systems)> where it.size <= 4
+
+// What a page in UTF-8 shows once it's repaired is what this one should show.
+test "a browser that reads a page as Latin-1 sees every repair that ASCII can hold" (
+  parts: Parts,
+  separator: Separator,
+) {
+  sentences = parts.map(((sentence, systems)) => as_ascii_html(mangled(sentence, systems)))
+  body = sentences.join(separator.text)
+  page = "<meta charset=latin1>{body}"
+  output = repaired(:html, page)
+  expect output.bytes.is_ascii()
+
+  // The others leave clumps or \u codes where a letter belongs.
+  is_repairable = parts.all(((_, systems)) => {
+    systems.all(system => system is :html_escaper | :numeric_escaper | :add_slashes)
+  })
+
+  if is_repairable or flags(:html, page).is_empty() {
+    expect html.unescape(Text.from_latin1(output))
+      == "<meta charset=latin1>" + html.unescape(repaired(:html, body))
+  }
+}
+
 // Systems that escape angle brackets, and so the tags around an example.
 type TagEscaper = named | decimal | opening_only | all_punctuation | json
 type TagEscapers = List<TagEscaper> where 1 <= it.size <= 3
