@@ -6,6 +6,10 @@
 - **What format are the articles in?** The spec doesn't say, and it matters, since `&amp;` is damage
   in plain text and correct in HTML. Plain text, Markdown and HTML are all read, each by its own
   rules.
+- **What about a page in an older encoding that already has characters outside ASCII?** The ticket
+  has it repaired like a UTF-8 page, so a correct `&eacute;` there can still become a raw `é`, which
+  that encoding would spoil. So can one on a page whose encoding comes only from its server or its
+  `<?xml ?>` line. Rule 7 is taken not to cover those pages.
 
 ## Rules that must always hold
 1. Applying the reported damage to a repaired stretch gives back the original exactly.
@@ -14,6 +18,8 @@
 4. Code examples are left alone, even when their tags were escaped.
 5. Nothing changes without being reported, and text that shows no damage doesn't change.
 6. The original articles are never overwritten.
+7. A repair never spoils a character that a browser showed correctly. So an ASCII page that declares
+   an encoding other than UTF-8 stays ASCII, and its declaration never changes.
 
 ## Other rules
 - A stretch is repaired completely or not at all.
@@ -34,6 +40,11 @@
 - Markdown keeps its own backslashes, as in `\*`, and one layer of references for any ASCII character
   but `'`, `"` and `&`. A reference for an invisible character, such as `&nbsp;`, isn't evidence of
   damage there. A paragraph that begins with a tag keeps one layer of references, as HTML does.
+- A page's encoding is the first that a real `<meta>` names, wherever that is. Any name but one of
+  UTF-8's counts as an older encoding, even one that browsers don't know.
+- On an ASCII page in an older encoding, a repair that isn't ASCII is made word by word, or between a
+  word's references, with as few layers undone as will show correctly. A word that would need a new
+  reference, such as `caf\u00e9`, is flagged whole.
 - Input with an unknown name is HTML if it begins with `<!doctype html` or `<html`.
 - A reference needs its semicolon, and `\n` and `\t` aren't taken for escapes.
 - A doubled backslash alone isn't evidence. After a colon, as in `C:\\Temp`, it's a tie, except in

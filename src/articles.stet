@@ -9,6 +9,7 @@ import ./rewrite { fits, rewritten, tag_count }
 import ./search { Flag }
 import ./signs
 import ./syntax { Syntax }
+import ./within_ascii
 
 pub table Format | syntax: Syntax {
   text           | :text
@@ -30,7 +31,11 @@ pub fn repair(format: Format, article: Str) -> Repaired {
   // An ASCII page that declares an older encoding is still ASCII, so no browser can misread it.
   claim if format is :html and older_encoding(article) is not none { result.text.bytes.is_ascii() }
 
-  findings = findings_in(format, article)
+  var findings = findings_in(format, article)
+  if format is :html and older_encoding(article) is some(encoding) {
+    findings = findings.flat_map(finding => within_ascii.confine(finding, encoding))
+  }
+
   Repaired { text: rewrite.apply(article, findings), findings }
 }
 

@@ -55,6 +55,15 @@ test "damage where it isn't safe to repair is flagged" {
   expect flags(:markdown, "If x<y then it\\'s less") == [:after_unclosed]
 }
 
+test "only an HTML page that's all ASCII is held to its older encoding" {
+  body = "caf&eacute; Q&amp;amp;A"
+  expect repaired(:html, "<meta charset=utf-8>{body}") == "<meta charset=utf-8>café Q&amp;A"
+  expect repaired(:html, "<meta charset=latin1>é<p>{body}")
+    == "<meta charset=latin1>é<p>café Q&amp;A"
+  expect repaired(:markdown, "<meta charset=latin1>\n\ncaf&eacute;")
+    == "<meta charset=latin1>\n\ncafé"
+}
+
 test guess_format {
   "a.TXT", "<html>"       => :text
   "a.htm", "a"            => :html
@@ -291,6 +300,15 @@ const fragments: List<Text> = [
 
 fn tags_in(page: Str) -> List<html.Token> {
   html.tokens(page).filter(token => token is not :text(_))
+}
+
+test "a hostile page in an older encoding stays ASCII, and keeps its tags" (choices: List<u8>) {
+  body = choices
+    .map(choice => fragments[Int(choice) % fragments.size])
+    .map(fragment => if fragment.bytes.is_ascii() { fragment } else { as_ascii_html(fragment) })
+  page = "<meta charset=latin1>{body.join("")}"
+  output = repaired(:html, page)
+  expect output.bytes.is_ascii() and tags_in(output) == tags_in(page)
 }
 
 test "hostile articles keep their tags, and any damage that's left is flagged" (

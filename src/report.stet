@@ -20,6 +20,7 @@ pub data Stretch {
   damage: List<Step>? = none,
   flag: Reason? = none,
   readings: List<Text>? = none,
+  encoding: Text? = none,
 }
 
 pub type Step = entities(Escaping) | backslashes(Escaping) | misread(Misreading)
@@ -34,6 +35,7 @@ pub table Reason      | explanation: Str {
   inside_markup       | "the damage is inside markup"
   inside_escaped_code | "the damage is in a code example whose tags were escaped"
   after_unclosed      | "the damage follows a tag or a link that isn't closed"
+  page_encoding       | "the page's encoding would spoil a repair that isn't ASCII"
 }
 
 pub Report is Json
@@ -55,6 +57,7 @@ fn stretch_of(finding: Finding, line: Int, original: Str) -> Stretch {
   match finding.outcome {
     :repaired(made) => Stretch { ..place, repaired: made.after, damage: made.chain.map(step_of) }
     :flagged(:tied(readings)) => Stretch { ..place, flag: :tied, readings }
+    :flagged(:page_encoding(encoding)) => Stretch { ..place, flag: :page_encoding, encoding }
     :flagged(flag) => Stretch { ..place, flag: reason_of(flag) }
   }
 }
@@ -67,6 +70,7 @@ table reason_of(flag: Flag) -> Reason {
   :inside_markup       => :inside_markup
   :inside_escaped_code => :inside_escaped_code
   :after_unclosed      => :after_unclosed
+  :page_encoding(_)    => :page_encoding
 }
 
 fn step_of(layer: Layer) -> Step {
@@ -109,6 +113,7 @@ pub fn Stretch.explanation(self, file: Str) -> Text {
   original = if @flag == :after_unclosed { @original.cut('\n').0 } else { @original[..] }
   var lines: List<Text> = ["{shown(file)}:{@line}: {verdict}", "  was: {shown(original)}"]
   if @repaired is some(text) { lines.push("  now: {shown(text)}") }
+  if @encoding is some(name) { lines.push("  encoding: {shown(name)}") }
   if @readings is some(readings) {
     for reading in readings { lines.push("  could be: {shown(reading)}") }
   }

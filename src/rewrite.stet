@@ -14,10 +14,18 @@ pub fn apply(article: Str, findings: [Finding]) -> Text {
   // No tag is gained or lost, even where a repair meets the text beside it.
   claim tag_count(result.bytes) == tag_count(article.bytes)
 
+  // Only a repair can bring in a character that's outside ASCII.
+  claim if article.bytes.is_ascii() and findings.all(it => writes_ascii(it)) {
+    result.bytes.is_ascii()
+  }
+
   var output = "", done = 0
   for index, finding in findings {
     invariant done == end_of(findings[..index]) and done <= article.size
     invariant output.bytes == rewritten_so_far(article.bytes, findings[..index])
+    invariant if article.bytes.is_ascii() and findings.all(it => writes_ascii(it)) {
+      output.bytes.is_ascii()
+    }
 
     // The output so far has the tags of the input so far, and both or neither end with a <.
     invariant has_same_tags(output.bytes, article.bytes[..done])
@@ -65,6 +73,13 @@ spec fn rewritten_so_far(article: [u8], findings: [Finding]) -> [u8] {
 pub spec fn fits(article: [u8], finding: Finding) -> Bool {
   match finding.outcome {
     :repaired(made) => made.before.bytes == between(article, finding.start, finding.end)
+    :flagged(_) => true
+  }
+}
+
+pub spec fn writes_ascii(finding: Finding) -> Bool {
+  match finding.outcome {
+    :repaired(made) => made.after.bytes.is_ascii()
     :flagged(_) => true
   }
 }

@@ -15,6 +15,8 @@ ARTICLES = {
     "closed tags": "<b>Ã©</b>" * COUNT,
     "escaped examples": "&lt;tt&gt;a&lt;/tt&gt; b " * COUNT,
     "escaped open tags": "&lt;pre&gt;\n\n" * COUNT + "&lt;/pre&gt;",
+    "older encoding": "<meta charset=latin1>" + "caf&eacute;&amp;amp;Q &Atilde;&copy; " * COUNT,
+    "older encoding, one word": "<meta charset=latin1>" + "&eacute;&amp;amp;" * COUNT,
     "links": "[a](b " * COUNT,
     "nested lists": "- " * COUNT + "a" + "\n" * COUNT,
 }
