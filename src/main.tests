@@ -145,3 +145,19 @@ test "an ASCII page in an older encoding stays ASCII" with scenarios {
     expect result.stderr.contains("encoding") and result.stderr.contains("windows-1252")
   })
 }
+
+test "an apostrophe that left only its â behind is flagged as lost" with scenarios {
+  with_tool(() => {
+    clicks = "Donât click âSaveâ until itâs ready.\n"
+    result = run_command("--format text", input: clicks)
+    expect result.exit_code == 1 and result.stdout == clicks and result.stderr.contains("lost")
+
+    likes = "Itâs the cafÃ© that youâll like.\n\n"
+    mixed = run_command("--format markdown", input: "{likes}Itâ€™s open.\n")
+    expect mixed.exit_code == 1 and mixed.stdout == "{likes}It’s open.\n"
+    expect mixed.stderr.contains("lost")
+
+    good = "Le mât est pâle. Cât costă?\n\n"
+    expect run_on(:text, "{good}Le dÃ©gÃ¢t du mÃ¢t.\n") == (0, "{good}Le dégât du mât.\n")
+  })
+}
