@@ -150,6 +150,47 @@ test "a browser shows a repaired page as it was written" (sentence: Sentence, sy
   expect html.unescape(repaired(:html, page)) == "<p>{recovered(:html, sentence, systems)}</p>"
 }
 
+table Contraction | text: Str {
+  it_is           | "It’s"
+  cafe_is         | "café’s"
+  she_would       | "she’d"
+  you_will        | "you’ll"
+  we_are          | "We’re"
+  i_have          | "I’ve"
+  do_not          | "don’t"
+  i_am            | "I’m"
+}
+
+table Setting | before: Str | after: Str {
+  alone       | ""          | ""
+  sentence    | "So "       | " in the café."
+  quoted      | `Say "`     | `", please`
+  emphasized  | "_"         | "_"
+  line_end    | "("         | "\nQ&A)"
+}
+
+// What a system does with the control characters that are left when UTF-8 is read as Latin-1.
+table Loser | replacement: Str {
+  drops     | ""
+  asks      | "?"
+  replaces  | "\u{fffd}"
+}
+
+test "a contraction that lost part of its apostrophe is flagged, whatever came after" (
+  contraction: Contraction,
+  setting: Setting,
+  loser: Loser,
+  systems: Systems,
+  format: Format,
+) {
+  var article = System.latin_1.mangle("{setting.before}{contraction.text}{setting.after}")
+    .replace("\u{80}\u{99}", loser.replacement.repeat(2))
+  for system in systems { article = system.mangle(article) }
+
+  expect repaired(format, article) == article
+  expect flags(format, article) == [:lost]
+}
+
 // Writes the text in ASCII, as a page in any encoding can hold it.
 fn as_ascii_html(text: Str) -> Text {
   text.char_list().map(c => if Int(c) < 128 and c != '&' { "{c}" } else { "&#{Int(c)};" }).join("")
