@@ -24,6 +24,8 @@
 ## Other rules
 - A stretch is repaired completely or not at all.
 - A loss holds back its whole stretch. Where words are judged one by one, a tie holds back one word.
+- For the rule on `itâs`, a word is a run of letters in any script, with their accents. The endings
+  count only in the case that README.md gives, so `DONâT` isn't noticed.
 - Where layers could have come in either order with the same result, one order is reported. Where
   several code pages give the same text, the likeliest is reported.
 - Code is anything in backticks or a fence, an indented block, a line that begins with `$ `, a

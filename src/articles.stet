@@ -56,11 +56,15 @@ fn examine(format: Format, piece: Piece, text: Str) -> List<Finding> {
 
     // Attributes and front matter have backslashes of their own, and one layer of references.
     :markup if signs.has_damage(:html, text.replace(`\`, "")) => :inside_markup
-    :unclosed if signs.has_damage(format.syntax, text) or signs.has_loss(text) => :after_unclosed
+    :unclosed if shows_damage_or_loss(format.syntax, text) => :after_unclosed
     :code | :escaped_code(_) | :markup | :unclosed => return []
   }
 
   [Finding { start: piece.start, end: piece.start + text.trim_end().size, outcome: :flagged(flag) }]
+}
+
+fn shows_damage_or_loss(syntax: Syntax, text: Str) -> Bool {
+  signs.has_damage(syntax, text) or signs.has_loss(signs.visible(syntax, text))
 }
 
 table format_of_extension(extension: Str) -> Format? {

@@ -53,6 +53,7 @@ test "damage where it isn't safe to repair is flagged" {
   expect flags(:html, `<a href="?a&amp;b" onclick="f('it\'s')">`) == []
   expect flags(:markdown, "[a](?b&amp;amp;c)") == [:inside_markup]
   expect flags(:markdown, "If x<y then it\\'s less") == [:after_unclosed]
+  expect flags(:html, "If x<y then it&acirc;s less") == [:after_unclosed]
 }
 
 test "only an HTML page that's all ASCII is held to its older encoding" {
@@ -183,12 +184,17 @@ test "a contraction that lost part of its apostrophe is flagged, whatever came a
   systems: Systems,
   format: Format,
 ) {
-  var article = System.latin_1.mangle("{setting.before}{contraction.text}{setting.after}")
-    .replace("\u{80}\u{99}", loser.replacement.repeat(2))
+  remains = System.latin_1.mangle("’").replace("\u{80}\u{99}", loser.replacement.repeat(2))
+  word = contraction.text.replace("’", remains)
+  var article = setting.before + word + System.latin_1.mangle(setting.after)
   for system in systems { article = system.mangle(article) }
 
   expect repaired(format, article) == article
   expect flags(format, article) == [:lost]
+}
+
+test "a loss straight after a clump isn't after a letter, but the word is still flagged" {
+  expect flags(each(Format.all), "cafÃ©âs") == [:unexplained]
 }
 
 // Writes the text in ASCII, as a page in any encoding can hold it.

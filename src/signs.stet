@@ -78,6 +78,8 @@ pub fn has_loss(seen: Str) -> Bool {
     or seen.contains("ï¿½")
     or has_lost_apostrophe(seen)
     or has_cut_clump(seen)
+    // The end of a word may only be where its next letter was escaped, as in blâs&eacute;.
+    or (has_dropped_apostrophe(seen) and has_dropped_apostrophe(escapes.unescape_fully(seen).text))
 }
 
 const letters = ascii_set_where(c => c.is_letter())
@@ -91,6 +93,38 @@ fn has_lost_apostrophe(seen: [u8]) -> Bool {
     end = seen.skip(start, letters)
     contraction_endings.any(ending => ending.bytes == seen[start..end]) and seen.get(end) != '='
   })
+}
+
+// Finds itâs and donât, where only the first character of a clump is left. Since â is a real letter
+// too, as in mât and âme, only a few endings of a word count.
+fn has_dropped_apostrophe(seen: Str) -> Bool {
+  seen.bytes.find_all_bytes("â").any(at => {
+    start = at + "â".size
+    end = seen.bytes.skip(start, letters)
+    stem = seen[..at]
+    is_contraction = match seen[start..end] {
+      "s" | "d" | "ll" | "re" | "ve" => ends_with_letter(stem)
+      "t" => stem.ends_with("n")
+      "m" => stem.strip_suffix("I") is some(earlier) and not ends_with_letter(earlier)
+      else => false
+    }
+
+    is_contraction and not starts_with_letter(seen[end..])
+  })
+}
+
+fn starts_with_letter(text: Str) -> Bool {
+  var rest = text
+  rest.next_char() is some(character) and is_letter_or_accent(character)
+}
+
+fn ends_with_letter(text: Str) -> Bool {
+  var rest = text
+  rest.next_back() is some(character) and is_letter_or_accent(character)
+}
+
+fn is_letter_or_accent(character: Char) -> Bool {
+  unicode.is_letter(character) or unicode.category(character) is :nonspacing_mark
 }
 
 // Finds the start of a common clump without its end. Systems drop the control characters in a

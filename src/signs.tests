@@ -43,3 +43,20 @@ test has_loss {
   "Why?Then page?s=1 or page?id" => false
   "IRMÃ E"                       => false
 }
+
+test "a word that ends like a contraction with â for its apostrophe is a loss" {
+  word =
+    each("itâs", "Iâd", "youâll", "weâre", "Iâve", "donât", "nât", "Iâm", "caféâs", "cafe\u{301}âs")
+  expect has_loss(each("", "a ", "(") + word + each("", " a", ".", "-a", "&nbsp;a", `\"`))
+}
+
+test "any other â is a letter" {
+  expect not has_loss(
+    each(
+      "mât dégât cât pâle âme",
+      "âs 1990âs âSaveâ a â b",
+      "pâsé blâs&eacute; blâs\\u00e9 renâtre",
+      "Siâm XIâm Iâme",
+    )
+  )
+}
