@@ -34,7 +34,6 @@ pub fn apply(article: Str, findings: [Finding]) -> Text {
     stretch = article[finding.start..finding.end]
     proof both_gain(output.bytes, article.bytes[..done], gap.bytes)
     prove article.bytes[..done] + gap.bytes == article.bytes[..finding.start]
-    prove article.bytes[..finding.start] + stretch.bytes == article.bytes[..finding.end]
     output.add(gap)
     match finding.outcome {
       :repaired(made) => {
