@@ -31,22 +31,25 @@
 - Code is anything in backticks or a fence, an indented block, a line that begins with `$ `, a
   comment, or an element such as `<code>`, `<pre>`, `<kbd>` or `<script>`. In an HTML article, only
   comments and elements count. Damage in code isn't reported.
-- A code element whose tags were escaped, in any way and to any depth, stays as it is from its opening
-  tag through its closing tag, in every format. It's flagged as one stretch if anything in it, tags
-  included, would be repaired or flagged as prose.
+- A code element whose tags were escaped, in any way and to any depth, stays as it is from its
+  opening tag through its closing tag, in every format. It's flagged as one stretch if anything in
+  it, tags included, would be repaired or flagged as prose.
 - An escaped opening tag is prose if no escaped closing tag of its name comes after it. If the later
   ones all belong to other examples, it's kept with the first of those, along with the text between.
 - An escaped opening tag begins no example if it's in backticks, a fence, a `$ ` line, a comment, a
   real code element or markup. Indentation doesn't stop it, and a closing tag counts wherever it is.
+- A lone backtick or fence in such an example still pairs with a later one, as it does in a
+  renderer, so what's between them is code.
 - In plain text, any line that's indented by four spaces or a tab is code.
-- Markdown keeps its own backslashes, as in `\*`, and one layer of references for any ASCII character
-  but `'`, `"` and `&`. A reference for an invisible character, such as `&nbsp;`, isn't evidence of
-  damage there. A paragraph that begins with a tag keeps one layer of references, as HTML does.
+- Markdown keeps its own backslashes, as in `\*`, and one layer of references for any ASCII
+  character but `'`, `"` and `&`. A reference for an invisible character, such as `&nbsp;`, isn't
+  evidence of damage there. A paragraph that begins with a tag keeps one layer of references, as
+  HTML does.
 - A page's encoding is the first that a real `<meta>` names, wherever that is. Any name but one of
   UTF-8's counts as an older encoding, even one that browsers don't know.
-- On an ASCII page in an older encoding, a repair that isn't ASCII is made word by word, or between a
-  word's references, with as few layers undone as will show correctly. A word that would need a new
-  reference, such as `caf\u00e9`, is flagged whole.
+- On an ASCII page in an older encoding, a repair that isn't ASCII is made word by word, or between
+  a word's references, with as few layers undone as will show correctly. A word that would need a
+  new reference, such as `caf\u00e9`, is flagged whole.
 - Input with an unknown name is HTML if it begins with `<!doctype html` or `<html`.
 - A reference needs its semicolon, and `\n` and `\t` aren't taken for escapes.
 - A doubled backslash alone isn't evidence. After a colon, as in `C:\\Temp`, it's a tie, except in
