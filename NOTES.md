@@ -55,7 +55,8 @@
 - A doubled backslash alone isn't evidence. After a colon, as in `C:\\Temp`, it's a tie, except in
   Markdown.
 - A code that stands alone as a word is a tie if its stretch talks about escaping or encodings, or
-  also has the character that it stands for as a word.
+  also has the character that it stands for as a word. Punctuation around either doesn't matter. In
+  Markdown, `&copy;` counts as that character beside `&amp;copy;`.
 - An escaped ASCII control character, such as `&#13;`, is never restored.
 - A folder's articles are the files with a known extension. Other files, links and hidden folders
   are neither read nor copied. An article that can't be read or written doesn't stop the others.

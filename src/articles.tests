@@ -197,6 +197,72 @@ test "a loss straight after a clump isn't after a letter, but the word is still 
   expect flags(each(Format.all), "cafÃ©âs") == [:unexplained]
 }
 
+table Symbol | character: Str | name: Str {
+  copyright  | "©"            | "&copy;"
+  accent     | "é"            | "&eacute;"
+  dash       | "—"            | "&mdash;"
+  ampersand  | "&"            | "&amp;"
+  quote      | `"`            | "&quot;"
+  apostrophe | "'"            | "&apos;"
+}
+
+type Notation = named | decimal | hexadecimal | json
+
+fn Symbol.code(self, notation: Notation) -> Text {
+  number = Int(@character.char_list()[0])
+  match notation {
+    :named => @name
+    :decimal => "&#{number};"
+    :hexadecimal => "&#x{number.hex(2)};"
+    :json => "\\u{number.hex(4)}"
+  }
+}
+
+// Sentences that show a code on purpose. `word` is the one that has the code.
+table Lesson    | before: Str           | word: Str | after: Str {
+  symbol_first  | "To show %, write "   | "@"       | " here."
+  symbol_last   | "Write "              | "@,"      | " and get %."
+  bracketed     | "The sign (%)\nis "   | "(@)"     | ""
+  about_escapes | "It gets escaped as " | "@."      | ""
+  about_entity  | ""                    | "@"       | " is an Entity."
+}
+
+table Block | before: Str | after: Str {
+  bare      | ""          | ""
+  tagged    | "<p>"       | "</p>"
+  bulleted  | "- "        | ""
+  after_tag | "a<br>"     | ""
+}
+
+test "a code that's shown on purpose stays as it is and is flagged as a tie, in every format" (
+  symbol: Symbol,
+  notation: Notation,
+  lesson: Lesson,
+  block: Block,
+  format: Format,
+) {
+  is_html = format is :html or (format is :markdown and block is :tagged)
+  ampersand = if is_html { "&amp;" } else { "&" }
+  word = lesson.word.replace("@", symbol.code(notation).replace("&", ampersand))
+  sentence =
+    "{lesson.before}{word}{lesson.after}".replace("%", symbol.character.replace("&", ampersand))
+
+  paragraph = "{block.before}{sentence}{block.after}"
+  article = "Itâ€™s\n\n{paragraph}\n\ncafÃ©"
+  outcome = repair(format, article)
+  expect outcome.text == "It’s\n\n{paragraph}\n\ncafé"
+
+  [_, Finding { start, end, outcome: :flagged(flag) }, _] = outcome.findings else panic("no flag")
+  expect article[start..end] == word
+
+  // HTML can't hold the bare & that \u0026 would leave, so there's no second reading to tie with.
+  if is_html and symbol is :ampersand and notation is :json {
+    expect flag == :would_be_markup
+  } else {
+    expect flag is :tied([first, second]) and first == word and second != word
+  }
+}
+
 // Writes the text in ASCII, as a page in any encoding can hold it.
 fn as_ascii_html(text: Str) -> Text {
   text.char_list().map(c => if Int(c) < 128 and c != '&' { "{c}" } else { "&#{Int(c)};" }).join("")

@@ -18,7 +18,8 @@ const escaping_terms: List<Text> = ["entity", "entities", "escap", "encod", "gar
 // What the rest of a run says about a word in it.
 data Context {
   is_about_escaping: Bool,
-  lone_characters: Set<Text>,  // such as the last word of "Write &amp; for &."
+  lone_characters: Set<Char>,        // such as the last word of "Write &amp; for &."
+  referenced_characters: Set<Char>,  // those that Markdown shows for a word such as &copy;
   has_bare_single_quote: Bool,
   has_bare_double_quote: Bool,
 }
@@ -32,17 +33,17 @@ pub fn examine(syntax: Syntax, run: Str, offset: Size) -> List<Finding> {
   if outcome is :flagged(:lost) | :flagged(:tied(_)) { return whole }
 
   context = context_of(syntax, stretch)
-  if outcome is :repaired(_) and not context.is_about_escaping { return whole }
+  if outcome is :repaired(made) and not context.may_speak_against_a_word(made) { return whole }
 
+  // A loss holds back the whole stretch, even if only the word by itself reveals it.
   words = examine_words(syntax, stretch, start, context)
+  if words.any(word => word.outcome is :flagged(:lost)) {
+    return [Finding { start, end: start + stretch.size, outcome: :flagged(:lost) }]
+  }
+
   if outcome is :repaired(_) {
     shows_a_code = words.any(word => word.outcome is :flagged(:tied(_)))
     return if shows_a_code { words } else { whole }
-  }
-
-  // A loss holds back the whole stretch, even if only the word by itself reveals it.
-  if words.any(word => word.outcome is :flagged(:lost)) {
-    return [Finding { start, end: start + stretch.size, outcome: :flagged(:lost) }]
   }
 
   if words.is_empty() { whole } else { words }
@@ -64,7 +65,7 @@ fn examine_words(syntax: Syntax, stretch: Str, offset: Size, context: Context) -
 
 fn judge_word(syntax: Syntax, word: Str, context: Context) -> Outcome? {
   outcome = try search.judge(syntax, word)
-  if outcome is :repaired(made) and context.speaks_against(made) {
+  if outcome is :repaired(made) and context.speaks_against(made.before, made.after) {
     return :flagged(:tied([made.before, made.after]))
   }
 
@@ -76,29 +77,61 @@ fn context_of(syntax: Syntax, stretch: Str) -> Context {
   lowered = seen.lower_ascii()
   Context {
     is_about_escaping: escaping_terms.any(term => lowered.contains(term)),
-    lone_characters: Set.of(seen.words().filter_map(word => lone_character(word))),
+    lone_characters: lone_characters_in(seen),
+    referenced_characters: if syntax is :markdown and seen.has('&') {
+      lone_characters_in(escapes.decode_references(seen))
+    } else {
+      Set()
+    },
     has_bare_single_quote: seen.count("'") > seen.count(`\'`),
     has_bare_double_quote: seen.count(`"`) > seen.count(`\"`),
   }
 }
 
+// Judging each word is slow, so the repair of a whole stretch is first compared word for word.
+fn Context.may_speak_against_a_word(self, made: Repair) -> Bool {
+  if @is_about_escaping { return true }
+  var repaired_words = made.after.words()
+  for before in made.before.words() {
+    after = repaired_words.next() else return true
+    if before != after and @speaks_against(before, after) { return true }
+  }
+
+  repaired_words.next() is not none
+}
+
 // Returns whether the rest of the run gives as good a reason to think that the word is as meant.
-fn Context.speaks_against(self, made: Repair) -> Bool {
-  if lone_character(escapes.decode_references(made.after)) is some(character)
-      and (@is_about_escaping or @lone_characters.has(character)) {
+fn Context.speaks_against(self, before: Str, after: Str) -> Bool {
+  if lone_part(escapes.decode_references(after)).chars.any(it => @may_show_code_for(it, before)) {
     return true
   }
 
   // An escaper would have caught the other quotes too, so this may be the end of "C:\My Files\".
-  (@has_bare_double_quote and made.before.contains(`\"`))
-    or (@has_bare_single_quote and has_escaped_quotation_mark(made.before))
+  (@has_bare_double_quote and before.contains(`\"`))
+    or (@has_bare_single_quote and has_escaped_quotation_mark(before))
 }
 
-// Returns the word's one character, if it has no more than that and the punctuation around it.
-fn lone_character(word: Str) -> Text? {
-  if word.char_count() == 1 { return word }
+fn Context.may_show_code_for(self, character: Char, word: Str) -> Bool {
+  @is_about_escaping
+    or @lone_characters.has(character)
+    // Markdown shows &amp;copy; as a code, but &copy; as the character itself.
+    or (@referenced_characters.has(character) and lone_part(escapes.decode_references(word)) == "")
+}
+
+fn lone_characters_in(text: Str) -> Set<Char> {
+  var characters = Set<Char>()
+  for word in text.words() {
+    for character in lone_part(word).chars { characters.add(character) }
+  }
+
+  characters
+}
+
+// Returns the word's one character, if it has no more than that and the punctuation around it. In a
+// word that's all punctuation, any of it may be that character.
+fn lone_part(word: Str) -> Str {
   core = word.trim_chars(punctuation)
-  if core.char_count() == 1 { core } else { none }
+  if core.is_empty() { word } else if core.char_count() == 1 { core } else { "" }
 }
 
 // Finds a \' that isn't an apostrophe in the middle of a word.

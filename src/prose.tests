@@ -42,6 +42,20 @@ test "a code that may be shown on purpose is a tie" {
     == "[Escape isn&#39;t a key => Escape isn't a key]"
 }
 
+test "a code beside its own character is a tie, even where one chain explains the stretch" {
+  expect summary(:html, "To show ©, write &amp;copy; here.") == "[&amp;copy; => tied]"
+  expect summary(:markdown, "Write &amp;lt; for &lt;.") == "[&amp;lt; => tied]"
+  expect summary(:markdown, "Write &amp;copy; for &copy;") == "[&amp;copy; => tied][&copy; => ©]"
+  expect summary(:html, "© 2020 &amp;ndash; now")
+    == "[© 2020 &amp;ndash; now => © 2020 &ndash; now]"
+  expect summary(:markdown, "A &amp; B &amp; C") == "[A &amp; B &amp; C => A & B & C]"
+}
+
+test "a code for a punctuation mark stands alone, even with more punctuation after it" {
+  expect summary(:text, "Escape it as &quot;, always") == "[&quot;, => tied]"
+  expect summary(:text, "For ', write &#39; here") == "[&#39; => tied]"
+}
+
 test "a backslash that may end a path is a tie" {
   expect summary(:text, `Open "C:\My Files\" now`) == `[Files\" => tied]`
   expect summary(:text, `Open 'C:\My Files\'.`) == `[Files\'. => tied]`
