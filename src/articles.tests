@@ -263,6 +263,26 @@ test "a code that's shown on purpose stays as it is and is flagged as a tie, in 
   }
 }
 
+// Each has two readings that score about the same.
+table Doubt | text: Str {
+  polish    | "Å›wiat"
+  capitals  | "AMANHÃ…"
+}
+
+test "two close readings are a tie in every format, under any layers that came after" (
+  doubt: Doubt,
+  systems: Systems,
+  block: Block,
+  format: Format,
+) {
+  var word: Text = doubt.text
+  for system in systems { word = system.mangle(word) }
+
+  article = "{block.before}the {word} menu{block.after}"
+  expect repaired(format, article) == article
+  expect flags(format, article) is [:tied([first, second])] and first != second
+}
+
 // Writes the text in ASCII, as a page in any encoding can hold it.
 fn as_ascii_html(text: Str) -> Text {
   text.char_list().map(c => if Int(c) < 128 and c != '&' { "{c}" } else { "&#{Int(c)};" }).join("")

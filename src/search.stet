@@ -105,6 +105,8 @@ fn reversals_of(syntax: Syntax, reading: Reading) -> List<Reversal> {
     }
 
     tried.push(reversals.undo_entities(text, it => syntax.may_restore(it)))
+  } else if may_hide_misreading(text) {
+    tried.push(reversals.undo_entities(text, it => Int(it) >= 128))
   }
 
   // C:\\Temp may be damaged, or may be what a settings file needs. Offering both readings makes
@@ -120,4 +122,13 @@ fn reversals_of(syntax: Syntax, reading: Reading) -> List<Reversal> {
   }
 
   tried.filter_map(reversal => reversal)
+}
+
+// A clump that proves little can be written with the article's own references, as &Aring;&rsaquo;
+// is.
+fn may_hide_misreading(text: Str) -> Bool {
+  if not text.has('&') { return false }
+  shown = escapes.decode_references(text)
+  not shown.bytes.is_ascii()
+    and CodePage.all.any(page => reversals.undo_misreading(shown, page) is not none)
 }

@@ -59,6 +59,12 @@ test "weak clumps add up" {
   expect repaired(:text, "Å›wiat, Å›lad, Å›roda, Å›wit") == "świat, ślad, środa, świt"
 }
 
+test "HTML's own references don't hide a weak clump" {
+  expect flag(:html, "&Aring;&rsaquo;wiat") == :tied(["&Aring;&rsaquo;wiat", "świat"])
+  expect repaired(:html, "&Aring;&rsaquo;".repeat(4)) == "śśśś"
+  expect judge(:html, "NESCAF&Eacute;&reg; &amp; co") is none
+}
+
 test flag {
   :text, "It&#39;s a caf\u{fffd}"     => :lost
   :text, "It&#39;s a caf&amp;#65533;" => :lost
