@@ -38,8 +38,10 @@
   ones all belong to other examples, it's kept with the first of those, along with the text between.
 - An escaped opening tag begins no example if it's in backticks, a fence, a `$ ` line, a comment, a
   real code element or markup. Indentation doesn't stop it, and a closing tag counts wherever it is.
-- A lone backtick or fence in such an example still pairs with a later one, as it does in a
-  renderer, so what's between them is code.
+- A renderer pairs a lone backtick, fence or open tag in such an example with a later one. The real
+  code after it is still left alone. So is the prose that a renderer would take for code, which is
+  flagged as `after_unclosed` if it shows damage. After more than eight examples that each hide the
+  next in this way, all the rest of the article is treated like that prose.
 - In plain text, any line that's indented by four spaces or a tab is code.
 - Markdown keeps its own backslashes, as in `\*`, and one layer of references for any ASCII
   character but `'`, `"` and `&`. A reference for an invisible character, such as `&nbsp;`, isn't

@@ -1,8 +1,6 @@
 // Repairs a whole article.
 import ./encodings { older_encoding }
-import ./escaped_code
-import ./html_layout
-import ./markdown_layout
+import ./layout
 import ./pieces { Piece }
 import ./prose { Finding }
 import ./rewrite { fits, rewritten, tag_count }
@@ -40,12 +38,7 @@ pub fn repair(format: Format, article: Str) -> Repaired {
 }
 
 fn findings_in(format: Format, article: Str) -> List<Finding> {
-  pieces = match format {
-    :html => html_layout.divide(article)
-    :text | :markdown => markdown_layout.divide(format.syntax, article)
-  }
-
-  escaped_code.set_apart(article, pieces)
+  layout.divide(format.syntax, article)
     .flat_map(piece => examine(format, piece, article[piece.start..piece.end]))
 }
 

@@ -392,6 +392,68 @@ test "however an example's tags were escaped, it's kept and flagged, and the pro
   expect flagged.map(finding => article[finding.start..finding.end]) == [example[..], example[..]]
 }
 
+test "real code is left alone after a lone backtick or fence in an escaped example" {
+  format = each(Format.text, Format.markdown)
+  span = "&lt;code&gt;a ` b&lt;/code&gt; Run `echo \\\"hi\\\"` now."
+  expect repaired(format, span) == span
+  fence = "&lt;pre&gt;\n```\n&lt;/pre&gt;\n\n```\necho \\\"hi\\\"\n```\n"
+  expect repaired(format, fence) == fence
+}
+
+test "prose that such a backtick makes a renderer show as code is flagged, and not changed" {
+  article = "&lt;kbd&gt;`&lt;/kbd&gt; isnâ€™t `Ã©` but itâ€™s"
+  expect repaired(:markdown, article) == "&lt;kbd&gt;`&lt;/kbd&gt; isnâ€™t `Ã©` but it’s"
+  expect flags(:markdown, article) == [:after_unclosed]
+}
+
+// An author's article, part by part. Each % is filled with damaged text.
+table Part      | sketch: Str                    | is_code: Bool {
+  words         | " % "                          | false
+  paragraph     | "\n\n"                         | false
+  span          | " `%` "                        | true
+  double_span   | " `` % ` % `` "                | true
+  element       | " <code>%</code> "             | true
+  fence         | "\n```\n%\n\n%\n```\n"         | true
+  tildes        | "\n~~~\n%\n~~~\n"              | true
+  indented      | "\n\n    %\n\n"                | true
+  command       | "\n$ %\n"                      | true
+  escaped       | " [tt]% `%` %[/tt] "           | true
+  lone_backtick | " [code]% ` %[/code] "         | true
+  lone_pair     | " [kbd]``[/kbd] "              | true
+  lone_fence    | " [pre]\n%\n```sh\n%[/pre] "   | true
+  lone_tildes   | " [pre]\n~~~\n[/pre] "         | true
+  lone_tag      | " [samp]% <a title='%[/samp] " | true
+  lone_comment  | " [samp]<!-- %[/samp] "        | true
+}
+
+type Draft = List<Part> where it.size <= 24
+
+test "whatever the examples before it hold, code is kept, and damaged prose is never passed over" (
+  draft: Draft,
+  is_text: Bool,
+) {
+  var article = "Intro", code = List<Int>(), prose = List<Int>()
+  for part in draft {
+    for index, text in part.sketch.replace("[", "&lt;").replace("]", "&gt;").split('%').list() {
+      if index > 0 {
+        if part.is_code { code.push(article.size) } else { prose.push(article.size) }
+        article.add(`it\'s`)
+      }
+
+      article.add(text)
+    }
+  }
+
+  findings = repair(if is_text { :text } else { :markdown }, article).findings
+  for finding in findings.filter(it => it.outcome is :repaired(_)) {
+    expect not code.any(at => finding.start <= at < finding.end)
+  }
+
+  for at in prose {
+    expect findings.any(finding => finding.start <= at < finding.end)
+  }
+}
+
 const fragments: List<Text> = [
   "<",
   ">",

@@ -2,10 +2,10 @@
 // &lt;code&gt;ls&lt;/code&gt;. A browser takes them for text, so the layouts do too.
 import ./escapes
 import ./html_layout { code_elements }
-import ./pieces { Piece }
+import ./pieces { Piece, overlapping, parts_outside }
 
 // An escaped tag, or all that's from an opening tag through its closing tag.
-data Span {
+pub data Span {
   start: Size,
   end: Size,
   name: Text,
@@ -18,16 +18,15 @@ const letters = ascii_set_where(c => c.is_letter())
 const blanks = ascii_set(" \t\r\n\u{c}")
 
 // Makes each example a piece of its own. The other pieces only shrink, so nothing becomes prose.
-pub fn set_apart(article: Str, take pieces: List<Piece>) -> List<Piece> {
-  examples = examples_in(article, pieces).filter_map(example => as_piece(example, pieces))
-  if examples.is_empty() { return pieces }
-  (pieces.flat_map(piece => parts_outside(piece, examples)) + examples).sorted_by(it => it.start)
+pub fn set_apart(examples: [Span], pieces: [Piece]) -> List<Piece> {
+  kept = examples.filter_map(example => as_piece(example, pieces))
+  (pieces.flat_map(piece => parts_outside(piece, kept)) + kept).sorted_by(it => it.start)
 }
 
 // Returns the outermost elements, in order and apart from each other.
-fn examples_in(article: Str, pieces: [Piece]) -> List<Span> {
+pub fn examples_among(elements: [Span], pieces: [Piece]) -> List<Span> {
   var examples = List<Span>()
-  for element in elements_of(tags_in(article)) {
+  for element in elements {
     if edit examples.last() is some(outer) and element.start < outer.end {
       // A tag that's escaped more deeply than the example's own is just what the example shows.
       if element.bracket_size <= outer.bracket_size { outer.end = max(outer.end, element.end) }
@@ -58,26 +57,11 @@ fn as_piece(example: Span, pieces: [Piece]) -> Piece? {
   none
 }
 
-fn parts_outside(piece: Piece, examples: [Piece]) -> List<Piece> {
-  var parts = List<Piece>(), start = piece.start
-  for example in overlapping(examples, piece.start, piece.end) {
-    if start < example.start { parts.push(Piece { ..piece, start, end: example.start }) }
-    start = example.end
-  }
-
-  if start < piece.end { parts.push(Piece { ..piece, start }) }
-  parts
-}
-
-fn overlapping(pieces: [Piece], start: Int, end: Int) -> [Piece] {
-  rest = pieces[pieces.partition_point(piece => piece.end <= start)..]
-  rest[..rest.partition_point(piece => piece.start < end)]
-}
-
 // Pairs each opening tag with a closing tag, allowing for nesting. One that was escaped alike is
 // preferred, but paragraphs of one example may have gone through different systems. An opening tag
 // that's left over shares the end of the next element of its name.
-fn elements_of(tags: [Tag]) -> List<Span> {
+pub fn elements_in(article: Str) -> List<Span> {
+  tags = tags_in(article)
   var ends_by_spelling = Map<(Text, Int), List<Size>>(), ends_by_name = Map<Text, List<Size>>()
   var next_ends = Map<Text, Size>(), elements = List<Span>()
   for tag in reverse tags {

@@ -1,17 +1,10 @@
-import ./html_layout
-import ./markdown_layout
+import ./layout
 import ./syntax { Syntax }
 
 // Lists the examples that are found. Here [ and ] stand for &lt; and &gt;.
 fn examples(syntax: Syntax, sketch: Str) -> Text {
   article = sketch.replace("[", "&lt;").replace("]", "&gt;")
-  pieces = if syntax is :html {
-    html_layout.divide(article)
-  } else {
-    markdown_layout.divide(syntax, article)
-  }
-
-  set_apart(article, pieces)
+  layout.divide(syntax, article)
     .filter(piece => piece.kind is :escaped_code(_))
     .map(piece => article[piece.start..piece.end].replace("&lt;", "[").replace("&gt;", "]"))
     .join(" | ")

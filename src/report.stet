@@ -34,7 +34,7 @@ pub table Reason      | explanation: Str {
   unexplained         | "no short chain of damage explains it"
   inside_markup       | "the damage is inside markup"
   inside_escaped_code | "the damage is in a code example whose tags were escaped"
-  after_unclosed      | "the damage follows a tag or a link that isn't closed"
+  after_unclosed      | "the damage follows a tag, a link or a backtick that isn't closed"
   page_encoding       | "the page's encoding would spoil a repair that isn't ASCII"
 }
 

@@ -15,6 +15,8 @@ ARTICLES = {
     "closed tags": "<b>Ã©</b>" * COUNT,
     "escaped examples": "&lt;tt&gt;a&lt;/tt&gt; b " * COUNT,
     "escaped open tags": "&lt;pre&gt;\n\n" * COUNT + "&lt;/pre&gt;",
+    "lone backticks in examples": "&lt;tt&gt;`&lt;/tt&gt; a `b` " * (COUNT // 2),
+    "lone fences in examples": "&lt;pre&gt;\n```\n&lt;/pre&gt;\n```\na\n```\n" * (COUNT // 2),
     "older encoding": "<meta charset=latin1>" + "caf&eacute;&amp;amp;Q &Atilde;&copy; " * COUNT,
     "older encoding, one word": "<meta charset=latin1>" + "&eacute;&amp;amp;" * COUNT,
     "links": "[a](b " * COUNT,

@@ -1,0 +1,77 @@
+// Decides what's prose in an article. A renderer takes an example with escaped tags for text, so a
+// lone backtick or fence in one pairs with a later one, and turns the real code after it inside
+// out. The article is therefore read both as it's written and as it was meant, and only what's
+// prose in both readings is prose.
+import ./escaped_code { Span }
+import ./html_layout
+import ./markdown_layout
+import ./pieces { Piece, overlapping, parts_outside }
+import ./syntax { Syntax }
+
+// An example can hide the next one until it's been read past. After this many, the rest is in
+// doubt.
+const most_rereadings = 8
+
+// These can begin code or markup that runs on past the end of an example.
+const openers = ascii_set("`~<]")
+
+pub fn divide(syntax: Syntax, article: Str) -> List<Piece> {
+  written = as_written(syntax, article)
+  elements = escaped_code.elements_in(article)
+  if elements.is_empty() { return written }
+  as_meant(syntax, article, elements, written).flat_map(piece => agreed_parts(piece, written))
+}
+
+fn as_written(syntax: Syntax, article: Str) -> List<Piece> {
+  if syntax is :html {
+    html_layout.divide(article)
+  } else {
+    markdown_layout.divide(syntax, article)
+  }
+}
+
+// Reads the article as if nothing in an example could reach outside it. Which of `elements` are
+// examples depends on that reading, so it's repeated until they stay the same.
+fn as_meant(syntax: Syntax, article: Str, elements: [Span], written: [Piece]) -> List<Piece> {
+  var pieces = copy written, masked = List<Span>(), rereadings = 0
+  loop {
+    examples = escaped_code.examples_among(elements, pieces)
+    leaky = examples.filter(it => article.bytes[it.start..it.end].find_in(openers) is not none)
+    doubt = first_difference(leaky, masked) else return escaped_code.set_apart(examples, pieces)
+    if rereadings == most_rereadings {
+      rest: List<Piece> = [Piece { start: doubt, end: article.size, kind: :unclosed }]
+      return escaped_code.set_apart(examples, pieces).flat_map(it => parts_outside(it, rest)) + rest
+    }
+
+    masked = leaky
+    pieces = as_written(syntax, without_openers(article, masked))
+    rereadings += 1
+  }
+}
+
+// Returns where the first span begins that only one of the lists has.
+fn first_difference(a: [Span], b: [Span]) -> Size? {
+  var same = 0
+  while same < a.size and a.get(same) == b.get(same) { same += 1 }
+  [a.get(same)?.start, b.get(same)?.start].filter_map(start => start).min()
+}
+
+fn without_openers(article: Str, examples: [Span]) -> Text {
+  var bytes = copy article.bytes
+  for example in examples {
+    for edit byte in bytes[example.start..example.end] {
+      if openers.has(byte) { byte = '%' }
+    }
+  }
+
+  bytes.into_text() else panic("only ASCII was replaced")
+}
+
+// What was meant as prose, but isn't read as prose, is left alone and flagged if it shows damage.
+fn agreed_parts(meant: Piece, written: [Piece]) -> List<Piece> {
+  if meant.kind is not :prose(_) { return [meant] }
+  agreed = overlapping(written, meant.start, meant.end)
+    .filter(it => it.kind is :prose(_))
+    .map(it => Piece { ..it, start: max(it.start, meant.start), end: min(it.end, meant.end) })
+  (agreed + parts_outside(Piece { ..meant, kind: :unclosed }, agreed)).sorted_by(it => it.start)
+}

@@ -1,0 +1,10 @@
+// Each fence here hides the next example, until its own example has been read past.
+fn last_kind(example_count: Int) -> pieces.Kind? {
+  section = "&lt;pre&gt;\n```\n&lt;/pre&gt;\n\n```\na\n```\n"
+  divide(:markdown, section.repeat(example_count) + "\n`b`").last()?.kind
+}
+
+test "when too many examples hide each other, the rest of the article is in doubt" {
+  expect last_kind(most_rereadings) == :code
+  expect last_kind(most_rereadings + 1) == :unclosed
+}
