@@ -406,6 +406,13 @@ test "prose that such a backtick makes a renderer show as code is flagged, and n
   expect flags(:markdown, article) == [:after_unclosed]
 }
 
+test "a code span is left alone where it wraps onto a line that looks like another block" {
+  article = each(`Run %echo \"hi\"⏎| grep \"h\"% now`, `If x<y then %a>b% and %it\'s%`)
+    .replace("%", "`")
+    .replace("⏎", "\n")
+  expect repaired(each(Format.text, Format.markdown), article) == article
+}
+
 // An author's article, part by part. Each % is filled with damaged text.
 table Part      | sketch: Str                    | is_code: Bool {
   words         | " % "                          | false
@@ -423,6 +430,7 @@ table Part      | sketch: Str                    | is_code: Bool {
   lone_fence    | " [pre]\n%\n```sh\n%[/pre] "   | true
   lone_tildes   | " [pre]\n~~~\n[/pre] "         | true
   lone_tag      | " [samp]% <a title='%[/samp] " | true
+  wrapped_span  | " `%\n| %` "                   | true
   lone_comment  | " [samp]<!-- %[/samp] "        | true
 }
 

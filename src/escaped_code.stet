@@ -2,7 +2,7 @@
 // &lt;code&gt;ls&lt;/code&gt;. A browser takes them for text, so the layouts do too.
 import ./escapes
 import ./html_layout { code_elements }
-import ./pieces { Piece, overlapping, parts_outside }
+import ./pieces { Piece, overlapping, overlay }
 
 // An escaped tag, or all that's from an opening tag through its closing tag.
 pub data Span {
@@ -18,9 +18,9 @@ const letters = ascii_set_where(c => c.is_letter())
 const blanks = ascii_set(" \t\r\n\u{c}")
 
 // Makes each example a piece of its own. The other pieces only shrink, so nothing becomes prose.
-pub fn set_apart(examples: [Span], pieces: [Piece]) -> List<Piece> {
+pub fn set_apart(examples: [Span], take pieces: List<Piece>) -> List<Piece> {
   kept = examples.filter_map(example => as_piece(example, pieces))
-  (pieces.flat_map(piece => parts_outside(piece, kept)) + kept).sorted_by(it => it.start)
+  overlay(pieces, kept)
 }
 
 // Returns the outermost elements, in order and apart from each other.

@@ -5,7 +5,8 @@
 import ./escaped_code { Span }
 import ./html_layout
 import ./markdown_layout
-import ./pieces { Piece, overlapping, parts_outside }
+import ./pieces { Piece, overlapping, overlay }
+import ./stray_backticks
 import ./syntax { Syntax }
 
 // An example can hide the next one until it's been read past. After this many, the rest is in
@@ -23,11 +24,8 @@ pub fn divide(syntax: Syntax, article: Str) -> List<Piece> {
 }
 
 fn as_written(syntax: Syntax, article: Str) -> List<Piece> {
-  if syntax is :html {
-    html_layout.divide(article)
-  } else {
-    markdown_layout.divide(syntax, article)
-  }
+  if syntax is :html { return html_layout.divide(article) }
+  stray_backticks.put_in_doubt(article, markdown_layout.divide(syntax, article))
 }
 
 // Reads the article as if nothing in an example could reach outside it. Which of `elements` are
@@ -39,8 +37,8 @@ fn as_meant(syntax: Syntax, article: Str, elements: [Span], written: [Piece]) ->
     leaky = examples.filter(it => article.bytes[it.start..it.end].find_in(openers) is not none)
     doubt = first_difference(leaky, masked) else return escaped_code.set_apart(examples, pieces)
     if rereadings == most_rereadings {
-      rest: List<Piece> = [Piece { start: doubt, end: article.size, kind: :unclosed }]
-      return escaped_code.set_apart(examples, pieces).flat_map(it => parts_outside(it, rest)) + rest
+      rest = Piece { start: doubt, end: article.size, kind: :unclosed }
+      return overlay(escaped_code.set_apart(examples, pieces), [rest])
     }
 
     masked = leaky
@@ -73,5 +71,5 @@ fn agreed_parts(meant: Piece, written: [Piece]) -> List<Piece> {
   agreed = overlapping(written, meant.start, meant.end)
     .filter(it => it.kind is :prose(_))
     .map(it => Piece { ..it, start: max(it.start, meant.start), end: min(it.end, meant.end) })
-  (agreed + parts_outside(Piece { ..meant, kind: :unclosed }, agreed)).sorted_by(it => it.start)
+  overlay([Piece { ..meant, kind: :unclosed }], agreed)
 }

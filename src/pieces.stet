@@ -10,8 +10,14 @@ pub type Kind =
 
 pub data Piece { start: Size, end: Size, kind: Kind } where start <= end
 
+// Cuts room for `added` in `pieces`. Both are in order.
+pub fn overlay(take pieces: List<Piece>, added: [Piece]) -> List<Piece> {
+  if added.is_empty() { return pieces }
+  (pieces.flat_map(piece => parts_outside(piece, added)) + added).sorted_by(it => it.start)
+}
+
 // Returns what's left of `piece` around `others`, which are in order.
-pub fn parts_outside(piece: Piece, others: [Piece]) -> List<Piece> {
+fn parts_outside(piece: Piece, others: [Piece]) -> List<Piece> {
   var parts = List<Piece>(), start = piece.start
   for other in overlapping(others, piece.start, piece.end) {
     if start < other.start { parts.push(Piece { ..piece, start, end: other.start }) }

@@ -11,6 +11,7 @@ ARTICLES = {
     "endless layers": "&" + "amp;" * COUNT,
     "backslashes": "\\" * COUNT + "'",
     "backticks": "a \\`` " * COUNT,
+    "wrapped code spans": "a `b\n| c` d\n- " * COUNT,
     "open tags": "a <code> <!-- <b\n\n" * COUNT,
     "closed tags": "<b>Ã©</b>" * COUNT,
     "escaped examples": "&lt;tt&gt;a&lt;/tt&gt; b " * COUNT,
