@@ -23,6 +23,9 @@ pub fn repair(format: Format, article: Str) -> Repaired {
   claim result.text.bytes == rewritten(article.bytes, result.findings)
   claim every finding in result.findings { fits(article.bytes, finding) }
 
+  // Code examples are left alone, and so is all else that isn't prose.
+  claim every finding in result.findings { keeps_out_of_code(format, article, finding) }
+
   // The article has exactly as many tags as it had.
   claim tag_count(result.text.bytes) == tag_count(article.bytes)
 
@@ -37,12 +40,32 @@ pub fn repair(format: Format, article: Str) -> Repaired {
   Repaired { text: rewrite.apply(article, findings), findings }
 }
 
+// Nothing in code is even reported. A repair touches no code, escaped example, tag or link target,
+// whether the article is read as it was meant or as it's written.
+spec fn keeps_out_of_code(format: Format, article: Str, finding: Finding) -> Bool {
+  meant = layout.divide(format.syntax, article)
+  written = layout.as_written(format.syntax, article)
+  (start, end) = (finding.start, finding.end)
+  meant.is_outside_code(start, end)
+    and (finding.outcome is :flagged(_)
+      or (meant.is_only_prose(start, end) and written.is_only_prose(start, end)))
+}
+
 fn findings_in(format: Format, article: Str) -> List<Finding> {
-  layout.divide(format.syntax, article)
+  claim every finding in result { keeps_out_of_code(format, article, finding) }
+
+  layout.divide(format.syntax, article).pieces
     .flat_map(piece => examine(format, piece, article[piece.start..piece.end]))
 }
 
 fn examine(format: Format, piece: Piece, text: Str) -> List<Finding> {
+  require text.size == piece.end - piece.start
+  claim every finding in result {
+    piece.contains(finding.start, finding.end)
+      and piece.kind is not :code
+      and (finding.outcome is :flagged(_) or piece.kind is :prose(_))
+  }
+
   flag: Flag = match piece.kind {
     :prose(syntax) => return prose.examine(syntax, text, piece.start)
     :escaped_code(syntax) if search.judge(syntax, text) is not none => :inside_escaped_code

@@ -4,7 +4,7 @@ import ./syntax { Syntax }
 // Lists the examples that are found. Here [ and ] stand for &lt; and &gt;.
 fn examples(syntax: Syntax, sketch: Str) -> Text {
   article = sketch.replace("[", "&lt;").replace("]", "&gt;")
-  layout.divide(syntax, article)
+  layout.divide(syntax, article).pieces
     .filter(piece => piece.kind is :escaped_code(_))
     .map(piece => article[piece.start..piece.end].replace("&lt;", "[").replace("&gt;", "]"))
     .join(" | ")

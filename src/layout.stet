@@ -5,7 +5,7 @@
 import ./escaped_code { Span }
 import ./html_layout
 import ./markdown_layout
-import ./pieces { Piece, overlapping, overlay }
+import ./pieces { Layout, Piece, is_in_prose, overlapping, overlay }
 import ./stray_backticks
 import ./syntax { Syntax }
 
@@ -16,16 +16,23 @@ const most_rereadings = 8
 // These can begin code or markup that runs on past the end of an example.
 const openers = ascii_set("`~<]")
 
-pub fn divide(syntax: Syntax, article: Str) -> List<Piece> {
+pub fn divide(syntax: Syntax, article: Str) -> Layout {
+  claim every piece in result.pieces {
+    if piece.kind is :prose(_) {
+      is_in_prose(as_written(syntax, article).pieces, piece.start, piece.end)
+    }
+  }
+
   written = as_written(syntax, article)
   elements = escaped_code.elements_in(article)
   if elements.is_empty() { return written }
-  as_meant(syntax, article, elements, written).flat_map(piece => agreed_parts(piece, written))
+  meant = as_meant(syntax, article, elements, written.pieces)
+  Layout(meant.flat_map(piece => agreed_parts(piece, written.pieces)))
 }
 
-fn as_written(syntax: Syntax, article: Str) -> List<Piece> {
-  if syntax is :html { return html_layout.divide(article) }
-  stray_backticks.put_in_doubt(article, markdown_layout.divide(syntax, article))
+pub fn as_written(syntax: Syntax, article: Str) -> Layout {
+  if syntax is :html { return Layout(html_layout.divide(article)) }
+  Layout(stray_backticks.put_in_doubt(article, markdown_layout.divide(syntax, article)))
 }
 
 // Reads the article as if nothing in an example could reach outside it. Which of `elements` are
@@ -42,7 +49,7 @@ fn as_meant(syntax: Syntax, article: Str, elements: [Span], written: [Piece]) ->
     }
 
     masked = leaky
-    pieces = as_written(syntax, without_openers(article, masked))
+    pieces = as_written(syntax, without_openers(article, masked)).pieces
     rereadings += 1
   }
 }
@@ -67,6 +74,14 @@ fn without_openers(article: Str, examples: [Span]) -> Text {
 
 // What was meant as prose, but isn't read as prose, is left alone and flagged if it shows damage.
 fn agreed_parts(meant: Piece, written: [Piece]) -> List<Piece> {
+  claim every part in result {
+    if part.kind is :prose(_) {
+      meant.kind is :prose(_)
+        and meant.contains(part.start, part.end)
+        and is_in_prose(written, part.start, part.end)
+    }
+  }
+
   if meant.kind is not :prose(_) { return [meant] }
   agreed = overlapping(written, meant.start, meant.end)
     .filter(it => it.kind is :prose(_))

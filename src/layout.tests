@@ -1,7 +1,7 @@
 // Each fence here hides the next example, until its own example has been read past.
 fn last_kind(example_count: Int) -> pieces.Kind? {
   section = "&lt;pre&gt;\n```\n&lt;/pre&gt;\n\n```\na\n```\n"
-  divide(:markdown, section.repeat(example_count) + "\n`b`").last()?.kind
+  divide(:markdown, section.repeat(example_count) + "\n`b`").pieces.last()?.kind
 }
 
 test "when too many examples hide each other, the rest of the article is in doubt" {

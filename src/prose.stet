@@ -26,8 +26,11 @@ data Context {
 
 // `offset` is where the run starts in its article.
 pub fn examine(syntax: Syntax, run: Str, offset: Size) -> List<Finding> {
-  stretch = run.trim_chars(blanks)
-  start = offset + run.bytes.skip(0, blanks)
+  claim every finding in result { offset <= finding.start and finding.end <= offset + run.size }
+
+  lead = run.bytes.skip(0, blanks)
+  stretch = run[lead..].trim_end_chars(blanks)
+  start = offset + lead
   outcome = search.judge(syntax, stretch) else return []
   whole: List<Finding> = [Finding { start, end: start + stretch.size, outcome }]
   if outcome is :flagged(:lost) | :flagged(:tied(_)) { return whole }
@@ -50,6 +53,10 @@ pub fn examine(syntax: Syntax, run: Str, offset: Size) -> List<Finding> {
 }
 
 fn examine_words(syntax: Syntax, stretch: Str, offset: Size, context: Context) -> List<Finding> {
+  claim every finding in result {
+    offset <= finding.start and finding.end <= offset + stretch.size
+  }
+
   var findings = List<Finding>(), start = 0
   while start < stretch.size {
     end = start + stretch.bytes[start..].find_in_or_end(blanks)

@@ -9,6 +9,8 @@ import ./rewrite { writes_ascii }
 // Each word of a repair that isn't ASCII is left alone, repaired by itself, or flagged.
 pub fn confine(finding: Finding, encoding: Str) -> List<Finding> {
   claim every part in result { writes_ascii(part) }
+  claim every part in result { finding.start <= part.start and part.end <= finding.end }
+  claim if finding.outcome is :flagged(_) { identical(result, [finding]) }
 
   :repaired(made) = finding.outcome else return [finding]
   if made.after.bytes.is_ascii() { return [finding] }
@@ -20,6 +22,10 @@ pub fn confine(finding: Finding, encoding: Str) -> List<Finding> {
     flagged = Finding { start, end, outcome: :flagged(:page_encoding(encoding)) }
     findings.append(repairs else [flagged])
     start = end
+  }
+
+  if not findings.all(part => finding.start <= part.start and part.end <= finding.end) {
+    panic("a word is outside its stretch")
   }
 
   findings
