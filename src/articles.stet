@@ -3,7 +3,7 @@ import ./encodings { older_encoding }
 import ./layout
 import ./pieces { Piece }
 import ./prose { Finding }
-import ./rewrite { fits, rewritten, tag_count }
+import ./rewrite { fits, marks, rewritten, tag_count }
 import ./search { Flag }
 import ./signs
 import ./syntax { Syntax }
@@ -29,6 +29,9 @@ pub fn repair(format: Format, article: Str) -> Repaired {
   // The article has exactly as many tags as it had.
   claim tag_count(result.text.bytes) == tag_count(article.bytes)
 
+  // It has the same lines, and the same brackets and other marks in the same order.
+  claim marks(format.syntax, result.text.bytes) == marks(format.syntax, article.bytes)
+
   // An ASCII page that declares an older encoding is still ASCII, so no browser can misread it.
   claim if format is :html and older_encoding(article) is not none { result.text.bytes.is_ascii() }
 
@@ -37,7 +40,7 @@ pub fn repair(format: Format, article: Str) -> Repaired {
     findings = findings.flat_map(finding => within_ascii.confine(finding, encoding))
   }
 
-  Repaired { text: rewrite.apply(article, findings), findings }
+  Repaired { text: rewrite.apply(format.syntax, article, findings), findings }
 }
 
 // Nothing in code is even reported. A repair touches no code, escaped example, tag or link target,

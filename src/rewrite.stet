@@ -1,10 +1,10 @@
 // Puts the repairs into an article. Every byte that the program writes to an article comes from
 // here.
 import ./prose { Finding }
-import ./syntax { can_follow_bracket, is_inert }
+import ./syntax { Syntax, is_inert }
 
 // The findings have to be in order, and each repair has to be of the text at its place.
-pub fn apply(article: Str, findings: [Finding]) -> Text {
+pub fn apply(syntax: Syntax, article: Str, findings: [Finding]) -> Text {
   // Only the repaired stretches change. Flagged stretches, and all between, are copied exactly.
   claim result.bytes == rewritten(article.bytes, findings)
 
@@ -13,6 +13,8 @@ pub fn apply(article: Str, findings: [Finding]) -> Text {
 
   // No tag is gained or lost, even where a repair meets the text beside it.
   claim tag_count(result.bytes) == tag_count(article.bytes)
+
+  claim marks(syntax, result.bytes) == marks(syntax, article.bytes)
 
   // Only a repair can bring in a character that's outside ASCII.
   claim if article.bytes.is_ascii() and findings.all(it => writes_ascii(it)) {
@@ -29,18 +31,30 @@ pub fn apply(article: Str, findings: [Finding]) -> Text {
 
     // The output so far has the tags of the input so far, and both or neither end with a <.
     invariant has_same_tags(output.bytes, article.bytes[..done])
+    invariant marks(syntax, output.bytes) == marks(syntax, article.bytes[..done])
 
     gap = article[done..finding.start]
     stretch = article[finding.start..finding.end]
     proof both_gain(output.bytes, article.bytes[..done], gap.bytes)
     prove article.bytes[..done] + gap.bytes == article.bytes[..finding.start]
+    prove article.bytes[..finding.start] + stretch.bytes == article.bytes[..finding.end]
+    proof marks_add_up(syntax, output.bytes, gap.bytes)
+    proof marks_add_up(syntax, article.bytes[..done], gap.bytes)
+    proof marks_add_up(syntax, article.bytes[..finding.start], stretch.bytes)
     output.add(gap)
+    prove marks(syntax, output.bytes) == marks(syntax, article.bytes[..finding.start])
+    proof marks_add_up(syntax, output.bytes, stretch.bytes)
     match finding.outcome {
       :repaired(made) => {
         if made.before != stretch { panic("a repair is of some other text") }
         if output.bytes.last() == '<' { panic("a stretch begins inside a tag") }
+        if marks_in(syntax, made.after) != marks_in(syntax, stretch) {
+          panic("a repair changes markup")
+        }
+
         proof inert_adds_nothing(output.bytes, made.after.bytes)
         proof inert_adds_nothing(article.bytes[..finding.start], stretch.bytes)
+        proof marks_add_up(syntax, output.bytes, made.after.bytes)
         output.add(made.after)
       }
       :flagged(_) => output.add(stretch)
@@ -50,8 +64,31 @@ pub fn apply(article: Str, findings: [Finding]) -> Text {
   }
 
   proof both_gain(output.bytes, article.bytes[..done], article.bytes[done..])
+  proof marks_add_up(syntax, output.bytes, article.bytes[done..])
+  proof marks_add_up(syntax, article.bytes[..done], article.bytes[done..])
   output.add(article[done..])
   output
+}
+
+fn marks_in(syntax: Syntax, text: [u8]) -> List<u8> {
+  claim result == marks(syntax, text)
+
+  text.filter(byte => syntax.is_mark(byte))
+}
+
+// The control characters and line breaks, and those that make up the syntax's markup, in order.
+pub spec fn marks(syntax: Syntax, text: [u8]) -> [u8] {
+  text.filter(byte => is_structural(syntax, byte))
+}
+
+spec fn is_structural(syntax: Syntax, byte: u8) -> Bool {
+  match byte {
+    0..=31 | 127 => true
+    '<' | '>' => syntax is not :text
+    '[' | ']' | '(' | ')' | '!' | ':' | '@' | '^' | '*' | '_' | '~' | '`' | '|' | '-' | '+' | '='
+      | '.' | ' ' | '$' | '%' | ',' | '?' | '{' | '}' => syntax is :markdown | :html_in_markdown
+    else => false
+  }
 }
 
 pub spec fn rewritten(article: [u8], findings: [Finding]) -> [u8] {
@@ -119,4 +156,8 @@ proof fn both_gain(a: [u8], b: [u8], more: [u8]) {
 proof fn inert_adds_nothing(text: [u8], more: [u8]) {
   require not ends_with_bracket(text), is_inert(more)
   claim has_same_tags(text + more, text)
+}
+
+proof fn marks_add_up(syntax: Syntax, a: [u8], b: [u8]) {
+  claim marks(syntax, a + b) == marks(syntax, a) + marks(syntax, b)
 }

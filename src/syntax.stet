@@ -24,6 +24,17 @@ pub fn Syntax.adds_markup(self, before: Str, after: Str) -> Bool {
     or (@is_markdown and has_live_backslash(after))
 }
 
+// Returns whether this is a character that no escape is spelled with, and that no repair may add,
+// drop or move: a control character, or one that the syntax builds its markup from.
+pub fn Syntax.is_mark(self, byte: u8) -> Bool {
+  if byte < 32 or byte == 127 { return true }
+  if not @is_markdown { return @is_html and byte is '<' | '>' }
+  byte < 128
+    and not byte.is_letter()
+    and not byte.is_digit()
+    and byte is not '&' | '#' | ';' | '\\' | '/' | '\'' | '"'
+}
+
 // A browser begins a tag, a comment or a declaration at a < that's followed by one of these.
 pub fn can_follow_bracket(byte: u8) -> Bool { byte is 'a'..='z' | 'A'..='Z' | '/' | '!' | '?' }
 
