@@ -50,6 +50,10 @@
   character but `'`, `"` and `&`. A reference for an invisible character, such as `&nbsp;`, isn't
   evidence of damage there. A paragraph that begins with a tag keeps one layer of references, as
   HTML does.
+- In Markdown, a repair is flagged as `would_be_markup` if it would make, break or change a link,
+  even one that the author meant. So a link's name is repaired only if it then matches the same
+  definition as before. Where each repair that's held back spoils another, more than seven times
+  over, all of the article's repairs are held back.
 - A page's encoding is the first that a real `<meta>` names, wherever that is. Any name but one of
   UTF-8's counts as an older encoding, even one that browsers don't know.
 - On an ASCII page in an older encoding, a repair that isn't ASCII is made word by word, or between

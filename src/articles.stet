@@ -1,6 +1,7 @@
 // Repairs a whole article.
 import ./encodings { older_encoding }
 import ./layout
+import ./markdown_guard
 import ./pieces { Piece }
 import ./prose { Finding }
 import ./rewrite { fits, marks, rewritten, tag_count }
@@ -39,6 +40,8 @@ pub fn repair(format: Format, article: Str) -> Repaired {
   if format is :html and older_encoding(article) is some(encoding) {
     findings = findings.flat_map(finding => within_ascii.confine(finding, encoding))
   }
+
+  if format is :markdown { findings = markdown_guard.hold_back(article, findings) }
 
   Repaired { text: rewrite.apply(format.syntax, article, findings), findings }
 }

@@ -8,6 +8,7 @@ pub type Kind =
   | markup                // a tag, a link's target or front matter
   | unclosed              // follows something that never ends, so it may or may not be prose
 
+pub data Place { start: Size, end: Size }
 pub data Piece { start: Size, end: Size, kind: Kind } where start <= end
 
 pub type Layout { pub readonly pieces: List<Piece> }

@@ -21,6 +21,9 @@ ARTICLES = {
     "older encoding": "<meta charset=latin1>" + "caf&eacute;&amp;amp;Q &Atilde;&copy; " * COUNT,
     "older encoding, one word": "<meta charset=latin1>" + "&eacute;&amp;amp;" * COUNT,
     "links": "[a](b " * COUNT,
+    "links in a damaged article": "Ã©\n\n" + "[a](b[c]( <d '" * COUNT,
+    "links that depend on each other": "[Ã©0] don?t\n\n"
+    + "".join(f"[Ã©{n}]: /a\n\n[Ã©{n}] [Ã©{n + 1}]\n\n" for n in range(COUNT // 10)),
     "nested lists": "- " * COUNT + "a" + "\n" * COUNT,
 }
 

@@ -1,0 +1,96 @@
+// Holds back the repairs that would change a Markdown article's markup. No repair adds or drops a
+// bracket or any other mark, but what a mark means can depend on the text around it.
+import ./markdown_links { Label, labels_in, targets_in }
+import ./pieces { Place }
+import ./prose { Finding }
+import ./rewrite
+
+// Holding back one repair can spoil another, as when both are of a link's name. If that goes on
+// for longer than this, no repair is made.
+const most_rounds = 8
+
+pub fn hold_back(article: Str, take findings: List<Finding>) -> List<Finding> {
+  for _ in 0..most_rounds {
+    culprits = culprits_among(article, findings)
+    if culprits.is_empty() { return findings }
+    for index in culprits { findings[index] = held(findings[index]) }
+  }
+
+  findings.map(held)
+}
+
+fn held(finding: Finding) -> Finding {
+  if finding.outcome is :flagged(_) { return finding }
+  Finding { ..finding, outcome: :flagged(:would_be_markup) }
+}
+
+// Returns the positions, among `findings`, of the repairs that change the article's markup.
+pub fn culprits_among(article: Str, findings: [Finding]) -> List<Size> {
+  if findings.all(it => it.outcome is :flagged(_)) { return [] }
+  repaired = rewrite.apply(:markdown, article, findings)
+  labels = labels_in(article)
+  repaired_labels = labels_in(repaired)
+  in_original = targets_in(article, labels) + relinked(article, labels, repaired, repaired_labels)
+  places = findings.map(it => Place { start: it.start, end: it.end })
+  (
+    touching(places, in_original)
+      + touching(places_once_repaired(findings), targets_in(repaired, repaired_labels))
+  ).filter(index => findings[index].outcome is :repaired(_))
+}
+
+fn places_once_repaired(findings: [Finding]) -> List<Place> {
+  var places = List<Place>(), growth = 0
+  for finding in findings {
+    start = finding.start + growth
+    if finding.outcome is :repaired(made) { growth += made.after.size - made.before.size }
+    places.push(Place { start, end: finding.end + growth })
+  }
+
+  places
+}
+
+// Returns the positions of those `places`, which are in order, that overlap one of `others`.
+fn touching(places: [Place], others: [Place]) -> List<Size> {
+  var positions = List<Size>()
+  for other in others {
+    first = places.partition_point(it => it.end <= other.start)
+    for index in first..places.partition_point(it => it.start < other.end) { positions.push(index) }
+  }
+
+  positions
+}
+
+// Where a label would gain, lose or switch its definition, returns each label whose name would
+// change to or from that label's. The places are in the original.
+fn relinked(article: Str, labels: [Label], repaired: Str, repaired_labels: [Label]) -> List<Place> {
+  if labels.size != repaired_labels.size { return [Place { start: 0, end: article.size }] }
+  if not labels.any(it => it.is_definition) { return [] }
+
+  before = labels.map(it => it.name(article))
+  after = repaired_labels.map(it => it.name(repaired))
+  defined_before = first_definitions(labels, before)
+  defined_after = first_definitions(labels, after)
+  var disputed = Set<Text>()
+  for index in 0..labels.size {
+    if defined_before.get(before[index]) != defined_after.get(after[index]) {
+      disputed.extend([before[index], after[index]])
+    }
+  }
+
+  var places = List<Place>()
+  for index, label in labels {
+    is_disputed = disputed.has(before[index]) or disputed.has(after[index])
+    if is_disputed and before[index] != after[index] { places.push(label.place) }
+  }
+
+  places
+}
+
+fn first_definitions(labels: [Label], names: [Text]) -> Map<Text, Size> {
+  var positions = Map<Text, Size>()
+  for index, label in labels {
+    if label.is_definition { _ = positions.get_or_insert(names[index], index) }
+  }
+
+  positions
+}

@@ -1,0 +1,42 @@
+import ./articles
+
+// Returns the repaired article, and whether a repair was held back.
+fn guarded(article: Str) -> (Text, Bool) {
+  outcome = articles.repair(:markdown, article)
+  (outcome.text, outcome.findings.any(it => it.outcome == :flagged(:would_be_markup)))
+}
+
+test "a repair that would make, break or change a link is held back, and the others are made" {
+  hazard = each(
+    "[caf&eacute;]\n\n[CAFÉ]: /a",
+    "[café]\n\n[cafÃ©]: /a",
+    "[cafÃ©] don?t\n\n[cafÃ©]: /a",
+    "[cafÃ©]: /a\n[café]: /b",
+    "a[^Ã©]\n\n[^é]: b",
+    "<1&#39;a@b.c>",
+    "[a]: /a\n&quot;Visible&quot;",
+    "[a]: <a> &quot;b&quot;",
+    "[a]:\n/a \\'b\\'",
+    "[a](<b)> &quot;c&quot;)",
+  )
+  expect guarded("Itâ€™s\n\n{hazard}\n\nItâ€™s") == ("It’s\n\n{hazard}\n\nIt’s", true)
+}
+
+test "a link's text is repaired, and so is its name if all who use it are" {
+  expect guarded("[Ã©](a) [cafÃ©] [Ã©tÃ©]\n\n[cafÃ©]: /a\n\n&quot;b&quot;")
+    == ("[é](a) [café] [été]\n\n[café]: /a\n\n\"b\"", false)
+}
+
+// The first name is lost, and each paragraph that's held back then spoils one more link.
+fn chain_of_links(count: Int) -> Text {
+  var article = "[Ã©0] don?t\n\n"
+  for at in 0..count { article.add("[Ã©{at}]: /a\n\n[Ã©{at}] [Ã©{at + 1}]\n\n") }
+  article
+}
+
+test "repairs that depend on each other are held back together, and all are if that goes on" {
+  short = chain_of_links(most_rounds - 1)
+  expect guarded("{short}Itâ€™s") == ("{short}It’s", true)
+  long = chain_of_links(most_rounds + 1) + "Itâ€™s"
+  expect guarded(long) == (long, true)
+}
