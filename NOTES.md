@@ -54,6 +54,10 @@
   even one that the author meant. So a link's name is repaired only if it then matches the same
   definition as before. Where each repair that's held back spoils another, more than seven times
   over, all of the article's repairs are held back.
+- The same goes for emphasis and strikethrough, as CommonMark or GitHub would pair their marks, as in
+  `*cafÃ©*s`. Where the pairing is unsure, as when emphasis crosses a line or a bracket, a repair
+  that changes what a mark could do is flagged. So is a misread byte order mark, unless plain text
+  follows it.
 - A page's encoding is the first that a real `<meta>` names, wherever that is. Any name but one of
   UTF-8's counts as an older encoding, even one that browsers don't know.
 - On an ASCII page in an older encoding, a repair that isn't ASCII is made word by word, or between

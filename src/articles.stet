@@ -36,12 +36,15 @@ pub fn repair(format: Format, article: Str) -> Repaired {
   // An ASCII page that declares an older encoding is still ASCII, so no browser can misread it.
   claim if format is :html and older_encoding(article) is not none { result.text.bytes.is_ascii() }
 
-  var findings = findings_in(format, article)
+  pieces = layout.divide(format.syntax, article).pieces
+  var findings = findings_in(format, article, pieces)
   if format is :html and older_encoding(article) is some(encoding) {
     findings = findings.flat_map(finding => within_ascii.confine(finding, encoding))
   }
 
-  if format is :markdown { findings = markdown_guard.hold_back(article, findings) }
+  if format is :markdown {
+    findings = markdown_guard.hold_back(article, pieces, findings)
+  }
 
   Repaired { text: rewrite.apply(format.syntax, article, findings), findings }
 }
@@ -57,11 +60,11 @@ spec fn keeps_out_of_code(format: Format, article: Str, finding: Finding) -> Boo
       or (meant.is_only_prose(start, end) and written.is_only_prose(start, end)))
 }
 
-fn findings_in(format: Format, article: Str) -> List<Finding> {
+fn findings_in(format: Format, article: Str, pieces: [Piece]) -> List<Finding> {
+  proved require identical(pieces, layout.divide(format.syntax, article).pieces)
   claim every finding in result { keeps_out_of_code(format, article, finding) }
 
-  layout.divide(format.syntax, article).pieces
-    .flat_map(piece => examine(format, piece, article[piece.start..piece.end]))
+  pieces.flat_map(piece => examine(format, piece, article[piece.start..piece.end]))
 }
 
 fn examine(format: Format, piece: Piece, text: Str) -> List<Finding> {

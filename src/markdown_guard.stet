@@ -1,7 +1,10 @@
 // Holds back the repairs that would change a Markdown article's markup. No repair adds or drops a
 // bracket or any other mark, but what a mark means can depend on the text around it.
+import ./markdown_emphasis
+import ./markdown_lines { line_at, line_end }
 import ./markdown_links { Label, labels_in, targets_in }
-import ./pieces { Place }
+import ./markdown_spans { starts_tag }
+import ./pieces { Piece, Place }
 import ./prose { Finding }
 import ./rewrite
 
@@ -9,9 +12,9 @@ import ./rewrite
 // for longer than this, no repair is made.
 const most_rounds = 8
 
-pub fn hold_back(article: Str, take findings: List<Finding>) -> List<Finding> {
+pub fn hold_back(article: Str, pieces: [Piece], take findings: List<Finding>) -> List<Finding> {
   for _ in 0..most_rounds {
-    culprits = culprits_among(article, findings)
+    culprits = culprits_among(article, pieces, findings)
     if culprits.is_empty() { return findings }
     for index in culprits { findings[index] = held(findings[index]) }
   }
@@ -25,17 +28,32 @@ fn held(finding: Finding) -> Finding {
 }
 
 // Returns the positions, among `findings`, of the repairs that change the article's markup.
-pub fn culprits_among(article: Str, findings: [Finding]) -> List<Size> {
+pub fn culprits_among(article: Str, pieces: [Piece], findings: [Finding]) -> List<Size> {
   if findings.all(it => it.outcome is :flagged(_)) { return [] }
   repaired = rewrite.apply(:markdown, article, findings)
   labels = labels_in(article)
   repaired_labels = labels_in(repaired)
-  in_original = targets_in(article, labels) + relinked(article, labels, repaired, repaired_labels)
+  in_original = targets_in(article, labels)
+    + relinked(article, labels, repaired, repaired_labels)
+    + markdown_emphasis.changes(article, repaired, pieces)
+    + uncovered_block(article, repaired)
+  in_repaired = targets_in(repaired, repaired_labels)
+
   places = findings.map(it => Place { start: it.start, end: it.end })
-  (
-    touching(places, in_original)
-      + touching(places_once_repaired(findings), targets_in(repaired, repaired_labels))
-  ).filter(index => findings[index].outcome is :repaired(_))
+  (touching(places, in_original) + touching(places_once_repaired(findings), in_repaired)).filter(
+    index => findings[index].outcome is :repaired(_)
+  )
+}
+
+// A renderer skips a byte order mark, but not a misread one. So restoring it can turn the first
+// line into a heading, a list or some other block. A fence would change all that follows, too.
+fn uncovered_block(article: Str, repaired: Str) -> List<Place> {
+  mark = "\u{feff}"
+  if article.starts_with(mark) or not repaired.starts_with(mark) { return [] }
+  line = line_at(repaired, mark.size, [])
+  is_plain = line.kind is :text and line.body == line.start and not starts_tag(repaired, line.body)
+  if is_plain { return [] }
+  [Place { start: 0, end: if line.kind is :fence { article.size } else { line_end(article, 0) } }]
 }
 
 fn places_once_repaired(findings: [Finding]) -> List<Place> {

@@ -27,6 +27,33 @@ test "a link's text is repaired, and so is its name if all who use it are" {
     == ("[é](a) [café] [été]\n\n[café]: /a\n\n\"b\"", false)
 }
 
+test "a repair that would make, break or move emphasis is held back" {
+  hazard = each(
+    "a*&eacute;*",
+    "*cafÃ©*s",
+    "a~~&eacute;~~",
+    "*Â\u{a0}a*",
+    "a*â€œb*",
+    "_a_&eacute;",
+    "*â€™*a",
+    "[*a](b) c*&eacute;",
+  )
+  expect guarded("Itâ€™s\n\n{hazard}\n\nItâ€™s") == ("It’s\n\n{hazard}\n\nIt’s", true)
+}
+
+test "emphasized words are repaired if the marks still pair as they did" {
+  expect guarded("**cafÃ©**, (_Ã©tÃ©_) *a **Ã©** b* `*` ~5 [*Ã©*](a_b)")
+    == ("**café**, (_été_) *a **é** b* `*` ~5 [*é*](a_b)", false)
+}
+
+test "a byte order mark is restored only in front of plain text" {
+  expect guarded("ï»¿Itâ€™s") == ("\u{feff}It’s", false)
+  expect guarded("ï»¿**(a)*") == ("ï»¿**(a)*", true)
+  expect guarded("ï»¿# Help\n\nItâ€™s") == ("ï»¿# Help\n\nIt’s", true)
+  block = "ï»¿" + each("- a", "> a", "    a", "<div>", "---\na: b\n---", "```\n\nit\\'s\n```")
+  expect guarded(block) == (block, true)
+}
+
 // The first name is lost, and each paragraph that's held back then spoils one more link.
 fn chain_of_links(count: Int) -> Text {
   var article = "[Ã©0] don?t\n\n"

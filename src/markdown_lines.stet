@@ -108,7 +108,7 @@ fn fence_of(body: [u8]) -> [u8] {
 }
 
 fn kind_of(body: [u8]) -> LineKind {
-  if body.skip(0, rule_bytes) == body.size { return :blank }
+  if is_blank_or_rule(body) { return :blank }
   fence = fence_of(body)
   if fence.size >= 3 and (fence[0] == '~' or not body[fence.size..].has('`')) { return :fence }
   if body.starts_with("$ ") { return :command }
@@ -117,6 +117,13 @@ fn kind_of(body: [u8]) -> LineKind {
   }
 
   if is_definition(body) { :definition } else { :text }
+}
+
+// A rule has one kind of mark. A line such as ** or _*_ may be the end of some emphasis.
+fn is_blank_or_rule(body: [u8]) -> Bool {
+  if body.skip(0, rule_bytes) < body.size { return false }
+  marks = body.filter(byte => not byte.is_space())
+  marks.all(mark => mark == marks[0]) and marks is not ['_'] | ['_', '_'] | ['*', '*']
 }
 
 // A footnote is prose. So is a line with a tag or a backtick, since those can run on past it.

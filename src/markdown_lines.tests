@@ -4,6 +4,8 @@ test kind {
   "words"            => :text
   "      \r\n"       => :blank
   "* * *"            => :blank
+  "**"               => :text
+  "_*_"              => :text
   "    code"         => :indented
   "\tcode"           => :indented
   ">     code"       => :indented
