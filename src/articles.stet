@@ -2,7 +2,7 @@
 import ./encodings { older_encoding }
 import ./layout
 import ./markdown_guard
-import ./pieces { Piece }
+import ./pieces { Layout, Piece }
 import ./prose { Finding }
 import ./rewrite { fits, marks, rewritten, tag_count }
 import ./search { Flag }
@@ -24,8 +24,16 @@ pub fn repair(format: Format, article: Str) -> Repaired {
   claim result.text.bytes == rewritten(article.bytes, result.findings)
   claim every finding in result.findings { fits(article.bytes, finding) }
 
-  // Code examples are left alone, and so is all else that isn't prose.
-  claim every finding in result.findings { keeps_out_of_code(format, article, finding) }
+  // Code examples are left alone, and so is all else that isn't prose, whether the article is read
+  // as it was meant or as it's written.
+  claim every finding in result.findings {
+    keeps_out_of_code(finding, layout.divide(format.syntax, article))
+  }
+
+  claim every finding in result.findings {
+    finding.outcome is :flagged(_)
+      or layout.as_written(format.syntax, article).is_only_prose(finding.start, finding.end)
+  }
 
   // The article has exactly as many tags as it had.
   claim tag_count(result.text.bytes) == tag_count(article.bytes)
@@ -33,38 +41,41 @@ pub fn repair(format: Format, article: Str) -> Repaired {
   // It has the same lines, and the same brackets and other marks in the same order.
   claim marks(format.syntax, result.text.bytes) == marks(format.syntax, article.bytes)
 
+  // No repair is made that the comparison of Markdown's links and emphasis would object to.
+  claim if format is :markdown {
+    markdown_guard.culprits_among(
+      article,
+      layout.divide(:markdown, article).pieces,
+      result.findings,
+    ).is_empty()
+  }
+
   // An ASCII page that declares an older encoding is still ASCII, so no browser can misread it.
   claim if format is :html and older_encoding(article) is not none { result.text.bytes.is_ascii() }
 
-  pieces = layout.divide(format.syntax, article).pieces
-  var findings = findings_in(format, article, pieces)
+  divided = layout.divide(format.syntax, article)
+  var findings = findings_in(format, article, divided)
   if format is :html and older_encoding(article) is some(encoding) {
     findings = findings.flat_map(finding => within_ascii.confine(finding, encoding))
   }
 
   if format is :markdown {
-    findings = markdown_guard.hold_back(article, pieces, findings)
+    findings = markdown_guard.hold_back(article, divided.pieces, findings)
   }
 
   Repaired { text: rewrite.apply(format.syntax, article, findings), findings }
 }
 
-// Nothing in code is even reported. A repair touches no code, escaped example, tag or link target,
-// whether the article is read as it was meant or as it's written.
-spec fn keeps_out_of_code(format: Format, article: Str, finding: Finding) -> Bool {
-  meant = layout.divide(format.syntax, article)
-  written = layout.as_written(format.syntax, article)
-  (start, end) = (finding.start, finding.end)
-  meant.is_outside_code(start, end)
-    and (finding.outcome is :flagged(_)
-      or (meant.is_only_prose(start, end) and written.is_only_prose(start, end)))
+// Nothing in code is even reported. A repair touches no code, escaped example, tag or link target.
+spec fn keeps_out_of_code(finding: Finding, divided: Layout) -> Bool {
+  divided.is_outside_code(finding.start, finding.end)
+    and (finding.outcome is :flagged(_) or divided.is_only_prose(finding.start, finding.end))
 }
 
-fn findings_in(format: Format, article: Str, pieces: [Piece]) -> List<Finding> {
-  proved require identical(pieces, layout.divide(format.syntax, article).pieces)
-  claim every finding in result { keeps_out_of_code(format, article, finding) }
+fn findings_in(format: Format, article: Str, divided: Layout) -> List<Finding> {
+  claim every finding in result { keeps_out_of_code(finding, divided) }
 
-  pieces.flat_map(piece => examine(format, piece, article[piece.start..piece.end]))
+  divided.pieces.flat_map(piece => examine(format, piece, article[piece.start..piece.end]))
 }
 
 fn examine(format: Format, piece: Piece, text: Str) -> List<Finding> {

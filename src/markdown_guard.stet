@@ -13,13 +13,30 @@ import ./rewrite
 const most_rounds = 8
 
 pub fn hold_back(article: Str, pieces: [Piece], take findings: List<Finding>) -> List<Finding> {
+  claim culprits_among(article, pieces, result).is_empty()
+
+  // It only ever turns a repair into a flag.
+  claim result.size == old findings.size
+  claim every index, finding in result { is_same_or_held(finding, (old findings)[index]) }
+
   for _ in 0..most_rounds {
+    invariant findings.size == old findings.size
+    invariant every index, finding in findings { is_same_or_held(finding, (old findings)[index]) }
+
     culprits = culprits_among(article, pieces, findings)
     if culprits.is_empty() { return findings }
     for index in culprits { findings[index] = held(findings[index]) }
   }
 
   findings.map(held)
+}
+
+pub spec fn is_same_or_held(finding: Finding, earlier: Finding) -> Bool {
+  identical(finding, earlier)
+    or (earlier.outcome is :repaired(_)
+      and finding.outcome is :flagged(:would_be_markup)
+      and finding.start == earlier.start
+      and finding.end == earlier.end)
 }
 
 fn held(finding: Finding) -> Finding {
@@ -29,6 +46,8 @@ fn held(finding: Finding) -> Finding {
 
 // Returns the positions, among `findings`, of the repairs that change the article's markup.
 pub fn culprits_among(article: Str, pieces: [Piece], findings: [Finding]) -> List<Size> {
+  claim if findings.all(it => it.outcome is :flagged(_)) { result.is_empty() }
+
   if findings.all(it => it.outcome is :flagged(_)) { return [] }
   repaired = rewrite.apply(:markdown, article, findings)
   labels = labels_in(article)
