@@ -54,7 +54,7 @@
   even one that the author meant. So a link's name is repaired only if it then matches the same
   definition as before. Where each repair that's held back spoils another, more than seven times
   over, all of the article's repairs are held back.
-- The same goes for emphasis and strikethrough, as CommonMark or GitHub would pair their marks, as in
+- The same goes for emphasis and strikethrough, as CommonMark, GitHub or rustdoc would pair them, as in
   `*cafÃ©*s`. Where the pairing is unsure, as when emphasis crosses a line or a bracket, a repair
   that changes what a mark could do is flagged. So is a misread byte order mark, unless plain text
   follows it.

@@ -11,9 +11,12 @@ data Run {
   right: Neighbor,
 }
 
-// CommonMark counts a symbol such as © as punctuation, but GitHub's and older renderers don't.
 type Neighbor = space | punctuation | symbol | letter
-type Dialect = commonmark | github
+
+type Dialect =
+  | commonmark
+  | github   // which, like older renderers, doesn't count a symbol such as © as punctuation
+  | rustdoc  // in which ~~ can open before anything but a space
 
 const notable = ascii_set("*_~[]|\n\\")
 
@@ -50,7 +53,8 @@ data Roles { can_open: Bool, can_close: Bool }
 fn Run.roles(self, dialect: Dialect) -> Roles {
   left = @left.read_by(dialect)
   right = @right.read_by(dialect)
-  starts_word = right is :letter or (right is :punctuation and left is not :letter)
+  is_eager = dialect is :rustdoc and @mark == '~' and @size() > 1
+  starts_word = right is :letter or (right is :punctuation and (left is not :letter or is_eager))
   ends_word = left is :letter or (left is :punctuation and right is not :letter)
 
   // An underscore in the middle of a word does nothing.
@@ -61,7 +65,7 @@ fn Run.roles(self, dialect: Dialect) -> Roles {
 }
 
 fn Neighbor.read_by(self, dialect: Dialect) -> Neighbor {
-  if self is not :symbol { self } else if dialect is :commonmark { :punctuation } else { :letter }
+  if self is not :symbol { self } else if dialect is :github { :letter } else { :punctuation }
 }
 
 // Returns the positions of the runs that may be in prose, for each series of pieces with no gap.

@@ -32,6 +32,7 @@ test "a repair that would make, break or move emphasis is held back" {
     "a*&eacute;*",
     "*cafÃ©*s",
     "a~~&eacute;~~",
+    "a~~(&eacute;~~a",
     "*Â\u{a0}a*",
     "a*â€œb*",
     "_a_&eacute;",

@@ -2,6 +2,7 @@
 """Runs articles of a few megabytes, in shapes that would expose any quadratic work."""
 import os
 import subprocess
+from concurrent.futures import ThreadPoolExecutor
 
 COUNT = 200_000
 ARTICLES = {
@@ -28,10 +29,15 @@ ARTICLES = {
     "nested lists": "- " * COUNT + "a" + "\n" * COUNT,
 }
 
-for name, article in ARTICLES.items():
+
+def check(name):
     for format in ["text", "markdown", "html"]:
         command = [os.environ["PROGRAM"], "--quiet", "--format", format]
-        run = subprocess.run(command, input=article.encode(), capture_output=True, timeout=30)
+        run = subprocess.run(command, input=ARTICLES[name].encode(), capture_output=True, timeout=30)
         assert run.returncode in (0, 1), (name, format, run.stderr)
         if name == "paragraphs" and format != "html":
             assert run.stdout.decode() == "It's a café.\n\n" * COUNT
+
+
+with ThreadPoolExecutor(2) as pool:
+    list(pool.map(check, ARTICLES))

@@ -1,0 +1,85 @@
+#!/usr/bin/env python3
+"""Renders hostile Markdown before and after its repair, and expects the same markup and code.
+
+The renderer is rustdoc's, which follows CommonMark and shares nothing with the program.
+"""
+import os
+import random
+import re
+import subprocess
+import sys
+from html.parser import HTMLParser
+
+DAMAGE = ["&eacute;", "Ã©", "â€™", "â€œ", "Â\xa0", "&quot;", "&#39;", "\\'", '\\"', "&amp;"]
+TEXT = ["a", "1", " ", " ", ",", "é", "'", '"', "\n", "\n\n"]
+
+# Each N becomes the number of its article, so that no article uses another's definitions.
+TOPICS = {
+    "links": ["[", "](", ")", "![N](u ", "[N](<)> ", "\\'t\\')", "\\'t\\'"],
+    "definitions": ["\n\n[N]: u\n", "\n\n[N]: <u> ", "\n\n[N]:\nu ", "&quot;t&quot;\n", "[N]"],
+    "names": ["[éN]", "[Ã©N]", "[&Eacute;N]", "\n\n[éN]: u\n", "\n\n[Ã©N]: v\n", "n?t "],
+    "addresses": ["<1", "@b.c>", "<1&#39;@b.c>", "<b title=", "<b>", ">"],
+    "emphasis": ["*a", "a*", "**", "_", "__", "~~a", "a~~", "[", "](u)", "\n- a", "\n> a"],
+    "code": ["`a", "a`", " `` ", "\n| a", "\n$ a", "\n2. a", "x<y ", "y>", "&lt;tt&gt;", "&lt;/tt&gt;"],
+}
+ARTICLES_PER_TOPIC = 1500
+DIVIDER = "\n\n###### next\n\n"
+
+
+class Markup(HTMLParser):
+    """Lists an article's tags, where they lead, and the text of its code."""
+
+    def __init__(self, page):
+        super().__init__()
+        self.parts, self.is_in_code = [], False
+        self.feed(page)
+
+    def handle_starttag(self, tag, attributes):
+        self.is_in_code = tag == "code"
+        self.parts.append((tag, [it for it in attributes if it[0] in ("href", "src", "title")]))
+
+    def handle_endtag(self, tag):
+        self.is_in_code = False
+        self.parts.append(tag)
+
+    def handle_data(self, text):
+        if self.is_in_code:
+            self.parts.append(text)
+
+
+def markup_of(articles):
+    with open("all.md", "w", encoding="utf-8") as file:
+        file.write("% All" + DIVIDER + DIVIDER.join(articles) + DIVIDER)
+    subprocess.run(["rustdoc", "--markdown-no-toc", "-o", ".", "all.md"], check=True)
+    with open("all.html", encoding="utf-8") as file:
+        pages = re.split("<h6.*?</h6>", file.read())[1:-1]
+    assert len(pages) == len(articles), "an article ran on into the next"
+    return [Markup(page).parts for page in pages]
+
+
+def repaired(article):
+    command = [os.environ["PROGRAM"], "--quiet", "--format", "markdown"]
+    run = subprocess.run(command, input=article.encode(), capture_output=True)
+    assert run.returncode in (0, 1), (article, run.stderr)
+    return run.stdout.decode()
+
+
+try:
+    subprocess.run(["rustdoc", "--version"], check=True, capture_output=True)
+except (OSError, subprocess.CalledProcessError):
+    with open(os.environ["SKIP_FILE"], "w") as file:
+        file.write("rustdoc isn't installed")
+    sys.exit()
+
+random.seed(1)
+for topic, marks in TOPICS.items():
+    originals = [
+        "".join(random.choice(random.choice([DAMAGE, TEXT, marks, marks])) for _ in range(10))
+        .replace("N", str(number))
+        for number in range(ARTICLES_PER_TOPIC)
+    ]
+    outputs = [repaired(article) for article in originals]
+    changed = sum(original != output for original, output in zip(originals, outputs))
+    assert changed > ARTICLES_PER_TOPIC // 4, (topic, changed)
+    for case in zip(originals, outputs, markup_of(originals), markup_of(outputs)):
+        assert case[2] == case[3], case
