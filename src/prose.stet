@@ -29,8 +29,25 @@ pub fn examine(syntax: Syntax, run: Str, offset: Size) -> List<Finding> {
   claim every finding in result { offset <= finding.start and finding.end <= offset + run.size }
 
   lead = run.bytes.skip(0, blanks)
-  stretch = run[lead..].trim_end_chars(blanks)
-  start = offset + lead
+  examine_stretch(syntax, run[lead..].trim_end_chars(blanks), offset + lead)
+}
+
+fn examine_stretch(syntax: Syntax, stretch: Str, start: Size) -> List<Finding> {
+  claim every finding in result {
+    start <= finding.start and finding.end <= start + stretch.size
+  }
+
+  // A stretch that has lost characters, or whose readings are tied, is flagged whole.
+  claim if search.judge(syntax, stretch) is some(:flagged(:lost) | :flagged(:tied(_))) {
+    result is [only]
+      and only.outcome is :flagged(:lost) | :flagged(:tied(_))
+      and only.start == start
+      and only.end == start + stretch.size
+  }
+
+  // Whatever is wrong with a stretch, something is reported, and nothing is if it's sound.
+  claim result.is_empty() == (search.judge(syntax, stretch) is none)
+
   outcome = search.judge(syntax, stretch) else return []
   whole: List<Finding> = [Finding { start, end: start + stretch.size, outcome }]
   if outcome is :flagged(:lost) | :flagged(:tied(_)) { return whole }

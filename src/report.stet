@@ -42,6 +42,10 @@ pub Report is Json
 pub Step is Json { tag = :member("kind") }
 
 pub fn describe(file: Str, format: Format, original: Str, findings: [Finding]) -> Article {
+  // Each finding is reported, in its place and with its own text.
+  claim result.stretches.size == findings.size
+  claim every index, finding in findings { reports(result.stretches[index], original, finding) }
+
   var stretches = List<Stretch>(), line = 1, counted = 0
   for finding in findings {
     line += original[counted..finding.start].count("\n")
@@ -50,6 +54,19 @@ pub fn describe(file: Str, format: Format, original: Str, findings: [Finding]) -
   }
 
   Article { file, format, stretches }
+}
+
+spec fn reports(stretch: Stretch, original: Str, finding: Finding) -> Bool {
+  is_in_place = stretch.start == finding.start
+    and stretch.end == finding.end
+    and finding.end <= original.size
+    and stretch.original.bytes == original.bytes[finding.start..finding.end]
+  is_in_place and match finding.outcome {
+    :repaired(made) => stretch.flag is none
+      and stretch.repaired == made.after
+      and stretch.damage?.size == made.chain.size
+    :flagged(_) => stretch.flag is not none and stretch.repaired is none
+  }
 }
 
 fn stretch_of(finding: Finding, line: Int, original: Str) -> Stretch {

@@ -33,6 +33,13 @@ data Candidate { text: Text, meaning: Text, score: Int, repair: Repair? }
 pub fn judge(syntax: Syntax, stretch: Str) -> Outcome? {
   claim if result is some(:repaired(made)) { made.before == stretch }
 
+  // A loss is always flagged, and no repair uncovers one or leaves any damage behind.
+  claim if signs.has_loss(signs.visible(syntax, stretch)) { result is some(:flagged(:lost)) }
+  claim if result is some(:repaired(made)) {
+    not signs.has_loss(signs.visible(syntax, made.after))
+      and not signs.has_damage(syntax, made.after)
+  }
+
   readings = readings_of(syntax, stretch)
   if readings.any(reading => signs.has_loss(signs.visible(syntax, reading.text))) {
     return :flagged(:lost)
@@ -42,7 +49,27 @@ pub fn judge(syntax: Syntax, stretch: Str) -> Outcome? {
   if clean.is_empty() { return :flagged(:unexplained) }
   if clean is [only] and only.chain.is_empty() { return none }
 
-  candidates = clean.filter_map(reading => candidate_for(syntax, stretch, reading))
+  choose(clean.filter_map(reading => candidate_for(syntax, stretch, reading)))
+}
+
+// Returns none if the stretch is clearly best as it stands.
+fn choose(candidates: [Candidate]) -> Outcome? {
+  // Unless the stretch is flagged, one reading is clearly better than all that say something else.
+  claim if result is not some(:flagged(_)) {
+    any chosen in candidates {
+      is_clearly_best(chosen, candidates) and is_outcome_of(chosen, result)
+    }
+  }
+
+  // And a tie is never made up.
+  claim if result is some(:flagged(:tied(_))) {
+    any first in candidates {
+      any second in candidates {
+        first.meaning != second.meaning and 0 <= second.score - first.score < 3
+      }
+    }
+  }
+
   best = candidates.min_by(candidate => candidate.score) else return :flagged(:would_be_markup)
   if candidates.first_where(other => is_tie(best, other)) is some(rival) {
     return :flagged(:tied([best.text, rival.text]))
@@ -51,13 +78,29 @@ pub fn judge(syntax: Syntax, stretch: Str) -> Outcome? {
   :repaired(try best.repair)
 }
 
+spec fn is_clearly_best(chosen: Candidate, candidates: [Candidate]) -> Bool {
+  every other in candidates {
+    other.meaning == chosen.meaning or other.score - chosen.score >= 3
+  }
+}
+
+spec fn is_outcome_of(chosen: Candidate, outcome: Outcome?) -> Bool {
+  if outcome is some(:repaired(made)) {
+    chosen.repair is some(own) and identical(own, made)
+  } else {
+    chosen.repair is none
+  }
+}
+
 fn is_tie(best: Candidate, other: Candidate) -> Bool {
   other.meaning != best.meaning and other.score < best.score + oddness.margin
 }
 
 // Returns none if the reading isn't safe to write.
 fn candidate_for(syntax: Syntax, stretch: Str, reading: Reading) -> Candidate? {
-  claim if result is some(candidate) and candidate.repair is some(made) { made.before == stretch }
+  claim if result is some(candidate) and candidate.repair is some(made) {
+    made.before == stretch and made.after == reading.text
+  }
 
   // Any references that are left belong to the article, and don't change what it says.
   meaning = escapes.decode_references(reading.text)
@@ -74,6 +117,9 @@ fn candidate_for(syntax: Syntax, stretch: Str, reading: Reading) -> Candidate? {
 
 // The search is breadth first, so each text is listed once, with its shortest chain.
 fn readings_of(syntax: Syntax, stretch: Str) -> List<Reading> {
+  claim result.size > 0 and result[0].text == stretch
+  claim every reading in result { reading.has_damage == signs.has_damage(syntax, reading.text) }
+
   var readings: List<Reading> = [reading_of(syntax, stretch, [])], next = 0
   while next < readings.size and readings[next].chain.size < longest_chain {
     for reversal in reversals_of(syntax, readings[next]) {
