@@ -26,19 +26,20 @@ Options is cli.Cli {
 const exit_flagged: u8 = 1
 const exit_error: u8 = 2
 
+// Nothing is written until the outputs have been found to be apart from the input, and nothing is
+// ever removed or renamed.
+claim before io.save { refuse_overlaps returned _ }
+claim before io.save_or_print { refuse_overlaps returned _ }
+claim before io.make_folders { refuse_overlaps returned _ }
+claim never uses files except [files.read, io.save, io.save_or_print, io.make_folders]
+
 fn main() -> u8 {
   options = cli.read<Options>("unmangle") catch e { return cli.report(e) }
   run(options) catch e { io.report(exit_error, "unmangle: {e}") }
 }
 
 fn run(options: Options) -> u8 {
-  refuse_overlap(options.out?.path(), options.input?.path(), "--out has to be apart from the input")
-  refuse_overlap(
-    options.report?.path(),
-    options.input?.path(),
-    "--report has to be apart from the input",
-  )
-  refuse_overlap(options.report?.path(), options.out?.path(), "--report has to be apart from --out")
+  refuse_overlaps(options)
 
   var done = Report { articles: [] }
   if options.input is some(input) and io.stat(input.path())?.kind == :folder {
@@ -52,6 +53,16 @@ fn run(options: Options) -> u8 {
   io.print_error(done.summary())
   if not done.failed.is_empty() { return exit_error }
   if done.flagged_count() > 0 { exit_flagged } else { 0 }
+}
+
+fn refuse_overlaps(options: Options) {
+  refuse_overlap(options.out?.path(), options.input?.path(), "--out has to be apart from the input")
+  refuse_overlap(
+    options.report?.path(),
+    options.input?.path(),
+    "--report has to be apart from the input",
+  )
+  refuse_overlap(options.report?.path(), options.out?.path(), "--report has to be apart from --out")
 }
 
 fn refuse_overlap(first: Path?, second: Path?, message: LogLine) {

@@ -92,6 +92,8 @@ test "a folder needs an output that's apart from it" with scenarios {
     expect run_command("help") == refusal("a folder of articles needs --out")
     expect run_command("help -o help/fixed") == refusal("--out has to be apart from the input")
     expect run_command("help/billing -o help") == refusal("--out has to be apart from the input")
+    expect run_command("help -o fixed -r help/a.md")
+      == refusal("--report has to be apart from the input")
   })
 }
 

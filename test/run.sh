@@ -38,3 +38,8 @@ expect_exit 2 "$PROGRAM" --out help/a.md < help/a.md
 ln -sf ../help/a.md fixed/a.md
 expect_exit 2 "$PROGRAM" help --out fixed
 expect_text help/a.md 'Q&amp;A'
+
+# A hard link to one of a folder's articles is replaced, and not written through.
+ln -f help/a.md fixed/a.md
+expect_exit 1 "$PROGRAM" help --out fixed --report hard.md
+expect_text help/a.md 'Q&amp;A'
