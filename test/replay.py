@@ -55,16 +55,15 @@ def paragraph():
     return f"{mangle(' '.join(words))} <b>{mangle(random.choice(WORDS))}</b>\n\n"
 
 
-random.seed(1)
-for name in ["a.txt", "a.md", "a.html"]:
-    original = "".join(paragraph() for _ in range(2000)).encode()
+def check(name, article):
+    """Returns the repaired article, and the stretches that were repaired."""
+    original = article.encode()
     with open(name, "wb") as file:
         file.write(original)
     run = subprocess.run([os.environ["PROGRAM"], "-q", name, "-r", "report.json"], capture_output=True)
     with open("report.json", encoding="utf-8") as file:
         stretches = json.load(file)["articles"][0]["stretches"]
     repairs = [stretch for stretch in stretches if "repaired" in stretch]
-    assert len(repairs) > 1500, (name, len(repairs))
     assert run.returncode == int(len(repairs) < len(stretches)), run.stderr
 
     expected, done = b"", 0
@@ -76,4 +75,29 @@ for name in ["a.txt", "a.md", "a.html"]:
         expected += original[done:repair["start"]] + repair["repaired"].encode()
         done = repair["end"]
     assert run.stdout == expected + original[done:], name
-    assert tags(run.stdout.decode()) == tags(original.decode()), name
+    assert tags(run.stdout.decode()) == tags(article), name
+    return run.stdout.decode(), repairs
+
+
+random.seed(1)
+for name in ["a.txt", "a.md", "a.html"]:
+    _, repairs = check(name, "".join(paragraph() for _ in range(2000)))
+    assert len(repairs) > 1500, (name, len(repairs))
+
+# On an ASCII page in an older encoding, each word's chain is cut from its stretch's.
+body = "".join(paragraph() for _ in range(2000)).encode("ascii", "xmlcharrefreplace").decode()
+output, repairs = check("older.html", "<meta charset=latin1>" + body)
+assert output.isascii() and len(repairs) > 500, len(repairs)
+
+# The proofs take the program's code pages on trust, so try every byte that UTF-8 can have in each.
+leads = [*range(0xC0, 0x840, 0x40), *range(0x1000, 0x10000, 0x1000)]
+leads += range(0x10000, 0x110000, 0x30000)
+for page in list(CODECS)[1:]:
+    codes = [*range(0xA0, 0x100), *leads]
+    text = "".join(f"It’s ({chr(code)}), isn’t it – très déjà…\n\n" for code in codes)
+    output, _ = check("page.txt", misread(text, "UTF-8", page))
+    assert output == text, (page, set(text.split("\n")) - set(output.split("\n")))
+
+punctuation = bytes(range(0x80, 0xA0)).decode("cp1252", "ignore")
+text = "".join(f"a {character} b\n\n" for character in punctuation)
+assert check("windows.txt", misread(text, "Windows-1252", "Latin-1"))[0] == text
