@@ -56,8 +56,9 @@
   over, all of the article's repairs are held back.
 - The same goes for emphasis and strikethrough, as CommonMark, GitHub or rustdoc would pair them, as in
   `*cafÃ©*s`. Where the pairing is unsure, as when emphasis crosses a line or a bracket, a repair
-  that changes what a mark could do is flagged. So is a misread byte order mark, unless plain text
-  follows it.
+  that changes what a mark could do is flagged.
+- A misread byte order mark is flagged as `would_be_markup` if it hides code on the first line, or
+  in Markdown, a heading, a list or any other block but a paragraph.
 - A page's encoding is the first that a real `<meta>` names, wherever that is. Any name but one of
   UTF-8's counts as an older encoding, even one that browsers don't know.
 - On an ASCII page in an older encoding, a repair that isn't ASCII is made word by word, or between

@@ -44,6 +44,7 @@ pub fn repair(format: Format, article: Str) -> Repaired {
   // No repair is made that the comparison of Markdown's links and emphasis would object to.
   claim if format is :markdown {
     markdown_guard.culprits_among(
+      :markdown,
       article,
       layout.divide(:markdown, article).pieces,
       result.findings,
@@ -59,8 +60,8 @@ pub fn repair(format: Format, article: Str) -> Repaired {
     findings = findings.flat_map(finding => within_ascii.confine(finding, encoding))
   }
 
-  if format is :markdown {
-    findings = markdown_guard.hold_back(article, divided.pieces, findings)
+  if format is not :html {
+    findings = markdown_guard.hold_back(format.syntax, article, divided.pieces, findings)
   }
 
   Repaired { text: rewrite.apply(format.syntax, article, findings), findings }

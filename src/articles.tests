@@ -499,6 +499,16 @@ const fragments: List<Text> = [
   "â€™",
   "é",
   "?",
+  "```",
+  "~~~",
+  "*",
+  "[",
+  "]:",
+  "$ ",
+  "| ",
+  "> ",
+  "    ",
+  "ï»¿",
 ]
 
 fn tags_in(page: Str) -> List<html.Token> {
@@ -523,5 +533,14 @@ test "hostile articles keep their tags, and any damage that's left is flagged" (
   if format is :html { expect tags_in(once) == tags_in(article) }
 
   // A flagged word can become repairable once the words around it are.
-  if flags(format, article).is_empty() { expect repair(format, once).findings.is_empty() }
+  if flags(format, article).is_empty() and margins(once) == margins(article) {
+    expect repair(format, once).findings.is_empty()
+  }
+}
+
+// A second run divides an article differently once a byte order mark has been restored, or in plain
+// text, a > that quotes a line.
+fn margins(article: Str) -> (Bool, Int) {
+  quotes = article.lines().sum(line => line[..line.bytes.skip(0, ascii_set("> "))].count(">"))
+  (article.starts_with("\u{feff}"), quotes)
 }

@@ -1,5 +1,6 @@
 // Holds back the repairs that would change a Markdown article's markup. No repair adds or drops a
-// bracket or any other mark, but what a mark means can depend on the text around it.
+// bracket or any other mark, but what a mark means can depend on the text around it. Plain text has
+// no links or emphasis, but does have code.
 import ./markdown_emphasis
 import ./markdown_lines { line_at, line_end }
 import ./markdown_links { Label, labels_in, targets_in }
@@ -7,13 +8,21 @@ import ./markdown_spans { starts_tag }
 import ./pieces { Piece, Place }
 import ./prose { Finding }
 import ./rewrite
+import ./syntax { Syntax }
 
 // Holding back one repair can spoil another, as when both are of a link's name. If that goes on
 // for longer than this, no repair is made.
 const most_rounds = 8
 
-pub fn hold_back(article: Str, pieces: [Piece], take findings: List<Finding>) -> List<Finding> {
-  claim culprits_among(article, pieces, result).is_empty()
+const byte_order_mark = "\u{feff}"
+
+pub fn hold_back(
+  syntax: Syntax,
+  article: Str,
+  pieces: [Piece],
+  take findings: List<Finding>,
+) -> List<Finding> {
+  claim culprits_among(syntax, article, pieces, result).is_empty()
 
   // It only ever turns a repair into a flag.
   claim result.size == old findings.size
@@ -23,7 +32,7 @@ pub fn hold_back(article: Str, pieces: [Piece], take findings: List<Finding>) ->
     invariant findings.size == old findings.size
     invariant every index, finding in findings { is_same_or_held(finding, (old findings)[index]) }
 
-    culprits = culprits_among(article, pieces, findings)
+    culprits = culprits_among(syntax, article, pieces, findings)
     if culprits.is_empty() { return findings }
     for index in culprits { findings[index] = held(findings[index]) }
   }
@@ -45,18 +54,33 @@ fn held(finding: Finding) -> Finding {
 }
 
 // Returns the positions, among `findings`, of the repairs that change the article's markup.
-pub fn culprits_among(article: Str, pieces: [Piece], findings: [Finding]) -> List<Size> {
+pub fn culprits_among(
+  syntax: Syntax,
+  article: Str,
+  pieces: [Piece],
+  findings: [Finding],
+) -> List<Size> {
   claim if findings.all(it => it.outcome is :flagged(_)) { result.is_empty() }
 
   if findings.all(it => it.outcome is :flagged(_)) { return [] }
-  repaired = rewrite.apply(:markdown, article, findings)
-  labels = labels_in(article)
-  repaired_labels = labels_in(repaired)
-  in_original = targets_in(article, labels)
-    + relinked(article, labels, repaired, repaired_labels)
-    + markdown_emphasis.changes(article, repaired, pieces)
-    + uncovered_block(article, repaired)
-  in_repaired = targets_in(repaired, repaired_labels)
+  uncovers_a_line = findings[0].start == 0
+    and findings[0].outcome is :repaired(made)
+    and made.after.starts_with(byte_order_mark)
+  if not syntax.is_markdown and not uncovers_a_line { return [] }
+
+  repaired = rewrite.apply(syntax, article, findings)
+  var in_original = List<Place>(), in_repaired = List<Place>()
+  if uncovers_a_line {
+    in_original.append(uncovered_block(syntax, article, repaired))
+  }
+
+  if syntax.is_markdown {
+    (labels, repaired_labels) = (labels_in(article), labels_in(repaired))
+    in_original.append(targets_in(article, labels))
+    in_original.append(relinked(article, labels, repaired, repaired_labels))
+    in_original.append(markdown_emphasis.changes(article, repaired, pieces))
+    in_repaired = targets_in(repaired, repaired_labels)
+  }
 
   places = findings.map(it => Place { start: it.start, end: it.end })
   (touching(places, in_original) + touching(places_once_repaired(findings), in_repaired)).filter(
@@ -65,14 +89,18 @@ pub fn culprits_among(article: Str, pieces: [Piece], findings: [Finding]) -> Lis
 }
 
 // A renderer skips a byte order mark, but not a misread one. So restoring it can turn the first
-// line into a heading, a list or some other block. A fence would change all that follows, too.
-fn uncovered_block(article: Str, repaired: Str) -> List<Place> {
-  mark = "\u{feff}"
-  if article.starts_with(mark) or not repaired.starts_with(mark) { return [] }
-  line = line_at(repaired, mark.size, [])
-  is_plain = line.kind is :text and line.body == line.start and not starts_tag(repaired, line.body)
-  if is_plain { return [] }
-  [Place { start: 0, end: if line.kind is :fence { article.size } else { line_end(article, 0) } }]
+// line into code, a heading or some other block. A fence would change all that follows, too.
+fn uncovered_block(syntax: Syntax, article: Str, repaired: Str) -> List<Place> {
+  line = line_at(repaired, byte_order_mark.size, [])
+  is_harmless = match line.kind {
+    :fence => return [Place { start: 0, end: article.size }]
+    :command | :indented => false
+    :blank | :definition | :single => not syntax.is_markdown
+    :text =>
+      not syntax.is_markdown or (line.body == line.start and not starts_tag(repaired, line.body))
+  }
+
+  if is_harmless { [] } else { [Place { start: 0, end: line_end(article, 0) }] }
 }
 
 fn places_once_repaired(findings: [Finding]) -> List<Place> {

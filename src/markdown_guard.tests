@@ -47,12 +47,27 @@ test "emphasized words are repaired if the marks still pair as they did" {
     == ("**café**, (_été_) *a **é** b* `*` ~5 [*é*](a_b)", false)
 }
 
+test "marks in code or in a link's target pair with none in prose" {
+  expect guarded(each("`*a` ", "[a](*b) ") + "cafÃ©*s").1 == false
+}
+
+test "where emphasis nests too deeply to follow, a repair beside a mark is held back" {
+  expect guarded("_a ".repeat(60) + "**cafÃ©**,").1 == false
+  expect guarded("_a ".repeat(70) + "**cafÃ©**,").1 == true
+}
+
 test "a byte order mark is restored only in front of plain text" {
   expect guarded("ï»¿Itâ€™s") == ("\u{feff}It’s", false)
   expect guarded("ï»¿**(a)*") == ("ï»¿**(a)*", true)
   expect guarded("ï»¿# Help\n\nItâ€™s") == ("ï»¿# Help\n\nIt’s", true)
   block = "ï»¿" + each("- a", "> a", "    a", "<div>", "---\na: b\n---", "```\n\nit\\'s\n```")
   expect guarded(block) == (block, true)
+}
+
+test "in plain text, a byte order mark is restored in front of anything but code" {
+  expect articles.repair(:text, "ï»¿# Itâ€™s").text == "\u{feff}# It’s"
+  code = "ï»¿" + each(`$ echo \"hi\"`, `    it\'s`, "```\n\nit\\'s\n```", "$ `&lt;\n`")
+  expect articles.repair(:text, code).text == code
 }
 
 // The first name is lost, and each paragraph that's held back then spoils one more link.

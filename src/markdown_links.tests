@@ -21,5 +21,6 @@ test targets {
   "[a]: b\n'c' d"           => "b"
   "[a]: b\n\n'c'"           => "b"
   "[a]: b\n'c\n\nd'"        => "b"
+  "[a]: b\n'c\nd'"          => "b\n'c\nd'"
   "[a]: b c\n[^1]: d"       => ""
 }

@@ -38,3 +38,16 @@ test "the JSON has all that's needed to apply the damage again" {
 test "the summary counts repairs and flags" {
   expect report_on("Q&amp;A\n\ndon?t").summary() == "1 article: 1 stretch repaired, 1 flagged"
 }
+
+test "each flag is reported under its own name" {
+  (name, article) = each(
+    ("lost", "don?t"),
+    ("tied", "Å›wiat"),
+    ("would_be_markup", "&lt;b&gt;"),
+    ("unexplained", "café-cafÃ©"),
+    ("inside_markup", `<img alt="cafÃ©">`),
+    ("inside_escaped_code", "&lt;tt&gt;a&lt;/tt&gt;"),
+    ("after_unclosed", "x<y isnâ€™t"),
+  )
+  expect report_on(article).articles[0].stretches.map(it => it.flag?.name else "") == [name]
+}
