@@ -56,6 +56,11 @@ test "damage where it isn't safe to repair is flagged" {
   expect flags(:html, "If x<y then it&acirc;s less") == [:after_unclosed]
 }
 
+test "an end tag with no name is markup, and what follows it is prose" {
+  expect repaired(:text, "</><<&gt;") == "</><<>"
+  expect repaired(each(Format.text, Format.markdown), "a </>itâ€™s") == "a </>it’s"
+}
+
 test "only an HTML page that's all ASCII is held to its older encoding" {
   body = "caf&eacute; Q&amp;amp;A"
   expect repaired(:html, "<meta charset=utf-8>{body}") == "<meta charset=utf-8>café Q&amp;A"

@@ -25,6 +25,9 @@ pub fn divide(article: Str) -> List<Piece> {
 
 // Returns the tag, the comment or the whole code element that begins at `start`.
 pub fn markup_at(text: Str, start: Size) -> Piece {
+  // The tokenizer drops this, and would return the token after it.
+  if text[start..].starts_with("</>") { return Piece { start, end: start + 3, kind: :markup } }
+
   var tokens = html.tokenizer(text[start..])
   token = tokens.next()
   (size, kind) = finish_markup(edit tokens, token) else (text.size - start, Kind.unclosed)
