@@ -61,6 +61,11 @@ test "an end tag with no name is markup, and what follows it is prose" {
   expect repaired(each(Format.text, Format.markdown), "a </>itâ€™s") == "a </>it’s"
 }
 
+test "in plain text, a restored < or > can change how a second run divides the article" {
+  expect repaired(:text, "&gt;```\n&lt;```") == ">```\n&lt;```"
+  expect repaired(:text, "[&lt;-->]:&lt;") == "[<-->]:&lt;"
+}
+
 test "only an HTML page that's all ASCII is held to its older encoding" {
   body = "caf&eacute; Q&amp;amp;A"
   expect repaired(:html, "<meta charset=utf-8>{body}") == "<meta charset=utf-8>café Q&amp;A"
@@ -538,14 +543,20 @@ test "hostile articles keep their tags, and any damage that's left is flagged" (
   if format is :html { expect tags_in(once) == tags_in(article) }
 
   // A flagged word can become repairable once the words around it are.
-  if flags(format, article).is_empty() and margins(once) == margins(article) {
+  if flags(format, article).is_empty() and not is_divided_anew(format, article, once) {
     expect repair(format, once).findings.is_empty()
   }
 }
 
-// A second run divides an article differently once a byte order mark has been restored, or in plain
-// text, a > that quotes a line.
-fn margins(article: Str) -> (Bool, Int) {
-  quotes = article.lines().sum(line => line[..line.bytes.skip(0, ascii_set("> "))].count(">"))
-  (article.starts_with("\u{feff}"), quotes)
+// A second run has other stretches once a byte order mark has been restored. In plain text, so it
+// may when a < or > has been, as at the start of a line.
+fn is_divided_anew(format: Format, article: Str, once: Str) -> Bool {
+  once.starts_with("\u{feff}") or (format is :text and outline(once) != outline(article))
+}
+
+fn outline(text: Str) -> List<(pieces.Kind, Int, Int)> {
+  layout.divide(:text, text).pieces.map(piece => {
+    part = text[piece.start..piece.end]
+    (piece.kind, part.count("\n"), part.count("`"))
+  })
 }
