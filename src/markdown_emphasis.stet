@@ -32,9 +32,9 @@ pub fn changes(original: Str, repaired: Str, pieces: [Piece]) -> List<Place> {
 
   var changed = List<Place>()
   for paragraph in paragraphs_of(before, pieces) {
+    touched = paragraph.filter(index => before[index].neighbors() != after[index].neighbors())
     for dialect in Dialect.all {
-      altered =
-        paragraph.filter(index => before[index].roles(dialect) != after[index].roles(dialect))
+      altered = touched.filter(index => before[index].roles(dialect) != after[index].roles(dialect))
       if altered.is_empty() { continue }
       pairs = pairs_of(dialect, paragraph, before)
       if pairs is none or pairs != pairs_of(dialect, paragraph, after) {
@@ -47,6 +47,8 @@ pub fn changes(original: Str, repaired: Str, pieces: [Piece]) -> List<Place> {
 }
 
 fn widened(place: Place) -> Place { Place { start: max(place.start - 1, 0), end: place.end + 1 } }
+
+fn Run.neighbors(self) -> (Neighbor, Neighbor) { (@left, @right) }
 
 data Roles { can_open: Bool, can_close: Bool }
 
@@ -158,7 +160,8 @@ fn run_at(text: Str, place: Place, scope: Size) -> Run {
 
 fn neighbor_of(character: Char?) -> Neighbor {
   found = character else return :space
-  if found is '\t' | '\n' | '\r' | '\u{c}' or unicode.category(found) is :space_separator {
+  if found is 'a'..='z' | 'A'..='Z' { return :letter }
+  if found is ' ' | '\t' | '\n' | '\r' | '\u{c}' or unicode.category(found) is :space_separator {
     return :space
   }
 

@@ -75,7 +75,8 @@ pub fn culprits_among(
   }
 
   if syntax.is_markdown {
-    (labels, repaired_labels) = (labels_in(article), labels_in(repaired))
+    labels = labels_in(article)
+    repaired_labels = labels_in(repaired)
     in_original.append(targets_in(article, labels))
     in_original.append(relinked(article, labels, repaired, repaired_labels))
     in_original.append(markdown_emphasis.changes(article, repaired, pieces))

@@ -15,7 +15,9 @@ const address_bytes = ascii_set_where(c => 32 < c < 127 and not `"(),:;<>[\]`.ha
 // Renderers have such a limit too, since the search would be quadratic without one.
 const deepest_parentheses = 32
 
+// Returns no labels if the text has no definition, since they only matter beside one.
 pub fn labels_in(text: [u8]) -> List<Label> {
+  if not text.contains("]:") { return [] }
   var labels = List<Label>(), opening: Size? = none, at = 0
   while at < text.size and text[at..].find_in(label_marks) is some(offset) {
     mark = at + offset

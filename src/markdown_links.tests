@@ -3,10 +3,10 @@ fn labels(text: Str) -> Text {
 }
 
 test labels {
-  "[a [ÉTÉ] c] [d\n>  e]" => "été|d e"
-  `\[a] [b\]c] \\[d]`     => `b\]c|d`
-  "[a]: b [c]:\n> - [d]:" => "a:|c|d:"
-  "\u{feff}[a]: b"        => "a:"
+  "[a [ÉTÉ] c] [d\n>  e]:" => "été|d e"
+  `\[a] [b\]c] \\[d]:`     => `b\]c|d`
+  "[a]: b [c]:\n> - [d]:"  => "a:|c|d:"
+  "\u{feff}[a]: b"         => "a:"
 }
 
 fn targets(text: Str) -> Text {

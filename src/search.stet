@@ -163,7 +163,10 @@ fn reversals_of(syntax: Syntax, reading: Reading) -> List<Reversal> {
   }
 
   if not text.bytes.is_ascii() {
-    for page in CodePage.all { tried.push(reversals.undo_misreading(text, page)) }
+    if signs.could_have_clump(text) {
+      for page in CodePage.all { tried.push(reversals.undo_misreading(text, page)) }
+    }
+
     tried.push(reversals.undo_windows_as_latin_1(text))
   }
 
@@ -175,6 +178,6 @@ fn reversals_of(syntax: Syntax, reading: Reading) -> List<Reversal> {
 fn may_hide_misreading(text: Str) -> Bool {
   if not text.has('&') { return false }
   shown = escapes.decode_references(text)
-  not shown.bytes.is_ascii()
+  signs.could_have_clump(shown)
     and CodePage.all.any(page => reversals.undo_misreading(shown, page) is not none)
 }

@@ -41,9 +41,19 @@ pub fn has_stray_backslash(seen: Str) -> Bool {
 
 fn has_misreading(seen: Str) -> Bool {
   if seen.bytes.is_ascii() { return false }
+  if seen.chars.any(character => 0x80 <= Int(character) <= 0x9f) { return true }
+  if not could_have_clump(seen) { return false }
   characters = seen.char_list()
-  characters.any(character => 0x80 <= Int(character) <= 0x9f)
-    or CodePage.all.any(page => has_clump(characters, page))
+  CodePage.all.any(page => has_clump(characters, page))
+}
+
+// Every clump has two characters outside ASCII side by side, and much good text doesn't.
+pub fn could_have_clump(text: [u8]) -> Bool {
+  for at in 1..text.size {
+    if text[at] >= 0xc0 and text[at - 1] >= 0x80 { return true }
+  }
+
+  false
 }
 
 // A clump is a run of characters that reads clearly better once it's decoded as UTF-8.
