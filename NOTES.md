@@ -10,10 +10,14 @@
   has it repaired like a UTF-8 page, so a correct `&eacute;` there can still become a raw `é`, which
   that encoding would spoil. So can one on a page whose encoding comes only from its server or its
   `<?xml ?>` line. Rule 7 is taken not to cover those pages.
+- **Is a Markdown link or emphasis an "active tag"?** Taken to be, even where the damage broke one
+  that the author meant. So `[cafÃ©]` beside a definition of `[café]` is flagged and not repaired,
+  and so is a misread byte order mark in front of `# Title`.
 
 ## Rules that must always hold
 1. Applying the reported damage to a repaired stretch gives back the original exactly.
-2. A repair never turns visible text into an active tag.
+2. A repair never turns visible text into an active tag. In Markdown, it doesn't make, break or
+   change a link, emphasis or a block either.
 3. A stretch whose evidence is tied, or that has lost characters, stays as it is and is flagged.
 4. Code examples are left alone, even when their tags were escaped.
 5. Nothing changes without being reported, and text that shows no damage doesn't change.
