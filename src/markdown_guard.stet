@@ -29,9 +29,6 @@ pub fn hold_back(
   claim every index, finding in result { is_same_or_held(finding, (old findings)[index]) }
 
   for _ in 0..most_rounds {
-    invariant findings.size == old findings.size
-    invariant every index, finding in findings { is_same_or_held(finding, (old findings)[index]) }
-
     culprits = culprits_among(syntax, article, pieces, findings)
     if culprits.is_empty() { return findings }
     for index in culprits { findings[index] = held(findings[index]) }

@@ -21,12 +21,7 @@ pub fn Layout.new(take pieces: List<Piece>) -> Layout {
   claim identical(result.pieces, old pieces)
 
   var done = 0
-  for index, piece in pieces {
-    invariant every earlier in 0..index { pieces[earlier].end <= done }
-    invariant every later in 0..index {
-      every earlier in 0..later { pieces[earlier].end <= pieces[later].start }
-    }
-
+  for piece in pieces {
     if piece.start < done { panic("two pieces overlap") }
     done = piece.end
   }

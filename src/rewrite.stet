@@ -38,12 +38,9 @@ pub fn apply(syntax: Syntax, article: Str, findings: [Finding]) -> Text {
     proof both_gain(output.bytes, article.bytes[..done], gap.bytes)
     prove article.bytes[..done] + gap.bytes == article.bytes[..finding.start]
     prove article.bytes[..finding.start] + stretch.bytes == article.bytes[..finding.end]
-    proof marks_add_up(syntax, output.bytes, gap.bytes)
-    proof marks_add_up(syntax, article.bytes[..done], gap.bytes)
     proof marks_add_up(syntax, article.bytes[..finding.start], stretch.bytes)
     output.add(gap)
     prove marks(syntax, output.bytes) == marks(syntax, article.bytes[..finding.start])
-    proof marks_add_up(syntax, output.bytes, stretch.bytes)
     match finding.outcome {
       :repaired(made) => {
         if made.before != stretch { panic("a repair is of some other text") }
@@ -54,7 +51,6 @@ pub fn apply(syntax: Syntax, article: Str, findings: [Finding]) -> Text {
 
         proof inert_adds_nothing(output.bytes, made.after.bytes)
         proof inert_adds_nothing(article.bytes[..finding.start], stretch.bytes)
-        proof marks_add_up(syntax, output.bytes, made.after.bytes)
         output.add(made.after)
       }
       :flagged(_) => output.add(stretch)
@@ -64,8 +60,6 @@ pub fn apply(syntax: Syntax, article: Str, findings: [Finding]) -> Text {
   }
 
   proof both_gain(output.bytes, article.bytes[..done], article.bytes[done..])
-  proof marks_add_up(syntax, output.bytes, article.bytes[done..])
-  proof marks_add_up(syntax, article.bytes[..done], article.bytes[done..])
   output.add(article[done..])
   output
 }
