@@ -58,8 +58,8 @@
   even one that the author meant. So a link's name is repaired only if it then matches the same
   definition as before. Where each repair that's held back spoils another, more than seven times
   over, all of the article's repairs are held back.
-- The same goes for emphasis and strikethrough, as CommonMark, GitHub or rustdoc would pair them, as in
-  `*cafÃ©*s`. Where the pairing is unsure, as when emphasis crosses a line or a bracket, a repair
+- The same goes for emphasis and strikethrough, as CommonMark, GitHub or rustdoc would pair them, as
+  in `*cafÃ©*s`. Where the pairing is unsure, as when emphasis crosses a line or a bracket, a repair
   that changes what a mark could do is flagged.
 - A misread byte order mark is flagged as `would_be_markup` if it hides code on the first line, or
   in Markdown, a heading, a list or any other block but a paragraph.

@@ -4,7 +4,7 @@ import ./layout
 import ./markdown_guard
 import ./pieces { Layout, Piece }
 import ./prose { Finding }
-import ./rewrite { fits, marks, rewritten, tag_count }
+import ./rewrite { fits, marks, rewritten, tag_count, writes_ascii }
 import ./search { Flag }
 import ./signs
 import ./syntax { Syntax }
@@ -56,12 +56,10 @@ pub fn repair(format: Format, article: Str) -> Repaired {
 
   divided = layout.divide(format.syntax, article)
   var findings = findings_in(format, article, divided)
-  if format is :html and older_encoding(article) is some(encoding) {
-    findings = findings.flat_map(finding => within_ascii.confine(finding, encoding))
-  }
-
   if format is not :html {
     findings = markdown_guard.hold_back(format.syntax, article, divided.pieces, findings)
+  } else if older_encoding(article) is some(encoding) {
+    findings = confined(findings, encoding)
   }
 
   Repaired { text: rewrite.apply(format.syntax, article, findings), findings }
@@ -77,6 +75,21 @@ fn findings_in(format: Format, article: Str, divided: Layout) -> List<Finding> {
   claim every finding in result { keeps_out_of_code(finding, divided) }
 
   divided.pieces.flat_map(piece => examine(format, piece, article[piece.start..piece.end]))
+}
+
+fn confined(findings: [Finding], encoding: Str) -> List<Finding> {
+  claim every part in result { writes_ascii(part) }
+  claim every part in result {
+    any whole in findings { is_part_of(part, whole) }
+  }
+
+  findings.flat_map(finding => within_ascii.confine(finding, encoding))
+}
+
+spec fn is_part_of(part: Finding, whole: Finding) -> Bool {
+  whole.start <= part.start
+    and part.end <= whole.end
+    and (part.outcome is :flagged(_) or whole.outcome is :repaired(_))
 }
 
 fn examine(format: Format, piece: Piece, text: Str) -> List<Finding> {
