@@ -423,6 +423,14 @@ test "a code span is left alone where it wraps onto a line that looks like anoth
   expect repaired(each(Format.text, Format.markdown), article) == article
 }
 
+test "code is left alone after a fence that only its list item ends, and the rest is flagged" {
+  article = "1. ```\n   a\n2. b\n\n```\nit\\'s\n```\nitâ€™s"
+  expect repaired(:markdown, article) == article and flags(:markdown, article) == [:after_unclosed]
+
+  sound = each("1. ```\r\n   a\r\n\r\n\tb\r\n   ```\r\n", "> - ```\n>\n>   a\n>   ```\n")
+  expect repaired(:markdown, "{sound}itâ€™s") == "{sound}it’s"
+}
+
 // An author's article, part by part. Each % is filled with damaged text.
 table Part      | sketch: Str                    | is_code: Bool {
   words         | " % "                          | false

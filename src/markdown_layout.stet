@@ -6,11 +6,14 @@ import ./markdown_spans { protected_spans, starts_tag }
 import ./pieces { Piece }
 import ./syntax { Syntax }
 
+const indentation = ascii_set(" \t\r>")
+
 type Divider {
   article: Str,
   syntax: Syntax,
   last_endings: List<(Text, Int)>,  // such as ("<pre", where the last </pre is)
   margins: List<Int> = [],
+  quoted_margin: Int? = none,  // the least of those that were opened inside a quotation
   pieces: List<Piece> = [],
 }
 
@@ -53,6 +56,11 @@ fn Divider.add_block(edit self, start: Size) -> Size {
   if line.kind is not :blank {
     @margins.retain(margin => margin <= line.column)
     @margins.extend(line.new_margins)
+    if line.quote_depth > 0 and line.new_margins.first() is some(margin) {
+      @quoted_margin = min(margin, @quoted_margin else margin)
+    }
+  } else if line.quote_depth == 0 and @quoted_margin.take() is some(least) {
+    @margins.retain(margin => margin < least)  // A list ends with its quotation.
   }
 
   match line.kind {
@@ -60,7 +68,11 @@ fn Divider.add_block(edit self, start: Size) -> Size {
     :command | :fence => {
       end = if line.kind is :fence { fence_end(@article, line) } else { line.end }
       @pieces.push(Piece { start: line.body, end, kind: :code })
-      end
+      if not @syntax.is_markdown or not @leaves_list_item(line.end, end) { return end }
+
+      // A renderer ends the fence with its item, and may pair all the later fences differently.
+      @pieces.push(Piece { start: end, end: @article.size, kind: :unclosed })
+      @article.size
     }
     :single | :text => @add_paragraph(line)
     :definition => {
@@ -71,6 +83,15 @@ fn Divider.add_block(edit self, start: Size) -> Size {
       line.end
     }
   }
+}
+
+// Returns whether one of these lines is indented less than the text of the open list item.
+fn Divider.leaves_list_item(self, start: Size, end: Size) -> Bool {
+  margin = @margins.last() else return false
+  @article[start..end].split('\n').any(line => {
+    indent = line[..line.bytes.skip(0, indentation)]
+    indent.size < min(margin, line.size) and not indent.has('\t')
+  })
 }
 
 fn Divider.add_paragraph(edit self, first: Line) -> Size {

@@ -17,6 +17,8 @@ test prose {
   :markdown, "a\n\n    b\n\n\tc\nd"                    => "a|d"
   :markdown, "1. a\n\n    b\n\n       c\n\nd\n\n    e" => "a|b|d"
   :markdown, "- a\n  ```\n  b\n  ```\n- c"             => "a|c"
+  :markdown, "> - a\n\n    b"                          => "a"
+  :markdown, "- a\n\n  > - b\n\n    c"                 => "a|b|c"
   :markdown, "a\n    b"                                => "a\n    b"
   :text, "a\n    b\n$ c\nd"                            => "a|d"
   :markdown, "a <pre>b\n\n```\nc</pre> d"              => "a|d"
