@@ -431,6 +431,29 @@ test "code is left alone after a fence that only its list item ends, and the res
   expect repaired(:markdown, "{sound}itâ€™s") == "{sound}it’s"
 }
 
+test "a code block is left alone wherever a renderer shows one" {
+  article = each(
+    "```md\n\t```\n%\n```\n",
+    "##\tTitle\n    %\n",
+    "#\n    %\n",
+    "It was in\n2019. Run:\n\n    %\n",
+    "-   a\n\n  b\n\n    %\n",
+    "- a\n\n>     %\n",
+    "a\r\r    %\r",
+  ).replace("%", `it\'s`)
+  expect repaired(:markdown, article) == article
+}
+
+test "a list item's later paragraphs are prose, however wide its marker is" {
+  article = each("1.  a\n\n       %\n", "-\n    %\n")
+  expect repaired(:markdown, article.replace("%", "Itâ€™s")) == article.replace("%", "It’s")
+}
+
+test "a * that's alone on a line of a paragraph can't hide a change of emphasis" {
+  article = "*a\n*\ncafÃ©*s"
+  expect repaired(:markdown, article) == article
+}
+
 // An author's article, part by part. Each % is filled with damaged text.
 table Part      | sketch: Str                    | is_code: Bool {
   words         | " % "                          | false
