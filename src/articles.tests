@@ -503,6 +503,57 @@ test "whatever the examples before it hold, code is kept, and damaged prose is n
   }
 }
 
+// Blocks as CommonMark reads them. Each P is damaged prose, and each C is code.
+table Blocks       | sketch: Str {
+  wrapped          | "P\n    P"
+  wrapped_number   | "P\n2019. P\n\n    C"
+  heading          | "#\tP\n    C"
+  empty_heading    | "#\n    C"
+  underlined       | "P\n===\n    C"
+  short_underline  | "P\n-\n    C"
+  rule             | "P\n* * *\n    C"
+  fence            | "```\n    ```\nC\n\nC\n```\nP"
+  tabs_in_fence    | "~~~\n\t\t~~~\nC\n~~~\n    C"
+  ended_list       | "-   P\n\n  P\n\n    C"
+  ended_empty_item | "1.\n\n    C"
+  quote_after_list | "- P\n>     C"
+  list_in_quote    | "> - P\n\n    C"
+  lazy_line        | "- P\nP\n\n    P\n\n      C"
+  wide_item        | "1.  P\n\n       P"
+}
+
+// What goes in front of the first line of a list item or a quotation, and in front of the others.
+table Wrapper | first: Str | rest: Str {
+  bullet      | "+ "       | "  "
+  wide_bullet | "-   "     | "    "
+  number      | "10. "     | "    "
+  late_start  | "1)\n   "  | "   "
+  quotation   | "> "       | "> "
+}
+
+table Newline | text: Str {
+  unix        | "\n"
+  windows     | "\r\n"
+  old_mac     | "\r"
+}
+
+type Nesting = List<(Blocks, Wrapper, Blocks)> where it.size <= 4
+
+test "however blocks are nested, all of the prose is repaired and none of the code" (
+  innermost: Blocks,
+  nesting: Nesting,
+  newline: Newline,
+) {
+  var sketch: Text = innermost.sketch
+  for (before, wrapper, after) in nesting {
+    wrapped = wrapper.first + sketch.replace("\n", "\n{wrapper.rest}")
+    sketch = "{before.sketch}\n\nP\n\n{wrapped}\n\n{after.sketch}"
+  }
+
+  article = sketch.replace("\n", newline.text).replace("C", `it\'s`)
+  expect repaired(:markdown, article.replace("P", `it\'s`)) == article.replace("P", "it's")
+}
+
 const fragments: List<Text> = [
   "<",
   ">",

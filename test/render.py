@@ -20,6 +20,7 @@ TOPICS = {
     "names": ["[éN]", "[Ã©N]", "[&Eacute;N]", "\n\n[éN]: u\n", "\n\n[Ã©N]: v\n", "n?t "],
     "addresses": ["<1", "@b.c>", "<1&#39;@b.c>", "<b title=", "<b>", ">"],
     "emphasis": ["*a", "a*", "**", "_", "__", "~~a", "a~~", "[", "](u)", "\n- a", "\n> a"],
+    "blocks": ["\n+   ", "\n2. ", "\n> ", "\n#\n", "\n*\n", "\n___\n", "\n    ", "\n\n    ", "\n\t"],
     "code": ["`a", "a`", " `` ", "\n| a", "\n$ a", "\n2. a", "x<y ", "y>", "&lt;tt&gt;", "&lt;/tt&gt;"],
 }
 ARTICLES_PER_TOPIC = 1500
