@@ -49,9 +49,10 @@
 - A code span may wrap onto a line that looks like another block, such as `| grep`, or begin inside
   what looks like a tag or a link's target. All from its first backtick to the paragraph's last is
   then left alone, and flagged as `after_unclosed` if it shows damage.
-- In Markdown, a renderer ends a fence with its list item. So after a fence whose lines aren't all
-  indented to their item, the rest of the article is left alone, and flagged as `after_unclosed` if
-  it shows damage.
+- In Markdown, a renderer ends a fence with its list item. So from the first line of a fence that
+  isn't indented to its item, the rest of the article is left alone, and flagged as `after_unclosed`
+  if it shows damage.
+- Lists and quotations nest at most 100 deep. Any further marker is text.
 - In plain text, any line that's indented by four spaces or a tab is code.
 - Markdown keeps its own backslashes, as in `\*`, and one layer of references for any ASCII
   character but `'`, `"` and `&`. A reference for an invisible character, such as `&nbsp;`, isn't

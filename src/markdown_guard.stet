@@ -89,11 +89,11 @@ pub fn culprits_among(
 // A renderer skips a byte order mark, but not a misread one. So restoring it can turn the first
 // line into code, a heading or some other block. A fence would change all that follows, too.
 fn uncovered_block(syntax: Syntax, article: Str, repaired: Str) -> List<Place> {
-  line = line_at(repaired, byte_order_mark.size, [])
+  line = line_at(repaired, byte_order_mark.size, [], follows_text: false)
   is_harmless = match line.kind {
     :fence => return [Place { start: 0, end: article.size }]
     :command | :indented => false
-    :blank | :definition | :single => not syntax.is_markdown
+    :blank | :rule | :definition | :heading | :row => not syntax.is_markdown
     :text =>
       not syntax.is_markdown or (line.body == line.start and not starts_tag(repaired, line.body))
   }

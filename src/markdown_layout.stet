@@ -1,19 +1,20 @@
 // Divides Markdown or plain text into prose, markup and code. Bullets, blank lines and indented
 // code belong to no piece.
 import ./html_layout
-import ./markdown_lines { Line, fence_end, line_at, line_end }
+import ./markdown_lines { Container, Line, line_at, line_end, line_inside }
 import ./markdown_spans { protected_spans, starts_tag }
 import ./pieces { Piece }
 import ./syntax { Syntax }
 
-const indentation = ascii_set(" \t\r>")
+// What the last line was, as far as that matters to the next. To a renderer, a command is text too.
+type Previous = text | empty_item | other
 
 type Divider {
   article: Str,
   syntax: Syntax,
   last_endings: List<(Text, Int)>,  // such as ("<pre", where the last </pre is)
-  margins: List<Int> = [],
-  quoted_margin: Int? = none,  // the least of those that were opened inside a quotation
+  containers: List<Container> = [],
+  previous: Previous = :other,
   pieces: List<Piece> = [],
 }
 
@@ -52,29 +53,21 @@ fn last_endings_in(article: Str) -> List<(Text, Int)> {
 
 // Adds the pieces of the block at `start`, and returns where it ends.
 fn Divider.add_block(edit self, start: Size) -> Size {
-  line = line_at(@article, start, @margins)
-  if line.kind is not :blank {
-    @margins.retain(margin => margin <= line.column)
-    @margins.extend(line.new_margins)
-    if line.quote_depth > 0 and line.new_margins.first() is some(margin) {
-      @quoted_margin = min(margin, @quoted_margin else margin)
-    }
-  } else if line.quote_depth == 0 and @quoted_margin.take() is some(least) {
-    @margins.retain(margin => margin < least)  // A list ends with its quotation.
+  // After a comment or an element that ran past its paragraph, the rest of the line is text.
+  if @pieces.last()?.end == start and @article[start - 1] == '>' {
+    return @add_paragraph(Line { start, body: start, end: line_end(@article, start) })
   }
 
+  line = line_at(@article, start, @containers, follows_text: @previous is :text)
+  @enter(line)
   match line.kind {
-    :blank | :indented => line.end
-    :command | :fence => {
-      end = if line.kind is :fence { fence_end(@article, line) } else { line.end }
-      @pieces.push(Piece { start: line.body, end, kind: :code })
-      if not @syntax.is_markdown or not @leaves_list_item(line.end, end) { return end }
-
-      // A renderer ends the fence with its item, and may pair all the later fences differently.
-      @pieces.push(Piece { start: end, end: @article.size, kind: :unclosed })
-      @article.size
+    :blank | :rule | :indented => line.end
+    :command => {
+      @pieces.push(Piece { start: line.body, end: line.end, kind: :code })
+      line.end
     }
-    :single | :text => @add_paragraph(line)
+    :fence => @add_fence(line)
+    :heading | :row | :text => @add_paragraph(line)
     :definition => {
       // The name is prose, so that it's repaired along with the links that use it.
       name_end = line.body + @article.bytes[line.body..].find_or_end(']')
@@ -85,21 +78,49 @@ fn Divider.add_block(edit self, start: Size) -> Size {
   }
 }
 
-// Returns whether one of these lines is indented less than the text of the open list item.
-fn Divider.leaves_list_item(self, start: Size, end: Size) -> Bool {
-  margin = @margins.last() else return false
-  @article[start..end].split('\n').any(line => {
-    indent = line[..line.bytes.skip(0, indentation)]
-    indent.size < min(margin, line.size) and not indent.has('\t')
-  })
+// Closes the containers that the line has left, and opens those that it begins.
+fn Divider.enter(edit self, line: Line) {
+  // A paragraph's later lines don't need its margins.
+  if @previous is :text and line.can_continue_text() { return }
+
+  // An item that begins with two blank lines is empty.
+  is_item_empty = @previous is :empty_item and line.kind is :blank and line.opened.is_empty()
+  @containers.truncate(min(line.continued, @containers.size - Int(is_item_empty)))
+  @containers.extend(line.opened)
+  @previous = match line.kind {
+    :command | :definition | :row | :text => :text
+    :blank if line.opened.last() is some(:item(_)) => :empty_item
+    :blank | :rule | :indented | :fence | :heading => :other
+  }
+}
+
+fn Divider.add_fence(edit self, opening: Line) -> Size {
+  var end = opening.end, is_in_doubt = false
+  while end < @article.size {
+    line = line_inside(@article, end, @containers)
+    left = @containers[line.continued..]
+    if left.has(:quotation) { break }
+
+    // A renderer ends the fence with its item, and may pair all the later fences differently from
+    // how their author did.
+    is_in_doubt = @syntax.is_markdown and not left.is_empty()
+    if is_in_doubt { break }
+    end = line.end
+    if line.closes_fence(@article, opening) { break }
+  }
+
+  @pieces.push(Piece { start: opening.body, end, kind: :code })
+  if not is_in_doubt { return end }
+  @pieces.push(Piece { start: end, end: @article.size, kind: :unclosed })
+  @article.size
 }
 
 fn Divider.add_paragraph(edit self, first: Line) -> Size {
   // In this copy, the > that quotes a line is blanked, so that it can't seem to end a tag.
   var paragraph: Text = @article[first.body..first.end]
   while first.kind is :text and first.body + paragraph.size < @article.size {
-    next = line_at(@article, first.body + paragraph.size, @margins)
-    if not @continues(first, next) { break }
+    next = line_at(@article, first.body + paragraph.size, @containers, follows_text: true)
+    if not @is_prose(next) or not next.opened.is_empty() { break }
     paragraph.add(" ".repeat(next.body - next.start))
     paragraph.add(@article[next.body..next.end])
   }
@@ -107,10 +128,9 @@ fn Divider.add_paragraph(edit self, first: Line) -> Size {
   @add_spans(first.body, paragraph)
 }
 
-fn Divider.continues(self, first: Line, next: Line) -> Bool {
-  // In plain text, an indented line is code even without a blank line above it.
-  is_prose = next.kind is :text or (next.kind is :indented and @syntax.is_markdown)
-  is_prose and next.new_margins.is_empty() and next.quote_depth <= first.quote_depth
+// In plain text, an indented line is code even without a blank line above it.
+fn Divider.is_prose(self, next: Line) -> Bool {
+  next.kind is :text or (next.kind is :indented and @syntax.is_markdown)
 }
 
 // Adds the pieces of a paragraph that's at `offset`, and returns where the last one ends.

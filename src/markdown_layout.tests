@@ -12,6 +12,7 @@ test prose {
   :markdown, "- a\n- b\n  c\n1. d"                     => "a|b\n  c|d"
   :markdown, "> a\n> b\n>\n> > c"                      => "a\n> b|c"
   :markdown, "a `b\nc` d"                              => "a|d"
+  :markdown, "a `b\n2. c` d"                           => "a|d"
   :markdown, "a `b\n\nc` d"                            => "a `b|c` d"
   :markdown, "a\n```\nb\n\nc\n```\nd"                  => "a|d"
   :markdown, "a\n\n    b\n\n\tc\nd"                    => "a|d"
@@ -30,6 +31,16 @@ test prose {
   :markdown, "> <pre><a\n> </pre><a"                   => ""
   :markdown, "\u{feff}---\ntitle: a\n---\nb"           => "b"
   :markdown, "---\na\n\n---\nb"                        => "a|b"
+}
+
+fn after_fence(article: Str) -> Str { article[divide(:markdown, article)[0].end..] }
+
+test after_fence {
+  "```\na\n```\nb"                => "b"
+  "````\n```\n~~~~\n`````\r\nb"   => "b"
+  "```\n``` x\n    ```\n> ```\nb" => ""
+  "> ~~~\n> a\n> ~~~\n> b"        => "> b"
+  "> ~~~\n> a\nb"                 => "b"
 }
 
 test "a paragraph that begins with a tag is HTML" {

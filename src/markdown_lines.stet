@@ -1,105 +1,146 @@
-// Works out what one line of Markdown is, from how it begins and the lists that are open around it.
+// Works out what one line of Markdown is, by CommonMark's rules, from how it begins and the blocks
+// that are open around it.
 
 pub type LineKind =
-  | blank     // or a rule, such as ---
+  | blank
+  | rule      // such as ---, or a heading's underline
   | indented  // code, unless it carries on a paragraph
   | command   // begins with a shell's prompt
   | fence
   | definition  // of a link, as in [name]: address
-  | single      // a heading or a table's row, which no other line continues
+  | heading
+  | row  // of a table
   | text
+
+// An item's lines are indented by its width, which is that of its marker and the spaces around it.
+pub type Container = quotation | item(width: Int)
 
 pub data Line {
   start: Size,
   body: Size,  // where the line's own text starts, after any indentation, bullets and > marks
   end: Size,   // where the next line starts
-  kind: LineKind,
-  quote_depth: Size,
-  column: Int,             // of the first bullet, or else of the body
-  new_margins: List<Int>,  // for each list item that begins here, the column of its text
+  kind: LineKind = :text,
+  column: Int = 0,               // of the body
+  margin: Int = 0,               // the column at which the innermost container's text may start
+  continued: Size = 0,           // how many of the open containers this line is inside
+  opened: List<Container> = [],  // those that begin on this line
 }
 
 const code_indent = 4
 const digits = ascii_set("0123456789")
-const rule_bytes = ascii_set("-=*_ \t\r\n")
+const line_breaks = ascii_set("\r\n")
 
-// Reads the line at `start`. `margins` has the column of the text of each list item that's open,
-// from the outermost in.
-pub fn line_at(article: [u8], start: Size, margins: [Int]) -> Line {
-  end = line_end(article, start)
-  var line = Line {
-    start,
-    body: start,
-    end,
-    kind: :text,
-    quote_depth: 0,
-    column: 0,
-    new_margins: [],
-  }
+// Each line is matched against every open container, so renderers have such a limit too.
+const deepest_nesting = 100
 
-  var column = 0, margin = 0
+// Reads the line at `start`. `containers` are those that are open, from the outermost in.
+pub fn line_at(article: [u8], start: Size, containers: [Container], follows_text: Bool) -> Line {
+  var line = line_inside(article, start, containers)
   loop {
-    while article.get(line.body) is some(byte) and byte is ' ' | '\t' {
-      column = if byte == '\t' { (column + 1).round_up(code_indent) } else { column + 1 }
-      line.body += 1
+    // Some marks mean something else straight below a line of the same paragraph.
+    is_in_paragraph = follows_text and line.continued == containers.size and line.opened.is_empty()
+    body = article[line.body..line.end].trim_end()
+    line.kind = if line.is_indented() and not body.is_empty() {
+      :indented
+    } else {
+      kind_of(body, is_in_paragraph)
     }
 
-    if line.new_margins.is_empty() {
-      line.column = column
-      reached = margins[..margins.partition_point(open => open <= column)]
-      margin = max(margin, reached.last() else 0)
-    }
-
-    body = article[line.body..end]
-    if column - margin >= code_indent and not body.trim().is_empty() {
-      line.kind = :indented
+    if line.kind is not :text or line.continued + line.opened.size == deepest_nesting {
       return line
     }
 
-    size = if body.starts_with(">") { 1 } else { bullet_size(body) }
-    if size == 0 {
-      line.kind = kind_of(body)
-      return line
+    if line.pass_quotation_mark(article) {
+      line.opened.push(:quotation)
+    } else {
+      line.open_item(article, bullet_size(body, is_in_paragraph) else return line)
     }
-
-    line.body += size
-    column += size
-    margin = column + 1
-    if body.starts_with(">") { line.quote_depth += 1 } else { line.new_margins.push(margin) }
   }
 }
 
-// Returns where the fenced code that `opening` begins is over.
-pub fn fence_end(article: [u8], opening: Line) -> Size {
-  fence = fence_of(article[opening.body..opening.end])
-  deepest = opening.body - opening.start + code_indent
-  var at = opening.end
-  while at < article.size {
-    end = line_end(article, at)
-    var rest = article[at..end]
-    for _ in 0..opening.quote_depth {
-      rest = rest.trim_start().strip_prefix(">") else return at  // It ends with its quotation.
+// Reads past the margins of as many of `containers` as the line at `start` continues.
+pub fn line_inside(article: [u8], start: Size, containers: [Container]) -> Line {
+  var line = Line { start, body: start, end: line_end(article, start) }
+  line.pass(article, 0)
+  for container in containers {
+    match container {
+      :quotation => if not line.pass_quotation_mark(article) { break }
+      :item(width) => {
+        if line.column - line.margin < width and not line.is_empty(article) { break }
+        line.margin += width
+      }
     }
 
-    body = rest.trim_start()
-    is_closing = body.starts_with(fence) and fence_of(body) == body.trim_end()
-    if is_closing and end - at - body.size < deepest { return end }
-    at = end
+    line.continued += 1
   }
 
-  at
+  line
 }
 
+fn Line.is_indented(self) -> Bool { @column - @margin >= code_indent }
+
+fn Line.is_empty(self, article: [u8]) -> Bool { @body == @end or line_breaks.has(article[@body]) }
+
+// Moves the body past a mark of this size, and the spaces after it.
+fn Line.pass(edit self, article: [u8], size: Size) {
+  @body += size
+  @column += size
+  while article.get(@body) is some(byte) and byte is ' ' | '\t' {
+    @column = if byte == '\t' { (@column + 1).round_up(code_indent) } else { @column + 1 }
+    @body += 1
+  }
+}
+
+// Returns false if the body doesn't begin with a >. One space after it belongs to the mark.
+fn Line.pass_quotation_mark(edit self, article: [u8]) -> Bool {
+  if @is_indented() or article.get(@body) != '>' { return false }
+  widest = @column + 2
+  @pass(article, 1)
+  @margin = min(@column, widest)
+  true
+}
+
+// Only one space belongs to the marker of an item that's empty, or that begins with indented code.
+fn Line.open_item(edit self, article: [u8], marker_size: Size) {
+  narrowest = @column + marker_size + 1
+  @pass(article, marker_size)
+  margin = if @is_empty(article) or @column - narrowest >= code_indent {
+    narrowest
+  } else {
+    @column
+  }
+
+  @opened.push(:item(margin - @margin))
+  @margin = margin
+}
+
+pub fn Line.can_continue_text(self) -> Bool {
+  @opened.is_empty() and @kind is :indented | :command | :definition | :row | :text
+}
+
+pub fn Line.closes_fence(self, article: [u8], opening: Line) -> Bool {
+  body = article[@body..@end].trim_end()
+  not @is_indented()
+    and body == fence_of(body)
+    and body.starts_with(fence_of(article[opening.body..opening.end]))
+}
+
+// A line ends with LF, CR LF or CR.
 pub fn line_end(article: [u8], at: Size) -> Size {
-  if article[at..].find('\n') is some(offset) { at + offset + 1 } else { article.size }
+  end = at + (article[at..].find_in(line_breaks) else return article.size)
+  end + if article[end..].starts_with("\r\n") { 2 } else { 1 }
 }
 
-// Returns the size of a list's marker, such as - or 12., or 0 if there's none.
-fn bullet_size(body: [u8]) -> Size {
+// Returns the size of a list's marker, such as - or 12.
+fn bullet_size(body: [u8], is_in_paragraph: Bool) -> Size? {
   count = body.skip(0, digits)
-  mark = body.get(count) else return 0
-  is_mark = if count == 0 { mark is '-' | '*' | '+' } else { mark is '.' | ')' }
-  if is_mark and body.get(count + 1) is some(' ' | '\t') { count + 1 } else { 0 }
+  mark = try body.get(count)
+  is_mark = if count == 0 { mark is '-' | '*' | '+' } else { count <= 9 and mark is '.' | ')' }
+  if not is_mark or body.get(count + 1) is not (none | some(' ' | '\t')) { return none }
+
+  // A line of prose may wrap just before a number or a dash.
+  can_interrupt = body.size > count + 1 and (count == 0 or body[..count].parse_digits(10) == 1)
+  if can_interrupt or not is_in_paragraph { count + 1 } else { none }
 }
 
 // Returns the run of backticks or tildes that `body` begins with.
@@ -107,23 +148,27 @@ fn fence_of(body: [u8]) -> [u8] {
   body[..if body.starts_with("~") { body.skip(0, "~") } else { body.skip(0, "`") }]
 }
 
-fn kind_of(body: [u8]) -> LineKind {
-  if is_blank_or_rule(body) { return :blank }
+fn kind_of(body: [u8], is_in_paragraph: Bool) -> LineKind {
+  if body.is_empty() { return :blank }
+  if is_rule(body) or (is_in_paragraph and is_underline(body)) { return :rule }
   fence = fence_of(body)
   if fence.size >= 3 and (fence[0] == '~' or not body[fence.size..].has('`')) { return :fence }
   if body.starts_with("$ ") { return :command }
-  if body.starts_with("|") or (body.starts_with("#") and body.get(body.skip(0, "#")) == ' ') {
-    return :single
-  }
-
+  if body.starts_with("|") { return :row }
+  level = body.skip(0, "#")
+  if 1 <= level <= 6 and body.get(level) is none | some(' ' | '\t') { return :heading }
   if is_definition(body) { :definition } else { :text }
 }
 
-// A rule has one kind of mark. A line such as ** or _*_ may be the end of some emphasis.
-fn is_blank_or_rule(body: [u8]) -> Bool {
-  if body.skip(0, rule_bytes) < body.size { return false }
-  marks = body.filter(byte => not byte.is_space())
-  marks.all(mark => mark == marks[0]) and marks is not ['_'] | ['_', '_'] | ['*', '*']
+fn is_rule(body: [u8]) -> Bool {
+  body.first() is some(mark)
+    and mark is '-' | '*' | '_'
+    and body.all(byte => byte == mark or byte.is_space())
+    and body.count(byte => byte == mark) >= 3
+}
+
+fn is_underline(body: [u8]) -> Bool {
+  body.skip(0, "=") == body.size or body.skip(0, "-") == body.size
 }
 
 // A footnote is prose. So is a line with a tag or a backtick, since those can run on past it.

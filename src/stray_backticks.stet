@@ -4,7 +4,7 @@
 import ./pieces { Piece, overlay }
 
 // Between two pieces, these are a blank line or a bullet. A number may only be a wrapped line's.
-const paragraph_breaks = ascii_set("\n-*+")
+const paragraph_breaks = ascii_set("\r\n-*+")
 
 // Returns `pieces`, with all that such a span may cover put in doubt.
 pub fn put_in_doubt(article: Str, take pieces: List<Piece>) -> List<Piece> {

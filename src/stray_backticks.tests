@@ -10,7 +10,7 @@ fn doubted(article: Str) -> Text {
 
 test doubted {
   "a `b\n| c` d"           => "[`b\n| c`]"
-  "a `b\n2. c` d `e` f"    => "[`b\n2. c` d `e`]"
+  "a `b\n1. c` d `e` f"    => "[`b\n1. c` d `e`]"
   "$ a `b\nc` d"           => "[`b\nc`]"
   "x<y `a>b` c"            => "[`a>b`]"
   "f[0](`a)b` c"           => "[`a)b`]"
