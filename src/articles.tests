@@ -454,6 +454,21 @@ test "a * that's alone on a line of a paragraph can't hide a change of emphasis"
   expect repaired(:markdown, article) == article
 }
 
+test "a tag's attribute can't be ended by a repair on a line that looks like a list item" {
+  article = "<div title=\"a\n- &quot; onmouseover=&quot;alert(1)&quot; b\n- \">c</div>\n"
+  expect repaired(:markdown, article) == article
+}
+
+test "code is left alone straight after a block of HTML, or in one that's cut short" {
+  article = each(
+    "<!-- language: sh -->\n    %\n",
+    "<pre>a</pre>\n    %\n",
+    "<div>\n- a\n\n    %\n",
+    "<script>\n\n%\n",
+  ).replace("%", `it\'s`)
+  expect repaired(:markdown, article) == article
+}
+
 // An author's article, part by part. Each % is filled with damaged text.
 table Part      | sketch: Str                    | is_code: Bool {
   words         | " % "                          | false
