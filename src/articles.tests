@@ -535,6 +535,10 @@ table Blocks       | sketch: Str {
   list_in_quote    | "> - P\n\n    C"
   lazy_line        | "- P\nP\n\n    P\n\n      C"
   wide_item        | "1.  P\n\n       P"
+  comment          | "P\n<!-- C\n\nC --> P\n    C"
+  element          | "<pre>\n\nC\n</pre>\n    C"
+  list_in_html     | "P\n<div>\n- P\n    P\n\n    C"
+  list_after_tag   | "<b>P</b>\n- P\n\n    P"
 }
 
 // What goes in front of the first line of a list item or a quotation, and in front of the others.
@@ -567,6 +571,47 @@ test "however blocks are nested, all of the prose is repaired and none of the co
 
   article = sketch.replace("\n", newline.text).replace("C", `it\'s`)
   expect repaired(:markdown, article.replace("P", `it\'s`)) == article.replace("P", "it's")
+}
+
+// Each begins a block of HTML, which a renderer passes on as it is, up to the next blank line.
+table HtmlStart | text: Str {
+  element       | "<div>"
+  closing_tag   | "a\n</TD> b"
+  lone_tag      | "<img src=a>"
+  open_element  | "<p"
+}
+
+const block_marks: List<Text> = [
+  "- ", "1. ", "# ", "| ", "> ", "$ ", "    ", "[a]: ", "***\n", "```\n```\n", "",
+]
+
+const html_fragments: List<Text> = [
+  `<a title="`,
+  "<a title='",
+  `">`,
+  "'>",
+  "&quot; b=&quot;",
+  "&#39; b",
+  `\" b`,
+  `it\'s`,
+  "Ã©",
+]
+
+type HtmlLines = List<(u8, u8)> where it.size <= 8
+
+test "whatever the lines in a block of HTML look like, a browser finds the same tags in it" (
+  start: HtmlStart,
+  lines: HtmlLines,
+) {
+  var block: Text = start.text
+  for (mark, fragment) in lines {
+    block.add("\n" + block_marks[Int(mark) % block_marks.size])
+    block.add(html_fragments[Int(fragment) % html_fragments.size])
+  }
+
+  block.add("\n\"'>")
+  output = repaired(:markdown, "{block}\n\nItâ€™s")
+  expect output.ends_with("\n\nIt’s") and tags_in(output) == tags_in(block)
 }
 
 const fragments: List<Text> = [
