@@ -56,8 +56,10 @@
 - In plain text, any line that's indented by four spaces or a tab is code.
 - Markdown keeps its own backslashes, as in `\*`, and one layer of references for any ASCII
   character but `'`, `"` and `&`. A reference for an invisible character, such as `&nbsp;`, isn't
-  evidence of damage there. A paragraph that begins with a tag keeps one layer of references, as
-  HTML does.
+  evidence of damage there. A block of HTML, or a paragraph that begins with a tag, keeps one layer
+  of references, as HTML does.
+- A fence or a `$ ` line is code even in a block of HTML. The rest of that block is then left alone,
+  and flagged as `after_unclosed` if it shows damage.
 - In Markdown, a repair is flagged as `would_be_markup` if it would make, break or change a link,
   even one that the author meant. So a link's name is repaired only if it then matches the same
   definition as before. Where each repair that's held back spoils another, more than seven times

@@ -1,13 +1,14 @@
 // Divides Markdown or plain text into prose, markup and code. Bullets, blank lines and indented
 // code belong to no piece.
 import ./html_layout
+import ./markdown_html { HtmlBlock, html_block_of }
 import ./markdown_lines { Container, Line, line_at, line_end, line_inside }
 import ./markdown_spans { protected_spans, starts_tag }
 import ./pieces { Piece }
 import ./syntax { Syntax }
 
 // What the last line was, as far as that matters to the next. To a renderer, a command is text too.
-type Previous = text | empty_item | other
+type Previous = text | html | empty_item | other
 
 type Divider {
   article: Str,
@@ -53,20 +54,31 @@ fn last_endings_in(article: Str) -> List<(Text, Int)> {
 
 // Adds the pieces of the block at `start`, and returns where it ends.
 fn Divider.add_block(edit self, start: Size) -> Size {
-  // After a comment or an element that ran past its paragraph, the rest of the line is text.
+  // A comment or an element that ran past its block has ended in the middle of this line.
   if @pieces.last()?.end == start and @article[start - 1] == '>' {
-    return @add_paragraph(Line { start, body: start, end: line_end(@article, start) })
+    rest = Line { start, body: start, end: line_end(@article, start) }
+    return if @previous is :html {
+      @add_html(rest, :up_to_blank_line)
+    } else {
+      @add_paragraph(rest)
+    }
   }
 
   line = line_at(@article, start, @containers, follows_text: @previous is :text)
-  @enter(line)
+  if @previous is :html and @is_in_html(line) {
+    if is_example(line) { return @add_example(line) }
+
+    // An example has divided the block, so a tag may have been left open.
+    @pieces.push(Piece { start, end: line.end, kind: :unclosed })
+    return line.end
+  }
+
+  html_block = @html_block_at(line)
+  @enter(line, begins_html: html_block is not none)
+  if html_block is some(block) { return @add_html(line, block) }
   match line.kind {
     :blank | :rule | :indented => line.end
-    :command => {
-      @pieces.push(Piece { start: line.body, end: line.end, kind: :code })
-      line.end
-    }
-    :fence => @add_fence(line)
+    :command | :fence => @add_example(line)
     :heading | :row | :text => @add_paragraph(line)
     :definition => {
       // The name is prose, so that it's repaired along with the links that use it.
@@ -79,9 +91,9 @@ fn Divider.add_block(edit self, start: Size) -> Size {
 }
 
 // Closes the containers that the line has left, and opens those that it begins.
-fn Divider.enter(edit self, line: Line) {
+fn Divider.enter(edit self, line: Line, begins_html: Bool) {
   // A paragraph's later lines don't need its margins.
-  if @previous is :text and line.can_continue_text() { return }
+  if @previous is :text and line.can_continue_text() and not begins_html { return }
 
   // An item that begins with two blank lines is empty.
   is_item_empty = @previous is :empty_item and line.kind is :blank and line.opened.is_empty()
@@ -92,6 +104,12 @@ fn Divider.enter(edit self, line: Line) {
     :blank if line.opened.last() is some(:item(_)) => :empty_item
     :blank | :rule | :indented | :fence | :heading => :other
   }
+}
+
+fn Divider.add_example(edit self, line: Line) -> Size {
+  if line.kind is :fence { return @add_fence(line) }
+  @pieces.push(Piece { start: line.body, end: line.end, kind: :code })
+  line.end
 }
 
 fn Divider.add_fence(edit self, opening: Line) -> Size {
@@ -116,31 +134,56 @@ fn Divider.add_fence(edit self, opening: Line) -> Size {
 }
 
 fn Divider.add_paragraph(edit self, first: Line) -> Size {
-  // In this copy, the > that quotes a line is blanked, so that it can't seem to end a tag.
-  var paragraph: Text = @article[first.body..first.end]
-  while first.kind is :text and first.body + paragraph.size < @article.size {
-    next = line_at(@article, first.body + paragraph.size, @containers, follows_text: true)
-    if not @is_prose(next) or not next.opened.is_empty() { break }
-    paragraph.add(" ".repeat(next.body - next.start))
-    paragraph.add(@article[next.body..next.end])
-  }
-
-  @add_spans(first.body, paragraph)
+  paragraph = @text_from(first, (_, next) => first.kind is :text and @continues_paragraph(next))
+  is_html = @syntax.is_markdown and starts_tag(paragraph, 0)
+  @add_spans(if is_html { :html_in_markdown } else { @syntax }, first.body, paragraph)
 }
 
-// In plain text, an indented line is code even without a blank line above it.
-fn Divider.is_prose(self, next: Line) -> Bool {
-  next.kind is :text or (next.kind is :indented and @syntax.is_markdown)
+fn Divider.continues_paragraph(self, next: Line) -> Bool {
+  // In plain text, an indented line is code even without a blank line above it.
+  is_prose = next.kind is :text or (next.kind is :indented and @syntax.is_markdown)
+  is_prose and next.opened.is_empty() and @html_block_at(next) is none
+}
+
+fn Divider.html_block_at(self, line: Line) -> HtmlBlock? {
+  if not @syntax.is_markdown or line.kind is not :text { return none }
+  html_block_of(@article[line.body..line.end], @previous is :text and line.opened.is_empty())
+}
+
+fn Divider.add_html(edit self, first: Line, block: HtmlBlock) -> Size {
+  @previous = if block is :up_to_blank_line { :html } else { :other }
+  text = @text_from(first, (last, next) => match block {
+    :up_to_blank_line => @is_in_html(next) and not is_example(next)
+    :through(ending) => next.continued == @containers.size
+      and not @article[last.body..last.end].lower_ascii().contains(ending)
+  })
+
+  @add_spans(:html_in_markdown, first.body, text)
+}
+
+fn Divider.is_in_html(self, line: Line) -> Bool {
+  line.continued == @containers.size and not (line.kind is :blank and line.opened.is_empty())
+}
+
+// A renderer wouldn't see these in a block of HTML, but their author meant them as code.
+fn is_example(line: Line) -> Bool { line.kind is :command | :fence and line.opened.is_empty() }
+
+// Copies the body of `first`, and each later line that `continues` the one before it. In the copy,
+// the > that quotes a line is blanked, so that it can't seem to end a tag.
+fn Divider.text_from(self, first: Line, continues: fn(Line, Line) -> Bool) -> Text {
+  var text: Text = @article[first.body..first.end], last = first
+  while last.end < @article.size {
+    if not continues(last, line_at(@article, last.end, @containers, follows_text: true)) { break }
+    last = line_inside(@article, last.end, @containers)
+    text.add(" ".repeat(last.body - last.start))
+    text.add(@article[last.body..last.end])
+  }
+
+  text
 }
 
 // Adds the pieces of a paragraph that's at `offset`, and returns where the last one ends.
-fn Divider.add_spans(edit self, offset: Size, paragraph: Str) -> Size {
-  syntax: Syntax = if @syntax.is_markdown and starts_tag(paragraph, 0) {
-    :html_in_markdown
-  } else {
-    @syntax
-  }
-
+fn Divider.add_spans(edit self, syntax: Syntax, offset: Size, paragraph: Str) -> Size {
   end = offset + paragraph.size
   var at = offset
   for span in protected_spans(syntax, paragraph) {
