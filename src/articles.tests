@@ -469,6 +469,16 @@ test "code is left alone straight after a block of HTML, or in one that's cut sh
   expect repaired(:markdown, article) == article
 }
 
+test "in plain text, a command that's indented under a numbered step is left alone" {
+  article = each("1. Run this:\n\n    echo \\\"hi\\\"\n", "- Run this:\n\techo \\\"hi\\\"\n")
+  expect repaired(:text, article) == article
+}
+
+test "a command is left alone on the lines that a backslash carries it on to" {
+  article = "$ echo \\\n  \\\"hi\\\"\n"
+  expect repaired(each(Format.text, Format.markdown), article) == article
+}
+
 // An author's article, part by part. Each % is filled with damaged text.
 table Part      | sketch: Str                    | is_code: Bool {
   words         | " % "                          | false
