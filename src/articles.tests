@@ -583,6 +583,29 @@ test "however blocks are nested, all of the prose is repaired and none of the co
   expect repaired(:markdown, article.replace("P", `it\'s`)) == article.replace("P", "it's")
 }
 
+// What an author of plain text writes above an example. It's all prose.
+table Lead      | sketch: Str {
+  sentence      | "P"
+  step          | "1. P"
+  bullet        | "- P\n  P"
+  wrapped_step  | "10. P\n    P"
+  nested_bullet | "- P\n    - P\n      P"
+}
+
+table PlainExample | sketch: Str {
+  spaced           | "\n\n    C\n\n    C"
+  tight            | "\n     C"
+  tabbed           | "\n\n\tC\n\t# C"
+  command          | "\n$ C"
+  long_command     | "\n  $ C \\\n  - C \\\nC"
+}
+
+test "in plain text, an example is left alone whatever it follows, and the prose is repaired" {
+  sketch = "{each(Lead.all).sketch}{each(PlainExample.all).sketch}\nP"
+  article = sketch.replace("\n", each(Newline.all).text).replace("C", `it\'s`)
+  expect repaired(:text, article.replace("P", `it\'s`)) == article.replace("P", "it's")
+}
+
 // Each begins a block of HTML, which a renderer passes on as it is, up to the next blank line.
 table HtmlStart | text: Str {
   element       | "<div>"
