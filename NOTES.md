@@ -53,7 +53,9 @@
   isn't indented to its item, the rest of the article is left alone, and flagged as `after_unclosed`
   if it shows damage.
 - Lists and quotations nest at most 100 deep. Any further marker is text.
-- In plain text, any line that's indented by four spaces or a tab is code.
+- In plain text, any line that's indented by four spaces or a tab is code, unless it begins a nested
+  list item, or lines up with an item's text straight above it.
+- A `$ ` line that ends with a backslash takes in the next line too.
 - Markdown keeps its own backslashes, as in `\*`, and one layer of references for any ASCII
   character but `'`, `"` and `&`. A reference for an invisible character, such as `&nbsp;`, isn't
   evidence of damage there. A block of HTML, or a paragraph that begins with a tag, keeps one layer

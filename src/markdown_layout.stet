@@ -79,6 +79,7 @@ fn Divider.add_block(edit self, start: Size) -> Size {
   match line.kind {
     :blank | :rule | :indented => line.end
     :command | :fence => @add_example(line)
+    :definition | :heading | :row | :text if @is_plain_example(line) => line.end
     :heading | :row | :text => @add_paragraph(line)
     :definition => {
       // The name is prose, so that it's repaired along with the links that use it.
@@ -108,8 +109,16 @@ fn Divider.enter(edit self, line: Line, begins_html: Bool) {
 
 fn Divider.add_example(edit self, line: Line) -> Size {
   if line.kind is :fence { return @add_fence(line) }
-  @pieces.push(Piece { start: line.body, end: line.end, kind: :code })
-  line.end
+
+  // A backslash carries a command on to the next line.
+  command = @text_from(line, (last, next) => {
+    @article[last.body..last.end].trim_end().ends_with(`\`)
+      and next.kind is not :blank | :fence
+      and @html_block_at(next) is none
+  })
+
+  @pieces.push(Piece { start: line.body, end: line.body + command.size, kind: :code })
+  line.body + command.size
 }
 
 fn Divider.add_fence(edit self, opening: Line) -> Size {
@@ -140,9 +149,21 @@ fn Divider.add_paragraph(edit self, first: Line) -> Size {
 }
 
 fn Divider.continues_paragraph(self, next: Line) -> Bool {
-  // In plain text, an indented line is code even without a blank line above it.
-  is_prose = next.kind is :text or (next.kind is :indented and @syntax.is_markdown)
-  is_prose and next.opened.is_empty() and @html_block_at(next) is none
+  is_prose = if @syntax.is_markdown {
+    next.kind is :text | :indented and @html_block_at(next) is none
+  } else {
+    is_lined_up = next.continued == @containers.size and next.column == next.margin
+    next.kind is :text and (is_lined_up or not @is_plain_example(next))
+  }
+
+  is_prose and next.opened.is_empty()
+}
+
+// In plain text, indentation makes code even in a list, and even without a blank line above it.
+fn Divider.is_plain_example(self, line: Line) -> Bool {
+  not @syntax.is_markdown
+    and line.opened.is_empty()
+    and line_inside(@article, line.start, []).is_indented()
 }
 
 fn Divider.html_block_at(self, line: Line) -> HtmlBlock? {

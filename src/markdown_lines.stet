@@ -77,7 +77,7 @@ pub fn line_inside(article: [u8], start: Size, containers: [Container]) -> Line 
   line
 }
 
-fn Line.is_indented(self) -> Bool { @column - @margin >= code_indent }
+pub fn Line.is_indented(self) -> Bool { @column - @margin >= code_indent }
 
 fn Line.is_empty(self, article: [u8]) -> Bool { @body == @end or line_breaks.has(article[@body]) }
 
