@@ -479,6 +479,11 @@ test "a command is left alone on the lines that a backslash carries it on to" {
   expect repaired(each(Format.text, Format.markdown), article) == article
 }
 
+test "PHP and CDATA are left alone after a > of their own" {
+  article = each(`<?php if ($a->b) { $s = "\u00e9"; } ?>`, `<![CDATA[ a > b ? "\u00e9" : c ]]>`)
+  expect repaired(each(Format.all), article) == article
+}
+
 // An author's article, part by part. Each % is filled with damaged text.
 table Part      | sketch: Str                    | is_code: Bool {
   words         | " % "                          | false
