@@ -611,6 +611,29 @@ test "in plain text, an example is left alone whatever it follows, and the prose
   expect repaired(:text, article.replace("P", `it\'s`)) == article.replace("P", "it's")
 }
 
+table Delimiters | opening: Str     | ending: Str {
+  php            | "<?php "         | "?>"
+  php_echo       | "<?= "           | "?>"
+  php_in_tag     | "<b <?PHP "      | "?>>"
+  cdata          | "<![CDATA["      | "]]>"
+  cdata_in_svg   | "<svg><![CDATA[" | "]]></svg>"
+  comment        | "<!-- "          | "-->"
+  script         | "<script>"       | "</script>"
+}
+
+const program_parts: List<Text> = ["a->b ", "a > b ", "<i>c</i> ", "\n", "\n\n", "\n- ", `it\'s `]
+
+test "code is left alone up to its own ending, whatever it holds, and the prose is repaired" (
+  delimiters: Delimiters,
+  choices: List<u8>,
+  format: Format,
+) {
+  body = choices.map(choice => program_parts[Int(choice) % program_parts.size]).join("")
+  code = "{delimiters.opening}{body}{delimiters.ending}"
+  expect repaired(format, "Itâ€™s {code} cafÃ©\n\n{code}\n\nÃ©tÃ©")
+    == "It’s {code} café\n\n{code}\n\nété"
+}
+
 // Each begins a block of HTML, which a renderer passes on as it is, up to the next blank line.
 table HtmlStart | text: Str {
   element       | "<div>"
