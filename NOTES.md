@@ -33,8 +33,10 @@
 - Where layers could have come in either order with the same result, one order is reported. Where
   several code pages give the same text, the likeliest is reported.
 - Code is anything in backticks or a fence, an indented block, a line that begins with `$ `, a
-  comment, or an element such as `<code>`, `<pre>`, `<kbd>` or `<script>`. In an HTML article, only
-  comments and elements count. Damage in code isn't reported.
+  comment, PHP, a CDATA section, or an element such as `<code>`, `<pre>`, `<kbd>` or `<script>`. In
+  an HTML article, only the last four count. Damage in code isn't reported.
+- PHP begins with `<?php` or `<?=`. If it or a CDATA section never ends, the rest of the article is
+  left alone, and flagged as `after_unclosed` if it shows damage.
 - A code element whose tags were escaped, in any way and to any depth, stays as it is from its
   opening tag through its closing tag, in every format. It's flagged as one stretch if anything in
   it, tags included, would be repaired or flagged as prose.

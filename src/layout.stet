@@ -2,6 +2,7 @@
 // lone backtick or fence in one pairs with a later one, and turns the real code after it inside
 // out. The article is therefore read both as it's written and as it was meant, and only what's
 // prose in both readings is prose.
+import ./embedded_code
 import ./escaped_code { Span }
 import ./html_layout
 import ./markdown_layout
@@ -31,8 +32,13 @@ pub fn divide(syntax: Syntax, article: Str) -> Layout {
 }
 
 pub fn as_written(syntax: Syntax, article: Str) -> Layout {
-  if syntax is :html { return Layout(html_layout.divide(article)) }
-  Layout(stray_backticks.put_in_doubt(article, markdown_layout.divide(syntax, article)))
+  pieces = if syntax is :html {
+    html_layout.divide(article)
+  } else {
+    stray_backticks.put_in_doubt(article, markdown_layout.divide(syntax, article))
+  }
+
+  Layout(embedded_code.set_apart(article, pieces))
 }
 
 // Reads the article as if nothing in an example could reach outside it. Which of `elements` are
