@@ -484,6 +484,14 @@ test "PHP and CDATA are left alone after a > of their own" {
   expect repaired(each(Format.all), article) == article
 }
 
+test "front matter is left alone if it's TOML, or begins with a comment" {
+  article = each(
+    "+++\ntitle = \"Say &quot;hi&quot; now\"\n+++\n",
+    "---\n# Draft\ntitle: \"Say &quot;hi&quot; now\"\n---\n",
+  )
+  expect repaired(:markdown, article) == article
+}
+
 // An author's article, part by part. Each % is filled with damaged text.
 table Part      | sketch: Str                    | is_code: Bool {
   words         | " % "                          | false
