@@ -642,6 +642,24 @@ test "code is left alone up to its own ending, whatever it holds, and the prose 
     == "It’s {code} café\n\n{code}\n\nété"
 }
 
+table FrontMatter | opening: Str | assigns: Str | ending: Str {
+  yaml            | "---"        | ": "         | "---"
+  yaml_document   | "--- "       | ": "         | "..."
+  toml            | "+++"        | " = "        | "+++"
+}
+
+test "front matter is never changed, however it begins, and the prose after it is repaired" {
+  kind = each(FrontMatter.all)
+  byte_order_mark = each("", "\u{feff}", "ï»¿")
+  lead = each("", "\n", "# Draft\n\n  # Review\n")
+  settings = "id{kind.assigns}1\n\ntitle{kind.assigns}\"Say &quot;hi&quot; now\"\n"
+  front = "{byte_order_mark}{kind.opening}\n{lead}{settings}{kind.ending}\n\n".replace(
+    "\n",
+    each(Newline.all).text,
+  )
+  expect repaired(:markdown, "{front}Itâ€™s") == "{front}It’s"
+}
+
 // Each begins a block of HTML, which a renderer passes on as it is, up to the next blank line.
 table HtmlStart | text: Str {
   element       | "<div>"
