@@ -71,8 +71,10 @@
 - The same goes for emphasis and strikethrough, as CommonMark, GitHub or rustdoc would pair them, as
   in `*cafÃ©*s`. Where the pairing is unsure, as when emphasis crosses a line or a bracket, a repair
   that changes what a mark could do is flagged.
-- A misread byte order mark is flagged as `would_be_markup` if it hides code on the first line, or
-  in Markdown, a heading, a list or any other block but a paragraph.
+- Front matter is YAML between `---` and `---` or `...`, or TOML between two `+++`. After any blank
+  lines and comments, it begins with a setting.
+- A misread byte order mark is flagged as `would_be_markup` if it hides front matter, which is then
+  left alone, or code on the first line, or in Markdown, any other block but a paragraph.
 - A page's encoding is the first that a real `<meta>` names, wherever that is. Any name but one of
   UTF-8's counts as an older encoding, even one that browsers don't know.
 - On an ASCII page in an older encoding, a repair that isn't ASCII is made word by word, or between

@@ -31,15 +31,24 @@ pub fn divide(syntax: Syntax, article: Str) -> List<Piece> {
   divider.pieces
 }
 
-// Front matter is between two lines of ---, and begins with a setting such as "title: Help".
-fn front_matter_end(article: Str, start: Size) -> Size? {
-  var at = line_end(article, start)
-  if article[start..at].trim_end() != "---" { return none }
-  if not article[at..line_end(article, at)].has(':') { return none }
+table FrontMatter | opening: Str | assigns: u8 | other_ending: Str {
+  yaml            | "---"        | ':'         | "..."
+  toml            | "+++"        | '='         | "+++"
+}
+
+// After any blank lines and comments, front matter begins with a setting such as "title: Help".
+pub fn front_matter_end(article: Str, start: Size) -> Size? {
+  var at = line_end(article, start), has_setting = false
+  kind = try FrontMatter.all.first_where(it => it.opening == article[start..at].trim_end())
   while at < article.size {
-    end = line_end(article, at)
-    if article[at..end].trim_end() == "---" { return end }
-    at = end
+    line = article[at..line_end(article, at)]
+    at += line.size
+    if has_setting {
+      if line.trim_end() == kind.opening or line.trim_end() == kind.other_ending { return at }
+    } else if not line.is_blank() and not line.trim_start().starts_with("#") {
+      has_setting = line.has(kind.assigns) or (kind is :toml and line.starts_with("["))
+      if not has_setting { return none }
+    }
   }
 
   none

@@ -30,6 +30,7 @@ test prose {
   :markdown, "[<!--]:-->a"                             => "[|a"
   :markdown, "> <pre><a\n> </pre><a"                   => ""
   :markdown, "\u{feff}---\ntitle: a\n---\nb"           => "b"
+  :markdown, "+++\n[a]\nb = 1\n+++\nc"                 => "c"
   :markdown, "---\na\n\n---\nb"                        => "a|b"
 }
 
