@@ -56,6 +56,11 @@ test "damage where it isn't safe to repair is flagged" {
   expect flags(:html, "If x<y then it&acirc;s less") == [:after_unclosed]
 }
 
+test "a loss in a tag or in front matter is flagged" {
+  expect flags(:html, "<img alt=\"caf\u{fffd}\">") == [:inside_markup]
+  expect flags(:markdown, "---\ntitle: Donât panic\n---\n") == [:inside_markup]
+}
+
 test "an end tag with no name is markup, and what follows it is prose" {
   expect repaired(:text, "</><<&gt;") == "</><<>"
   expect repaired(each(Format.text, Format.markdown), "a </>itâ€™s") == "a </>it’s"
