@@ -208,6 +208,23 @@ test "a contraction that lost part of its apostrophe is flagged, whatever came a
   expect flags(format, article) == [:lost]
 }
 
+test "a loss is flagged wherever it is, except in code" {
+  loss = each("caf\u{fffd}", "caf&#65533;", `caf\ufffd`, "don?t", "itâs", "â€œyesâ€ a")
+  place = each(
+    "%",
+    "# %",
+    `<img alt="%">`,
+    `[a](b "%")`,
+    `[a]: b "%"`,
+    "---\ntitle: %\n---\n",
+    "x<y %",
+    "&lt;tt&gt;%&lt;/tt&gt;",
+  )
+  article = place.replace("%", loss)
+  format = each(Format.all)
+  expect repaired(format, article) == article and not flags(format, article).is_empty()
+}
+
 test "a loss straight after a clump isn't after a letter, but the word is still flagged" {
   expect flags(each(Format.all), "cafÃ©âs") == [:unexplained]
 }
