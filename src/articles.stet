@@ -1,5 +1,6 @@
 // Repairs a whole article.
 import ./encodings { older_encoding }
+import ./escapes { unescape_fully }
 import ./layout
 import ./markdown_guard
 import ./pieces { Layout, Piece }
@@ -103,14 +104,17 @@ fn examine(format: Format, piece: Piece, text: Str) -> List<Finding> {
   flag: Flag = match piece.kind {
     :prose(syntax) => return prose.examine(syntax, text, piece.start)
     :escaped_code(syntax) if search.judge(syntax, text) is not none => :inside_escaped_code
-
-    // Attributes and front matter have backslashes of their own, and one layer of references.
-    :markup if signs.has_damage(:html, text.replace(`\`, "")) => :inside_markup
+    :markup if is_markup_damaged(text) => :inside_markup
     :unclosed if shows_damage_or_loss(format.syntax, text) => :after_unclosed
     :code | :escaped_code(_) | :markup | :unclosed => return []
   }
 
   [Finding { start: piece.start, end: piece.start + text.trim_end().size, outcome: :flagged(flag) }]
+}
+
+// Attributes and front matter have backslashes of their own, and one layer of references.
+fn is_markup_damaged(text: Str) -> Bool {
+  signs.has_damage(:html, text.replace(`\`, "")) or signs.has_loss(unescape_fully(text).text)
 }
 
 fn shows_damage_or_loss(syntax: Syntax, text: Str) -> Bool {

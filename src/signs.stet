@@ -93,15 +93,17 @@ pub fn has_loss(seen: Str) -> Bool {
 }
 
 const letters = ascii_set_where(c => c.is_letter())
+const parameter_bytes = ascii_set_where(c => c.is_letter() or c.is_digit() or `_-.[]`.has(c))
 const contraction_endings: List<Text> = ["s", "t", "d", "m", "re", "ve", "ll"]
 
-// Finds don?t and it???s, but not the address page?s=1.
+// Finds don?t and it???s, but not the addresses page?s=1 and page?s_id=1.
 fn has_lost_apostrophe(seen: [u8]) -> Bool {
   seen.find_all_bytes("?").any(at => {
     if not (seen.get(at - 1) is some(byte) and byte.is_letter()) { return false }
     start = seen.skip(at, "?")
     end = seen.skip(start, letters)
-    contraction_endings.any(ending => ending.bytes == seen[start..end]) and seen.get(end) != '='
+    contraction_endings.any(ending => ending.bytes == seen[start..end])
+      and seen.get(seen.skip(end, parameter_bytes)) != '='
   })
 }
 

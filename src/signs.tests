@@ -41,6 +41,7 @@ test has_loss {
   "â€œyesâ€\u{9d}"               => false
   "itâ€&trade;s"                 => false
   "Why?Then page?s=1 or page?id" => false
+  "page?s_id=1 or page?t[0]=a"   => false
   "IRMÃ E"                       => false
 }
 
