@@ -225,6 +225,11 @@ test "a loss is flagged wherever it is, except in code" {
   expect repaired(format, article) == article and not flags(format, article).is_empty()
 }
 
+test "a stretch that lost a byte which Windows leaves unassigned isn't half repaired" {
+  article = each("Ãndice de pÃ¡ginas", "Ð¿Ñ€Ð¸Ð²ÐµÑ‚ Ñ Ð½Ð°Ð¼Ð¸", "Itâ€™s done ðŸ‘")
+  expect repaired(:text, article) == article and flags(:text, article) == [:lost]
+}
+
 test "a loss straight after a clump isn't after a letter, but the word is still flagged" {
   expect flags(each(Format.all), "cafÃ©âs") == [:unexplained]
 }
