@@ -1,4 +1,5 @@
 import html
+import ./code_pages
 
 fn repaired(format: Format, article: Str) -> Text { repair(format, article).text }
 
@@ -228,6 +229,35 @@ test "a loss is flagged wherever it is, except in code" {
 test "a stretch that lost a byte which Windows leaves unassigned isn't half repaired" {
   article = each("Ãndice de pÃ¡ginas", "Ð¿Ñ€Ð¸Ð²ÐµÑ‚ Ñ Ð½Ð°Ð¼Ð¸", "Itâ€™s done ðŸ‘")
   expect repaired(:text, article) == article and flags(:text, article) == [:lost]
+}
+
+// Each has a character with a byte that its code page leaves unassigned.
+table Casualty | text: Str                | page: code_pages.CodePage {
+  spanish      | "Índice de páginas"      | :windows_1252
+  czech        | "položka v hlavičce"     | :windows_1252
+  latvian      | "šī datne ir apstrādāta" | :windows_1252
+  russian      | "привет с нами"          | :windows_1252
+  greek        | "καλή μέρα σας"          | :windows_1252
+  vietnamese   | "ô điều khiển"           | :windows_1252
+  japanese     | "設定 あり"              | :windows_1252
+  thumb        | "Thanks 👍"              | :windows_1252
+  snake        | "It’s 🐍 time"           | :windows_1252
+  cyrillic     | "Иван и Мария"           | :windows_1251
+}
+
+test "a stretch whose code page couldn't hold one of its bytes is flagged, whatever came after" (
+  casualty: Casualty,
+  loser: Loser,
+  systems: Systems,
+  format: Format,
+) {
+  misread = casualty.page.decode(casualty.text).char_list()
+  var article =
+    misread.map(c => if 0x80 <= Int(c) <= 0x9f { "{loser.replacement}" } else { "{c}" }).join("")
+  for system in systems { article = system.mangle(article) }
+
+  expect repaired(format, article) == article
+  expect flags(format, article) == [:lost]
 }
 
 test "a loss straight after a clump isn't after a letter, but the word is still flagged" {
