@@ -62,6 +62,14 @@ pub fn CodePage.byte(self, character: Char) -> u8? {
   if Int(character) < 128 { u8(Int(character)) } else { upper_bytes[Int(self)].get(character) }
 }
 
+pub fn CodePage.unassigned_bytes(self) -> List<u8> {
+  match self {
+    :windows_1252 => [0x81, 0x8d, 0x8f, 0x90, 0x9d]
+    :windows_1251 => [0x98]
+    :latin_1 | :mac_roman | :dos_437 => []
+  }
+}
+
 pub fn CodePage.decode(self, bytes: [u8]) -> Text {
   var text = ""
   for byte in bytes { text.push_char(@character(byte)) }

@@ -46,7 +46,12 @@ pub fn judge(syntax: Syntax, stretch: Str) -> Outcome? {
   }
 
   clean = readings.filter(reading => not reading.has_damage)
-  if clean.is_empty() { return :flagged(:unexplained) }
+  if clean.is_empty() {
+    // Only now is this a sign of loss, since undoing layers in the wrong order also splits clumps.
+    is_lost = readings.any(reading => signs.has_dropped_byte(signs.visible(syntax, reading.text)))
+    return :flagged(if is_lost { :lost } else { :unexplained })
+  }
+
   if clean is [only] and only.chain.is_empty() { return none }
 
   choose(clean.filter_map(reading => candidate_for(syntax, stretch, reading)))

@@ -4,6 +4,7 @@ import unicode
 import ./code_pages { CodePage }
 import ./escapes
 import ./oddness
+import ./short_clumps { has_short_clump }
 import ./syntax { Syntax }
 
 // HTML has one layer of references of its own, which its reader doesn't see.
@@ -147,9 +148,9 @@ fn has_cut_clump(seen: Str) -> Bool {
   for at in 1..characters.size {
     is_cut = match characters[at..] {
       ['â', '?', '?', ..] => true
-
-      // After & or \, the rest of the clump may be under another layer.
-      ['â', '€', next, ..] => Int(next) < 128 and next is not '&' | '\\'
+      ['â', '€', next, ..] => ends_clump(next)
+      ['ð', 'Ÿ', next, ..] if Int(next) < 128 => ends_clump(next)
+      ['ð', 'Ÿ', _, next, ..] => ends_clump(next)
       ['Ã' | 'Â', ' ' | '?' | '\r' | '\n', ..] => not unicode.is_upper(characters[at - 1])
       else => false
     }
@@ -158,4 +159,12 @@ fn has_cut_clump(seen: Str) -> Bool {
   }
 
   false
+}
+
+// After & or \, the rest of the clump may be under another layer.
+fn ends_clump(next: Char) -> Bool { Int(next) < 128 and next is not '&' | '\\' }
+
+// Returns whether a misreading can't be undone only because some of its bytes were dropped.
+pub fn has_dropped_byte(seen: Str) -> Bool {
+  CodePage.all.any(page => has_short_clump(seen, page) and has_clump(seen.char_list(), page))
 }

@@ -42,6 +42,8 @@ test has_loss {
   "itâ€&trade;s"                 => false
   "Why?Then page?s=1 or page?id" => false
   "page?s_id=1 or page?t[0]=a"   => false
+  "ðŸ‘"                          => true
+  "ðŸ&lsquo;&lsaquo; ðŸ‘‹"       => false
   "IRMÃ E"                       => false
 }
 
@@ -60,4 +62,13 @@ test "any other â is a letter" {
       "Siâm XIâm Iâme",
     )
   )
+}
+
+test has_dropped_byte {
+  "Ãndice de pÃ¡ginas"  => true
+  "Ã?ndice de pÃ¡ginas" => true
+  "Ärger für den cafÃ©" => false
+  "Straße am cafÃ©"     => false
+  "Ärger"               => false
+  "Ã&copy;tÃ©"          => false
 }
