@@ -62,6 +62,11 @@ test "a loss in a tag or in front matter is flagged" {
   expect flags(:markdown, "---\ntitle: Donât panic\n---\n") == [:inside_markup]
 }
 
+test "a price or a formula that only looks like a clump isn't changed" {
+  article = each("That's 2×£5 a month.", "The integral is √π.", "220 В±10%", "a Ø¾ inch pipe")
+  expect repaired(each(Format.all), article) == article
+}
+
 test "an end tag with no name is markup, and what follows it is prose" {
   expect repaired(:text, "</><<&gt;") == "</><<>"
   expect repaired(each(Format.text, Format.markdown), "a </>itâ€™s") == "a </>it’s"
