@@ -355,6 +355,20 @@ test "two close readings are a tie in every format, under any layers that came a
   expect flags(format, article) is [:tied([first, second])] and first != second
 }
 
+test "no sum or price is ever changed" {
+  operator = each("×", "÷", "≈", "≠", "≤", "≥", "±", "−", "–", "~")
+  operand = each("£5", "€5", "¥5", "½", "π", "∞", "±5", "√2")
+  sum = "It's {each("", "2", "2 ")}{operator}{operand} now"
+  expect repaired(:text, sum) == sum
+}
+
+test "no root, size or tolerance is ever changed" {
+  unit = each("В", "А", "Г", "Т", "Ом", "°С", "Å", "Ω", "µm")
+  term = each("√π", "√∞", "Ø¼", "Ø½", "Ø¾", "{unit}±10%")
+  measurement = "It's {each("", "220", "220 ", "220\u{a0}")}{term} now"
+  expect repaired(:text, measurement) == measurement
+}
+
 // Writes the text in ASCII, as a page in any encoding can hold it.
 fn as_ascii_html(text: Str) -> Text {
   text.char_list().map(c => if Int(c) < 128 and c != '&' { "{c}" } else { "&#{Int(c)};" }).join("")
