@@ -28,8 +28,11 @@ pub fn score(text: Str) -> Int {
 
   var total = 0, earlier: Char = ' ', previous: Char = ' '
   for character in text.chars {
-    total += character_score(character) + pair_score(previous, character)
-    total += lead_score(earlier, previous, character)
+    if not is_notation(earlier, previous, character) {
+      total += character_score(character) + pair_score(previous, character)
+      total += lead_score(earlier, previous, character)
+    }
+
     (earlier, previous) = (previous, character)
   }
 
@@ -86,6 +89,20 @@ fn is_rare(character: Char) -> Bool {
     0x10000..=0x1efff | 0x20000..=0xdffff => true
     else => false
   }
+}
+
+// Prices, formulas and measurements have these pairs, which are also valid UTF-8 in some code page.
+// Such a pair scores as one character.
+fn is_notation(earlier: Char, left: Char, right: Char) -> Bool {
+  is_pair = match (left, right) {
+    ('×' | '≈', '£' | '€' | '¥' | '±') => true  // 2×£5
+    ('√' | '≈', 'π' | '∞') => true
+    ('Ø', '¼' | '½' | '¾') => true        // a diameter
+    ('В' | 'Г' | 'Т' | 'Å', '±') => true  // 220 В±10%
+    else => false
+  }
+
+  is_pair and not unicode.is_letter(earlier)
 }
 
 fn pair_score(left: Char, right: Char) -> Int {
