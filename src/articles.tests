@@ -67,6 +67,11 @@ test "a price or a formula that only looks like a clump isn't changed" {
   expect repaired(each(Format.all), article) == article
 }
 
+test "a code that's shown on purpose is a tie in bold, or between curly quotation marks" {
+  article = each("The entity **&amp;copy;** is new", "Write &amp;copy; for “©”.")
+  expect repaired(:markdown, article) == article and flags(:markdown, article) is [:tied(_)]
+}
+
 test "an end tag with no name is markup, and what follows it is prose" {
   expect repaired(:text, "</><<&gt;") == "</><<>"
   expect repaired(each(Format.text, Format.markdown), "a </>itâ€™s") == "a </>it’s"
