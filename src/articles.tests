@@ -340,6 +340,18 @@ test "a code that's shown on purpose stays as it is and is flagged as a tie, in 
   }
 }
 
+test "no punctuation around a code or its character hides the tie" {
+  around = each("**%**", "_%_", "[%]", "\{%}", "“%”", "‘%’,", "«%»", "„%“", "%…", "—%", "「%」。")
+  format = each(Format.all)
+  code = if format is :html { "&amp;copy;" } else { "&copy;" }
+  article = each(
+    "Write {around.replace("%", code)} for ©",
+    "Write {code} for {around.replace("%", "©")}",
+    "The entity {around.replace("%", code)} is new",
+  )
+  expect repaired(format, article) == article and flags(format, article) is [:tied(_)]
+}
+
 // Each has two readings that score about the same.
 table Doubt | text: Str {
   polish    | "Å›wiat"
