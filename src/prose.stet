@@ -1,5 +1,6 @@
 // Examines a run of prose: as one stretch if one chain explains it, and otherwise word by word, as
 // when someone has typed a new sentence into a damaged paragraph.
+import unicode
 import ./escapes
 import ./repair { Repair }
 import ./search { Outcome }
@@ -10,7 +11,6 @@ import ./syntax { Syntax }
 pub data Finding { start: Size, end: Size, outcome: Outcome } where start <= end
 
 const blanks = ascii_set(" \t\r\n")
-const punctuation = ascii_set(`.,:;!?()"'`)
 
 // The stems of the words that an article would use to talk about a code that it shows on purpose.
 const escaping_terms: List<Text> = ["entity", "entities", "escap", "encod", "garbled", "mojibake"]
@@ -136,10 +136,20 @@ fn Context.speaks_against(self, before: Str, after: Str) -> Bool {
 }
 
 fn Context.may_show_code_for(self, character: Char, word: Str) -> Bool {
+  if is_plain_letter(character, word) { return false }
   @is_about_escaping
     or @lone_characters.has(character)
     // Markdown shows &amp;copy; as a code, but &copy; as the character itself.
     or (@referenced_characters.has(character) and lone_part(escapes.decode_references(word)) == "")
+}
+
+// In &ldquo;I, the codes are only for the punctuation around the word's one letter.
+fn is_plain_letter(character: Char, word: Str) -> Bool {
+  if not unicode.is_letter(character) and not character.is_digit() { return false }
+  plain = escapes.unescape_fully(word)
+  size = character.utf8_size()
+  plain.text.bytes.find_bytes("{character}") is some(at)
+    and plain.place_of(at + size) - plain.place_of(at) == size
 }
 
 fn lone_characters_in(text: Str) -> Set<Char> {
@@ -154,8 +164,14 @@ fn lone_characters_in(text: Str) -> Set<Char> {
 // Returns the word's one character, if it has no more than that and the punctuation around it. In a
 // word that's all punctuation, any of it may be that character.
 fn lone_part(word: Str) -> Str {
-  core = word.trim_chars(punctuation)
+  core = unicode.trim_where(word, is_punctuation)
   if core.is_empty() { word } else if core.char_count() == 1 { core } else { "" }
+}
+
+// A code begins with & or \, so those don't count.
+fn is_punctuation(character: Char) -> Bool {
+  character == '~'
+    or (character is not '&' | '\\' and unicode.category(character).label.starts_with("P"))
 }
 
 // Finds a \' that isn't an apostrophe in the middle of a word.

@@ -56,6 +56,12 @@ test "a code for a punctuation mark stands alone, even with more punctuation aft
   expect summary(:text, "For ', write &#39; here") == "[&#39; => tied]"
 }
 
+test "a word of one letter isn't a code just because its quotation mark is" {
+  expect summary(:text, "&quot;I think I can") == `[&quot;I think I can => "I think I can]`
+  expect summary(:text, "â€œI think I can") == "[â€œI think I can => “I think I can]"
+  expect summary(:text, "Write (&#73;) for I") == "[(&#73;) => tied]"
+}
+
 test "a backslash that may end a path is a tie" {
   expect summary(:text, `Open "C:\My Files\" now`) == `[Files\" => tied]`
   expect summary(:text, `Open 'C:\My Files\'.`) == `[Files\'. => tied]`
