@@ -43,6 +43,11 @@ test "escaped markup stays escaped" {
   expect repaired(:text, "<b title=x &gt;") == "<b title=x &gt;"
 }
 
+test "a template's tag that a page shows as text stays escaped" {
+  tag = each("&#123;% include a %&#125;", "\{&#37; include a &#37;}", "&#91;gallery&#93;")
+  expect repaired(:html, "<p>Q&amp;amp;A: type {tag}</p>") == "<p>Q&amp;A: type {tag}</p>"
+}
+
 test "a flagged stretch stays as it is, while its neighbors are repaired" {
   article = "It&#39;s a caf\u{fffd}\n\nÅ›wiat\n\nIt&#39;s"
   expect repaired(:text, article) == "It&#39;s a caf\u{fffd}\n\nÅ›wiat\n\nIt's"
