@@ -78,9 +78,9 @@ pub spec fn marks(syntax: Syntax, text: [u8]) -> [u8] {
 spec fn is_structural(syntax: Syntax, byte: u8) -> Bool {
   match byte {
     0..=31 | 127 => true
-    '<' | '>' => syntax is not :text
-    '[' | ']' | '(' | ')' | '!' | ':' | '@' | '^' | '*' | '_' | '~' | '`' | '|' | '-' | '+' | '='
-      | '.' | ' ' | '$' | '%' | ',' | '?' | '{' | '}' => syntax is :markdown | :html_in_markdown
+    '<' | '>' | '[' | ']' | '{' | '}' | '%' | '$' => syntax is not :text
+    '(' | ')' | '!' | ':' | '@' | '^' | '*' | '_' | '~' | '`' | '|' | '-' | '+' | '=' | '.' | ' '
+      | ',' | '?' => syntax is :markdown | :html_in_markdown
     else => false
   }
 }
