@@ -62,6 +62,8 @@
   character but `'`, `"` and `&`. A reference for an invisible character, such as `&nbsp;`, isn't
   evidence of damage there. A block of HTML, or a paragraph that begins with a tag, keeps one layer
   of references, as HTML does.
+- HTML keeps one layer of references for `< > [ ] { } % $`, so that neither a browser nor a template
+  gains a tag.
 - A fence or a `$ ` line is code even in a block of HTML. The rest of that block is then left alone,
   and flagged as `after_unclosed` if it shows damage.
 - In Markdown, a repair is flagged as `would_be_markup` if it would make, break or change a link,

@@ -14,7 +14,7 @@ pub fn Syntax.may_restore(self, character: Char) -> Bool {
   if Int(character) < 32 or Int(character) == 127 { return false }
 
   // At the start of a line, even a digit or a space can be Markdown.
-  not @is_markdown and not (@is_html and character is '<' | '>')
+  not @is_markdown and not @is_mark(u8(Int(character)))
 }
 
 // Returns whether `after` has markup that's made of characters which are harmless elsewhere.
@@ -28,7 +28,12 @@ pub fn Syntax.adds_markup(self, before: Str, after: Str) -> Bool {
 // drop or move: a control character, or one that the syntax builds its markup from.
 pub fn Syntax.is_mark(self, byte: u8) -> Bool {
   if byte < 32 or byte == 127 { return true }
-  if not @is_markdown { return @is_html and byte is '<' | '>' }
+
+  // A page may go through a template, whose tags look like {% a %}, ${a} or [a].
+  if not @is_markdown {
+    return @is_html and byte is '<' | '>' | '[' | ']' | '{' | '}' | '%' | '$'
+  }
+
   byte < 128
     and not byte.is_letter()
     and not byte.is_digit()
