@@ -96,6 +96,12 @@ test "only an HTML page that's all ASCII is held to its older encoding" {
     == "<meta charset=latin1>\n\ncafé"
 }
 
+test "a page that names an older encoding in its XML declaration stays ASCII" {
+  declaration = `<?xml version="1.0" encoding="iso-8859-1"?>`
+  expect repaired(:html, "{declaration}<p>caf&eacute; Q&amp;amp;A</p>")
+    == "{declaration}<p>caf&eacute; Q&amp;A</p>"
+}
+
 test guess_format {
   "a.TXT", "<html>"       => :text
   "a.htm", "a"            => :html
