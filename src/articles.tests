@@ -409,16 +409,25 @@ table Separator | text: Str {
   paragraph     | "<p>"
 }
 
+// The last says one thing to a browser that reads it as XHTML, and another as HTML.
+table Declaration | text: Str {
+  charset         | "<meta charset=latin1>"
+  header          | "<meta http-equiv=content-type content='text/html; charset=latin1'>"
+  xml             | "<?xml version='1.0' encoding = 'latin1'?>"
+  xml_and_meta    | `<?xml version="1.0" encoding="latin1"?><meta charset="utf-8"/>`
+}
+
 type Parts = List<(Sentence, Systems)> where it.size <= 4
 
 // What a page in UTF-8 shows once it's repaired is what this one should show.
 test "a browser that reads a page as Latin-1 sees every repair that ASCII can hold" (
   parts: Parts,
   separator: Separator,
+  declaration: Declaration,
 ) {
   sentences = parts.map(((sentence, systems)) => as_ascii_html(mangled(sentence, systems)))
   body = sentences.join(separator.text)
-  page = "<meta charset=latin1>{body}"
+  page = declaration.text + body
   output = repaired(:html, page)
   expect output.bytes.is_ascii()
 
@@ -429,7 +438,7 @@ test "a browser that reads a page as Latin-1 sees every repair that ASCII can ho
 
   if is_repairable or flags(:html, page).is_empty() {
     expect html.unescape(Text.from_latin1(output))
-      == "<meta charset=latin1>" + html.unescape(repaired(:html, body))
+      == declaration.text + html.unescape(repaired(:html, body))
   }
 }
 
