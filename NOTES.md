@@ -8,8 +8,8 @@
   rules.
 - **What about a page in an older encoding that already has characters outside ASCII?** The ticket
   has it repaired like a UTF-8 page, so a correct `&eacute;` there can still become a raw `é`, which
-  that encoding would spoil. So can one on a page whose encoding comes only from its server or its
-  `<?xml ?>` line. Rule 7 is taken not to cover those pages.
+  that encoding would spoil. So can one on a page that declares nothing, whose encoding comes from
+  its server. Rule 7 is taken not to cover those pages.
 - **Is a Markdown link or emphasis an "active tag"?** Taken to be, even where the damage broke one
   that the author meant. So `[cafÃ©]` beside a definition of `[café]` is flagged and not repaired,
   and so is a misread byte order mark in front of `# Title`.
@@ -77,8 +77,8 @@
   lines and comments, it begins with a setting.
 - A misread byte order mark is flagged as `would_be_markup` if it hides front matter, which is then
   left alone, or code on the first line, or in Markdown, any other block but a paragraph.
-- A page's encoding is the first that a real `<meta>` names, wherever that is. Any name but one of
-  UTF-8's counts as an older encoding, even one that browsers don't know.
+- A page's encoding is older if its `<?xml ?>` line says so, or the first real `<meta>` that names
+  one, wherever that is. Any name but one of UTF-8's counts, even one that browsers don't know.
 - On an ASCII page in an older encoding, a repair that isn't ASCII is made word by word, or between
   a word's references, with as few layers undone as will show correctly. A word that would need a
   new reference, such as `caf\u00e9`, is flagged whole.

@@ -14,8 +14,16 @@ pub fn older_encoding(page: Str) -> Text? {
   claim if result is not none { page.bytes.is_ascii() }
 
   if not page.bytes.is_ascii() { return none }
-  label = try first_declared(page)
-  if utf8_labels.has(label.lower_ascii()) { none } else { label }
+
+  // Which of these a browser goes by depends on whether the page is served as XHTML.
+  [xml_declared(page), first_declared(page)]
+    .filter_map(label => label)
+    .first_where(label => not utf8_labels.has(label.lower_ascii()))
+}
+
+fn xml_declared(page: Str) -> Text? {
+  (declaration, _) = (try page.trim_start().strip_prefix("<?xml ")).cut('>')
+  value_of("encoding", declaration)
 }
 
 fn first_declared(page: Str) -> Text? {
@@ -33,10 +41,13 @@ fn declared_by(tag: Tag) -> Text? {
     return none
   }
 
-  // The content is like "text/html; charset=windows-1252", and the name may be in quotes.
-  content = try tag.get("content")
-  for at in content.lower_ascii().bytes.find_all_bytes("charset") {
-    value = content[at + "charset".size..].trim_start().strip_prefix("=") else continue
+  value_of("charset", try tag.get("content"))
+}
+
+// The settings are like "text/html; charset=windows-1252", and the value may be in quotes.
+fn value_of(name: Str, settings: Str) -> Text? {
+  for at in settings.lower_ascii().bytes.find_all_bytes(name) {
+    value = settings[at + name.size..].trim_start().strip_prefix("=") else continue
     (label, _) = value.trim_start_chars(ascii_set(" \t\r\n\"'")).cut_in(label_ends)
     return if label.is_empty() { none } else { label }
   }
