@@ -1,4 +1,5 @@
 // These tests run the real main on a simulated machine.
+import file_details
 import server/scenarios { CommandResult, check_all_or_nothing, read_file, run_command, write_file }
 
 fn with_tool(scene: fn()) {
@@ -104,6 +105,24 @@ test "an article that can't be read doesn't stop the others" with scenarios {
     expect result.exit_code == 2
     expect result.stderr.contains("a.md") and result.stderr.ends_with("; 1 more failed\n")
     expect read_file("fixed/a.md") is none and read_file("fixed/billing/b.html") == "Q&amp;A"
+  })
+}
+
+fn lock(folder: Path) {
+  scenarios.main_host().edit_disk(disk => {
+    with Fs, Disk, FileInfo, FileControl = edit disk { file_details.chmod(folder, 0) }
+  })
+}
+
+test "a subfolder that can't be read doesn't stop the other articles" with scenarios {
+  with_tool(() => {
+    lock("help/billing")
+    result = run_command("-q help -o fixed")
+    expect result.exit_code == 2 and read_file("fixed/a.md") == "Q&A"
+    expect result.stderr.contains("billing") and result.stderr.ends_with("; 1 more failed\n")
+
+    lock("help")
+    expect run_command("-q help -o fixed") == refusal(`"help": access is denied`)
   })
 }
 
