@@ -91,5 +91,6 @@
   Markdown, `&copy;` counts as that character beside `&amp;copy;`.
 - An escaped ASCII control character, such as `&#13;`, is never restored.
 - A folder's articles are the files with a known extension. Other files, links and hidden folders
-  are neither read nor copied. An article that can't be read or written doesn't stop the others.
+  are neither read nor copied. An article or a subfolder that can't be read or written doesn't stop
+  the others.
 - `--out` and `--report` can't be the input or each other, or be inside or around either.

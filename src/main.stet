@@ -71,10 +71,18 @@ fn refuse_overlap(first: Path?, second: Path?, message: LogLine) {
   if io.is_same_file(a, b) or io.is_within(a, b) or io.is_within(b, a) { fail error.other(message) }
 }
 
-// An article that can't be read or written is reported, and doesn't stop the others.
+// What can't be read or written is reported, and doesn't stop the others.
 fn repair_folder(options: Options, folder: Path, out: Path) -> Report {
   var done = Report { articles: [] }
-  entries = io.walk(folder, enter: below => not below.starts_with(".") and not below.contains("/."))
+  entries = io.walk(
+    folder,
+    enter: below => not below.starts_with(".") and not below.contains("/."),
+    on_failure: (below, e) => {
+      _ = io.report(exit_error, "unmangle: {e}")
+      done.failed.push(below)
+    },
+  )
+
   io.make_folders(out)
   for entry in entries {
     if entry.stat.kind != :file or articles.format_of_name(entry.name) is none { continue }

@@ -6,7 +6,7 @@ import ./damage { Layer, Spellings }
 import ./prose { Finding }
 import ./search { Flag }
 
-// `failed` names the files in a folder that couldn't be read or written.
+// `failed` names the files and subfolders that couldn't be read or written.
 pub data Report { articles: List<Article>, failed: List<Text> = [] }
 pub data Article { file: Text, format: Format, stretches: List<Stretch> }
 
