@@ -35,6 +35,11 @@ test "the JSON has all that's needed to apply the damage again" {
       + `{"line":3,"start":16,"end":21,"original":"don?t","flag":"lost"}]}],"failed":[]}`
 }
 
+test "a stretch's line is counted however the lines end" {
+  article = "a\n\nQ&amp;A\n\n\ndon?t".replace("\n", each("\n", "\r\n", "\r"))
+  expect report_on(article).articles[0].stretches.map(it => it.line) == [3, 6]
+}
+
 test "the summary counts repairs and flags" {
   expect report_on("Q&amp;A\n\ndon?t").summary() == "1 article: 1 stretch repaired, 1 flagged"
 }
