@@ -48,13 +48,15 @@ pub fn describe(file: Str, format: Format, original: Str, findings: [Finding]) -
 
   var stretches = List<Stretch>(), line = 1, counted = 0
   for finding in findings {
-    line += original[counted..finding.start].count("\n")
+    line += line_breaks_in(original[counted..finding.start])
     counted = finding.start
     stretches.push(stretch_of(finding, line, original[finding.start..finding.end]))
   }
 
   Article { file, format, stretches }
 }
+
+fn line_breaks_in(text: Str) -> Int { text.count("\n") + text.count("\r") - text.count("\r\n") }
 
 spec fn reports(stretch: Stretch, original: Str, finding: Finding) -> Bool {
   is_in_place = stretch.start == finding.start
