@@ -166,5 +166,6 @@ fn ends_clump(next: Char) -> Bool { Int(next) < 128 and next is not '&' | '\\' }
 
 // Returns whether a misreading can't be undone only because some of its bytes were dropped.
 pub fn has_dropped_byte(seen: Str) -> Bool {
-  CodePage.all.any(page => has_short_clump(seen, page) and has_clump(seen.char_list(), page))
+  could_have_clump(seen)
+    and CodePage.all.any(page => has_short_clump(seen, page) and has_clump(seen.char_list(), page))
 }
