@@ -13,6 +13,15 @@
 - **Is a Markdown link or emphasis an "active tag"?** Taken to be, even where the damage broke one
   that the author meant. So `[cafÃ©]` beside a definition of `[café]` is flagged and not repaired,
   and so is a misread byte order mark in front of `# Title`.
+- **Should a code that's alone in an element be a tie?** A stretch ends at a tag, so the words
+  around it aren't seen. `The entity <b>&amp;copy;</b>` and a table of entities are repaired with no
+  flag. Flagging them would also flag each `<p>&amp;nbsp;</p>` and each `&amp;raquo;` between links.
+- **Which site generator's extensions count?** None do. So code in `{% highlight %}` or `<% %>` is
+  repaired as prose, and prose that's indented under `!!! note` or a footnote is taken for code.
+- **Should escapes in attributes and front matter be flagged?** Backslashes and one layer of
+  references are taken to belong there, so `alt="It\'s"` and `title: Q&amp;A` pass with no flag.
+- **Is a bare address prose?** Taken to be, so `https://a.example/cafÃ©` is repaired, and then leads
+  somewhere else in a renderer that makes it a link.
 
 ## Rules that must always hold
 1. Applying the reported damage to a repaired stretch gives back the original exactly.
