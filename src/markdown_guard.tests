@@ -22,6 +22,11 @@ test "a repair that would make, break or change a link is held back, and the oth
   expect guarded("Itâ€™s\n\n{hazard}\n\nItâ€™s") == ("It’s\n\n{hazard}\n\nIt’s", true)
 }
 
+test "a repair can't make a link where lines end in CR" {
+  expect guarded("See [cafÃ©].\r\rItâ€™s open.\r\r[café]: /menu\r")
+    == ("See [cafÃ©].\r\rIt’s open.\r\r[café]: /menu\r", true)
+}
+
 test "a link's text is repaired, and so is its name if all who use it are" {
   expect guarded("[Ã©](a) [cafÃ©] [Ã©tÃ©]\n\n[cafÃ©]: /a\n\n&quot;b&quot;")
     == ("[é](a) [café] [été]\n\n[café]: /a\n\n\"b\"", false)
