@@ -732,6 +732,38 @@ test "in plain text, an example is left alone whatever it follows, and the prose
   expect repaired(:text, article.replace("P", `it\'s`)) == article.replace("P", "it's")
 }
 
+// Each line's meaning depends on where the lines around it end.
+const sensitive_lines: List<Text> = [
+  "",
+  "",
+  "[cafÃ©]",
+  "[café]: /a",
+  "> [café]:",
+  "> /a",
+  "[a]: <b>",
+  "&quot;b&quot;",
+  "&quot;b",
+  "c&quot;",
+  "[a](<b)>",
+  "&quot;c&quot;)",
+  `it\'s \`,
+  "don?t",
+  "Itâ€™s",
+  "x<y Ã©",
+]
+
+test "how the lines end makes no difference to what's repaired or flagged" (
+  choices: List<u8>,
+  format: Format,
+) {
+  article = choices.map(it => sensitive_lines[Int(it) % sensitive_lines.size]).join("\n")
+  for newline in Newline.all {
+    converted = article.replace("\n", newline.text)
+    expect repaired(format, converted) == repaired(format, article).replace("\n", newline.text)
+    expect flags(format, converted) == flags(format, article)
+  }
+}
+
 table Delimiters | opening: Str     | ending: Str {
   php            | "<?php "         | "?>"
   php_echo       | "<?= "           | "?>"

@@ -18,7 +18,7 @@ test "a repair that would make, break or change a link is held back, and the oth
     "[a]: <a> &quot;b&quot;",
     "[a]:\n/a \\'b\\'",
     "[a](<b)> &quot;c&quot;)",
-  )
+  ).replace("\n", each("\n", "\r\n", "\r"))
   expect guarded("Itâ€™s\n\n{hazard}\n\nItâ€™s") == ("It’s\n\n{hazard}\n\nIt’s", true)
 }
 

@@ -40,6 +40,10 @@ test "a stretch's line is counted however the lines end" {
   expect report_on(article).articles[0].stretches.map(it => it.line) == [3, 6]
 }
 
+test "only the first line after an unclosed tag is shown, however the lines end" {
+  expect explained("x<y Ã©{each("\n", "\r\n", "\r")}b").ends_with("\n  was: <y Ã©")
+}
+
 test "the summary counts repairs and flags" {
   expect report_on("Q&amp;A\n\ndon?t").summary() == "1 article: 1 stretch repaired, 1 flagged"
 }

@@ -23,7 +23,7 @@ TOPICS = {
     "blocks": ["\n+   ", "\n2. ", "\n> ", "\n#\n", "\n*\n", "\n___\n", "\n    ", "\n\n    ", "\n\t"],
     "code": ["`a", "a`", " `` ", "\n| a", "\n$ a", "\n2. a", "x<y ", "y>", "&lt;tt&gt;", "&lt;/tt&gt;"],
 }
-ARTICLES_PER_TOPIC = 1500
+ARTICLES_PER_TOPIC = 4500
 DIVIDER = "\n\n###### next\n\n"
 
 
@@ -48,9 +48,14 @@ class Markup(HTMLParser):
             self.parts.append(text)
 
 
+def normalized(article):
+    """To CommonMark all line endings are alike, but rustdoc doesn't know a lone CR everywhere."""
+    return re.sub("\r\n?", "\n", article)
+
+
 def markup_of(articles):
     with open("all.md", "w", encoding="utf-8") as file:
-        file.write("% All" + DIVIDER + DIVIDER.join(articles) + DIVIDER)
+        file.write("% All" + DIVIDER + DIVIDER.join(map(normalized, articles)) + DIVIDER)
     subprocess.run(["rustdoc", "--markdown-no-toc", "-o", ".", "all.md"], check=True)
     with open("all.html", encoding="utf-8") as file:
         pages = re.split("<h6.*?</h6>", file.read())[1:-1]
@@ -77,6 +82,7 @@ for topic, marks in TOPICS.items():
     originals = [
         "".join(random.choice(random.choice([DAMAGE, TEXT, marks, marks])) for _ in range(10))
         .replace("N", str(number))
+        .replace("\n", ["\n", "\r\n", "\r"][number % 3])
         for number in range(ARTICLES_PER_TOPIC)
     ]
     outputs = [repaired(article) for article in originals]
