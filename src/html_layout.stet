@@ -1,5 +1,6 @@
 // Divides HTML into prose, tags and code, by reading it as a browser does.
 import html { Token, Tokenizer }
+import ./markdown_lines { line_end }
 import ./pieces { Kind, Piece }
 
 pub const code_elements: List<Text> = [
@@ -55,7 +56,8 @@ fn finish_markup(edit tokens: Tokenizer, token: Token?) -> (Size, Kind)? {
 // Some systems store HTML with blank lines in place of <p>, so those divide prose too.
 fn add_paragraphs(edit pieces: List<Piece>, article: Str, from: Size, to: Size) {
   var start = from, at = from
-  for line in article[from..to].split_inclusive('\n') {
+  while at < to {
+    line = article[at..line_end(article[..to], at)]
     at += line.size
     if at == to or (line.is_blank() and at - line.size > start) {
       pieces.push(Piece { start, end: at, kind: :prose(:html) })

@@ -28,7 +28,7 @@ pub data Line {
 
 const code_indent = 4
 const digits = ascii_set("0123456789")
-const line_breaks = ascii_set("\r\n")
+pub const line_breaks = ascii_set("\r\n")
 
 // Each line is matched against every open container, so renderers have such a limit too.
 const deepest_nesting = 100

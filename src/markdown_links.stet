@@ -1,12 +1,13 @@
 // Finds what CommonMark could take for the parts of a link. It pays no heed to code, so it may find
 // more than a renderer would.
 import unicode
+import ./markdown_lines { line_end }
 import ./pieces { Place }
 
 // The text in a pair of brackets. Labels with the same name are one to a renderer.
 pub data Label { place: Place, is_definition: Bool }
 
-const spaces = ascii_set(" \t\r")
+const spaces = ascii_set(" \t")
 const quotation_margin = ascii_set(" \t>")
 const block_margin = ascii_set(" \t>-*+.)0123456789")
 const label_marks = ascii_set(`[]\`)
@@ -53,7 +54,7 @@ pub fn targets_in(text: [u8], labels: [Label]) -> List<Place> {
 
 fn begins_block(text: [u8], at: Size) -> Bool {
   earlier = text[..at].find_last_where(byte => not block_margin.has(byte)) else return true
-  text[earlier] == '\n' or text[..=earlier] == "\u{feff}".bytes
+  is_line_break(text, earlier) or text[..=earlier] == "\u{feff}".bytes
 }
 
 fn email_address(text: [u8], start: Size) -> Place? {
@@ -104,15 +105,22 @@ fn closing_end(text: [u8], start: Size, closing: u8) -> Size? {
   loop {
     byte = try text.get(at)
     if byte == closing { return at + 1 }
-    if byte == text[start] or (byte == '\n' and ends_line(text, at + 1)) { return none }
-    at += if byte == '\\' { 2 } else { 1 }
+    if byte == text[start] or (is_line_break(text, at) and ends_line(text, line_end(text, at))) {
+      return none
+    }
+
+    at += if byte == '\\' and not is_line_break(text, at + 1) { 2 } else { 1 }
   }
 }
 
 // Skips spaces, and at most one line break.
 fn skip_space(text: [u8], from: Size) -> Size {
   at = text.skip(from, spaces)
-  if text.get(at) == '\n' { text.skip(at + 1, quotation_margin) } else { at }
+  if is_line_break(text, at) { text.skip(line_end(text, at), quotation_margin) } else { at }
 }
 
-fn ends_line(text: [u8], at: Size) -> Bool { text.get(text.skip(at, spaces)) is none | some('\n') }
+fn ends_line(text: [u8], at: Size) -> Bool {
+  text.get(text.skip(at, spaces)) is none | some('\r' | '\n')
+}
+
+fn is_line_break(text: [u8], at: Size) -> Bool { text.get(at) is some('\r' | '\n') }

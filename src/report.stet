@@ -3,6 +3,7 @@ import json { Json }
 import unicode
 import ./articles { Format }
 import ./damage { Layer, Spellings }
+import ./markdown_lines { line_breaks }
 import ./prose { Finding }
 import ./search { Flag }
 
@@ -129,7 +130,7 @@ pub fn Stretch.explanation(self, file: Str) -> Text {
   }
 
   // What follows an unclosed tag can be all the rest of the article.
-  original = if @flag == :after_unclosed { @original.cut('\n').0 } else { @original[..] }
+  original = if @flag == :after_unclosed { @original.cut_in(line_breaks).0 } else { @original[..] }
   var lines: List<Text> = ["{shown(file)}:{@line}: {verdict}", "  was: {shown(original)}"]
   if @repaired is some(text) { lines.push("  now: {shown(text)}") }
   if @encoding is some(name) { lines.push("  encoding: {shown(name)}") }
