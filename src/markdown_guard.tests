@@ -64,9 +64,13 @@ test "where emphasis nests too deeply to follow, a repair beside a mark is held 
 test "a byte order mark is restored only in front of plain text" {
   expect guarded("ï»¿Itâ€™s") == ("\u{feff}It’s", false)
   expect guarded("ï»¿**(a)*") == ("ï»¿**(a)*", true)
-  expect guarded("ï»¿# Help\n\nItâ€™s") == ("ï»¿# Help\n\nIt’s", true)
   block = "ï»¿" + each("- a", "> a", "    a", "<div>", "---\na: b\n---", "```\n\nit\\'s\n```")
   expect guarded(block) == (block, true)
+}
+
+test "a byte order mark is restored in front of a heading" {
+  expect guarded("ï»¿# Whatâ€™s new\n\nItâ€™s &#42;not&#42; bold.\n")
+    == ("\u{feff}# What’s new\n\nIt’s &#42;not&#42; bold.\n", false)
 }
 
 test "in plain text, a byte order mark is restored in front of anything but code" {
