@@ -64,13 +64,41 @@ test "where emphasis nests too deeply to follow, a repair beside a mark is held 
 test "a byte order mark is restored only in front of plain text" {
   expect guarded("ï»¿Itâ€™s") == ("\u{feff}It’s", false)
   expect guarded("ï»¿**(a)*") == ("ï»¿**(a)*", true)
-  block = "ï»¿" + each("- a", "> a", "    a", "<div>", "---\na: b\n---", "```\n\nit\\'s\n```")
+  block =
+    "ï»¿" + each("- a", "> a", "> # a", "    a", "<div>", "---\na: b\n---", "```\n\nit\\'s\n```")
   expect guarded(block) == (block, true)
 }
 
 test "a byte order mark is restored in front of a heading" {
   expect guarded("ï»¿# Whatâ€™s new\n\nItâ€™s &#42;not&#42; bold.\n")
     == ("\u{feff}# What’s new\n\nIt’s &#42;not&#42; bold.\n", false)
+}
+
+test "a heading comes back whatever it says, and whatever ordinary text is below it" {
+  mark = each("ï»¿", "Ôªø", "&iuml;&raquo;&iquest;")
+  heading = each("#", "## Help", "  # [Help](a) [b]", "# `[` <b>a</b> \\[")
+  below = each("", "\n", "\n\n    a", "\nSee [a](b) `c`", "\n- a", "\n---", "\n```\na\n```")
+  rest = "{heading}{below}".replace("\n", each("\n", "\r\n", "\r"))
+  expect guarded(mark + rest) == ("\u{feff}{rest}", false)
+}
+
+test "a heading isn't brought back if that would make or break a link, a tag or code" {
+  article = "ï»¿# "
+    + each(
+      "a\n[b]: /c\n\n[b]",
+      "a\n[b\nc]: </d>\n\n[b c]",
+      "[a [b] `]`\nc](d)",
+      "[a](b\n'c')",
+      "[a|b](c)\n-|-",
+      "a <b\nc='d'>",
+      "a\n<b>\n[c](d)",
+      "a `b\nc`",
+      "a `b\n| c`",
+      "a\n    it\\'s",
+      "a\n2.     b",
+      "a\n=\n    b",
+    ).replace("\n", each("\n", "\r\n", "\r"))
+  expect guarded(article) == (article, true)
 }
 
 test "in plain text, a byte order mark is restored in front of anything but code" {

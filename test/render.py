@@ -22,7 +22,12 @@ TOPICS = {
     "emphasis": ["*a", "a*", "**", "_", "__", "~~a", "a~~", "[", "](u)", "\n- a", "\n> a"],
     "blocks": ["\n+   ", "\n2. ", "\n> ", "\n#\n", "\n*\n", "\n___\n", "\n    ", "\n\n    ", "\n\t"],
     "code": ["`a", "a`", " `` ", "\n| a", "\n$ a", "\n2. a", "x<y ", "y>", "&lt;tt&gt;", "&lt;/tt&gt;"],
+    "titles": ["[", "](u)", "[N]", "\n[N]: u\n", "`a", "<b ", "\n<b>\n", "\n    ", "\n2. ", "\n=\n"],
 }
+
+# A title that's hidden by a misread byte order mark may come back, and so end its paragraph.
+STARTS = {"titles": "ï»¿# "}
+FREE_TAGS = {"titles": {"h1", "p"}}
 ARTICLES_PER_TOPIC = 4500
 DIVIDER = "\n\n###### next\n\n"
 
@@ -30,18 +35,20 @@ DIVIDER = "\n\n###### next\n\n"
 class Markup(HTMLParser):
     """Lists an article's tags, where they lead, and the text of its code."""
 
-    def __init__(self, page):
+    def __init__(self, page, free_tags):
         super().__init__()
-        self.parts, self.is_in_code = [], False
+        self.parts, self.is_in_code, self.free_tags = [], False, free_tags
         self.feed(page)
 
     def handle_starttag(self, tag, attributes):
         self.is_in_code = tag == "code"
-        self.parts.append((tag, [it for it in attributes if it[0] in ("href", "src", "title")]))
+        if tag not in self.free_tags:
+            self.parts.append((tag, [it for it in attributes if it[0] in ("href", "src", "title")]))
 
     def handle_endtag(self, tag):
         self.is_in_code = False
-        self.parts.append(tag)
+        if tag not in self.free_tags:
+            self.parts.append(tag)
 
     def handle_data(self, text):
         if self.is_in_code:
@@ -49,18 +56,18 @@ class Markup(HTMLParser):
 
 
 def normalized(article):
-    """To CommonMark all line endings are alike, but rustdoc doesn't know a lone CR everywhere."""
-    return re.sub("\r\n?", "\n", article)
+    """Does what CommonMark would with a byte order mark and a lone CR, since rustdoc may not."""
+    return re.sub("\r\n?", "\n", article.removeprefix("\ufeff"))
 
 
-def markup_of(articles):
+def markup_of(articles, free_tags):
     with open("all.md", "w", encoding="utf-8") as file:
         file.write("% All" + DIVIDER + DIVIDER.join(map(normalized, articles)) + DIVIDER)
     subprocess.run(["rustdoc", "--markdown-no-toc", "-o", ".", "all.md"], check=True)
     with open("all.html", encoding="utf-8") as file:
         pages = re.split("<h6.*?</h6>", file.read())[1:-1]
     assert len(pages) == len(articles), "an article ran on into the next"
-    return [Markup(page).parts for page in pages]
+    return [Markup(page, free_tags).parts for page in pages]
 
 
 def repaired(article):
@@ -80,7 +87,8 @@ except (OSError, subprocess.CalledProcessError):
 random.seed(1)
 for topic, marks in TOPICS.items():
     originals = [
-        "".join(random.choice(random.choice([DAMAGE, TEXT, marks, marks])) for _ in range(10))
+        STARTS.get(topic, "")
+        + "".join(random.choice(random.choice([DAMAGE, TEXT, marks, marks])) for _ in range(10))
         .replace("N", str(number))
         .replace("\n", ["\n", "\r\n", "\r"][number % 3])
         for number in range(ARTICLES_PER_TOPIC)
@@ -88,5 +96,6 @@ for topic, marks in TOPICS.items():
     outputs = [repaired(article) for article in originals]
     changed = sum(original != output for original, output in zip(originals, outputs))
     assert changed > ARTICLES_PER_TOPIC // 4, (topic, changed)
-    for case in zip(originals, outputs, markup_of(originals), markup_of(outputs)):
+    free = FREE_TAGS.get(topic, set())
+    for case in zip(originals, outputs, markup_of(originals, free), markup_of(outputs, free)):
         assert case[2] == case[3], case
