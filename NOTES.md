@@ -85,7 +85,11 @@
 - Front matter is YAML between `---` and `---` or `...`, or TOML between two `+++`. After any blank
   lines and comments, it begins with a setting.
 - A misread byte order mark is flagged as `would_be_markup` if it hides front matter, which is then
-  left alone, or code on the first line, or in Markdown, any other block but a paragraph.
+  left alone, or code on the first line, or in Markdown, any other block but a paragraph or a `#`
+  heading.
+- Before a heading, it's flagged only if the heading would change how the next line is read: where
+  that line would become code, a definition or another block, or where a bracket, a tag or a code
+  span runs on to it.
 - A page's encoding is older if its `<?xml ?>` line says so, or the first real `<meta>` that names
   one, wherever that is. Any name but one of UTF-8's counts, even one that browsers don't know.
 - On an ASCII page in an older encoding, a repair that isn't ASCII is made word by word, or between

@@ -6,6 +6,7 @@ import ./markdown_layout { front_matter_end }
 import ./markdown_lines { line_at, line_end }
 import ./markdown_links { Label, labels_in, targets_in }
 import ./markdown_spans { starts_tag }
+import ./markdown_title
 import ./pieces { Piece, Place }
 import ./prose { Finding }
 import ./rewrite
@@ -69,7 +70,7 @@ pub fn culprits_among(
   repaired = rewrite.apply(syntax, article, findings)
   var in_original = List<Place>(), in_repaired = List<Place>()
   if uncovers_a_line {
-    in_original.append(uncovered_block(syntax, article, repaired))
+    in_original.append(uncovered_block(syntax, article, pieces, repaired))
   }
 
   if syntax.is_markdown {
@@ -88,8 +89,9 @@ pub fn culprits_among(
 }
 
 // A renderer skips a byte order mark, but not a misread one. So restoring it can turn the first
-// line into code, a heading or some other block. A fence would change all that follows, too.
-fn uncovered_block(syntax: Syntax, article: Str, repaired: Str) -> List<Place> {
+// line into a block, which is allowed only for a heading. A fence would change all that follows,
+// too.
+fn uncovered_block(syntax: Syntax, article: Str, pieces: [Piece], repaired: Str) -> List<Place> {
   line = line_at(repaired, byte_order_mark.size, [], follows_text: false)
 
   // Front matter that was hidden has been taken for prose, so all of it is held back.
@@ -101,6 +103,8 @@ fn uncovered_block(syntax: Syntax, article: Str, repaired: Str) -> List<Place> {
   is_harmless = match line.kind {
     :fence => return [Place { start: 0, end: article.size }]
     :command | :indented => false
+    :heading if syntax.is_markdown =>
+      line.opened.is_empty() and markdown_title.can_stand_alone(article, pieces)
     :blank | :rule | :definition | :heading | :row => not syntax.is_markdown
     :text =>
       not syntax.is_markdown or (line.body == line.start and not starts_tag(repaired, line.body))

@@ -61,7 +61,7 @@ test "where emphasis nests too deeply to follow, a repair beside a mark is held 
   expect guarded("_a ".repeat(70) + "**cafÃ©**,").1 == true
 }
 
-test "a byte order mark is restored only in front of plain text" {
+test "a byte order mark is restored in front of plain text, but not of most blocks" {
   expect guarded("ï»¿Itâ€™s") == ("\u{feff}It’s", false)
   expect guarded("ï»¿**(a)*") == ("ï»¿**(a)*", true)
   block =

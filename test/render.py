@@ -25,9 +25,9 @@ TOPICS = {
     "titles": ["[", "](u)", "[N]", "\n[N]: u\n", "`a", "<b ", "\n<b>\n", "\n    ", "\n2. ", "\n=\n"],
 }
 
-# A title that's hidden by a misread byte order mark may come back, and so end its paragraph.
+# A title that's hidden by a misread byte order mark may come back, and so end its line and paragraph.
 STARTS = {"titles": "ï»¿# "}
-FREE_TAGS = {"titles": {"h1", "p"}}
+FREE_TAGS = {"titles": {"h1", "p", "br"}}
 ARTICLES_PER_TOPIC = 4500
 DIVIDER = "\n\n###### next\n\n"
 
@@ -65,7 +65,9 @@ def markup_of(articles, free_tags):
         file.write("% All" + DIVIDER + DIVIDER.join(map(normalized, articles)) + DIVIDER)
     subprocess.run(["rustdoc", "--markdown-no-toc", "-o", ".", "all.md"], check=True)
     with open("all.html", encoding="utf-8") as file:
-        pages = re.split("<h6.*?</h6>", file.read())[1:-1]
+        # The link that rustdoc gives each heading isn't the article's.
+        without_anchors = re.sub('<a class="doc-anchor".*?</a>', "", file.read())
+    pages = re.split("<h6.*?</h6>", without_anchors)[1:-1]
     assert len(pages) == len(articles), "an article ran on into the next"
     return [Markup(page, free_tags).parts for page in pages]
 
