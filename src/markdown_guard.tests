@@ -47,6 +47,13 @@ test "a repair that would make, break or move emphasis is held back" {
   expect guarded("Itâ€™s\n\n{hazard}\n\nItâ€™s") == ("It’s\n\n{hazard}\n\nIt’s", true)
 }
 
+test "emphasis that the damage broke comes back with the repair" {
+  expect guarded("Try the *cafÃ©*â€™s menu.") == ("Try the *café*’s menu.", false)
+  expect guarded("**Note:**Â\u{a0}Donâ€™t close it.") == ("**Note:**\u{a0}Don’t close it.", false)
+  expect guarded("Click â€œ_Save_â€\u{9d} now.") == ("Click “_Save_” now.", false)
+  expect guarded("Two *cafÃ©*s are open.") == ("Two *café*s are open.", false)
+}
+
 test "emphasized words are repaired if the marks still pair as they did" {
   expect guarded("**cafÃ©**, (_Ã©tÃ©_) *a **Ã©** b* `*` ~5 [*Ã©*](a_b)")
     == ("**café**, (_été_) *a **é** b* `*` ~5 [*é*](a_b)", false)
