@@ -188,6 +188,23 @@ test "a browser shows a repaired page as it was written" (sentence: Sentence, sy
   expect html.unescape(repaired(:html, page)) == "<p>{recovered(:html, sentence, systems)}</p>"
 }
 
+type Emphasis = List<(u8, u8)> where it.size <= 4
+
+test "a sentence comes back wherever its author put marks of emphasis" (
+  emphasis: Emphasis,
+  systems: Systems,
+) {
+  marks: List<Text> = ["*", "**", "_", "__", "~", "~~"]
+  var parts: List<Text> = ["The ", "café", "’", "s ", "“", "été", "”", "\u{a0}", "menu", "…", "."]
+  for (place, mark) in emphasis {
+    parts[Int(place) % parts.size].add(marks[Int(mark) % marks.size])
+  }
+
+  var article = parts.join("")
+  for system in systems { article = system.mangle(article) }
+  expect repaired(:markdown, article) == parts.join("")
+}
+
 table Contraction | text: Str {
   it_is           | "It’s"
   cafe_is         | "café’s"
