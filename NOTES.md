@@ -10,9 +10,6 @@
   has it repaired like a UTF-8 page, so a correct `&eacute;` there can still become a raw `é`, which
   that encoding would spoil. So can one on a page that declares nothing, whose encoding comes from
   its server. Rule 7 is taken not to cover those pages.
-- **Is a Markdown link or emphasis an "active tag"?** Taken to be, even where the damage broke one
-  that the author meant. So `[cafÃ©]` beside a definition of `[café]` is flagged and not repaired,
-  and so is a misread byte order mark in front of `# Title`.
 - **Should a code that's alone in an element be a tie?** A stretch ends at a tag, so the words
   around it aren't seen. `The entity <b>&amp;copy;</b>` and a table of entities are repaired with no
   flag. Flagging them would also flag each `<p>&amp;nbsp;</p>` and each `&amp;raquo;` between links.
@@ -26,7 +23,9 @@
 ## Rules that must always hold
 1. Applying the reported damage to a repaired stretch gives back the original exactly.
 2. A repair never turns visible text into an active tag. In Markdown, it doesn't make, break or
-   change a link, emphasis or a block either.
+   change a link in brackets or code either, whatever the line endings, and the only block that it
+   may bring back is a heading behind a misread byte order mark. Emphasis and strikethrough aren't
+   active tags: a repair never adds or drops a `*`, `_` or `~`, but they may then pair differently.
 3. A stretch whose evidence is tied, or that has lost characters, stays as it is and is flagged.
 4. Code examples are left alone, even when their tags were escaped.
 5. Nothing changes without being reported, and text that shows no damage doesn't change.
@@ -79,9 +78,6 @@
   even one that the author meant. So a link's name is repaired only if it then matches the same
   definition as before. Where each repair that's held back spoils another, more than seven times
   over, all of the article's repairs are held back.
-- The same goes for emphasis and strikethrough, as CommonMark, GitHub or rustdoc would pair them, as
-  in `*cafÃ©*s`. Where the pairing is unsure, as when emphasis crosses a line or a bracket, a repair
-  that changes what a mark could do is flagged.
 - Front matter is YAML between `---` and `---` or `...`, or TOML between two `+++`. After any blank
   lines and comments, it begins with a setting.
 - A misread byte order mark is flagged as `would_be_markup` if it hides front matter, which is then

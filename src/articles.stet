@@ -42,7 +42,7 @@ pub fn repair(format: Format, article: Str) -> Repaired {
   // It has the same lines, and the same brackets and other marks in the same order.
   claim marks(format.syntax, result.text.bytes) == marks(format.syntax, article.bytes)
 
-  // No repair is made that the comparison of Markdown's links and emphasis would object to.
+  // No repair is made that the comparison of Markdown's links would object to.
   claim if format is :markdown {
     markdown_guard.culprits_among(
       :markdown,

@@ -579,11 +579,6 @@ test "a list item's later paragraphs are prose, however wide its marker is" {
   expect repaired(:markdown, article.replace("%", "Itâ€™s")) == article.replace("%", "It’s")
 }
 
-test "a * that's alone on a line of a paragraph can't hide a change of emphasis" {
-  article = "*a\n*\ncafÃ©*s"
-  expect repaired(:markdown, article) == article
-}
-
 test "a tag's attribute can't be ended by a repair on a line that looks like a list item" {
   article = "<div title=\"a\n- &quot; onmouseover=&quot;alert(1)&quot; b\n- \">c</div>\n"
   expect repaired(:markdown, article) == article

@@ -1,7 +1,6 @@
 // Holds back the repairs that would change a Markdown article's markup. No repair adds or drops a
 // bracket or any other mark, but what a mark means can depend on the text around it. Plain text has
-// no links or emphasis, but does have code.
-import ./markdown_emphasis
+// no links, but does have code.
 import ./markdown_layout { front_matter_end }
 import ./markdown_lines { line_at, line_end }
 import ./markdown_links { Label, labels_in, targets_in }
@@ -78,7 +77,6 @@ pub fn culprits_among(
     repaired_labels = labels_in(repaired)
     in_original.append(targets_in(article, labels))
     in_original.append(relinked(article, labels, repaired, repaired_labels))
-    in_original.append(markdown_emphasis.changes(article, repaired, pieces))
     in_repaired = targets_in(repaired, repaired_labels)
   }
 

@@ -32,21 +32,6 @@ test "a link's text is repaired, and so is its name if all who use it are" {
     == ("[é](a) [café] [été]\n\n[café]: /a\n\n\"b\"", false)
 }
 
-test "a repair that would make, break or move emphasis is held back" {
-  hazard = each(
-    "a*&eacute;*",
-    "*cafÃ©*s",
-    "a~~&eacute;~~",
-    "a~~(&eacute;~~a",
-    "*Â\u{a0}a*",
-    "a*â€œb*",
-    "_a_&eacute;",
-    "*â€™*a",
-    "[*a](b) c*&eacute;",
-  )
-  expect guarded("Itâ€™s\n\n{hazard}\n\nItâ€™s") == ("It’s\n\n{hazard}\n\nIt’s", true)
-}
-
 test "emphasis that the damage broke comes back with the repair" {
   expect guarded("Try the *cafÃ©*â€™s menu.") == ("Try the *café*’s menu.", false)
   expect guarded("**Note:**Â\u{a0}Donâ€™t close it.") == ("**Note:**\u{a0}Don’t close it.", false)
@@ -54,23 +39,19 @@ test "emphasis that the damage broke comes back with the repair" {
   expect guarded("Two *cafÃ©*s are open.") == ("Two *café*s are open.", false)
 }
 
-test "emphasized words are repaired if the marks still pair as they did" {
+test "emphasized words are repaired, beside code and in links too" {
   expect guarded("**cafÃ©**, (_Ã©tÃ©_) *a **Ã©** b* `*` ~5 [*Ã©*](a_b)")
     == ("**café**, (_été_) *a **é** b* `*` ~5 [*é*](a_b)", false)
 }
 
-test "marks in code or in a link's target pair with none in prose" {
-  expect guarded(each("`*a` ", "[a](*b) ") + "cafÃ©*s").1 == false
-}
-
-test "where emphasis nests too deeply to follow, a repair beside a mark is held back" {
-  expect guarded("_a ".repeat(60) + "**cafÃ©**,").1 == false
-  expect guarded("_a ".repeat(70) + "**cafÃ©**,").1 == true
+test "a reference for a mark of emphasis stays a reference" {
+  mark = each("&#42;", "&lowbar;", "&#126;")
+  expect guarded("Itâ€™s {mark}a{mark}") == ("It’s {mark}a{mark}", false)
 }
 
 test "a byte order mark is restored in front of plain text, but not of most blocks" {
   expect guarded("ï»¿Itâ€™s") == ("\u{feff}It’s", false)
-  expect guarded("ï»¿**(a)*") == ("ï»¿**(a)*", true)
+  expect guarded("ï»¿**(a)*") == ("\u{feff}**(a)*", false)
   block =
     "ï»¿" + each("- a", "> a", "> # a", "    a", "<div>", "---\na: b\n---", "```\n\nit\\'s\n```")
   expect guarded(block) == (block, true)

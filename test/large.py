@@ -25,7 +25,6 @@ ARTICLES = {
     "links in a damaged article": "Ã©\n\n" + "[a](b[c]( <d '" * COUNT,
     "links that depend on each other": "[Ã©0] don?t\n\n"
     + "".join(f"[Ã©{n}]: /a\n\n[Ã©{n}] [Ã©{n + 1}]\n\n" for n in range(COUNT // 10)),
-    "emphasis": "**Ã©**, " * (COUNT // 2) + "\n\n" + "_a *&eacute; " * (COUNT // 2),
     "blocks of HTML": "<div>\n- a <b title='\n$ c \\\nd\n\n" * COUNT,
     "one block of HTML": "<div>" + "\n- <pre>\n\n</pre> Ã©" * COUNT,
     "PHP": "<?php $a->b ?> Ã© `<?=` " * COUNT + "<![CDATA[ " * COUNT,

@@ -1,5 +1,5 @@
 #!/usr/bin/env python3
-"""Renders hostile Markdown before and after its repair, and expects the same markup and code.
+"""Renders hostile Markdown before and after its repair, and expects the same tags, links and code.
 
 The renderer is rustdoc's, which follows CommonMark and shares nothing with the program.
 """
@@ -28,6 +28,7 @@ TOPICS = {
 # A title that's hidden by a misread byte order mark may come back, and so end its line and paragraph.
 STARTS = {"titles": "ï»¿# "}
 FREE_TAGS = {"titles": {"h1", "p", "br"}}
+EMPHASIS = {"em", "strong", "del"}
 ARTICLES_PER_TOPIC = 4500
 DIVIDER = "\n\n###### next\n\n"
 
@@ -98,6 +99,6 @@ for topic, marks in TOPICS.items():
     outputs = [repaired(article) for article in originals]
     changed = sum(original != output for original, output in zip(originals, outputs))
     assert changed > ARTICLES_PER_TOPIC // 4, (topic, changed)
-    free = FREE_TAGS.get(topic, set())
+    free = EMPHASIS | FREE_TAGS.get(topic, set())
     for case in zip(originals, outputs, markup_of(originals, free), markup_of(outputs, free)):
         assert case[2] == case[3], case
