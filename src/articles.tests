@@ -77,6 +77,19 @@ test "a code that's shown on purpose is a tie in bold, or between curly quotatio
   expect repaired(:markdown, article) == article and flags(:markdown, article) is [:tied(_)]
 }
 
+test "a code that's alone in an element is a tie, but not a space or a sign between links" {
+  shown = """
+    <table><tr><td>&copy;</td><td>&amp;copy;</td><td> &amp;#169; </td></tr></table>
+    <p>The entity <b>&amp;copy;</b> is short.</p>
+
+    """
+  damaged = `<p>&amp;nbsp;</p><p><a href="/">Home</a> &amp;raquo; <a href="/q">Q&amp;amp;A</a></p>`
+  mended = `<p>&nbsp;</p><p><a href="/">Home</a> &raquo; <a href="/q">Q&amp;A</a></p>`
+  format = each(Format.html, Format.markdown)
+  expect repaired(format, shown + damaged) == shown + mended
+  expect flags(format, shown + damaged) is [:tied(_), :tied(_), :tied(_)]
+}
+
 test "an end tag with no name is markup, and what follows it is prose" {
   expect repaired(:text, "</><<&gt;") == "</><<>"
   expect repaired(each(Format.text, Format.markdown), "a </>itâ€™s") == "a </>it’s"
