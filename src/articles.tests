@@ -393,6 +393,52 @@ test "no punctuation around a code or its character hides the tie" {
   expect repaired(format, article) == article and flags(format, article) is [:tied(_)]
 }
 
+// Each % is all that an element holds. HTML lets some end tags be left out.
+const holders: List<Text> = [
+  "<td>%</td>",
+  "See <B title='>'>%</b> here",
+  "<li><i>%</i> a",
+  "> <div>\n> <b>%</b>",
+  "<p>%",
+  "<tr><td>%<th>a",
+  "<td>%<tr>",
+  "<ul><li>%<li>a</ul>",
+  "<ul><li>%</ul>",
+  "<dt>%<dd>a",
+  "<p>%<div>",
+]
+
+test "whatever code an element holds by itself, it stays as it is and is flagged as a tie" (
+  symbol: Symbol,
+  notation: Notation,
+  is_html: Bool,
+) {
+  written = symbol.code(if notation is :json { :named } else { notation })
+  for holder in holders {
+    for ampersand in ["&amp;", "&#38;", "&amp;amp;"] {
+      for space in ["", " \t", "\r\n", "\n\n", "\u{a0}"] {
+        code = written.replace("&", ampersand)
+        element = holder.replace("%", "{space}{code}{space}")
+        outcome = repair(if is_html { :html } else { :markdown }, "Itâ€™s\n\n{element}")
+        expect outcome.text == "It’s\n\n{element}"
+        expect outcome.findings is [_, Finding { outcome: :flagged(:tied([first, second])), .. }]
+          and first == code
+          and second != code
+      }
+    }
+  }
+}
+
+test "a code is repaired if it's for a space, or isn't all that an element holds" {
+  article = each(
+    "<td>&amp;{each("nbsp", "#160", "thinsp", "amp;emsp")};</td>",
+    each("<a>a</a>%<a>b</a>", "<p>a<br>%</p>", "<p><a/>%</p>", "<p>%<b>a</b>", "<p>%.</p>", "<p>%%")
+      .replace("%", "&amp;raquo;"),
+  )
+  outcome = repair(each(Format.html, Format.markdown), article)
+  expect outcome.findings is [Finding { outcome: :repaired(_), .. }]
+}
+
 // Each has two readings that score about the same.
 table Doubt | text: Str {
   polish    | "Å›wiat"
