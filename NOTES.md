@@ -10,9 +10,6 @@
   has it repaired like a UTF-8 page, so a correct `&eacute;` there can still become a raw `é`, which
   that encoding would spoil. So can one on a page that declares nothing, whose encoding comes from
   its server. Rule 7 is taken not to cover those pages.
-- **Should a code that's alone in an element be a tie?** A stretch ends at a tag, so the words
-  around it aren't seen. `The entity <b>&amp;copy;</b>` and a table of entities are repaired with no
-  flag. Flagging them would also flag each `<p>&amp;nbsp;</p>` and each `&amp;raquo;` between links.
 - **Which site generator's extensions count?** None do. So code in `{% highlight %}` or `<% %>` is
   repaired as prose, and prose that's indented under `!!! note` or a footnote is taken for code.
 - **Should escapes in attributes and front matter be flagged?** Backslashes and one layer of
@@ -98,6 +95,9 @@
 - A code that stands alone as a word is a tie if its stretch talks about escaping or encodings, or
   also has the character that it stands for as a word. Punctuation around either doesn't matter. In
   Markdown, `&copy;` counts as that character beside `&amp;copy;`.
+- For a code that's alone in an element, the element is one of HTML's, whose end tag may be left
+  out. The code may be escaped again, as in `&amp;amp;copy;`. A space is any of Unicode's white
+  space, which leaves out the zero-width ones.
 - An escaped ASCII control character, such as `&#13;`, is never restored.
 - A folder's articles are the files with a known extension. Other files, links and hidden folders
   are neither read nor copied. An article or a subfolder that can't be read or written doesn't stop

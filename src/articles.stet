@@ -1,6 +1,6 @@
 // Repairs a whole article.
 import ./encodings { older_encoding }
-import ./escapes { unescape_fully }
+import ./escapes { decode_references, unescape_fully }
 import ./layout
 import ./markdown_guard
 import ./pieces { Layout, Piece }
@@ -104,6 +104,7 @@ fn examine(format: Format, piece: Piece, text: Str) -> List<Finding> {
   flag: Flag = match piece.kind {
     :prose(syntax) => return prose.examine(syntax, text, piece.start)
     :escaped_code(syntax) if search.judge(syntax, text) is not none => :inside_escaped_code
+    :lone_code => :tied([text, decode_references(text)])
     :markup if is_markup_damaged(text) => :inside_markup
     :unclosed if shows_damage_or_loss(format.syntax, text) => :after_unclosed
     :code | :escaped_code(_) | :markup | :unclosed => return []

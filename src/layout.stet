@@ -5,6 +5,7 @@
 import ./embedded_code
 import ./escaped_code { Span }
 import ./html_layout
+import ./lone_codes
 import ./markdown_layout
 import ./pieces { Layout, Piece, is_in_prose, overlapping, overlay }
 import ./stray_backticks
@@ -38,7 +39,7 @@ pub fn as_written(syntax: Syntax, article: Str) -> Layout {
     stray_backticks.put_in_doubt(article, markdown_layout.divide(syntax, article))
   }
 
-  Layout(embedded_code.set_apart(article, pieces))
+  Layout(lone_codes.set_apart(syntax, article, embedded_code.set_apart(article, pieces)))
 }
 
 // Reads the article as if nothing in an example could reach outside it. Which of `elements` are

@@ -4,6 +4,7 @@ import ./syntax { Syntax }
 pub type Kind =
   | prose(Syntax)
   | escaped_code(Syntax)  // an example whose tags were escaped, which is judged but never changed
+  | lone_code             // a code such as &amp;copy; that's all an element holds
   | code                  // never looked at
   | markup                // a tag, a link's target or front matter
   | unclosed              // follows something that never ends, so it may or may not be prose
