@@ -668,6 +668,44 @@ test "PHP and CDATA are left alone after a > of their own" {
   expect repaired(each(Format.all), article) == article
 }
 
+test "a highlighted example is left alone, blank lines included" {
+  examples = [
+    `{% highlight sh %}`,
+    `echo \"hi\"`,
+    "",
+    "echo Fish &amp; chips",
+    `{% endhighlight %}`,
+    "",
+    `{{< highlight sh >}}`,
+    `echo \"cafÃ©\"`,
+    `{{< /highlight >}}`,
+  ].join("\n")
+  article = "Itâ€™s easy:\n\n{examples}\n\nYouâ€™re done.\n"
+  format = each(Format.markdown, Format.html)
+  expect repaired(format, article) == "It’s easy:\n\n{examples}\n\nYou’re done.\n"
+  expect flags(format, article) == []
+}
+
+test "a template's tag is left alone, but an opening with no ending, or in code, begins none" {
+  article = [
+    `{% include x title="it\'s" %} Itâ€™s here, {{ "it\'s" }}.`,
+    `Type {{ and itâ€™s open.`,
+    `Type }} and itâ€™s shut.`,
+    "Between `\{%` and `%}`, or `\{\{` (itâ€™s the same) and `}}`.\n",
+  ].join("\n\n")
+  expect repaired(:markdown, article) == article.replace("â€™", "’")
+  expect flags(:markdown, article) == []
+}
+
+test "damage in a template's tag is flagged, but backslashes aren't" {
+  page = `<p><%= "it\'s" %> isnâ€™t here.</p>⏎<p>{{ t("cafÃ©") }} isnâ€™t either.</p>⏎`.replace(
+    "⏎",
+    "\n",
+  )
+  expect repaired(:html, page) == page.replace("â€™", "’")
+  expect flags(:html, page) == [:inside_markup]
+}
+
 test "front matter is left alone if it's TOML, or begins with a comment" {
   article = each(
     "+++\ntitle = \"Say &quot;hi&quot; now\"\n+++\n",
