@@ -896,6 +896,103 @@ test "code is left alone up to its own ending, whatever it holds, and the prose 
     == "It’s {code} café\n\n{code}\n\nété"
 }
 
+table Template  | opening: Str                    | ending: Str               | is_example: Bool {
+  liquid        | `{% include a `                 | `%}`                      | false
+  output        | `{{`                            | `}}`                      | false
+  shortcode     | `{{% note `                     | `%}}`                     | false
+  erb           | `<%= `                          | `%>`                      | false
+  jekyll        | `{% highlight sh %}`            | `{% endhighlight %}`      | true
+  jekyll_tight  | `{%highlight sh%}`              | `{%endhighlight%}`        | true
+  jekyll_dashed | `{%-  highlight sh linenos -%}` | `{%- endhighlight-%}`     | true
+  hugo          | `{{< highlight go "a=b" >}}`    | `{{< /highlight >}}`      | true
+  hugo_tight    | `{{<highlight go>}}`            | `{{</highlight>}}`        | true
+  hugo_dashed   | `{{- < highlight go > -}}`      | `{{-<  / highlight  >-}}` | true
+}
+
+const tag_parts: List<Text> = [
+  `"it\'s" `,
+  `\u00e9 `,
+  "a > b ",
+  "\n| c ",
+  "\n- d ",
+  "<i>e</i> ",
+  `{{ `,
+]
+
+const example_parts: List<Text> = ["\n\n", "Ã© ", "&amp;amp; ", `{{ a }}`, `{% b %}`, "<?php "]
+
+fn Template.holding(self, choices: [u8]) -> Text {
+  parts = if @is_example { tag_parts + example_parts } else { tag_parts }
+  "{@opening}{choices.map(it => parts[Int(it) % parts.size]).join("")}{@ending}"
+}
+
+type Templates = List<(Template, List<u8>)> where it.size <= 4
+
+test "whatever templates hold, they come out byte for byte, and the prose is repaired" (
+  drawn: Templates,
+  newline: Newline,
+  is_html: Bool,
+) {
+  var article = "Itâ€™s"
+  for (template, choices) in drawn {
+    text = template.holding(choices)
+    article.add(" {text} itâ€™s\n\n{text}{text}\nitâ€™s")
+  }
+
+  article = article.replace("\n", newline.text)
+  format: Format = if is_html { :html } else { :markdown }
+  expect repaired(format, article) == article.replace("â€™", "’") and flags(format, article) == []
+}
+
+test "an opening that's in code, or that has no ending before a blank line, begins nothing" {
+  template = each(Template.all)
+  (format, place) = each(
+    (Format.markdown, "`@` "),
+    (Format.markdown, "```\n@\n```\n"),
+    (Format.markdown, "    @\n"),
+    (Format.markdown, "$ @\n"),
+    (Format.markdown, "&lt;tt&gt;@&lt;/tt&gt; "),
+    (Format.html, "&lt;tt&gt;@&lt;/tt&gt; "),
+    (Format.html, "<code>@</code>"),
+    (Format.html, "<!-- @ -->"),
+    (Format.html, "<?php $a->b('@') ?>"),
+    (Format.text, "@ "),
+  )
+  article = "{place.replace("@", template.opening)}itâ€™s {template.ending}"
+  expect repaired(format, article) == article.replace("â€™", "’")
+
+  opening = template.opening.first_bytes(2)
+  divided = "{opening} itâ€™s\n \t\nitâ€™s {template.ending.last_bytes(2)}".replace(
+    "\n",
+    each(Newline.all).text,
+  )
+  expect repaired(format, divided) == divided.replace("â€™", "’")
+}
+
+test "a template's tag is flagged for what would be damage in its prose, apart from backslashes" {
+  template = each(Template.all.filter(it => not it.is_example))
+  text = each("cafÃ©", "Q&amp;A", "Q&amp;amp;A", "&lt;", "&eacute;", "Å›wiat", "don?t", "café")
+  (format, lead) = each((Format.markdown, ""), (Format.markdown, "<p>"), (Format.html, ""))
+  article = "{lead}{template.opening} {text} \\'a\\' {template.ending}"
+  is_damage = not repair(format, "{lead}a {text}").findings.is_empty()
+  expect repaired(format, article) == article
+  expect flags(format, article) == if is_damage { [:inside_markup] } else { [] }
+}
+
+test "after a highlighted example that never ends, the rest is held back" {
+  template = each(Template.all.filter(it => it.is_example))
+  other_ending = if template.ending.contains("/") {
+    `{% endhighlight %}`
+  } else {
+    `{{< /highlight >}}`
+  }
+
+  rest = "{template.opening}\n\na\n{each("", other_ending)}\n\nitâ€™s"
+  format = each(Format.markdown, Format.html)
+  expect repaired(format, "Itâ€™s {rest}") == "It’s {rest}"
+  expect flags(format, "Itâ€™s {rest}") == [:after_unclosed]
+}
+
 table FrontMatter | opening: Str | assigns: Str | ending: Str {
   yaml            | "---"        | ": "         | "---"
   yaml_document   | "--- "       | ": "         | "..."
