@@ -10,8 +10,8 @@
   has it repaired like a UTF-8 page, so a correct `&eacute;` there can still become a raw `é`, which
   that encoding would spoil. So can one on a page that declares nothing, whose encoding comes from
   its server. Rule 7 is taken not to cover those pages.
-- **Which site generator's extensions count?** None do. So code in `{% highlight %}` or `<% %>` is
-  repaired as prose, and prose that's indented under `!!! note` or a footnote is taken for code.
+- **Which other extensions of a site generator count?** None do. So prose that's indented under
+  `!!! note` or a footnote is taken for code.
 - **Should escapes in attributes and front matter be flagged?** Backslashes and one layer of
   references are taken to belong there, so `alt="It\'s"` and `title: Q&amp;A` pass with no flag.
 - **Is a bare address prose?** Taken to be, so `https://a.example/cafÃ©` is repaired, and then leads
@@ -24,7 +24,8 @@
    may bring back is a heading behind a misread byte order mark. Emphasis and strikethrough aren't
    active tags: a repair never adds or drops a `*`, `_` or `~`, but they may then pair differently.
 3. A stretch whose evidence is tied, or that has lost characters, stays as it is and is flagged.
-4. Code examples are left alone, even when their tags were escaped.
+4. Code examples are left alone, even when their tags were escaped. A template's tags and
+   highlighted examples come out byte for byte as they went in.
 5. Nothing changes without being reported, and text that shows no damage doesn't change.
 6. The original articles are never overwritten.
 7. A repair never spoils a character that a browser showed correctly. So an ASCII page that declares
@@ -38,10 +39,18 @@
 - Where layers could have come in either order with the same result, one order is reported. Where
   several code pages give the same text, the likeliest is reported.
 - Code is anything in backticks or a fence, an indented block, a line that begins with `$ `, a
-  comment, PHP, a CDATA section, or an element such as `<code>`, `<pre>`, `<kbd>` or `<script>`. In
-  an HTML article, only the last four count. Damage in code isn't reported.
+  comment, PHP, a CDATA section, a highlighted example, or an element such as `<code>`, `<pre>`,
+  `<kbd>` or `<script>`. In an HTML article, only the last five count. Damage in code isn't reported.
 - PHP begins with `<?php` or `<?=`. If it or a CDATA section never ends, the rest of the article is
   left alone, and flagged as `after_unclosed` if it shows damage.
+- A template's opening begins nothing in an escaped example or in another template either. A
+  backslash in front doesn't stop it. In Markdown, a line with only `>` marks is blank.
+- A template's tag that's wholly inside an HTML tag, a link's target or front matter is judged as
+  part of that.
+- A fence, a backtick or a tag that's left open in a highlighted example ends with it, unless it
+  comes before a second highlight opening in that example. After more than eight examples that each
+  hide the next in this way, the rest is left alone, and flagged as `after_unclosed` if it shows
+  damage.
 - A code element whose tags were escaped, in any way and to any depth, stays as it is from its
   opening tag through its closing tag, in every format. It's flagged as one stretch if anything in
   it, tags included, would be repaired or flagged as prose.

@@ -106,8 +106,9 @@ fn examine(format: Format, piece: Piece, text: Str) -> List<Finding> {
     :escaped_code(syntax) if search.judge(syntax, text) is not none => :inside_escaped_code
     :lone_code => :tied([text, decode_references(text)])
     :markup if is_markup_damaged(text) => :inside_markup
+    :template(syntax) if is_template_damaged(syntax, text) => :inside_markup
     :unclosed if shows_damage_or_loss(format.syntax, text) => :after_unclosed
-    :code | :escaped_code(_) | :markup | :unclosed => return []
+    :code | :escaped_code(_) | :markup | :template(_) | :unclosed => return []
   }
 
   [Finding { start: piece.start, end: piece.start + text.trim_end().size, outcome: :flagged(flag) }]
@@ -116,6 +117,11 @@ fn examine(format: Format, piece: Piece, text: Str) -> List<Finding> {
 // Attributes and front matter have backslashes of their own, and one layer of references.
 fn is_markup_damaged(text: Str) -> Bool {
   signs.has_damage(:html, text.replace(`\`, "")) or signs.has_loss(unescape_fully(text).text)
+}
+
+// A template's tag has backslashes of its own too, but is otherwise judged as prose is.
+fn is_template_damaged(syntax: Syntax, text: Str) -> Bool {
+  search.judge(syntax, text.replace(`\`, "")) is not none or is_markup_damaged(text)
 }
 
 fn shows_damage_or_loss(syntax: Syntax, text: Str) -> Bool {

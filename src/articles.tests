@@ -944,6 +944,43 @@ test "whatever templates hold, they come out byte for byte, and the prose is rep
   expect repaired(format, article) == article.replace("â€™", "’") and flags(format, article) == []
 }
 
+// Anywhere else, each of these would change how the text after it is read.
+const loose_ends: List<Text> = [
+  "\n<?php ", "\n```\n", "`", "<script>", "<!-- ", "a<b c='", "\n<pre>", "](", "&lt;tt&gt;",
+  "\n- a", "\n\n",
+]
+
+type Examples = List<(u8, List<u8>)> where it.size <= 6
+
+test "nothing in a highlighted example changes what's code or prose after it" (
+  examples: Examples,
+  is_html: Bool,
+) {
+  kinds = Template.all.filter(it => it.is_example)
+  shown = `{% highlight sh %} it\'s`
+  code: Text = if is_html {
+    "<pre>{shown}</pre>"
+  } else {
+    "`{shown}`\n\n    {shown}\n\n```\n{shown}\n```\n"
+  }
+
+  var article = ""
+  for (choice, choices) in examples {
+    template = kinds[Int(choice) % kinds.size]
+    body = choices.map(it => loose_ends[Int(it) % loose_ends.size]).join("")
+    article.add("{template.opening}{body}{template.ending} itâ€™s {code} itâ€™s &lt;/tt&gt;\n\n")
+  }
+
+  format: Format = if is_html { :html } else { :markdown }
+  expect repaired(format, article) == article.replace("â€™", "’") and flags(format, article) == []
+}
+
+test "an article can have any number of highlighted examples that leave something open" {
+  example = "\{% highlight a %}\n{each(loose_ends)}\n\{% endhighlight %}\n\nitâ€™s\n\n"
+  article = example.repeat(30)
+  expect repaired(each(Format.markdown, Format.html), article) == article.replace("â€™", "’")
+}
+
 test "an opening that's in code, or that has no ending before a blank line, begins nothing" {
   template = each(Template.all)
   (format, place) = each(
@@ -977,6 +1014,17 @@ test "a template's tag is flagged for what would be damage in its prose, apart f
   is_damage = not repair(format, "{lead}a {text}").findings.is_empty()
   expect repaired(format, article) == article
   expect flags(format, article) == if is_damage { [:inside_markup] } else { [] }
+}
+
+test "only a tag that's named highlight begins an example" {
+  tag = each(`{% highlights %}`, `{{< highlight-box >}}`, `{{ highlight }}`, `{{% highlight %}}`)
+  expect repaired(:markdown, "{tag}\n\nitâ€™s") == "{tag}\n\nit’s"
+}
+
+test "a template's tag is left alone after a backslash, in other markup and in a quotation" {
+  article = each(`a\{{ "it\'s" }}`, `<a b={% c > "it\'s" %}>`, "> \{\{ a\n> \"it\\'s\" }}")
+  expect repaired(:markdown, "{article} itâ€™s") == "{article} it’s"
+  expect repaired(:markdown, "> \{\{ itâ€™s\n>\n> }}") == "> \{\{ it’s\n>\n> }}"
 }
 
 test "after a highlighted example that never ends, the rest is held back" {

@@ -1,6 +1,9 @@
-// Finds PHP and CDATA sections. A browser ends either at its first >, and so do the layouts, but
-// the code goes on to an ending of its own.
-import ./pieces { Piece, overlapping, overlay }
+// Finds PHP, CDATA sections and templates. The layouts read those as a browser would, but each goes
+// on to an ending of its own.
+import ./escaped_code { Span }
+import ./pieces { Piece, overlapping }
+import ./syntax { Syntax }
+import ./templates
 
 // Not every <? has a ?> to end it. Word writes <?xml:namespace prefix = o />, for one.
 table Section | opening: Str | ending: Str {
@@ -9,22 +12,56 @@ table Section | opening: Str | ending: Str {
   cdata       | "<![CDATA["  | "]]>"
 }
 
-// Makes each section a piece of its own. The other pieces only shrink, so nothing becomes prose.
-pub fn set_apart(article: Str, take pieces: List<Piece>) -> List<Piece> {
-  var sections = List<Piece>(), done = 0
-  for start in article.bytes.find_all_bytes("<") {
-    if start < done { continue }
-    section = section_at(article, start) else continue
-    [around] = overlapping(pieces, start, start + 1) else continue
+const first_bytes = ascii_set(`<{`)
 
-    // Other code may only show the opening, unless it seems to begin in an earlier section.
-    if around.kind is :code and done <= around.start < start { continue }
-    found = piece_of(section, article, start)
-    if around.kind is :prose(_) or found.end > around.end { sections.push(found) }
-    done = found.end
+// Returns those that need a piece of their own among `pieces`, in order.
+pub fn sections_in(syntax: Syntax, article: Str, pieces: [Piece]) -> List<Piece> {
+  possible = templates.by_start(syntax, article)
+  elements: List<Span> = if possible.is_empty() { [] } else { escaped_code.elements_in(article) }
+  examples = escaped_code.examples_among(elements, pieces)
+  var sections = List<Piece>(), done = 0, at = 0
+  while article.bytes[at..].find_in(first_bytes) is some(offset) {
+    start = at + offset
+    at = start + 1
+    if section_at(article, start) is some(section) {
+      around = piece_around(article, pieces, start, done) else continue
+      found = piece_of(section, article, start)
+      if around.kind is :prose(_) or found.end > around.end { sections.push(found) }
+      done = found.end
+    } else if possible.get(start) is some(template) and not is_in_example(examples, start, done) {
+      around = piece_around(article, pieces, start, done) else continue
+      if placed_in(around, template) is some(found) { sections.push(found) }
+      done = template.end
+    }
+
+    at = max(at, done)
   }
 
-  overlay(pieces, sections)
+  sections
+}
+
+// A template's tag is judged as the prose around it would be, or along with the markup that it's
+// in.
+fn placed_in(around: Piece, template: Piece) -> Piece? {
+  match (template.kind, around.kind) {
+    (:template(_), :prose(syntax)) => Piece { ..template, kind: :template(syntax) }
+    (:template(_), :markup) if template.end < around.end => none
+    else => template
+  }
+}
+
+// Returns none if the opening at `start` is in code, which may only show it. Code that seems to
+// begin in an earlier section, before `done`, doesn't count, and nor does one of Markdown's
+// escapes.
+fn piece_around(article: [u8], pieces: [Piece], start: Size, done: Size) -> Piece? {
+  [around] = overlapping(pieces, start, start + 1) else return none
+  is_code = around.kind is :code and article[around.start] != '\\'
+  if is_code and done <= around.start < start { none } else { around }
+}
+
+fn is_in_example(examples: [Span], start: Size, done: Size) -> Bool {
+  examples.get(examples.partition_point(it => it.end <= start)) is some(example)
+    and done <= example.start < start
 }
 
 fn section_at(article: [u8], start: Size) -> Section? {

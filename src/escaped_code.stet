@@ -43,7 +43,7 @@ pub fn examples_among(elements: [Span], pieces: [Piece]) -> List<Span> {
 fn is_quoted(element: Span, pieces: [Piece], last_example_end: Size) -> Bool {
   name_start = element.start + element.bracket_size
   overlapping(pieces, name_start, name_start + 1)
-    .any(piece => piece.kind is :code | :markup and piece.start >= last_example_end)
+    .any(piece => piece.kind is :code | :markup | :template(_) and piece.start >= last_example_end)
 }
 
 // Returns none if the example has no prose in it to protect.

@@ -6,7 +6,7 @@ fn drawn(article: Str) -> Text {
       match piece.kind {
         :prose(_) => "[{text}]"
         :code | :escaped_code(_) | :lone_code => "{text}"
-        :markup => "({text})"
+        :markup | :template(_) => "({text})"
         :unclosed => "({text}…"
       }
     })

@@ -7,9 +7,10 @@ import ./escaped_code { Span }
 import ./html_layout
 import ./lone_codes
 import ./markdown_layout
-import ./pieces { Layout, Piece, is_in_prose, overlapping, overlay }
+import ./pieces { Layout, Piece, Place, is_in_prose, overlapping, overlay }
 import ./stray_backticks
 import ./syntax { Syntax }
+import ./templates
 
 // An example can hide the next one until it's been read past. After this many, the rest is in
 // doubt.
@@ -17,6 +18,7 @@ const most_rereadings = 8
 
 // These can begin code or markup that runs on past the end of an example.
 const openers = ascii_set("`~<]")
+const visible = ascii_set_where(c => 32 < c < 127)
 
 pub fn divide(syntax: Syntax, article: Str) -> Layout {
   claim every piece in result.pieces {
@@ -32,47 +34,66 @@ pub fn divide(syntax: Syntax, article: Str) -> Layout {
   Layout(meant.flat_map(piece => agreed_parts(piece, written.pieces)))
 }
 
+// A site generator takes out the highlighted examples first, so nothing in one reaches outside it.
+// Which openings begin one depends on that reading, so it's repeated until they stay the same.
 pub fn as_written(syntax: Syntax, article: Str) -> Layout {
-  pieces = if syntax is :html {
-    html_layout.divide(article)
-  } else {
-    stray_backticks.put_in_doubt(article, markdown_layout.divide(syntax, article))
-  }
+  var highlights = List<Place>(), rereadings = 0
+  loop {
+    blocks = blocks_in(syntax, masked(article, highlights, visible))
+    sections = embedded_code.sections_in(syntax, article, blocks)
+    pieces = overlay(blocks, sections)
+    found = sections.filter_map(section => templates.innermost_highlight(article, section))
+    doubt = first_difference(found, highlights)
+      else return Layout(lone_codes.set_apart(syntax, article, pieces))
+    if rereadings == most_rereadings { return Layout(in_doubt_from(doubt, article, pieces)) }
 
-  Layout(lone_codes.set_apart(syntax, article, embedded_code.set_apart(article, pieces)))
+    highlights = found
+    rereadings += 1
+  }
+}
+
+fn blocks_in(syntax: Syntax, article: Str) -> List<Piece> {
+  if syntax is :html { return html_layout.divide(article) }
+  stray_backticks.put_in_doubt(article, markdown_layout.divide(syntax, article))
 }
 
 // Reads the article as if nothing in an example could reach outside it. Which of `elements` are
 // examples depends on that reading, so it's repeated until they stay the same.
 fn as_meant(syntax: Syntax, article: Str, elements: [Span], written: [Piece]) -> List<Piece> {
-  var pieces = copy written, masked = List<Span>(), rereadings = 0
+  var pieces = copy written, sealed = List<Place>(), rereadings = 0
   loop {
     examples = escaped_code.examples_among(elements, pieces)
-    leaky = examples.filter(it => article.bytes[it.start..it.end].find_in(openers) is not none)
-    doubt = first_difference(leaky, masked) else return escaped_code.set_apart(examples, pieces)
+    leaky = examples
+      .filter(it => article.bytes[it.start..it.end].find_in(openers) is not none)
+      .map(it => Place { start: it.start, end: it.end })
+    doubt = first_difference(leaky, sealed) else return escaped_code.set_apart(examples, pieces)
     if rereadings == most_rereadings {
-      rest = Piece { start: doubt, end: article.size, kind: :unclosed }
-      return overlay(escaped_code.set_apart(examples, pieces), [rest])
+      return in_doubt_from(doubt, article, escaped_code.set_apart(examples, pieces))
     }
 
-    masked = leaky
-    pieces = as_written(syntax, without_openers(article, masked)).pieces
+    sealed = leaky
+    pieces = as_written(syntax, masked(article, sealed, openers)).pieces
     rereadings += 1
   }
 }
 
-// Returns where the first span begins that only one of the lists has.
-fn first_difference(a: [Span], b: [Span]) -> Size? {
+fn in_doubt_from(start: Size, article: Str, take pieces: List<Piece>) -> List<Piece> {
+  overlay(pieces, [Piece { start, end: article.size, kind: :unclosed }])
+}
+
+// Returns where the first place begins that only one of the lists has.
+fn first_difference(a: [Place], b: [Place]) -> Size? {
   var same = 0
   while same < a.size and a.get(same) == b.get(same) { same += 1 }
   [a.get(same)?.start, b.get(same)?.start].filter_map(start => start).min()
 }
 
-fn without_openers(article: Str, examples: [Span]) -> Text {
+// Replaces each of `marks` that's in one of the places by a character that means nothing.
+fn masked(article: Str, places: [Place], marks: AsciiSet) -> Text {
   var bytes = copy article.bytes
-  for example in examples {
-    for edit byte in bytes[example.start..example.end] {
-      if openers.has(byte) { byte = '%' }
+  for place in places {
+    for edit byte in bytes[place.start..place.end] {
+      if marks.has(byte) { byte = ',' }
     }
   }
 

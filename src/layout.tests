@@ -8,3 +8,14 @@ test "when too many examples hide each other, the rest of the article is in doub
   expect last_kind(most_rereadings) == :code
   expect last_kind(most_rereadings + 1) == :unclosed
 }
+
+// Each fence here hides the next highlighted example, until its own has been read past.
+fn last_kind_after_highlights(count: Int) -> pieces.Kind? {
+  section = "\{% highlight a %}\n```\n\{% endhighlight %}\n\n```\na\n```\n"
+  divide(:markdown, section.repeat(count) + "\n`b`").pieces.last()?.kind
+}
+
+test "when too many highlighted examples hide each other, the rest of the article is in doubt" {
+  expect last_kind_after_highlights(most_rereadings) == :code
+  expect last_kind_after_highlights(most_rereadings + 1) == :unclosed
+}

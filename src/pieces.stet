@@ -7,6 +7,7 @@ pub type Kind =
   | lone_code             // a code such as &amp;copy; that's all an element holds
   | code                  // never looked at
   | markup                // a tag, a link's target or front matter
+  | template(Syntax)      // a template's tag, such as {{ a }}
   | unclosed              // follows something that never ends, so it may or may not be prose
 
 pub data Place { start: Size, end: Size }
