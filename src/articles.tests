@@ -1016,6 +1016,27 @@ test "a template's tag is flagged for what would be damage in its prose, apart f
   expect flags(format, article) == if is_damage { [:inside_markup] } else { [] }
 }
 
+test "whatever a template's tag leaves open, the code and the attributes after it are kept" {
+  template = each(Template.all.filter(it => not it.is_example))
+  tag =
+    "{template.opening}{each(loose_ends.filter(it => it != "\n\n") + [">", `"`])}{template.ending}"
+  article = each(
+    "@ a `it\\'s`",
+    "@\n\n```\nit\\'s\n```",
+    "@\n\n    it\\'s",
+    `<a @ title="it\'s &quot; b">`,
+    `<a title="@ it\'s &quot; b">`,
+  ).replace("@", tag)
+  expect repaired(:markdown, article) == article
+  if article.starts_with("<a") { expect repaired(:html, article) == article }
+}
+
+test "a tag that begins in a template's tag is kept whole, for a site that runs no templates" {
+  article = `{{ <a title=" }} Ã© &quot; onclick=&quot;b ">`
+  format = each(Format.markdown, Format.html)
+  expect repaired(format, article) == article and not flags(format, article).is_empty()
+}
+
 test "only a tag that's named highlight begins an example" {
   tag = each(`{% highlights %}`, `{{< highlight-box >}}`, `{{ highlight }}`, `{{% highlight %}}`)
   expect repaired(:markdown, "{tag}\n\nitâ€™s") == "{tag}\n\nit’s"
