@@ -51,6 +51,9 @@
   comes before a second highlight opening in that example. After more than eight examples that each
   hide the next in this way, the rest is left alone, and flagged as `after_unclosed` if it shows
   damage.
+- What's left open in a template's tag is read both ways, since a site may run no templates. Text
+  that either reading takes for code or markup is left alone. What's code only once templates have
+  run is flagged as `after_unclosed` if it shows damage.
 - A code element whose tags were escaped, in any way and to any depth, stays as it is from its
   opening tag through its closing tag, in every format. It's flagged as one stretch if anything in
   it, tags included, would be repaired or flagged as prose.

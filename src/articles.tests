@@ -1031,6 +1031,17 @@ test "whatever a template's tag leaves open, the code and the attributes after i
   if article.starts_with("<a") { expect repaired(:html, article) == article }
 }
 
+test "prose isn't passed over when a stray opening ends in real code" {
+  article = each("Use \{\{ as in `\{\{ a }}`. Itâ€™s `b`", "Use \{\{:\n```\n\{\{ a }}\n```\nItâ€™s")
+  expect repaired(:markdown, article) == article and flags(:markdown, article) == [:after_unclosed]
+}
+
+test "the rest of an HTML tag is still markup after a template's tag in it" {
+  page = `<td <%= a %> title="it\'s">&amp;copy;</td> Itâ€™s`
+  format = each(Format.markdown, Format.html)
+  expect repaired(format, page) == page.replace("â€™", "’") and flags(format, page) is [:tied(_)]
+}
+
 test "a tag that begins in a template's tag is kept whole, for a site that runs no templates" {
   article = `{{ <a title=" }} Ã© &quot; onclick=&quot;b ">`
   format = each(Format.markdown, Format.html)
@@ -1168,6 +1179,10 @@ const fragments: List<Text> = [
   "> ",
   "    ",
   "ï»¿",
+  `{{`,
+  `}}`,
+  "<%",
+  "%>",
 ]
 
 fn tags_in(page: Str) -> List<html.Token> {

@@ -34,18 +34,31 @@ pub fn divide(syntax: Syntax, article: Str) -> Layout {
   Layout(meant.flat_map(piece => agreed_parts(piece, written.pieces)))
 }
 
+// A template's tag can leave a backtick or a tag open too. That reaches outside it only on a site
+// that runs no templates, so prose has to be prose either way.
+pub fn as_written(syntax: Syntax, article: Str) -> Layout {
+  pieces = pieces_in(syntax, article)
+  tags = pieces.filter(piece => piece.kind is :template(_))
+  if tags.is_empty() { return Layout(pieces) }
+
+  untagged = masked(article, tags.map(it => Place { start: it.start, end: it.end }), visible)
+  templated = overlay(pieces_in(syntax, untagged), tags)
+  with_markup = overlay(pieces, templated.filter(piece => piece.kind is :markup | :lone_code))
+  Layout(with_markup.flat_map(piece => agreed_parts(piece, templated)))
+}
+
 // A site generator takes out the highlighted examples first, so nothing in one reaches outside it.
 // Which openings begin one depends on that reading, so it's repeated until they stay the same.
-pub fn as_written(syntax: Syntax, article: Str) -> Layout {
+fn pieces_in(syntax: Syntax, article: Str) -> List<Piece> {
   var highlights = List<Place>(), rereadings = 0
   loop {
     blocks = blocks_in(syntax, masked(article, highlights, visible))
     sections = embedded_code.sections_in(syntax, article, blocks)
     pieces = overlay(blocks, sections)
     found = sections.filter_map(section => templates.innermost_highlight(article, section))
-    doubt = first_difference(found, highlights)
-      else return Layout(lone_codes.set_apart(syntax, article, pieces))
-    if rereadings == most_rereadings { return Layout(in_doubt_from(doubt, article, pieces)) }
+    doubt =
+      first_difference(found, highlights) else return lone_codes.set_apart(syntax, article, pieces)
+    if rereadings == most_rereadings { return in_doubt_from(doubt, article, pieces) }
 
     highlights = found
     rereadings += 1

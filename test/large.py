@@ -28,6 +28,14 @@ ARTICLES = {
     "blocks of HTML": "<div>\n- a <b title='\n$ c \\\nd\n\n" * COUNT,
     "one block of HTML": "<div>" + "\n- <pre>\n\n</pre> Ã©" * COUNT,
     "PHP": "<?php $a->b ?> Ã© `<?=` " * COUNT + "<![CDATA[ " * COUNT,
+    "templates": "Ã© {{ a }} <b <%= c %>> `{%` " * (COUNT // 2),
+    "templates that never end": "{{ {% <% Ã© " * COUNT + "\n\n}} %} %>" + "{% highlight a %}" * COUNT,
+    "highlighted examples": "{% highlight a %}\n<?php\n{% endhighlight %}\nÃ©\n\n" * (COUNT // 2),
+    "examples of both kinds that hide each other": "{{ a }}\n"
+    + "{% highlight a %}\n```\n{% endhighlight %}\n```\na\n```\n" * 7
+    + "&lt;pre&gt;\n```\n&lt;/pre&gt;\n```\na\n```\n" * (COUNT // 10),
+    "lone codes": "<td>&amp;copy;</td>" * COUNT + "<b>&" + "amp;" * COUNT + "</b>",
+    "hidden title": "ï»¿# " + "[a](b) " * COUNT + "\nÃ©",
     "short clumps": "ßa Ã© " * COUNT,
     "lines that end in CR": "> - Ã©\r" * COUNT,
     "nested lists": "- " * COUNT + "a" + "\n" * COUNT,
