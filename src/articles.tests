@@ -1132,6 +1132,23 @@ test "whatever the lines in a block of HTML look like, a browser finds the same 
   expect output.ends_with("\n\nIt’s") and tags_in(output) == tags_in(block)
 }
 
+fn attribute_counts(page: Str) -> List<Int> {
+  tags_in(page).filter_map(token => if token is :start(tag) { tag.attributes.size } else { none })
+}
+
+test "where no generator runs, a tag that begins in a highlighted example gains no attribute" {
+  opening = each(`<a title="`, "<a title='", "<a title=", "<a ", `<pre><a title="`)
+  text = each(html_fragments + ["b&#32;c=d", `\u0022 b`])
+  page = "<p>\{% highlight a %}{opening}\{% endhighlight %}Ã© {text} \"'>"
+  output = repaired(each(Format.markdown, Format.html), page)
+  expect attribute_counts(output) == attribute_counts(page)
+}
+
+test "prose with no attribute in it is repaired after a < in a highlighted example" {
+  article = "\{% highlight c %}\nif (a<b) c = \"d\";\n\{% endhighlight %}\nItâ€™s\n<p>Itâ€™s"
+  expect repaired(each(Format.markdown, Format.html), article) == article.replace("â€™", "’")
+}
+
 const fragments: List<Text> = [
   "<",
   ">",
