@@ -51,6 +51,9 @@
   comes before a second highlight opening in that example. After more than eight examples that each
   hide the next in this way, the rest is left alone, and flagged as `after_unclosed` if it shows
   damage.
+- On a site that runs no generator, a tag that's left open in a highlighted example runs on. Prose
+  that it would take in is left alone if it has an `=` or a code for a quotation mark, and flagged as
+  `after_unclosed` if it shows damage.
 - What's left open in a template's tag is read both ways, since a site may run no templates. Text
   that either reading takes for code or markup is left alone. What's code only once templates have
   run is flagged as `after_unclosed` if it shows damage.

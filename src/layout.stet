@@ -4,9 +4,11 @@
 // prose in both readings is prose.
 import ./embedded_code
 import ./escaped_code { Span }
+import ./escapes
 import ./html_layout
 import ./lone_codes
 import ./markdown_layout
+import ./markdown_spans { starts_tag }
 import ./pieces { Layout, Piece, Place, is_in_prose, overlapping, overlay }
 import ./stray_backticks
 import ./syntax { Syntax }
@@ -50,20 +52,39 @@ pub fn as_written(syntax: Syntax, article: Str) -> Layout {
 // A site generator takes out the highlighted examples first, so nothing in one reaches outside it.
 // Which openings begin one depends on that reading, so it's repeated until they stay the same.
 fn pieces_in(syntax: Syntax, article: Str) -> List<Piece> {
-  var highlights = List<Place>(), rereadings = 0
+  unmasked = blocks_in(syntax, article)
+  var blocks = copy unmasked, highlights = List<Place>(), rereadings = 0
   loop {
-    blocks = blocks_in(syntax, masked(article, highlights, visible))
     sections = embedded_code.sections_in(syntax, article, blocks)
-    pieces = overlay(blocks, sections)
+    var pieces = overlay(blocks, sections)
+    if not highlights.is_empty() { doubt_attributes(edit pieces, article, unmasked) }
     found = sections.filter_map(section => templates.innermost_highlight(article, section))
     doubt =
       first_difference(found, highlights) else return lone_codes.set_apart(syntax, article, pieces)
     if rereadings == most_rereadings { return in_doubt_from(doubt, article, pieces) }
 
     highlights = found
+    blocks = blocks_in(syntax, masked(article, highlights, visible))
     rereadings += 1
   }
 }
+
+// Where no generator runs, a tag that begins in a highlighted example goes on after it. A repair
+// there mustn't be able to begin or end one of its attributes.
+fn doubt_attributes(edit pieces: [Piece], article: Str, unmasked: [Piece]) {
+  for edit piece in pieces {
+    is_in_tag = piece.kind is :prose(_)
+      and overlapping(unmasked, piece.start, piece.end)
+        .any(it => it.kind is :markup | :unclosed and starts_tag(article, it.start))
+    if not is_in_tag { continue }
+
+    text = article[piece.start..piece.end]
+    plain = escapes.unescape_fully(text).text
+    if plain.has('=') or quote_count(plain) > quote_count(text) { piece.kind = :unclosed }
+  }
+}
+
+fn quote_count(text: Str) -> Int { text.count(`"`) + text.count("'") }
 
 fn blocks_in(syntax: Syntax, article: Str) -> List<Piece> {
   if syntax is :html { return html_layout.divide(article) }
