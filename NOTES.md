@@ -1,21 +1,8 @@
 # Notes
 
 ## Open questions about the spec
-- **What is a stretch?** Taken as the prose of one paragraph, heading or list item, between any tags
-  and code. If no one chain explains it, each of its words becomes a stretch of its own.
-- **What format are the articles in?** The spec doesn't say, and it matters, since `&amp;` is damage
-  in plain text and correct in HTML. Plain text, Markdown and HTML are all read, each by its own
-  rules.
-- **What about a page in an older encoding that already has characters outside ASCII?** The ticket
-  has it repaired like a UTF-8 page, so a correct `&eacute;` there can still become a raw `é`, which
-  that encoding would spoil. So can one on a page that declares nothing, whose encoding comes from
-  its server. Rule 7 is taken not to cover those pages.
-- **Which other extensions of a site generator count?** None do. So prose that's indented under
-  `!!! note` or a footnote is taken for code.
-- **Should escapes in attributes and front matter be flagged?** Backslashes and one layer of
-  references are taken to belong there, so `alt="It\'s"` and `title: Q&amp;A` pass with no flag.
-- **Is a bare address prose?** Taken to be, so `https://a.example/cafÃ©` is repaired, and then leads
-  somewhere else in a renderer that makes it a link.
+- **Does a table cell or emphasis in Markdown's own notation count as an element?** Taken not to. So
+  `| Copyright | &amp;copy; |` is repaired, where `<td>&amp;copy;</td>` is a tie.
 
 ## Rules that must always hold
 1. Applying the reported damage to a repaired stretch gives back the original exactly.
@@ -29,7 +16,8 @@
 5. Nothing changes without being reported, and text that shows no damage doesn't change.
 6. The original articles are never overwritten.
 7. A repair never spoils a character that a browser showed correctly. So an ASCII page that declares
-   an encoding other than UTF-8 stays ASCII, and its declaration never changes.
+   an encoding other than UTF-8 stays ASCII, and its declaration never changes. This doesn't cover a
+   page that already has characters outside ASCII, or that declares no encoding.
 
 ## Other rules
 - A stretch is repaired completely or not at all.
