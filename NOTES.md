@@ -28,7 +28,8 @@
   several code pages give the same text, the likeliest is reported.
 - Code is anything in backticks or a fence, an indented block, a line that begins with `$ `, a
   comment, PHP, a CDATA section, a highlighted example, or an element such as `<code>`, `<pre>`,
-  `<kbd>` or `<script>`. In an HTML article, only the last five count. Damage in code isn't reported.
+  `<kbd>` or `<script>`. In an HTML article, only the last five count. Damage in code isn't
+  reported.
 - PHP begins with `<?php` or `<?=`. If it or a CDATA section never ends, the rest of the article is
   left alone, and flagged as `after_unclosed` if it shows damage.
 - A template's opening begins nothing in an escaped example or in another template either. A
@@ -40,8 +41,8 @@
   hide the next in this way, the rest is left alone, and flagged as `after_unclosed` if it shows
   damage.
 - On a site that runs no generator, a tag that's left open in a highlighted example runs on. Prose
-  that it would take in is left alone if it has an `=` or a code for a quotation mark, and flagged as
-  `after_unclosed` if it shows damage.
+  that it would take in is left alone if it has an `=` or a code for a quotation mark, and flagged
+  as `after_unclosed` if it shows damage.
 - What's left open in a template's tag is read both ways, since a site may run no templates. Text
   that either reading takes for code or markup is left alone. What's code only once templates have
   run is flagged as `after_unclosed` if it shows damage.
@@ -83,7 +84,7 @@
 - A misread byte order mark is flagged as `would_be_markup` if it hides front matter, which is then
   left alone, or code on the first line, or in Markdown, any other block but a paragraph or a `#`
   heading.
-- Before a heading, it's flagged only if the heading would change how the next line is read: where
+- Before a heading, it's flagged only if the heading could change how the next line is read: where
   that line would become code, a definition or another block, or where a bracket, a tag or a code
   span runs on to it.
 - A page's encoding is older if its `<?xml ?>` line says so, or the first real `<meta>` that names

@@ -62,6 +62,12 @@ test "a byte order mark is restored in front of a heading" {
     == ("\u{feff}# What’s new\n\nIt’s &#42;not&#42; bold.\n", false)
 }
 
+test "front matter behind a misread byte order mark, and a link beside emphasis, are held back" {
+  start = "ï»¿---\ntitle: Menu\n---\n\n**Note:**Â\u{a0}See [cafÃ©].\n\n"
+  expect guarded("{start}Itâ€™s open.\n\n[café]: /menu\n")
+    == ("{start}It’s open.\n\n[café]: /menu\n", true)
+}
+
 test "a heading comes back whatever it says, and whatever ordinary text is below it" {
   mark = each("ï»¿", "Ôªø", "&iuml;&raquo;&iquest;")
   heading = each("#", "## Help", "  # [Help](a) [b]", "# `[` <b>a</b> \\[")
