@@ -8,6 +8,7 @@ import random
 import re
 import subprocess
 import sys
+from concurrent.futures import ThreadPoolExecutor
 from html.parser import HTMLParser
 
 DAMAGE = ["&eacute;", "Ã©", "â€™", "â€œ", "Â\xa0", "&quot;", "&#39;", "\\'", '\\"', "&amp;"]
@@ -97,7 +98,8 @@ for topic, marks in TOPICS.items():
         .replace("\n", ["\n", "\r\n", "\r"][number % 3])
         for number in range(ARTICLES_PER_TOPIC)
     ]
-    outputs = [repaired(article) for article in originals]
+    with ThreadPoolExecutor(4) as pool:
+        outputs = list(pool.map(repaired, originals))
     changed = sum(original != output for original, output in zip(originals, outputs))
     assert changed > ARTICLES_PER_TOPIC // 4, (topic, changed)
     free = EMPHASIS | FREE_TAGS.get(topic, set())
