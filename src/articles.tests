@@ -1,4 +1,5 @@
 import html
+import unicode
 import ./code_pages
 
 fn repaired(format: Format, article: Str) -> Text { repair(format, article).text }
@@ -113,6 +114,41 @@ test "a page that names an older encoding in its XML declaration stays ASCII" {
   declaration = `<?xml version="1.0" encoding="iso-8859-1"?>`
   expect repaired(:html, "{declaration}<p>caf&eacute; Q&amp;amp;A</p>")
     == "{declaration}<p>caf&eacute; Q&amp;A</p>"
+}
+
+test "a letter that's escaped in one sentence and misread in another is repaired in both" {
+  expect repaired(:text, "Ask Jos&eacute;. The cafÃ© is open.\n") == "Ask José. The café is open.\n"
+  expect repaired(:html, `<p>The caf\u00e9 is open. Upload your rÃ©sumÃ©.</p>`)
+    == "<p>The café is open. Upload your résumé.</p>"
+
+  (damaged, meant) = each(
+    ("Upload your rÃ©sumÃ©. Ask Jos&#233;.", "Upload your résumé. Ask José."),
+    ("See ma&amp;ntilde;ana and maÃ±ana.", "See mañana and mañana."),
+    (`Ask Jos\u00e9. The cafÃƒÂ© is open.`, "Ask José. The café is open."),
+    ("The gar&ccedil;on has opÃ§Ãµes.", "The garçon has opções."),
+  )
+  expect repaired(:markdown, damaged) == meant and flags(:markdown, damaged) == []
+}
+
+// The code pages in the chains of all the article's repairs.
+fn pages_blamed(article: Str) -> List<code_pages.CodePage> {
+  repair(:text, article).findings
+    .flat_map(finding => if finding.outcome is :repaired(made) { made.chain } else { [] })
+    .filter_map(layer => if layer is :misread(page) { page } else { none })
+}
+
+test "each word's explanation is the damage that it suffered" {
+  expect pages_blamed("Ask Jos&eacute;. The cafÃ© is open.") == [:windows_1252]
+  expect pages_blamed("Ask Jos&eacute;. The caf√© is open.") == [:mac_roman]
+}
+
+test "Mac Roman is still repaired, and so are accents that are written as separate marks" {
+  (damaged, meant) = each(
+    ("Ask Jos&eacute;. The caf√© is open.", "Ask José. The café is open."),
+    ("Upload your reÃÅsumeÃÅ at the cafeÃÅ.", unicode.nfd("Upload your résumé at the café.")),
+    ("FuÌˆr groÌˆÃŸere Dateien.", unicode.nfd("Für größere Dateien.")),
+  )
+  expect repaired(:text, damaged) == meant and flags(:text, damaged) == []
 }
 
 test guess_format {
