@@ -1,6 +1,6 @@
 import html
 import unicode
-import ./code_pages
+import ./code_pages { CodePage }
 
 fn repaired(format: Format, article: Str) -> Text { repair(format, article).text }
 
@@ -131,7 +131,7 @@ test "a letter that's escaped in one sentence and misread in another is repaired
 }
 
 // The code pages in the chains of all the article's repairs.
-fn pages_blamed(article: Str) -> List<code_pages.CodePage> {
+fn pages_blamed(article: Str) -> List<CodePage> {
   repair(:text, article).findings
     .flat_map(finding => if finding.outcome is :repaired(made) { made.chain } else { [] })
     .filter_map(layer => if layer is :misread(page) { page } else { none })
@@ -237,6 +237,48 @@ test "a browser shows a repaired page as it was written" (sentence: Sentence, sy
   expect html.unescape(repaired(:html, page)) == "<p>{recovered(:html, sentence, systems)}</p>"
 }
 
+const latin_letters: List<Char> = "ÀÅÆÇÉÎÑÖÜßàáâãäåæçèéêëìíîïðñòóôõöøùúûüýþÿœš".char_list()
+
+// Each % is a letter. With some letters, these look like a clump, or have a place for an accent.
+const word_shapes: List<Text> = ["caf%", "Jo%o", "ma%tre", "s%k", "l’%cole", "CAF%™", "N%®"]
+
+// A word that's flagged stays as it was, and a page may keep its own layer of references.
+fn is_meant_or_kept(format: Format, output: Str, meant: Str, damaged: Str) -> Bool {
+  output == damaged or (if format is :html { html.unescape(output) } else { "{output}" }) == meant
+}
+
+test "a letter that's both escaped and misread never turns into something else" {
+  letter = "{each(latin_letters)}"
+  first = each(word_shapes).replace("%", letter)
+  second = each(word_shapes).replace("%", letter)
+  escaped = each(System.numeric_escaper, System.json_encoder).mangle(first)
+  for format in Format.all {
+    for page in CodePage.all {
+      for misread in [page.decode(second), System.windows.mangle(page.decode(second))] {
+        (left, some(right)) = repaired(format, "{escaped} | {misread}").cut_text(" | ")
+          else panic("the divider is gone")
+        expect is_meant_or_kept(format, left, first, escaped)
+        expect is_meant_or_kept(format, right, second, misread)
+      }
+    }
+  }
+}
+
+test "nor does it within one word" {
+  letter = "{each(latin_letters)}"
+  word = each(word_shapes).replace("%", letter)
+  damaged = "{System.numeric_escaper.mangle(word)}/{each(CodePage.all).decode(word)}"
+  format = each(Format.all)
+  expect is_meant_or_kept(format, repaired(format, damaged), "{word}/{word}", damaged)
+}
+
+test "two words that come back by themselves also do if one is escaped and the other misread" {
+  word = each(word_shapes).replace("%", "{each(latin_letters)}")
+  damaged: List<Text> = [System.numeric_escaper.mangle(word), each(CodePage.all).decode(word)]
+  if damaged.any(it => repaired(:text, it) != word) { return }
+  expect repaired(:text, each(damaged, damaged.reversed()).join(". ")) == "{word}. {word}"
+}
+
 type Emphasis = List<(u8, u8)> where it.size <= 4
 
 test "a sentence comes back wherever its author put marks of emphasis" (
@@ -319,7 +361,7 @@ test "a stretch that lost a byte which Windows leaves unassigned isn't half repa
 }
 
 // Each has a character with a byte that its code page leaves unassigned.
-table Casualty | text: Str                | page: code_pages.CodePage {
+table Casualty | text: Str                | page: CodePage {
   spanish      | "Índice de páginas"      | :windows_1252
   czech        | "položka v hlavičce"     | :windows_1252
   latvian      | "šī datne ir apstrādāta" | :windows_1252
