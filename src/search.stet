@@ -46,6 +46,10 @@ pub fn judge(syntax: Syntax, stretch: Str) -> Outcome? {
   }
 
   clean = readings.filter(reading => not reading.has_damage)
+  if readings.any(reading => is_dead_end(reading) and rivals_all(syntax, reading, clean)) {
+    return :flagged(:unexplained)
+  }
+
   if clean.is_empty() {
     // Only now is this a sign of loss, since undoing layers in the wrong order also splits clumps.
     is_lost = readings.any(reading => signs.has_dropped_byte(signs.visible(syntax, reading.text)))
@@ -55,6 +59,31 @@ pub fn judge(syntax: Syntax, stretch: Str) -> Outcome? {
   if clean is [only] and only.chain.is_empty() { return none }
 
   choose(clean.filter_map(reading => candidate_for(syntax, stretch, reading)))
+}
+
+// An escaper would have caught both letters of "Jos&eacute; café", so no chain leads on from there.
+// That's what is reached if the two words were damaged in different ways.
+fn is_dead_end(reading: Reading) -> Bool {
+  text = reading.text
+  if not reading.has_damage or reading.chain.is_empty() or text.bytes.is_ascii() { return false }
+  found = escapes.references(text) + escapes.backslash_escapes(text)
+  escaped = Set.of(found.map(it => it.character).filter(it => Int(it) >= 128))
+  not escaped.is_empty() and text.chars.any(it => escaped.has(it))
+}
+
+// A chain mustn't win just because a dead end, which reads about as well or better, has no chain.
+fn rivals_all(syntax: Syntax, dead_end: Reading, clean: [Reading]) -> Bool {
+  meaning = escapes.unescape_fully(dead_end.text).text
+  score = score_of(meaning, dead_end.chain)
+  not signs.has_damage(syntax, meaning) and clean.all(reading => {
+    other = escapes.unescape_fully(reading.text).text
+    other != meaning and score < score_of(other, reading.chain) + oddness.margin
+  })
+}
+
+// Each misreading costs a point, so that the shorter of two stories is preferred.
+fn score_of(meaning: Str, chain: [Layer]) -> Int {
+  oddness.score(meaning) + chain.count(layer => layer is :misread(_))
 }
 
 // Returns none if the stretch is clearly best as it stands.
@@ -109,9 +138,7 @@ fn candidate_for(syntax: Syntax, stretch: Str, reading: Reading) -> Candidate? {
 
   // Any references that are left belong to the article, and don't change what it says.
   meaning = escapes.decode_references(reading.text)
-
-  // Each misreading costs a point, so that the shorter of two stories is preferred.
-  score = oddness.score(meaning) + reading.chain.count(layer => layer is :misread(_))
+  score = score_of(meaning, reading.chain)
   if reading.chain.is_empty() {
     return Candidate { text: stretch, meaning, score, repair: none }
   }
