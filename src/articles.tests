@@ -151,6 +151,21 @@ test "Mac Roman is still repaired, and so are accents that are written as separa
   expect repaired(:text, damaged) == meant and flags(:text, damaged) == []
 }
 
+test "a chain that suits one sentence doesn't destroy a letter in another" {
+  expect repaired(:text, "The caf√© is shut. The cafÃ© is open.")
+    == "The café is shut. The café is open."
+  expect repaired(:text, "It‚Äôs Jos&eacute;. The cafÃ© is open.") == "It’s José. The café is open."
+
+  article = each("It‚Äôs Jo&atilde;o. Ask JoÃ£o.", "l&rsquo;&eacute;cole du caf&radic;&copy;")
+  expect repaired(:text, article) == article and flags(:text, article) is [:tied(_)]
+}
+
+test "a letter with a separate accent, escaped and read as Mac Roman, doesn't become two letters" {
+  article = "Ask ba&#803;n. Ask baÃ£n."
+  expect repaired(:text, article) == "Ask ba\u{323}n. Ask baÃ£n."
+  expect flags(:text, article) is [:tied(_)]
+}
+
 test guess_format {
   "a.TXT", "<html>"       => :text
   "a.htm", "a"            => :html
