@@ -294,6 +294,68 @@ test "two words that come back by themselves also do if one is escaped and the o
   expect repaired(:text, each(damaged, damaged.reversed()).join(". ")) == "{word}. {word}"
 }
 
+test "nor does it if a third word was misread, or if the misread word was escaped too" {
+  letter = "{each(latin_letters)}"
+  word = each(word_shapes).replace("%", letter)
+  escaped = System.numeric_escaper.mangle(word)
+  for page in CodePage.all {
+    for misread in [page.decode(word), System.numeric_escaper.mangle(page.decode(word))] {
+      for third in CodePage.all.map(it => it.decode("It’s")) {
+        output = repaired(:text, "{escaped} {misread} {third}")
+        [left, right, _] = output.split(' ').list() else panic("a word is gone")
+        expect is_meant_or_kept(:text, left, word, escaped)
+        expect is_meant_or_kept(:text, right, word, misread)
+      }
+    }
+  }
+}
+
+const accented: List<Text> = [
+  "It’s open.",
+  "The café has a crème brûlée.",
+  "Ask José in São Paulo, mañana.",
+  "Le garçon a un menú.",
+  "Så många år.",
+]
+
+test "two sentences that were read in different code pages both come back" {
+  meant = [each(accented), each(accented)]
+  article = "{each(CodePage.all).decode(meant[0])} {each(CodePage.all).decode(meant[1])}"
+  expect repaired(:text, article) == meant.join(" ")
+}
+
+test "good writing that only looks like a clump isn't spoiled beside a misread sentence" {
+  good = each("C’est l’école.", "L’épée", "Fuß“")
+  output = repaired(:text, "{good} {each(CodePage.all).decode(each(accented))}")
+  expect output.starts_with(good)
+}
+
+// Mac Roman makes some of their accents into Ã£, Ã® and Ã¶, as Windows does ã, î and ö.
+const decomposed: List<Text> = [
+  "Cảm ơn bạn, Việt Nam.",
+  "Dziękuję, to łatwe.",
+  "Mulțumesc și ție, Mădălina.",
+  "Kṛṣṇa and Rāma.",
+].map(it => unicode.nfd(it))
+
+test "accents that are separate marks come back from any code page, beside an escaped word too" {
+  sentence = each(decomposed)
+  damaged = each(CodePage.all).decode(sentence)
+  expect repaired(:text, damaged) == sentence
+  expect repaired(:text, "Ask Jos&eacute;. {damaged}") == "Ask José. {sentence}"
+}
+
+test "a separate accent that's both escaped and misread never turns into something else" {
+  sentence = each(decomposed)
+  escaped = each(System.numeric_escaper, System.json_encoder).mangle(sentence)
+  article = "{escaped} {each(CodePage.all).decode(sentence)}"
+  format = each(Format.all)
+  words = repaired(format, article).split(' ').list()
+  for at, meant in "{sentence} {sentence}".split(' ').list() {
+    expect is_meant_or_kept(format, words[at], meant, article.split(' ').list()[at])
+  }
+}
+
 type Emphasis = List<(u8, u8)> where it.size <= 4
 
 test "a sentence comes back wherever its author put marks of emphasis" (
