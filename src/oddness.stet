@@ -75,6 +75,7 @@ fn character_score(character: Char) -> Int {
 fn is_rare(character: Char) -> Bool {
   match Int(character) {
     0x1a0 | 0x1a1 | 0x1af | 0x1b0 => false  // Vietnamese
+    0x31b => false                          // its horn, as a separate accent
     0x218..=0x21b => false                  // Romanian
     0x18f | 0x259 => false                  // Azerbaijani
     0x2bb | 0x2bc => false                  // apostrophes

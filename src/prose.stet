@@ -4,6 +4,7 @@ import unicode
 import ./escapes
 import ./repair { Repair }
 import ./search { Outcome }
+import ./separate_accents { twin_of }
 import ./signs
 import ./syntax { Syntax }
 
@@ -20,6 +21,7 @@ data Context {
   is_about_escaping: Bool,
   lone_characters: Set<Char>,        // such as the last word of "Write &amp; for &."
   referenced_characters: Set<Char>,  // those that Markdown shows for a word such as &copy;
+  accent_twins: Set<Char>,           // letters whose clump may be one of the run's separate accents
   has_bare_single_quote: Bool,
   has_bare_double_quote: Bool,
 }
@@ -107,6 +109,7 @@ fn context_of(syntax: Syntax, stretch: Str) -> Context {
     } else {
       Set()
     },
+    accent_twins: Set.of(escapes.unescape_fully(stretch).text.char_list().filter_map(twin_of)),
     has_bare_single_quote: seen.count("'") > seen.count(`\'`),
     has_bare_double_quote: seen.count(`"`) > seen.count(`\"`),
   }
@@ -130,9 +133,17 @@ fn Context.speaks_against(self, before: Str, after: Str) -> Bool {
     return true
   }
 
+  if @accent_twins.any(it => has_unescaped(after, it) and not has_unescaped(before, it)) {
+    return true
+  }
+
   // An escaper would have caught the other quotes too, so this may be the end of "C:\My Files\".
   (@has_bare_double_quote and before.contains(`\"`))
     or (@has_bare_single_quote and has_escaped_quotation_mark(before))
+}
+
+fn has_unescaped(word: Str, character: Char) -> Bool {
+  escapes.unescape_fully(word).text.contains("{character}")
 }
 
 fn Context.may_show_code_for(self, character: Char, word: Str) -> Bool {

@@ -2,6 +2,7 @@
 import ./code_pages { CodePage }
 import ./damage { Layer }
 import ./escapes
+import ./misfits
 import ./oddness
 import ./repair { Repair }
 import ./reversals { Reversal }
@@ -58,7 +59,12 @@ pub fn judge(syntax: Syntax, stretch: Str) -> Outcome? {
 
   if clean is [only] and only.chain.is_empty() { return none }
 
-  choose(clean.filter_map(reading => candidate_for(syntax, stretch, reading)))
+  outcome = choose(clean.filter_map(reading => candidate_for(syntax, stretch, reading)))
+  if outcome is some(:repaired(made)) and misfits.objection_to(made) is some(flag) {
+    return :flagged(flag)
+  }
+
+  outcome
 }
 
 // An escaper would have caught both letters of "Jos&eacute; café", so no chain leads on from there.
