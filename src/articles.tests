@@ -869,6 +869,33 @@ test "front matter is left alone if it's TOML, or begins with a comment" {
   expect repaired(:markdown, article) == article
 }
 
+test "an HTML page's front matter is left alone, and flagged as Markdown's is" {
+  (front, expected): (Str, List<Flag>) = each(
+    ("---\nlayout: page\npermalink: /cafÃ©/\n---\n", [:inside_markup]),
+    (
+      "---\ntitle: \"The \\u0022Save\\u0022 button\"\nsummary: \"Say \\\"hi\\\" to Q&amp;A\"\n---\n",
+      [],
+    ),
+    ("ï»¿+++\ntitle = \"The \\u0022Save\\u0022 button\"\n+++\n", [:would_be_markup]),
+  )
+  page = "{front}<p>Itâ€™s open.</p>\n"
+  expect repaired(:html, page) == "{front}<p>It’s open.</p>\n" and flags(:html, page) == expected
+}
+
+test "lines between --- that don't begin with a setting are prose" {
+  page = "---\nItâ€™s not a setting\n---\n<p>Itâ€™s open.</p>\n"
+  format = each(Format.all)
+  expect repaired(format, page) == page.replace("â€™", "’") and flags(format, page) == []
+}
+
+test "front matter is left alone when its hidden first lines are flagged, or an example leaves it" {
+  article = each(
+    "ï»¿+++\na = \"don?t\"\n\npermalink = \"/cafÃ©/\"\n+++\n",
+    "---\npermalink: /cafÃ©/\na: \{% highlight a %}\n---\n\{% endhighlight %}\n",
+  )
+  expect repaired(each(Format.all), article) == article
+}
+
 // An author's article, part by part. Each % is filled with damaged text.
 table Part      | sketch: Str                    | is_code: Bool {
   words         | " % "                          | false
