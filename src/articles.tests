@@ -1270,7 +1270,62 @@ test "front matter is never changed, however it begins, and the prose after it i
     "\n",
     each(Newline.all).text,
   )
-  expect repaired(:markdown, "{front}Itâ€™s") == "{front}It’s"
+  expect repaired(each(Format.all), "{front}Itâ€™s") == "{front}It’s"
+}
+
+// `is_damaged` is whether front matter is flagged for having this in a setting.
+table Value   | text: Str                        | is_damaged: Bool {
+  misread     | "/cafÃ©/"                        | true
+  escaped     | "Q&amp;amp;A"                    | true
+  lost        | "don?t"                          | true
+  reference   | "Q&amp;A caf&eacute;"            | false
+  backslashes | `"\"Save\" \u0022 it\'s"`        | false
+  paragraphs  | "a\n\nb"                         | false
+  template    | `{{ a }} <%= b`                  | false
+  highlight   | `{% highlight a %}`              | false
+  php         | "<?php"                          | false
+  element     | "<b>a</b> <script> <pre> <!-- b" | false
+  example     | "&lt;tt&gt;"                     | false
+}
+
+table Mark | text: Str               | hides: Bool {
+  absent   | ""                      | false
+  real     | "\u{feff}"              | false
+  windows  | "ï»¿"                   | true
+  mac      | "Ôªø"                   | true
+  cyrillic | "п»ї"                   | true
+  twice    | "Ã¯Â»Â¿"                | true
+  escaped  | "&iuml;&raquo;&iquest;" | true
+  json     | `\ufeff`                | true
+  doubled  | "\u{feff}ï»¿"           | true
+}
+
+type Values = List<Value> where 1 <= it.size <= 5
+
+test "whatever front matter holds, it comes out byte for byte, and is flagged alike in every format" (
+  mark: Mark,
+  kind: FrontMatter,
+  values: Values,
+  newline: Newline,
+) {
+  settings = values.map(it => "a{kind.assigns}{it.text}\n").join("")
+  front = "{mark.text}{kind.opening}\n{settings}{kind.ending}\n\n".replace("\n", newline.text)
+  body = `Itâ€™s open. %> &lt;/tt&gt; {% endhighlight %} ?>`.replace(". ", ".\n\n")
+  var expected = List<Flag>()
+  if mark.hides { expected.push(:would_be_markup) }
+  if values.any(it => it.is_damaged) { expected.push(:inside_markup) }
+  for format in Format.all {
+    expect repaired(format, front + body) == front + repaired(format, body)
+    expect flags(format, front + body) == expected + flags(format, body)
+  }
+}
+
+test "the page after front matter is repaired as it would be alone, in any encoding" {
+  front = "{each(Mark.all).text}---\na: {each(Value.all).text}\n---\n"
+  declaration = each(Declaration.all.map(it => it.text) + [""])
+  page =
+    "{declaration}The caf&eacute; has &amp;quot;Q&amp;amp;A&amp;quot;.<p>It&acirc;&euro;&trade;s"
+  expect repaired(:html, front + page) == front + repaired(:html, page)
 }
 
 // Each begins a block of HTML, which a renderer passes on as it is, up to the next blank line.
@@ -1324,6 +1379,13 @@ test "where no generator runs, a tag that begins in a highlighted example gains 
   page = "<p>\{% highlight a %}{opening}\{% endhighlight %}Ã© {text} \"'>"
   output = repaired(each(Format.markdown, Format.html), page)
   expect attribute_counts(output) == attribute_counts(page)
+}
+
+test "nor does a tag that begins in front matter" {
+  opening = each(`<a title="`, "<a title='", "<a title=", "<a ", `<pre><a title="`)
+  text = each(html_fragments + ["b&#32;c=d", `\u0022 b`])
+  page = "{each("", "ï»¿")}---\na: {opening}\n---\nÃ© {text} \"'>"
+  expect attribute_counts(repaired(:html, page)) == attribute_counts(page)
 }
 
 test "prose with no attribute in it is repaired after a < in a highlighted example" {
