@@ -1,6 +1,7 @@
 // Repairs a whole article.
 import ./encodings { older_encoding }
 import ./escapes { decode_references, unescape_fully }
+import ./front_matter
 import ./layout
 import ./markdown_guard
 import ./pieces { Layout, Piece }
@@ -36,6 +37,13 @@ pub fn repair(format: Format, article: Str) -> Repaired {
       or layout.as_written(format.syntax, article).is_only_prose(finding.start, finding.end)
   }
 
+  // No repair touches front matter, or a misread byte order mark that hides it, in any format.
+  claim every piece in front_matter.pieces_in(article) {
+    every finding in result.findings {
+      finding.outcome is :flagged(_) or piece.avoids(finding.start, finding.end)
+    }
+  }
+
   // The article has exactly as many tags as it had.
   claim tag_count(result.text.bytes) == tag_count(article.bytes)
 
@@ -53,13 +61,17 @@ pub fn repair(format: Format, article: Str) -> Repaired {
   }
 
   // An ASCII page that declares an older encoding is still ASCII, so no browser can misread it.
-  claim if format is :html and older_encoding(article) is not none { result.text.bytes.is_ascii() }
+  // Front matter is no part of the page.
+  claim if format is :html and older_encoding(article[front_matter.end_of(article)..]) is not none {
+    result.findings.all(it => writes_ascii(it))
+      and (result.text.bytes.is_ascii() or not article.bytes.is_ascii())
+  }
 
   divided = layout.divide(format.syntax, article)
   var findings = findings_in(format, article, divided)
   if format is not :html {
     findings = markdown_guard.hold_back(format.syntax, article, divided.pieces, findings)
-  } else if older_encoding(article) is some(encoding) {
+  } else if older_encoding(article[front_matter.end_of(article)..]) is some(encoding) {
     findings = confined(findings, encoding)
   }
 
@@ -105,6 +117,7 @@ fn examine(format: Format, piece: Piece, text: Str) -> List<Finding> {
     :prose(syntax) => return prose.examine(syntax, text, piece.start)
     :escaped_code(syntax) if search.judge(syntax, text) is not none => :inside_escaped_code
     :lone_code => :tied([text, decode_references(text)])
+    :hiding_mark => :would_be_markup
     :markup if is_markup_damaged(text) => :inside_markup
     :template(syntax) if is_template_damaged(syntax, text) => :inside_markup
     :unclosed if shows_damage_or_loss(format.syntax, text) => :after_unclosed

@@ -14,12 +14,12 @@ table Section | opening: Str | ending: Str {
 
 const first_bytes = ascii_set(`<{`)
 
-// Returns those that need a piece of their own among `pieces`, in order.
-pub fn sections_in(syntax: Syntax, article: Str, pieces: [Piece]) -> List<Piece> {
+// Returns those that need a piece of their own among `pieces`, in order. None begins before `top`.
+pub fn sections_in(syntax: Syntax, article: Str, top: Size, pieces: [Piece]) -> List<Piece> {
   possible = templates.by_start(syntax, article)
   elements: List<Span> = if possible.is_empty() { [] } else { escaped_code.elements_in(article) }
   examples = escaped_code.examples_among(elements, pieces)
-  var sections = List<Piece>(), done = 0, at = 0
+  var sections = List<Piece>(), done: Int = top, at: Int = top
   while article.bytes[at..].find_in(first_bytes) is some(offset) {
     start = at + offset
     at = start + 1

@@ -7,21 +7,35 @@ pub const code_elements: List<Text> = [
   "code", "pre", "kbd", "samp", "tt", "var", "script", "style", "textarea", "xmp", "listing",
 ]
 
-pub fn divide(article: Str) -> List<Piece> {
-  var pieces = List<Piece>(), tokens = html.tokenizer(article)
-  var prose_start = tokens.position
+// The page begins at `top`, after any front matter.
+pub fn divide(article: Str, top: Size) -> List<Piece> {
+  var pieces = List<Piece>(), tokens = html.tokenizer(article[top..])
+  var prose_start = top + tokens.position
   loop {
-    start = tokens.position
+    start = top + tokens.position
     token = tokens.next()
     if token is some(:text(_)) { continue }
 
     add_paragraphs(edit pieces, article, prose_start, start)
     if start == article.size { return pieces }
-    (end, kind) = finish_markup(edit tokens, token) else (article.size, Kind.unclosed)
-    pieces.push(Piece { start, end, kind })
+    (size, kind) = finish_markup(edit tokens, token) else (article.size - top, Kind.unclosed)
+    pieces.push(Piece { start, end: top + size, kind })
     if kind is :unclosed { return pieces }
-    prose_start = end
+    prose_start = top + size
   }
+}
+
+// Returns the tag that begins before `at` and ends after it, if a browser would find one.
+pub fn tag_across(article: Str, at: Size) -> Piece? {
+  var tokens = html.tokenizer(article)
+  while tokens.position < at {
+    start = tokens.position
+    if (try tokens.next()) is :start(_) and tokens.position > at {
+      return Piece { start, end: tokens.position, kind: :markup }
+    }
+  }
+
+  none
 }
 
 // Returns the tag, the comment or the whole code element that begins at `start`.

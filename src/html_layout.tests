@@ -1,12 +1,12 @@
 // Draws prose in [brackets], other markup in (parentheses), and leaves code bare.
 fn drawn(article: Str) -> Text {
-  divide(article)
+  divide(article, 0)
     .map(piece => {
       text = article[piece.start..piece.end]
       match piece.kind {
         :prose(_) => "[{text}]"
         :code | :escaped_code(_) | :lone_code => "{text}"
-        :markup | :template(_) => "({text})"
+        :markup | :hiding_mark | :template(_) => "({text})"
         :unclosed => "({text}…"
       }
     })

@@ -5,6 +5,7 @@
 import ./embedded_code
 import ./escaped_code { Span }
 import ./escapes
+import ./front_matter
 import ./html_layout
 import ./lone_codes
 import ./markdown_layout
@@ -36,26 +37,33 @@ pub fn divide(syntax: Syntax, article: Str) -> Layout {
   Layout(meant.flat_map(piece => agreed_parts(piece, written.pieces)))
 }
 
-// A template's tag can leave a backtick or a tag open too. That reaches outside it only on a site
-// that runs no templates, so prose has to be prose either way.
 pub fn as_written(syntax: Syntax, article: Str) -> Layout {
-  pieces = pieces_in(syntax, article)
+  claim every piece in front_matter.pieces_in(article) { result.pieces.has(piece) }
+
+  front = front_matter.pieces_in(article)
+  Layout(overlay(pieces_either_way(syntax, article, front.last()?.end else 0), front))
+}
+
+// A template's tag can leave a backtick or a tag open too. That reaches outside it only on a site
+// that runs no templates, so prose has to be prose either way. Any front matter ends at `top`.
+fn pieces_either_way(syntax: Syntax, article: Str, top: Size) -> List<Piece> {
+  pieces = pieces_in(syntax, article, top)
   tags = pieces.filter(piece => piece.kind is :template(_))
-  if tags.is_empty() { return Layout(pieces) }
+  if tags.is_empty() { return pieces }
 
   untagged = masked(article, tags.map(it => Place { start: it.start, end: it.end }), visible)
-  templated = overlay(pieces_in(syntax, untagged), tags)
+  templated = overlay(pieces_in(syntax, untagged, top), tags)
   with_markup = overlay(pieces, templated.filter(piece => piece.kind is :markup | :lone_code))
-  Layout(with_markup.flat_map(piece => agreed_parts(piece, templated)))
+  with_markup.flat_map(piece => agreed_parts(piece, templated))
 }
 
 // A site generator takes out the highlighted examples first, so nothing in one reaches outside it.
 // Which openings begin one depends on that reading, so it's repeated until they stay the same.
-fn pieces_in(syntax: Syntax, article: Str) -> List<Piece> {
-  unmasked = blocks_in(syntax, article)
+fn pieces_in(syntax: Syntax, article: Str, top: Size) -> List<Piece> {
+  unmasked = blocks_in(syntax, article, top)
   var blocks = copy unmasked, highlights = List<Place>(), rereadings = 0
   loop {
-    sections = embedded_code.sections_in(syntax, article, blocks)
+    sections = embedded_code.sections_in(syntax, article, top, blocks)
     var pieces = overlay(blocks, sections)
     if not highlights.is_empty() { doubt_attributes(edit pieces, article, unmasked) }
     found = sections.filter_map(section => templates.innermost_highlight(article, section))
@@ -64,13 +72,13 @@ fn pieces_in(syntax: Syntax, article: Str) -> List<Piece> {
     if rereadings == most_rereadings { return in_doubt_from(doubt, article, pieces) }
 
     highlights = found
-    blocks = blocks_in(syntax, masked(article, highlights, visible))
+    blocks = blocks_in(syntax, masked(article, highlights, visible), top)
     rereadings += 1
   }
 }
 
-// Where no generator runs, a tag that begins in a highlighted example goes on after it. A repair
-// there mustn't be able to begin or end one of its attributes.
+// Where no generator runs, a tag that begins in front matter or a highlighted example goes on after
+// it. A repair there mustn't be able to begin or end one of its attributes.
 fn doubt_attributes(edit pieces: [Piece], article: Str, unmasked: [Piece]) {
   for edit piece in pieces {
     is_in_tag = piece.kind is :prose(_)
@@ -86,9 +94,17 @@ fn doubt_attributes(edit pieces: [Piece], article: Str, unmasked: [Piece]) {
 
 fn quote_count(text: Str) -> Int { text.count(`"`) + text.count("'") }
 
-fn blocks_in(syntax: Syntax, article: Str) -> List<Piece> {
-  if syntax is :html { return html_layout.divide(article) }
-  stray_backticks.put_in_doubt(article, markdown_layout.divide(syntax, article))
+fn blocks_in(syntax: Syntax, article: Str, top: Size) -> List<Piece> {
+  if syntax is not :html {
+    return stray_backticks.put_in_doubt(article, markdown_layout.divide(syntax, article))
+  }
+
+  var blocks = html_layout.divide(article, top)
+  if html_layout.tag_across(article, top) is some(tag) {
+    doubt_attributes(edit blocks, article, [tag])
+  }
+
+  blocks
 }
 
 // Reads the article as if nothing in an example could reach outside it. Which of `elements` are

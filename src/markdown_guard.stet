@@ -1,7 +1,6 @@
 // Holds back the repairs that would change a Markdown article's markup. No repair adds or drops a
 // bracket or any other mark, but what a mark means can depend on the text around it. Plain text has
 // no links, but does have code.
-import ./markdown_layout { front_matter_end }
 import ./markdown_lines { line_at, line_end }
 import ./markdown_links { Label, labels_in, targets_in }
 import ./markdown_spans { starts_tag }
@@ -91,13 +90,6 @@ pub fn culprits_among(
 // too.
 fn uncovered_block(syntax: Syntax, article: Str, pieces: [Piece], repaired: Str) -> List<Place> {
   line = line_at(repaired, byte_order_mark.size, [], follows_text: false)
-
-  // Front matter that was hidden has been taken for prose, so all of it is held back.
-  if front_matter_end(repaired, line.start) is not none {
-    opening = line_end(article, 0) - (line.end - line.start)
-    return [Place { start: 0, end: front_matter_end(article, opening) else article.size }]
-  }
-
   is_harmless = match line.kind {
     :fence => return [Place { start: 0, end: article.size }]
     :command | :indented => false

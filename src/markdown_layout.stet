@@ -1,5 +1,6 @@
 // Divides Markdown or plain text into prose, markup and code. Bullets, blank lines and indented
 // code belong to no piece.
+import ./front_matter
 import ./html_layout
 import ./markdown_html { HtmlBlock, html_block_of }
 import ./markdown_lines { Container, Line, line_at, line_end, line_inside }
@@ -22,36 +23,13 @@ type Divider {
 pub fn divide(syntax: Syntax, article: Str) -> List<Piece> {
   var divider = Divider { article, syntax, last_endings: last_endings_in(article) }
   var at = article.size - article.trim_prefix("\u{feff}").size
-  if front_matter_end(article, at) is some(end) {
+  if front_matter.end_from(article, at) is some(end) {
     divider.pieces.push(Piece { start: at, end, kind: :markup })
     at = end
   }
 
   while at < article.size { at = divider.add_block(at) }
   divider.pieces
-}
-
-table FrontMatter | opening: Str | assigns: u8 | other_ending: Str {
-  yaml            | "---"        | ':'         | "..."
-  toml            | "+++"        | '='         | "+++"
-}
-
-// After any blank lines and comments, front matter begins with a setting such as "title: Help".
-pub fn front_matter_end(article: Str, start: Size) -> Size? {
-  var at = line_end(article, start), has_setting = false
-  kind = try FrontMatter.all.first_where(it => it.opening == article[start..at].trim_end())
-  while at < article.size {
-    line = article[at..line_end(article, at)]
-    at += line.size
-    if has_setting {
-      if line.trim_end() == kind.opening or line.trim_end() == kind.other_ending { return at }
-    } else if not line.is_blank() and not line.trim_start().starts_with("#") {
-      has_setting = line.has(kind.assigns) or (kind is :toml and line.starts_with("["))
-      if not has_setting { return none }
-    }
-  }
-
-  none
 }
 
 fn last_endings_in(article: Str) -> List<(Text, Int)> {

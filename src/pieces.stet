@@ -7,6 +7,7 @@ pub type Kind =
   | lone_code             // a code such as &amp;copy; that's all an element holds
   | code                  // never looked at
   | markup                // a tag, a link's target or front matter
+  | hiding_mark           // a misread byte order mark before front matter
   | template(Syntax)      // a template's tag, such as {{ a }}
   | unclosed              // follows something that never ends, so it may or may not be prose
 
@@ -50,6 +51,7 @@ pub spec fn Layout.is_outside_code(self, start: Int, end: Int) -> Bool {
 
 // Cuts room for `added` in `pieces`. Both are in order.
 pub fn overlay(take pieces: List<Piece>, added: [Piece]) -> List<Piece> {
+  claim every piece in added { result.has(piece) }
   claim every part in result {
     added.has(part) or any piece in old pieces {
       part.kind == piece.kind and piece.contains(part.start, part.end)

@@ -67,6 +67,11 @@ pub fn judge(syntax: Syntax, stretch: Str) -> Outcome? {
   outcome
 }
 
+// Returns whether some chain of damage turns `original` into the stretch, however unlikely that is.
+pub fn may_have_been(stretch: Str, original: Str) -> Bool {
+  readings_of(:text, stretch).any(reading => reading.text == original)
+}
+
 // An escaper would have caught both letters of "Jos&eacute; café", so no chain leads on from there.
 // That's what is reached if the two words were damaged in different ways.
 fn is_dead_end(reading: Reading) -> Bool {

@@ -36,6 +36,8 @@ ARTICLES = {
     + "&lt;pre&gt;\n```\n&lt;/pre&gt;\n```\na\n```\n" * (COUNT // 10),
     "lone codes": "<td>&amp;copy;</td>" * COUNT + "<b>&" + "amp;" * COUNT + "</b>",
     "hidden title": "ï»¿# " + "[a](b) " * COUNT + "\nÃ©",
+    "front matter": "ï»¿---\n" + "a: <b Ã© {{\n" * COUNT + "---\nÃ© {{ a }} &lt;tt&gt;`&lt;/tt&gt;",
+    "no mark before front matter": "&amp;amp; Ã© " * COUNT + "---\na: b\n---\n&lt;tt&gt;`&lt;/tt&gt;",
     "short clumps": "ßa Ã© " * COUNT,
     "lines that end in CR": "> - Ã©\r" * COUNT,
     "nested lists": "- " * COUNT + "a" + "\n" * COUNT,
