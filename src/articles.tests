@@ -896,6 +896,13 @@ test "front matter is left alone when its hidden first lines are flagged, or an 
   expect repaired(each(Format.all), article) == article
 }
 
+test "code after hidden front matter is left alone, whether its author or a renderer sees code" {
+  article = "ï»¿+++\na = 1\n"
+    + each("+++\n    %\n", "<?php\n+++\n\n```\n%\n```\n", "```\n+++\n\n%\n", "b = `\n+++\n% `\n")
+      .replace("%", `it\'s`)
+  expect repaired(each(Format.text, Format.markdown), article) == article
+}
+
 // An author's article, part by part. Each % is filled with damaged text.
 table Part      | sketch: Str                    | is_code: Bool {
   words         | " % "                          | false
