@@ -62,7 +62,7 @@ pub fn repair(format: Format, article: Str) -> Repaired {
 
   // An ASCII page that declares an older encoding is still ASCII, so no browser can misread it.
   // Front matter is no part of the page.
-  claim if format is :html and older_encoding(article[front_matter.end_of(article)..]) is not none {
+  claim if format is :html and older_encoding(front_matter.page_after(article)) is not none {
     result.findings.all(it => writes_ascii(it))
       and (result.text.bytes.is_ascii() or not article.bytes.is_ascii())
   }
@@ -71,7 +71,7 @@ pub fn repair(format: Format, article: Str) -> Repaired {
   var findings = findings_in(format, article, divided)
   if format is not :html {
     findings = markdown_guard.hold_back(format.syntax, article, divided.pieces, findings)
-  } else if older_encoding(article[front_matter.end_of(article)..]) is some(encoding) {
+  } else if older_encoding(front_matter.page_after(article)) is some(encoding) {
     findings = confined(findings, encoding)
   }
 

@@ -19,7 +19,7 @@ pub fn pieces_in(article: Str) -> List<Piece> {
   language = Language.all.first_where(it => first_line.ends_with(it.opening)) else return []
   lead = first_line.trim_suffix(language.opening)
   start = top + lead.size
-  end = end_from(article, start) else return []
+  end = end_from(article, start, language) else return []
 
   settings = Piece { start, end, kind: :markup }
   if lead.is_empty() { return [settings] }
@@ -28,12 +28,13 @@ pub fn pieces_in(article: Str) -> List<Piece> {
 }
 
 // Returns where the rest of the article begins.
-pub fn end_of(article: Str) -> Size { pieces_in(article).last()?.end else 0 }
+pub fn end_of(front: [Piece]) -> Size { front.last()?.end else 0 }
+
+pub fn page_after(article: Str) -> Str { article[end_of(pieces_in(article))..] }
 
 // After any blank lines and comments, front matter begins with a setting such as "title: Help".
-pub fn end_from(article: Str, start: Size) -> Size? {
+fn end_from(article: Str, start: Size, kind: Language) -> Size? {
   var at = line_end(article, start), has_setting = false
-  kind = try Language.all.first_where(it => it.opening == article[start..at].trim_end())
   while at < article.size {
     line = article[at..line_end(article, at)]
     at += line.size

@@ -8,7 +8,7 @@ pub const code_elements: List<Text> = [
 ]
 
 // The page begins at `top`, after any front matter.
-pub fn divide(article: Str, top: Size) -> List<Piece> {
+pub fn divide(article: Str, top: Size = 0) -> List<Piece> {
   var pieces = List<Piece>(), tokens = html.tokenizer(article[top..])
   var prose_start = top + tokens.position
   loop {

@@ -1,6 +1,6 @@
 // Draws prose in [brackets], other markup in (parentheses), and leaves code bare.
 fn drawn(article: Str) -> Text {
-  divide(article, 0)
+  divide(article)
     .map(piece => {
       text = article[piece.start..piece.end]
       match piece.kind {

@@ -41,29 +41,29 @@ pub fn as_written(syntax: Syntax, article: Str) -> Layout {
   claim every piece in front_matter.pieces_in(article) { result.pieces.has(piece) }
 
   front = front_matter.pieces_in(article)
-  Layout(overlay(pieces_either_way(syntax, article, front.last()?.end else 0), front))
+  Layout(overlay(pieces_either_way(syntax, article, front), front))
 }
 
 // A template's tag can leave a backtick or a tag open too. That reaches outside it only on a site
-// that runs no templates, so prose has to be prose either way. Any front matter ends at `top`.
-fn pieces_either_way(syntax: Syntax, article: Str, top: Size) -> List<Piece> {
-  pieces = pieces_in(syntax, article, top)
+// that runs no templates, so prose has to be prose either way.
+fn pieces_either_way(syntax: Syntax, article: Str, front: [Piece]) -> List<Piece> {
+  pieces = pieces_in(syntax, article, front)
   tags = pieces.filter(piece => piece.kind is :template(_))
   if tags.is_empty() { return pieces }
 
   untagged = masked(article, tags.map(it => Place { start: it.start, end: it.end }), visible)
-  templated = overlay(pieces_in(syntax, untagged, top), tags)
+  templated = overlay(pieces_in(syntax, untagged, front), tags)
   with_markup = overlay(pieces, templated.filter(piece => piece.kind is :markup | :lone_code))
   with_markup.flat_map(piece => agreed_parts(piece, templated))
 }
 
 // A site generator takes out the highlighted examples first, so nothing in one reaches outside it.
 // Which openings begin one depends on that reading, so it's repeated until they stay the same.
-fn pieces_in(syntax: Syntax, article: Str, top: Size) -> List<Piece> {
-  unmasked = blocks_in(syntax, article, top)
+fn pieces_in(syntax: Syntax, article: Str, front: [Piece]) -> List<Piece> {
+  unmasked = blocks_in(syntax, article, front)
   var blocks = copy unmasked, highlights = List<Place>(), rereadings = 0
   loop {
-    sections = embedded_code.sections_in(syntax, article, top, blocks)
+    sections = embedded_code.sections_in(syntax, article, front_matter.end_of(front), blocks)
     var pieces = overlay(blocks, sections)
     if not highlights.is_empty() { doubt_attributes(edit pieces, article, unmasked) }
     found = sections.filter_map(section => templates.innermost_highlight(article, section))
@@ -72,7 +72,7 @@ fn pieces_in(syntax: Syntax, article: Str, top: Size) -> List<Piece> {
     if rereadings == most_rereadings { return in_doubt_from(doubt, article, pieces) }
 
     highlights = found
-    blocks = blocks_in(syntax, masked(article, highlights, visible), top)
+    blocks = blocks_in(syntax, masked(article, highlights, visible), front)
     rereadings += 1
   }
 }
@@ -94,17 +94,25 @@ fn doubt_attributes(edit pieces: [Piece], article: Str, unmasked: [Piece]) {
 
 fn quote_count(text: Str) -> Int { text.count(`"`) + text.count("'") }
 
-fn blocks_in(syntax: Syntax, article: Str, top: Size) -> List<Piece> {
-  if syntax is not :html {
-    return stray_backticks.put_in_doubt(article, markdown_layout.divide(syntax, article))
-  }
-
-  var blocks = html_layout.divide(article, top)
-  if html_layout.tag_across(article, top) is some(tag) {
+fn blocks_in(syntax: Syntax, article: Str, front: [Piece]) -> List<Piece> {
+  top = front_matter.end_of(front)
+  if syntax is :html {
+    var blocks = html_layout.divide(article, top)
+    tag = html_layout.tag_across(article, top) else return blocks
     doubt_attributes(edit blocks, article, [tag])
+    return blocks
   }
 
-  blocks
+  meant = markdown_blocks_in(syntax, article, top)
+  if not front.any(it => it.kind is :hiding_mark) { return meant }
+
+  // A renderer takes hidden front matter for Markdown, so what's left open in it runs on.
+  written = markdown_blocks_in(syntax, article, 0)
+  meant.flat_map(piece => agreed_parts(piece, written))
+}
+
+fn markdown_blocks_in(syntax: Syntax, article: Str, top: Size) -> List<Piece> {
+  stray_backticks.put_in_doubt(article, markdown_layout.divide(syntax, article, top))
 }
 
 // Reads the article as if nothing in an example could reach outside it. Which of `elements` are

@@ -1,6 +1,5 @@
 // Divides Markdown or plain text into prose, markup and code. Bullets, blank lines and indented
 // code belong to no piece.
-import ./front_matter
 import ./html_layout
 import ./markdown_html { HtmlBlock, html_block_of }
 import ./markdown_lines { Container, Line, line_at, line_end, line_inside }
@@ -20,14 +19,10 @@ type Divider {
   pieces: List<Piece> = [],
 }
 
-pub fn divide(syntax: Syntax, article: Str) -> List<Piece> {
+// The blocks begin at `top`, after any front matter.
+pub fn divide(syntax: Syntax, article: Str, top: Size = 0) -> List<Piece> {
   var divider = Divider { article, syntax, last_endings: last_endings_in(article) }
-  var at = article.size - article.trim_prefix("\u{feff}").size
-  if front_matter.end_from(article, at) is some(end) {
-    divider.pieces.push(Piece { start: at, end, kind: :markup })
-    at = end
-  }
-
+  var at = max(top, article.size - article.trim_prefix("\u{feff}").size)
   while at < article.size { at = divider.add_block(at) }
   divider.pieces
 }

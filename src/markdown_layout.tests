@@ -1,5 +1,7 @@
+import ./front_matter
+
 fn prose(syntax: Syntax, article: Str) -> Text {
-  divide(syntax, article)
+  divide(syntax, article, front_matter.end_of(front_matter.pieces_in(article)))
     .filter(piece => piece.kind is :prose(_))
     .map(piece => article[piece.start..piece.end].trim())
     .filter(text => not text.is_empty())
