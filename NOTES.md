@@ -1,8 +1,7 @@
 # Notes
 
 ## Open questions about the spec
-- **Does a table cell or emphasis in Markdown's own notation count as an element?** Taken not to. So
-  `| Copyright | &amp;copy; |` is repaired, where `<td>&amp;copy;</td>` is a tie.
+None.
 
 ## Rules that must always hold
 1. Applying the reported damage to a repaired stretch gives back the original exactly.
@@ -18,6 +17,9 @@
 7. A repair never spoils a character that a browser showed correctly. So an ASCII page that declares
    an encoding other than UTF-8 stays ASCII, and its declaration never changes. This doesn't cover a
    page that already has characters outside ASCII, or that declares no encoding.
+8. Where a paragraph has the same letter both escaped and misread, a repair never turns either into
+   something else.
+9. Front matter comes out byte for byte as it went in, in every format.
 
 ## Other rules
 - A stretch is repaired completely or not at all.
@@ -26,6 +28,14 @@
   count only in the case that README.md gives, so `DONâT` isn't noticed.
 - Where layers could have come in either order with the same result, one order is reported. Where
   several code pages give the same text, the likeliest is reported.
+- A separate accent that Mac Roman misreads as Windows-1252 does a letter is believed where
+  Vietnamese, Romanian, Polish or Lithuanian would put it. If the stretch has other separate accents,
+  it's believed on any vowel or `d h l m n r s t z`. Elsewhere, the words are judged one by one.
+- It's a tie if the stretch also has that letter, as in `It‚Äôs Jo&atilde;o, JoÃ£o`. So is a word
+  that would gain the letter where the stretch already has the accent, as in `ba&#803;n baÃ£n`.
+- A stretch is a tie if its chain would make a very odd character out of what reads well already, as
+  in `Fuß“ itâ€™s`, or would swallow a letter at a word's end that the stretch has elsewhere, as in
+  `NESCAFÉ® CAFÃ‰`.
 - Code is anything in backticks or a fence, an indented block, a line that begins with `$ `, a
   comment, PHP, a CDATA section, a highlighted example, or an element such as `<code>`, `<pre>`,
   `<kbd>` or `<script>`. In an HTML article, only the last five count. Damage in code isn't
@@ -34,15 +44,14 @@
   left alone, and flagged as `after_unclosed` if it shows damage.
 - A template's opening begins nothing in an escaped example or in another template either. A
   backslash in front doesn't stop it. In Markdown, a line with only `>` marks is blank.
-- A template's tag that's wholly inside an HTML tag, a link's target or front matter is judged as
-  part of that.
+- A template's tag that's wholly inside an HTML tag or a link's target is judged as part of that.
 - A fence, a backtick or a tag that's left open in a highlighted example ends with it, unless it
   comes before a second highlight opening in that example. After more than eight examples that each
   hide the next in this way, the rest is left alone, and flagged as `after_unclosed` if it shows
   damage.
-- On a site that runs no generator, a tag that's left open in a highlighted example runs on. Prose
-  that it would take in is left alone if it has an `=` or a code for a quotation mark, and flagged
-  as `after_unclosed` if it shows damage.
+- On a site that runs no generator, a tag that's left open in a highlighted example or in an HTML
+  page's front matter runs on. Prose that it would take in is left alone if it has an `=` or a code
+  for a quotation mark, and flagged as `after_unclosed` if it shows damage.
 - What's left open in a template's tag is read both ways, since a site may run no templates. Text
   that either reading takes for code or markup is left alone. What's code only once templates have
   run is flagged as `after_unclosed` if it shows damage.
@@ -80,15 +89,18 @@
   definition as before. Where each repair that's held back spoils another, more than seven times
   over, all of the article's repairs are held back.
 - Front matter is YAML between `---` and `---` or `...`, or TOML between two `+++`. After any blank
-  lines and comments, it begins with a setting.
-- A misread byte order mark is flagged as `would_be_markup` if it hides front matter, which is then
-  left alone, or code on the first line, or in Markdown, any other block but a paragraph or a `#`
-  heading.
+  lines and comments, it begins with a setting. No template, example or PHP begins in it.
+- Front matter that's hidden by a misread or escaped byte order mark is judged like any other. In
+  Markdown and plain text, prose that a fence or a backtick in it would take in is left alone, and
+  flagged as `after_unclosed` if it shows damage.
+- In Markdown and plain text, a misread byte order mark is also flagged as `would_be_markup` if it
+  hides code on the first line, or in Markdown, any other block but a paragraph or a `#` heading.
 - Before a heading, it's flagged only if the heading could change how the next line is read: where
   that line would become code, a definition or another block, or where a bracket, a tag or a code
   span runs on to it.
 - A page's encoding is older if its `<?xml ?>` line says so, or the first real `<meta>` that names
   one, wherever that is. Any name but one of UTF-8's counts, even one that browsers don't know.
+  Front matter is no part of the page, so it declares nothing and needn't be ASCII.
 - On an ASCII page in an older encoding, a repair that isn't ASCII is made word by word, or between
   a word's references, with as few layers undone as will show correctly. A word that would need a
   new reference, such as `caf\u00e9`, is flagged whole.

@@ -594,6 +594,11 @@ test "a code is repaired if it's for a space, or isn't all that an element holds
   expect outcome.findings is [Finding { outcome: :repaired(_), .. }]
 }
 
+test "a table cell or emphasis in Markdown's own notation isn't an element" {
+  article = each("| Copyright | &amp;copy; |", "It is **&amp;copy;** here")
+  expect repaired(:markdown, article) == article.replace("&amp;copy;", "©")
+}
+
 // Each has two readings that score about the same.
 table Doubt | text: Str {
   polish    | "Å›wiat"
