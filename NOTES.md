@@ -33,8 +33,8 @@ None.
   it's believed on any vowel or `d h l m n r s t z`. Elsewhere, the words are judged one by one.
 - It's a tie if the stretch also has that letter, as in `It‚Äôs Jo&atilde;o, JoÃ£o`. So is a word
   that would gain the letter where the stretch already has the accent, as in `ba&#803;n baÃ£n`.
-- A stretch is a tie if its chain would make a very odd character out of what reads well already, as
-  in `Fuß“ itâ€™s`, or would swallow a letter at a word's end that the stretch has elsewhere, as in
+- A stretch is a tie if its chain would make a word that reads well into a very odd one, as in
+  `Fuß“ itâ€™s`, or would swallow a letter at a word's end that the stretch has elsewhere, as in
   `NESCAFÉ® CAFÃ‰`.
 - Code is anything in backticks or a fence, an indented block, a line that begins with `$ `, a
   comment, PHP, a CDATA section, a highlighted example, or an element such as `<code>`, `<pre>`,

@@ -9,7 +9,7 @@ import ./repair { Repair }
 import ./search { Flag }
 import ./separate_accents { twin_of }
 
-// A character is glaring if it's this many times as odd as its clump.
+// A character in a word is glaring if it's this many times as odd as its clump.
 const glaring_ratio = 4
 
 // Returns none if all that the repair makes out of clumps fits.
@@ -44,7 +44,8 @@ fn rival_of(left: Char, character: Char, right: Char, page: CodePage, present: S
   if not is_alone or not unicode.is_printable(character) { return none }
   clump = page.decode("{character}")
   clump_score = oddness.score("{left}{clump}{right}")
-  is_glaring = oddness.score("{left}{character}{right}") >= clump_score * glaring_ratio
+  is_glaring = (unicode.is_letter(left) or unicode.is_letter(right))
+    and oddness.score("{left}{character}{right}") >= clump_score * glaring_ratio
 
   // As in NESCAFÉ®, the clump would be an ordinary end for a word.
   is_familiar = clump_score <= oddness.margin

@@ -43,6 +43,11 @@ test "a lone clump for a common character is enough" {
   expect repaired(:text, page.decode(text)) == text
 }
 
+test "an accent that's shown by itself is repaired along with its sentence" {
+  text = "It’s (\u{340}), isn’t it – très déjà…"
+  expect repaired(:text, CodePage.mac_roman.decode(text)) == text
+}
+
 test "a word in capitals that only looks like a clump isn't changed" {
   expect judge(:text, each("“AMANHÃ”", "«IRMÃ»", "«\u{a0}IRMÃ\u{a0}»")) is none
   expect flag(:text, "AMANHÃ…") == :tied(["AMANHÃ…", "AMANHÅ"])
