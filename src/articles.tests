@@ -163,7 +163,7 @@ test "a chain that suits one sentence doesn't destroy a letter in another" {
 test "a letter with a separate accent, escaped and read as Mac Roman, doesn't become two letters" {
   article = "Ask ba&#803;n. Ask baÃ£n."
   expect repaired(:text, article) == "Ask ba\u{323}n. Ask baÃ£n."
-  expect flags(:text, article) is [:tied(_)]
+  expect flags(:text, article) == [:tied(["baãn.", "ba\u{323}n."])]
 }
 
 test guess_format {

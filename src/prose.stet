@@ -21,7 +21,7 @@ data Context {
   is_about_escaping: Bool,
   lone_characters: Set<Char>,        // such as the last word of "Write &amp; for &."
   referenced_characters: Set<Char>,  // those that Markdown shows for a word such as &copy;
-  accent_twins: Set<Char>,           // letters whose clump may be one of the run's separate accents
+  accents: Set<Char>,                // the separate ones whose clump is also a letter's
   has_bare_single_quote: Bool,
   has_bare_double_quote: Bool,
 }
@@ -91,8 +91,13 @@ fn examine_words(syntax: Syntax, stretch: Str, offset: Size, context: Context) -
 
 fn judge_word(syntax: Syntax, word: Str, context: Context) -> Outcome? {
   outcome = try search.judge(syntax, word)
-  if outcome is :repaired(made) and context.speaks_against(made.before, made.after) {
+  :repaired(made) = outcome else return outcome
+  if context.speaks_against(made.before, made.after) {
     return :flagged(:tied([made.before, made.after]))
+  }
+
+  if context.with_accent(made.before, made.after) is some(rival) {
+    return :flagged(:tied([made.after, rival]))
   }
 
   outcome
@@ -109,7 +114,9 @@ fn context_of(syntax: Syntax, stretch: Str) -> Context {
     } else {
       Set()
     },
-    accent_twins: Set.of(escapes.unescape_fully(stretch).text.char_list().filter_map(twin_of)),
+    accents: Set.of(
+      escapes.unescape_fully(stretch).text.char_list().filter(it => twin_of(it) is not none)
+    ),
     has_bare_single_quote: seen.count("'") > seen.count(`\'`),
     has_bare_double_quote: seen.count(`"`) > seen.count(`\"`),
   }
@@ -121,7 +128,8 @@ fn Context.may_speak_against_a_word(self, made: Repair) -> Bool {
   var repaired_words = made.after.words()
   for before in made.before.words() {
     after = repaired_words.next() else return true
-    if before != after and @speaks_against(before, after) { return true }
+    if before == after { continue }
+    if @speaks_against(before, after) or @with_accent(before, after) is not none { return true }
   }
 
   repaired_words.next() is not none
@@ -133,17 +141,22 @@ fn Context.speaks_against(self, before: Str, after: Str) -> Bool {
     return true
   }
 
-  if @accent_twins.any(it => has_unescaped(after, it) and not has_unescaped(before, it)) {
-    return true
-  }
-
   // An escaper would have caught the other quotes too, so this may be the end of "C:\My Files\".
   (@has_bare_double_quote and before.contains(`\"`))
     or (@has_bare_single_quote and has_escaped_quotation_mark(before))
 }
 
-fn has_unescaped(word: Str, character: Char) -> Bool {
-  escapes.unescape_fully(word).text.contains("{character}")
+// Returns the word's other reading, if a letter that it gains may be one of the run's accents.
+fn Context.with_accent(self, before: Str, after: Str) -> Text? {
+  for accent in @accents {
+    letter = "{try twin_of(accent)}"
+    shown = escapes.unescape_fully(after).text
+    if shown.contains(letter) and not escapes.unescape_fully(before).text.contains(letter) {
+      return shown.replace(letter, "{accent}")
+    }
+  }
+
+  none
 }
 
 fn Context.may_show_code_for(self, character: Char, word: Str) -> Bool {
