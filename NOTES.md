@@ -1,14 +1,18 @@
 # Notes
 
 ## Open questions about the spec
-None.
+- Is the opening tag of a code element "in code", for `--fields`? It's taken to be, as it is without
+  the option, except for a `<textarea>`, whose `placeholder` is no example.
+- Should a field keep a `&quot;` that prose would turn into `"`? `alt="&quot;Q&amp;amp;A&quot;"` is
+  judged just as prose is, so its repair would end it early, and it's flagged `would_be_markup`.
 
 ## Rules that must always hold
 1. Applying the reported damage to a repaired stretch gives back the original exactly.
 2. A repair never turns visible text into an active tag. In Markdown, it doesn't make, break or
-   change a link in brackets or code either, whatever the line endings, and the only block that it
-   may bring back is a heading behind a misread byte order mark. Emphasis and strikethrough aren't
-   active tags: a repair never adds or drops a `*`, `_` or `~`, but they may then pair differently.
+   change a link in brackets or code either, whatever the line endings, apart from the text of a
+   link's title with `--fields`. The only block that it may bring back is a heading behind a misread
+   byte order mark. Emphasis and strikethrough aren't active tags: a repair never adds or drops a
+   `*`, `_` or `~`, but they may then pair differently.
 3. A stretch whose evidence is tied, or that has lost characters, stays as it is and is flagged.
 4. Code examples are left alone, even when their tags were escaped. A template's tags and
    highlighted examples come out byte for byte as they went in.
@@ -19,7 +23,14 @@ None.
    page that already has characters outside ASCII, or that declares no encoding.
 8. Where a paragraph has the same letter both escaped and misread, a repair never turns either into
    something else.
-9. Front matter comes out byte for byte as it went in, in every format.
+9. Front matter comes out byte for byte as it went in, in every format, apart from the text of its
+   fields with `--fields`.
+10. With `--fields`, a browser, renderer or site generator finds the same tags, attributes, link
+    targets and settings as before, and only the fields' text differs. Front matter that was valid
+    stays valid.
+11. Rules 1 and 2 hold for a field as it's written in the file, and rule 2 even when a generator
+    puts the field into a page unescaped. A repair never adds an escape or changes the quoting.
+12. Without `--fields`, no field is repaired or reported by itself.
 
 ## Other rules
 - A stretch is repaired completely or not at all.
@@ -119,3 +130,22 @@ None.
   are neither read nor copied. An article or a subfolder that can't be read or written doesn't stop
   the others.
 - `--out` and `--report` can't be the input or each other, or be inside or around either.
+
+### With `--fields`
+- A field's repairs are made together or not at all. If one would change how the field or anything
+  around it is read, each is flagged `would_be_markup`.
+- The markup on each side of a field is judged by itself, so a tag can get several `inside_markup`
+  flags.
+- A setting's name has to be in lower case, and may be quoted. Its value begins on the same line,
+  and has no anchor or YAML tag. In TOML, it's quoted, and comes before the first table.
+- Of two attributes with one name, only the first is a field. The `content` of a `<meta>` that also
+  has `http-equiv` isn't one, and nor is a value with PHP in it.
+- A value isn't a field if it's in code, or in some other part of a tag, either before or after a
+  site's templates have run.
+- A code example inside a field is left alone, as it is in prose. A repair that would change a tag
+  inside a field is flagged `would_be_markup`.
+- A field's own escape stays unless what it spells is damaged. In a double-quoted setting, `\'` and
+  `\/` count as its own, even where YAML or TOML has no such escape. A tie's readings are shown
+  without those escapes.
+- In Markdown, a field's repair is flagged `would_be_markup` if it would restore a `*`, `_`, `~` or
+  backtick, a `|` in a table, a mark that begins a line, or any punctuation beside brackets.
