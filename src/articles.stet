@@ -1,10 +1,12 @@
 // Repairs a whole article.
 import ./encodings { older_encoding }
 import ./escapes { decode_references, unescape_fully }
+import ./field_repair
+import ./fields { Field }
 import ./front_matter
 import ./layout
 import ./markdown_guard
-import ./pieces { Layout, Piece }
+import ./pieces { Layout, Piece, parts_outside }
 import ./prose { Finding }
 import ./rewrite { fits, marks, rewritten, tag_count, writes_ascii }
 import ./search { Flag }
@@ -21,7 +23,7 @@ pub table Format | syntax: Syntax {
 // The findings are in order, and their positions are in the original.
 pub data Repaired { text: Text, findings: List<Finding> }
 
-pub fn repair(format: Format, article: Str) -> Repaired {
+pub fn repair(format: Format, article: Str, with_fields: Bool = false) -> Repaired {
   // Nothing changes but the stretches that are reported as repaired.
   claim result.text.bytes == rewritten(article.bytes, result.findings)
   claim every finding in result.findings { fits(article.bytes, finding) }
@@ -68,11 +70,17 @@ pub fn repair(format: Format, article: Str) -> Repaired {
   }
 
   divided = layout.divide(format.syntax, article)
-  var findings = findings_in(format, article, divided)
+  found: List<Field> = if with_fields { fields.find(format.syntax, article, divided) } else { [] }
+  encoding = if format is :html { older_encoding(front_matter.page_after(article)) } else { none }
+  var findings = findings_around(found, format, article, divided)
+  if encoding is some(name) { findings = confined(findings, name) }
+  if with_fields {
+    in_fields = found.flat_map(it => field_repair.examine(it, article[it.start..it.end], encoding))
+    findings = (findings + in_fields).sorted_by(it => it.start)
+  }
+
   if format is not :html {
     findings = markdown_guard.hold_back(format.syntax, article, divided.pieces, findings)
-  } else if older_encoding(front_matter.page_after(article)) is some(encoding) {
-    findings = confined(findings, encoding)
   }
 
   Repaired { text: rewrite.apply(format.syntax, article, findings), findings }
@@ -84,10 +92,13 @@ spec fn keeps_out_of_code(finding: Finding, divided: Layout) -> Bool {
     and (finding.outcome is :flagged(_) or divided.is_only_prose(finding.start, finding.end))
 }
 
-fn findings_in(format: Format, article: Str, divided: Layout) -> List<Finding> {
+fn findings_around(found: [Field], format: Format, article: Str, divided: Layout) -> List<Finding> {
   claim every finding in result { keeps_out_of_code(finding, divided) }
 
-  divided.pieces.flat_map(piece => examine(format, piece, article[piece.start..piece.end]))
+  holes = found.map(it => Piece { start: it.start, end: it.end, kind: :markup })
+  divided.pieces.flat_map(piece => {
+    parts_outside(piece, holes).flat_map(it => examine(format, it, article[it.start..it.end]))
+  })
 }
 
 fn confined(findings: [Finding], encoding: Str) -> List<Finding> {

@@ -525,7 +525,8 @@ test "a code that's shown on purpose stays as it is and is flagged as a tie, in 
   outcome = repair(format, article)
   expect outcome.text == "It’s\n\n{paragraph}\n\ncafé"
 
-  [_, Finding { start, end, outcome: :flagged(flag) }, _] = outcome.findings else panic("no flag")
+  [_, Finding { start, end, outcome: :flagged(flag), .. }, _] =
+    outcome.findings else panic("no flag")
   expect article[start..end] == word
 
   // HTML can't hold the bare & that \u0026 would leave, so there's no second reading to tie with.

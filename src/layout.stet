@@ -94,7 +94,8 @@ fn doubt_attributes(edit pieces: [Piece], article: Str, unmasked: [Piece]) {
 
 fn quote_count(text: Str) -> Int { text.count(`"`) + text.count("'") }
 
-fn blocks_in(syntax: Syntax, article: Str, front: [Piece]) -> List<Piece> {
+// Reads the article as it is on a site that runs no templates.
+pub fn blocks_in(syntax: Syntax, article: Str, front: [Piece]) -> List<Piece> {
   top = front_matter.end_of(front)
   if syntax is :html {
     var blocks = html_layout.divide(article, top)
@@ -147,7 +148,7 @@ fn first_difference(a: [Place], b: [Place]) -> Size? {
 }
 
 // Replaces each of `marks` that's in one of the places by a character that means nothing.
-fn masked(article: Str, places: [Place], marks: AsciiSet) -> Text {
+pub fn masked(article: Str, places: [Place], marks: AsciiSet) -> Text {
   var bytes = copy article.bytes
   for place in places {
     for edit byte in bytes[place.start..place.end] {

@@ -12,6 +12,7 @@ data Options {
   out: cli.File?,     // write the repaired article or folder here
   report: cli.File?,  // also write the explanations here, as JSON
   format: Format?,    // read each article as this, whatever its name
+  fields: Bool,       // also repair titles, descriptions and alt text
   quiet: Bool,        // print the summary without the explanations
 }
 
@@ -20,6 +21,7 @@ Options is cli.Cli {
   out as "-o --out",
   report as "-r --report",
   format as "-f --format",
+  fields as "--fields",
   quiet as "-q --quiet"
 }
 
@@ -142,7 +144,7 @@ fn repair(
   write: fn(Str) fails io.Error,
 ) -> report.Article {
   format = options.format else articles.guess_format(name, original)
-  repaired = articles.repair(format, original)
+  repaired = articles.repair(format, original, options.fields)
   write(repaired.text)
   article = report.describe(name, format, original, repaired.findings)
   if not options.quiet {

@@ -182,3 +182,83 @@ test "an apostrophe that left only its â behind is flagged as lost" with scenar
     expect run_on(:text, "{good}Le dÃ©gÃ¢t du mÃ¢t.\n") == (0, "{good}Le dégât du mât.\n")
   })
 }
+
+test "--fields repairs attributes and descriptions" with scenarios {
+  with_tool(() => {
+    article = """
+      <meta name="description" content="Whatâ€™s new in the cafÃ©">
+      <meta content="Q&amp;amp;A" property="og:title">
+      <img src="a.png" ALT="Click &amp;quot;Save&amp;quot;" title='Don&amp;#39;t close'>
+      <input placeholder="Searchâ€¦" aria-label="It\\'s open">
+
+      """
+    result = run_command("--fields --format html", input: article)
+    expect result.exit_code == 0 and result.stderr.contains("(alt)")
+    expect result.stdout == """
+      <meta name="description" content="What’s new in the café">
+      <meta content="Q&amp;A" property="og:title">
+      <img src="a.png" ALT="Click &quot;Save&quot;" title='Don&#39;t close'>
+      <input placeholder="Search…" aria-label="It's open">
+
+      """
+  })
+}
+
+test "--fields leaves other attributes, templates and code alone" with scenarios {
+  with_tool(() => {
+    article = """
+      <a href="/cafÃ©" title="Itâ€™s open">Itâ€™s here</a>
+      <img alt=cafÃ©><img alt="\{\{ name }} cafÃ©">
+      <meta name="author" content="JosÃ©">
+      <code><img alt="cafÃ©"></code>
+
+      """
+    result = run_command("--fields --format html", input: article)
+    expect result.exit_code == 1 and result.stderr.contains("markup")
+    expect result.stdout == """
+      <a href="/cafÃ©" title="It’s open">It’s here</a>
+      <img alt=cafÃ©><img alt="\{\{ name }} cafÃ©">
+      <meta name="author" content="JosÃ©">
+      <code><img alt="cafÃ©"></code>
+
+      """
+  })
+}
+
+test "a loss or a tie in one field holds back no other" with scenarios {
+  with_tool(() => {
+    article = """
+      <img alt="caf\u{fffd} menu, itâ€™s new" title="Itâ€™s open">
+      <img alt="Å\u{203a}wiat" title="Q&amp;amp;A">
+
+      """
+    result = run_command("--fields --format html", input: article)
+    expect result.exit_code == 1 and result.stderr.contains("tied")
+    expect result.stdout == """
+      <img alt="caf\u{fffd} menu, itâ€™s new" title="It’s open">
+      <img alt="Å\u{203a}wiat" title="Q&amp;A">
+
+      """
+  })
+}
+
+test "a field on an ASCII page in an older encoding stays ASCII" with scenarios {
+  with_tool(() => {
+    article = """
+      <meta charset="iso-8859-1">
+      <img alt="caf&eacute; Q&amp;amp;A" title="It&acirc;&euro;&trade;s">
+
+      """
+    result = run_command("--fields --format html", input: article)
+    expect result.exit_code == 1 and result.stderr.contains("encoding")
+    expect result.stdout == """
+      <meta charset="iso-8859-1">
+      <img alt="caf&eacute; Q&amp;A" title="It&acirc;&euro;&trade;s">
+
+      """
+  })
+}
+
+test "--help gives --fields" with scenarios {
+  with_tool(() => { expect run_command("--help").stdout.contains("--fields") })
+}

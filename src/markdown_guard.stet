@@ -31,10 +31,10 @@ pub fn hold_back(
   for _ in 0..most_rounds {
     culprits = culprits_among(syntax, article, pieces, findings)
     if culprits.is_empty() { return findings }
-    for index in culprits { findings[index] = held(findings[index]) }
+    for index in culprits { findings[index] = findings[index].held() }
   }
 
-  findings.map(held)
+  findings.map(it => it.held())
 }
 
 pub spec fn is_same_or_held(finding: Finding, earlier: Finding) -> Bool {
@@ -43,11 +43,6 @@ pub spec fn is_same_or_held(finding: Finding, earlier: Finding) -> Bool {
       and finding.outcome is :flagged(:would_be_markup)
       and finding.start == earlier.start
       and finding.end == earlier.end)
-}
-
-fn held(finding: Finding) -> Finding {
-  if finding.outcome is :flagged(_) { return finding }
-  Finding { ..finding, outcome: :flagged(:would_be_markup) }
 }
 
 // Returns the positions, among `findings`, of the repairs that change the article's markup.

@@ -63,7 +63,7 @@ pub fn overlay(take pieces: List<Piece>, added: [Piece]) -> List<Piece> {
 }
 
 // Returns what's left of `piece` around `others`, which are in order.
-fn parts_outside(piece: Piece, others: [Piece]) -> List<Piece> {
+pub fn parts_outside(piece: Piece, others: [Piece]) -> List<Piece> {
   claim every part in result {
     part.kind == piece.kind and piece.contains(part.start, part.end)
   }

@@ -2,6 +2,7 @@
 // when someone has typed a new sentence into a damaged paragraph.
 import unicode
 import ./escapes
+import ./fields { Field }
 import ./repair { Repair }
 import ./search { Outcome }
 import ./separate_accents { twin_of }
@@ -9,7 +10,14 @@ import ./signs
 import ./syntax { Syntax }
 
 // What became of the stretch from byte `start` up to byte `end`.
-pub data Finding { start: Size, end: Size, outcome: Outcome } where start <= end
+pub data Finding { start: Size, end: Size, outcome: Outcome, field: Field? = none }
+  where start <= end
+
+// Turns a repair into a flag, since it isn't safe to make.
+pub fn Finding.held(self) -> Finding {
+  if @outcome is :flagged(_) { return self }
+  Finding { ..self, outcome: :flagged(:would_be_markup) }
+}
 
 const blanks = ascii_set(" \t\r\n")
 

@@ -16,6 +16,7 @@ pub data Stretch {
   line: Int,
   start: Size,  // in bytes, in the original
   end: Size,
+  field: Text? = none,
   original: Text,
   repaired: Text? = none,
   damage: List<Step>? = none,
@@ -62,6 +63,7 @@ fn line_breaks_in(text: Str) -> Int { text.count("\n") + text.count("\r") - text
 spec fn reports(stretch: Stretch, original: Str, finding: Finding) -> Bool {
   is_in_place = stretch.start == finding.start
     and stretch.end == finding.end
+    and stretch.field == finding.field?.name
     and finding.end <= original.size
     and stretch.original.bytes == original.bytes[finding.start..finding.end]
   is_in_place and match finding.outcome {
@@ -73,7 +75,8 @@ spec fn reports(stretch: Stretch, original: Str, finding: Finding) -> Bool {
 }
 
 fn stretch_of(finding: Finding, line: Int, original: Str) -> Stretch {
-  place = Stretch { line, start: finding.start, end: finding.end, original }
+  field = finding.field?.name
+  place = Stretch { line, start: finding.start, end: finding.end, field, original }
   match finding.outcome {
     :repaired(made) => Stretch { ..place, repaired: made.after, damage: made.chain.map(step_of) }
     :flagged(:tied(readings)) => Stretch { ..place, flag: :tied, readings }
@@ -123,10 +126,11 @@ pub fn Report.summary(self) -> Text {
 }
 
 pub fn Stretch.explanation(self, file: Str) -> Text {
+  field: Text = if @field is some(name) { " ({name})" } else { "" }
   verdict: Text = if @flag is some(reason) {
-    "left unchanged: {reason.explanation}"
+    "left unchanged{field}: {reason.explanation}"
   } else {
-    "repaired"
+    "repaired{field}"
   }
 
   // What follows an unclosed tag can be all the rest of the article.

@@ -60,3 +60,16 @@ test "each flag is reported under its own name" {
   )
   expect report_on(article).articles[0].stretches.map(it => it.flag?.name else "") == [name]
 }
+
+test "a stretch in a field has its own line and place, and the field's name" {
+  page = "<a\nTITLE='Itâ€™s'\nalt='don?t'>Ã©"
+  findings = articles.repair(:html, page, with_fields: true).findings
+  article = describe("a.html", :html, page, findings)
+  [title, alt, _] = article.stretches else panic("not three stretches")
+  expect title.explanation("a.html").starts_with("a.html:2: repaired (title)\n  was: Itâ€™s\n")
+  expect alt.explanation("a.html").starts_with("a.html:3: left unchanged (alt): characters were")
+
+  encoded = json.encode(Report { articles: [article] })
+  expect encoded.contains(`{"line":3,"start":28,"end":33,"field":"alt","original":"don?t",`)
+  expect encoded.count(`"field"`) == 2
+}

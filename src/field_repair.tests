@@ -1,0 +1,39 @@
+import ./articles { Format }
+
+// Returns the repaired article, and then each flag with the name of its field.
+fn summary(format: Format, article: Str) -> Text {
+  outcome = articles.repair(format, article, with_fields: true)
+  flags = outcome.findings.filter_map(finding => {
+    :flagged(flag) = finding.outcome else return none
+    " [{"{flag}".cut('(').0} {finding.field?.name else "-"}]"
+  })
+
+  outcome.text + flags.join("")
+}
+
+fn in_page(page: Str) -> Text { summary(:html, page) }
+
+test in_page {
+  `<a title="&amp;quot;A&amp;quot; &amp;lt;b&amp;gt;">` => `<a title="&quot;A&quot; &lt;b&gt;">`
+  `<a title="Q&amp;A, &quot;B&quot;">`                  => `<a title="Q&amp;A, &quot;B&quot;">`
+  `<a title="It\'s" alt='A \u0022b\u0022'>`             => `<a title="It's" alt='A "b"'>`
+  `<a title="Jos\u00e9 cafÃ©">`                         => `<a title="José café">`
+  `<a title="café-cafÃ©" alt="Ã©">`                     => `<a title="café-cafÃ©" alt="é"> [unexplained title]`
+  `<a title='It\u0027s' alt="Ã©">`                      => `<a title='It\u0027s' alt="é"> [would_be_markup title]`
+  `<a title="\u003cb\u003e">`                           => `<a title="\u003cb\u003e"> [would_be_markup title]`
+}
+
+test "damage in the rest of a tag is flagged, and holds back no field" {
+  expect in_page(`<a href="/Ã©" title="Ã©" id="a" alt="b" name="don?t">`)
+    == `<a href="/Ã©" title="é" id="a" alt="b" name="don?t"> [inside_markup -] [inside_markup -]`
+}
+
+test "a field stays whole if one word's repair would end it" {
+  tag = `<a title="Jos\u00e9 cafÃ© \u0022a\u0022">`
+  expect in_page(tag) == tag + " [would_be_markup title]".repeat(3)
+}
+
+test "on an ASCII page in an older encoding, a field keeps the references that it needs" {
+  expect in_page(`<meta charset=latin1><a title="&quot;Caf&eacute;&quot; Q&amp;amp;A">`)
+    == `<meta charset=latin1><a title="&quot;Caf&eacute;&quot; Q&amp;A">`
+}

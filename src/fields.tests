@@ -1,0 +1,47 @@
+import ./articles { Format }
+
+// Lists each field's name and text.
+fn found(format: Format, article: Str) -> Text {
+  find(format.syntax, article, layout.divide(format.syntax, article))
+    .map(it => "{it.name}={article[it.start..it.end]}")
+    .join("|")
+}
+
+fn in_tags(article: Str) -> Text { found(:html, article) }
+
+test in_tags {
+  `<img src="a" ALT="b" Title = 'c "d"'>`                            => `alt=b|title=c "d"`
+  `<input placeholder="a"aria-label="b" data-title="c"/>`            => "placeholder=a|aria-label=b"
+  `<img alt=a title=""></a title="b">`                               => ""
+  `<img alt="a" alt="b" src='title="c"'>`                            => "alt=a"
+  `<META CONTENT="a" NAME=Description>`                              => "description=a"
+  `<meta name="x" property="OG:title" content='a'>`                  => "og:title=a"
+  `<meta property="og:description" content="a">`                     => "og:description=a"
+  `<meta name="author" content="a"><p name=description content="b">` => ""
+  `<meta name=description http-equiv=refresh content="a">`           => ""
+  `<textarea placeholder="a"><b title="b"></textarea>`               => "placeholder=a"
+}
+
+test "there's no field in code, in an escaped example, or in a tag that never ends" {
+  article = each(
+    `<code title="a"><img alt="b"></code>`,
+    `<!-- <img alt="a"> -->`,
+    `&lt;tt&gt;<img alt="a">&lt;/tt&gt;`,
+    `{% highlight html %}<img alt="a">{% endhighlight %}`,
+    `<?php echo '> <img alt="a">' ?>`,
+    `<img alt="a"`,
+  )
+  expect in_tags(article) == ""
+}
+
+test "a value with a template's tag in it is no field, but the others in its tag are" {
+  template = each(`{{ a }}`, `{{ "a" | b }}`, `{% a %}`, `<%= a %>`, `{{ a alt="b" }}`)
+  attribute = each(`alt="x {template}"`.replace(`{template}`, template), template)
+  expect in_tags("<img {attribute} title=\"c\">") == "title=c"
+  expect in_tags(`<img alt="<?= $a ?>" title="c">`) == "title=c"
+}
+
+test "a value is no field if it's in another attribute until templates have run" {
+  expect in_tags(`<img {{ src=' }} alt="a" b'>`) == ""
+  expect in_tags(`{% highlight a %}<a href='{% endhighlight %}<img alt="a" b'>`) == ""
+}

@@ -1,0 +1,67 @@
+// Finds the fields among a tag's attributes.
+import html
+import html/scan { Attribute }
+import ./fields { Field }
+import ./markdown_spans { starts_tag }
+import ./pieces { Piece }
+import ./quoting { Quoting }
+
+const attribute_names: List<Text> = ["alt", "title", "placeholder", "aria-label"]
+const meta_names: List<Text> = ["description", "og:title", "og:description"]
+
+// A <textarea> is code, but the placeholder in its opening tag is no example.
+pub fn begins_with_tag(article: Str, piece: Piece) -> Bool {
+  (piece.kind is :markup and starts_tag(article, piece.start))
+    or (piece.kind is :code and article.bytes[piece.start..].starts_with_no_case_ascii("<textarea"))
+}
+
+pub fn fields_in(article: Str, piece: Piece) -> List<Field> {
+  tag = article[piece.start..piece.end]
+  attributes = attributes_of(article, piece)
+  attributes.filter_map(attribute => {
+    Field {
+      start: piece.start + attribute.value_start,
+      end: piece.start + attribute.value_end,
+      name: try field_name(tag, attribute),
+      quoting: try quoting_of(tag, attribute),
+    }
+  })
+}
+
+// Returns where the value of each quoted attribute starts and ends.
+pub fn quoted_values(article: Str, piece: Piece) -> List<(Int, Int)> {
+  attributes_of(article, piece)
+    .filter(it => quoting_of(article[piece.start..piece.end], it) is not none)
+    .map(it => (piece.start + it.value_start, piece.start + it.value_end))
+}
+
+// Their places count from the start of the piece. An end tag has none.
+fn attributes_of(article: Str, piece: Piece) -> List<Attribute> {
+  tag = article.bytes[piece.start..piece.end]
+  if not begins_with_tag(article, piece) or scan.markup_at(tag, 0) is not :start_tag { return [] }
+  var attributes = List<Attribute>()
+  if scan.tag(tag, 1, edit attributes) is none { [] } else { attributes }
+}
+
+fn quoting_of(tag: Str, attribute: Attribute) -> Quoting? {
+  if attribute.value_start == attribute.value_end { return none }
+  match tag[attribute.value_start - 1] {
+    '"' => :double_attribute
+    '\'' => :single_attribute
+    else => none
+  }
+}
+
+fn field_name(tag: Str, attribute: Attribute) -> Text? {
+  name = tag[attribute.name_start..attribute.name_end].lower_ascii()
+  if attribute_names.has(name) { name } else if name == "content" { meta_name(tag) } else { none }
+}
+
+// With http-equiv, the content may also give the page's encoding, or an address to go on to.
+fn meta_name(text: Str) -> Text? {
+  some(:start(tag)) = html.tokenizer(text).first() else return none
+  if tag.name != "meta" or tag.get("http-equiv") is not none { return none }
+  [tag.get("name"), tag.get("property")]
+    .filter_map(name => (try name).lower_ascii())
+    .first_where(name => meta_names.has(name))
+}
