@@ -75,7 +75,10 @@ pub fn repair(format: Format, article: Str, with_fields: Bool = false) -> Repair
   var findings = findings_around(found, format, article, divided)
   if encoding is some(name) { findings = confined(findings, name) }
   if with_fields {
-    in_fields = found.flat_map(it => field_repair.examine(it, article[it.start..it.end], encoding))
+    in_fields = found.flat_map(field => {
+      field_repair.examine(format.syntax, field, article[field.start..field.end], encoding)
+    })
+
     findings = (findings + in_fields).sorted_by(it => it.start)
   }
 
@@ -116,7 +119,7 @@ spec fn is_part_of(part: Finding, whole: Finding) -> Bool {
     and (part.outcome is :flagged(_) or whole.outcome is :repaired(_))
 }
 
-fn examine(format: Format, piece: Piece, text: Str) -> List<Finding> {
+pub fn examine(format: Format, piece: Piece, text: Str) -> List<Finding> {
   require text.size == piece.end - piece.start
   claim every finding in result {
     piece.contains(finding.start, finding.end)

@@ -1,23 +1,46 @@
 // Judges a field's text as prose in HTML, and holds back repairs that the field has no room for.
+import ./articles
+import ./escaped_code
+import ./field_guard
 import ./fields { Field }
+import ./html_layout
+import ./markdown_spans { protected_spans }
+import ./pieces { Piece, overlay }
 import ./prose { Finding }
 import ./rewrite
+import ./syntax { Syntax }
 import ./within_ascii
 
-// `encoding` is that of an ASCII page in an older one.
-pub fn examine(field: Field, written: Str, encoding: Text?) -> List<Finding> {
-  findings_in(field, written, encoding).map(it => {
-    Finding { ..it, start: field.start + it.start, end: field.start + it.end, field }
-  })
+// `syntax` is the article's, and `encoding` is that of an ASCII page in an older one.
+pub fn examine(syntax: Syntax, field: Field, written: Str, encoding: Text?) -> List<Finding> {
+  findings_in(syntax, field, written, encoding)
+    .map(it => Finding { ..it, start: field.start + it.start, end: field.start + it.end, field })
 }
 
 // The places count from the start of the field.
-fn findings_in(field: Field, written: Str, encoding: Text?) -> List<Finding> {
-  var findings = prose.examine(:html, written, 0)
-  if encoding is some(name) {
-    findings = findings.flat_map(it => within_ascii.confine(it, name))
+fn findings_in(syntax: Syntax, field: Field, written: Str, encoding: Text?) -> List<Finding> {
+  findings = judge(syntax, written, encoding)
+  if findings.all(it => it.outcome is :flagged(_)) { return findings }
+  repaired = rewrite.apply(:html, written, findings)
+  if field_guard.allows(field, written, repaired) {
+    findings
+  } else {
+    findings.map(it => it.held())
   }
+}
 
-  if field.quoting.can_hold(rewrite.apply(:html, written, findings)) { return findings }
-  findings.map(it => it.held())
+fn judge(syntax: Syntax, value: Str, encoding: Text?) -> List<Finding> {
+  findings = pieces_in(syntax, value)
+    .flat_map(piece => articles.examine(:html, piece, value[piece.start..piece.end]))
+  name = encoding else return findings
+  findings.flat_map(it => within_ascii.confine(it, name))
+}
+
+// A description may quote some code, which is left alone there as anywhere else.
+fn pieces_in(syntax: Syntax, value: Str) -> List<Piece> {
+  spans = if syntax is :html { html_layout.divide(value) } else { protected_spans(:text, value) }
+  whole = Piece { start: 0, end: value.size, kind: :prose(:html) }
+  pieces = overlay([whole], spans.filter(it => it.kind is :code))
+  examples = escaped_code.examples_among(escaped_code.elements_in(value), pieces)
+  escaped_code.set_apart(examples, pieces)
 }

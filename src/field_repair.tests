@@ -37,3 +37,24 @@ test "on an ASCII page in an older encoding, a field keeps the references that i
   expect in_page(`<meta charset=latin1><a title="&quot;Caf&eacute;&quot; Q&amp;amp;A">`)
     == `<meta charset=latin1><a title="&quot;Caf&eacute;&quot; Q&amp;A">`
 }
+
+test "a code example in a field is left alone, and the prose around it is repaired" {
+  expect in_page(`<a title="Ã© <code>it\'s</code> Ã©">`) == `<a title="é <code>it\'s</code> é">`
+  expect in_page(`<a title="Ã© &lt;tt&gt;it\'s&lt;/tt&gt;">`)
+    == `<a title="é &lt;tt&gt;it\'s&lt;/tt&gt;"> [inside_escaped_code title]`
+}
+
+test "a repair can't change a tag in a field, which a generator may put into a page" {
+  tag = each(
+    `<a title="<b c='d \u0027 onclick=\u0027e' f>">`,
+    `<a title="<b c='d \u0027 onclick=e">`,
+    `<a title="<b \u006fnclick=d">`,
+    `<a title="<b href='x /Ã© ' c>">`,
+  )
+  expect in_page(tag).starts_with("{tag} [would_be_markup title]")
+}
+
+test "the words beside a tag in a field are repaired" {
+  expect in_page(`<a title="Use <b> if it\'s Ã©">`) == `<a title="Use <b> if it's é">`
+  expect in_page(`<a title="x<y isnâ€™t">`) == `<a title="x<y isn’t">`
+}
