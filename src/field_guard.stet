@@ -2,9 +2,17 @@
 // read differently.
 import ./fields { Field }
 import ./html_layout
+import ./markdown_lines { line_breaks }
+import ./syntax { Syntax }
+
+const span_marks = ascii_set("*_~`")
+const brackets = ascii_set("[]<")
+const block_marks = ascii_set_where(c => not c.is_letter() and c is not '&' | '\\' | '\'' | '"')
 
 pub fn allows(field: Field, before: Str, after: Str) -> Bool {
-  field.quoting.can_hold(after) and tags_in(after) == tags_in(before)
+  field.quoting.can_hold(after)
+    and tags_in(after) == tags_in(before)
+    and (field.surroundings is :plain or is_same_markdown(field, before, after))
 }
 
 // A generator may put the text into a page unescaped. What follows a tag that's left open may be
@@ -13,4 +21,31 @@ fn tags_in(value: Str) -> List<List<u8>> {
   html_layout.divide(value).filter(it => it.kind is not :prose(_)).map(piece => {
     value.bytes[piece.start..piece.end].filter(byte => piece.kind is not :unclosed or byte < 128)
   })
+}
+
+// A renderer finds blocks and cells before it looks for a tag or a link. It may also take either
+// for text, where the layout doesn't.
+fn is_same_markdown(field: Field, before: Str, after: Str) -> Bool {
+  has_brackets = before.find_in(brackets) is not none
+  marks_in(field, has_brackets, after) == marks_in(field, has_brackets, before)
+    and line_starts(after) == line_starts(before)
+}
+
+// Lists the marks that could mean something, and whether each has a backslash to escape it.
+fn marks_in(field: Field, has_brackets: Bool, text: [u8]) -> List<(u8, Bool)> {
+  var marks = List<(u8, Bool)>(), is_escaped = false
+  for byte in text {
+    is_live = span_marks.has(byte)
+      or line_breaks.has(byte)
+      or (byte == '|' and field.surroundings is :markdown_table)
+      or (has_brackets and Syntax.markdown.is_mark(byte))
+    if is_live { marks.push((byte, is_escaped)) }
+    is_escaped = byte == '\\' and not is_escaped
+  }
+
+  marks
+}
+
+fn line_starts(text: Str) -> List<Str> {
+  text.split_in(line_breaks).map(line => line[..line.bytes.skip(0, block_marks)])[1..]
 }

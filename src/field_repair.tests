@@ -58,3 +58,31 @@ test "the words beside a tag in a field are repaired" {
   expect in_page(`<a title="Use <b> if it\'s Ã©">`) == `<a title="Use <b> if it's é">`
   expect in_page(`<a title="x<y isnâ€™t">`) == `<a title="x<y isn’t">`
 }
+
+fn in_markdown(article: Str) -> Text { summary(:markdown, article) }
+
+test "in Markdown, a field is repaired as it is in a page" {
+  expect in_markdown(`Ã© <b title="Q&amp;amp;A &#124; 1&#45;2&#33; it\'s">&#33; Ã©`)
+    == `é <b title="Q&amp;A | 1-2! it's">&#33; é`
+  expect in_markdown("<b title='Ã© `a\\\"b` Ã©\nÃ©'>") == "<b title='é `a\\\"b` é\né'>"
+}
+
+test "a field's repair can't make a cell, a block, a link, code or emphasis in Markdown" {
+  article = each(
+    "a | b\n--|--\n<b title='c\\u007cd'> | e",
+    "> a | b\n> :-|--\n> <b title=\"c\\\\|d\\'s\"> | e",
+    "a <b title='c\n\\u002d d'>",
+    "a <b title='c\n\\u0023 d'>",
+    "a <b title='c\n\\u0031. d'>",
+    "a <b title='c\n\\u0020\nd'>",
+    "` <b title='\\u0060'>",
+    "a <b @c title='\\u002ad\\u002a'>",
+    "a <b @c title='\\u0021[d](e)'>",
+  )
+  expect in_markdown(article) == "{article} [would_be_markup title]"
+}
+
+test "a field stays whole if one word's repair would change a link" {
+  article = `a <b @c title="Jos\u00e9 [d](/cafÃ©)">`
+  expect in_markdown(article) == article + " [would_be_markup title]".repeat(2)
+}

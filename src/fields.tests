@@ -45,3 +45,18 @@ test "a value is no field if it's in another attribute until templates have run"
   expect in_tags(`<img {{ src=' }} alt="a" b'>`) == ""
   expect in_tags(`{% highlight a %}<a href='{% endhighlight %}<img alt="a" b'>`) == ""
 }
+
+fn in_markdown(article: Str) -> Text { found(:markdown, article) }
+
+test in_markdown {
+  `a <b title="c">d</b>`                     => "title=c"
+  "<div>\n<img\n- alt='a'>"                  => "alt=a"
+  "> <img src=a\n> alt='b'\n> title='c'>"    => "alt=b|title=c"
+  "`<img alt='a'>`\n\n    <img alt='b'>"     => ""
+  "```\n<img alt='a'>\n```\n$ <img alt='b'>" => ""
+  "\{\{ ` }} <img alt='a'> `"                => ""
+  "\{\{ ` }} ` <img alt='a'> `"              => ""
+  "&lt;tt&gt;`&lt;/tt&gt; <img alt='a'> `"   => ""
+}
+
+test "a tag in plain text has no fields" { expect found(:text, `<img alt="a">`) == "" }

@@ -75,9 +75,12 @@ pub fn culprits_among(
   }
 
   places = findings.map(it => Place { start: it.start, end: it.end })
-  (touching(places, in_original) + touching(places_once_repaired(findings), in_repaired)).filter(
-    index => findings[index].outcome is :repaired(_)
-  )
+  touched = touching(places, in_original) + touching(places_once_repaired(findings), in_repaired)
+  culprits = touched.filter(index => findings[index].outcome is :repaired(_))
+
+  // A field's repairs are made together or not at all.
+  fields = culprits.filter_map(index => findings[index].field?.place())
+  culprits + touching(places, Set.of(fields).keys())
 }
 
 // A renderer skips a byte order mark, but not a misread one. So restoring it can turn the first

@@ -14,13 +14,17 @@ pub fn apply(syntax: Syntax, article: Str, findings: [Finding]) -> Text {
   // No tag is gained or lost, even where a repair meets the text beside it.
   claim tag_count(result.bytes) == tag_count(article.bytes)
 
-  claim marks(syntax, result.bytes) == marks(syntax, article.bytes)
+  // A field is judged as HTML, so in Markdown its repair may restore a comma or a dash.
+  claim marks(kept_syntax(syntax, findings), result.bytes)
+    == marks(kept_syntax(syntax, findings), article.bytes)
+  claim every finding in findings { keeps_marks(syntax, finding) }
 
   // Only a repair can bring in a character that's outside ASCII.
   claim if article.bytes.is_ascii() and findings.all(it => writes_ascii(it)) {
     result.bytes.is_ascii()
   }
 
+  kept = kept_syntax(syntax, findings)
   var output = "", done = 0
   for index, finding in findings {
     invariant done == end_of(findings[..index]) and done <= article.size
@@ -31,22 +35,27 @@ pub fn apply(syntax: Syntax, article: Str, findings: [Finding]) -> Text {
 
     // The output so far has the tags of the input so far, and both or neither end with a <.
     invariant has_same_tags(output.bytes, article.bytes[..done])
-    invariant marks(syntax, output.bytes) == marks(syntax, article.bytes[..done])
+    invariant marks(kept, output.bytes) == marks(kept, article.bytes[..done])
 
     gap = article[done..finding.start]
     stretch = article[finding.start..finding.end]
     proof both_gain(output.bytes, article.bytes[..done], gap.bytes)
     prove article.bytes[..done] + gap.bytes == article.bytes[..finding.start]
     prove article.bytes[..finding.start] + stretch.bytes == article.bytes[..finding.end]
-    proof marks_add_up(syntax, article.bytes[..finding.start], stretch.bytes)
+    proof marks_add_up(kept, article.bytes[..finding.start], stretch.bytes)
     output.add(gap)
-    prove marks(syntax, output.bytes) == marks(syntax, article.bytes[..finding.start])
+    prove marks(kept, output.bytes) == marks(kept, article.bytes[..finding.start])
     match finding.outcome {
       :repaired(made) => {
         if made.before != stretch { panic("a repair is of some other text") }
         if output.bytes.last() == '<' { panic("a stretch begins inside a tag") }
-        if marks_in(syntax, made.after) != marks_in(syntax, stretch) {
+        if marks_in(kept, made.after) != marks_in(kept, stretch) {
           panic("a repair changes markup")
+        }
+
+        is_prose = finding.field is none and kept != syntax
+        if is_prose and marks_in(syntax, made.after) != marks_in(syntax, stretch) {
+          panic("a repair of prose changes Markdown")
         }
 
         proof inert_adds_nothing(output.bytes, made.after.bytes)
@@ -62,6 +71,20 @@ pub fn apply(syntax: Syntax, article: Str, findings: [Finding]) -> Text {
   proof both_gain(output.bytes, article.bytes[..done], article.bytes[done..])
   output.add(article[done..])
   output
+}
+
+// Returns the syntax whose marks stay the same throughout the article.
+pub fn kept_syntax(syntax: Syntax, findings: [Finding]) -> Syntax {
+  if syntax.is_markdown and findings.any(it => it.field is not none) { :html } else { syntax }
+}
+
+// Outside the fields, a repair keeps all the marks of the article's own syntax.
+pub spec fn keeps_marks(syntax: Syntax, finding: Finding) -> Bool {
+  match finding.outcome {
+    :repaired(made) => finding.field is not none
+      or marks(syntax, made.after.bytes) == marks(syntax, made.before.bytes)
+    :flagged(_) => true
+  }
 }
 
 fn marks_in(syntax: Syntax, text: [u8]) -> List<u8> {

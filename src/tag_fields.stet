@@ -37,9 +37,16 @@ pub fn quoted_values(article: Str, piece: Piece) -> List<(Int, Int)> {
 
 // Their places count from the start of the piece. An end tag has none.
 fn attributes_of(article: Str, piece: Piece) -> List<Attribute> {
-  tag = article.bytes[piece.start..piece.end]
-  if not begins_with_tag(article, piece) or scan.markup_at(tag, 0) is not :start_tag { return [] }
-  var attributes = List<Attribute>()
+  if not begins_with_tag(article, piece) or not article[piece.start + 1].is_letter() { return [] }
+  var tag = copy article.bytes[piece.start..piece.end], attributes = List<Attribute>()
+
+  // The tag ends with its piece, so an earlier > is in a value or in the margin of a quotation.
+  if piece.kind is :markup {
+    for edit byte in tag[..tag.size - 1] {
+      if byte == '>' { byte = ' ' }
+    }
+  }
+
   if scan.tag(tag, 1, edit attributes) is none { [] } else { attributes }
 }
 
