@@ -11,15 +11,27 @@ const block_marks = ascii_set_where(c => not c.is_letter() and c is not '&' | '\
 
 pub fn allows(field: Field, before: Str, after: Str) -> Bool {
   field.quoting.can_hold(after)
+    and unwritable(field, after) == unwritable(field, before)
     and tags_in(after) == tags_in(before)
-    and (field.surroundings is :plain or is_same_markdown(field, before, after))
+    and match field.surroundings {
+      :plain => true
+      :markdown | :markdown_table => is_same_markdown(field, before, after)
+      :open_tag => ascii_in(after) == ascii_in(before)
+    }
 }
+
+fn unwritable(field: Field, text: Str) -> List<Char> {
+  text.char_list().filter(it => not field.quoting.may_write(it))
+}
+
+fn ascii_in(text: [u8]) -> List<u8> { text.filter(byte => byte < 128) }
 
 // A generator may put the text into a page unescaped. What follows a tag that's left open may be
 // prose, so only its ASCII characters have to stay.
 fn tags_in(value: Str) -> List<List<u8>> {
   html_layout.divide(value).filter(it => it.kind is not :prose(_)).map(piece => {
-    value.bytes[piece.start..piece.end].filter(byte => piece.kind is not :unclosed or byte < 128)
+    text = value.bytes[piece.start..piece.end]
+    if piece.kind is :unclosed { ascii_in(text) } else { copy text }
   })
 }
 

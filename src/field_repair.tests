@@ -86,3 +86,34 @@ test "a field stays whole if one word's repair would change a link" {
   article = `a <b @c title="Jos\u00e9 [d](/cafÃ©)">`
   expect in_markdown(article) == article + " [would_be_markup title]".repeat(2)
 }
+
+// Returns what becomes of a title's value, which is the same in every format.
+fn in_yaml(value: Str) -> Text {
+  outcomes = Format.all.map(format => summary(format, "---\ntitle: {value}\n---\n"))
+  expect outcomes.all(it => it == outcomes[0])
+  outcomes[0].trim_prefix("---\ntitle: ").replace("\n---\n", "")
+}
+
+test in_yaml {
+  `It\'s Q&amp;amp;A&#33; # ok` => "It's Q&amp;A! # ok"
+  `Say \"hi\"`                  => `Say "hi"`
+  "Ã© # Ã©"                     => "é # Ã© [inside_markup -]"
+  "Don?t"                       => "Don?t [lost title]"
+}
+
+test "a plain setting stays if it would be cut short, invalid or no longer text" {
+  value = each(`a \u0023b`, `a\u003a`, `a\u0020`, `\u0026amp;`, `\u00312`, `tru\u0065`, "aâ€¨b’s")
+    .replace("’", "â€™")
+  expect in_yaml(value) == "{value} [would_be_markup title]"
+}
+
+test "in a tag that began in front matter, a repair changes no ASCII" {
+  front = "---\na: <b c='\ntitle: It\\'s\nsummary: Ã©\n---\n"
+  expect in_page("{front}<i title=\"it\\'s\">'>")
+    == "{front.replace("Ã©", "é")}<i title=\"it\\'s\">'>" + " [would_be_markup title]".repeat(2)
+}
+
+test "on an ASCII page in an older encoding, a setting's repairs are ASCII too" {
+  page = "---\ntitle: Café Q&amp;amp;A\nsummary: Ã©\n---\n<meta charset=latin1>"
+  expect in_page(page) == page.replace("&amp;amp;", "&amp;") + " [page_encoding summary]"
+}

@@ -1,12 +1,15 @@
 // Finds the titles, descriptions and alt text that --fields repairs.
 import ./embedded_code
 import ./front_matter
+import ./html_layout
 import ./layout
+import ./markdown_lines { line_end }
 import ./markdown_tables
 import ./pieces { Layout, Piece, Place, overlapping }
 import ./quoting { Quoting }
 import ./syntax { Syntax }
 import ./tag_fields
+import ./yaml
 
 // A field's text is from byte `start` up to byte `end`, without any quotation marks.
 pub data Field {
@@ -20,34 +23,64 @@ pub data Field {
 pub fn Field.place(self) -> Place { Place { start: @start, end: @end } }
 
 // What else may read a field's text, and so which characters can mean something in it.
-pub type Surroundings = plain | markdown | markdown_table
+pub type Surroundings =
+  | plain
+  | markdown
+  | markdown_table
+  | open_tag  // one that began in front matter, on a site that runs no generator
 
+const setting_names: List<Text> = ["title", "description", "summary"]
 const printable = ascii_set_where(c => 32 <= c < 127)
 
-// Returns the fields in order. A site may or may not run templates, so each has to be safe to
-// change either way.
+// Returns the fields in order.
 pub fn find(syntax: Syntax, article: Str, divided: Layout) -> List<Field> {
+  front = front_matter.pieces_in(article)
+  top = front_matter.end_of(front)
+  open_tags = html_layout.tags_before(if syntax is :html { article } else { article[..top] }, top)
+  tables: List<Piece> = if syntax.is_markdown { markdown_tables.blocks_in(article) } else { [] }
+  (in_front_matter(article, front) + in_body(syntax, article, front, divided)).map(field => Field {
+    ..field,
+    surroundings: surroundings_of(syntax, field, open_tags, tables),
+  })
+}
+
+fn surroundings_of(syntax: Syntax, field: Field, tags: [Piece], tables: [Piece]) -> Surroundings {
+  if overlapping(tags, field.start, field.end).any(it => it.start < field.start) {
+    return :open_tag
+  }
+
+  if not syntax.is_markdown { return :plain }
+  if overlapping(tables, field.start, field.end).is_empty() { :markdown } else { :markdown_table }
+}
+
+// Front matter that's hidden has a piece for its mark too.
+fn in_front_matter(article: Str, front: [Piece]) -> List<Field> {
+  [piece] = front else return []
+  if article[piece.start] != '-' { return [] }
+  yaml.settings_in(article[..piece.end], line_end(article, piece.start)).filter(field => {
+    text = article[field.start..field.end]
+    whole = Piece { start: 0, end: text.size, kind: :markup }
+    setting_names.has(field.name)
+      and field.quoting.can_hold(text)
+      and templates_in(:html, text, 0, [whole]).is_empty()
+  })
+}
+
+// A site may or may not run templates, so each field has to be safe to change either way.
+fn in_body(syntax: Syntax, article: Str, front: [Piece], divided: Layout) -> List<Field> {
   if syntax is :text { return [] }
 
-  front = front_matter.pieces_in(article)
   written = layout.blocks_in(syntax, article, front)
   templates = templates_in(syntax, article, front_matter.end_of(front), written)
   places = templates.map(it => Place { start: it.start, end: it.end })
   templated = layout.masked(article, places, printable)
   blocks = layout.blocks_in(syntax, templated, front)
   values = Set.of(written.flat_map(piece => tag_fields.quoted_values(article, piece)))
-  found = blocks.flat_map(piece => tag_fields.fields_in(templated, piece)).filter(field => {
+  blocks.flat_map(piece => tag_fields.fields_in(templated, piece)).filter(field => {
     overlapping(templates, field.start, field.end).is_empty()
       and is_outside_code(article, field, divided.pieces)
       and is_outside_code(article, field, written)
       and (values.has((field.start, field.end)) or is_outside_tags(article, field, written))
-  })
-
-  if not syntax.is_markdown { return found }
-  tables = markdown_tables.blocks_in(article)
-  found.map(field => {
-    is_in_table = not overlapping(tables, field.start, field.end).is_empty()
-    Field { ..field, surroundings: if is_in_table { :markdown_table } else { :markdown } }
   })
 }
 

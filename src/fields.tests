@@ -60,3 +60,15 @@ test in_markdown {
 }
 
 test "a tag in plain text has no fields" { expect found(:text, `<img alt="a">`) == "" }
+
+test "front matter has the same fields in every format, unless it's hidden" {
+  front = "---\ntitle: a\nTitle: b\nname: c\nsummary: d\ndescription: e\n---\ntitle: f"
+  format = each(Format.all)
+  expect found(format, each("", "\u{feff}") + front) == "title=a|summary=d|description=e"
+  expect found(format, "ï»¿{front}") == ""
+}
+
+test "a setting is no field if it isn't text, or has a template's tag in it" {
+  value = each("12", "[a]", "*a", "|", "&amp;quot;a", `a {{ b }}`, `a {% b %}`, "<%= a %>")
+  expect found(each(Format.all), "---\ntitle: {value}\n---\n") == ""
+}

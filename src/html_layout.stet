@@ -38,6 +38,20 @@ pub fn tag_across(article: Str, at: Size) -> Piece? {
   none
 }
 
+// Returns the tags that a browser would find to begin before `at`. The last may never end.
+pub fn tags_before(article: Str, at: Size) -> List<Piece> {
+  var tags = List<Piece>(), tokens = html.tokenizer(article)
+  while tokens.position < at {
+    start = tokens.position
+    token = tokens.next() else return tags + [Piece { start, end: article.size, kind: :unclosed }]
+    if token is :start(_) {
+      tags.push(Piece { start, end: tokens.position, kind: :markup })
+    }
+  }
+
+  tags
+}
+
 // Returns the tag, the comment or the whole code element that begins at `start`.
 pub fn markup_at(text: Str, start: Size) -> Piece {
   // The tokenizer drops this, and would return the token after it.

@@ -262,3 +262,28 @@ test "a field on an ASCII page in an older encoding stays ASCII" with scenarios 
 test "--help gives --fields" with scenarios {
   with_tool(() => { expect run_command("--help").stdout.contains("--fields") })
 }
+
+test "a field stays if its repair would end it, or change what kind of value it is" with scenarios {
+  with_tool(() => {
+    article = """
+      ---
+      title: \\"Save\\" button
+      description: Step 1\\u003a open
+      summary: Itâ€™s open
+      ---
+      <img alt="Say \\u0022hi\\u0022" title="Use &amp;lt;b&amp;gt; here">
+
+      """
+    result = run_command("--fields --format html", input: article)
+    expect result.exit_code == 1 and result.stderr.contains("markup")
+    expect result.stdout == """
+      ---
+      title: \\"Save\\" button
+      description: Step 1\\u003a open
+      summary: It’s open
+      ---
+      <img alt="Say \\u0022hi\\u0022" title="Use &lt;b&gt; here">
+
+      """
+  })
+}

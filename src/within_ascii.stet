@@ -68,8 +68,8 @@ fn repair_whole(chain: [Layer], meant: Str, start: Size) -> List<Finding>? {
     before = damaged
   }
 
-  if not after.bytes.is_ascii() { return none }
   if undone.is_empty() { return [] }
+  if not after.bytes.is_ascii() { return none }
   made = try repair.check(:html, before, after, undone)
   [Finding { start, end: start + before.size, outcome: :repaired(made) }]
 }
