@@ -37,6 +37,17 @@ data Landmark { at: Size, in_original: Size }
 
 pub type Unescaped { pub readonly text: Text, landmarks: List<Landmark> }
 
+// Like `decode`, but remembers where each character came from.
+pub fn unescape(original: Str, escapes: [Escape]) -> Unescaped {
+  var landmarks = List<Landmark>(), removed = 0
+  for escape in escapes {
+    removed += escape.end - escape.start - escape.character.utf8_size()
+    landmarks.push(Landmark { at: escape.end - removed, in_original: escape.end })
+  }
+
+  Unescaped { text: decode(original, escapes), landmarks }
+}
+
 const escape_marks = ascii_set(`;\`)
 
 // Takes off every layer of escapes, with or without evidence, to see what may be under them.

@@ -10,9 +10,10 @@ const brackets = ascii_set("[]<")
 const block_marks = ascii_set_where(c => not c.is_letter() and c is not '&' | '\\' | '\'' | '"')
 
 pub fn allows(field: Field, before: Str, after: Str) -> Bool {
-  field.quoting.can_hold(after)
-    and unwritable(field, after) == unwritable(field, before)
-    and tags_in(after) == tags_in(before)
+  old_value = field.quoting.value_of(before) else return false
+  new_value = field.quoting.value_of(after) else return false
+  unwritable(field, after) == unwritable(field, before)
+    and tags_in(new_value) == tags_in(old_value)
     and match field.surroundings {
       :plain => true
       :markdown | :markdown_table => is_same_markdown(field, before, after)

@@ -5,6 +5,7 @@ import ./field_guard
 import ./fields { Field }
 import ./html_layout
 import ./markdown_spans { protected_spans }
+import ./own_escapes
 import ./pieces { Piece, overlay }
 import ./prose { Finding }
 import ./rewrite
@@ -19,14 +20,17 @@ pub fn examine(syntax: Syntax, field: Field, written: Str, encoding: Text?) -> L
 
 // The places count from the start of the field.
 fn findings_in(syntax: Syntax, field: Field, written: Str, encoding: Text?) -> List<Finding> {
-  findings = judge(syntax, written, encoding)
-  if findings.all(it => it.outcome is :flagged(_)) { return findings }
-  repaired = rewrite.apply(:html, written, findings)
-  if field_guard.allows(field, written, repaired) {
-    findings
-  } else {
-    findings.map(it => it.held())
+  field_text = own_escapes.read(field.quoting, written)
+  value = field_text.value.text
+  in_value = judge(syntax, value, encoding)
+  if in_value.any(it => it.outcome is :repaired(_))
+      and field_text.findings_for(in_value) is some(findings) {
+    repaired = rewrite.apply(:html, written, findings)
+    says_it = field.quoting.value_of(repaired) == rewrite.apply(:html, value, in_value)
+    if says_it and field_guard.allows(field, written, repaired) { return findings }
   }
+
+  in_value.map(it => field_text.held(it))
 }
 
 fn judge(syntax: Syntax, value: Str, encoding: Text?) -> List<Finding> {

@@ -117,3 +117,9 @@ test "on an ASCII page in an older encoding, a setting's repairs are ASCII too" 
   page = "---\ntitle: Café Q&amp;amp;A\nsummary: Ã©\n---\n<meta charset=latin1>"
   expect in_page(page) == page.replace("&amp;amp;", "&amp;") + " [page_encoding summary]"
 }
+
+test "on such a page, a setting's own escapes stay" {
+  page =
+    "---\ntitle: \"\\u00e9 Q&amp;amp;A\"\nsummary: \"\\u00c3\\u00a9\"\n---\n<meta charset=latin1>"
+  expect in_page(page) == page.replace("&amp;amp;", "&amp;") + " [page_encoding summary]"
+}

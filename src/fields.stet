@@ -61,7 +61,7 @@ fn in_front_matter(article: Str, front: [Piece]) -> List<Field> {
     text = article[field.start..field.end]
     whole = Piece { start: 0, end: text.size, kind: :markup }
     setting_names.has(field.name)
-      and field.quoting.can_hold(text)
+      and field.quoting.value_of(text) is not none
       and templates_in(:html, text, 0, [whole]).is_empty()
   })
 }

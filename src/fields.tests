@@ -68,6 +68,11 @@ test "front matter has the same fields in every format, unless it's hidden" {
   expect found(format, "ï»¿{front}") == ""
 }
 
+test "a double-quoted setting is no field if it has an escape that the program doesn't undo" {
+  front = `---|title: "a\nb"|summary: "\xE9"|description: "\\n"|---`.replace("|", "\n")
+  expect found(each(Format.all), front) == `description=\\n`
+}
+
 test "a setting is no field if it isn't text, or has a template's tag in it" {
   value = each("12", "[a]", "*a", "|", "&amp;quot;a", `a {{ b }}`, `a {% b %}`, "<%= a %>")
   expect found(each(Format.all), "---\ntitle: {value}\n---\n") == ""

@@ -287,3 +287,35 @@ test "a field stays if its repair would end it, or change what kind of value it 
       """
   })
 }
+
+test "--fields repairs settings, but not their comments or those that are nested" with scenarios {
+  with_tool(() => {
+    article = """
+      ---
+      title: Whatâ€™s new in Q&amp;amp;A # was cafÃ©
+      description: "Say \\"hi\\" to the cafÃ©"
+      summary: 'It''s the cafÃ©'
+      permalink: /cafÃ©/
+      seo:
+        title: cafÃ©
+      ---
+      Itâ€™s open.
+
+      """
+    write_file("news.md", article)
+    result = run_command("--fields news.md")
+    expect result.exit_code == 1 and result.stderr.contains("(summary)")
+    expect result.stdout == """
+      ---
+      title: What’s new in Q&amp;A # was cafÃ©
+      description: "Say \\"hi\\" to the café"
+      summary: 'It''s the café'
+      permalink: /cafÃ©/
+      seo:
+        title: cafÃ©
+      ---
+      It’s open.
+
+      """
+  })
+}

@@ -1,20 +1,58 @@
-// The ways in which a field's text is set off from what's around it.
+// The ways in which a field's text is set off from what's around it, and their own escapes.
+import ./escapes { Escape }
 import ./yaml
 
-// `delimiters` can't be in the text.
-pub table Quoting  | delimiters: Str {
-  double_attribute | `"`
-  single_attribute | "'"
-  plain_yaml       | ""
+pub type Escaping =
+  | nothing
+  | doubling     // as in ''
+  | backslashes  // as in \" and \u00e9
+
+// `delimiters` can't be in the text unless they're escaped.
+pub table Quoting  | delimiters: Str | escaping: Escaping | is_yaml: Bool {
+  double_attribute | `"`             | :nothing           | false
+  single_attribute | "'"             | :nothing           | false
+  plain_yaml       | ""              | :nothing           | true
+  single_yaml      | "'"             | :doubling          | true
+  double_yaml      | `"`             | :backslashes       | true
 }
 
-// Returns whether this is all one field's text, and doesn't end it early.
-pub fn Quoting.can_hold(self, written: Str) -> Bool {
-  if self is :plain_yaml { return yaml.is_plain_text(written) }
-  not written.bytes.any(byte => @delimiters.has(byte))
+// Returns the field's own escapes. Returns none if the text would end the field early, or has an
+// escape that the program doesn't undo.
+pub fn Quoting.escapes_in(self, written: [u8]) -> List<Escape>? {
+  var found = List<Escape>(), at = 0
+  while written.get(at) is some(byte) {
+    if @escape_at(written, at) is some(escape) {
+      found.push(escape)
+      at = escape.end
+    } else if @delimiters.has(byte) or (byte == '\\' and @escaping is :backslashes) {
+      return none
+    } else {
+      at += 1
+    }
+  }
+
+  found
 }
 
-// Returns whether a repair may write this character as it is, wherever it comes in the text.
+fn Quoting.escape_at(self, written: [u8], start: Size) -> Escape? {
+  match @escaping {
+    :doubling if written[start..].starts_with("''") => Escape {
+      start,
+      end: start + 2,
+      character: '\'',
+    }
+    :backslashes if written[start] == '\\' => escapes.backslash_escape_at(written, start)
+    :nothing | :doubling | :backslashes => none
+  }
+}
+
+// Returns what a field that's written like this says, or none if it isn't one field of text.
+pub fn Quoting.value_of(self, written: Str) -> Text? {
+  if self is :plain_yaml and not yaml.is_plain_text(written) { return none }
+  escapes.decode(written, try @escapes_in(written))
+}
+
+// Returns whether a repair may write this character as it is, if it isn't a delimiter.
 pub fn Quoting.may_write(self, character: Char) -> Bool {
-  not (self is :plain_yaml and yaml.needs_escape(character))
+  not (@is_yaml and yaml.needs_escape(character))
 }

@@ -75,7 +75,7 @@ fn repair_whole(chain: [Layer], meant: Str, start: Size) -> List<Finding>? {
 }
 
 // Leaves out the spellings that only the rest of the stretch had a use for.
-fn narrowed(layer: Layer, text: Str) -> Layer {
+pub fn narrowed(layer: Layer, text: Str) -> Layer {
   match layer {
     :entities(spellings) => :entities(spellings_used(spellings, text))
     :backslashes(spellings) => :backslashes(spellings_used(spellings, text))
@@ -93,7 +93,7 @@ fn spellings_used(spellings: Spellings, text: Str) -> Spellings {
 }
 
 // Never divides straight after a <, since no repair may begin there.
-fn divide(text: Str, is_between: fn(Char, Char) -> Bool) -> List<Str> {
+pub fn divide(text: Str, is_between: fn(Char, Char) -> Bool) -> List<Str> {
   var parts = List<Str>(), start = 0, at = 0, previous: Char = ' '
   for character in text.chars {
     if at > 0 and previous != '<' and is_between(previous, character) {

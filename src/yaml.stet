@@ -68,7 +68,14 @@ fn Reader.read_line(edit self) -> Field? {
 
 fn Reader.read_value(edit self, key: Str?, start: Size, end: Size) -> Field? {
   @at = line_end(@text, end)
-  if @text[start] is '"' | '\'' | '[' | '{' { return none }
+  if @text[start] is '[' | '{' { return none }
+  if @text[start] is '"' | '\'' {
+    // Front matter ends with a line of its own, so a quotation that's left open has a line break.
+    if @text[start..end].find_in(line_breaks) is not none { return none }
+    if not is_line_over(@text, @text.bytes.skip(end, spaces)) { return none }
+    quoting: Quoting = if @text[start] == '"' { :double_yaml } else { :single_yaml }
+    return Field { start: start + 1, end: end - 1, name: try key, quoting }
+  }
 
   // Plain text goes on in the lines that are indented further, and so does a block after | or >.
   var is_one_line = true
