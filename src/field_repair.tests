@@ -123,3 +123,8 @@ test "on such a page, a setting's own escapes stay" {
     "---\ntitle: \"\\u00e9 Q&amp;amp;A\"\nsummary: \"\\u00c3\\u00a9\"\n---\n<meta charset=latin1>"
   expect in_page(page) == page.replace("&amp;amp;", "&amp;") + " [page_encoding summary]"
 }
+
+test "a literal string in TOML has no escapes of its own, and no room for an apostrophe" {
+  front = "+++\ntitle = 'Say \\\"hi\\\"'\nsummary = 'Don\\u0027t'\n+++\n"
+  expect summary(each(Format.all), front) == front.replace(`\"`, `"`) + " [would_be_markup summary]"
+}

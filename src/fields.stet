@@ -9,6 +9,7 @@ import ./pieces { Layout, Piece, Place, overlapping }
 import ./quoting { Quoting }
 import ./syntax { Syntax }
 import ./tag_fields
+import ./toml
 import ./yaml
 
 // A field's text is from byte `start` up to byte `end`, without any quotation marks.
@@ -56,8 +57,10 @@ fn surroundings_of(syntax: Syntax, field: Field, tags: [Piece], tables: [Piece])
 // Front matter that's hidden has a piece for its mark too.
 fn in_front_matter(article: Str, front: [Piece]) -> List<Field> {
   [piece] = front else return []
-  if article[piece.start] != '-' { return [] }
-  yaml.settings_in(article[..piece.end], line_end(article, piece.start)).filter(field => {
+  (lines, start) = (article[..piece.end], line_end(article, piece.start))
+  is_yaml = article[piece.start] == '-'
+  settings = if is_yaml { yaml.settings_in(lines, start) } else { toml.settings_in(lines, start) }
+  settings.filter(field => {
     text = article[field.start..field.end]
     whole = Piece { start: 0, end: text.size, kind: :markup }
     setting_names.has(field.name)

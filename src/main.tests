@@ -319,3 +319,29 @@ test "--fields repairs settings, but not their comments or those that are nested
       """
   })
 }
+
+test "--fields repairs what a setting's own escapes spell" with scenarios {
+  with_tool(() => {
+    article = """
+      +++
+      title = "caf\\u00c3\\u00a9 menu"
+      description = "Don\\\\'t close"
+      summary = "The \\u0022Save\\u0022 button"
+      +++
+      <p>Itâ€™s open.</p>
+
+      """
+    write_file("menu.html", article)
+    result = run_command("--fields menu.html")
+    expect result.exit_code == 0 and result.stderr.contains("(description)")
+    expect result.stdout == """
+      +++
+      title = "café menu"
+      description = "Don't close"
+      summary = "The \\u0022Save\\u0022 button"
+      +++
+      <p>It’s open.</p>
+
+      """
+  })
+}

@@ -14,6 +14,8 @@ pub table Quoting  | delimiters: Str | escaping: Escaping | is_yaml: Bool {
   plain_yaml       | ""              | :nothing           | true
   single_yaml      | "'"             | :doubling          | true
   double_yaml      | `"`             | :backslashes       | true
+  single_toml      | "'"             | :nothing           | false
+  double_toml      | `"`             | :backslashes       | false
 }
 
 // Returns the field's own escapes. Returns none if the text would end the field early, or has an
