@@ -128,3 +128,31 @@ test "a literal string in TOML has no escapes of its own, and no room for an apo
   front = "+++\ntitle = 'Say \\\"hi\\\"'\nsummary = 'Don\\u0027t'\n+++\n"
   expect summary(each(Format.all), front) == front.replace(`\"`, `"`) + " [would_be_markup summary]"
 }
+
+fn as_title(title: Str) -> Text {
+  outcome = in_markdown("[a](b {title})").replace("[a](b ", "").replace(") [", " [")
+  expect in_markdown("[a]: b {title}") == "[a]: b {outcome.trim_suffix(")")}"
+  outcome.trim_suffix(")")
+}
+
+test as_title {
+  `"It\'s \*"`             => `"It\'s \*"`
+  `"Don\\'t \* caf\u00e9"` => `"Don't \* café"`
+  `'\\\'Ã©\\\' Ã©'`        => `'\'é\' é'`
+  `"\\\"Ã©\\\""`           => `"\"é\""`
+  `"\u0028a\u0029"`        => `"(a)"`
+  `(\u0028a\u0029)`        => `(\u0028a\u0029) [would_be_markup link_title]`
+  `"a\u0022"`              => `"a\u0022" [would_be_markup link_title]`
+  `"a\u005c"`              => `"a\u005c" [would_be_markup link_title]`
+}
+
+test "damage in a link's address is flagged, and doesn't hold back its title" {
+  expect in_markdown(`[Ã©](/Ã© "Ã©")`) == `[é](/Ã© "é") [inside_markup -]`
+  expect in_markdown(`[a]: /Ã© "Ã©"`) == `[a]: /Ã© "é" [inside_markup -]`
+}
+
+test "a field with a link in it is repaired, unless the link would change" {
+  front = "---\ntitle: Itâ€™s [Ã©](/a)\nsummary: See [a](/Ã©)\n---\n"
+  expect in_markdown(front)
+    == "---\ntitle: It’s [é](/a)\nsummary: See [a](/Ã©)\n---\n [would_be_markup summary]"
+}

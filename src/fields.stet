@@ -3,7 +3,8 @@ import ./embedded_code
 import ./front_matter
 import ./html_layout
 import ./layout
-import ./markdown_lines { line_end }
+import ./link_fields
+import ./markdown_lines { line_breaks, line_end }
 import ./markdown_tables
 import ./pieces { Layout, Piece, Place, overlapping }
 import ./quoting { Quoting }
@@ -79,33 +80,67 @@ fn in_body(syntax: Syntax, article: Str, front: [Piece], divided: Layout) -> Lis
   templated = layout.masked(article, places, printable)
   blocks = layout.blocks_in(syntax, templated, front)
   values = Set.of(written.flat_map(piece => tag_fields.quoted_values(article, piece)))
-  blocks.flat_map(piece => tag_fields.fields_in(templated, piece)).filter(field => {
+  var found = blocks.flat_map(piece => tag_fields.fields_in(templated, piece))
+  if syntax.is_markdown { found.append(link_fields.fields_in(templated, blocks)) }
+  outermost(found.filter(field => {
     overlapping(templates, field.start, field.end).is_empty()
       and is_outside_code(article, field, divided.pieces)
       and is_outside_code(article, field, written)
+      and is_outside_code(article, field, blocks)
       and (values.has((field.start, field.end)) or is_outside_tags(article, field, written))
-  })
+  }))
+}
+
+// A tag in a definition's title is just part of its text.
+fn outermost(fields: [Field]) -> List<Field> {
+  var kept = List<Field>()
+  for field in fields.sorted_by(it => it.start) {
+    if field.start >= (kept.last()?.end else 0) { kept.push(field) }
+  }
+
+  kept
 }
 
 // Finds PHP too, and those inside a tag, which have no pieces of their own in the layout.
 fn templates_in(syntax: Syntax, article: Str, top: Size, pieces: [Piece]) -> List<Piece> {
   opened = pieces.map(piece => {
-    if is_markup(article, piece) { Piece { ..piece, kind: :prose(syntax) } } else { piece }
+    is_markup = piece.kind is :markup or tag_fields.begins_with_tag(article, piece)
+    if is_markup { Piece { ..piece, kind: :prose(syntax) } } else { piece }
   })
 
   embedded_code.sections_in(syntax, article, top, opened)
 }
 
-fn is_markup(article: Str, piece: Piece) -> Bool {
-  piece.kind is :markup or tag_fields.begins_with_tag(article, piece)
+// Indented code is in no piece, so it would show as a gap in a field of several lines.
+fn is_outside_code(article: Str, field: Field, pieces: [Piece]) -> Bool {
+  parts = overlapping(pieces, field.start, field.end)
+  is_one_line = article[field.start..field.end].find_in(line_breaks) is none
+  if parts.is_empty() {
+    return is_one_line and field.quoting.escaping is :punctuation
+  }
+
+  covered = parts.sum(it => min(it.end, field.end) - max(it.start, field.start))
+  covered == field.end - field.start and parts.all(it => may_share(article, it, field, is_one_line))
 }
 
-fn is_outside_code(article: Str, field: Field, pieces: [Piece]) -> Bool {
-  overlapping(pieces, field.start, field.end)
-    .all(piece => piece.kind is :prose(_) or is_markup(article, piece))
+fn may_share(article: Str, piece: Piece, field: Field, is_one_line: Bool) -> Bool {
+  match piece.kind {
+    :prose(_) | :markup => true
+    // A title that the layout takes for prose may have code spans and escapes in it.
+    :code => tag_fields.begins_with_tag(article, piece)
+      or (is_inside(piece, field) and (is_one_line or article[piece.start] == '\\'))
+    // The layout can miss the end of a link whose title has escaped quotation marks.
+    :unclosed =>
+      field.quoting.escaping is :punctuation and article.bytes[piece.start..].starts_with("](")
+    :escaped_code(_) | :lone_code | :hiding_mark | :template(_) => false
+  }
 }
 
 fn is_outside_tags(article: Str, field: Field, pieces: [Piece]) -> Bool {
-  not overlapping(pieces, field.start, field.end)
-    .any(piece => tag_fields.begins_with_tag(article, piece))
+  overlapping(pieces, field.start, field.end)
+    .all(piece => is_inside(piece, field) or not tag_fields.begins_with_tag(article, piece))
+}
+
+fn is_inside(piece: Piece, field: Field) -> Bool {
+  field.start <= piece.start and piece.end <= field.end
 }

@@ -77,3 +77,25 @@ test "a setting is no field if it isn't text, or has a template's tag in it" {
   value = each("12", "[a]", "*a", "|", "&amp;quot;a", `a {{ b }}`, `a {% b %}`, "<%= a %>")
   expect found(each(Format.all), "---\ntitle: {value}\n---\n") == ""
 }
+
+fn titles(article: Str) -> Text { in_markdown(article).replace("link_title=", "") }
+
+test titles {
+  `[a](b "\"c\" (d")`                                  => `\"c\" (d`
+  `[a](b "c \"d\" :) e") ![f](<g h> 'i') [j](k (l\)))` => `c \"d\" :) e|i|l\)`
+  "[a](b\n'c\nd')"                                     => "c\nd"
+  `[a]({{ b }}/c "d") [e](f "{{ g }}")`                => "d"
+  "[a]: b 'c'\n[d]: <e> 'f \\* `g`'"                   => "c|f \\* `g`"
+  "[a]: b\n'c'\n\n[d]:\ne 'f'"                         => "c|f"
+  "[a]: b\n    'c'\n\n> [d]: e\n> 'f'"                 => "c|f"
+  "[a]: b \"<i title='c'>\""                           => "<i title='c'>"
+  "[a]: b 'c' d\n\n[^1]: e 'f'"                        => ""
+  "[a]:\n\n    'b'\n\n[c]: d\n>     'e'"               => ""
+  "[a]: b 'c\n```\nd\n```\n'"                          => ""
+  "`[a](b 'c')`\n\n    [d]: e 'f'"                     => ""
+  `<a href="[b](c 'd')"> \](e 'f')`                    => ""
+}
+
+test "only Markdown has links" {
+  expect found(each(Format.text, Format.html), "[a](b 'c')\n\n[d]: e 'f'") == ""
+}

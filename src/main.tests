@@ -345,3 +345,26 @@ test "--fields repairs what a setting's own escapes spell" with scenarios {
       """
   })
 }
+
+test "--fields repairs the titles of links, images and definitions" with scenarios {
+  with_tool(() => {
+    article = """
+      ![The cafÃ©](/menu.png "Todayâ€™s menu") and [help](/q 'Q&amp;amp;A') and [this](/s "Say \\"hi\\"").
+
+      See <abbr title="Itâ€™s short">this</abbr> and the [faq].
+
+      [faq]: /faq (Itâ€™s here)
+
+      """
+    result = run_command("--fields --format markdown", input: article)
+    expect result.exit_code == 0 and result.stderr.contains("link_title")
+    expect result.stdout == """
+      ![The café](/menu.png "Today’s menu") and [help](/q 'Q&amp;A') and [this](/s "Say \\"hi\\"").
+
+      See <abbr title="It’s short">this</abbr> and the [faq].
+
+      [faq]: /faq (It’s here)
+
+      """
+  })
+}

@@ -2,7 +2,7 @@
 // bracket or any other mark, but what a mark means can depend on the text around it. Plain text has
 // no links, but does have code.
 import ./markdown_lines { line_at, line_end }
-import ./markdown_links { Label, labels_in, targets_in }
+import ./markdown_links { Label, Target, labels_in, targets_in }
 import ./markdown_spans { starts_tag }
 import ./markdown_title
 import ./pieces { Piece, Place }
@@ -61,26 +61,76 @@ pub fn culprits_among(
   if not syntax.is_markdown and not uncovers_a_line { return [] }
 
   repaired = rewrite.apply(syntax, article, findings)
-  var in_original = List<Place>(), in_repaired = List<Place>()
+  var in_original = List<Place>(), in_targets = List<Size>()
   if uncovers_a_line {
     in_original.append(uncovered_block(syntax, article, pieces, repaired))
   }
 
+  places = findings.map(it => Place { start: it.start, end: it.end })
   if syntax.is_markdown {
     labels = labels_in(article)
     repaired_labels = labels_in(repaired)
-    in_original.append(targets_in(article, labels))
+    targets = targets_in(article, labels)
+    repaired_targets = targets_in(repaired, repaired_labels)
     in_original.append(relinked(article, labels, repaired, repaired_labels))
-    in_repaired = targets_in(repaired, repaired_labels)
+    in_original.append(retargeted_fields(findings, article, targets, repaired, repaired_targets))
+    in_targets = touching(places, targets.map(it => it.place()))
+      + touching(places_once_repaired(findings), repaired_targets.map(it => it.place()))
   }
 
-  places = findings.map(it => Place { start: it.start, end: it.end })
-  touched = touching(places, in_original) + touching(places_once_repaired(findings), in_repaired)
+  touched = touching(places, in_original) + in_targets.filter(it => findings[it].field is none)
   culprits = touched.filter(index => findings[index].outcome is :repaired(_))
 
   // A field's repairs are made together or not at all.
   fields = culprits.filter_map(index => findings[index].field?.place())
   culprits + touching(places, Set.of(fields).keys())
+}
+
+// A field may be a link's title, or have a whole link in it, so it isn't enough that it touches a
+// target. Returns the places, in the original, of those whose repairs would change one.
+fn retargeted_fields(
+  findings: [Finding],
+  article: Str,
+  targets: [Target],
+  repaired: Str,
+  repaired_targets: [Target],
+) -> List<Place> {
+  var places = List<Place>(), repaired_places = List<Place>(), growth = 0
+  for finding in findings {
+    if finding.field is some(field) {
+      if places.last() != field.place() {
+        places.push(field.place())
+        repaired_places.push(Place { start: field.start + growth, end: field.end + growth })
+      }
+
+      repaired_places[places.size - 1].end += growth_of(finding)
+    }
+
+    growth += growth_of(finding)
+  }
+
+  before = targets_by_field(article, targets, places)
+  after = targets_by_field(repaired, repaired_targets, repaired_places)
+  var changed = List<Place>()
+  for index, place in places {
+    if before[index] != after[index] { changed.push(place) }
+  }
+
+  changed
+}
+
+// Lists the part of each target that's in each field, or none where the field is its title.
+fn targets_by_field(text: Str, targets: [Target], fields: [Place]) -> List<List<Text?>> {
+  var parts = List.filled(fields.size, List<Text?>())
+  for target in targets {
+    for index in touching(fields, [target.place()]) {
+      field = fields[index]
+      part: Text = text[max(target.start, field.start)..min(target.end, field.end)]
+      parts[index].push(if target.title == field { none } else { part })
+    }
+  }
+
+  parts
 }
 
 // A renderer skips a byte order mark, but not a misread one. So restoring it can turn the first
@@ -105,11 +155,15 @@ fn places_once_repaired(findings: [Finding]) -> List<Place> {
   var places = List<Place>(), growth = 0
   for finding in findings {
     start = finding.start + growth
-    if finding.outcome is :repaired(made) { growth += made.after.size - made.before.size }
+    growth += growth_of(finding)
     places.push(Place { start, end: finding.end + growth })
   }
 
   places
+}
+
+fn growth_of(finding: Finding) -> Int {
+  if finding.outcome is :repaired(made) { made.after.size - made.before.size } else { 0 }
 }
 
 // Returns the positions of those `places`, which are in order, that overlap one of `others`.

@@ -7,6 +7,11 @@ import ./pieces { Place }
 // The text in a pair of brackets. Labels with the same name are one to a renderer.
 pub data Label { place: Place, is_definition: Bool }
 
+// The address of a link or a definition, and the text of any title after it.
+pub data Target { start: Size, end: Size, title: Place? = none }
+
+pub fn Target.place(self) -> Place { Place { start: @start, end: @end } }
+
 const spaces = ascii_set(" \t")
 const quotation_margin = ascii_set(" \t>")
 const block_margin = ascii_set(" \t>-*+.)0123456789")
@@ -43,7 +48,7 @@ pub fn Label.name(self, text: Str) -> Text {
 }
 
 // Returns the addresses and titles of links and definitions, and the e-mail addresses in <>.
-pub fn targets_in(text: [u8], labels: [Label]) -> List<Place> {
+pub fn targets_in(text: [u8], labels: [Label]) -> List<Target> {
   inline_targets = text.find_all_bytes("](").filter_map(at => inline_target(text, at + 2))
   addresses = text.find_all_bytes("<").filter_map(at => email_address(text, at + 1))
   defined_targets = labels
@@ -57,25 +62,33 @@ fn begins_block(text: [u8], at: Size) -> Bool {
   is_line_break(text, earlier) or text[..=earlier] == "\u{feff}".bytes
 }
 
-fn email_address(text: [u8], start: Size) -> Place? {
+fn email_address(text: [u8], start: Size) -> Target? {
   end = text.skip(start, address_bytes)
-  if text.get(end) == '>' and text[start..end].has('@') { Place { start, end } } else { none }
+  if text.get(end) == '>' and text[start..end].has('@') { Target { start, end } } else { none }
 }
 
-fn inline_target(text: [u8], start: Size) -> Place? {
+fn inline_target(text: [u8], start: Size) -> Target? {
   address_end = try address_end_of(text, skip_space(text, start))
-  end = skip_space(text, title_end_of(text, address_end) else address_end)
-  if text.get(end) == ')' { Place { start, end } } else { none }
+  title_end = title_end_of(text, address_end)
+  end = skip_space(text, title_end else address_end)
+  if text.get(end) != ')' { return none }
+  Target { start, end, title: title_of(text, start, address_end, title_end) }
 }
 
 // A title on a line of its own isn't part of the definition if anything follows it there.
-fn defined_target(text: [u8], start: Size) -> Place? {
+fn defined_target(text: [u8], start: Size) -> Target? {
   address_end = try address_end_of(text, skip_space(text, start))
   if title_end_of(text, address_end) is some(end) and ends_line(text, end) {
-    return Place { start, end }
+    return Target { start, end, title: title_of(text, start, address_end, end) }
   }
 
-  if ends_line(text, address_end) { Place { start, end: address_end } } else { none }
+  if ends_line(text, address_end) { Target { start, end: address_end } } else { none }
+}
+
+// With no address, there's a blank line before what looks like the title.
+fn title_of(text: [u8], start: Size, address_end: Size, title_end: Size?) -> Place? {
+  if address_end == skip_space(text, start) { return none }
+  Place { start: skip_space(text, address_end) + 1, end: (try title_end) - 1 }
 }
 
 fn address_end_of(text: [u8], start: Size) -> Size? {

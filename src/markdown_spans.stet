@@ -3,7 +3,8 @@ import ./html_layout
 import ./pieces { Kind, Piece }
 import ./syntax { Syntax, can_follow_bracket }
 
-const punctuation = ascii_set_where(c => 33 <= c <= 126 and not c.is_letter() and not c.is_digit())
+pub const punctuation =
+  ascii_set_where(c => 33 <= c <= 126 and not c.is_letter() and not c.is_digit())
 
 const escaped_quotes: List<Text> = [
   "quot;", "apos;", "#34;", "#39;", "#034;", "#039;", "#x22;", "#x27;",
