@@ -7,18 +7,25 @@ import ./syntax { Syntax }
 
 const span_marks = ascii_set("*_~`")
 const brackets = ascii_set("[]<")
-const block_marks = ascii_set_where(c => not c.is_letter() and c is not '&' | '\\' | '\'' | '"')
+const block_marks = ascii_set_where(c => not c.is_letter() and c != '&')
 
 pub fn allows(field: Field, before: Str, after: Str) -> Bool {
   old_value = field.quoting.value_of(before) else return false
   new_value = field.quoting.value_of(after) else return false
-  unwritable(field, after) == unwritable(field, before)
+  is_writable(field, before, after)
     and tags_in(new_value) == tags_in(old_value)
     and match field.surroundings {
       :plain => true
       :markdown | :markdown_table => is_same_markdown(field, before, after)
       :open_tag => ascii_in(after) == ascii_in(before)
     }
+}
+
+// A character that YAML needs an escape for may be there already. It can break the line, and then
+// any ASCII beside it can mean something.
+fn is_writable(field: Field, before: Str, after: Str) -> Bool {
+  left = unwritable(field, after)
+  left.is_empty() or (left == unwritable(field, before) and ascii_in(after) == ascii_in(before))
 }
 
 fn unwritable(field: Field, text: Str) -> List<Char> {
@@ -42,6 +49,7 @@ fn is_same_markdown(field: Field, before: Str, after: Str) -> Bool {
   has_brackets = before.find_in(brackets) is not none
   marks_in(field, has_brackets, after) == marks_in(field, has_brackets, before)
     and line_starts(after) == line_starts(before)
+    and hard_breaks(after) == hard_breaks(before)
 }
 
 // Lists the marks that could mean something, and whether each has a backslash to escape it.
@@ -61,4 +69,8 @@ fn marks_in(field: Field, has_brackets: Bool, text: [u8]) -> List<(u8, Bool)> {
 
 fn line_starts(text: Str) -> List<Str> {
   text.split_in(line_breaks).map(line => line[..line.bytes.skip(0, block_marks)])[1..]
+}
+
+fn hard_breaks(text: Str) -> List<Bool> {
+  text.split_in(line_breaks).map(line => line.ends_with("  ")).reversed()[1..]
 }

@@ -75,6 +75,7 @@ test "a field's repair can't make a cell, a block, a link, code or emphasis in M
     "a <b title='c\n\\u0023 d'>",
     "a <b title='c\n\\u0031. d'>",
     "a <b title='c\n\\u0020\nd'>",
+    "a <b @c title='d \\u0020\ne'>",
     "` <b title='\\u0060'>",
     "a <b @c title='\\u002ad\\u002a'>",
     "a <b @c title='\\u0021[d](e)'>",
@@ -155,4 +156,26 @@ test "a field with a link in it is repaired, unless the link would change" {
   front = "---\ntitle: Itâ€™s [Ã©](/a)\nsummary: See [a](/Ã©)\n---\n"
   expect in_markdown(front)
     == "---\ntitle: It’s [é](/a)\nsummary: See [a](/Ã©)\n---\n [would_be_markup summary]"
+}
+
+test "a line that the layout takes for a new block may be in a tag, so its ASCII stays" {
+  line = each(`[d]: e "\u0027 f"`, `| <i title="\u0027 f">`)
+  expect in_markdown("a <b c='\n{line}\n'>").contains("[would_be_markup")
+  expect in_markdown("a <b c='\n\n{line}\n'>").contains(`"' f"`)
+}
+
+test "a setting may have a character that YAML takes for a line break" {
+  expect in_yaml("\u{2028} \\'a\\'") == "\u{2028} \\'a\\' [would_be_markup title]"
+  expect in_yaml("a\u{2028} Q&amp;amp;A") == "a\u{2028} Q&amp;amp;A [would_be_markup title]"
+  expect in_yaml("Ã\u{85}ngstrÃ¶m it\\'s") == "Ångström it's"
+}
+
+test "a field's repair can't close a link that began before it" {
+  article = `[a](b "\")<i title="\u0029">`
+  expect in_markdown(article) == "{article} [would_be_markup title]"
+}
+
+test "a title's repair can't move an escape to the start of a line, where rustdoc misses it" {
+  article = "[a](b \"\n\\u005c\\\"\")"
+  expect in_markdown(article) == "{article} [would_be_markup link_title]"
 }

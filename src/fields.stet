@@ -5,6 +5,7 @@ import ./html_layout
 import ./layout
 import ./link_fields
 import ./markdown_lines { line_breaks, line_end }
+import ./markdown_spans { starts_tag }
 import ./markdown_tables
 import ./pieces { Layout, Piece, Place, overlapping }
 import ./quoting { Quoting }
@@ -29,7 +30,7 @@ pub type Surroundings =
   | plain
   | markdown
   | markdown_table
-  | open_tag  // one that began in front matter, on a site that runs no generator
+  | open_tag  // one that some readers would find, as when it begins in front matter
 
 const setting_names: List<Text> = ["title", "description", "summary"]
 const printable = ascii_set_where(c => 32 <= c < 127)
@@ -38,12 +39,34 @@ const printable = ascii_set_where(c => 32 <= c < 127)
 pub fn find(syntax: Syntax, article: Str, divided: Layout) -> List<Field> {
   front = front_matter.pieces_in(article)
   top = front_matter.end_of(front)
-  open_tags = html_layout.tags_before(if syntax is :html { article } else { article[..top] }, top)
+  open_tags = if syntax is :html {
+    html_layout.tags_before(article, top)
+  } else {
+    html_layout.tags_before(article[..top], top) + unclosed_tags(article, divided.pieces)
+  }
+
   tables: List<Piece> = if syntax.is_markdown { markdown_tables.blocks_in(article) } else { [] }
   (in_front_matter(article, front) + in_body(syntax, article, front, divided)).map(field => Field {
     ..field,
     surroundings: surroundings_of(syntax, field, open_tags, tables),
   })
+}
+
+// The layout ends a paragraph at a definition or a row, where a renderer may carry on with its tag.
+fn unclosed_tags(article: Str, pieces: [Piece]) -> List<Piece> {
+  var tags = List<Piece>(), done = 0
+  for piece in pieces {
+    is_same_block = article[done..piece.start].find_in(line_breaks) is none
+    if is_same_block and edit tags.last() is some(tag) and tag.end == done {
+      tag.end = piece.end
+    } else if piece.kind is :unclosed and starts_tag(article, piece.start) {
+      tags.push(piece)
+    }
+
+    done = piece.end
+  }
+
+  tags
 }
 
 fn surroundings_of(syntax: Syntax, field: Field, tags: [Piece], tables: [Piece]) -> Surroundings {

@@ -123,9 +123,11 @@ fn retargeted_fields(
 fn targets_by_field(text: Str, targets: [Target], fields: [Place]) -> List<List<Text?>> {
   var parts = List.filled(fields.size, List<Text?>())
   for target in targets {
-    for index in touching(fields, [target.place()]) {
+    // The ) that ends a link counts too, since a field's repair can restore one.
+    end = target.end + 1
+    for index in touching(fields, [Place { start: target.start, end }]) {
       field = fields[index]
-      part: Text = text[max(target.start, field.start)..min(target.end, field.end)]
+      part: Text = text[max(target.start, field.start)..min(end, field.end)]
       parts[index].push(if target.title == field { none } else { part })
     }
   }

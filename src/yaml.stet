@@ -180,7 +180,7 @@ fn is_decimal(value: Str) -> Bool {
 
 fn is_digits(text: [u8]) -> Bool { not text.is_empty() and text.skip(0, digits) == text.size }
 
-// Some parsers take the first two for line breaks, and refuse a file that has one of the others.
+// Some parsers take the first three for line breaks, and refuse a file that has one of the others.
 pub fn needs_escape(character: Char) -> Bool {
-  character is '\u{2028}' | '\u{2029}' | '\u{feff}' | '\u{fffe}' | '\u{ffff}'
+  character is '\u{85}' | '\u{2028}' | '\u{2029}' | '\u{feff}' | '\u{fffe}' | '\u{ffff}'
 }
