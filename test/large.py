@@ -43,15 +43,33 @@ ARTICLES = {
     "nested lists": "- " * COUNT + "a" + "\n" * COUNT,
 }
 
+# These are run with --fields.
+WITH_FIELDS = {
+    "attributes": "<img alt='cafÃ©' src='Ã©' title='{{ a }}'>" * (COUNT // 2),
+    "one tag": "<img " + "alt='Ã©' a{{ b }}=c " * COUNT + ">",
+    "one long attribute": "<img alt='" + "é itâ€™s <b> Q&amp;A\n" * (COUNT // 2) + "'>",
+    "tags in one tag until templates run": "{{ <a b=' }}" + '<i title="Ã©">' * COUNT + "'>",
+    "link titles": '[a](b "Ã© \\"c\\"") ' * (COUNT // 2),
+    "links that share a title": "[a](b" * COUNT + ' "' + "Ã© " * COUNT + '"' + ")" * COUNT,
+    "definitions in a table": "a|b\n-|-\n" + "[a]: <b> 'Ã©'\nx<y\n" * (COUNT // 2),
+    "tags in a title": '[a]: b "{{ c }}' + "<i title='Ã©'>" * (COUNT // 2) + '"',
+    "YAML": "---\n" + 'title: "Ã©"\na: [b,\n c]\n' * (COUNT // 2) + "---\n",
+    "one long setting": '---\ntitle: "' + '\\"Don\\\\\'t\\" \\u00c3\\u00a9 ' * (COUNT // 4) + '"\n---\n',
+    "one line of YAML": "---\n" + "- a: " * COUNT + "b\n" + "\n" * COUNT + "---\n",
+    "TOML": "+++\n" + "title = 'Ã©' # a\n" * (COUNT // 2) + "a = " + "[" * COUNT + "\n+++\n",
+}
+
 
 def check(name):
     for format in ["text", "markdown", "html"]:
         command = [os.environ["PROGRAM"], "--quiet", "--format", format]
-        run = subprocess.run(command, input=ARTICLES[name].encode(), capture_output=True, timeout=30)
+        command += ["--fields"] * (name in WITH_FIELDS)
+        article = (ARTICLES | WITH_FIELDS)[name]
+        run = subprocess.run(command, input=article.encode(), capture_output=True, timeout=30)
         assert run.returncode in (0, 1), (name, format, run.stderr)
         if name == "paragraphs" and format != "html":
             assert run.stdout.decode() == "It's a café.\n\n" * COUNT
 
 
 with ThreadPoolExecutor(2) as pool:
-    list(pool.map(check, ARTICLES))
+    list(pool.map(check, ARTICLES | WITH_FIELDS))

@@ -27,6 +27,15 @@ TOPICS = {
     "titles": ["[", "](u)", "[N]", "\n[N]: u\n", "`a", "<b ", "\n<b>\n", "\n    ", "\n2. ", "\n=\n"],
 }
 
+# These are repaired with --fields. Each F becomes the text of a field, made of damage and HAZARDS.
+FIELD_TOPICS = {
+    "link titles": ['[a](u "F")', "![a](<u> 'F')", "[a](u (F))", "[", "](u '", "')", "`a", "\n> "],
+    "defined titles": ['\n\n[N]: u "F"\n', "\n[N]: u\n'F'\n", "\n\n[N]: <u> (F)\n", "[N]", "a<b c='", "'>"],
+    "attributes": ['<b title="F">', "<b title='F'>", "<b @ title='F'>", "`a", "[", "](u)", "\n> "],
+    "cells": ["\n\na|b\n-|-\n", "|", '<b title="F">', '[a](u "F")'],
+}
+HAZARDS = [f"\\u{ord(mark):04x}" for mark in "\"'()\\|`*!:-# "] + ["\\\\", "\\", "[a]", "(u)", "\n", " "]
+
 # A title that's hidden by a misread byte order mark may come back, and so end its line and paragraph.
 STARTS = {"titles": "ï»¿# "}
 FREE_TAGS = {"titles": {"h1", "p", "br"}}
@@ -38,15 +47,17 @@ DIVIDER = "\n\n###### next\n\n"
 class Markup(HTMLParser):
     """Lists an article's tags, where they lead, and the text of its code."""
 
-    def __init__(self, page, free_tags):
+    def __init__(self, page, free_tags, with_fields):
         super().__init__()
+        self.fixed = ("href", "src") if with_fields else ("href", "src", "title")
         self.parts, self.is_in_code, self.free_tags = [], False, free_tags
         self.feed(page)
 
     def handle_starttag(self, tag, attributes):
         self.is_in_code = tag == "code"
         if tag not in self.free_tags:
-            self.parts.append((tag, [it for it in attributes if it[0] in ("href", "src", "title")]))
+            self.parts.append((tag, [it for it in attributes if it[0] in self.fixed]))
+            self.parts.append([name for name, _ in attributes])
 
     def handle_endtag(self, tag):
         self.is_in_code = False
@@ -63,7 +74,7 @@ def normalized(article):
     return re.sub("\r\n?", "\n", article.removeprefix("\ufeff"))
 
 
-def markup_of(articles, free_tags):
+def markup_of(articles, free_tags, with_fields):
     with open("all.md", "w", encoding="utf-8") as file:
         file.write("% All" + DIVIDER + DIVIDER.join(map(normalized, articles)) + DIVIDER)
     subprocess.run(["rustdoc", "--markdown-no-toc", "-o", ".", "all.md"], check=True)
@@ -72,11 +83,15 @@ def markup_of(articles, free_tags):
         without_anchors = re.sub('<a class="doc-anchor".*?</a>', "", file.read())
     pages = re.split("<h6.*?</h6>", without_anchors)[1:-1]
     assert len(pages) == len(articles), "an article ran on into the next"
-    return [Markup(page, free_tags).parts for page in pages]
+    return [Markup(page, free_tags, with_fields).parts for page in pages]
 
 
-def repaired(article):
-    command = [os.environ["PROGRAM"], "--quiet", "--format", "markdown"]
+def field_text(_):
+    return "".join(random.choice(random.choice([DAMAGE, HAZARDS])) for _ in range(3))
+
+
+def repaired(article, with_fields):
+    command = [os.environ["PROGRAM"], "--quiet", "--format", "markdown"] + ["--fields"] * with_fields
     run = subprocess.run(command, input=article.encode(), capture_output=True)
     assert run.returncode in (0, 1), (article, run.stderr)
     return run.stdout.decode()
@@ -90,18 +105,24 @@ except (OSError, subprocess.CalledProcessError):
     sys.exit()
 
 random.seed(1)
-for topic, marks in TOPICS.items():
+for topic, marks in (TOPICS | FIELD_TOPICS).items():
+    with_fields = topic in FIELD_TOPICS
+    drawn = (
+        "".join(random.choice(random.choice([DAMAGE, TEXT, marks, marks])) for _ in range(10))
+        for _ in range(ARTICLES_PER_TOPIC)
+    )
     originals = [
         STARTS.get(topic, "")
-        + "".join(random.choice(random.choice([DAMAGE, TEXT, marks, marks])) for _ in range(10))
+        + re.sub("F", field_text, article)
         .replace("N", str(number))
         .replace("\n", ["\n", "\r\n", "\r"][number % 3])
-        for number in range(ARTICLES_PER_TOPIC)
+        for number, article in enumerate(drawn)
     ]
     with ThreadPoolExecutor(4) as pool:
-        outputs = list(pool.map(repaired, originals))
+        outputs = list(pool.map(lambda article: repaired(article, with_fields), originals))
     changed = sum(original != output for original, output in zip(originals, outputs))
     assert changed > ARTICLES_PER_TOPIC // 4, (topic, changed)
     free = EMPHASIS | FREE_TAGS.get(topic, set())
-    for case in zip(originals, outputs, markup_of(originals, free), markup_of(outputs, free)):
+    before, after = (markup_of(it, free, with_fields) for it in (originals, outputs))
+    for case in zip(originals, outputs, before, after):
         assert case[2] == case[3], case

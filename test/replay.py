@@ -11,27 +11,10 @@ import random
 import subprocess
 from html.parser import HTMLParser
 
-CODECS = {
-    "UTF-8": "utf-8",
-    "Windows-1252": "cp1252",
-    "Latin-1": "latin-1",
-    "Mac Roman": "mac_roman",
-    "Windows-1251": "cp1251",
-    "code page 437": "cp437",
-}
+from chains import CODECS, check_replay, misread
+
 WORDS = "it’s don't \"Save\" “done” café Q&A – résumé привет 日本語 🎉 £5 the menu opens".split()
 ESCAPED_MARKUP = ["&lt;script&gt;", "&lt;/p&gt;", "&#60;img src=x&#62;", "1 &lt; 2"]
-
-
-def misread(text, written_as, read_as):
-    raw = text.encode(CODECS[written_as])
-    return "".join(bytes([byte]).decode(CODECS[read_as], "ignore") or chr(byte) for byte in raw)
-
-
-def apply(step, text):
-    if step["kind"] == "misread":
-        return misread(text, step["written_as"], step["read_as"])
-    return "".join(step["spellings"].get(character, character) for character in text)
 
 
 def mangle(text):
@@ -66,15 +49,7 @@ def check(name, article):
     repairs = [stretch for stretch in stretches if "repaired" in stretch]
     assert run.returncode == int(len(repairs) < len(stretches)), run.stderr
 
-    expected, done = b"", 0
-    for repair in repairs:
-        text = repair["repaired"]
-        for step in repair["damage"]:
-            text = apply(step, text)
-        assert text == repair["original"] == original[repair["start"]:repair["end"]].decode(), repair
-        expected += original[done:repair["start"]] + repair["repaired"].encode()
-        done = repair["end"]
-    assert run.stdout == expected + original[done:], name
+    check_replay(article, run.stdout.decode(), stretches)
     assert tags(run.stdout.decode()) == tags(article), name
     return run.stdout.decode(), repairs
 
