@@ -1498,3 +1498,88 @@ fn outline(text: Str) -> List<(pieces.Kind, Int, Int)> {
     (piece.kind, part.count("\n"), part.count("`"))
   })
 }
+
+// Each @ is damaged text, which `system` escapes. In a plain setting it follows a word, since an &
+// at the start would make an anchor.
+table Holder | shape: Str                   | system: System? | format: Format? {
+  attribute  | "<img src=a alt=\"@\">"      | :html_escaper   | :html
+  inline_tag | "a <b title='@'>"            | :html_escaper   | :markdown
+  link       | "[a](b \"@\")"               | :add_slashes    | :markdown
+  definition | "[a]: <b>\n'@'"              | :add_slashes    | :markdown
+  plain      | "---\ntitle: a @ # b\n---\n" | none            | none
+  yaml       | "---\nsummary: \"@\"\n---\n" | :json_encoder   | none
+  toml       | "+++\ntitle = \"@\"\n+++\n"  | :json_encoder   | none
+}
+
+test "a field comes to say what prose in a page would, or else it stays and is flagged" (
+  sentence: Sentence,
+  systems: Systems,
+  holder: Holder,
+  any_format: Format,
+) {
+  damaged = mangled(sentence, systems)
+  written = if holder.system is some(system) { system.mangle(damaged) } else { damaged }
+  (before, some(after)) = holder.shape.cut('@') else panic("no field")
+  outcome = repair(holder.format else any_format, "{before}{written}{after}", with_fields: true)
+  expect outcome.text.starts_with(before) and outcome.text.ends_with(after)
+  expect outcome.findings.all(it => it.field is not none)
+
+  is_attribute = holder.system == :html_escaper
+  meant = repaired(:html, if is_attribute { written } else { damaged })
+  text = outcome.text[before.size..outcome.text.size - after.size]
+  if outcome.findings.any(it => it.outcome == :flagged(:would_be_markup)) {
+    // Only a quotation mark that no backslash ever escaped has no way to be written.
+    mark = after.first_bytes(1)
+    expect text == written and meant.contains(mark) and mark != " "
+    expect damaged.contains("quot;") or damaged.contains("#039;") or is_attribute
+  } else if is_attribute or holder.system is none {
+    expect text == meant
+  } else {
+    expect escapes.decode(text, escapes.backslash_escapes(text)) == meant
+  }
+}
+
+const field_fragments: List<Text> = [
+  `<a title="`,
+  "<a alt='",
+  `">`,
+  "'>",
+  `](a "`,
+  `")`,
+  "\n\n[a]: b '",
+  `\u0022`,
+  `\u0027`,
+  `\\`,
+]
+
+// Lists the tags, without the text of their fields.
+fn bare_tags_in(page: Str) -> List<html.Token> {
+  var tokens = tags_in(page)
+  for edit token in tokens {
+    if edit token is :start(tag) {
+      for edit attribute in tag.attributes {
+        if attribute.0 is "title" | "alt" { attribute.1 = "" }
+      }
+    }
+  }
+
+  tokens
+}
+
+test "with --fields, hostile articles keep their tags, and no two stretches overlap" (
+  choices: List<u8>,
+  format: Format,
+  has_front_matter: Bool,
+) {
+  all = fragments + field_fragments + field_fragments + field_fragments
+  body = choices.map(choice => all[Int(choice) % all.size]).join("")
+  article: Text = if has_front_matter { "---\ntitle: \"{body}\"\n---\n{body}" } else { body }
+  outcome = repair(format, article, with_fields: true)
+  if format is :html and not has_front_matter {
+    expect bare_tags_in(outcome.text) == bare_tags_in(article)
+  }
+
+  for index in 1..outcome.findings.size {
+    expect outcome.findings[index - 1].end <= outcome.findings[index].start
+  }
+}
