@@ -1,6 +1,9 @@
 # Notes
 
 ## Open questions about the spec
+- May Markdown's prose change without `--fields`, to mend an old gap in rule 2? A tag that wraps
+  from a line like a table's row, as in `| <b title="` above `&quot;>`, is completed by the repair.
+  The ticket for `--fields` says that nothing changes without it, so that's held back only with it.
 - Is the opening tag of a code element "in code", for `--fields`? It's taken to be, as it is without
   the option, except for a `<textarea>`, whose `placeholder` is no example.
 - Should a field keep a `&quot;` that prose would turn into `"`? `alt="&quot;Q&amp;amp;A&quot;"` is

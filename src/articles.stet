@@ -13,6 +13,7 @@ import ./search { Flag }
 import ./signs
 import ./syntax { Syntax }
 import ./within_ascii
+import ./wrapped_tags
 
 pub table Format | syntax: Syntax {
   text           | :text
@@ -75,6 +76,8 @@ pub fn repair(format: Format, article: Str, with_fields: Bool = false) -> Repair
   var findings = findings_around(found, format, article, divided)
   if encoding is some(name) { findings = confined(findings, name) }
   if with_fields {
+    wrapped = wrapped_tags.find(format.syntax, article, divided.pieces)
+    findings = findings.map(it => wrapped_tags.held_in(wrapped, it))
     in_fields = found.flat_map(field => {
       field_repair.examine(format.syntax, field, article[field.start..field.end], encoding)
     })

@@ -32,7 +32,7 @@ fn unwritable(field: Field, text: Str) -> List<Char> {
   text.char_list().filter(it => not field.quoting.may_write(it))
 }
 
-fn ascii_in(text: [u8]) -> List<u8> { text.filter(byte => byte < 128) }
+pub fn ascii_in(text: [u8]) -> List<u8> { text.filter(byte => byte < 128) }
 
 // A generator may put the text into a page unescaped. What follows a tag that's left open may be
 // prose, so only its ASCII characters have to stay.

@@ -5,13 +5,13 @@ import ./html_layout
 import ./layout
 import ./link_fields
 import ./markdown_lines { line_breaks, line_end }
-import ./markdown_spans { starts_tag }
 import ./markdown_tables
 import ./pieces { Layout, Piece, Place, overlapping }
 import ./quoting { Quoting }
 import ./syntax { Syntax }
 import ./tag_fields
 import ./toml
+import ./wrapped_tags
 import ./yaml
 
 // A field's text is from byte `start` up to byte `end`, without any quotation marks.
@@ -42,7 +42,8 @@ pub fn find(syntax: Syntax, article: Str, divided: Layout) -> List<Field> {
   open_tags = if syntax is :html {
     html_layout.tags_before(article, top)
   } else {
-    html_layout.tags_before(article[..top], top) + unclosed_tags(article, divided.pieces)
+    html_layout.tags_before(article[..top], top)
+      + wrapped_tags.find(syntax, article, divided.pieces)
   }
 
   tables: List<Piece> = if syntax.is_markdown { markdown_tables.blocks_in(article) } else { [] }
@@ -50,23 +51,6 @@ pub fn find(syntax: Syntax, article: Str, divided: Layout) -> List<Field> {
     ..field,
     surroundings: surroundings_of(syntax, field, open_tags, tables),
   })
-}
-
-// The layout ends a paragraph at a definition or a row, where a renderer may carry on with its tag.
-fn unclosed_tags(article: Str, pieces: [Piece]) -> List<Piece> {
-  var tags = List<Piece>(), done = 0
-  for piece in pieces {
-    is_same_block = article[done..piece.start].find_in(line_breaks) is none
-    if is_same_block and edit tags.last() is some(tag) and tag.end == done {
-      tag.end = piece.end
-    } else if piece.kind is :unclosed and starts_tag(article, piece.start) {
-      tags.push(piece)
-    }
-
-    done = piece.end
-  }
-
-  tags
 }
 
 fn surroundings_of(syntax: Syntax, field: Field, tags: [Piece], tables: [Piece]) -> Surroundings {
