@@ -8,7 +8,7 @@ import ./layout
 import ./markdown_guard
 import ./pieces { Layout, Piece, parts_outside }
 import ./prose { Finding }
-import ./rewrite { fits, marks, rewritten, tag_count, writes_ascii }
+import ./rewrite { fits, keeps_marks, kept_syntax, marks, rewritten, tag_count, writes_ascii }
 import ./search { Flag }
 import ./signs
 import ./syntax { Syntax }
@@ -29,29 +29,49 @@ pub fn repair(format: Format, article: Str, with_fields: Bool = false) -> Repair
   claim result.text.bytes == rewritten(article.bytes, result.findings)
   claim every finding in result.findings { fits(article.bytes, finding) }
 
-  // Code examples are left alone, and so is all else that isn't prose, whether the article is read
-  // as it was meant or as it's written.
+  // Only --fields brings in a field. What's reported for one is inside one that was found.
+  claim with_fields or result.findings.all(it => it.field is none)
   claim every finding in result.findings {
-    keeps_out_of_code(finding, layout.divide(format.syntax, article))
+    if finding.field is some(field) {
+      fields.find(format.syntax, article, layout.divide(format.syntax, article)).has(field)
+        and field.contains(finding.start, finding.end)
+    }
+  }
+
+  // Apart from the fields, code examples are left alone, and so is all else that isn't prose,
+  // whether the article is read as it was meant or as it's written.
+  claim every finding in result.findings {
+    finding.field is not none or keeps_out_of_code(finding, layout.divide(format.syntax, article))
   }
 
   claim every finding in result.findings {
     finding.outcome is :flagged(_)
+      or finding.field is not none
       or layout.as_written(format.syntax, article).is_only_prose(finding.start, finding.end)
   }
 
-  // No repair touches front matter, or a misread byte order mark that hides it, in any format.
+  // No other repair touches front matter, or a misread byte order mark that hides it, in any
+  // format.
   claim every piece in front_matter.pieces_in(article) {
     every finding in result.findings {
-      finding.outcome is :flagged(_) or piece.avoids(finding.start, finding.end)
+      finding.outcome is :flagged(_)
+        or finding.field is not none
+        or piece.avoids(finding.start, finding.end)
     }
   }
 
   // The article has exactly as many tags as it had.
   claim tag_count(result.text.bytes) == tag_count(article.bytes)
 
-  // It has the same lines, and the same brackets and other marks in the same order.
-  claim marks(format.syntax, result.text.bytes) == marks(format.syntax, article.bytes)
+  // It has the same lines, and the same brackets and other marks in the same order. A field in
+  // Markdown only has to keep those of HTML.
+  claim if not with_fields or format is not :markdown {
+    marks(format.syntax, result.text.bytes) == marks(format.syntax, article.bytes)
+  }
+
+  claim marks(kept_syntax(format.syntax, result.findings), result.text.bytes)
+    == marks(kept_syntax(format.syntax, result.findings), article.bytes)
+  claim every finding in result.findings { keeps_marks(format.syntax, finding) }
 
   // No repair is made that the comparison of Markdown's links would object to.
   claim if format is :markdown {
@@ -71,18 +91,11 @@ pub fn repair(format: Format, article: Str, with_fields: Bool = false) -> Repair
   }
 
   divided = layout.divide(format.syntax, article)
-  found: List<Field> = if with_fields { fields.find(format.syntax, article, divided) } else { [] }
   encoding = if format is :html { older_encoding(front_matter.page_after(article)) } else { none }
-  var findings = findings_around(found, format, article, divided)
-  if encoding is some(name) { findings = confined(findings, name) }
-  if with_fields {
-    wrapped = wrapped_tags.find(format.syntax, article, divided.pieces)
-    findings = findings.map(it => wrapped_tags.held_in(wrapped, it))
-    in_fields = found.flat_map(field => {
-      field_repair.examine(format.syntax, field, article[field.start..field.end], encoding)
-    })
-
-    findings = (findings + in_fields).sorted_by(it => it.start)
+  var findings = if with_fields {
+    findings_with(fields.find(format.syntax, article, divided), format, article, divided, encoding)
+  } else {
+    findings_around([], format, article, divided, encoding)
   }
 
   if format is not :html {
@@ -98,13 +111,71 @@ spec fn keeps_out_of_code(finding: Finding, divided: Layout) -> Bool {
     and (finding.outcome is :flagged(_) or divided.is_only_prose(finding.start, finding.end))
 }
 
-fn findings_around(found: [Field], format: Format, article: Str, divided: Layout) -> List<Finding> {
-  claim every finding in result { keeps_out_of_code(finding, divided) }
+// `encoding` is that of an ASCII page in an older one.
+fn findings_with(
+  found: [Field],
+  format: Format,
+  article: Str,
+  divided: Layout,
+  encoding: Text?,
+) -> List<Finding> {
+  claim every finding in result {
+    if finding.field is some(field) {
+      found.has(field) and field.contains(finding.start, finding.end)
+    } else {
+      keeps_out_of_code(finding, divided)
+    }
+  }
+
+  claim encoding is none or result.all(it => writes_ascii(it))
+
+  wrapped = wrapped_tags.find(format.syntax, article, divided.pieces)
+  around = findings_around(found, format, article, divided, encoding)
+    .map(it => wrapped_tags.held_in(wrapped, it))
+  inside = found.flat_map(field => {
+    field_repair.examine(format.syntax, field, article[field.start..field.end], encoding)
+  })
+
+  (around + inside).sorted_by(it => it.start)
+}
+
+fn findings_around(
+  found: [Field],
+  format: Format,
+  article: Str,
+  divided: Layout,
+  encoding: Text?,
+) -> List<Finding> {
+  claim every finding in result {
+    finding.field is none and keeps_out_of_code(finding, divided)
+  }
+
+  claim encoding is none or result.all(it => writes_ascii(it))
 
   holes = found.map(it => Piece { start: it.start, end: it.end, kind: :markup })
-  divided.pieces.flat_map(piece => {
-    parts_outside(piece, holes).flat_map(it => examine(format, it, article[it.start..it.end]))
-  })
+  findings = findings_in(format, article, divided, holes)
+  if encoding is some(name) { confined(findings, name) } else { findings }
+}
+
+fn findings_in(format: Format, article: Str, divided: Layout, holes: [Piece]) -> List<Finding> {
+  claim every finding in result {
+    finding.field is none and keeps_out_of_code(finding, divided)
+  }
+
+  divided.pieces.flat_map(piece => examine_outside(holes, format, article, piece))
+}
+
+fn examine_outside(holes: [Piece], format: Format, article: Str, piece: Piece) -> List<Finding> {
+  claim every finding in result { may_report(piece, finding) }
+
+  parts_outside(piece, holes).flat_map(part => examine(format, part, article[part.start..part.end]))
+}
+
+spec fn may_report(piece: Piece, finding: Finding) -> Bool {
+  piece.contains(finding.start, finding.end)
+    and finding.field is none
+    and piece.kind is not :code
+    and (finding.outcome is :flagged(_) or piece.kind is :prose(_))
 }
 
 fn confined(findings: [Finding], encoding: Str) -> List<Finding> {
@@ -119,16 +190,13 @@ fn confined(findings: [Finding], encoding: Str) -> List<Finding> {
 spec fn is_part_of(part: Finding, whole: Finding) -> Bool {
   whole.start <= part.start
     and part.end <= whole.end
+    and (part.field is none or whole.field is not none)
     and (part.outcome is :flagged(_) or whole.outcome is :repaired(_))
 }
 
 pub fn examine(format: Format, piece: Piece, text: Str) -> List<Finding> {
   require text.size == piece.end - piece.start
-  claim every finding in result {
-    piece.contains(finding.start, finding.end)
-      and piece.kind is not :code
-      and (finding.outcome is :flagged(_) or piece.kind is :prose(_))
-  }
+  claim every finding in result { may_report(piece, finding) }
 
   flag: Flag = match piece.kind {
     :prose(syntax) => return prose.examine(syntax, text, piece.start)

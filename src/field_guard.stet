@@ -4,12 +4,21 @@ import ./fields { Field }
 import ./html_layout
 import ./markdown_lines { line_breaks }
 import ./syntax { Syntax }
+import ./yaml
 
 const span_marks = ascii_set("*_~`")
 const brackets = ascii_set("[]<")
 const block_marks = ascii_set_where(c => not c.is_letter() and c != '&')
 
 pub fn allows(field: Field, before: Str, after: Str) -> Bool {
+  // An attribute isn't ended early, and what has to be plain text in YAML still is.
+  claim if result and field.quoting is :double_attribute { not after.bytes.has('"') }
+  claim if result and field.quoting is :single_attribute | :single_toml {
+    not after.bytes.has('\'')
+  }
+
+  claim if result and field.quoting is :plain_yaml { yaml.is_plain_text(after) }
+
   old_value = field.quoting.value_of(before) else return false
   new_value = field.quoting.value_of(after) else return false
   is_writable(field, before, after)

@@ -5,32 +5,63 @@ import ./field_guard
 import ./fields { Field }
 import ./html_layout
 import ./markdown_spans { protected_spans }
-import ./own_escapes
+import ./own_escapes { Written }
 import ./pieces { Piece, overlay }
 import ./prose { Finding }
-import ./rewrite
+import ./rewrite { writes_ascii }
 import ./syntax { Syntax }
 import ./within_ascii
 
 // `syntax` is the article's, and `encoding` is that of an ASCII page in an older one.
 pub fn examine(syntax: Syntax, field: Field, written: Str, encoding: Text?) -> List<Finding> {
+  require written.size == field.end - field.start
+  claim every finding in result {
+    finding.field == field and field.contains(finding.start, finding.end)
+  }
+
+  claim encoding is none or result.all(it => writes_ascii(it))
+
   findings_in(syntax, field, written, encoding)
     .map(it => Finding { ..it, start: field.start + it.start, end: field.start + it.end, field })
 }
 
 // The places count from the start of the field.
 fn findings_in(syntax: Syntax, field: Field, written: Str, encoding: Text?) -> List<Finding> {
+  claim every finding in result { finding.end <= written.size }
+  claim encoding is none or result.all(it => writes_ascii(it))
+
+  // Either the field stays, or its repairs pass the guard together.
+  claim result.all(it => it.outcome is :flagged(_))
+    or field_guard.allows(field, written, rewrite.apply(:html, written, result))
+
   field_text = own_escapes.read(field.quoting, written)
-  value = field_text.value.text
-  in_value = judge(syntax, value, encoding)
-  if in_value.any(it => it.outcome is :repaired(_))
-      and field_text.findings_for(in_value) is some(findings) {
-    repaired = rewrite.apply(:html, written, findings)
-    says_it = field.quoting.value_of(repaired) == rewrite.apply(:html, value, in_value)
-    if says_it and field_guard.allows(field, written, repaired) { return findings }
+  in_value = judge(syntax, field_text.value.text, encoding)
+  findings = safe_findings(field, field_text, in_value) else in_value.map(it => field_text.held(it))
+  if findings.any(it => it.end > written.size) { panic("a stretch is outside its field") }
+  if encoding is not none and not findings.all(it => is_ascii(it)) {
+    panic("ASCII was written with other characters")
   }
 
-  in_value.map(it => field_text.held(it))
+  findings
+}
+
+// Returns none if nothing is to be repaired, or if the field has no room for the repairs.
+fn safe_findings(field: Field, written: Written, in_value: [Finding]) -> List<Finding>? {
+  claim if result is some(findings) {
+    field_guard.allows(field, written.text, rewrite.apply(:html, written.text, findings))
+  }
+
+  if in_value.all(it => it.outcome is :flagged(_)) { return none }
+  findings = try written.findings_for(in_value)
+  repaired = rewrite.apply(:html, written.text, findings)
+  is_right = field.quoting.value_of(repaired) == rewrite.apply(:html, written.value.text, in_value)
+  if is_right and field_guard.allows(field, written.text, repaired) { findings } else { none }
+}
+
+fn is_ascii(finding: Finding) -> Bool {
+  claim result == writes_ascii(finding)
+
+  if finding.outcome is :repaired(made) { made.after.bytes.is_ascii() } else { true }
 }
 
 fn judge(syntax: Syntax, value: Str, encoding: Text?) -> List<Finding> {

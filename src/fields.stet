@@ -25,6 +25,8 @@ pub data Field {
 
 pub fn Field.place(self) -> Place { Place { start: @start, end: @end } }
 
+pub spec fn Field.contains(self, start: Int, end: Int) -> Bool { @start <= start and end <= @end }
+
 // What else may read a field's text, and so which characters can mean something in it.
 pub type Surroundings =
   | plain

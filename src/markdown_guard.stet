@@ -42,7 +42,8 @@ pub spec fn is_same_or_held(finding: Finding, earlier: Finding) -> Bool {
     or (earlier.outcome is :repaired(_)
       and finding.outcome is :flagged(:would_be_markup)
       and finding.start == earlier.start
-      and finding.end == earlier.end)
+      and finding.end == earlier.end
+      and finding.field == earlier.field)
 }
 
 // Returns the positions, among `findings`, of the repairs that change the article's markup.

@@ -9,7 +9,7 @@ import ./within_ascii { divide, narrowed }
 
 pub type Written {
   quoting: Quoting,
-  text: Str,
+  pub readonly text: Str,
   escapes: List<Escape>,
   escaped: Set<Char>,  // those that the field escapes, or would have to
   pub readonly value: Unescaped,

@@ -37,6 +37,7 @@ data Context {
 // `offset` is where the run starts in its article.
 pub fn examine(syntax: Syntax, run: Str, offset: Size) -> List<Finding> {
   claim every finding in result { offset <= finding.start and finding.end <= offset + run.size }
+  claim every finding in result { finding.field is none }
 
   lead = run.bytes.skip(0, blanks)
   examine_stretch(syntax, run[lead..].trim_end_chars(blanks), offset + lead)
@@ -44,7 +45,7 @@ pub fn examine(syntax: Syntax, run: Str, offset: Size) -> List<Finding> {
 
 fn examine_stretch(syntax: Syntax, stretch: Str, start: Size) -> List<Finding> {
   claim every finding in result {
-    start <= finding.start and finding.end <= start + stretch.size
+    start <= finding.start and finding.end <= start + stretch.size and finding.field is none
   }
 
   // A stretch that has lost characters, or whose readings are tied, is flagged whole.
@@ -81,7 +82,7 @@ fn examine_stretch(syntax: Syntax, stretch: Str, start: Size) -> List<Finding> {
 
 fn examine_words(syntax: Syntax, stretch: Str, offset: Size, context: Context) -> List<Finding> {
   claim every finding in result {
-    offset <= finding.start and finding.end <= offset + stretch.size
+    offset <= finding.start and finding.end <= offset + stretch.size and finding.field is none
   }
 
   var findings = List<Finding>(), start = 0

@@ -26,8 +26,16 @@ pub table Quoting  | delimiters: Str | escaping: Escaping | is_yaml: Bool {
 // Returns the field's own escapes. Returns none if the text would end the field early, or has an
 // escape that the program doesn't undo.
 pub fn Quoting.escapes_in(self, written: [u8]) -> List<Escape>? {
+  claim if result is not none and @escaping is :nothing {
+    every byte in written { not @delimiters.has(byte) }
+  }
+
   var found = List<Escape>(), at = 0
   while written.get(at) is some(byte) {
+    invariant if @escaping is :nothing {
+      at <= written.size and every earlier in 0..at { not @delimiters.has(written[earlier]) }
+    }
+
     if @escape_at(written, at) is some(escape) {
       found.push(escape)
       at = escape.end

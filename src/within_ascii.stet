@@ -10,6 +10,7 @@ import ./rewrite { writes_ascii }
 pub fn confine(finding: Finding, encoding: Str) -> List<Finding> {
   claim every part in result { writes_ascii(part) }
   claim every part in result { finding.start <= part.start and part.end <= finding.end }
+  claim every part in result { part.field is none or finding.field is not none }
   claim if finding.outcome is :flagged(_) { identical(result, [finding]) }
 
   :repaired(made) = finding.outcome else return [finding]
@@ -34,7 +35,7 @@ pub fn confine(finding: Finding, encoding: Str) -> List<Finding> {
 // No layer can come off all of &ldquo;Q&amp;amp;A&rdquo;, but one can come off its middle.
 fn repair_parts(chain: [Layer], word: Str, offset: Size) -> List<Finding>? {
   claim if result is some(repairs) {
-    every part in repairs { writes_ascii(part) }
+    every part in repairs { writes_ascii(part) and part.field is none }
   }
 
   var findings = List<Finding>(), start = offset
@@ -50,7 +51,7 @@ fn repair_parts(chain: [Layer], word: Str, offset: Size) -> List<Finding>? {
 // empty list if it already does, and none if it never would.
 fn repair_whole(chain: [Layer], meant: Str, start: Size) -> List<Finding>? {
   claim if result is some(repairs) {
-    every part in repairs { writes_ascii(part) }
+    every part in repairs { writes_ascii(part) and part.field is none }
   }
 
   shown = escapes.decode_references(meant)
