@@ -152,7 +152,7 @@ fn findings_around(
 
   claim encoding is none or result.all(it => writes_ascii(it))
 
-  holes = found.map(it => Piece { start: it.start, end: it.end, kind: :markup })
+  holes = found.map(it => it.with_quotes())
   findings = findings_in(format, article, divided, holes)
   if encoding is some(name) { confined(findings, name) } else { findings }
 }

@@ -71,11 +71,12 @@ fn judge(syntax: Syntax, value: Str, encoding: Text?) -> List<Finding> {
   findings.flat_map(it => within_ascii.confine(it, name))
 }
 
-// A description may quote some code, which is left alone there as anywhere else.
+// A description may quote some code, which is left alone and flagged like the markup around it.
 fn pieces_in(syntax: Syntax, value: Str) -> List<Piece> {
   spans = if syntax is :html { html_layout.divide(value) } else { protected_spans(:text, value) }
   whole = Piece { start: 0, end: value.size, kind: :prose(:html) }
-  pieces = overlay([whole], spans.filter(it => it.kind is :code))
+  code = spans.filter(it => it.kind is :code).map(it => Piece { ..it, kind: :markup })
+  pieces = overlay([whole], code)
   examples = escaped_code.examples_among(escaped_code.elements_in(value), pieces)
   escaped_code.set_apart(examples, pieces)
 }

@@ -179,3 +179,11 @@ test "a title's repair can't move an escape to the start of a line, where rustdo
   article = "[a](b \"\n\\u005c\\\"\")"
   expect in_markdown(article) == "{article} [would_be_markup link_title]"
 }
+
+test "the prose straight below a definition is repaired apart from its title" {
+  expect in_markdown("[a]: <b> 'Ã© <'\nItâ€™s") == "[a]: <b> 'é <'\nIt’s"
+}
+
+test "damage in a field's code is still flagged" {
+  expect in_markdown("<b title='`Ã©` Ã©'>") == "<b title='`Ã©` é'> [inside_markup title]"
+}

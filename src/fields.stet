@@ -25,6 +25,12 @@ pub data Field {
 
 pub fn Field.place(self) -> Place { Place { start: @start, end: @end } }
 
+// No other stretch may take in a field's quotation marks.
+pub fn Field.with_quotes(self) -> Piece {
+  size = Int(not @quoting.delimiters.is_empty())
+  Piece { start: @start - size, end: @end + size, kind: :markup }
+}
+
 pub spec fn Field.contains(self, start: Int, end: Int) -> Bool { @start <= start and end <= @end }
 
 // What else may read a field's text, and so which characters can mean something in it.
