@@ -145,10 +145,16 @@
   has `http-equiv` isn't one, and nor is a value with PHP in it.
 - A value isn't a field if it's in code, or in some other part of a tag, either before or after a
   site's templates have run.
-- A code example inside a field is left alone, as it is in prose. A repair that would change a tag
-  inside a field is flagged `would_be_markup`.
+- A code example inside a field is left alone, and flagged if it shows damage. A repair that would
+  change a tag inside a field is flagged `would_be_markup`.
+- Where a tag may still be open, a repair that changes any ASCII is flagged `would_be_markup`. That's
+  in a field after a tag that was left open in it or in front matter, and anywhere in a Markdown tag
+  that wraps to or from a line like a row or a definition.
+- A YAML setting is flagged `would_be_markup` if it would gain a raw U+2028, U+2029 or U+FEFF.
+- Prose straight below a definition's title is judged apart from it, so it isn't held back.
 - A field's own escape stays unless what it spells is damaged. In a double-quoted setting, `\'` and
   `\/` count as its own, even where YAML or TOML has no such escape. A tie's readings are shown
   without those escapes.
 - In Markdown, a field's repair is flagged `would_be_markup` if it would restore a `*`, `_`, `~` or
-  backtick, a `|` in a table, a mark that begins a line, or any punctuation beside brackets.
+  backtick, or a `|` in a table. So is one that would change how a later line begins, a hard line
+  break, a link in the field, or any punctuation in a field that has a `[`, `]` or `<`.
