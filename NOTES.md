@@ -43,8 +43,9 @@
 - Where layers could have come in either order with the same result, one order is reported. Where
   several code pages give the same text, the likeliest is reported.
 - A separate accent that Mac Roman misreads as Windows-1252 does a letter is believed where
-  Vietnamese, Romanian, Polish or Lithuanian would put it. If the stretch has other separate accents,
-  it's believed on any vowel or `d h l m n r s t z`. Elsewhere, the words are judged one by one.
+  Vietnamese, Romanian, Polish or Lithuanian would put it. If the stretch has other separate
+  accents, it's believed on any vowel or `d h l m n r s t z`. Elsewhere, the words are judged one by
+  one.
 - It's a tie if the stretch also has that letter, as in `It‚Äôs Jo&atilde;o, JoÃ£o`. So is a word
   that would gain the letter where the stretch already has the accent, as in `ba&#803;n baÃ£n`.
 - A stretch is a tie if its chain would make a word that reads well into a very odd one, as in
@@ -147,9 +148,9 @@
   site's templates have run.
 - A code example inside a field is left alone, and flagged if it shows damage. A repair that would
   change a tag inside a field is flagged `would_be_markup`.
-- Where a tag may still be open, a repair that changes any ASCII is flagged `would_be_markup`. That's
-  in a field after a tag that was left open in it or in front matter, and anywhere in a Markdown tag
-  that wraps to or from a line like a row or a definition.
+- Where a tag may still be open, a repair that changes any ASCII is flagged `would_be_markup`.
+  That's in a field after a tag that was left open in it or in front matter, and anywhere in a
+  Markdown tag that wraps to or from a line like a row or a definition.
 - A YAML setting is flagged `would_be_markup` if it would gain a raw U+2028, U+2029 or U+FEFF.
 - Prose straight below a definition's title is judged apart from it, so it isn't held back.
 - A field's own escape stays unless what it spells is damaged. In a double-quoted setting, `\'` and

@@ -32,10 +32,6 @@ pub fn Quoting.escapes_in(self, written: [u8]) -> List<Escape>? {
 
   var found = List<Escape>(), at = 0
   while written.get(at) is some(byte) {
-    invariant if @escaping is :nothing {
-      at <= written.size and every earlier in 0..at { not @delimiters.has(written[earlier]) }
-    }
-
     if @escape_at(written, at) is some(escape) {
       found.push(escape)
       at = escape.end

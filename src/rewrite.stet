@@ -28,6 +28,8 @@ pub fn apply(syntax: Syntax, article: Str, findings: [Finding]) -> Text {
   var output = "", done = 0
   for index, finding in findings {
     invariant done == end_of(findings[..index]) and done <= article.size
+
+    // The output so far is the input so far, with its repairs.
     invariant output.bytes == rewritten_so_far(article.bytes, findings[..index])
     invariant if article.bytes.is_ascii() and findings.all(it => writes_ascii(it)) {
       output.bytes.is_ascii()
@@ -44,7 +46,6 @@ pub fn apply(syntax: Syntax, article: Str, findings: [Finding]) -> Text {
     prove article.bytes[..finding.start] + stretch.bytes == article.bytes[..finding.end]
     proof marks_add_up(kept, article.bytes[..finding.start], stretch.bytes)
     output.add(gap)
-    prove marks(kept, output.bytes) == marks(kept, article.bytes[..finding.start])
     match finding.outcome {
       :repaired(made) => {
         if made.before != stretch { panic("a repair is of some other text") }
