@@ -1,13 +1,11 @@
 # Notes
 
 ## Open questions about the spec
-- May Markdown's prose change without `--fields`, to mend an old gap in rule 2? A tag that wraps
-  from a line like a table's row, as in `| <b title="` above `&quot;>`, is completed by the repair.
-  The ticket for `--fields` says that nothing changes without it, so that's held back only with it.
-- Is the opening tag of a code element "in code", for `--fields`? It's taken to be, as it is without
-  the option, except for a `<textarea>`, whose `placeholder` is no example.
-- Should a field keep a `&quot;` that prose would turn into `"`? `alt="&quot;Q&amp;amp;A&quot;"` is
-  judged just as prose is, so its repair would end it early, and it's flagged `would_be_markup`.
+- Should `--also href` repair a link's target? The ticket makes a field of any attribute, but rules
+  2, 7 and 10 keep link targets, a page's declaration and its tags. The rules are taken to win, so
+  such a field is flagged and not repaired. See "With `--also`".
+- Does "a line like a table's row" cover one like a definition, or a `$ ` line? A tag wraps over
+  those in just the same way, and a repair could complete it. So for rule 2, it's taken to.
 
 ## Rules that must always hold
 1. Applying the reported damage to a repaired stretch gives back the original exactly.
@@ -33,7 +31,9 @@
     stays valid.
 11. Rules 1 and 2 hold for a field as it's written in the file, and rule 2 even when a generator
     puts the field into a page unescaped. A repair never adds an escape or changes the quoting.
-12. Without `--fields`, no field is repaired or reported by itself.
+12. Without `--fields`, no field is repaired or reported by itself. `--also` turns on `--fields`.
+13. The order of the names for `--also`, and giving one twice, change nothing. A value that's a
+    field without `--also` is the same field with it.
 
 ## Other rules
 - A stretch is repaired completely or not at all.
@@ -103,6 +103,9 @@
   even one that the author meant. So a link's name is repaired only if it then matches the same
   definition as before. Where each repair that's held back spoils another, more than seven times
   over, all of the article's repairs are held back.
+- In a Markdown tag that wraps to or from a line like a row, a definition or a `$ ` line, a repair
+  that changes any ASCII is flagged `would_be_markup`. The tag is taken to run to the last `>` before
+  a blank line or a bullet. It needs an `=`, and can't be in a real table.
 - Front matter is YAML between `---` and `---` or `...`, or TOML between two `+++`. After any blank
   lines and comments, it begins with a setting. No template, example or PHP begins in it.
 - Front matter that's hidden by a misread or escaped byte order mark is judged like any other. In
@@ -140,8 +143,9 @@
   around it is read, each is flagged `would_be_markup`.
 - The markup on each side of a field is judged by itself, so a tag can get several `inside_markup`
   flags.
-- A setting's name has to be in lower case, and may be quoted. Its value begins on the same line,
-  and has no anchor or YAML tag. In TOML, it's quoted, and comes before the first table.
+- A setting's name has to be in lower case, or just as `--also` gives it, and may be quoted. Its
+  value begins on the same line, and has no anchor or YAML tag. In TOML, it's quoted, and comes
+  before the first table.
 - Of two attributes with one name, only the first is a field. The `content` of a `<meta>` that also
   has `http-equiv` isn't one, and nor is a value with PHP in it.
 - A value isn't a field if it's in code, or in some other part of a tag, either before or after a
@@ -149,8 +153,8 @@
 - A code example inside a field is left alone, and flagged if it shows damage. A repair that would
   change a tag inside a field is flagged `would_be_markup`.
 - Where a tag may still be open, a repair that changes any ASCII is flagged `would_be_markup`.
-  That's in a field after a tag that was left open in it or in front matter, and anywhere in a
-  Markdown tag that wraps to or from a line like a row or a definition.
+  That's in a field after a tag that was left open in it or in front matter, and in a Markdown tag
+  that wraps, even past a heading, a fence or the start of a quotation or a block of HTML.
 - A YAML setting is flagged `would_be_markup` if it would gain a raw U+2028, U+2029 or U+FEFF.
 - Prose straight below a definition's title is judged apart from it, so it isn't held back.
 - A field's own escape stays unless what it spells is damaged. In a double-quoted setting, `\'` and
@@ -159,3 +163,15 @@
 - In Markdown, a field's repair is flagged `would_be_markup` if it would restore a `*`, `_`, `~` or
   backtick, or a `|` in a table. So is one that would change how a later line begins, a hard line
   break, a link in the field, or any punctuation in a field that has a `[`, `]` or `<`.
+
+### With `--also`
+- A `<meta>`'s `content` is reported under the first of these that makes it a field: a name that
+  `--fields` knows, its `name`, its `property`, and `content` itself.
+- A dot is just part of a name. So `seo.title` matches that very key, which TOML has to quote, and
+  never a nested setting.
+- A field that's an address is never repaired, and its repairs are flagged `would_be_markup`. Those
+  are `href`, `xlink:href`, `src`, `srcset` and `formaction`, a `<form>`'s `action`, an `<object>`'s
+  `data` and a `<video>`'s `poster`. The same goes for a `<meta>`'s `charset` and `http-equiv`.
+- An `<iframe>`'s `srcdoc` is a page of its own, so a repair that would make or change a tag or code
+  in that page is flagged `would_be_markup`.
+- A list of names that begins with a dash has to be joined to the option, as in `--also=-tip`.
