@@ -95,7 +95,8 @@ pub fn repair(format: Format, article: Str, with_fields: Bool = false) -> Repair
   var findings = if with_fields {
     findings_with(fields.find(format.syntax, article, divided), format, article, divided, encoding)
   } else {
-    findings_around([], format, article, divided, encoding)
+    wrapped = wrapped_tags.over_rows(format.syntax, article, divided.pieces)
+    findings_around([], wrapped, format, article, divided, encoding)
   }
 
   if format is not :html {
@@ -130,8 +131,7 @@ fn findings_with(
   claim encoding is none or result.all(it => writes_ascii(it))
 
   wrapped = wrapped_tags.find(format.syntax, article, divided.pieces)
-  around = findings_around(found, format, article, divided, encoding)
-    .map(it => wrapped_tags.held_in(wrapped, it))
+  around = findings_around(found, wrapped, format, article, divided, encoding)
   inside = found.flat_map(field => {
     field_repair.examine(format.syntax, field, article[field.start..field.end], encoding)
   })
@@ -141,6 +141,7 @@ fn findings_with(
 
 fn findings_around(
   found: [Field],
+  wrapped: [Piece],
   format: Format,
   article: Str,
   divided: Layout,
@@ -153,8 +154,9 @@ fn findings_around(
   claim encoding is none or result.all(it => writes_ascii(it))
 
   holes = found.map(it => it.with_quotes())
-  findings = findings_in(format, article, divided, holes)
-  if encoding is some(name) { confined(findings, name) } else { findings }
+  var findings = findings_in(format, article, divided, holes)
+  if encoding is some(name) { findings = confined(findings, name) }
+  if wrapped.is_empty() { findings } else { findings.map(it => wrapped_tags.held_in(wrapped, it)) }
 }
 
 fn findings_in(format: Format, article: Str, divided: Layout, holes: [Piece]) -> List<Finding> {

@@ -368,3 +368,12 @@ test "--fields repairs the titles of links, images and definitions" with scenari
       """
   })
 }
+
+test "without --fields too, a repair can't complete a tag that wraps from a row" with scenarios {
+  with_tool(() => {
+    tag = "| a <b\ntitle=\\\"d e\\\">\n\n"
+    result = run_command("--format markdown", input: "{tag}Itâ€™s open.\n")
+    expect result.exit_code == 1 and result.stderr.contains("markup")
+    expect result.stdout == "{tag}It’s open.\n"
+  })
+}

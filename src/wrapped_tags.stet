@@ -2,6 +2,7 @@
 // renderer may not, and then a tag that was left open carries on. Restoring a quotation mark there
 // could complete it, or give it another attribute.
 import ./field_guard { ascii_in }
+import ./markdown_lines { line_at, line_breaks }
 import ./markdown_spans { starts_tag }
 import ./markdown_tables
 import ./pieces { Piece, overlapping }
@@ -25,12 +26,35 @@ pub fn find(syntax: Syntax, article: Str, pieces: [Piece]) -> List<Piece> {
     done = piece.end
   }
 
+  if runs.is_empty() { return [] }
   tables = markdown_tables.blocks_in(article)
   runs.filter_map(run => {
     text = article.bytes[run.start..run.end]
     if not text.has('=') or not overlapping(tables, run.start, run.end).is_empty() { return none }
     Piece { ..run, end: run.start + try text.find_last('>') }
   })
+}
+
+// `find` also has tags that a heading or another real block would end. These are the others, which
+// have a line that a renderer may take for more of their paragraph.
+pub fn over_rows(syntax: Syntax, article: Str, pieces: [Piece]) -> List<Piece> {
+  find(syntax, article, pieces).filter(tag => has_line_like_row(article, pieces, tag))
+}
+
+fn has_line_like_row(article: [u8], pieces: [Piece], tag: Piece) -> Bool {
+  var at = (article[..tag.start].find_last_where(byte => line_breaks.has(byte)) else -1) + 1
+  while at <= tag.end {
+    line = line_at(article, article.skip(at, margin), [], follows_text: false)
+    is_in_fence = overlapping(pieces, line.body, line.body + 1).any(it => is_fence(article, it))
+    if line.kind is :row | :definition | :command and not is_in_fence { return true }
+    at = line.end
+  }
+
+  false
+}
+
+fn is_fence(article: [u8], piece: Piece) -> Bool {
+  piece.kind is :code and ["```", "~~~"].any(it => article[piece.start..].starts_with(it))
 }
 
 // In such a tag, a repair of prose may only change characters that are outside ASCII.

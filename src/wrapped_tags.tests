@@ -1,18 +1,44 @@
 import ./articles
 
-fn repaired(article: Str) -> Text { articles.repair(:markdown, article, with_fields: true).text }
+fn repaired(article: Str, with_fields: Bool) -> Text {
+  articles.repair(:markdown, article, with_fields).text
+}
 
 test "a repair of prose can't complete a tag that began on a line like a row" {
   article = each("|,<b title=\"\r&quot; \">", "> | a <b\n> c=\\\"d e\\\">")
-  expect repaired(article) == article
+  expect repaired(article, with_fields: each(false, true)) == article
 }
 
-test "but it's made in a table, in another block, or where the tag can't end" {
+test "nor one that wraps to such a line, or over a definition or a command" {
+  article = each(
+    "a <b c=\"\n| d&quot; >",
+    "- a\n  - b\n    - | <b c=\"\n      d&quot; >",
+    "- a\n  - x <b c=\"\n    | d&quot; >",
+    "a <b c=\"\n[d]: e\nf&quot; >",
+    "a <b c=\"\n$ d\ne&quot; >",
+    "# x<y\n| a <b\nc=\\\"d e\\\">",
+    "a <b c=\"\{\{\n| d }} e&quot; >",
+  )
+  expect repaired(article, with_fields: each(false, true)) == article
+}
+
+test "a repair that changes no ASCII is still made there" {
+  expect repaired("| a <b\nc='cafÃ©'>", with_fields: each(false, true)) == "| a <b\nc='café'>"
+}
+
+test "only --fields holds back a repair past the end of a real block" {
+  start = each("# x<y\n", "x<y\n# ", "x<y\n> ", "x<y\n```\n$ a\n| b\n```\n")
+  article = "{start}a=&quot;b> c"
+  expect repaired(article, with_fields: true) == article
+  expect repaired(article, with_fields: false) == "{start}a=\"b> c"
+}
+
+test "a repair is made in a table, in another block, or where the tag can't end" {
   article = each(
     "|a\n|-\n|x<y\n|a=&quot;b> c",
     "- x<y\n- a=&quot;b> c",
     "| x<y\n\na=&quot;b> c",
     "| x<y\na=&quot;b",
   )
-  expect repaired(article) == article.replace("&quot;", `"`)
+  expect repaired(article, with_fields: each(false, true)) == article.replace("&quot;", `"`)
 }

@@ -14,6 +14,7 @@ ARTICLES = {
     "backticks": "a \\`` " * COUNT,
     "wrapped code spans": "a `b\n| c` d\n- " * COUNT,
     "open tags": "a <code> <!-- <b\n\n" * COUNT,
+    "wrapped tags": "| a <b\nc=&quot;d >\n\n" * (COUNT // 2) + "# x<y a=&quot;b > c\n" * (COUNT // 2),
     "closed tags": "<b>Ã©</b>" * COUNT,
     "escaped examples": "&lt;tt&gt;a&lt;/tt&gt; b " * COUNT,
     "escaped open tags": "&lt;pre&gt;\n\n" * COUNT + "&lt;/pre&gt;",

@@ -25,6 +25,7 @@ TOPICS = {
     "code": ["`a", "a`", " `` ", "\n| a", "\n$ a", "\n2. a", "x<y ", "y>", "&lt;tt&gt;", "&lt;/tt&gt;"],
     "templates": ["{{", "}}", "{% ", " %}", "<%", "%>", "`a", "<b title='", "'>", "[", "](u)"],
     "titles": ["[", "](u)", "[N]", "\n[N]: u\n", "`a", "<b ", "\n<b>\n", "\n    ", "\n2. ", "\n=\n"],
+    "wrapped tags": ['a<b c="', "a<b c='", "\n| ", "\n|a<b c=\"\n", "\n[N]: u\n", "\n$ a\n", " >", " >"],
 }
 
 # These are repaired with --fields. Each F becomes the text of a field, made of damage and HAZARDS.
