@@ -24,7 +24,13 @@ pub table Format | syntax: Syntax {
 // The findings are in order, and their positions are in the original.
 pub data Repaired { text: Text, findings: List<Finding> }
 
-pub fn repair(format: Format, article: Str, with_fields: Bool = false) -> Repaired {
+// With fields, `also` names more of them.
+pub fn repair(
+  format: Format,
+  article: Str,
+  with_fields: Bool = false,
+  also: [Text] = [],
+) -> Repaired {
   // Nothing changes but the stretches that are reported as repaired.
   claim result.text.bytes == rewritten(article.bytes, result.findings)
   claim every finding in result.findings { fits(article.bytes, finding) }
@@ -33,7 +39,7 @@ pub fn repair(format: Format, article: Str, with_fields: Bool = false) -> Repair
   claim with_fields or result.findings.all(it => it.field is none)
   claim every finding in result.findings {
     if finding.field is some(field) {
-      fields.find(format.syntax, article, layout.divide(format.syntax, article)).has(field)
+      fields.find(format.syntax, article, layout.divide(format.syntax, article), also).has(field)
         and field.contains(finding.start, finding.end)
     }
   }
@@ -93,7 +99,8 @@ pub fn repair(format: Format, article: Str, with_fields: Bool = false) -> Repair
   divided = layout.divide(format.syntax, article)
   encoding = if format is :html { older_encoding(front_matter.page_after(article)) } else { none }
   var findings = if with_fields {
-    findings_with(fields.find(format.syntax, article, divided), format, article, divided, encoding)
+    found = fields.find(format.syntax, article, divided, also)
+    findings_with(found, format, article, divided, encoding)
   } else {
     wrapped = wrapped_tags.over_rows(format.syntax, article, divided.pieces)
     findings_around([], wrapped, format, article, divided, encoding)

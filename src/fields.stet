@@ -1,5 +1,6 @@
-// Finds the titles, descriptions and alt text that --fields repairs.
+// Finds the titles, descriptions and alt text that --fields repairs, and what --also names.
 import ./embedded_code
+import ./field_names { Names }
 import ./front_matter
 import ./html_layout
 import ./layout
@@ -40,11 +41,22 @@ pub type Surroundings =
   | markdown_table
   | open_tag  // one that some readers would find, as when it begins in front matter
 
-const setting_names: List<Text> = ["title", "description", "summary"]
 const printable = ascii_set_where(c => 32 <= c < 127)
 
-// Returns the fields in order.
-pub fn find(syntax: Syntax, article: Str, divided: Layout) -> List<Field> {
+// Returns the fields in order. `also` has the names that were given to --also.
+pub fn find(syntax: Syntax, article: Str, divided: Layout, also: [Text]) -> List<Field> {
+  usual = named(field_names.usual, syntax, article, divided)
+  if also.is_empty() { return usual }
+
+  // What's a field already stays the field that it is.
+  taken = usual.map(it => it.with_quotes())
+  others = named(field_names.given(also), syntax, article, divided)
+    .filter(it => overlapping(taken, it.start, it.end).is_empty())
+  (usual + others).sorted_by(it => it.start)
+}
+
+// Returns the fields that have these names, and the titles of links, in order.
+pub fn named(names: Names, syntax: Syntax, article: Str, divided: Layout) -> List<Field> {
   front = front_matter.pieces_in(article)
   top = front_matter.end_of(front)
   open_tags = if syntax is :html {
@@ -55,8 +67,10 @@ pub fn find(syntax: Syntax, article: Str, divided: Layout) -> List<Field> {
   }
 
   tables: List<Piece> = if syntax.is_markdown { markdown_tables.blocks_in(article) } else { [] }
-  (in_front_matter(article, front) + in_body(syntax, article, front, divided)).map(field => Field {
+  found = in_front_matter(names, article, front) + in_body(names, syntax, article, front, divided)
+  found.map(field => Field {
     ..field,
+    name: field.name.lower_ascii(),
     surroundings: surroundings_of(syntax, field, open_tags, tables),
   })
 }
@@ -71,7 +85,7 @@ fn surroundings_of(syntax: Syntax, field: Field, tags: [Piece], tables: [Piece])
 }
 
 // Front matter that's hidden has a piece for its mark too.
-fn in_front_matter(article: Str, front: [Piece]) -> List<Field> {
+fn in_front_matter(names: Names, article: Str, front: [Piece]) -> List<Field> {
   [piece] = front else return []
   (lines, start) = (article[..piece.end], line_end(article, piece.start))
   is_yaml = article[piece.start] == '-'
@@ -79,14 +93,20 @@ fn in_front_matter(article: Str, front: [Piece]) -> List<Field> {
   settings.filter(field => {
     text = article[field.start..field.end]
     whole = Piece { start: 0, end: text.size, kind: :markup }
-    setting_names.has(field.name)
+    names.settings.has(field.name)
       and field.quoting.value_of(text) is not none
       and templates_in(:html, text, 0, [whole]).is_empty()
   })
 }
 
 // A site may or may not run templates, so each field has to be safe to change either way.
-fn in_body(syntax: Syntax, article: Str, front: [Piece], divided: Layout) -> List<Field> {
+fn in_body(
+  names: Names,
+  syntax: Syntax,
+  article: Str,
+  front: [Piece],
+  divided: Layout,
+) -> List<Field> {
   if syntax is :text { return [] }
 
   written = layout.blocks_in(syntax, article, front)
@@ -95,7 +115,7 @@ fn in_body(syntax: Syntax, article: Str, front: [Piece], divided: Layout) -> Lis
   templated = layout.masked(article, places, printable)
   blocks = layout.blocks_in(syntax, templated, front)
   values = Set.of(written.flat_map(piece => tag_fields.quoted_values(article, piece)))
-  var found = blocks.flat_map(piece => tag_fields.fields_in(templated, piece))
+  var found = blocks.flat_map(piece => tag_fields.fields_in(names, templated, piece))
   if syntax.is_markdown { found.append(link_fields.fields_in(templated, blocks)) }
   outermost(found.filter(field => {
     overlapping(templates, field.start, field.end).is_empty()

@@ -1,8 +1,8 @@
 import ./articles { Format }
 
 // Lists each field's name and text.
-fn found(format: Format, article: Str) -> Text {
-  find(format.syntax, article, layout.divide(format.syntax, article))
+fn found(format: Format, article: Str, also: [Text] = []) -> Text {
+  find(format.syntax, article, layout.divide(format.syntax, article), also)
     .map(it => "{it.name}={article[it.start..it.end]}")
     .join("|")
 }
@@ -98,4 +98,46 @@ test titles {
 
 test "only Markdown has links" {
   expect found(each(Format.text, Format.html), "[a](b 'c')\n\n[d]: e 'f'") == ""
+}
+
+fn in_tags_also(article: Str) -> Text { found(:html, article, ["data-Tip", "a:b.c_1"]) }
+
+test in_tags_also {
+  `<b DATA-tip="a" title='b' A:B.C_1='c'>`                           => "data-tip=a|title=b|a:b.c_1=c"
+  `<b data-tips="a" tip="b" x-data-tip="c" data-tip=d>`              => ""
+  `<b data-tip="a" data-tip="b">`                                    => "data-tip=a"
+  `<meta content="a" NAME="Data-TIP">`                               => "data-tip=a"
+  `<meta name="a:b.c_1" property="data-tip" content="a">`            => "a:b.c_1=a"
+  `<meta name="data-tip" property="og:title" content="a">`           => "og:title=a"
+  `<meta name="data-tip" http-equiv=refresh content="a">`            => ""
+  `<meta name="data-tips" content="a"><p name=data-tip content="b">` => ""
+  `<b data-tip="{{ a }}"><pre data-tip="b"></pre>`                   => ""
+  `<textarea data-tip="a"><b data-tip="b"></textarea>`               => "data-tip=a"
+}
+
+fn with_content(article: Str) -> Text { found(:markdown, article, ["content", "author"]) }
+
+test with_content {
+  `<b content="a"><meta name=b content="c">`   => "content=a|content=c"
+  `<meta name=description content="a">`        => "description=a"
+  `<meta name=author content="a">`             => "author=a"
+  `<meta http-equiv=content-type content="a">` => ""
+  "> <meta content='a'\n> HTTP-EQUIV=refresh>" => ""
+  "[a](b 'c') <b author='d'>"                  => "link_title=c|author=d"
+  "[a]: b \"<i author='c'>\""                  => "link_title=<i author='c'>"
+  "[a]: x<b/author= 'c'\nd>"                   => "link_title=c"
+}
+
+test "a name counts in all three places, even if --fields knows it in one" {
+  article = "---\nalt: a\n---\n<meta name=title content='b'><b summary='c' title='d'>"
+  expect found(:html, article, ["alt", "title", "summary"]) == "alt=a|title=b|summary=c|title=d"
+}
+
+test "a setting has to have exactly the name, and be at the top level" {
+  also: List<Text> = ["linkTitle", "a.b", "c:d"]
+  format = each(Format.all)
+  in_yaml = "---\nlinktitle: a\nlinkTitle: b\na:\n  b: c\n  c:d: e\na.b: f\nc:d: g\ntitle: h\n---\n"
+  expect found(format, in_yaml, also) == "linktitle=b|a.b=f|c:d=g|title=h"
+  in_toml = "+++\nlinkTitle = 'a'\na.b = 'c'\n'a.b' = 'd'\n[e]\nlinkTitle = 'f'\n+++\n"
+  expect found(format, in_toml, also) == "linktitle=a|a.b=d"
 }

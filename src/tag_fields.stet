@@ -1,13 +1,11 @@
 // Finds the fields among a tag's attributes.
 import html
 import html/scan { Attribute }
+import ./field_names { Names }
 import ./fields { Field }
 import ./markdown_spans { starts_tag }
 import ./pieces { Piece }
 import ./quoting { Quoting }
-
-const attribute_names: List<Text> = ["alt", "title", "placeholder", "aria-label"]
-const meta_names: List<Text> = ["description", "og:title", "og:description"]
 
 // A <textarea> is code, but the placeholder in its opening tag is no example.
 pub fn begins_with_tag(article: Str, piece: Piece) -> Bool {
@@ -15,14 +13,14 @@ pub fn begins_with_tag(article: Str, piece: Piece) -> Bool {
     or (piece.kind is :code and article.bytes[piece.start..].starts_with_no_case_ascii("<textarea"))
 }
 
-pub fn fields_in(article: Str, piece: Piece) -> List<Field> {
+pub fn fields_in(names: Names, article: Str, piece: Piece) -> List<Field> {
   tag = article[piece.start..piece.end]
   attributes = attributes_of(article, piece)
   attributes.filter_map(attribute => {
     Field {
       start: piece.start + attribute.value_start,
       end: piece.start + attribute.value_end,
-      name: try field_name(tag, attribute),
+      name: try field_name(names, tag, attributes, attribute),
       quoting: try quoting_of(tag, attribute),
     }
   })
@@ -59,16 +57,25 @@ fn quoting_of(tag: Str, attribute: Attribute) -> Quoting? {
   }
 }
 
-fn field_name(tag: Str, attribute: Attribute) -> Text? {
-  name = tag[attribute.name_start..attribute.name_end].lower_ascii()
-  if attribute_names.has(name) { name } else if name == "content" { meta_name(tag) } else { none }
+fn name_of(tag: Str, attribute: Attribute) -> Text {
+  tag[attribute.name_start..attribute.name_end].lower_ascii()
+}
+
+fn field_name(names: Names, tag: Str, attributes: [Attribute], attribute: Attribute) -> Text? {
+  name = name_of(tag, attribute)
+  if name == "content" {
+    if meta_name(names, tag) is some(meta) { return meta }
+    if attributes.any(it => name_of(tag, it) == "http-equiv") { return none }
+  }
+
+  if names.attributes.has(name) { name } else { none }
 }
 
 // With http-equiv, the content may also give the page's encoding, or an address to go on to.
-fn meta_name(text: Str) -> Text? {
+fn meta_name(names: Names, text: Str) -> Text? {
   some(:start(tag)) = html.tokenizer(text).first() else return none
   if tag.name != "meta" or tag.get("http-equiv") is not none { return none }
   [tag.get("name"), tag.get("property")]
     .filter_map(name => (try name).lower_ascii())
-    .first_where(name => meta_names.has(name))
+    .first_where(name => names.metas.has(name))
 }
