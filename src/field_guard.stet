@@ -1,5 +1,6 @@
 // Decides whether a field's repaired text can take the place of the old, with nothing else being
 // read differently.
+import html
 import ./fields { Field }
 import ./html_layout
 import ./markdown_lines { line_breaks }
@@ -19,15 +20,27 @@ pub fn allows(field: Field, before: Str, after: Str) -> Bool {
 
   claim if result and field.quoting is :plain_yaml { yaml.is_plain_text(after) }
 
+  // No link's target changes, and no page's encoding.
+  claim if field.role is :instruction { not result }
+
   old_value = field.quoting.value_of(before) else return false
   new_value = field.quoting.value_of(after) else return false
   is_writable(field, before, after)
     and tags_in(new_value) == tags_in(old_value)
+    and suits_role(field, old_value, new_value)
     and match field.surroundings {
       :plain => true
       :markdown | :markdown_table => is_same_markdown(field, before, after)
       :open_tag => ascii_in(after) == ascii_in(before)
     }
+}
+
+fn suits_role(field: Field, old_value: Str, new_value: Str) -> Bool {
+  match field.role {
+    :text => true
+    :page => tags_in(html.unescape(new_value)) == tags_in(html.unescape(old_value))
+    :instruction => false
+  }
 }
 
 // A character that YAML needs an escape for may be there already. It can break the line, and then

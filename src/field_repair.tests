@@ -1,8 +1,8 @@
 import ./articles { Format }
 
 // Returns the repaired article, and then each flag with the name of its field.
-fn summary(format: Format, article: Str) -> Text {
-  outcome = articles.repair(format, article, with_fields: true)
+fn summary(format: Format, article: Str, also: [Text] = []) -> Text {
+  outcome = articles.repair(format, article, with_fields: true, also)
   flags = outcome.findings.filter_map(finding => {
     :flagged(flag) = finding.outcome else return none
     " [{"{flag}".cut('(').0} {finding.field?.name else "-"}]"
@@ -186,4 +186,38 @@ test "the prose straight below a definition is repaired apart from its title" {
 
 test "damage in a field's code is still flagged" {
   expect in_markdown("<b title='`Ã©` Ã©'>") == "<b title='`Ã©` é'> [inside_markup title]"
+}
+
+test "an address or a declaration stays, even if --also names it" {
+  (element, name) = each(
+    ("a", "href"),
+    ("use", "xlink:href"),
+    ("img", "src"),
+    ("source", "srcset"),
+    ("button", "formaction"),
+    ("FORM", "action"),
+    ("object", "data"),
+    ("video", "poster"),
+    ("meta", "charset"),
+    ("meta", "http-equiv"),
+  )
+  tag = "<{element} {name.upper_ascii()}=\"utf&amp;#45;8\" title=\"Ã©\">"
+  expect summary(each(Format.html, Format.markdown), tag, [name])
+    == "{tag.replace("Ã©", "é")} [would_be_markup {name}]"
+}
+
+test "the same names are text anywhere else" {
+  page = "---\nsrc: Ã©\n---\n<meta name=src content='Ã©'><my-form action='Ã©'>"
+  expect summary(:html, page, ["src", "action"]) == page.replace("Ã©", "é")
+}
+
+test "a repair can't make or change a tag in a frame's own page" {
+  value = each("&amp;lt;b&amp;gt;", "&lt;a href=/cafÃ© &gt;", `&lt;b c='d \u0027 e'&gt;`)
+  frame = "<iframe srcdoc=\"{value}\"></iframe>"
+  expect summary(:html, frame, ["srcdoc"]) == "{frame} [would_be_markup srcdoc]"
+}
+
+test "the words in a frame's own page are repaired" {
+  expect summary(:html, `<iframe srcdoc="&lt;p&gt;cafÃ©"></iframe>`, ["srcdoc"])
+    == `<iframe srcdoc="&lt;p&gt;café"></iframe>`
 }

@@ -22,6 +22,7 @@ pub data Field {
   name: Text,
   quoting: Quoting,
   surroundings: Surroundings = :plain,
+  role: Role = :text,
 } where start <= end
 
 pub fn Field.place(self) -> Place { Place { start: @start, end: @end } }
@@ -40,6 +41,12 @@ pub type Surroundings =
   | markdown
   | markdown_table
   | open_tag  // one that some readers would find, as when it begins in front matter
+
+// What a browser does with a field's value. Only --also can name one that isn't text.
+pub type Role =
+  | text
+  | page         // shows it as a page of its own
+  | instruction  // follows it, as it does an address or an encoding
 
 const printable = ascii_set_where(c => 32 <= c < 127)
 

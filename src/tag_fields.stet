@@ -2,10 +2,22 @@
 import html
 import html/scan { Attribute }
 import ./field_names { Names }
-import ./fields { Field }
+import ./fields { Field, Role }
 import ./markdown_spans { starts_tag }
 import ./pieces { Piece }
 import ./quoting { Quoting }
+
+table role_of(element: Str, attribute: Str) -> Role {
+  _        | "href" or "xlink:href" or "src" or "srcset" or "formaction" => :instruction
+  "form"   | "action"                  => :instruction
+  "object" | "data"                    => :instruction
+  "video"  | "poster"                  => :instruction
+  "meta"   | "charset" or "http-equiv" => :instruction
+  "iframe" | "srcdoc"                  => :page
+  _        | _                         => :text
+}
+
+const name_ends = ascii_set(" \t\r\n\u{c}/>")
 
 // A <textarea> is code, but the placeholder in its opening tag is no example.
 pub fn begins_with_tag(article: Str, piece: Piece) -> Bool {
@@ -22,6 +34,7 @@ pub fn fields_in(names: Names, article: Str, piece: Piece) -> List<Field> {
       end: piece.start + attribute.value_end,
       name: try field_name(names, tag, attributes, attribute),
       quoting: try quoting_of(tag, attribute),
+      role: role_of(tag[1..].cut_in(name_ends).0.lower_ascii(), name_of(tag, attribute)),
     }
   })
 }
