@@ -10,6 +10,20 @@ pub const usual = Names {
   settings: Set.of(["title", "description", "summary"]),
 }
 
+// One use of --also, such as "subtitle,data-tooltip".
+pub type NameList = Text
+  where is_list(it), "takes names of ASCII letters, digits, -, _, : and ., with commas between them"
+
+const name_bytes = ascii_set_where(c => c.is_letter() or c.is_digit() or c is '-' | '_' | ':' | '.')
+
+fn is_list(list: Str) -> Bool {
+  list.split(',').all(name => not name.is_empty() and name.bytes.all(it => name_bytes.has(it)))
+}
+
+pub fn names_in(lists: [NameList]) -> List<Text> {
+  lists.flat_map(list => list.split(',').map(name => "{name}"))
+}
+
 // Each name that's given to --also counts in all three places.
 pub fn given(names: [Text]) -> Names {
   lowered = Set.of(names.map(it => it.lower_ascii()))

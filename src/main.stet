@@ -3,17 +3,19 @@ import cli
 import error
 import io
 import ./articles { Format }
+import ./field_names { NameList }
 import ./report { Report }
 
 // Repairs prose that has been mangled by repeated escaping and mistaken decoding, and explains each
 // change on standard error. Exits with 1 if a stretch is flagged, and with 2 on an error.
 data Options {
   input: cli.File?,
-  out: cli.File?,     // write the repaired article or folder here
-  report: cli.File?,  // also write the explanations here, as JSON
-  format: Format?,    // read each article as this, whatever its name
-  fields: Bool,       // also repair titles, descriptions and alt text
-  quiet: Bool,        // print the summary without the explanations
+  out: cli.File?,        // write the repaired article or folder here
+  report: cli.File?,     // also write the explanations here, as JSON
+  format: Format?,       // read each article as this, whatever its name
+  fields: Bool,          // also repair titles, descriptions and alt text
+  also: List<NameList>,  // more fields' names, separated by commas; turns on --fields
+  quiet: Bool,           // print the summary without the explanations
 }
 
 Options is cli.Cli {
@@ -22,6 +24,7 @@ Options is cli.Cli {
   report as "-r --report",
   format as "-f --format",
   fields as "--fields",
+  also as "--also NAMES",
   quiet as "-q --quiet"
 }
 
@@ -144,7 +147,8 @@ fn repair(
   write: fn(Str) fails io.Error,
 ) -> report.Article {
   format = options.format else articles.guess_format(name, original)
-  repaired = articles.repair(format, original, options.fields)
+  also = field_names.names_in(options.also)
+  repaired = articles.repair(format, original, options.fields or not also.is_empty(), also)
   write(repaired.text)
   article = report.describe(name, format, original, repaired.findings)
   if not options.quiet {

@@ -377,3 +377,171 @@ test "without --fields too, a repair can't complete a tag that wraps from a row"
     expect result.stdout == "{tag}It’s open.\n"
   })
 }
+
+test "--also names attributes, in any case" with scenarios {
+  with_tool(() => {
+    article = """
+      <button DATA-TOOLTIP="Donâ€™t close" title="Q&amp;amp;A">Itâ€™s open</button>
+      <input type="submit" value='Letâ€™s go'>
+
+      """
+    result = run_command("--also data-tooltip,Value --format html", input: article)
+    expect result.exit_code == 0 and result.stderr.contains("(data-tooltip)")
+    expect result.stdout == """
+      <button DATA-TOOLTIP="Don’t close" title="Q&amp;A">It’s open</button>
+      <input type="submit" value='Let’s go'>
+
+      """
+  })
+}
+
+test "--also names metas, and may be given again" with scenarios {
+  with_tool(() => {
+    article = """
+      <meta property="twitter:title" content="Whatâ€™s new">
+      <meta content="JosÃ©" name="Author">
+      <meta name="keywords" content="cafÃ©">
+
+      """
+    result = run_command("--also twitter:title --also author,author --format html", input: article)
+    expect result.exit_code == 1 and result.stderr.contains("(twitter:title)")
+    expect result.stdout == """
+      <meta property="twitter:title" content="What’s new">
+      <meta content="José" name="Author">
+      <meta name="keywords" content="cafÃ©">
+
+      """
+  })
+}
+
+test "--also names top-level settings, by their exact names" with scenarios {
+  with_tool(() => {
+    article = """
+      ---
+      title: The cafÃ©
+      subtitle: Itâ€™s quicker now
+      linkTitle: 'Whatâ€™s new'
+      excerpt: "Weâ€™ve moved the \\"Pay\\" button"
+      Excerpt: cafÃ©
+      seo:
+        subtitle: cafÃ©
+      ---
+      Itâ€™s open.
+
+      """
+    write_file("news.md", article)
+    result = run_command("--also subtitle,linkTitle,excerpt news.md")
+    expect result.exit_code == 1 and result.stderr.contains("(linktitle)")
+    expect result.stdout == """
+      ---
+      title: The café
+      subtitle: It’s quicker now
+      linkTitle: 'What’s new'
+      excerpt: "We’ve moved the \\"Pay\\" button"
+      Excerpt: cafÃ©
+      seo:
+        subtitle: cafÃ©
+      ---
+      It’s open.
+
+      """
+  })
+}
+
+test "--also names settings in TOML" with scenarios {
+  with_tool(() => {
+    article = """
+      +++
+      sidebar_label = "caf\\u00c3\\u00a9 menu"
+      [params]
+      sidebar_label = "cafÃ©"
+      +++
+      Itâ€™s open.
+
+      """
+    write_file("menu.txt", article)
+    result = run_command("--fields --also sidebar_label menu.txt")
+    expect result.exit_code == 1 and result.stderr.contains("(sidebar_label)")
+    expect result.stdout == """
+      +++
+      sidebar_label = "café menu"
+      [params]
+      sidebar_label = "cafÃ©"
+      +++
+      It’s open.
+
+      """
+  })
+}
+
+test "what --also names is found and flagged as other fields are" with scenarios {
+  with_tool(() => {
+    article = """
+      See <span data-tip="Itâ€™s short">this</span> and <span data-tips="cafÃ©">that</span>.
+
+      Write `<b data-tip="cafÃ©">` or <b data-tip="\{\{ name }} cafÃ©">this</b>.
+
+      Then <i data-tip="Say \\u0022hi\\u0022">wave</i> and <i data-tip="caf\u{fffd}">eat</i>.
+
+      """
+    result = run_command("--also data-tip --format markdown", input: article)
+    expect result.exit_code == 1 and result.stderr.contains("(data-tip)")
+    expect result.stdout == """
+      See <span data-tip="It’s short">this</span> and <span data-tips="cafÃ©">that</span>.
+
+      Write `<b data-tip="cafÃ©">` or <b data-tip="\{\{ name }} cafÃ©">this</b>.
+
+      Then <i data-tip="Say \\u0022hi\\u0022">wave</i> and <i data-tip="caf\u{fffd}">eat</i>.
+
+      """
+  })
+}
+
+test "--also turns on --fields, even if it matches nothing" with scenarios {
+  with_tool(() => {
+    article = """
+      <img src="a.png" alt="The cafÃ©">
+
+      """
+    result = run_command("--also caption --format html", input: article)
+    expect result.exit_code == 0 and result.stderr.contains("(alt)")
+    expect result.stdout == """
+      <img src="a.png" alt="The café">
+
+      """
+  })
+}
+
+test "a name that's empty or has another character is an error, and nothing is written"
+    with scenarios {
+  with_tool(() => {
+    names = each("subtitle,", ",a", "a,,b", ",", "", "a/b", "a*", "a=b", "café")
+    place = each("--format html", "a.md -o b.md -r report.json")
+    result = run_command("--also a --also={names} {place}", input: "<p>Itâ€™s open.</p>\n")
+    expect result.exit_code == 2 and result.stderr.contains("--also") and result.stdout == ""
+    expect read_file("b.md") is none and read_file("report.json") is none
+  })
+}
+
+test "a name from --also is in lower case in the JSON, for a folder too" with scenarios {
+  with_tool(() => {
+    write_file("help/a.md", "---\n-Az_0:9.x: cafÃ©\n---\n")
+    expect run_command("--also=-Az_0:9.x help -o fixed -r report.json").exit_code == 0
+    expect read_file("fixed/a.md") == "---\n-Az_0:9.x: café\n---\n"
+    expect read_file("report.json") is some(report) and report.contains(`"field": "-az_0:9.x"`)
+  })
+}
+
+test "the order of the names, and giving one twice, change nothing" with scenarios {
+  with_tool(() => {
+    write_file("a.md", "---\na: Ã©\nA: Ã©\n---\n<meta property=a name=b content='Ã©' a='Ã©'>")
+    first = run_command("a.md --also a,A,b,content")
+    expect first.exit_code == 0 and first.stderr.contains("(b)")
+    names = each("content,b,A,a", "A --also content --also a,b", "b,a,b,A,a --also content,A")
+    expect run_command("a.md --also {names}") == first
+  })
+}
+
+test "--help gives --also" with scenarios {
+  with_tool(() => { expect run_command("--help").stdout.contains("--also NAMES") })
+}
