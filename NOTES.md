@@ -104,8 +104,9 @@
   definition as before. Where each repair that's held back spoils another, more than seven times
   over, all of the article's repairs are held back.
 - In a Markdown tag that wraps to or from a line like a row, a definition or a `$ ` line, a repair
-  that changes any ASCII is flagged `would_be_markup`. The tag is taken to run to the last `>` before
-  a blank line or a bullet. It needs an `=`, and can't be in a real table.
+  that changes any ASCII, or touches an address that isn't ASCII, is flagged `would_be_markup`. The
+  tag is taken to run to the last `>` before a blank line or a bullet. It needs an `=`, and can't be
+  in a real table.
 - Front matter is YAML between `---` and `---` or `...`, or TOML between two `+++`. After any blank
   lines and comments, it begins with a setting. No template, example or PHP begins in it.
 - Front matter that's hidden by a misread or escaped byte order mark is judged like any other. In

@@ -98,14 +98,15 @@ pub fn repair(
 
   divided = layout.divide(format.syntax, article)
   encoding = if format is :html { older_encoding(front_matter.page_after(article)) } else { none }
+  wrapped = wrapped_tags.over_rows(format.syntax, article, divided.pieces)
   var findings = if with_fields {
     found = fields.find(format.syntax, article, divided, also)
     findings_with(found, format, article, divided, encoding)
   } else {
-    wrapped = wrapped_tags.over_rows(format.syntax, article, divided.pieces)
     findings_around([], wrapped, format, article, divided, encoding)
   }
 
+  findings = wrapped_tags.keep_addresses(article, wrapped, findings)
   if format is not :html {
     findings = markdown_guard.hold_back(format.syntax, article, divided.pieces, findings)
   }

@@ -17,6 +17,11 @@ table role_of(element: Str, attribute: Str) -> Role {
   _        | _                         => :text
 }
 
+// Returns whether an attribute with this name is an address on some element.
+pub fn may_be_address(attribute: Str) -> Bool {
+  ["form", "object", "video"].any(element => role_of(element, attribute) is :instruction)
+}
+
 const name_ends = ascii_set(" \t\r\n\u{c}/>")
 
 // A <textarea> is code, but the placeholder in its opening tag is no example.

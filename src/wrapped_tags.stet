@@ -2,14 +2,18 @@
 // renderer may not, and then a tag that was left open carries on. Restoring a quotation mark there
 // could complete it, or give it another attribute.
 import ./field_guard { ascii_in }
+import ./markdown_guard { is_same_or_held }
 import ./markdown_lines { line_at, line_breaks }
 import ./markdown_spans { starts_tag }
 import ./markdown_tables
 import ./pieces { Piece, overlapping }
 import ./prose { Finding }
 import ./syntax { Syntax }
+import ./tag_fields
 
 const margin = ascii_set(" \t>")
+const blanks = ascii_set(" \t\r\n>")
+const name_bytes = ascii_set_where(c => c.is_letter() or c.is_digit() or c is '-' | '_' | ':')
 
 // Each runs from its < to the last > that could end it. No tag can wrap in a real table.
 pub fn find(syntax: Syntax, article: Str, pieces: [Piece]) -> List<Piece> {
@@ -62,4 +66,43 @@ pub fn held_in(tags: [Piece], finding: Finding) -> Finding {
   :repaired(made) = finding.outcome else return finding
   is_in_tag = not overlapping(tags, finding.start, finding.end).is_empty()
   if is_in_tag and ascii_in(made.after) != ascii_in(made.before) { finding.held() } else { finding }
+}
+
+// In an address, any repair would change where a link leads. A field is held back whole.
+pub fn keep_addresses(article: Str, tags: [Piece], take findings: List<Finding>) -> List<Finding> {
+  claim result.size == old findings.size
+  claim every index, finding in result { is_same_or_held(finding, (old findings)[index]) }
+
+  // The others are safe already, since their ASCII stays.
+  addresses = tags
+    .flat_map(tag => addresses_in(article, tag))
+    .filter(it => not article.bytes[it.start..it.end].is_ascii())
+  if addresses.is_empty() { return findings }
+  findings.map(finding => {
+    (start, end) = (finding.field?.start else finding.start, finding.field?.end else finding.end)
+    if overlapping(addresses, start, end).is_empty() { finding } else { finding.held() }
+  })
+}
+
+// It isn't known where such a tag really ends, so this takes whatever looks like href="a".
+fn addresses_in(article: Str, tag: Piece) -> List<Piece> {
+  text = article[..tag.end]
+  var addresses = List<Piece>(), at = tag.start
+  while text.bytes[at..].find('=') is some(offset) {
+    before = text[at..at + offset].trim_end_chars(blanks)
+    name = before[before.trim_end_chars(name_bytes).size..].lower_ascii()
+    at += offset + 1
+    if not tag_fields.may_be_address(name) { continue }
+
+    start = text.bytes.skip(at, blanks)
+    at = if text.get(start) is some(mark) and mark is '"' | '\'' {
+      start + 1 + text.bytes[start + 1..].find_or_end(mark)
+    } else {
+      start + text.bytes[start..].find_in_or_end(blanks)
+    }
+
+    addresses.push(Piece { start, end: at, kind: :markup })
+  }
+
+  addresses
 }

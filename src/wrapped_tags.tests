@@ -23,7 +23,18 @@ test "nor one that wraps to such a line, or over a definition or a command" {
 }
 
 test "a repair that changes no ASCII is still made there" {
-  expect repaired("| a <b\nc='cafÃ©'>", with_fields: each(false, true)) == "| a <b\nc='café'>"
+  tag = each("| a <b\nc='cafÃ©'>", "| <a href='/b'\ndata-src='cafÃ©' src=c>", "| <a href=é\ncafÃ©>")
+  expect repaired(tag, with_fields: each(false, true)) == tag.replace("Ã©", "é")
+}
+
+test "but not in an address" {
+  article = each(
+    "\r\n| <a href=\"&amp;\r\nâ€œ\">",
+    "> | <a\n> HREF =\n> '/a cafÃ©'>",
+    "a <img\nb='\n| c' src=/cafÃ©>",
+    "| <a href=\"\n| <b title='cafÃ©'>\">",
+  )
+  expect repaired(article, with_fields: each(false, true)) == article
 }
 
 test "only --fields holds back a repair past the end of a real block" {
