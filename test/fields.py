@@ -1,5 +1,5 @@
 #!/usr/bin/env python3
-"""Reads hostile fields with Python's YAML, TOML and HTML parsers, before and after --fields.
+"""Reads hostile fields with Python's YAML, TOML and HTML parsers, before and after their repair.
 
 Only the fields' text may differ, and that has to gain no tag. Each chain has to replay.
 """
@@ -61,9 +61,9 @@ def toml_setting(name):
     return random.choice(shapes).replace("K", name).replace("V", value)
 
 
-def tag():
+def tag(attributes):
     parts = []
-    for name in random.sample(ATTRIBUTES + ["href", "content"], 3):
+    for name in random.sample(attributes + ["href", "content"], 3):
         mark = random.choice(['"', '"', "'", "'", ""])
         parts.append(f"{name}={mark}{mangled()}{mark}")
     return f"<img {' '.join(parts)}>"
@@ -87,7 +87,12 @@ def tags_put_in(value):
     return tags(re.sub("[^\0-\x7f]+", "é", value) + "<p>")
 
 
-def settings(load, article):
+def framed_tags(frame):
+    """Lists the tags in a frame's own page."""
+    return tags_put_in(html.unescape(frame.split('"')[1]))
+
+
+def settings(load, article, names):
     """Returns none if they aren't valid. A field stands for the tags that it would put in a page."""
     try:
         found = load(article[4:-4])
@@ -96,18 +101,18 @@ def settings(load, article):
     if not isinstance(found, dict):
         return None
     return [
-        (name, tags_put_in(value) if name in NAMES and isinstance(value, str) else repr(value))
+        (name, tags_put_in(value) if name in names and isinstance(value, str) else repr(value))
         for name, value in found.items()
     ]
 
 
-def repair_all(articles, extension):
+def repair_all(articles, extension, option):
     with tempfile.TemporaryDirectory(dir=".") as folder:
         os.mkdir(f"{folder}/in")
         for number, article in enumerate(articles):
             with open(f"{folder}/in/{number}.{extension}", "wb") as file:
                 file.write(article.encode())
-        command = [os.environ["PROGRAM"], "--fields", "-q", "in", "-o", "out", "-r", "report.json"]
+        command = [os.environ["PROGRAM"], option, "-q", "in", "-o", "out", "-r", "report.json"]
         run = subprocess.run(command, cwd=folder, capture_output=True)
         assert run.returncode in (0, 1), run.stderr
         with open(f"{folder}/report.json", encoding="utf-8") as file:
@@ -124,15 +129,28 @@ def repair_all(articles, extension):
     return zip(articles, outputs)
 
 
-random.seed(1)
-for load, fence, setting in [(yaml.safe_load, "---", yaml_setting), (tomllib.loads, "+++", toml_setting)]:
-    for extension in ["txt", "md", "html"]:
-        drawn = (
-            f"{fence}\n" + "".join(setting(name) + "\n" for name in random.sample(NAMES, 2)) + f"{fence}\n"
-            for _ in range(COUNT // 3)
-        )
-        for article, output in repair_all([it for it in drawn if settings(load, it)], extension):
-            assert settings(load, output) == settings(load, article), (article, output)
+def check(option, names, attributes):
+    random.seed(1)
+    for load, fence, setting in [(yaml.safe_load, "---", yaml_setting), (tomllib.loads, "+++", toml_setting)]:
+        for extension in ["txt", "md", "html"]:
+            drawn = (
+                f"{fence}\n" + "".join(setting(name) + "\n" for name in random.sample(names, 2)) + f"{fence}\n"
+                for _ in range(COUNT // 3)
+            )
+            valid = [it for it in drawn if settings(load, it, names)]
+            for article, output in repair_all(valid, extension, option):
+                assert settings(load, output, names) == settings(load, article, names), (article, output)
 
-for article, output in repair_all([tag() + tag() for _ in range(COUNT)], "html"):
-    assert tags(output, ATTRIBUTES) == tags(article, ATTRIBUTES), (article, output)
+    pages = [tag(attributes) + tag(attributes) for _ in range(COUNT)]
+    for article, output in repair_all(pages, "html", option):
+        assert tags(output, attributes) == tags(article, attributes), (article, output)
+
+
+check("--fields", NAMES, ATTRIBUTES)
+
+# An href has to stay, even though it's named.
+check("--also=linkTitle,sub-title,data-tip,href", ["title", "linkTitle", "sub-title"], ["alt", "data-tip"])
+
+frames = [f'<iframe srcdoc="{html.escape(mangled())}"></iframe>' for _ in range(COUNT)]
+for article, output in repair_all(frames, "html", "--also=srcdoc"):
+    assert framed_tags(output) == framed_tags(article), (article, output)

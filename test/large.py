@@ -15,6 +15,7 @@ ARTICLES = {
     "wrapped code spans": "a `b\n| c` d\n- " * COUNT,
     "open tags": "a <code> <!-- <b\n\n" * COUNT,
     "wrapped tags": "| a <b\nc=&quot;d >\n\n" * (COUNT // 2) + "# x<y a=&quot;b > c\n" * (COUNT // 2),
+    "wrapped addresses": "| <a\n" + "href='Ã©' src=src=Ã© " * (COUNT // 2) + ">",
     "closed tags": "<b>Ã©</b>" * COUNT,
     "escaped examples": "&lt;tt&gt;a&lt;/tt&gt; b " * COUNT,
     "escaped open tags": "&lt;pre&gt;\n\n" * COUNT + "&lt;/pre&gt;",
@@ -60,12 +61,23 @@ WITH_FIELDS = {
     "TOML": "+++\n" + "title = 'Ã©' # a\n" * (COUNT // 2) + "a = " + "[" * COUNT + "\n+++\n",
 }
 
+# These are run with ten thousand names for --also.
+NAMES = [f"n{number}" for number in range(10_000)]
+WITH_NAMES = {
+    "named attributes": "<a n1='Ã©' title='Ã©' href='Ã©'><meta name=N2 content='Ã©'>" * (COUNT // 4),
+    "tags with every name": ("<meta " + "".join(f"{name}='Ã©' " for name in NAMES) + "content='Ã©'>") * 10,
+    "named settings": "---\n" + "n9999: Ã©\ntitle: Ã©\n" * (COUNT // 4) + "---\n",
+    "one long frame": "<iframe srcdoc='" + "&lt;b&gt; Ã© " * (COUNT // 2) + "'></iframe>",
+}
+ALL = ARTICLES | WITH_FIELDS | WITH_NAMES
+
 
 def check(name):
     for format in ["text", "markdown", "html"]:
         command = [os.environ["PROGRAM"], "--quiet", "--format", format]
         command += ["--fields"] * (name in WITH_FIELDS)
-        article = (ARTICLES | WITH_FIELDS)[name]
+        command += ["--also", ",".join(NAMES + ["href", "content", "srcdoc"])] * (name in WITH_NAMES)
+        article = ALL[name]
         run = subprocess.run(command, input=article.encode(), capture_output=True, timeout=30)
         assert run.returncode in (0, 1), (name, format, run.stderr)
         if name == "paragraphs" and format != "html":
@@ -73,4 +85,4 @@ def check(name):
 
 
 with ThreadPoolExecutor(2) as pool:
-    list(pool.map(check, ARTICLES | WITH_FIELDS))
+    list(pool.map(check, ALL))

@@ -34,7 +34,9 @@ FIELD_TOPICS = {
     "defined titles": ['\n\n[N]: u "F"\n', "\n[N]: u\n'F'\n", "\n\n[N]: <u> (F)\n", "[N]", "a<b c='", "'>"],
     "attributes": ['<b title="F">', "<b title='F'>", "<b @ title='F'>", "`a", "[", "](u)", "\n> "],
     "cells": ["\n\na|b\n-|-\n", "|", '<b title="F">', '[a](u "F")'],
+    "named attributes": ['<b tip="F">', "<b title='F' TIP='F'>", '<a href="F">', "`a", "[", "](u)", "\n| "],
 }
+OPTIONS = {topic: ["--fields"] for topic in FIELD_TOPICS} | {"named attributes": ["--also=tip,href"]}
 HAZARDS = [f"\\u{ord(mark):04x}" for mark in "\"'()\\|`*!:-# "] + ["\\\\", "\\", "[a]", "(u)", "\n", " "]
 
 # A title that's hidden by a misread byte order mark may come back, and so end its line and paragraph.
@@ -91,8 +93,8 @@ def field_text(_):
     return "".join(random.choice(random.choice([DAMAGE, HAZARDS])) for _ in range(3))
 
 
-def repaired(article, with_fields):
-    command = [os.environ["PROGRAM"], "--quiet", "--format", "markdown"] + ["--fields"] * with_fields
+def repaired(article, options):
+    command = [os.environ["PROGRAM"], "--quiet", "--format", "markdown", *options]
     run = subprocess.run(command, input=article.encode(), capture_output=True)
     assert run.returncode in (0, 1), (article, run.stderr)
     return run.stdout.decode()
@@ -120,7 +122,7 @@ for topic, marks in (TOPICS | FIELD_TOPICS).items():
         for number, article in enumerate(drawn)
     ]
     with ThreadPoolExecutor(4) as pool:
-        outputs = list(pool.map(lambda article: repaired(article, with_fields), originals))
+        outputs = list(pool.map(lambda article: repaired(article, OPTIONS.get(topic, [])), originals))
     changed = sum(original != output for original, output in zip(originals, outputs))
     assert changed > ARTICLES_PER_TOPIC // 4, (topic, changed)
     free = EMPHASIS | FREE_TAGS.get(topic, set())
