@@ -26,6 +26,14 @@ pub fn names_in(lists: [NameList]) -> List<Text> {
 
 // Each name that's given to --also counts in all three places.
 pub fn given(names: [Text]) -> Names {
+  // It only matters which names are given, and not in what order or how often.
+  claim every name: Text { result.settings.has(name) == names.has(name) }
+  claim every name: Text {
+    result.attributes.has(name) == names.any(it => it.lower_ascii() == name)
+  }
+
+  claim result.metas == result.attributes
+
   lowered = Set.of(names.map(it => it.lower_ascii()))
   Names { attributes: lowered, metas: lowered, settings: Set.of(names) }
 }

@@ -52,6 +52,12 @@ const printable = ascii_set_where(c => 32 <= c < 127)
 
 // Returns the fields in order. `also` has the names that were given to --also.
 pub fn find(syntax: Syntax, article: Str, divided: Layout, also: [Text]) -> List<Field> {
+  // More names lose no field, and change none.
+  claim every field in named(field_names.usual, syntax, article, divided) { result.has(field) }
+
+  // Without them, there are no others.
+  claim if also.is_empty() { result == named(field_names.usual, syntax, article, divided) }
+
   usual = named(field_names.usual, syntax, article, divided)
   if also.is_empty() { return usual }
 
