@@ -6,6 +6,9 @@
   such a field is flagged and not repaired. See "With `--also`".
 - Does "a line like a table's row" cover one like a definition, or a `$ ` line? A tag wraps over
   those in just the same way, and a repair could complete it. So for rule 2, it's taken to.
+- May a repair be held back in the address of such a tag, as in `| <a href="/x` above `cafÃ©">`? The
+  ticket for `--also` keeps all else as it was, but that repair changed a link's target, against
+  rule 10. So it's held back, with or without `--fields`.
 
 ## Rules that must always hold
 1. Applying the reported damage to a repaired stretch gives back the original exactly.
