@@ -545,3 +545,15 @@ test "the order of the names, and giving one twice, change nothing" with scenari
 test "--help gives --also" with scenarios {
   with_tool(() => { expect run_command("--help").stdout.contains("--also NAMES") })
 }
+
+test "a script, an anchor or an address stays even if --also names it" with scenarios {
+  with_tool(() => {
+    article = """
+      <q id="cafÃ©" cite="/cafÃ©" data-tip="Itâ€™s short" onclick="x.innerHTML='&amp;lt;b&amp;gt;'">Hello</q>
+
+      """
+    result = run_command("--also onclick,cite,id,data-tip --format html", input: article)
+    expect result.exit_code == 1 and result.stderr.contains("(onclick)")
+    expect result.stdout == article.replace("Itâ€™s", "It’s")
+  })
+}
