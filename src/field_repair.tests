@@ -221,3 +221,24 @@ test "the words in a frame's own page are repaired" {
   expect summary(:html, `<iframe srcdoc="&lt;p&gt;cafÃ©"></iframe>`, ["srcdoc"])
     == `<iframe srcdoc="&lt;p&gt;café"></iframe>`
 }
+
+// A browser runs or follows these, on any element. New events are added to HTML every year.
+const followed: List<Text> = [
+  "onclick", "onError", "onpointerrawupdate", "onx", "id", "cite", "ping", "background",
+  "imagesrcset",
+]
+
+test "a script, an anchor or an address is treated just as href is, wherever it's named" {
+  name = each(followed)
+  value = each("/cafÃ©", "f('&amp;lt;b&amp;gt;')", `it\'s`, "don?t", "sound")
+  shape = each(`<a @="%">`, `<LINK title="Ã©" @="%"/>`, "| <td\n@=\"%\">").replace("%", value)
+  format = each(Format.html, Format.markdown)
+  expect summary(format, shape.replace("@", name), [name]).replace(name.lower_ascii(), name)
+    == summary(format, shape.replace("@", "href"), ["href"]).replace("href", name)
+}
+
+test "a name that only looks like one of those is text, and so is a setting or a meta" {
+  name = each("on-label", "one2", "data-onclick", "idea", "data-id", "cited")
+  page = "---\nid: Ã©\n---\n<meta name=cite content='Ã©'><b {name}='Ã©'>"
+  expect summary(:html, page, [name, "id", "cite"]) == page.replace("Ã©", "é")
+}
