@@ -1,14 +1,7 @@
 # Notes
 
 ## Open questions about the spec
-- Should `--also href` repair a link's target? The ticket makes a field of any attribute, but rules
-  2, 7 and 10 keep link targets, a page's declaration and its tags. The rules are taken to win, so
-  such a field is flagged and not repaired. See "With `--also`".
-- Does "a line like a table's row" cover one like a definition, or a `$ ` line? A tag wraps over
-  those in just the same way, and a repair could complete it. So for rule 2, it's taken to.
-- May a repair be held back in the address of such a tag, as in `| <a href="/x` above `cafÃ©">`? The
-  ticket for `--also` keeps all else as it was, but that repair changed a link's target, against
-  rule 10. So it's held back, with or without `--fields`.
+None.
 
 ## Rules that must always hold
 1. Applying the reported damage to a repaired stretch gives back the original exactly.
@@ -174,8 +167,9 @@
 - A dot is just part of a name. So `seo.title` matches that very key, which TOML has to quote, and
   never a nested setting.
 - A field that's an address is never repaired, and its repairs are flagged `would_be_markup`. Those
-  are `href`, `xlink:href`, `src`, `srcset` and `formaction`, a `<form>`'s `action`, an `<object>`'s
-  `data` and a `<video>`'s `poster`. The same goes for a `<meta>`'s `charset` and `http-equiv`.
+  are `href`, `xlink:href`, `src`, `srcset`, `imagesrcset`, `formaction`, `cite`, `ping` and
+  `background`, a `<form>`'s `action`, an `<object>`'s `data` and a `<video>`'s `poster`. The same
+  goes for `id`, for `on` followed only by letters, and for a `<meta>`'s `charset` and `http-equiv`.
 - An `<iframe>`'s `srcdoc` is a page of its own, so a repair that would make or change a tag or code
   in that page is flagged `would_be_markup`.
 - A list of names that begins with a dash has to be joined to the option, as in `--also=-tip`.

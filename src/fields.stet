@@ -46,7 +46,7 @@ pub type Surroundings =
 pub type Role =
   | text
   | page         // shows it as a page of its own
-  | instruction  // follows it, as it does an address or an encoding
+  | instruction  // follows it, as it does an address, an anchor, a script or an encoding
 
 const printable = ascii_set_where(c => 32 <= c < 127)
 

@@ -7,8 +7,14 @@ import ./markdown_spans { starts_tag }
 import ./pieces { Piece }
 import ./quoting { Quoting }
 
-table role_of(element: Str, attribute: Str) -> Role {
+fn role_of(element: Str, attribute: Str) -> Role {
+  is_handler = attribute.starts_with("on") and attribute.bytes.all(it => it.is_letter())
+  if is_handler { :instruction } else { listed_role(element, attribute) }
+}
+
+table listed_role(element: Str, attribute: Str) -> Role {
   _        | "href" or "xlink:href" or "src" or "srcset" or "formaction" => :instruction
+  _        | "id" or "cite" or "ping" or "background" or "imagesrcset" => :instruction
   "form"   | "action"                  => :instruction
   "object" | "data"                    => :instruction
   "video"  | "poster"                  => :instruction
@@ -17,7 +23,7 @@ table role_of(element: Str, attribute: Str) -> Role {
   _        | _                         => :text
 }
 
-// Returns whether an attribute with this name is an address on some element.
+// Returns whether an attribute with this name is an address, an anchor or a script on some element.
 pub fn may_be_address(attribute: Str) -> Bool {
   ["form", "object", "video"].any(element => role_of(element, attribute) is :instruction)
 }
