@@ -557,3 +557,13 @@ test "a script, an anchor or an address stays even if --also names it" with scen
     expect result.stdout == article.replace("Itâ€™s", "It’s")
   })
 }
+
+test "good text doesn't lose a backslash that only looks like an escape" with scenarios {
+  with_tool(() => {
+    good = "File names can’t contain \\/:*?\"<>|\n\nLog in as CORP\\u123456.\n\n"
+    damaged =
+      "Pay by card and\\/or cash.\n\nPrices for 2010\\u20132015 are in the users\\u2019 guide.\n"
+    expect run_on(:text, good + damaged)
+      == (1, "{good}Pay by card and/or cash.\n\nPrices for 2010–2015 are in the users’ guide.\n")
+  })
+}
