@@ -1583,3 +1583,40 @@ test "with --fields, hostile articles keep their tags, and no two stretches over
     expect outcome.findings[index - 1].end <= outcome.findings[index].start
   }
 }
+
+// Each % is a backslash that the author typed.
+const typed_backslashes: List<Text> = [
+  "%/", "a %/ b", "(%/:*?|)", "“%/”", "%/%/", "CORP%u123456.", "eu%u20133 or %/", "x%u2013201599",
+]
+
+test "a stretch whose backslashes may all be its author's is a tie, whatever else it suffered" (
+  systems: Systems,
+  format: Format,
+) {
+  // Markdown has its own \/, and a system that escapes backslashes leaves others that aren't typed.
+  for typed in typed_backslashes.filter(it => format is not :markdown or not it.contains("/")) {
+    var article = "It’s " + typed.replace("%", `\`)
+    for system in systems.filter(it => it is not :add_slashes | :json_encoder) {
+      article = system.mangle(article)
+    }
+
+    expect repaired(format, article) == article and flags(format, article) is [:tied(_)]
+  }
+}
+
+test "one backslash that isn't doubtful gets the others undone too" {
+  (damaged, meant) = each(
+    (`a\/`, "a/"),
+    (`\/1`, "/1"),
+    (`да\/нет`, "да/нет"),
+    (`https:\/\/a.example`, "https://a.example"),
+    (`It\'s`, "It's"),
+    (`1\u20132015`, "1–2015"),
+    (`é\u20132015`, "é–2015"),
+    (`a\u2013b`, "a–b"),
+    (`caf\u00e912`, "café12"),
+  )
+  (doubtful, undone) = each(("", ""), (` \/`, " /"), (` A\u20191`, " A’1"))
+  format = each(Format.text, Format.html)
+  expect repaired(format, damaged + doubtful) == meant + undone
+}
