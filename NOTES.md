@@ -123,6 +123,8 @@ None.
 - A reference needs its semicolon, and `\n` and `\t` aren't taken for escapes.
 - A doubled backslash alone isn't evidence. After a colon, as in `C:\\Temp`, it's a tie, except in
   Markdown.
+- For a doubtful backslash, a letter or digit beside a `\/` may be of any script, and counts as it
+  reads once the other damage is undone. A `\u` may have more than five digits.
 - A code that stands alone as a word is a tie if its stretch talks about escaping or encodings, or
   also has the character that it stands for as a word. Punctuation around either doesn't matter. In
   Markdown, `&copy;` counts as that character beside `&amp;copy;`.

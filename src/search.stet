@@ -1,6 +1,7 @@
 // Tries short chains of reversals on a stretch, and decides whether one of them is clearly right.
 import ./code_pages { CodePage }
 import ./damage { Layer }
+import ./doubtful_backslashes
 import ./escapes
 import ./misfits
 import ./oddness
@@ -60,8 +61,11 @@ pub fn judge(syntax: Syntax, stretch: Str) -> Outcome? {
   if clean is [only] and only.chain.is_empty() { return none }
 
   outcome = choose(clean.filter_map(reading => candidate_for(syntax, stretch, reading)))
-  if outcome is some(:repaired(made)) and misfits.objection_to(made) is some(flag) {
-    return :flagged(flag)
+  if outcome is some(:repaired(made)) {
+    if misfits.objection_to(made) is some(flag) { return :flagged(flag) }
+    if doubtful_backslashes.rival_of(made) is some(rival) {
+      return :flagged(:tied([rival, made.after]))
+    }
   }
 
   outcome
