@@ -567,3 +567,21 @@ test "good text doesn't lose a backslash that only looks like an escape" with sc
       == (1, "{good}Pay by card and/or cash.\n\nPrices for 2010–2015 are in the users’ guide.\n")
   })
 }
+
+test "a clump that's cut short after a capital is flagged as lost" with scenarios {
+  with_tool(() => {
+    kept = "Open the PDFÂ file. Itâ€™s ready.\n\nHÂLÂ burada\n\n"
+    result = run_command("--format text", input: "{kept}The cafÃ© is open.\n")
+    expect result.exit_code == 1 and result.stderr.contains("lost")
+    expect result.stdout == "{kept}The café is open.\n"
+  })
+}
+
+test "an emoji with a dropped byte is flagged as lost" with scenarios {
+  with_tool(() => {
+    kept = "âŒ Not supported\n\nClick â–¶ï¸ to play\n\n"
+    result = run_command("--format markdown", input: "{kept}âœ… Supported\n")
+    expect result.exit_code == 1 and result.stderr.contains("lost")
+    expect result.stdout == "{kept}✅ Supported\n"
+  })
+}
