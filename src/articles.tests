@@ -457,9 +457,7 @@ test "a stretch whose code page couldn't hold one of its bytes is flagged, whate
   systems: Systems,
   format: Format,
 ) {
-  misread = casualty.page.decode(casualty.text).char_list()
-  var article =
-    misread.map(c => if 0x80 <= Int(c) <= 0x9f { "{loser.replacement}" } else { "{c}" }).join("")
+  var article = with_bytes_lost(casualty.text, casualty.page, loser)
   for system in systems { article = system.mangle(article) }
 
   expect repaired(format, article) == article
@@ -1619,4 +1617,88 @@ test "one backslash that isn't doubtful gets the others undone too" {
   (doubtful, undone) = each(("", ""), (` \/`, " /"), (` A\u20191`, " A’1"))
   format = each(Format.text, Format.html)
   expect repaired(format, damaged + doubtful) == meant + undone
+}
+
+test "whatever a cut clump follows, a stretch that was misread elsewhere too is lost" (
+  systems: Systems,
+  format: Format,
+) {
+  for word in ["pdf", "PDF", "A", "CAFÉ", "Straße", "ДА", "5"] {
+    for cut in ["\u{a0}file", "\u{a0}:", "à b", "\u{a0}"] {
+      var article = System.windows.mangle("It’s {word}{cut}").replace("\u{a0}", " ")
+      for system in systems { article = system.mangle(article) }
+      expect repaired(format, article) == article and flags(format, article) == [:lost]
+    }
+  }
+}
+
+test "a word in capitals that ends in Ã or Â is good text, and comes back from any damage" (
+  systems: Systems,
+) {
+  for meant in ["HÂLÂ burada", "IRMÃ E irmão", "It’s AMANHÃ?"] {
+    var article: Text = meant
+    for system in systems { article = system.mangle(article) }
+    expect repaired(:text, article) == meant and flags(:text, article) == []
+  }
+}
+
+fn all_emoji() -> List<Text> {
+  var emoji = List<Text>()
+  for range in (unicode.property_ranges("Emoji") else panic("no such property")).chunks(2) {
+    for code in range[0]..=range[1] {
+      emoji.push("{Char.of(u32(code)) else panic("no character")}")
+    }
+  }
+
+  emoji
+}
+
+fn with_bytes_lost(text: Str, page: CodePage, loser: Loser) -> Text {
+  page.decode(text)
+    .char_list()
+    .map(c => if 0x80 <= Int(c) <= 0x9f { "{loser.replacement}" } else { "{c}" })
+    .join("")
+}
+
+test "what's left of any emoji is lost, where it stands as a word" {
+  shape = each("%", "%\u{fe0f}", "%%", "%\u{1f3fd}", "%\u{200d}♂")
+  place = each("% Yes", "Click (%).", "|%|")
+  loser = each(Loser.drops, Loser.asks)
+  for emoji in all_emoji().map(it => shape.replace("%", it)) {
+    remains = with_bytes_lost(emoji, :windows_1252, loser)
+
+    // All that's left of ⏏ is a real word.
+    if remains == CodePage.windows_1252.decode(emoji) or remains == "â" { continue }
+    article = place.replace("%", remains)
+    expect (article, flags(:text, article)) == (article, [:lost])
+  }
+}
+
+test "so is a face that Windows-1251 couldn't hold, and an emoji under any later damage" (
+  systems: Systems,
+  format: Format,
+) {
+  for (emoji, page) in [
+    ("😀", CodePage.windows_1251),
+    ("❌", :windows_1252),
+    ("⚠️", :windows_1252),
+  ] {
+    var article = "Say \"{with_bytes_lost(emoji, page, :drops)}\" now"
+    for system in systems { article = system.mangle(article) }
+    expect repaired(format, article) == article and flags(format, article) == [:lost]
+  }
+}
+
+test "a symbol that lost nothing isn't taken for what's left of an emoji" {
+  page = each(CodePage.all)
+  symbols = List.filled_by(0x1000, it => "{Char.of(u32(0x2000 + it)) else panic("no character")}")
+  for symbol in symbols + all_emoji() {
+    article = page.decode("It’s {symbol} now")
+    expect (article, flags(:text, article).has(:lost)) == (article, false)
+  }
+}
+
+test "nor is good text" {
+  article = each("Dewch â ni, â’r plant", "The letter “â” or „â“", "в\u{a0}5 часов, в№5", "âœuf")
+  expect repair(each(Format.all), article).findings == []
 }
