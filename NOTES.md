@@ -36,6 +36,9 @@ None.
 - A loss holds back its whole stretch. Where words are judged one by one, a tie holds back one word.
 - For the rule on `itâs`, a word is a run of letters in any script, with their accents. The endings
   count only in the case that README.md gives, so `DONâT` isn't noticed.
+- What's left of an emoji stands as a word if it has white space, the stretch's edge, or ASCII other
+  than a letter on each side. It may have `?` for the lost bytes. A lone `â`, which is all that's
+  left of ⏏, is good text. In Windows-1251, only an emoji of four bytes counts.
 - Where layers could have come in either order with the same result, one order is reported. Where
   several code pages give the same text, the likeliest is reported.
 - A separate accent that Mac Roman misreads as Windows-1252 does a letter is believed where

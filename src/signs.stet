@@ -2,6 +2,7 @@
 // its reader sees it.
 import unicode
 import ./code_pages { CodePage }
+import ./cut_emoji { has_cut_emoji }
 import ./escapes
 import ./oddness
 import ./short_clumps { has_short_clump }
@@ -43,6 +44,10 @@ pub fn has_stray_backslash(seen: Str) -> Bool {
 fn has_misreading(seen: Str) -> Bool {
   if seen.bytes.is_ascii() { return false }
   if seen.chars.any(character => 0x80 <= Int(character) <= 0x9f) { return true }
+  has_any_clump(seen)
+}
+
+fn has_any_clump(seen: Str) -> Bool {
   if not could_have_clump(seen) { return false }
   characters = seen.char_list()
   CodePage.all.any(page => has_clump(characters, page))
@@ -89,6 +94,7 @@ pub fn has_loss(seen: Str) -> Bool {
     or seen.contains("ï¿½")
     or has_lost_apostrophe(seen)
     or has_cut_clump(seen)
+    or has_cut_emoji(seen)
     // The end of a word may only be where its next letter was escaped, as in blâs&eacute;.
     or (has_dropped_apostrophe(seen) and has_dropped_apostrophe(escapes.unescape_fully(seen).text))
 }
@@ -145,20 +151,25 @@ fn is_letter_or_accent(character: Char) -> Bool {
 fn has_cut_clump(seen: Str) -> Bool {
   if seen.bytes.is_ascii() { return false }
   characters = " {seen} ".char_list()
+  var is_after_capital = false
   for at in 1..characters.size {
     is_cut = match characters[at..] {
       ['â', '?', '?', ..] => true
       ['â', '€', next, ..] => ends_clump(next)
       ['ð', 'Ÿ', next, ..] if Int(next) < 128 => ends_clump(next)
       ['ð', 'Ÿ', _, next, ..] => ends_clump(next)
-      ['Ã' | 'Â', ' ' | '?' | '\r' | '\n', ..] => not unicode.is_upper(characters[at - 1])
+      ['Ã' | 'Â', ' ' | '?' | '\r' | '\n', ..] => {
+        is_after_capital = unicode.is_upper(characters[at - 1])
+        not is_after_capital
+      }
       else => false
     }
 
     if is_cut { return true }
   }
 
-  false
+  // A word in capitals can end that way, as HÂLÂ does, so it takes a misreading elsewhere too.
+  is_after_capital and has_any_clump(escapes.unescape_fully(seen).text)
 }
 
 // After & or \, the rest of the clump may be under another layer.
