@@ -1702,3 +1702,9 @@ test "nor is good text" {
   article = each("Dewch â ni, â’r plant", "The letter “â” or „â“", "в\u{a0}5 часов, в№5", "âœuf")
   expect repair(each(Format.all), article).findings == []
 }
+
+test "a word isn't half repaired where a number stands for the byte that Windows-1251 lacks" {
+  article = "F&#1056;&#8220;&#1057;&#152;r"
+  format = each(Format.all)
+  expect repaired(format, article) == article and flags(format, article) == [:unexplained]
+}
