@@ -1708,3 +1708,11 @@ test "a word isn't half repaired where a number stands for the byte that Windows
   format = each(Format.all)
   expect repaired(format, article) == article and flags(format, article) == [:unexplained]
 }
+
+test "a misread word that's all written as numbers, controls too, comes back or is flagged" {
+  meant = each(latin_letters.map(it => "It’s a{it}b") + ["Für", "Øre", "Иван", "‘a", "😀"])
+  once = each(CodePage.all).decode(meant)
+  article = as_ascii_html(each(CodePage.all.map(page => page.decode(once)) + [once]))
+  format = each(Format.text, Format.html)
+  expect html.unescape(repaired(format, article)) == meant or not flags(format, article).is_empty()
+}
