@@ -39,6 +39,8 @@ None.
 - What's left of an emoji stands as a word if it has white space, the stretch's edge, or ASCII other
   than a letter on each side. It may have `?` for the lost bytes. A lone `â`, which is all that's
   left of ⏏, is good text. In Windows-1251, only an emoji of four bytes counts.
+- HTML reads `&#152;` as `˜`. Where that would complete a clump in Windows-1251, as in `FР“С˜r`, it's
+  damage that no chain explains, so it's flagged.
 - Where layers could have come in either order with the same result, one order is reported. Where
   several code pages give the same text, the likeliest is reported.
 - A separate accent that Mac Roman misreads as Windows-1252 does a letter is believed where

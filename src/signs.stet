@@ -44,7 +44,19 @@ pub fn has_stray_backslash(seen: Str) -> Bool {
 fn has_misreading(seen: Str) -> Bool {
   if seen.bytes.is_ascii() { return false }
   if seen.chars.any(character => 0x80 <= Int(character) <= 0x9f) { return true }
-  has_any_clump(seen)
+  has_any_clump(seen) or has_clump_with_tilde(seen)
+}
+
+// HTML reads &#152; as ˜, though it may be for the byte of that number, which Windows-1251 lacks.
+fn has_clump_with_tilde(seen: Str) -> Bool {
+  if not seen.contains("˜") { return false }
+  bytes =
+    seen.replace("˜", "\u{98}").char_list().map(it => CodePage.windows_1251.byte(it) else 0xff)
+  for at in 0..bytes.size {
+    if bytes.decode_char(at) is some((_, size)) and bytes[at..at + size].has(0x98) { return true }
+  }
+
+  false
 }
 
 fn has_any_clump(seen: Str) -> Bool {
