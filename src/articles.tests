@@ -1716,3 +1716,8 @@ test "a misread word that's all written as numbers, controls too, comes back or 
   format = each(Format.text, Format.html)
   expect html.unescape(repaired(format, article)) == meant or not flags(format, article).is_empty()
 }
+
+test "prose after a template's tag with a backtick in it is flagged" {
+  article = "\{% x ` %} Itâ€™s here, and `code` too."
+  expect repaired(:markdown, article) == article and flags(:markdown, article) == [:after_unclosed]
+}
