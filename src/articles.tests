@@ -1721,3 +1721,14 @@ test "prose after a template's tag with a backtick in it is flagged" {
   article = "\{% x ` %} Itâ€™s here, and `code` too."
   expect repaired(:markdown, article) == article and flags(:markdown, article) == [:after_unclosed]
 }
+
+test "whatever a template's tag leaves open, the damaged prose after it is repaired or flagged" {
+  template = each(Template.all.filter(it => not it.is_example))
+  loose_end =
+    each(loose_ends.filter(it => it != "\n\n" and not it.contains("<?")) + ["\n$ ", "\n#\n"])
+  gap = each(" ", "\n", "\n\n", "\n    ")
+  later = each("", "`b`", "\n```\nb\n```", "--> </script></pre>", "'>)")
+  lead = "{template.opening}{loose_end}{template.ending}{gap}"
+  findings = repair(each(Format.markdown, Format.html), "{lead}Itâ€™s {later}").findings
+  expect findings.any(it => it.start <= lead.size < it.end)
+}
