@@ -69,8 +69,8 @@ None.
   page's front matter runs on. Prose that it would take in is left alone if it has an `=` or a code
   for a quotation mark, and flagged as `after_unclosed` if it shows damage.
 - What's left open in a template's tag is read both ways, since a site may run no templates. Text
-  that either reading takes for code or markup is left alone. What's code only once templates have
-  run is flagged as `after_unclosed` if it shows damage.
+  that either reading takes for code or markup is left alone. What's code in one reading and prose in
+  the other is flagged as `after_unclosed` if it shows damage.
 - A code element whose tags were escaped, in any way and to any depth, stays as it is from its
   opening tag through its closing tag, in every format. It's flagged as one stretch if anything in
   it, tags included, would be repaired or flagged as prose.

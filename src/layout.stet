@@ -10,7 +10,7 @@ import ./html_layout
 import ./lone_codes
 import ./markdown_layout
 import ./markdown_spans { starts_tag }
-import ./pieces { Layout, Piece, Place, is_in_prose, overlapping, overlay }
+import ./pieces { Layout, Piece, Place, is_in_prose, overlapping, overlay, parts_outside }
 import ./stray_backticks
 import ./syntax { Syntax }
 import ./templates
@@ -54,7 +54,16 @@ fn pieces_either_way(syntax: Syntax, article: Str, front: [Piece]) -> List<Piece
   untagged = masked(article, tags.map(it => Place { start: it.start, end: it.end }), visible)
   templated = overlay(pieces_in(syntax, untagged, front), tags)
   with_markup = overlay(pieces, templated.filter(piece => piece.kind is :markup | :lone_code))
-  with_markup.flat_map(piece => agreed_parts(piece, templated))
+  overlay(with_markup, hidden_prose(templated, pieces))
+    .flat_map(piece => agreed_parts(piece, templated))
+}
+
+// Returns the prose that's written as code. It's left alone, but flagged if it shows damage.
+fn hidden_prose(meant: [Piece], written: [Piece]) -> List<Piece> {
+  examined = written.filter(piece => piece.kind is not :code)
+  meant
+    .filter(piece => piece.kind is :prose(_))
+    .flat_map(piece => parts_outside(Piece { ..piece, kind: :unclosed }, examined))
 }
 
 // A site generator takes out the highlighted examples first, so nothing in one reaches outside it.
