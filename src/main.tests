@@ -585,3 +585,40 @@ test "an emoji with a dropped byte is flagged as lost" with scenarios {
     expect result.stdout == "{kept}✅ Supported\n"
   })
 }
+
+test "an XHTML page gets the character, and not a name that XML lacks" with scenarios {
+  with_tool(() => {
+    page = """
+      <?xml version="1.0" encoding="UTF-8"?>
+      <!DOCTYPE html>
+      <html xmlns="http://www.w3.org/1999/xhtml"><body>
+      <p>It&amp;rsquo;s here</p>
+      <p>Our Q&amp;amp;A page</p>
+      <img src="a.png" alt="The caf&amp;eacute; door"/>
+      </body></html>
+
+      """
+    write_file("p.xhtml", page)
+    result = run_command("--fields p.xhtml")
+    expect result.exit_code == 0 and result.stderr.contains("(alt)")
+    expect result.stdout
+      == page.replace("&amp;rsquo;", "’").replace("&amp;eacute;", "é").replace("amp;amp;", "amp;")
+  })
+}
+
+test "a page is XML by its name or by how it begins, and any other keeps its names" with scenarios {
+  with_tool(() => {
+    (name, start, apostrophe) = each(
+      ("p.XHTML", "", "’"),
+      ("p.html", "<?xml version='1.0'?>", "’"),
+      ("p.html", "\u{feff}<?xml version='1.0'?>", "’"),
+      ("p.html", "---\na: b\n---\n<?xml version='1.0'?>", "’"),
+      ("p", "<?xml version='1.0'?>", "’"),
+      ("p.html", "", "&rsquo;"),
+      ("p.html", "<html><?xml:namespace prefix = o />", "&rsquo;"),
+      ("p.md", "<?xml version='1.0'?>", "&rsquo;"),
+    )
+    write_file(name, "{start}<p>It&amp;rsquo;s</p>")
+    expect run_command(name).stdout == "{start}<p>It{apostrophe}s</p>"
+  })
+}
