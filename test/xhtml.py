@@ -1,0 +1,84 @@
+#!/usr/bin/env python3
+"""Repairs hostile XHTML pages, and expects Python's XML parser to find the same markup in them.
+
+A page with no flag also has to say what the same page says once it's repaired as HTML.
+"""
+import html
+import json
+import os
+import random
+import subprocess
+from xml.parsers import expat
+
+from chains import check_replay, misread
+
+COUNT = 6000
+WORDS = [*"'\"&<{%’é\xa0", " ", " ", "a", "It’s", "Q&A", "\uffff", "&rsquo;", "&eacute;", "&nbsp;"]
+WORDS += ["&lbrace;", "&LT;", "&AMP;", "&QUOT;", "&colon;", "&#1;", "&#X41;", "&#146;", "&#233;", "&#xfffe;"]
+SYSTEMS = [
+    html.escape,
+    lambda text: json.dumps(text)[1:-1],
+    lambda text: misread(text, "UTF-8", "Windows-1252"),
+    lambda text: "".join(it if it.isalpha() else f"\\u{ord(it):04x}" for it in text),
+    lambda text: text.encode("ascii", "xmlcharrefreplace").decode(),
+]
+
+# Each @ is damaged text. The last few are markup to XML, but text to a browser that reads HTML.
+SHAPES = ["<p>@</p>", '<img alt="@"/>', "<b title='@'>@</b>"] * 6
+SHAPES += ['<title/><b c=" @ "/>', "<_a b=' @ '/>", "<?a > @ ?>"]
+STARTS = ["", "<?xml version='1.0'?>", "<?xml version='1.0' encoding='iso-8859-1'?>"]
+
+
+def mangled():
+    text = "".join(random.choices(WORDS, k=random.randint(1, 4)))
+    for system in random.choices(SYSTEMS, k=random.randrange(3)):
+        text = system(text)
+    return html.escape(text) if random.randrange(3) else f"{html.escape(text)} {mangled()}"
+
+
+def page():
+    parts = "".join(random.choices(SHAPES, k=2)).split("@")
+    return random.choice(STARTS) + "<html>" + "".join(it + mangled() for it in parts) + "</html>"
+
+
+def parsed(text):
+    """Lists the markup, without the fields. Returns none if the page isn't well-formed."""
+    markup = []
+    parser = expat.ParserCreate()
+    parser.StartElementHandler = lambda name, attributes: markup.append(
+        (name, [it for it in attributes.items() if it[0] not in ("alt", "title")])
+    )
+    parser.ProcessingInstructionHandler = lambda *parts: markup.append(parts)
+    try:
+        parser.Parse(text.encode(), True)
+    except expat.ExpatError:
+        return None
+    return markup
+
+
+def repair_all(pages, extension):
+    os.mkdir(extension)
+    for number, text in enumerate(pages):
+        with open(f"{extension}/{number}.{extension}", "wb") as file:
+            file.write(text.encode())
+    options = ["--fields", "-q", extension, "-o", "out", "-r", "report.json"]
+    run = subprocess.run([os.environ["PROGRAM"], *options], capture_output=True)
+    assert run.returncode in (0, 1), run.stderr
+    with open("report.json", encoding="utf-8") as file:
+        reports = {it["file"]: it["stretches"] for it in json.load(file)["articles"]}
+    for name in (f"{number}.{extension}" for number in range(len(pages))):
+        with open(f"out/{name}", "rb") as file:
+            yield file.read().decode(), reports[name]
+
+
+random.seed(1)
+pages = [it for it in (page() for _ in range(COUNT)) if parsed(it)]
+in_html = list(repair_all(pages, "html"))
+compared = 0
+for original, (as_html, _), (output, stretches) in zip(pages, in_html, repair_all(pages, "xhtml")):
+    check_replay(original, output, stretches)
+    assert parsed(output) == parsed(original), (original, output)
+    if original.startswith("<html") and output != original and not any("flag" in it for it in stretches):
+        assert html.unescape(output) == html.unescape(as_html), (original, output, as_html)
+        compared += 1
+assert compared > COUNT // 30, compared
