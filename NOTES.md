@@ -30,6 +30,7 @@ None.
 12. Without `--fields`, no field is repaired or reported by itself. `--also` turns on `--fields`.
 13. The order of the names for `--also`, and giving one twice, change nothing. A value that's a
     field without `--also` is the same field with it.
+14. A page that's XML, and was well-formed, is still well-formed.
 
 ## Other rules
 - A stretch is repaired completely or not at all.
@@ -124,7 +125,14 @@ None.
 - On an ASCII page in an older encoding, a repair that isn't ASCII is made word by word, or between
   a word's references, with as few layers undone as will show correctly. A word that would need a
   new reference, such as `caf\u00e9`, is flagged whole.
-- Input with an unknown name is HTML if it begins with `<!doctype html` or `<html`.
+- Input with an unknown name is HTML if it begins with `<!doctype html`, `<html` or `<?xml`.
+- A page begins with `<?xml` even after front matter, white space or a byte order mark, misread or
+  not. A `.xhtml` file that `--format` makes text or Markdown isn't XML.
+- In XML, a name that the page already has may stay. A new number stays a number, unless XML reads
+  it differently, as it does `&#146;`. If a stretch's characters can't all be written, its words are
+  repaired or flagged one by one. A character that XML forbids is flagged `would_be_markup`.
+- Where XML sees markup and HTML sees text, as after `<iframe/>`, each repair from there on is
+  flagged `would_be_markup`.
 - A reference needs its semicolon, and `\n` and `\t` aren't taken for escapes.
 - A doubled backslash alone isn't evidence. After a colon, as in `C:\\Temp`, it's a tie, except in
   Markdown.

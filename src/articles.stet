@@ -6,14 +6,16 @@ import ./fields { Field }
 import ./front_matter
 import ./layout
 import ./markdown_guard
+import ./pages { Page }
 import ./pieces { Layout, Piece, parts_outside }
 import ./prose { Finding }
 import ./rewrite { fits, keeps_marks, kept_syntax, marks, rewritten, tag_count, writes_ascii }
 import ./search { Flag }
 import ./signs
 import ./syntax { Syntax }
-import ./within_ascii
+import ./within_xml
 import ./wrapped_tags
+import ./xml_markup
 
 pub table Format | syntax: Syntax {
   text           | :text
@@ -24,12 +26,13 @@ pub table Format | syntax: Syntax {
 // The findings are in order, and their positions are in the original.
 pub data Repaired { text: Text, findings: List<Finding> }
 
-// With fields, `also` names more of them.
+// With fields, `also` names more of them. The file's `name` can make a page XML.
 pub fn repair(
   format: Format,
   article: Str,
   with_fields: Bool = false,
   also: [Text] = [],
+  name: Str = "",
 ) -> Repaired {
   // Nothing changes but the stretches that are reported as repaired.
   claim result.text.bytes == rewritten(article.bytes, result.findings)
@@ -97,21 +100,32 @@ pub fn repair(
   }
 
   divided = layout.divide(format.syntax, article)
-  encoding = if format is :html { older_encoding(front_matter.page_after(article)) } else { none }
+  page = if format is :html { page_of(name, article) } else { Page {} }
   wrapped = wrapped_tags.over_rows(format.syntax, article, divided.pieces)
   var findings = if with_fields {
     found = fields.find(format.syntax, article, divided, also)
-    findings_with(found, format, article, divided, encoding)
+    findings_with(found, format, article, divided, page)
   } else {
-    findings_around([], wrapped, format, article, divided, encoding)
+    findings_around([], wrapped, format, article, divided, page)
   }
 
   findings = wrapped_tags.keep_addresses(article, wrapped, findings)
+  if page.is_xml {
+    findings = xml_markup.hold_back(article, divided.pieces, findings)
+  }
+
   if format is not :html {
     findings = markdown_guard.hold_back(format.syntax, article, divided.pieces, findings)
   }
 
   Repaired { text: rewrite.apply(format.syntax, article, findings), findings }
+}
+
+fn page_of(name: Str, article: Str) -> Page {
+  Page {
+    encoding: older_encoding(front_matter.page_after(article)),
+    is_xml: within_xml.is_xml(name, article),
+  }
 }
 
 // Nothing in code is even reported. A repair touches no code, escaped example, tag or link target.
@@ -120,13 +134,12 @@ spec fn keeps_out_of_code(finding: Finding, divided: Layout) -> Bool {
     and (finding.outcome is :flagged(_) or divided.is_only_prose(finding.start, finding.end))
 }
 
-// `encoding` is that of an ASCII page in an older one.
 fn findings_with(
   found: [Field],
   format: Format,
   article: Str,
   divided: Layout,
-  encoding: Text?,
+  page: Page,
 ) -> List<Finding> {
   claim every finding in result {
     if finding.field is some(field) {
@@ -136,12 +149,12 @@ fn findings_with(
     }
   }
 
-  claim encoding is none or result.all(it => writes_ascii(it))
+  claim page.encoding is none or result.all(it => writes_ascii(it))
 
   wrapped = wrapped_tags.find(format.syntax, article, divided.pieces)
-  around = findings_around(found, wrapped, format, article, divided, encoding)
+  around = findings_around(found, wrapped, format, article, divided, page)
   inside = found.flat_map(field => {
-    field_repair.examine(format.syntax, field, article[field.start..field.end], encoding)
+    field_repair.examine(format.syntax, field, article[field.start..field.end], page)
   })
 
   (around + inside).sorted_by(it => it.start)
@@ -153,17 +166,16 @@ fn findings_around(
   format: Format,
   article: Str,
   divided: Layout,
-  encoding: Text?,
+  page: Page,
 ) -> List<Finding> {
   claim every finding in result {
     finding.field is none and keeps_out_of_code(finding, divided)
   }
 
-  claim encoding is none or result.all(it => writes_ascii(it))
+  claim page.encoding is none or result.all(it => writes_ascii(it))
 
   holes = found.map(it => it.with_quotes())
-  var findings = findings_in(format, article, divided, holes)
-  if encoding is some(name) { findings = confined(findings, name) }
+  findings = page.confine(findings_in(format, article, divided, holes))
   if wrapped.is_empty() { findings } else { findings.map(it => wrapped_tags.held_in(wrapped, it)) }
 }
 
@@ -186,22 +198,6 @@ spec fn may_report(piece: Piece, finding: Finding) -> Bool {
     and finding.field is none
     and piece.kind is not :code
     and (finding.outcome is :flagged(_) or piece.kind is :prose(_))
-}
-
-fn confined(findings: [Finding], encoding: Str) -> List<Finding> {
-  claim every part in result { writes_ascii(part) }
-  claim every part in result {
-    any whole in findings { is_part_of(part, whole) }
-  }
-
-  findings.flat_map(finding => within_ascii.confine(finding, encoding))
-}
-
-spec fn is_part_of(part: Finding, whole: Finding) -> Bool {
-  whole.start <= part.start
-    and part.end <= whole.end
-    and (part.field is none or whole.field is not none)
-    and (part.outcome is :flagged(_) or whole.outcome is :repaired(_))
 }
 
 pub fn examine(format: Format, piece: Piece, text: Str) -> List<Finding> {
@@ -252,7 +248,6 @@ pub fn format_of_name(name: Str) -> Format? {
 // Markdown is the safe guess, since its rules guard both its own markup and HTML's.
 pub fn guess_format(name: Str, article: Str) -> Format {
   start = article.trim_prefix("\u{feff}").trim_start().bytes
-  is_page =
-    start.starts_with_no_case_ascii("<!doctype html") or start.starts_with_no_case_ascii("<html")
+  is_page = ["<!doctype html", "<html", "<?xml"].any(it => start.starts_with_no_case_ascii(it))
   format_of_name(name) else if is_page { :html } else { :markdown }
 }

@@ -6,39 +6,39 @@ import ./fields { Field }
 import ./html_layout
 import ./markdown_spans { protected_spans }
 import ./own_escapes { Written }
+import ./pages { Page }
 import ./pieces { Piece, overlay }
 import ./prose { Finding }
 import ./rewrite { writes_ascii }
 import ./syntax { Syntax }
-import ./within_ascii
 
-// `syntax` is the article's, and `encoding` is that of an ASCII page in an older one.
-pub fn examine(syntax: Syntax, field: Field, written: Str, encoding: Text?) -> List<Finding> {
+// `syntax` is the article's.
+pub fn examine(syntax: Syntax, field: Field, written: Str, page: Page) -> List<Finding> {
   require written.size == field.end - field.start
   claim every finding in result {
     finding.field == field and field.contains(finding.start, finding.end)
   }
 
-  claim encoding is none or result.all(it => writes_ascii(it))
+  claim page.encoding is none or result.all(it => writes_ascii(it))
 
-  findings_in(syntax, field, written, encoding)
+  findings_in(syntax, field, written, page)
     .map(it => Finding { ..it, start: field.start + it.start, end: field.start + it.end, field })
 }
 
 // The places count from the start of the field.
-fn findings_in(syntax: Syntax, field: Field, written: Str, encoding: Text?) -> List<Finding> {
+fn findings_in(syntax: Syntax, field: Field, written: Str, page: Page) -> List<Finding> {
   claim every finding in result { finding.end <= written.size }
-  claim encoding is none or result.all(it => writes_ascii(it))
+  claim page.encoding is none or result.all(it => writes_ascii(it))
 
   // Either the field stays, or its repairs pass the guard together.
   claim result.all(it => it.outcome is :flagged(_))
     or field_guard.allows(field, written, rewrite.apply(:html, written, result))
 
   field_text = own_escapes.read(field.quoting, written)
-  in_value = judge(syntax, field_text.value.text, encoding)
+  in_value = judge(syntax, field_text.value.text, page)
   findings = safe_findings(field, field_text, in_value) else in_value.map(it => field_text.held(it))
   if findings.any(it => it.end > written.size) { panic("a stretch is outside its field") }
-  if encoding is not none and not findings.all(it => is_ascii(it)) {
+  if page.encoding is not none and not findings.all(it => is_ascii(it)) {
     panic("ASCII was written with other characters")
   }
 
@@ -64,11 +64,10 @@ fn is_ascii(finding: Finding) -> Bool {
   if finding.outcome is :repaired(made) { made.after.bytes.is_ascii() } else { true }
 }
 
-fn judge(syntax: Syntax, value: Str, encoding: Text?) -> List<Finding> {
+fn judge(syntax: Syntax, value: Str, page: Page) -> List<Finding> {
   findings = pieces_in(syntax, value)
     .flat_map(piece => articles.examine(:html, piece, value[piece.start..piece.end]))
-  name = encoding else return findings
-  findings.flat_map(it => within_ascii.confine(it, name))
+  page.confine(findings)
 }
 
 // A description may quote some code, which is left alone and flagged like the markup around it.

@@ -148,7 +148,7 @@ fn repair(
 ) -> report.Article {
   format = options.format else articles.guess_format(name, original)
   also = field_names.names_in(options.also)
-  repaired = articles.repair(format, original, options.fields or not also.is_empty(), also)
+  repaired = articles.repair(format, original, options.fields or not also.is_empty(), also, name)
   write(repaired.text)
   article = report.describe(name, format, original, repaired.findings)
   if not options.quiet {

@@ -104,7 +104,7 @@ fn layers_to_keep(quoting: Quoting, chain: [Layer], character: Char) -> Size? {
   none
 }
 
-fn layers_used(chain: [Layer], repaired: Str) -> List<Layer> {
+pub fn layers_used(chain: [Layer], repaired: Str) -> List<Layer> {
   var used = List<Layer>(), text: Text = repaired
   for layer in chain {
     damaged = layer.apply(text)

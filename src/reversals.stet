@@ -34,7 +34,7 @@ pub fn undo_windows_as_latin_1(text: Str) -> Reversal? {
   confirm(:windows_as_latin_1, CodePage.windows_1252.decode(bytes), text)
 }
 
-fn spellings_of(text: Str, found: [Escape]) -> Spellings {
+pub fn spellings_of(text: Str, found: [Escape]) -> Spellings {
   var spellings = Map<Char, Text>()
   for escape in found { spellings[escape.character] = text[escape.start..escape.end] }
   spellings

@@ -7,12 +7,13 @@ import html
 import json
 import os
 import random
+import re
 import subprocess
 from xml.parsers import expat
 
 from chains import check_replay, misread
 
-COUNT = 6000
+COUNT = 9000
 WORDS = [*"'\"&<{%’é\xa0", " ", " ", "a", "It’s", "Q&A", "\uffff", "&rsquo;", "&eacute;", "&nbsp;"]
 WORDS += ["&lbrace;", "&LT;", "&AMP;", "&QUOT;", "&colon;", "&#1;", "&#X41;", "&#146;", "&#233;", "&#xfffe;"]
 SYSTEMS = [
@@ -37,8 +38,8 @@ def mangled():
 
 
 def page():
-    parts = "".join(random.choices(SHAPES, k=2)).split("@")
-    return random.choice(STARTS) + "<html>" + "".join(it + mangled() for it in parts) + "</html>"
+    body = "".join(random.choices(SHAPES, k=random.choice([1, 1, 3])))
+    return random.choice(STARTS) + "<html>" + re.sub("@", lambda _: mangled(), body) + "</html>"
 
 
 def parsed(text):
