@@ -622,3 +622,44 @@ test "a page is XML by its name or by how it begins, and any other keeps its nam
     expect run_command(name).stdout == "{start}<p>It{apostrophe}s</p>"
   })
 }
+
+test "a mention of <!-- begins no comment" with scenarios {
+  with_tool(() => {
+    article = """
+      Comments begin with <!-- in HTML:
+
+      ```html
+      <!-- footer -->
+      Q&amp;A &copy; 2024
+      ```
+
+      Itâ€™s done.
+
+      """
+    expect run_on(:markdown, article) == (0, article.replace("â€™", "’"))
+  })
+}
+
+test "a tag behind a backslash is just text" with scenarios {
+  with_tool(() => {
+    article = """
+      Add a \\<style> block.
+
+      End it with `</style>`. Then run `echo \\"hi\\"` and `ls`.
+
+      Paste the \\<script> tag:
+
+      ```html
+      <script src="w.js"></script>
+      ```
+
+      Itâ€™s done. Then run:
+
+      ```
+      echo \\"hi\\" &amp;&amp; ls
+      ```
+
+      """
+    expect run_on(:markdown, article) == (0, article.replace("â€™", "’"))
+  })
+}
