@@ -57,6 +57,14 @@ None.
   comment, PHP, a CDATA section, a highlighted example, or an element such as `<code>`, `<pre>`,
   `<kbd>` or `<script>`. In an HTML article, only the last five count. Damage in code isn't
   reported.
+- In Markdown, a tag behind a backslash is text, even in a pair such as `\<code>` and `\</code>`,
+  except in a block of HTML. So is a `<!--` in mid-line that its paragraph, heading or table row
+  doesn't close. Any other comment that never ends is flagged as `after_unclosed` if it shows damage.
+- In Markdown and plain text, a comment or a code element is unclear if it has words in it, and its
+  ending would be in a code span or a fence if there were no tags. If it begins in mid-sentence, an
+  indented line, a `$ ` line and a fence that never ends count too. All from there to the next blank
+  line after its ending is left alone, or after a fence all the rest of the article, and is flagged
+  as `after_unclosed` if it shows damage.
 - PHP begins with `<?php` or `<?=`. If it or a CDATA section never ends, the rest of the article is
   left alone, and flagged as `after_unclosed` if it shows damage.
 - A template's opening begins nothing in an escaped example or in another template either. A

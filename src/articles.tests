@@ -1085,8 +1085,12 @@ test "code is left alone up to its own ending, whatever it holds, and the prose 
 ) {
   body = choices.map(choice => program_parts[Int(choice) % program_parts.size]).join("")
   code = "{delimiters.opening}{body}{delimiters.ending}"
-  expect repaired(format, "Itâ€™s {code} cafÃ©\n\n{code}\n\nÃ©tÃ©")
-    == "It’s {code} café\n\n{code}\n\nété"
+
+  // In Markdown, a comment can only outlast its paragraph if it begins its line.
+  is_long = body.contains("\n\n") or body.contains("\n- ")
+  gap = if delimiters is :comment and format is :markdown and is_long { "\n" } else { " " }
+  expect repaired(format, "Itâ€™s{gap}{code} cafÃ©\n\n{code}\n\nÃ©tÃ©")
+    == "It’s{gap}{code} café\n\n{code}\n\nété"
 }
 
 table Template  | opening: Str                    | ending: Str               | is_example: Bool {

@@ -10,6 +10,7 @@ import ./html_layout
 import ./lone_codes
 import ./markdown_layout
 import ./markdown_spans { starts_tag }
+import ./mentions
 import ./pieces { Layout, Piece, Place, is_in_prose, overlapping, overlay, parts_outside }
 import ./stray_backticks
 import ./syntax { Syntax }
@@ -122,7 +123,8 @@ pub fn blocks_in(syntax: Syntax, article: Str, front: [Piece]) -> List<Piece> {
 }
 
 fn markdown_blocks_in(syntax: Syntax, article: Str, top: Size) -> List<Piece> {
-  stray_backticks.put_in_doubt(article, markdown_layout.divide(syntax, article, top))
+  pieces = stray_backticks.put_in_doubt(article, markdown_layout.divide(syntax, article, top))
+  mentions.put_in_doubt(syntax, article, top, pieces)
 }
 
 // Reads the article as if nothing in an example could reach outside it. Which of `elements` are

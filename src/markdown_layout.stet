@@ -22,9 +22,46 @@ type Divider {
 // The blocks begin at `top`, after any front matter.
 pub fn divide(syntax: Syntax, article: Str, top: Size = 0) -> List<Piece> {
   var divider = Divider { article, syntax, last_endings: last_endings_in(article) }
-  var at = max(top, article.size - article.trim_prefix("\u{feff}").size)
+  var at = first_line(article, top)
   while at < article.size { at = divider.add_block(at) }
   divider.pieces
+}
+
+fn first_line(article: Str, top: Size) -> Size {
+  max(top, article.size - article.trim_prefix("\u{feff}").size)
+}
+
+// A heading, a paragraph or a block of HTML. In its text, the margins of later lines are blanked.
+pub data Block { start: Size, text: Text, is_html: Bool }
+
+pub fn Block.end(self) -> Size { @start + @text.size }
+
+// Returns the blocks that a renderer finds, which knows no commands and may know no tables.
+// Indented lines count as text, since they are in a footnote.
+pub fn rendered_blocks(article: Str, top: Size) -> List<Block> {
+  var divider = Divider { article, syntax: :markdown, last_endings: [] }
+  var blocks = List<Block>(), at = first_line(article, top), is_in_text = false
+  while at < article.size {
+    line = line_at(article, at, divider.containers, follows_text: divider.previous is :text)
+    html_block = divider.html_block_at(line)
+    divider.enter(line, begins_html: html_block is not none)
+    at = line.end
+    if html_block is some(block) {
+      text = divider.text_from(line, (last, next) => divider.continues_html(block, last, next))
+      (at, divider.previous) = (line.body + text.size, :other)
+      blocks.push(Block { start: line.body, text, is_html: true })
+    } else if line.kind is :fence {
+      at = divider.add_fence(line)
+    } else if is_in_text and line.can_continue_text() and edit blocks.last() is some(last) {
+      last.text.add(" ".repeat(line.body - line.start) + article[line.body..line.end])
+    } else if line.kind is not :blank | :rule {
+      blocks.push(Block { start: line.body, text: article[line.body..line.end], is_html: false })
+    }
+
+    is_in_text = divider.previous is :text or line.kind is :indented
+  }
+
+  blocks
 }
 
 fn last_endings_in(article: Str) -> List<(Text, Int)> {
@@ -155,13 +192,19 @@ fn Divider.html_block_at(self, line: Line) -> HtmlBlock? {
 
 fn Divider.add_html(edit self, first: Line, block: HtmlBlock) -> Size {
   @previous = if block is :up_to_blank_line { :html } else { :other }
-  text = @text_from(first, (last, next) => match block {
-    :up_to_blank_line => @is_in_html(next) and not is_example(next)
-    :through(ending) => next.continued == @containers.size
-      and not @article[last.body..last.end].lower_ascii().contains(ending)
+  text = @text_from(first, (last, next) => {
+    @continues_html(block, last, next) and not (block is :up_to_blank_line and is_example(next))
   })
 
-  @add_spans(:html_in_markdown, first.body, text)
+  @add_spans(:html_in_markdown, first.body, text, is_html_block: true)
+}
+
+fn Divider.continues_html(self, block: HtmlBlock, last: Line, next: Line) -> Bool {
+  match block {
+    :up_to_blank_line => @is_in_html(next)
+    :through(ending) => next.continued == @containers.size
+      and not @article[last.body..last.end].lower_ascii().contains(ending)
+  }
 }
 
 fn Divider.is_in_html(self, line: Line) -> Bool {
@@ -186,10 +229,16 @@ fn Divider.text_from(self, first: Line, continues: fn(Line, Line) -> Bool) -> Te
 }
 
 // Adds the pieces of a paragraph that's at `offset`, and returns where the last one ends.
-fn Divider.add_spans(edit self, syntax: Syntax, offset: Size, paragraph: Str) -> Size {
+fn Divider.add_spans(
+  edit self,
+  syntax: Syntax,
+  offset: Size,
+  paragraph: Str,
+  is_html_block: Bool = false,
+) -> Size {
   end = offset + paragraph.size
   var at = offset
-  for span in protected_spans(syntax, paragraph) {
+  for span in protected_spans(syntax, paragraph, is_html_block) {
     start = offset + span.start
     if at < start {
       @pieces.push(Piece { start: at, end: start, kind: :prose(syntax) })

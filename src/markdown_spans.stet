@@ -11,7 +11,11 @@ const escaped_quotes: List<Text> = [
 ]
 
 // Returns the code spans, tags, link targets and Markdown escapes in a paragraph, in order.
-pub fn protected_spans(syntax: Syntax, paragraph: Str) -> List<Piece> {
+pub fn protected_spans(syntax: Syntax, paragraph: Str, is_html_block: Bool = false) -> List<Piece> {
+  // In Markdown's own text, neither \<b> nor a <!-- with no ending begins anything. Each still gets
+  // a span, since no stretch may hold what a browser would take for the start of a tag.
+  is_inline = syntax.is_markdown and not is_html_block
+  last_comment_end = paragraph.bytes.find_last_bytes("-->") else 0
   var spans = List<Piece>(), at = 0
 
   // Remembering the runs of backticks that have no partner keeps this from being quadratic.
@@ -19,11 +23,18 @@ pub fn protected_spans(syntax: Syntax, paragraph: Str) -> List<Piece> {
   while at < paragraph.size {
     var span: Piece? = none, size = 1
     if starts_tag(paragraph, at) {
-      span = html_layout.markup_at(paragraph, at)
+      is_text = is_inline and at >= last_comment_end and paragraph[at..].starts_with("<!--")
+      span = if is_text {
+        Piece { start: at, end: at + "<!--".size, kind: :code }
+      } else {
+        html_layout.markup_at(paragraph, at)
+      }
     } else if paragraph[at] == '`' {
       size = paragraph.bytes.skip(at, "`") - at
       if not unmatched.has(size) { span = code_span(syntax, paragraph, at, size) }
       if span is none { unmatched.add(size) }
+    } else if is_inline and paragraph[at] == '\\' and starts_tag(paragraph, at + 1) {
+      span = Piece { start: at, end: at + `\<b`.size, kind: :code }
     } else if syntax.is_markdown and paragraph[at] == '\\' {
       span = own_escape(paragraph, at)
       if paragraph.get(at + 1) == '\\' { size = 2 }
@@ -69,7 +80,7 @@ fn own_escape(paragraph: [u8], start: Size) -> Piece? {
   next = try paragraph.get(start + 1)
   if next is '\\' | '\'' | '"' or is_escaped_quote(paragraph[start + 1..]) { return none }
 
-  // What follows \< is still read as a tag, since it is one in a block of HTML.
+  // In a block of HTML, what follows \< is still a tag.
   if next is '<' | '\r' | '\n' { return Piece { start, end: start + 1, kind: :code } }
   if punctuation.has(next) { Piece { start, end: start + 2, kind: :code } } else { none }
 }

@@ -15,7 +15,7 @@ test spans {
   :text, `a\*b [c](d)`                          => ""
   :markdown, `a\*b \\* it\'s C:\Temp`           => `\*`
   :markdown, "\\`a` b"                          => "\\`"
-  :markdown, `\&copy; \&amp;#39; \<b>`          => `\& | \ | <b>`
+  :markdown, `\&copy; \&amp;#39; \<b>`          => `\& | \<b`
   :markdown, `[a](b_(c) "d)") e`                => `](b_(c) "d)")`
   :markdown, `[a](b "c) d`                      => `](b "c) d…`
   :html_in_markdown, "`<b>` `<a title='` x'> y" => "`<b>` | `<a title='` x'>…"
