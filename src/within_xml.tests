@@ -32,6 +32,6 @@ test "an ASCII page in an older encoding gets neither the character nor its name
 
 test "repairs are held back once HTML takes some of XML's markup for text" {
   expect in_xml(`Ã©<iframe/><b c=" \u0022 "/>`).starts_with(`é<iframe/><b c=" \u0022 "/> [`)
-  sound = `<!DOCTYPE a [ <!ENTITY b "'"> ]><!-- ' --><![CDATA[ <a ]]><a b='>'/>`
+  sound = `<!DOCTYPE a [ <!ENTITY b "'"> ]><!-- ' --><![CDATA[ <a ]]><a b='>'/> 1 < 2 `
   expect in_xml("{sound}Ã©") == "{sound}é"
 }

@@ -28,11 +28,13 @@ fn first_in_prose(article: Str, pieces: [Piece]) -> Size? {
   loop {
     start = end + try article.bytes[end..].find('<')
     end = start + try size_of(article.bytes[start..])
-    if overlapping(pieces, start + 1, end).any(it => it.kind is :prose(_)) { return start }
+    is_text = overlapping(pieces, start, end).any(it => it.kind is :prose(_))
+    if is_text and end > start + 1 { return start }
   }
 }
 
-// A doctype stops at the first of the declarations that it holds.
+// A doctype stops at the first of the declarations that it holds. A < that begins nothing has
+// size 1.
 fn size_of(markup: [u8]) -> Size? {
   if Section.all.first_where(it => markup.starts_with(it.opening)) is some(section) {
     return (try markup.find_bytes(section.ending)) + section.ending.size
