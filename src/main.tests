@@ -663,3 +663,36 @@ test "a tag behind a backslash is just text" with scenarios {
     expect run_on(:markdown, article) == (0, article.replace("â€™", "’"))
   })
 }
+
+test "a repair can't complete a tag, or end an attribute" with scenarios {
+  with_tool(() => {
+    hazards = """
+      See [a](<img src=x onerror="alert(1)//) &quot; >
+
+      a <? <img src=x onerror="alert(1)//> &quot; >
+
+      x<y, a="<img src=x onerror='alert(1)//"> &#39; >
+
+      $ a <img src=x
+      onerror=\\"alert(1); a\\">
+
+      | a <img src=x
+          class=c
+      onerror=\\"alert(1); a\\">
+
+      Itâ€™s open.
+
+      <div><a title="x
+
+      <div>\\u0022 onclick=\\u0022a()\\u0022 b=\\u0022
+
+      <p class="a">
+
+      """
+    sound = "If a < b, say &quot;yes&quot;, and <b>don&#39;t</b> wait.\n\n"
+    result = run_command("--format markdown", input: sound + hazards)
+    expect result.exit_code == 1 and result.stderr.count("left unchanged") == 6
+    expect result.stdout
+      == "If a < b, say \"yes\", and <b>don't</b> wait.\n\n" + hazards.replace("â€™", "’")
+  })
+}
