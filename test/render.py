@@ -14,6 +14,10 @@ from html.parser import HTMLParser
 DAMAGE = ["&eacute;", "Ã©", "â€™", "â€œ", "Â\xa0", "&quot;", "&#39;", "\\'", '\\"', "&amp;"]
 TEXT = ["a", "1", " ", " ", ",", "é", "'", '"', "\n", "\n\n"]
 
+# Each T becomes a tag that's still open, which one of ENDS may complete once it's repaired.
+OPEN_TAGS = ['<b c="', "<b c='", "<b c=", "<b ", '<a href="']
+ENDS = ["&quot; >", "&#39; >", '\\"d e\\">', "\\u0022>", '">']
+
 # Each N becomes the number of its article, so that no article uses another's definitions.
 TOPICS = {
     "links": ["[", "](", ")", "![N](u ", "[N](<)> ", "\\'t\\')", "\\'t\\'"],
@@ -26,6 +30,9 @@ TOPICS = {
     "templates": ["{{", "}}", "{% ", " %}", "<%", "%>", "`a", "<b title='", "'>", "[", "](u)"],
     "titles": ["[", "](u)", "[N]", "\n[N]: u\n", "`a", "<b ", "\n<b>\n", "\n    ", "\n2. ", "\n=\n"],
     "wrapped tags": ['a<b c="', "a<b c='", "\n| ", "\n|a<b c=\"\n", "\n[N]: u\n", "\n$ a\n", " >", " >"],
+    "hidden tags": ["[a](T)", "[a](T", "a <? T>", "a </T>", "a<y, a='T'>", "\n$ T\n", "\\T", "`T`", *ENDS],
+    "tags over blocks": ["\n| T\n    d\n", "\n# T\n", "\n- T\n", "\n> T\n", "\n\na|b\n-|-\n`|T`", *ENDS],
+    "open blocks": ["\n\n<div>T\n\n", "\n\n<div>[a](T)", "\n\n<div>", "a <? >T ?>", "\\u0022 d=\\u0027", *ENDS],
 }
 
 # These are repaired with --fields. Each F becomes the text of a field, made of damage and HAZARDS.
@@ -34,6 +41,7 @@ FIELD_TOPICS = {
     "defined titles": ['\n\n[N]: u "F"\n', "\n[N]: u\n'F'\n", "\n\n[N]: <u> (F)\n", "[N]", "a<b c='", "'>"],
     "attributes": ['<b title="F">', "<b title='F'>", "<b @ title='F'>", "`a", "[", "](u)", "\n> "],
     "cells": ["\n\na|b\n-|-\n", "|", '<b title="F">', '[a](u "F")'],
+    "fields in hidden tags": ["[a](T)", "a <? T>", "\n\n<div>T\n\n", '<b title="F">', "<b title='F'>", *ENDS],
     "named attributes": ['<b tip="F">', "<b title='F' TIP='F'>", '<a href="F">', "`a", "[", "](u)", "\n| "],
 }
 OPTIONS = {topic: ["--fields"] for topic in FIELD_TOPICS} | {"named attributes": ["--also=tip,href"]}
@@ -116,7 +124,7 @@ for topic, marks in (TOPICS | FIELD_TOPICS).items():
     )
     originals = [
         STARTS.get(topic, "")
-        + re.sub("F", field_text, article)
+        + re.sub("F", field_text, re.sub(r"T(?!IP)", lambda _: random.choice(OPEN_TAGS), article))
         .replace("N", str(number))
         .replace("\n", ["\n", "\r\n", "\r"][number % 3])
         for number, article in enumerate(drawn)
