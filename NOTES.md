@@ -117,6 +117,13 @@ None.
   that changes any ASCII, or touches an address that isn't ASCII, is flagged `would_be_markup`. The
   tag is taken to run to the last `>` before a blank line or a bullet. It needs an `=`, and can't be
   in a real table.
+- So is such a repair in any other tag that a renderer could find, from its `<` through its last
+  attribute's value. That needs a letter after the `<`, an `=`, and a later `>` in the same block.
+  Even a `<` in a code span counts, if a tag, a link or a `|` comes before it in its paragraph. In a
+  block of HTML, a tag is whatever a browser would find.
+- A tag that's left open in a block of HTML, or in an inline `<? ?>` or CDATA section, takes in all
+  the rest of the article in the same way, and so does any address after it. That isn't so if it's
+  left outside quotation marks and a paragraph or a heading comes next.
 - Front matter is YAML between `---` and `---` or `...`, or TOML between two `+++`. After any blank
   lines and comments, it begins with a setting. No template, example or PHP begins in it.
 - Front matter that's hidden by a misread or escaped byte order mark is judged like any other. In
@@ -174,7 +181,7 @@ None.
   change a tag inside a field is flagged `would_be_markup`.
 - Where a tag may still be open, a repair that changes any ASCII is flagged `would_be_markup`.
   That's in a field after a tag that was left open in it or in front matter, and in a Markdown tag
-  that wraps, even past a heading, a fence or the start of a quotation or a block of HTML.
+  that's hidden or that wraps, even past a heading, a fence or the start of a quotation or a block of HTML.
 - A YAML setting is flagged `would_be_markup` if it would gain a raw U+2028, U+2029 or U+FEFF.
 - Prose straight below a definition's title is judged apart from it, so it isn't held back.
 - A field's own escape stays unless what it spells is damaged. In a double-quoted setting, `\'` and

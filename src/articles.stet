@@ -101,7 +101,7 @@ pub fn repair(
 
   divided = layout.divide(format.syntax, article)
   page = if format is :html { page_of(name, article) } else { Page {} }
-  wrapped = wrapped_tags.over_rows(format.syntax, article, divided.pieces)
+  wrapped = wrapped_tags.within_blocks(format.syntax, article, divided.pieces)
   var findings = if with_fields {
     found = fields.find(format.syntax, article, divided, also)
     findings_with(found, format, article, divided, page)

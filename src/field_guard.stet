@@ -2,6 +2,7 @@
 // read differently.
 import html
 import ./fields { Field }
+import ./hidden_tags
 import ./html_layout
 import ./markdown_lines { line_breaks }
 import ./syntax { Syntax }
@@ -72,6 +73,12 @@ fn is_same_markdown(field: Field, before: Str, after: Str) -> Bool {
   marks_in(field, has_brackets, after) == marks_in(field, has_brackets, before)
     and line_starts(after) == line_starts(before)
     and hard_breaks(after) == hard_breaks(before)
+    and openings_in(after) == openings_in(before)
+    and after.count("-->") == before.count("-->")
+}
+
+fn openings_in(text: [u8]) -> List<List<u8>> {
+  hidden_tags.openings_in(text).map(tag => ascii_in(text[tag.start..tag.end]))
 }
 
 // Lists the marks that could mean something, and whether each has a backslash to escape it.

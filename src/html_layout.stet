@@ -44,7 +44,7 @@ pub fn tags_before(article: Str, at: Size) -> List<Piece> {
   while tokens.position < at {
     start = tokens.position
     token = tokens.next() else return tags + [Piece { start, end: article.size, kind: :unclosed }]
-    if token is :start(_) {
+    if token is :start(_) | :end(_) {
       tags.push(Piece { start, end: tokens.position, kind: :markup })
     }
   }

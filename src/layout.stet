@@ -22,7 +22,7 @@ const most_rereadings = 8
 
 // These can begin code or markup that runs on past the end of an example.
 const openers = ascii_set("`~<]")
-const visible = ascii_set_where(c => 32 < c < 127)
+pub const visible = ascii_set_where(c => 32 < c < 127)
 
 pub fn divide(syntax: Syntax, article: Str) -> Layout {
   claim every piece in result.pieces {

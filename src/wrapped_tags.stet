@@ -1,7 +1,8 @@
 // The layout ends a paragraph at a line that looks like a definition or a row, and after one. A
 // renderer may not, and then a tag that was left open carries on. Restoring a quotation mark there
-// could complete it, or give it another attribute.
+// could complete it, or give it another attribute. So could one in a tag that's hidden.
 import ./field_guard { ascii_in }
+import ./hidden_tags
 import ./markdown_guard { is_same_or_held }
 import ./markdown_lines { line_at, line_breaks }
 import ./markdown_spans { starts_tag }
@@ -15,9 +16,35 @@ const margin = ascii_set(" \t>")
 const blanks = ascii_set(" \t\r\n>")
 const name_bytes = ascii_set_where(c => c.is_letter() or c.is_digit() or c is '-' | '_' | ':')
 
-// Each runs from its < to the last > that could end it. No tag can wrap in a real table.
+// Returns the places where a tag may still be open, in order.
 pub fn find(syntax: Syntax, article: Str, pieces: [Piece]) -> List<Piece> {
   if not syntax.is_markdown { return [] }
+  merged(wrapping(article, pieces) + hidden_tags.find(article, pieces))
+}
+
+// `find` also has tags that a heading or another real block would end. These are the others, which
+// are hidden, or have a line that a renderer may take for more of their paragraph.
+pub fn within_blocks(syntax: Syntax, article: Str, pieces: [Piece]) -> List<Piece> {
+  if not syntax.is_markdown { return [] }
+  over_rows = wrapping(article, pieces).filter(tag => has_line_like_row(article, pieces, tag))
+  merged(over_rows + hidden_tags.find(article, pieces))
+}
+
+fn merged(tags: [Piece]) -> List<Piece> {
+  var runs = List<Piece>()
+  for tag in tags.sorted_by(it => it.start) {
+    if edit runs.last() is some(run) and tag.start < run.end {
+      run.end = max(run.end, tag.end)
+    } else {
+      runs.push(tag)
+    }
+  }
+
+  runs
+}
+
+// Each runs from its < to the last > that could end it. No tag can wrap in a real table.
+fn wrapping(article: Str, pieces: [Piece]) -> List<Piece> {
   var runs = List<Piece>(), done = 0
   for piece in pieces {
     is_same_block = article[done..piece.start].trim_chars(margin).is_empty()
@@ -37,12 +64,6 @@ pub fn find(syntax: Syntax, article: Str, pieces: [Piece]) -> List<Piece> {
     if not text.has('=') or not overlapping(tables, run.start, run.end).is_empty() { return none }
     Piece { ..run, end: run.start + try text.find_last('>') }
   })
-}
-
-// `find` also has tags that a heading or another real block would end. These are the others, which
-// have a line that a renderer may take for more of their paragraph.
-pub fn over_rows(syntax: Syntax, article: Str, pieces: [Piece]) -> List<Piece> {
-  find(syntax, article, pieces).filter(tag => has_line_like_row(article, pieces, tag))
 }
 
 fn has_line_like_row(article: [u8], pieces: [Piece], tag: Piece) -> Bool {
@@ -74,8 +95,7 @@ pub fn keep_addresses(article: Str, tags: [Piece], take findings: List<Finding>)
   claim every index, finding in result { is_same_or_held(finding, (old findings)[index]) }
 
   // The others are safe already, since their ASCII stays.
-  addresses = tags
-    .flat_map(tag => addresses_in(article, tag))
+  addresses = merged(tags.flat_map(tag => addresses_in(article, tag)))
     .filter(it => not article.bytes[it.start..it.end].is_ascii())
   if addresses.is_empty() { return findings }
   findings.map(finding => {
@@ -84,24 +104,27 @@ pub fn keep_addresses(article: Str, tags: [Piece], take findings: List<Finding>)
   })
 }
 
-// It isn't known where such a tag really ends, so this takes whatever looks like href="a".
+// It isn't known where such a tag really ends, so this takes whatever looks like href="a", even in
+// another value.
 fn addresses_in(article: Str, tag: Piece) -> List<Piece> {
   text = article[..tag.end]
-  var addresses = List<Piece>(), at = tag.start
+  var addresses = List<Piece>(), at = tag.start, word_end = 0
   while text.bytes[at..].find('=') is some(offset) {
     before = text[at..at + offset].trim_end_chars(blanks)
     name = before[before.trim_end_chars(name_bytes).size..].lower_ascii()
     at += offset + 1
     if not tag_fields.may_be_address(name) { continue }
 
+    // A renderer may escape the marks that would end a value in a tag that never ends.
     start = text.bytes.skip(at, blanks)
-    at = if text.get(start) is some(mark) and mark is '"' | '\'' {
-      start + 1 + text.bytes[start + 1..].find_or_end(mark)
-    } else {
-      start + text.bytes[start..].find_in_or_end(blanks)
+    if tag.end == article.size { return [Piece { ..tag, start }] }
+    if text.get(start) is some(mark) and mark is '"' | '\'' {
+      end = start + 1 + text.bytes[start + 1..].find_or_end(mark)
+      addresses.push(Piece { start, end, kind: :markup })
+    } else if start >= word_end {
+      word_end = start + text.bytes[start..].find_in_or_end(blanks)
+      addresses.push(Piece { start, end: word_end, kind: :markup })
     }
-
-    addresses.push(Piece { start, end: at, kind: :markup })
   }
 
   addresses

@@ -33,6 +33,7 @@ test "but not in an address" {
     "> | <a\n> HREF =\n> '/a cafÃ©'>",
     "a <img\nb='\n| c' src=/cafÃ©>",
     "| <a href=\"\n| <b title='cafÃ©'>\">",
+    "$ <a href=\"\n[a](<a href=\")Ã©\">",
   )
   expect repaired(article, with_fields: each(false, true)) == article
 }

@@ -62,13 +62,16 @@ class Markup(HTMLParser):
         super().__init__()
         self.fixed = ("href", "src") if with_fields else ("href", "src", "title")
         self.parts, self.is_in_code, self.free_tags = [], False, free_tags
-        self.feed(page)
+        # Unlike a browser, this parser takes a no-break space for a space. And which way rustdoc
+        # curls a quotation mark depends on the earlier ones.
+        self.feed(page.translate(str.maketrans("\xa0”‘", "·“’")))
 
     def handle_starttag(self, tag, attributes):
         self.is_in_code = tag == "code"
         if tag not in self.free_tags:
             self.parts.append((tag, [it for it in attributes if it[0] in self.fixed]))
-            self.parts.append([name for name, _ in attributes])
+            # Prose that an open tag takes in may be repaired outside ASCII, which no real name is.
+            self.parts.append([re.sub("[^\0-\x7f]+", "é", name) for name, _ in attributes])
 
     def handle_endtag(self, tag):
         self.is_in_code = False
