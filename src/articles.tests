@@ -1820,3 +1820,12 @@ test "a real comment or element is still code, and the prose after it is repaire
   format = each(Format.text, Format.markdown)
   expect repaired(format, article) == article.replace("â€™", "’") and flags(format, article) == []
 }
+
+test "code is left alone after a backtick in an earlier cell, in a footnote, or where it wraps" {
+  article = each(
+    "| Key | Does |\n|-|-|\n| Ctrl+` | Runs `%` |\n",
+    "[^1]: Run:\n    ~~~\n    %\n    ~~~\n",
+    "| a `b\n    c\n%`",
+  ).replace("%", `echo \"hi\" &amp;&amp; ls`)
+  expect repaired(:markdown, article) == article
+}
