@@ -1829,3 +1829,12 @@ test "code is left alone after a backtick in an earlier cell, in a footnote, or 
   ).replace("%", `echo \"hi\" &amp;&amp; ls`)
   expect repaired(:markdown, article) == article
 }
+
+test "a footnote's fence is left alone, and the prose around it is repaired" {
+  lead = each("[^a]: P\n    ", "[^a]:\n    ", "[^a]: ", "[^b]: P\n[^a]: P\n    P\n\t")
+  fence = each("~~~", "```")
+  body = each("C", "C\n\n    C")
+  sketch = "{lead}{fence}\n    {body}\n    {fence}\n\nP".replace("\n", each(Newline.all).text)
+  article = sketch.replace("C", `it\'s`)
+  expect repaired(:markdown, article.replace("P", `it\'s`)) == article.replace("P", "it's")
+}

@@ -27,6 +27,7 @@ TOPICS = {
     "emphasis": ["*a", "a*", "**", "_", "__", "~~a", "a~~", "[", "](u)", "\n- a", "\n> a"],
     "blocks": ["\n+   ", "\n2. ", "\n> ", "\n#\n", "\n*\n", "\n___\n", "\n    ", "\n\n    ", "\n\t"],
     "code": ["`a", "a`", " `` ", "\n| a", "\n$ a", "\n2. a", "x<y ", "y>", "&lt;tt&gt;", "&lt;/tt&gt;"],
+    "code in cells": ["\n\na|b\n-|-\n", "\n\n|a|b|\n|-|-|\n|", "|", "|", "\\|", "`a", "a`", "x<y ", "\n    a"],
     "templates": ["{{", "}}", "{% ", " %}", "<%", "%>", "`a", "<b title='", "'>", "[", "](u)"],
     "titles": ["[", "](u)", "[N]", "\n[N]: u\n", "`a", "<b ", "\n<b>\n", "\n    ", "\n2. ", "\n=\n"],
     "wrapped tags": ['a<b c="', "a<b c='", "\n| ", "\n|a<b c=\"\n", "\n[N]: u\n", "\n$ a\n", " >", " >"],
