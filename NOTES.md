@@ -94,6 +94,8 @@ None.
 - A code span may wrap onto a line that looks like another block, such as `| grep`, or begin inside
   what looks like a tag or a link's target. All from its first backtick to the paragraph's last is
   then left alone, and flagged as `after_unclosed` if it shows damage.
+- In Markdown, what would be a code span within one cell of a table is left alone, and so is a fence
+  in a footnote. Either may be flagged as `after_unclosed` if it shows damage.
 - In Markdown, a renderer ends a fence with its list item. So from the first line of a fence that
   isn't indented to its item, the rest of the article is left alone, and flagged as `after_unclosed`
   if it shows damage.

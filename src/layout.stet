@@ -12,6 +12,7 @@ import ./markdown_layout
 import ./markdown_spans { starts_tag }
 import ./mentions
 import ./pieces { Layout, Piece, Place, is_in_prose, overlapping, overlay, parts_outside }
+import ./rendered_code
 import ./stray_backticks
 import ./syntax { Syntax }
 import ./templates
@@ -123,7 +124,8 @@ pub fn blocks_in(syntax: Syntax, article: Str, front: [Piece]) -> List<Piece> {
 }
 
 fn markdown_blocks_in(syntax: Syntax, article: Str, top: Size) -> List<Piece> {
-  pieces = stray_backticks.put_in_doubt(article, markdown_layout.divide(syntax, article, top))
+  var pieces = stray_backticks.put_in_doubt(article, markdown_layout.divide(syntax, article, top))
+  if syntax.is_markdown { pieces = rendered_code.put_in_doubt(article, top, pieces) }
   mentions.put_in_doubt(syntax, article, top, pieces)
 }
 

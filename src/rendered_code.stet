@@ -1,0 +1,85 @@
+// Finds the code that a renderer shows where the layout of Markdown has prose. The layout knows
+// neither cells nor footnotes, and it ends a paragraph at a line like a row, a command or a
+// definition.
+import ./markdown_layout { Block }
+import ./markdown_lines { line_end }
+import ./markdown_spans { protected_spans }
+import ./markdown_tables
+import ./pieces { Piece, overlapping, overlay }
+
+const margin = ascii_set(" \t>")
+
+// Without one of these, a block is the same to the layout.
+const layout_marks = ascii_set("|$:")
+
+// Returns `pieces`, with such prose put in doubt.
+pub fn put_in_doubt(article: Str, top: Size, take pieces: List<Piece>) -> List<Piece> {
+  if not article.has('`') and not article.contains("~~~") { return pieces }
+  tables = markdown_tables.blocks_in(article)
+  blocks = markdown_layout.rendered_blocks(article, top).filter(it => not it.is_html)
+  spans =
+    blocks.flat_map(it => spans_in(it, not overlapping(tables, it.start, it.end()).is_empty()))
+  fences = blocks.flat_map(it => footnote_fences(article[..it.end()], it.start))
+  in_doubt(fences, in_doubt(spans, pieces))
+}
+
+fn in_doubt(code: [Piece], take pieces: List<Piece>) -> List<Piece> {
+  doubts = code.flat_map(span => {
+    overlapping(pieces, span.start, span.end).filter(it => it.kind is :prose(_)).map(it => Piece {
+      start: max(it.start, span.start),
+      end: min(it.end, span.end),
+      kind: :unclosed,
+    })
+  })
+
+  overlay(pieces, doubts)
+}
+
+fn spans_in(block: Block, is_table: Bool) -> List<Piece> {
+  if not block.text.has('`') or block.text.find_in(layout_marks) is none { return [] }
+
+  // What looks like a tag or a link's target may be neither.
+  text = block.text.replace("<", ",").replace("]", ",")
+  var spans = List<Piece>(), start = 0
+  for end in 1..=text.size {
+    if end < text.size and not (is_table and ends_cell(text, end)) { continue }
+    offset = block.start + start
+    for span in protected_spans(:markdown, text[start..end]) {
+      if text[start + span.start] == '`' {
+        spans.push(Piece { ..span, start: offset + span.start, end: offset + span.end })
+      }
+    }
+
+    start = end
+  }
+
+  spans
+}
+
+fn ends_cell(text: [u8], at: Size) -> Bool {
+  text[at] is '\r' | '\n' or (text[at] == '|' and text[at - 1] != '\\')
+}
+
+// A footnote's fence is indented, so it seems to carry on a paragraph. It's taken to last as long
+// as the lines are indented.
+fn footnote_fences(text: Str, start: Size) -> List<Piece> {
+  var lines = List<Piece>(), at = start, is_in_footnote = false, is_in_fence = false
+  while at < text.size {
+    line = text[at..line_end(text, at)]
+    var body = line.trim_start_chars(margin)
+    if body.starts_with("[^") and body.cut_text("]:") is (_, some(rest)) {
+      (body, is_in_footnote, is_in_fence) = (rest.trim_start(), true, false)
+    } else if body.size == line.size {
+      is_in_fence = false
+    }
+
+    if is_in_footnote and ["```", "~~~"].any(it => body.starts_with(it)) { is_in_fence = true }
+    if is_in_fence {
+      lines.push(Piece { start: at + line.size - body.size, end: at + line.size, kind: :code })
+    }
+
+    at += line.size
+  }
+
+  lines
+}
