@@ -8,7 +8,7 @@ import ./html_layout
 import ./layout
 import ./markdown_layout { Block }
 import ./markdown_lines { line_breaks }
-import ./markdown_spans { protected_spans }
+import ./markdown_spans { protected_spans, starts_tag }
 import ./pieces { Piece, Place, overlapping }
 
 const blanks = ascii_set(" \t\r\n\u{c}")
@@ -20,7 +20,11 @@ const raw_sections: List<(Text, Text)> = [("<?", "?>"), ("<![CDATA[", "]]>")]
 
 // They aren't in order, and may overlap. A site may or may not run a generator first.
 pub fn find(article: Str, pieces: [Piece]) -> List<Piece> {
-  if not article.has('<') { return [] }
+  if not article.has('=')
+      or not article.bytes.find_all_bytes("<").any(at => starts_tag(article, at)) {
+    return []
+  }
+
   top = front_matter.end_of(front_matter.pieces_in(article))
   templates = pieces
     .filter(it => it.kind is :template(_) or (it.kind is :code and article[it.start] == '{'))

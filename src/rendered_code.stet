@@ -9,19 +9,23 @@ import ./pieces { Piece, overlapping, overlay }
 
 const margin = ascii_set(" \t>")
 
-// Without one of these, a block is the same to the layout.
-const layout_marks = ascii_set("|$:")
+// Without one of these, the layout finds the same code.
+const layout_marks: List<Text> = ["|", "$ ", "]:"]
 
 // Returns `pieces`, with such prose put in doubt.
 pub fn put_in_doubt(article: Str, top: Size, take pieces: List<Piece>) -> List<Piece> {
-  if not article.has('`') and not article.contains("~~~") { return pieces }
+  has_code = article.has('`') or article.contains("~~~")
+  if not has_code or not may_differ(article) { return pieces }
   tables = markdown_tables.blocks_in(article)
-  blocks = markdown_layout.rendered_blocks(article, top).filter(it => not it.is_html)
+  blocks = markdown_layout.rendered_blocks(article, top)
+    .filter(it => not it.is_html and may_differ(it.text))
   spans =
     blocks.flat_map(it => spans_in(it, not overlapping(tables, it.start, it.end()).is_empty()))
   fences = blocks.flat_map(it => footnote_fences(article[..it.end()], it.start))
   in_doubt(fences, in_doubt(spans, pieces))
 }
+
+fn may_differ(text: Str) -> Bool { layout_marks.any(it => text.contains(it)) }
 
 fn in_doubt(code: [Piece], take pieces: List<Piece>) -> List<Piece> {
   doubts = code.flat_map(span => {
@@ -36,7 +40,7 @@ fn in_doubt(code: [Piece], take pieces: List<Piece>) -> List<Piece> {
 }
 
 fn spans_in(block: Block, is_table: Bool) -> List<Piece> {
-  if not block.text.has('`') or block.text.find_in(layout_marks) is none { return [] }
+  if not block.text.has('`') { return [] }
 
   // What looks like a tag or a link's target may be neither.
   text = block.text.replace("<", ",").replace("]", ",")

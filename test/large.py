@@ -16,6 +16,14 @@ ARTICLES = {
     "open tags": "a <code> <!-- <b\n\n" * COUNT,
     "wrapped tags": "| a <b\nc=&quot;d >\n\n" * (COUNT // 2) + "# x<y a=&quot;b > c\n" * (COUNT // 2),
     "wrapped addresses": "| <a\n" + "href='Ã©' src=src=Ã© " * (COUNT // 2) + ">",
+    "hidden tags": "[a](<b c='Ã©) <d href=\"`e` \\<f " * (COUNT // 2) + "&quot; >",
+    "tags that never end": "<div><a b='\n\n" + "src=" * COUNT + "\n\n" + "<? > <b " * COUNT + "?> Ã©",
+    "one address": "| <a\n" + "src=" * COUNT + "Ã©>\n",
+    "mentions": "a <tt> `</tt>` Ã© <!-- " * (COUNT // 2) + "\n\n" + "| <!-- a\n" * COUNT + "\n-->",
+    "cells and footnotes": "a|b\n-|-\n" + "`|`Ã©`|" * COUNT + "\n\n" + "[^a]: ~~~\n    Ã©\n" * (COUNT // 2),
+    "XML": "<?xml version='1.0'?>" + "<p>It&amp;rsquo;s</p>" * COUNT + "’ a&amp;rsquo; b&amp;lbrace; " * COUNT,
+    "cut emoji": "âœ?" * COUNT + "a " + "âš\xa0" * COUNT + " PDFÂ " * COUNT,
+    "doubtful backslashes": "\\/ a\\u20131 " * COUNT,
     "closed tags": "<b>Ã©</b>" * COUNT,
     "escaped examples": "&lt;tt&gt;a&lt;/tt&gt; b " * COUNT,
     "escaped open tags": "&lt;pre&gt;\n\n" * COUNT + "&lt;/pre&gt;",
