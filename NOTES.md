@@ -38,8 +38,9 @@ None.
 - For the rule on `itâs`, a word is a run of letters in any script, with their accents. The endings
   count only in the case that README.md gives, so `DONâT` isn't noticed.
 - What's left of an emoji stands as a word if it has white space, the stretch's edge, or ASCII other
-  than a letter on each side. It may have `?` for the lost bytes. A lone `â`, which is all that's
-  left of ⏏, is good text. In Windows-1251, only an emoji of four bytes counts.
+  than a letter on each side, or is in curly quotation marks. It may have `?` for the lost bytes. A
+  lone `â`, which is all that's left of ⏏, is good text. In Windows-1251, only an emoji of four
+  bytes counts.
 - HTML reads `&#152;` as `˜`. Where that would complete a clump in Windows-1251, as in `FР“С˜r`, it's
   damage that no chain explains, so it's flagged.
 - Where layers could have come in either order with the same result, one order is reported. Where

@@ -1693,6 +1693,14 @@ test "so is a face that Windows-1251 couldn't hold, and an emoji under any later
   }
 }
 
+test "so is one in curly quotation marks" {
+  article = each("“%”", "‘%’,", "«%»", "“% No”").replace("%", each("âŒ", "â³", "â–¶ï¸"))
+  expect repaired(:text, article) == article and flags(:text, article) == [:lost]
+
+  // Here the opening mark is only the end of a clump.
+  expect repaired(:text, "ACCIÃ“â€” a") == "ACCIÓ— a"
+}
+
 test "a symbol that lost nothing isn't taken for what's left of an emoji" {
   page = each(CodePage.all)
   symbols = List.filled_by(0x1000, it => "{Char.of(u32(0x2000 + it)) else panic("no character")}")

@@ -44,16 +44,26 @@ pub fn has_cut_emoji(seen: Str) -> Bool {
   if seen.bytes.is_ascii() { return false }
   var rest = seen, previous: Char = ' '
   loop {
-    if Int(previous) < 128 and not unicode.is_letter(previous) or previous.is_space() {
+    if previous.is_space() or (Int(previous) < 128 and not unicode.is_letter(previous)) {
+      closing = closing_mark(rest.first_chars(1))
+      if not closing.is_empty() { _ = rest.next_char() }
       (word, is_cut) = emoji_at(rest)
       rest = rest[word.size..]
 
-      // By itself, the â of ⏏ is a real word.
-      if is_cut and word != "â" and ends_word(rest) { return true }
+      // By itself, the â of ⏏ is a real word. In “â”, the mark after it isn't the end of ❔.
+      is_letter = word.trim_suffix(closing) == "â"
+      if is_cut and not is_letter and ends_word(rest.trim_prefix(closing)) { return true }
     }
 
     previous = rest.next_char() else return false
   }
+}
+
+table closing_mark(opening: Str) -> Str {
+  "“"  => "”"
+  "‘"  => "’"
+  "«"  => "»"
+  else => ""
 }
 
 // Returns the run of such remains that the text begins with, and whether any has lost a byte.
