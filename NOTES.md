@@ -1,15 +1,19 @@
 # Notes
 
 ## Open questions about the spec
-None.
+- Is a highlighted example or PHP still a code example once its tags were escaped, as in `&lt;?php`?
+  Rule 4 would have it so, but only escaped code elements are recognized, and no ticket has given a
+  rule for the others. They're repaired as prose, as README.md's limits say.
+- Is `\<code>echo \"hi\"\</code>` in Markdown an escaped example under rule 4? A tag behind a
+  backslash is said to be just text, so it's taken for prose, and repaired.
 
 ## Rules that must always hold
 1. Applying the reported damage to a repaired stretch gives back the original exactly.
-2. A repair never turns visible text into an active tag. In Markdown, it doesn't make, break or
-   change a link in brackets or code either, whatever the line endings, apart from the text of a
-   link's title with `--fields`. The only block that it may bring back is a heading behind a misread
-   byte order mark. Emphasis and strikethrough aren't active tags: a repair never adds or drops a
-   `*`, `_` or `~`, but they may then pair differently.
+2. A repair never turns visible text into an active tag, or ends an attribute. In Markdown, it
+   doesn't make, break or change a link in brackets or code either, whatever the line endings, apart
+   from the text of a link's title with `--fields`. The only block that it may bring back is a
+   heading behind a misread byte order mark. Emphasis and strikethrough aren't active tags: a repair
+   never adds or drops a `*`, `_` or `~`, but they may then pair differently.
 3. A stretch whose evidence is tied, or that has lost characters, stays as it is and is flagged.
 4. Code examples are left alone, even when their tags were escaped. A template's tags and
    highlighted examples come out byte for byte as they went in.
@@ -41,8 +45,8 @@ None.
   than a letter on each side, or is in curly quotation marks. It may have `?` for the lost bytes. A
   lone `â`, which is all that's left of ⏏, is good text. In Windows-1251, only an emoji of four
   bytes counts.
-- HTML reads `&#152;` as `˜`. Where that would complete a clump in Windows-1251, as in `FР“С˜r`, it's
-  damage that no chain explains, so it's flagged.
+- HTML reads `&#152;` as `˜`. Where that would complete a clump in Windows-1251, as in `FР“С˜r`,
+  it's damage that no chain explains, so it's flagged.
 - Where layers could have come in either order with the same result, one order is reported. Where
   several code pages give the same text, the likeliest is reported.
 - A separate accent that Mac Roman misreads as Windows-1252 does a letter is believed where
@@ -60,7 +64,8 @@ None.
   reported.
 - In Markdown, a tag behind a backslash is text, even in a pair such as `\<code>` and `\</code>`,
   except in a block of HTML. So is a `<!--` in mid-line that its paragraph, heading or table row
-  doesn't close. Any other comment that never ends is flagged as `after_unclosed` if it shows damage.
+  doesn't close. Any other comment that never ends is flagged as `after_unclosed` if it shows
+  damage.
 - In Markdown and plain text, a comment or a code element is unclear if it has words in it, and its
   ending would be in a code span or a fence if there were no tags. If it begins in mid-sentence, an
   indented line, a `$ ` line and a fence that never ends count too. All from there to the next blank
@@ -79,8 +84,8 @@ None.
   page's front matter runs on. Prose that it would take in is left alone if it has an `=` or a code
   for a quotation mark, and flagged as `after_unclosed` if it shows damage.
 - What's left open in a template's tag is read both ways, since a site may run no templates. Text
-  that either reading takes for code or markup is left alone. What's code in one reading and prose in
-  the other is flagged as `after_unclosed` if it shows damage.
+  that either reading takes for code or markup is left alone. What's code in one reading and prose
+  in the other is flagged as `after_unclosed` if it shows damage.
 - A code element whose tags were escaped, in any way and to any depth, stays as it is from its
   opening tag through its closing tag, in every format. It's flagged as one stretch if anything in
   it, tags included, would be repaired or flagged as prose.
@@ -166,7 +171,8 @@ None.
 - A folder's articles are the files with a known extension. Other files, links and hidden folders
   are neither read nor copied. An article or a subfolder that can't be read or written doesn't stop
   the others.
-- `--out` and `--report` can't be the input or each other, or be inside or around either.
+- `--out` and `--report` can't be the input or each other, or be inside or around either. README.md
+  gives the limit for a dangling link.
 
 ### With `--fields`
 - A field's repairs are made together or not at all. If one would change how the field or anything
@@ -184,7 +190,8 @@ None.
   change a tag inside a field is flagged `would_be_markup`.
 - Where a tag may still be open, a repair that changes any ASCII is flagged `would_be_markup`.
   That's in a field after a tag that was left open in it or in front matter, and in a Markdown tag
-  that's hidden or that wraps, even past a heading, a fence or the start of a quotation or a block of HTML.
+  that's hidden or that wraps, even past a heading, a fence or the start of a quotation or a block
+  of HTML.
 - A YAML setting is flagged `would_be_markup` if it would gain a raw U+2028, U+2029 or U+FEFF.
 - Prose straight below a definition's title is judged apart from it, so it isn't held back.
 - A field's own escape stays unless what it spells is damaged. In a double-quoted setting, `\'` and
