@@ -1812,6 +1812,11 @@ test "so is code in the same paragraph, or after a mention that begins its line"
   expect repaired(format, article) != article or flags(format, article) == [:after_unclosed]
 }
 
+test "a lone backtick before a mention doesn't hide it" {
+  article = "`a <tt> b\n\n    </tt> `c it\\'s"
+  expect repaired(each(Format.text, Format.markdown), article) == article
+}
+
 test "a real comment or element is still code, and the prose after it is repaired" {
   code = each(
     "<!--\n```\n%\n```\n\n%\n-->",

@@ -124,9 +124,11 @@ pub fn blocks_in(syntax: Syntax, article: Str, front: [Piece]) -> List<Piece> {
 }
 
 fn markdown_blocks_in(syntax: Syntax, article: Str, top: Size) -> List<Piece> {
-  var pieces = stray_backticks.put_in_doubt(article, markdown_layout.divide(syntax, article, top))
-  if syntax.is_markdown { pieces = rendered_code.put_in_doubt(article, top, pieces) }
-  mentions.put_in_doubt(syntax, article, top, pieces)
+  // Mentions come first, since another doubt could cover one.
+  var pieces = markdown_layout.divide(syntax, article, top)
+  pieces = mentions.put_in_doubt(syntax, article, top, pieces)
+  pieces = stray_backticks.put_in_doubt(article, pieces)
+  if syntax.is_markdown { rendered_code.put_in_doubt(article, top, pieces) } else { pieces }
 }
 
 // Reads the article as if nothing in an example could reach outside it. Which of `elements` are
