@@ -20,11 +20,7 @@ const raw_sections: List<(Text, Text)> = [("<?", "?>"), ("<![CDATA[", "]]>")]
 
 // They aren't in order, and may overlap. A site may or may not run a generator first.
 pub fn find(article: Str, pieces: [Piece]) -> List<Piece> {
-  if not article.has('=')
-      or not article.bytes.find_all_bytes("<").any(at => starts_tag(article, at)) {
-    return []
-  }
-
+  if not article.bytes.find_all_bytes("<").any(at => starts_tag(article, at)) { return [] }
   top = front_matter.end_of(front_matter.pieces_in(article))
   templates = pieces
     .filter(it => it.kind is :template(_) or (it.kind is :code and article[it.start] == '{'))
