@@ -1,12 +1,5 @@
 # Notes
 
-## Open questions about the spec
-- Is a highlighted example or PHP still a code example once its tags were escaped, as in `&lt;?php`?
-  Rule 4 would have it so, but only escaped code elements are recognized, and no ticket has given a
-  rule for the others. They're repaired as prose, as README.md's limits say.
-- Is `\<code>echo \"hi\"\</code>` in Markdown an escaped example under rule 4? A tag behind a
-  backslash is said to be just text, so it's taken for prose, and repaired.
-
 ## Rules that must always hold
 1. Applying the reported damage to a repaired stretch gives back the original exactly.
 2. A repair never turns visible text into an active tag, or ends an attribute. In Markdown, it
@@ -15,8 +8,10 @@
    heading behind a misread byte order mark. Emphasis and strikethrough aren't active tags: a repair
    never adds or drops a `*`, `_` or `~`, but they may then pair differently.
 3. A stretch whose evidence is tied, or that has lost characters, stays as it is and is flagged.
-4. Code examples are left alone, even when their tags were escaped. A template's tags and
-   highlighted examples come out byte for byte as they went in.
+4. Code examples are left alone, and so is a code element whose tags were escaped, as in
+   `&lt;code&gt;`. A template's tags and highlighted examples come out byte for byte as they went
+   in. PHP or a highlighted example whose tags were escaped is prose, and so is the text between
+   `\<code>` and `\</code>` in Markdown.
 5. Nothing changes without being reported, and text that shows no damage doesn't change.
 6. The original articles are never overwritten.
 7. A repair never spoils a character that a browser showed correctly. So an ASCII page that declares
