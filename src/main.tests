@@ -88,6 +88,28 @@ test "a folder's articles are written to the same places in another" with scenar
   })
 }
 
+test "a repaired folder keeps its flagged article, and needs no second repair" with scenarios {
+  files = [
+    ("help/a.md", "Itâ€™s open.\n"),
+    ("help/billing/b.html", "<p>Q&amp;amp;A</p>\n"),
+    ("help/lost.txt", "We don?t ship.\n"),
+    ("help/style.css", "/* cafÃ© */\n"),
+  ]
+  scenarios.run(main, autostart: false, files: files.map(x => (x.0, x.1.bytes)), () => {
+    expect run_command("help --out fixed --report report.json --quiet")
+      == CommandResult { exit_code: 1, stderr: "3 articles: 2 stretches repaired, 1 flagged\n" }
+    expect read_file("fixed/a.md") == "It’s open.\n"
+    expect read_file("fixed/billing/b.html") == "<p>Q&amp;A</p>\n"
+    expect read_file("fixed/lost.txt") == "We don?t ship.\n"
+    expect read_file("fixed/style.css") is none
+
+    expect run_command("fixed/billing/b.html") == CommandResult {
+      stdout: "<p>Q&amp;A</p>\n",
+      stderr: "1 article: 0 stretches repaired, 0 flagged\n",
+    }
+  })
+}
+
 test "a folder needs an output that's apart from it" with scenarios {
   with_tool(() => {
     expect run_command("help") == refusal("a folder of articles needs --out")
@@ -128,6 +150,29 @@ test "a subfolder that can't be read doesn't stop the other articles" with scena
 
 test "whatever fails, an output is the old article or the new one" with scenarios {
   with_tool(() => check_all_or_nothing("-q a.md -o lost.txt"))
+}
+
+test "a chain of eight layers is undone, and one of nine is flagged" with scenarios {
+  with_tool(() => {
+    (eight, nine) = ("Q&{"amp;".repeat(8)}A", "Q&{"amp;".repeat(9)}A")
+    result = run_command("--format text", input: "{eight}\n\n{nine}\n")
+    expect result.exit_code == 1 and result.stderr.contains("no short chain")
+    expect result.stdout == "Q&A\n\n{nine}\n"
+  })
+}
+
+test "each paragraph comes back from its own code page" with scenarios {
+  with_tool(() => {
+    paragraphs = [
+      "ItвЂ™s the cafГ©вЂ™s menu.",
+      "ItΓÇÖs the caf├⌐ΓÇÖs menu.",
+      "Itâ\u{80}\u{99}s the cafÃ©â\u{80}\u{99}s menu.",
+      "It\u{92}s the café\u{92}s menu.\n",
+    ]
+    result = run_command("--format text", input: paragraphs.join("\n\n"))
+    expect result.exit_code == 0 and result.stderr.contains("code page 437")
+    expect result.stdout == "It’s the café’s menu.\n\n".repeat(3) + "It’s the café’s menu.\n"
+  })
 }
 
 // Returns the exit code and the article that's written.
@@ -378,6 +423,15 @@ test "without --fields too, a repair can't complete a tag that wraps from a row"
   })
 }
 
+test "with --fields, a tag is taken to be open past the end of a heading" with scenarios {
+  with_tool(() => {
+    article = "# If x<y\nSet a=&quot;b> c\n\n![Menu](m.png \"The cafÃ©\")\n"
+    result = run_command("--fields --format markdown", input: article)
+    expect result.exit_code == 1 and result.stderr.contains("would turn text into markup")
+    expect result.stdout == article.replace("Ã©", "é")
+  })
+}
+
 test "--also names attributes, in any case" with scenarios {
   with_tool(() => {
     article = """
@@ -623,6 +677,17 @@ test "a page is XML by its name or by how it begins, and any other keeps its nam
   })
 }
 
+test "an XHTML page in an older encoding gains a number, but no name" with scenarios {
+  with_tool(() => {
+    declaration = `<?xml version="1.0" encoding="iso-8859-1"?>`
+    page = "{declaration}\n<p>Our Q&amp;amp;A isn&amp;rsquo;t in the caf&amp;#233;.</p>\n"
+    write_file("p.xhtml", page)
+    result = run_command("p.xhtml")
+    expect result.exit_code == 1 and result.stderr.contains("iso-8859-1")
+    expect result.stdout == "{declaration}\n<p>Our Q&amp;A isn&amp;rsquo;t in the caf&#233;.</p>\n"
+  })
+}
+
 test "a mention of <!-- begins no comment" with scenarios {
   with_tool(() => {
     article = """
@@ -661,6 +726,26 @@ test "a tag behind a backslash is just text" with scenarios {
 
       """
     expect run_on(:markdown, article) == (0, article.replace("â€™", "’"))
+  })
+}
+
+test "a lone backtick exposes no code in a cell or a footnote, and hides no damage" with scenarios {
+  with_tool(() => {
+    kept = """
+      | Key | Does |
+      |-|-|
+      | Ctrl+` | Runs `echo \\"hi\\"` |
+
+      [^1]: Run:
+          ~~~
+          echo \\"hi\\"
+          ~~~
+
+      \{% x ` %} Itâ€™s here, and `code` too.
+      """
+    result = run_command("--format markdown", input: "{kept}\n\nItâ€™s done.\n")
+    expect result.exit_code == 1 and result.stderr.contains("isn't closed")
+    expect result.stdout == "{kept}\n\nIt’s done.\n"
   })
 }
 
