@@ -51,6 +51,11 @@ HAZARDS = [f"\\u{ord(mark):04x}" for mark in "\"'()\\|`*!:-# "] + ["\\\\", "\\",
 # A title that's hidden by a misread byte order mark may come back, and so end its line and paragraph.
 STARTS = {"titles": "ï»¿# "}
 FREE_TAGS = {"titles": {"h1", "p", "br"}}
+
+# In these, a browser takes prose into a tag that's left open, and reads its words as attributes. That
+# prose may still be repaired outside ASCII. Every other topic is compared exactly.
+PROSE_IN_TAGS = {"open blocks", "fields in hidden tags"}
+
 EMPHASIS = {"em", "strong", "del"}
 ARTICLES_PER_TOPIC = 4500
 DIVIDER = "\n\n###### next\n\n"
@@ -59,20 +64,22 @@ DIVIDER = "\n\n###### next\n\n"
 class Markup(HTMLParser):
     """Lists an article's tags, where they lead, and the text of its code."""
 
-    def __init__(self, page, free_tags, with_fields):
+    def __init__(self, page, topic):
         super().__init__()
-        self.fixed = ("href", "src") if with_fields else ("href", "src", "title")
-        self.parts, self.is_in_code, self.free_tags = [], False, free_tags
+        self.fixed = ("href", "src") if topic in FIELD_TOPICS else ("href", "src", "title")
+        self.free_tags = EMPHASIS | FREE_TAGS.get(topic, set())
+        self.is_exact = topic not in PROSE_IN_TAGS
+        self.parts, self.is_in_code = [], False
         # Unlike a browser, this parser takes a no-break space for a space. And which way rustdoc
         # curls a quotation mark depends on the earlier ones.
-        self.feed(page.translate(str.maketrans("\xa0”‘", "·“’")))
+        self.feed(page if self.is_exact else page.translate(str.maketrans("\xa0”‘", "·“’")))
 
     def handle_starttag(self, tag, attributes):
         self.is_in_code = tag == "code"
         if tag not in self.free_tags:
             self.parts.append((tag, [it for it in attributes if it[0] in self.fixed]))
-            # Prose that an open tag takes in may be repaired outside ASCII, which no real name is.
-            self.parts.append([re.sub("[^\0-\x7f]+", "é", name) for name, _ in attributes])
+            names = [name for name, _ in attributes]
+            self.parts.append(names if self.is_exact else [re.sub("[^\0-\x7f]+", "é", it) for it in names])
 
     def handle_endtag(self, tag):
         self.is_in_code = False
@@ -89,7 +96,7 @@ def normalized(article):
     return re.sub("\r\n?", "\n", article.removeprefix("\ufeff"))
 
 
-def markup_of(articles, free_tags, with_fields):
+def markup_of(articles, topic):
     with open("all.md", "w", encoding="utf-8") as file:
         file.write("% All" + DIVIDER + DIVIDER.join(map(normalized, articles)) + DIVIDER)
     subprocess.run(["rustdoc", "--markdown-no-toc", "-o", ".", "all.md"], check=True)
@@ -98,7 +105,7 @@ def markup_of(articles, free_tags, with_fields):
         without_anchors = re.sub('<a class="doc-anchor".*?</a>', "", file.read())
     pages = re.split("<h6.*?</h6>", without_anchors)[1:-1]
     assert len(pages) == len(articles), "an article ran on into the next"
-    return [Markup(page, free_tags, with_fields).parts for page in pages]
+    return [Markup(page, topic).parts for page in pages]
 
 
 def field_text(_):
@@ -121,7 +128,6 @@ except (OSError, subprocess.CalledProcessError):
 
 random.seed(1)
 for topic, marks in (TOPICS | FIELD_TOPICS).items():
-    with_fields = topic in FIELD_TOPICS
     drawn = (
         "".join(random.choice(random.choice([DAMAGE, TEXT, marks, marks])) for _ in range(10))
         for _ in range(ARTICLES_PER_TOPIC)
@@ -137,7 +143,6 @@ for topic, marks in (TOPICS | FIELD_TOPICS).items():
         outputs = list(pool.map(lambda article: repaired(article, OPTIONS.get(topic, [])), originals))
     changed = sum(original != output for original, output in zip(originals, outputs))
     assert changed > ARTICLES_PER_TOPIC // 4, (topic, changed)
-    free = EMPHASIS | FREE_TAGS.get(topic, set())
-    before, after = (markup_of(it, free, with_fields) for it in (originals, outputs))
+    before, after = (markup_of(it, topic) for it in (originals, outputs))
     for case in zip(originals, outputs, before, after):
         assert case[2] == case[3], case
