@@ -211,8 +211,8 @@ pub fn examine(format: Format, piece: Piece, text: Str) -> List<Finding> {
     :hiding_mark => :would_be_markup
     :markup if is_markup_damaged(text) => :inside_markup
     :template(syntax) if is_template_damaged(syntax, text) => :inside_markup
-    :unclosed if shows_damage_or_loss(format.syntax, text) => :after_unclosed
-    :code | :escaped_code(_) | :markup | :template(_) | :unclosed => return []
+    :in_doubt if shows_damage_or_loss(format.syntax, text) => :after_unclosed
+    :code | :escaped_code(_) | :markup | :template(_) | :in_doubt => return []
   }
 
   [Finding { start: piece.start, end: piece.start + text.trim_end().size, outcome: :flagged(flag) }]

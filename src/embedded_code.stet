@@ -72,6 +72,6 @@ fn piece_of(section: Section, article: [u8], start: Size) -> Piece {
   if article[start..].find_bytes(section.ending) is some(offset) {
     Piece { start, end: start + offset + section.ending.size, kind: :code }
   } else {
-    Piece { start, end: article.size, kind: :unclosed }
+    Piece { start, end: article.size, kind: :in_doubt }
   }
 }

@@ -62,7 +62,7 @@ pub fn ascii_in(text: [u8]) -> List<u8> { text.filter(byte => byte < 128) }
 fn tags_in(value: Str) -> List<List<u8>> {
   html_layout.divide(value).filter(it => it.kind is not :prose(_)).map(piece => {
     text = value.bytes[piece.start..piece.end]
-    if piece.kind is :unclosed { ascii_in(text) } else { copy text }
+    if piece.kind is :in_doubt { ascii_in(text) } else { copy text }
   })
 }
 

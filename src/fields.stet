@@ -178,7 +178,7 @@ fn may_share(article: Str, piece: Piece, field: Field, is_one_line: Bool) -> Boo
     :code => tag_fields.begins_with_tag(article, piece)
       or (is_inside(piece, field) and (is_one_line or article[piece.start] == '\\'))
     // The layout can miss the end of a link whose title has escaped quotation marks.
-    :unclosed =>
+    :in_doubt =>
       field.quoting.escaping is :punctuation and article.bytes[piece.start..].starts_with("](")
     :escaped_code(_) | :lone_code | :hiding_mark | :template(_) => false
   }

@@ -52,7 +52,7 @@ fn tags_in(article: Str, top: Size) -> List<Piece> {
     found = if block.is_html { raw_tags(text, 0, text.size) } else { inline_tags(text) }
     for tag in found {
       runs_on =
-        tag.kind is :unclosed and not is_ended_by(blocks.get(index + 1), article, block, tag)
+        tag.kind is :in_doubt and not is_ended_by(blocks.get(index + 1), article, block, tag)
       end = if runs_on { article.size } else { block.start + tag.end }
       tags.push(Piece { ..tag, start: block.start + tag.start, end })
     }

@@ -18,9 +18,9 @@ pub fn divide(article: Str, top: Size = 0) -> List<Piece> {
 
     add_paragraphs(edit pieces, article, prose_start, start)
     if start == article.size { return pieces }
-    (size, kind) = finish_markup(edit tokens, token) else (article.size - top, Kind.unclosed)
+    (size, kind) = finish_markup(edit tokens, token) else (article.size - top, Kind.in_doubt)
     pieces.push(Piece { start, end: top + size, kind })
-    if kind is :unclosed { return pieces }
+    if kind is :in_doubt { return pieces }
     prose_start = top + size
   }
 }
@@ -43,7 +43,7 @@ pub fn tags_before(article: Str, at: Size) -> List<Piece> {
   var tags = List<Piece>(), tokens = html.tokenizer(article)
   while tokens.position < at {
     start = tokens.position
-    token = tokens.next() else return tags + [Piece { start, end: article.size, kind: :unclosed }]
+    token = tokens.next() else return tags + [Piece { start, end: article.size, kind: :in_doubt }]
     if token is :start(_) | :end(_) {
       tags.push(Piece { start, end: tokens.position, kind: :markup })
     }
@@ -59,7 +59,7 @@ pub fn markup_at(text: Str, start: Size) -> Piece {
 
   var tokens = html.tokenizer(text[start..])
   token = tokens.next()
-  (size, kind) = finish_markup(edit tokens, token) else (text.size - start, Kind.unclosed)
+  (size, kind) = finish_markup(edit tokens, token) else (text.size - start, Kind.in_doubt)
   Piece { start, end: start + size, kind }
 }
 

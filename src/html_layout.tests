@@ -7,7 +7,7 @@ fn drawn(article: Str) -> Text {
         :prose(_) => "[{text}]"
         :code | :escaped_code(_) | :lone_code => "{text}"
         :markup | :hiding_mark | :template(_) => "({text})"
-        :unclosed => "({text}…"
+        :in_doubt => "({text}…"
       }
     })
     .join("")

@@ -65,7 +65,7 @@ fn hidden_prose(meant: [Piece], written: [Piece]) -> List<Piece> {
   examined = written.filter(piece => piece.kind is not :code)
   meant
     .filter(piece => piece.kind is :prose(_))
-    .flat_map(piece => parts_outside(Piece { ..piece, kind: :unclosed }, examined))
+    .flat_map(piece => parts_outside(Piece { ..piece, kind: :in_doubt }, examined))
 }
 
 // A site generator takes out the highlighted examples first, so nothing in one reaches outside it.
@@ -94,12 +94,12 @@ fn doubt_attributes(edit pieces: [Piece], article: Str, unmasked: [Piece]) {
   for edit piece in pieces {
     is_in_tag = piece.kind is :prose(_)
       and overlapping(unmasked, piece.start, piece.end)
-        .any(it => it.kind is :markup | :unclosed and starts_tag(article, it.start))
+        .any(it => it.kind is :markup | :in_doubt and starts_tag(article, it.start))
     if not is_in_tag { continue }
 
     text = article[piece.start..piece.end]
     plain = escapes.unescape_fully(text).text
-    if plain.has('=') or quote_count(plain) > quote_count(text) { piece.kind = :unclosed }
+    if plain.has('=') or quote_count(plain) > quote_count(text) { piece.kind = :in_doubt }
   }
 }
 
@@ -152,7 +152,7 @@ fn as_meant(syntax: Syntax, article: Str, elements: [Span], written: [Piece]) ->
 }
 
 fn in_doubt_from(start: Size, article: Str, take pieces: List<Piece>) -> List<Piece> {
-  overlay(pieces, [Piece { start, end: article.size, kind: :unclosed }])
+  overlay(pieces, [Piece { start, end: article.size, kind: :in_doubt }])
 }
 
 // Returns where the first place begins that only one of the lists has.
@@ -188,5 +188,5 @@ fn agreed_parts(meant: Piece, written: [Piece]) -> List<Piece> {
   agreed = overlapping(written, meant.start, meant.end)
     .filter(it => it.kind is :prose(_))
     .map(it => Piece { ..it, start: max(it.start, meant.start), end: min(it.end, meant.end) })
-  overlay([Piece { ..meant, kind: :unclosed }], agreed)
+  overlay([Piece { ..meant, kind: :in_doubt }], agreed)
 }

@@ -25,7 +25,7 @@ pub fn fields_in(article: Str, pieces: [Piece]) -> List<Field> {
 fn is_outside_markup(target: Target, pieces: [Piece]) -> Bool {
   bracket = target.start - 2
   [piece] = overlapping(pieces, bracket, bracket + 1) else return false
-  piece.kind is :prose(_) or (piece.kind is :markup | :unclosed and piece.start == bracket)
+  piece.kind is :prose(_) or (piece.kind is :markup | :in_doubt and piece.start == bracket)
 }
 
 // It also takes a title that's indented below its definition for code, which is in no piece.

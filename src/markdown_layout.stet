@@ -88,7 +88,7 @@ fn Divider.add_block(edit self, start: Size) -> Size {
     if is_example(line) { return @add_example(line) }
 
     // An example has divided the block, so a tag may have been left open.
-    @pieces.push(Piece { start, end: line.end, kind: :unclosed })
+    @pieces.push(Piece { start, end: line.end, kind: :in_doubt })
     return line.end
   }
 
@@ -157,7 +157,7 @@ fn Divider.add_fence(edit self, opening: Line) -> Size {
 
   @pieces.push(Piece { start: opening.body, end, kind: :code })
   if not is_in_doubt { return end }
-  @pieces.push(Piece { start: end, end: @article.size, kind: :unclosed })
+  @pieces.push(Piece { start: end, end: @article.size, kind: :in_doubt })
   @article.size
 }
 

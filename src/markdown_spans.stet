@@ -69,7 +69,7 @@ fn code_span(syntax: Syntax, paragraph: Str, start: Size, size: Int) -> Piece? {
   }
 
   if at > end {
-    Piece { start, end: at, kind: :unclosed }
+    Piece { start, end: at, kind: :in_doubt }
   } else {
     Piece { start, end, kind: :code }
   }
@@ -107,5 +107,5 @@ fn link_target(paragraph: [u8], start: Size) -> Piece {
     if depth == 0 { return Piece { start, end: at, kind: :markup } }
   }
 
-  Piece { start, end: paragraph.size, kind: :unclosed }
+  Piece { start, end: paragraph.size, kind: :in_doubt }
 }

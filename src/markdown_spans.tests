@@ -1,7 +1,7 @@
 fn spans(syntax: Syntax, paragraph: Str) -> Text {
   protected_spans(syntax, paragraph)
     .map(span => {
-      "{paragraph[span.start..span.end]}{if span.kind is :unclosed { "…" } else { "" }}"
+      "{paragraph[span.start..span.end]}{if span.kind is :in_doubt { "…" } else { "" }}"
     })
     .join(" | ")
 }

@@ -24,7 +24,7 @@ pub fn put_in_doubt(
 
   for edit piece in pieces {
     if piece.kind is :code and is_open_comment(article[piece.start..piece.end]) {
-      piece.kind = :unclosed
+      piece.kind = :in_doubt
     }
   }
 
@@ -69,11 +69,11 @@ fn doubts_in(syntax: Syntax, article: Str, top: Size, pieces: [Piece]) -> List<P
 
     start = max(element.start, doubts.last()?.end else 0)
     if holder.spoils_the_rest {
-      return doubts + [Piece { start, end: article.size, kind: :unclosed }]
+      return doubts + [Piece { start, end: article.size, kind: :in_doubt }]
     }
 
     if start < element.end {
-      doubts.push(Piece { start, end: next_blank_line(article, element.end), kind: :unclosed })
+      doubts.push(Piece { start, end: next_blank_line(article, element.end), kind: :in_doubt })
     }
   }
 

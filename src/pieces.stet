@@ -9,7 +9,9 @@ pub type Kind =
   | markup                // a tag, a link's target or front matter
   | hiding_mark           // a misread byte order mark before front matter
   | template(Syntax)      // a template's tag, such as {{ a }}
-  | unclosed              // follows something that never ends, so it may or may not be prose
+  // It may or may not be prose, because it follows something that never ends, or because two
+  // readings of the article disagree. It's never changed, and any damage is `after_unclosed`.
+  | in_doubt
 
 pub data Place { start: Size, end: Size }
 pub data Piece { start: Size, end: Size, kind: Kind } where start <= end

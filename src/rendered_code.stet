@@ -32,7 +32,7 @@ fn in_doubt(code: [Piece], take pieces: List<Piece>) -> List<Piece> {
     overlapping(pieces, span.start, span.end).filter(it => it.kind is :prose(_)).map(it => Piece {
       start: max(it.start, span.start),
       end: min(it.end, span.end),
-      kind: :unclosed,
+      kind: :in_doubt,
     })
   })
 

@@ -20,7 +20,7 @@ pub type Flag =
   | unexplained                 // no chain removes all of the damage
   | inside_markup               // the damage is in a tag, a link or front matter
   | inside_escaped_code         // the damage is in a code example whose tags were escaped
-  | after_unclosed              // the damage follows a tag, a link or a backtick that never ends
+  | after_unclosed              // the damage is in a piece that may or may not be prose
   | page_encoding(name: Text)   // the repair isn't ASCII, and the page's encoding would spoil it
 
 pub type Outcome = repaired(Repair) | flagged(Flag)

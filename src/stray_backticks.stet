@@ -29,7 +29,7 @@ fn doubts_in(article: [u8], pieces: [Piece]) -> List<Piece> {
       at = article[..piece.end].skip(start, "`")
       size = at - start
       if (strays.get(size) else doubt?.start) is some(first) {
-        doubt = Piece { start: min(first, doubt?.start else first), end: at, kind: :unclosed }
+        doubt = Piece { start: min(first, doubt?.start else first), end: at, kind: :in_doubt }
       }
 
       if unpaired.swap_remove(size) is none { unpaired[size] = start }

@@ -3,7 +3,7 @@ import ./markdown_layout
 // Lists what's in doubt.
 fn doubted(article: Str) -> Text {
   put_in_doubt(article, markdown_layout.divide(:markdown, article))
-    .filter(piece => piece.kind is :unclosed)
+    .filter(piece => piece.kind is :in_doubt)
     .map(piece => "[{article[piece.start..piece.end]}]")
     .join("")
 }

@@ -54,7 +54,7 @@ fn pieces_in(syntax: Syntax, article: Str, brackets: Brackets) -> List<Piece> {
         is some(last) {
       Piece { start, end: last.end, kind: :code }
     } else {
-      Piece { start, end: article.size, kind: :unclosed }
+      Piece { start, end: article.size, kind: :in_doubt }
     }
   })
 }

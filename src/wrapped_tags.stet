@@ -50,7 +50,7 @@ fn wrapping(article: Str, pieces: [Piece]) -> List<Piece> {
     is_same_block = article[done..piece.start].trim_chars(margin).is_empty()
     if is_same_block and edit runs.last() is some(run) and run.end == done {
       run.end = piece.end
-    } else if piece.kind is :unclosed and starts_tag(article, piece.start) {
+    } else if piece.kind is :in_doubt and starts_tag(article, piece.start) {
       runs.push(piece)
     }
 
