@@ -7,7 +7,7 @@ import ./front_matter
 import ./layout
 import ./markdown_guard
 import ./pages { Page }
-import ./pieces { Layout, Piece, parts_outside }
+import ./pieces { Layout, Piece, Place, parts_outside }
 import ./prose { Finding }
 import ./rewrite { fits, keeps_marks, kept_syntax, marks, rewritten, tag_count, writes_ascii }
 import ./search { Flag }
@@ -162,7 +162,7 @@ fn findings_with(
 
 fn findings_around(
   found: [Field],
-  wrapped: [Piece],
+  wrapped: [Place],
   format: Format,
   article: Str,
   divided: Layout,
@@ -179,7 +179,7 @@ fn findings_around(
   if wrapped.is_empty() { findings } else { findings.map(it => wrapped_tags.held_in(wrapped, it)) }
 }
 
-fn findings_in(format: Format, article: Str, divided: Layout, holes: [Piece]) -> List<Finding> {
+fn findings_in(format: Format, article: Str, divided: Layout, holes: [Place]) -> List<Finding> {
   claim every finding in result {
     finding.field is none and keeps_out_of_code(finding, divided)
   }
@@ -187,7 +187,7 @@ fn findings_in(format: Format, article: Str, divided: Layout, holes: [Piece]) ->
   divided.pieces.flat_map(piece => examine_outside(holes, format, article, piece))
 }
 
-fn examine_outside(holes: [Piece], format: Format, article: Str, piece: Piece) -> List<Finding> {
+fn examine_outside(holes: [Place], format: Format, article: Str, piece: Piece) -> List<Finding> {
   claim every finding in result { may_report(piece, finding) }
 
   parts_outside(piece, holes).flat_map(part => examine(format, part, article[part.start..part.end]))

@@ -28,9 +28,9 @@ pub data Field {
 pub fn Field.place(self) -> Place { Place { start: @start, end: @end } }
 
 // No other stretch may take in a field's quotation marks.
-pub fn Field.with_quotes(self) -> Piece {
+pub fn Field.with_quotes(self) -> Place {
   size = Int(not @quoting.delimiters.is_empty())
-  Piece { start: @start - size, end: @end + size, kind: :markup }
+  Place { start: @start - size, end: @end + size }
 }
 
 pub spec fn Field.contains(self, start: Int, end: Int) -> Bool { @start <= start and end <= @end }
@@ -73,13 +73,13 @@ pub fn named(names: Names, syntax: Syntax, article: Str, divided: Layout) -> Lis
   front = front_matter.pieces_in(article)
   top = front_matter.end_of(front)
   open_tags = if syntax is :html {
-    html_layout.tags_before(article, top)
+    html_layout.tags_before(article, top).map(it => it.place())
   } else {
-    html_layout.tags_before(article[..top], top)
+    html_layout.tags_before(article[..top], top).map(it => it.place())
       + wrapped_tags.find(syntax, article, divided.pieces)
   }
 
-  tables: List<Piece> = if syntax.is_markdown { markdown_tables.blocks_in(article) } else { [] }
+  tables: List<Place> = if syntax.is_markdown { markdown_tables.blocks_in(article) } else { [] }
   found = in_front_matter(names, article, front) + in_body(names, syntax, article, front, divided)
   found.map(field => Field {
     ..field,
@@ -88,7 +88,7 @@ pub fn named(names: Names, syntax: Syntax, article: Str, divided: Layout) -> Lis
   })
 }
 
-fn surroundings_of(syntax: Syntax, field: Field, tags: [Piece], tables: [Piece]) -> Surroundings {
+fn surroundings_of(syntax: Syntax, field: Field, tags: [Place], tables: [Place]) -> Surroundings {
   if overlapping(tags, field.start, field.end).any(it => it.start < field.start) {
     return :open_tag
   }
@@ -124,8 +124,7 @@ fn in_body(
 
   written = layout.blocks_in(syntax, article, front)
   templates = templates_in(syntax, article, front_matter.end_of(front), written)
-  places = templates.map(it => Place { start: it.start, end: it.end })
-  templated = layout.masked(article, places, printable)
+  templated = layout.masked(article, templates.map(it => it.place()), printable)
   blocks = layout.blocks_in(syntax, templated, front)
   values = Set.of(written.flat_map(piece => tag_fields.quoted_values(article, piece)))
   var found = blocks.flat_map(piece => tag_fields.fields_in(names, templated, piece))

@@ -19,19 +19,19 @@ const value_ends = ascii_set(" \t\r\n\u{c}=<>\"'`")
 const raw_sections: List<(Text, Text)> = [("<?", "?>"), ("<![CDATA[", "]]>")]
 
 // They aren't in order, and may overlap. A site may or may not run a generator first.
-pub fn find(article: Str, pieces: [Piece]) -> List<Piece> {
+pub fn find(article: Str, pieces: [Piece]) -> List<Place> {
   if not article.bytes.find_all_bytes("<").any(at => starts_tag(article, at)) { return [] }
   top = front_matter.end_of(front_matter.pieces_in(article))
   templates = pieces
     .filter(it => it.kind is :template(_) or (it.kind is :code and article[it.start] == '{'))
-    .map(it => Place { start: it.start, end: it.end })
+    .map(it => it.place())
 
   var tags = tags_in(article, 0)
   if top > 0 or not templates.is_empty() {
     tags.append(tags_in(layout.masked(article, templates, layout.visible), top))
   }
 
-  tags.filter(tag => not is_known(tag, pieces))
+  tags.filter(tag => not is_known(tag, pieces)).map(tag => tag.place())
 }
 
 fn is_known(tag: Piece, pieces: [Piece]) -> Bool {

@@ -53,7 +53,7 @@ fn pieces_either_way(syntax: Syntax, article: Str, front: [Piece]) -> List<Piece
   tags = pieces.filter(piece => piece.kind is :template(_))
   if tags.is_empty() { return pieces }
 
-  untagged = masked(article, tags.map(it => Place { start: it.start, end: it.end }), visible)
+  untagged = masked(article, tags.map(it => it.place()), visible)
   templated = overlay(pieces_in(syntax, untagged, front), tags)
   with_markup = overlay(pieces, templated.filter(piece => piece.kind is :markup | :lone_code))
   overlay(with_markup, hidden_prose(templated, pieces))

@@ -1,18 +1,18 @@
 // Finds where a | may divide the cells of a table, even inside a tag or a link.
 import ./markdown_lines { line_end }
-import ./pieces { Piece }
+import ./pieces { Place }
 
 const rule_bytes = ascii_set("|-:> \t\r\n")
 
 // Returns each run of lines, between blank ones, that has a table's rule in it.
-pub fn blocks_in(article: [u8]) -> List<Piece> {
-  var blocks = List<Piece>(), start = 0, at = 0, has_rule = false
+pub fn blocks_in(article: [u8]) -> List<Place> {
+  var blocks = List<Place>(), start = 0, at = 0, has_rule = false
   while at < article.size {
     line = article[at..line_end(article, at)]
     at += line.size
     if is_rule(line) { has_rule = true }
     if at == article.size or line.trim().is_empty() {
-      if has_rule { blocks.push(Piece { start, end: at, kind: :markup }) }
+      if has_rule { blocks.push(Place { start, end: at }) }
       (start, has_rule) = (at, false)
     }
   }

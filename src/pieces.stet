@@ -13,8 +13,20 @@ pub type Kind =
   // readings of the article disagree. It's never changed, and any damage is `after_unclosed`.
   | in_doubt
 
+// A plain range of bytes, from `start` up to `end`.
 pub data Place { start: Size, end: Size }
+
 pub data Piece { start: Size, end: Size, kind: Kind } where start <= end
+
+pub trait Placed { place(self) -> Place }
+
+pub Place is Placed {
+  fn place(self) -> Place { self }
+}
+
+pub Piece is Placed {
+  fn place(self) -> Place { Place { start: @start, end: @end } }
+}
 
 pub type Layout { pub readonly pieces: List<Piece> }
   // No byte is in two pieces, so nothing is both prose and code.
@@ -65,13 +77,14 @@ pub fn overlay(take pieces: List<Piece>, added: [Piece]) -> List<Piece> {
 }
 
 // Returns what's left of `piece` around `others`, which are in order.
-pub fn parts_outside(piece: Piece, others: [Piece]) -> List<Piece> {
+pub fn parts_outside(piece: Piece, others: [any Placed]) -> List<Piece> {
   claim every part in result {
     part.kind == piece.kind and piece.contains(part.start, part.end)
   }
 
   var parts = List<Piece>(), start = piece.start
-  for other in overlapping(others, piece.start, piece.end) {
+  for item in overlapping(others, piece.start, piece.end) {
+    other = item.place()
     if start < other.start {
       parts.push(Piece { ..piece, start, end: min(other.start, piece.end) })
     }
@@ -83,7 +96,8 @@ pub fn parts_outside(piece: Piece, others: [Piece]) -> List<Piece> {
   parts
 }
 
-pub fn overlapping(pieces: [Piece], start: Int, end: Int) -> [Piece] {
-  rest = pieces[pieces.partition_point(piece => piece.end <= start)..]
-  rest[..rest.partition_point(piece => piece.start < end)]
+// The items are in order.
+pub fn overlapping<T: Placed>(items: [T], start: Int, end: Int) -> [T] {
+  rest = items[items.partition_point(it => it.place().end <= start)..]
+  rest[..rest.partition_point(it => it.place().start < end)]
 }

@@ -5,7 +5,7 @@ import ./markdown_layout { Block }
 import ./markdown_lines { line_end }
 import ./markdown_spans { protected_spans }
 import ./markdown_tables
-import ./pieces { Piece, overlapping, overlay }
+import ./pieces { Piece, Place, overlapping, overlay }
 
 const margin = ascii_set(" \t>")
 
@@ -27,7 +27,7 @@ pub fn put_in_doubt(article: Str, top: Size, take pieces: List<Piece>) -> List<P
 
 fn may_differ(text: Str) -> Bool { layout_marks.any(it => text.contains(it)) }
 
-fn in_doubt(code: [Piece], take pieces: List<Piece>) -> List<Piece> {
+fn in_doubt(code: [Place], take pieces: List<Piece>) -> List<Piece> {
   doubts = code.flat_map(span => {
     overlapping(pieces, span.start, span.end).filter(it => it.kind is :prose(_)).map(it => Piece {
       start: max(it.start, span.start),
@@ -39,18 +39,18 @@ fn in_doubt(code: [Piece], take pieces: List<Piece>) -> List<Piece> {
   overlay(pieces, doubts)
 }
 
-fn spans_in(block: Block, is_table: Bool) -> List<Piece> {
+fn spans_in(block: Block, is_table: Bool) -> List<Place> {
   if not block.text.has('`') { return [] }
 
   // What looks like a tag or a link's target may be neither.
   text = block.text.replace("<", ",").replace("]", ",")
-  var spans = List<Piece>(), start = 0
+  var spans = List<Place>(), start = 0
   for end in 1..=text.size {
     if end < text.size and not (is_table and ends_cell(text, end)) { continue }
     offset = block.start + start
     for span in protected_spans(:markdown, text[start..end]) {
       if text[start + span.start] == '`' {
-        spans.push(Piece { ..span, start: offset + span.start, end: offset + span.end })
+        spans.push(Place { start: offset + span.start, end: offset + span.end })
       }
     }
 
@@ -66,8 +66,8 @@ fn ends_cell(text: [u8], at: Size) -> Bool {
 
 // A footnote's fence is indented, so it seems to carry on a paragraph. It's taken to last as long
 // as the lines are indented.
-fn footnote_fences(text: Str, start: Size) -> List<Piece> {
-  var lines = List<Piece>(), at = start, is_in_footnote = false, is_in_fence = false
+fn footnote_fences(text: Str, start: Size) -> List<Place> {
+  var lines = List<Place>(), at = start, is_in_footnote = false, is_in_fence = false
   while at < text.size {
     line = text[at..line_end(text, at)]
     var body = line.trim_start_chars(margin)
@@ -79,7 +79,7 @@ fn footnote_fences(text: Str, start: Size) -> List<Piece> {
 
     if is_in_footnote and ["```", "~~~"].any(it => body.starts_with(it)) { is_in_fence = true }
     if is_in_fence {
-      lines.push(Piece { start: at + line.size - body.size, end: at + line.size, kind: :code })
+      lines.push(Place { start: at + line.size - body.size, end: at + line.size })
     }
 
     at += line.size
