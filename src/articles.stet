@@ -196,7 +196,7 @@ fn examine_outside(holes: [Place], format: Format, article: Str, piece: Piece) -
 spec fn may_report(piece: Piece, finding: Finding) -> Bool {
   piece.contains(finding.start, finding.end)
     and finding.field is none
-    and piece.kind is not :code
+    and piece.kind is not :escape | :comment_opening | :code(_)
     and (finding.outcome is :flagged(_) or piece.kind is :prose(_))
 }
 
@@ -212,7 +212,8 @@ pub fn examine(format: Format, piece: Piece, text: Str) -> List<Finding> {
     :markup if is_markup_damaged(text) => :inside_markup
     :template(syntax) if is_template_damaged(syntax, text) => :inside_markup
     :in_doubt if shows_damage_or_loss(format.syntax, text) => :after_unclosed
-    :code | :escaped_code(_) | :markup | :template(_) | :in_doubt => return []
+    :escape | :comment_opening | :code(_) => return []
+    :escaped_code(_) | :markup | :template(_) | :in_doubt => return []
   }
 
   [Finding { start: piece.start, end: piece.start + text.trim_end().size, outcome: :flagged(flag) }]

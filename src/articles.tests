@@ -1494,10 +1494,12 @@ fn is_divided_anew(format: Format, article: Str, once: Str) -> Bool {
   once.starts_with("\u{feff}") or (format is :text and outline(once) != outline(article))
 }
 
+// One form of code counts the same as another.
 fn outline(text: Str) -> List<(pieces.Kind, Int, Int)> {
   layout.divide(:text, text).pieces.map(piece => {
     part = text[piece.start..piece.end]
-    (piece.kind, part.count("\n"), part.count("`"))
+    kind: pieces.Kind = if piece.kind is :code(_) { :code(:span) } else { piece.kind }
+    (kind, part.count("\n"), part.count("`"))
   })
 }
 

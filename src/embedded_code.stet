@@ -51,11 +51,10 @@ fn placed_in(around: Piece, template: Piece) -> Piece? {
 }
 
 // Returns none if the opening at `start` is in code, which may only show it. Code that seems to
-// begin in an earlier section, before `done`, doesn't count, and nor does one of Markdown's
-// escapes.
+// begin in an earlier section, before `done`, doesn't count.
 fn piece_around(article: [u8], pieces: [Piece], start: Size, done: Size) -> Piece? {
   [around] = overlapping(pieces, start, start + 1) else return none
-  is_code = around.kind is :code and article[around.start] != '\\'
+  is_code = around.apparent_kind(article) is :code(_)
   if is_code and done <= around.start < start { none } else { around }
 }
 
@@ -70,7 +69,7 @@ fn section_at(article: [u8], start: Size) -> Section? {
 
 fn piece_of(section: Section, article: [u8], start: Size) -> Piece {
   if article[start..].find_bytes(section.ending) is some(offset) {
-    Piece { start, end: start + offset + section.ending.size, kind: :code }
+    Piece { start, end: start + offset + section.ending.size, kind: :code(:section) }
   } else {
     Piece { start, end: article.size, kind: :in_doubt }
   }

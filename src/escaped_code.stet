@@ -42,8 +42,10 @@ pub fn examples_among(elements: [Span], pieces: [Piece]) -> List<Span> {
 // `last_example_end` doesn't count, since it may only be a lone backtick in that example.
 fn is_quoted(element: Span, pieces: [Piece], last_example_end: Size) -> Bool {
   name_start = element.start + element.bracket_size
-  overlapping(pieces, name_start, name_start + 1)
-    .any(piece => piece.kind is :code | :markup | :template(_) and piece.start >= last_example_end)
+  overlapping(pieces, name_start, name_start + 1).any(piece => {
+    is_quoting = piece.kind.is_skipped() or piece.kind is :markup | :template(_)
+    is_quoting and piece.start >= last_example_end
+  })
 }
 
 // Returns none if the example has no prose in it to protect.

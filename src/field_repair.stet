@@ -74,7 +74,7 @@ fn judge(syntax: Syntax, value: Str, page: Page) -> List<Finding> {
 fn pieces_in(syntax: Syntax, value: Str) -> List<Piece> {
   spans = if syntax is :html { html_layout.divide(value) } else { protected_spans(:text, value) }
   whole = Piece { start: 0, end: value.size, kind: :prose(:html) }
-  code = spans.filter(it => it.kind is :code).map(it => Piece { ..it, kind: :markup })
+  code = spans.filter(it => it.kind is :code(_)).map(it => Piece { ..it, kind: :markup })
   pieces = overlay([whole], code)
   examples = escaped_code.examples_among(escaped_code.elements_in(value), pieces)
   escaped_code.set_apart(examples, pieces)

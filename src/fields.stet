@@ -171,11 +171,12 @@ fn is_outside_code(article: Str, field: Field, pieces: [Piece]) -> Bool {
 }
 
 fn may_share(article: Str, piece: Piece, field: Field, is_one_line: Bool) -> Bool {
-  match piece.kind {
+  match piece.apparent_kind(article) {
     :prose(_) | :markup => true
-    // A title that the layout takes for prose may have code spans and escapes in it.
-    :code => tag_fields.begins_with_tag(article, piece)
-      or (is_inside(piece, field) and (is_one_line or article[piece.start] == '\\'))
+    // A title that the layout takes for prose may have escapes and code spans in it.
+    :escape => is_inside(piece, field)
+    :comment_opening | :code(_) =>
+      tag_fields.begins_with_tag(article, piece) or (is_inside(piece, field) and is_one_line)
     // The layout can miss the end of a link whose title has escaped quotation marks.
     :in_doubt =>
       field.quoting.escaping is :punctuation and article.bytes[piece.start..].starts_with("](")

@@ -23,7 +23,7 @@ pub fn find(article: Str, pieces: [Piece]) -> List<Place> {
   if not article.bytes.find_all_bytes("<").any(at => starts_tag(article, at)) { return [] }
   top = front_matter.end_of(front_matter.pieces_in(article))
   templates = pieces
-    .filter(it => it.kind is :template(_) or (it.kind is :code and article[it.start] == '{'))
+    .filter(it => it.apparent_kind(article) is :template(_) | :code(:highlight))
     .map(it => it.place())
 
   var tags = tags_in(article, 0)
@@ -39,7 +39,7 @@ fn is_known(tag: Piece, pieces: [Piece]) -> Bool {
   tag.kind is :markup
     and parts.first() is some(first)
     and first.start == tag.start
-    and first.kind is :markup | :code
+    and (first.kind is :markup or first.kind.is_skipped())
     and not parts.any(it => it.kind is :prose(_))
 }
 
@@ -102,7 +102,8 @@ fn certain_code(text: Str) -> List<Piece> {
   if not text.has('`') { return [] }
   limit = min(text.bytes.find_or_end('|'), text.bytes.find_bytes("]:") else text.size)
   var spans = protected_spans(:markdown, text)
-  doubt = spans.find_where(it => it.end > limit or text[it.start] is not '`' | '\\')
+  doubt =
+    spans.find_where(it => it.end > limit or it.kind is not :code(:span | :inline_fence) | :escape)
   spans.truncate(doubt else spans.size)
   spans
 }

@@ -74,9 +74,9 @@ fn finish_markup(edit tokens: Tokenizer, token: Token?) -> (Size, Kind)? {
         if inner is :end(name) and name == tag.name { depth -= 1 }
       }
 
-      (tokens.position, :code)
+      (tokens.position, :code(:element))
     }
-    :comment(_) => (tokens.position, :code)
+    :comment(_) => (tokens.position, :code(:comment))
     :start(_) | :end(_) | :text(_) => (tokens.position, :markup)
   }
 }

@@ -5,7 +5,7 @@ fn drawn(article: Str) -> Text {
       text = article[piece.start..piece.end]
       match piece.kind {
         :prose(_) => "[{text}]"
-        :code | :escaped_code(_) | :lone_code => "{text}"
+        :escape | :comment_opening | :code(_) | :escaped_code(_) | :lone_code => "{text}"
         :markup | :hiding_mark | :template(_) => "({text})"
         :in_doubt => "({text}…"
       }

@@ -62,7 +62,7 @@ fn pieces_either_way(syntax: Syntax, article: Str, front: [Piece]) -> List<Piece
 
 // Returns the prose that's written as code. It's left alone, but flagged if it shows damage.
 fn hidden_prose(meant: [Piece], written: [Piece]) -> List<Piece> {
-  examined = written.filter(piece => piece.kind is not :code)
+  examined = written.filter(piece => not piece.kind.is_skipped())
   meant
     .filter(piece => piece.kind is :prose(_))
     .flat_map(piece => parts_outside(Piece { ..piece, kind: :in_doubt }, examined))

@@ -5,7 +5,7 @@ fn last_kind(example_count: Int) -> pieces.Kind? {
 }
 
 test "when too many examples hide each other, the rest of the article is in doubt" {
-  expect last_kind(most_rereadings) == :code
+  expect last_kind(most_rereadings) == :code(:span)
   expect last_kind(most_rereadings + 1) == :in_doubt
 }
 
@@ -16,6 +16,6 @@ fn last_kind_after_highlights(count: Int) -> pieces.Kind? {
 }
 
 test "when too many highlighted examples hide each other, the rest of the article is in doubt" {
-  expect last_kind_after_highlights(most_rereadings) == :code
+  expect last_kind_after_highlights(most_rereadings) == :code(:span)
   expect last_kind_after_highlights(most_rereadings + 1) == :in_doubt
 }

@@ -136,7 +136,7 @@ fn Divider.add_example(edit self, line: Line) -> Size {
       and @html_block_at(next) is none
   })
 
-  @pieces.push(Piece { start: line.body, end: line.body + command.size, kind: :code })
+  @pieces.push(Piece { start: line.body, end: line.body + command.size, kind: :code(:command) })
   line.body + command.size
 }
 
@@ -155,7 +155,7 @@ fn Divider.add_fence(edit self, opening: Line) -> Size {
     if line.closes_fence(@article, opening) { break }
   }
 
-  @pieces.push(Piece { start: opening.body, end, kind: :code })
+  @pieces.push(Piece { start: opening.body, end, kind: :code(:fence) })
   if not is_in_doubt { return end }
   @pieces.push(Piece { start: end, end: @article.size, kind: :in_doubt })
   @article.size

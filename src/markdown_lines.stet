@@ -27,6 +27,7 @@ pub data Line {
 }
 
 const code_indent = 4
+pub const shortest_fence = 3
 const digits = ascii_set("0123456789")
 pub const line_breaks = ascii_set("\r\n")
 
@@ -152,7 +153,10 @@ fn kind_of(body: [u8], is_in_paragraph: Bool) -> LineKind {
   if body.is_empty() { return :blank }
   if is_rule(body) or (is_in_paragraph and is_underline(body)) { return :rule }
   fence = fence_of(body)
-  if fence.size >= 3 and (fence[0] == '~' or not body[fence.size..].has('`')) { return :fence }
+  if fence.size >= shortest_fence and (fence[0] == '~' or not body[fence.size..].has('`')) {
+    return :fence
+  }
+
   if body.starts_with("$ ") { return :command }
   if body.starts_with("|") { return :row }
   level = body.skip(0, "#")

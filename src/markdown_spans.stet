@@ -1,5 +1,6 @@
 // Finds what isn't prose inside a paragraph of Markdown or plain text.
 import ./html_layout
+import ./markdown_lines { shortest_fence }
 import ./pieces { Kind, Piece }
 import ./syntax { Syntax, can_follow_bracket }
 
@@ -25,7 +26,7 @@ pub fn protected_spans(syntax: Syntax, paragraph: Str, is_html_block: Bool = fal
     if starts_tag(paragraph, at) {
       is_text = is_inline and at >= last_comment_end and paragraph[at..].starts_with("<!--")
       span = if is_text {
-        Piece { start: at, end: at + "<!--".size, kind: :code }
+        Piece { start: at, end: at + "<!--".size, kind: :comment_opening }
       } else {
         html_layout.markup_at(paragraph, at)
       }
@@ -34,7 +35,7 @@ pub fn protected_spans(syntax: Syntax, paragraph: Str, is_html_block: Bool = fal
       if not unmatched.has(size) { span = code_span(syntax, paragraph, at, size) }
       if span is none { unmatched.add(size) }
     } else if is_inline and paragraph[at] == '\\' and starts_tag(paragraph, at + 1) {
-      span = Piece { start: at, end: at + `\<b`.size, kind: :code }
+      span = Piece { start: at, end: at + `\<b`.size, kind: :escape }
     } else if syntax.is_markdown and paragraph[at] == '\\' {
       span = own_escape(paragraph, at)
       if paragraph.get(at + 1) == '\\' { size = 2 }
@@ -71,7 +72,7 @@ fn code_span(syntax: Syntax, paragraph: Str, start: Size, size: Int) -> Piece? {
   if at > end {
     Piece { start, end: at, kind: :in_doubt }
   } else {
-    Piece { start, end, kind: :code }
+    Piece { start, end, kind: :code(if size < shortest_fence { :span } else { :inline_fence }) }
   }
 }
 
@@ -81,8 +82,8 @@ fn own_escape(paragraph: [u8], start: Size) -> Piece? {
   if next is '\\' | '\'' | '"' or is_escaped_quote(paragraph[start + 1..]) { return none }
 
   // In a block of HTML, what follows \< is still a tag.
-  if next is '<' | '\r' | '\n' { return Piece { start, end: start + 1, kind: :code } }
-  if punctuation.has(next) { Piece { start, end: start + 2, kind: :code } } else { none }
+  if next is '<' | '\r' | '\n' { return Piece { start, end: start + 1, kind: :escape } }
+  if punctuation.has(next) { Piece { start, end: start + 2, kind: :escape } } else { none }
 }
 
 fn is_escaped_quote(text: [u8]) -> Bool {

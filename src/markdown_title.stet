@@ -32,7 +32,7 @@ pub fn can_stand_alone(article: Str, pieces: [Piece]) -> Bool {
 // A ] counts only in prose, or where it begins a link's target.
 fn has_open_bracket(article: [u8], pieces: [Piece], end: Size) -> Bool {
   var depth = 0
-  for piece in pieces.filter(it => it.kind is not :code) {
+  for piece in pieces.filter(it => not it.kind.is_skipped()) {
     for at in piece.start..min(piece.end, end) {
       if article[at] == '[' { depth += 1 }
       can_close = piece.kind is :prose(_) or at == piece.start

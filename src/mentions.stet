@@ -2,9 +2,9 @@
 // takes all between them for one element, and then reads the code after it inside out.
 import ./layout
 import ./markdown_layout
-import ./markdown_lines { line_breaks, line_end }
+import ./markdown_lines { line_breaks, line_end, shortest_fence }
 import ./markdown_tables
-import ./pieces { Piece, Place, overlapping, overlay }
+import ./pieces { Piece, Place, kind_suggested_by, overlapping, overlay }
 import ./stray_backticks
 import ./syntax { Syntax }
 
@@ -23,7 +23,7 @@ pub fn put_in_doubt(
   }
 
   for edit piece in pieces {
-    if piece.kind is :code and is_open_comment(article[piece.start..piece.end]) {
+    if piece.kind is :code(_) and is_open_comment(article[piece.start..piece.end]) {
       piece.kind = :in_doubt
     }
   }
@@ -32,13 +32,13 @@ pub fn put_in_doubt(
 }
 
 fn is_open_comment(text: Str) -> Bool {
-  text.starts_with("<!--") and text != "<!--" and not ["-->", "--!>"].any(it => text.ends_with(it))
+  text.starts_with("<!--") and not ["-->", "--!>"].any(it => text.ends_with(it))
 }
 
 // The layout ends a paragraph at a line that begins with | or $, and so can miss a comment's
 // ending.
 fn wrapped_comments(article: Str, top: Size, pieces: [Piece]) -> List<Piece> {
-  openings = pieces.filter(it => article[it.start..it.end] == "<!--")
+  openings = pieces.filter(it => it.kind is :comment_opening)
   if openings.is_empty() { return [] }
 
   tables = markdown_tables.blocks_in(article)
@@ -48,7 +48,8 @@ fn wrapped_comments(article: Str, top: Size, pieces: [Piece]) -> List<Piece> {
       if opening.start < (comments.last()?.end else 0) { continue }
       size = article.bytes[opening.start..block.end()].find_bytes("-->") else break
       if not overlapping(tables, opening.start, opening.end).is_empty() { break }
-      comments.push(Piece { ..opening, end: opening.start + size + "-->".size })
+      end = opening.start + size + "-->".size
+      comments.push(Piece { start: opening.start, end, kind: :code(:comment) })
     }
   }
 
@@ -83,8 +84,7 @@ fn doubts_in(syntax: Syntax, article: Str, top: Size, pieces: [Piece]) -> List<P
 // A mention has words after it, and <kbd>`</kbd> has none.
 fn may_be_mention(article: Str, piece: Piece) -> Bool {
   text = article[piece.start..piece.end]
-  piece.kind is :code
-    and text.starts_with("<")
+  piece.apparent_kind(article) is :code(:element | :comment)
     and (text.find_in(line_breaks) is not none or (text.has('`') and text.has(' ')))
 }
 
@@ -99,14 +99,22 @@ table Holder    | needs_prose: Bool | spoils_the_rest: Bool {
 
 fn holder_of(article: Str, meant: [Piece], at: Size) -> Holder? {
   [piece] = overlapping(meant, at, at + 1) else return :line
-  if piece.kind is :prose(_) { return none }
   text = article[piece.start..piece.end]
-  if ["```", "~~~"].first_where(it => text.starts_with(it)) is some(marks) {
-    is_endless = piece.end == article.size and not text.trim_end().ends_with(marks)
-    return if is_endless { :endless_fence } else { :fence }
+  kind = if piece.kind is :in_doubt {
+    kind_suggested_by(text)
+  } else {
+    piece.apparent_kind(article)
   }
 
-  if text.starts_with("$") { :line } else { :span }
+  match kind {
+    :prose(_) => none
+    :code(:fence | :inline_fence) => {
+      is_closed = text.trim_end().ends_with(text[..shortest_fence])
+      if is_closed or piece.end < article.size { :fence } else { :endless_fence }
+    }
+    :code(:command) => :line
+    else => :span
+  }
 }
 
 fn leads_up_to(article: Str, lead: Piece, element: Piece) -> Bool {

@@ -3,15 +3,31 @@ import ./syntax { Syntax }
 
 pub type Kind =
   | prose(Syntax)
+  | escape           // Markdown's own, such as \* or \<b, which is text that has to stay
+  | comment_opening  // a <!-- that Markdown shows as text, since it begins no comment
+  | code(Code)
   | escaped_code(Syntax)  // an example whose tags were escaped, which is judged but never changed
   | lone_code             // a code such as &amp;copy; that's all an element holds
-  | code                  // never looked at
   | markup                // a tag, a link's target or front matter
   | hiding_mark           // a misread byte order mark before front matter
   | template(Syntax)      // a template's tag, such as {{ a }}
   // It may or may not be prose, because it follows something that never ends, or because two
   // readings of the article disagree. It's never changed, and any damage is `after_unclosed`.
   | in_doubt
+
+pub type Code =
+  | span
+  | inline_fence  // a span in three or more backticks, which its author may have meant as a fence
+  | fence
+  | command  // begins with a shell's prompt
+  | element  // such as <pre> or <script>
+  | comment
+  | section    // PHP or CDATA
+  | highlight  // an example that a site generator highlights
+  | remainder  // what's left of any of those, once another piece has covered its opening
+
+// Returns whether such a piece is passed over, so that not even its damage is reported.
+pub fn Kind.is_skipped(self) -> Bool { self is :escape | :comment_opening | :code(_) }
 
 // A plain range of bytes, from `start` up to `end`.
 pub data Place { start: Size, end: Size }
@@ -26,6 +42,23 @@ pub Place is Placed {
 
 pub Piece is Placed {
   fn place(self) -> Place { Place { start: @start, end: @end } }
+}
+
+// Returns the piece's kind, but takes a remainder of code for whatever it now begins like.
+pub fn Piece.apparent_kind(self, article: [u8]) -> Kind {
+  if @kind is :code(:remainder) { kind_suggested_by(article[@start..]) } else { @kind }
+}
+
+// This is a guess, for text that no reader has given a kind of its own.
+pub fn kind_suggested_by(text: [u8]) -> Kind {
+  match text {
+    ['`', '`', '`', ..] | ['~', '~', '~', ..] => :code(:fence)
+    ['$', ..] => :code(:command)
+    ['<', ..] => :code(:element)
+    ['{', ..] => :code(:highlight)
+    ['\\', ..] => :escape
+    else => :code(:remainder)
+  }
 }
 
 pub type Layout { pub readonly pieces: List<Piece> }
@@ -60,16 +93,22 @@ pub spec fn Layout.is_only_prose(self, start: Int, end: Int) -> Bool {
 }
 
 pub spec fn Layout.is_outside_code(self, start: Int, end: Int) -> Bool {
-  every piece in @pieces { piece.kind is not :code or piece.avoids(start, end) }
+  every piece in @pieces {
+    piece.kind is not :escape | :comment_opening | :code(_) or piece.avoids(start, end)
+  }
+}
+
+// A part has the kind of the whole piece, but code may be only a remainder.
+spec fn is_cut_from(part: Piece, whole: Piece) -> Bool {
+  whole.contains(part.start, part.end)
+    and (part.kind == whole.kind or (part.kind is :code(:remainder) and whole.kind is :code(_)))
 }
 
 // Cuts room for `added` in `pieces`. Both are in order.
 pub fn overlay(take pieces: List<Piece>, added: [Piece]) -> List<Piece> {
   claim every piece in added { result.has(piece) }
   claim every part in result {
-    added.has(part) or any piece in old pieces {
-      part.kind == piece.kind and piece.contains(part.start, part.end)
-    }
+    added.has(part) or any piece in old pieces { is_cut_from(part, piece) }
   }
 
   if added.is_empty() { return pieces }
@@ -78,22 +117,22 @@ pub fn overlay(take pieces: List<Piece>, added: [Piece]) -> List<Piece> {
 
 // Returns what's left of `piece` around `others`, which are in order.
 pub fn parts_outside(piece: Piece, others: [any Placed]) -> List<Piece> {
-  claim every part in result {
-    part.kind == piece.kind and piece.contains(part.start, part.end)
-  }
+  claim every part in result { is_cut_from(part, piece) }
 
   var parts = List<Piece>(), start = piece.start
   for item in overlapping(others, piece.start, piece.end) {
     other = item.place()
-    if start < other.start {
-      parts.push(Piece { ..piece, start, end: min(other.start, piece.end) })
-    }
-
+    if start < other.start { parts.push(piece.part(start, min(other.start, piece.end))) }
     start = max(start, other.end)
   }
 
-  if start < piece.end { parts.push(Piece { ..piece, start }) }
+  if start < piece.end { parts.push(piece.part(start, piece.end)) }
   parts
+}
+
+fn Piece.part(self, start: Size, end: Size) -> Piece {
+  has_lost_opening = @kind is :code(_) and start > @start
+  Piece { start, end, kind: if has_lost_opening { :code(:remainder) } else { @kind } }
 }
 
 // The items are in order.

@@ -49,7 +49,7 @@ fn spans_in(block: Block, is_table: Bool) -> List<Place> {
     if end < text.size and not (is_table and ends_cell(text, end)) { continue }
     offset = block.start + start
     for span in protected_spans(:markdown, text[start..end]) {
-      if text[start + span.start] == '`' {
+      if span.kind is :code(:span | :inline_fence) {
         spans.push(Place { start: offset + span.start, end: offset + span.end })
       }
     }

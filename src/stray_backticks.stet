@@ -36,7 +36,7 @@ fn doubts_in(article: [u8], pieces: [Piece]) -> List<Piece> {
     }
 
     // A backtick in a span, a fence or an element is accounted for, but one on a $ line may not be.
-    if piece.kind is not :code or article[piece.start] == '$' {
+    if not piece.kind.is_skipped() or piece.apparent_kind(article) is :code(:command) {
       for size, start in unpaired { _ = strays.get_or_insert(size, start) }
     }
   }

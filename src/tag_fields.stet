@@ -33,7 +33,8 @@ const name_ends = ascii_set(" \t\r\n\u{c}/>")
 // A <textarea> is code, but the placeholder in its opening tag is no example.
 pub fn begins_with_tag(article: Str, piece: Piece) -> Bool {
   (piece.kind is :markup and starts_tag(article, piece.start))
-    or (piece.kind is :code and article.bytes[piece.start..].starts_with_no_case_ascii("<textarea"))
+    or (piece.kind is :code(_)
+      and article.bytes[piece.start..].starts_with_no_case_ascii("<textarea"))
 }
 
 pub fn fields_in(names: Names, article: Str, piece: Piece) -> List<Field> {

@@ -26,7 +26,7 @@ pub fn by_start(syntax: Syntax, article: Str) -> Map<Size, Piece> {
 // If the section is a highlighted example, returns the part from its last opening on. An earlier
 // opening may yet prove to be one that some code only shows.
 pub fn innermost_highlight(article: [u8], section: Piece) -> Place? {
-  if section.kind is not :code or article[section.start] != '{' { return none }
+  if section.kind is not :code(:highlight) { return none }
   offset = try article[section.start..section.end].find_all_bytes(`{`).last_where(it => {
     Brackets.all.any(brackets => begins_highlight(article, section.start + it, brackets))
   })
@@ -52,7 +52,7 @@ fn pieces_in(syntax: Syntax, article: Str, brackets: Brackets) -> List<Piece> {
 
     if highlight_endings.get(highlight_endings.partition_point(it => it.start < end))
         is some(last) {
-      Piece { start, end: last.end, kind: :code }
+      Piece { start, end: last.end, kind: :code(:highlight) }
     } else {
       Piece { start, end: article.size, kind: :in_doubt }
     }

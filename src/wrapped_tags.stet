@@ -70,16 +70,13 @@ fn has_line_like_row(article: [u8], pieces: [Piece], tag: Place) -> Bool {
   var at = (article[..tag.start].find_last_where(byte => line_breaks.has(byte)) else -1) + 1
   while at <= tag.end {
     line = line_at(article, article.skip(at, margin), [], follows_text: false)
-    is_in_fence = overlapping(pieces, line.body, line.body + 1).any(it => is_fence(article, it))
+    is_in_fence = overlapping(pieces, line.body, line.body + 1)
+      .any(it => it.apparent_kind(article) is :code(:fence | :inline_fence))
     if line.kind is :row | :definition | :command and not is_in_fence { return true }
     at = line.end
   }
 
   false
-}
-
-fn is_fence(article: [u8], piece: Piece) -> Bool {
-  piece.kind is :code and ["```", "~~~"].any(it => article[piece.start..].starts_with(it))
 }
 
 // In such a tag, a repair of prose may only change characters that are outside ASCII.
