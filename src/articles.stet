@@ -1,4 +1,5 @@
 // Repairs a whole article.
+import ./characters { byte_order_mark }
 import ./encodings { older_encoding }
 import ./escapes { decode_references, unescape_fully }
 import ./field_repair
@@ -248,7 +249,7 @@ pub fn format_of_name(name: Str) -> Format? {
 
 // Markdown is the safe guess, since its rules guard both its own markup and HTML's.
 pub fn guess_format(name: Str, article: Str) -> Format {
-  start = article.trim_prefix("\u{feff}").trim_start().bytes
+  start = article.trim_prefix(byte_order_mark).trim_start().bytes
   is_page = ["<!doctype html", "<html", "<?xml"].any(it => start.starts_with_no_case_ascii(it))
   format_of_name(name) else if is_page { :html } else { :markdown }
 }

@@ -1278,13 +1278,11 @@ table FrontMatter | opening: Str | assigns: Str | ending: Str {
 
 test "front matter is never changed, however it begins, and the prose after it is repaired" {
   kind = each(FrontMatter.all)
-  byte_order_mark = each("", "\u{feff}", "ï»¿")
+  mark = each("", "\u{feff}", "ï»¿")
   lead = each("", "\n", "# Draft\n\n  # Review\n")
   settings = "id{kind.assigns}1\n\ntitle{kind.assigns}\"Say &quot;hi&quot; now\"\n"
-  front = "{byte_order_mark}{kind.opening}\n{lead}{settings}{kind.ending}\n\n".replace(
-    "\n",
-    each(Newline.all).text,
-  )
+  front =
+    "{mark}{kind.opening}\n{lead}{settings}{kind.ending}\n\n".replace("\n", each(Newline.all).text)
   expect repaired(each(Format.all), "{front}Itâ€™s") == "{front}It’s"
 }
 

@@ -1,5 +1,6 @@
 // Finds code examples whose tags were escaped along with the rest of their article, as in
 // &lt;code&gt;ls&lt;/code&gt;. A browser takes them for text, so the layouts do too.
+import ./characters { letters, tag_blanks }
 import ./escapes
 import ./html_layout { code_elements }
 import ./pieces { Piece, overlapping, overlay }
@@ -13,9 +14,6 @@ pub data Span {
 }
 
 data Tag { span: Span, is_closing: Bool }
-
-const letters = ascii_set_where(c => c.is_letter())
-const blanks = ascii_set(" \t\r\n\u{c}")
 
 // Makes each example a piece of its own. The other pieces only shrink, so nothing becomes prose.
 pub fn set_apart(examples: [Span], take pieces: List<Piece>) -> List<Piece> {
@@ -99,9 +97,9 @@ fn escaped_tag_at(plain: escapes.Unescaped, at: Size) -> Tag? {
   name = plain.text[name_start..name_end].lower_ascii()
   if not code_elements.has(name) { return none }
 
-  last = if is_closing { text.skip(name_end, blanks) } else { name_end }
+  last = if is_closing { text.skip(name_end, tag_blanks) } else { name_end }
   byte = try text.get(last)
-  if byte != '>' and (is_closing or not (byte == '/' or blanks.has(byte))) { return none }
+  if byte != '>' and (is_closing or not (byte == '/' or tag_blanks.has(byte))) { return none }
 
   start = plain.place_of(at)
   bracket_size = plain.place_of(at + 1) - start

@@ -1,10 +1,10 @@
 // Decides whether a field's repaired text can take the place of the old, with nothing else being
 // read differently.
 import html
+import ./characters { ascii_in, line_breaks }
 import ./fields { Field }
 import ./hidden_tags
 import ./html_layout
-import ./markdown_lines { line_breaks }
 import ./syntax { Syntax }
 import ./yaml
 
@@ -54,8 +54,6 @@ fn is_writable(field: Field, before: Str, after: Str) -> Bool {
 fn unwritable(field: Field, text: Str) -> List<Char> {
   text.char_list().filter(it => not field.quoting.may_write(it))
 }
-
-pub fn ascii_in(text: [u8]) -> List<u8> { text.filter(byte => byte < 128) }
 
 // A generator may put the text into a page unescaped. What follows a tag that's left open may be
 // prose, so only its ASCII characters have to stay.

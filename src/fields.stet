@@ -1,11 +1,11 @@
 // Finds the titles, descriptions and alt text that --fields repairs, and what --also names.
+import ./characters { line_breaks, line_end }
 import ./embedded_code
 import ./field_names { Names }
 import ./front_matter
 import ./html_layout
 import ./layout
 import ./link_fields
-import ./markdown_lines { line_breaks, line_end }
 import ./markdown_tables
 import ./pieces { Layout, Piece, Place, overlapping }
 import ./quoting { Quoting }

@@ -1,5 +1,5 @@
 // Finds the settings that a site generator reads from the top of an article, in any format.
-import ./markdown_lines { line_end }
+import ./characters { byte_order_mark, line_end, start_of_text }
 import ./pieces { Piece }
 import ./search
 
@@ -8,13 +8,11 @@ table Language | opening: Str | assigns: u8 | other_ending: Str {
   toml         | "+++"        | '='         | "+++"
 }
 
-const byte_order_mark = "\u{feff}"
-
 // Returns the front matter, after any misread byte order mark that hides it from a generator.
 pub fn pieces_in(article: Str) -> List<Piece> {
   claim every piece in result { piece.kind is not :prose(_) }
 
-  top = article.size - article.trim_prefix(byte_order_mark).size
+  top = start_of_text(article)
   first_line = article[top..line_end(article, top)].trim_end()
   language = Language.all.first_where(it => first_line.ends_with(it.opening)) else return []
   lead = first_line.trim_suffix(language.opening)

@@ -3,15 +3,14 @@
 // only complete a tag or end an attribute by changing a value, so each is taken as far as its last
 // one.
 import html
+import ./characters { line_breaks, tag_blanks }
 import ./front_matter
 import ./html_layout
 import ./layout
 import ./markdown_layout { Block }
-import ./markdown_lines { line_breaks }
 import ./markdown_spans { protected_spans, starts_tag }
 import ./pieces { Piece, Place, overlapping }
 
-const blanks = ascii_set(" \t\r\n\u{c}")
 const name_ends = ascii_set("=<>\"'`|")
 const value_ends = ascii_set(" \t\r\n\u{c}=<>\"'`")
 
@@ -121,7 +120,7 @@ fn last_value_end(text: [u8], name_start: Size) -> Size? {
   loop {
     at += text[at..].find_in_or_end(name_ends)
     if text.get(at) != '=' { return end }
-    at = text.skip(at + 1, blanks)
+    at = text.skip(at + 1, tag_blanks)
     if text.get(at) is some(mark) and mark is '"' | '\'' {
       at += 2 + (text[at + 1..].find(mark) else return text.size)
     } else {

@@ -1,6 +1,6 @@
 // Divides HTML into prose, tags and code, by reading it as a browser does.
 import html { Token, Tokenizer }
-import ./markdown_lines { line_end }
+import ./characters { line_end }
 import ./pieces { Kind, Piece }
 
 pub const code_elements: List<Text> = [

@@ -1,6 +1,6 @@
 // Finds the titles of Markdown's links, images and definitions.
+import ./characters { line_breaks, line_end }
 import ./fields { Field }
-import ./markdown_lines { line_breaks, line_end }
 import ./markdown_links { Target, labels_in, targets_in }
 import ./pieces { Piece, overlapping }
 import ./quoting { Quoting }

@@ -2,9 +2,9 @@
 // article can't say whether that's damage.
 import html { Token }
 import unicode
+import ./characters { line_breaks }
 import ./escapes
 import ./markdown_html { block_elements }
-import ./markdown_lines { line_breaks }
 import ./pieces { Piece, overlapping, overlay }
 import ./syntax { Syntax }
 

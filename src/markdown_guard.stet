@@ -1,7 +1,8 @@
 // Holds back the repairs that would change a Markdown article's markup. No repair adds or drops a
 // bracket or any other mark, but what a mark means can depend on the text around it. Plain text has
 // no links, but does have code.
-import ./markdown_lines { line_at, line_end }
+import ./characters { byte_order_mark, line_end }
+import ./markdown_lines { line_at }
 import ./markdown_links { Label, Target, labels_in, targets_in }
 import ./markdown_spans { starts_tag }
 import ./markdown_title
@@ -13,8 +14,6 @@ import ./syntax { Syntax }
 // Holding back one repair can spoil another, as when both are of a link's name. If that goes on
 // for longer than this, no repair is made.
 const most_rounds = 8
-
-const byte_order_mark = "\u{feff}"
 
 pub fn hold_back(
   syntax: Syntax,

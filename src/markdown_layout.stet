@@ -1,8 +1,9 @@
 // Divides Markdown or plain text into prose, markup and code. Bullets, blank lines and indented
 // code belong to no piece.
+import ./characters { line_end, start_of_text }
 import ./html_layout
 import ./markdown_html { HtmlBlock, html_block_of }
-import ./markdown_lines { Container, Line, line_at, line_end, line_inside }
+import ./markdown_lines { Container, Line, line_at, line_inside }
 import ./markdown_spans { protected_spans, starts_tag }
 import ./pieces { Piece }
 import ./syntax { Syntax }
@@ -22,13 +23,9 @@ type Divider {
 // The blocks begin at `top`, after any front matter.
 pub fn divide(syntax: Syntax, article: Str, top: Size = 0) -> List<Piece> {
   var divider = Divider { article, syntax, last_endings: last_endings_in(article) }
-  var at = first_line(article, top)
+  var at = max(top, start_of_text(article))
   while at < article.size { at = divider.add_block(at) }
   divider.pieces
-}
-
-fn first_line(article: Str, top: Size) -> Size {
-  max(top, article.size - article.trim_prefix("\u{feff}").size)
 }
 
 // A heading, a paragraph or a block of HTML. In its text, the margins of later lines are blanked.
@@ -40,7 +37,7 @@ pub fn Block.end(self) -> Size { @start + @text.size }
 // Indented lines count as text, since they are in a footnote.
 pub fn rendered_blocks(article: Str, top: Size) -> List<Block> {
   var divider = Divider { article, syntax: :markdown, last_endings: [] }
-  var blocks = List<Block>(), at = first_line(article, top), is_in_text = false
+  var blocks = List<Block>(), at = max(top, start_of_text(article)), is_in_text = false
   while at < article.size {
     line = line_at(article, at, divider.containers, follows_text: divider.previous is :text)
     html_block = divider.html_block_at(line)

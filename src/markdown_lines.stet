@@ -1,5 +1,6 @@
 // Works out what one line of Markdown is, by CommonMark's rules, from how it begins and the blocks
 // that are open around it.
+import ./characters { digits, line_breaks, line_end }
 
 pub type LineKind =
   | blank
@@ -28,8 +29,6 @@ pub data Line {
 
 const code_indent = 4
 pub const shortest_fence = 3
-const digits = ascii_set("0123456789")
-pub const line_breaks = ascii_set("\r\n")
 
 // Each line is matched against every open container, so renderers have such a limit too.
 const deepest_nesting = 100
@@ -124,12 +123,6 @@ pub fn Line.closes_fence(self, article: [u8], opening: Line) -> Bool {
   not @is_indented()
     and body == fence_of(body)
     and body.starts_with(fence_of(article[opening.body..opening.end]))
-}
-
-// A line ends with LF, CR LF or CR.
-pub fn line_end(article: [u8], at: Size) -> Size {
-  end = at + (article[at..].find_in(line_breaks) else return article.size)
-  end + if article[end..].starts_with("\r\n") { 2 } else { 1 }
 }
 
 // Returns the size of a list's marker, such as - or 12.

@@ -1,7 +1,7 @@
 // Finds what CommonMark could take for the parts of a link. It pays no heed to code, so it may find
 // more than a renderer would.
 import unicode
-import ./markdown_lines { line_end }
+import ./characters { byte_order_mark, line_end, quotation_margin, spaces }
 import ./pieces { Place }
 
 // The text in a pair of brackets. Labels with the same name are one to a renderer.
@@ -12,8 +12,6 @@ pub data Target { start: Size, end: Size, title: Place? = none }
 
 pub fn Target.place(self) -> Place { Place { start: @start, end: @end } }
 
-const spaces = ascii_set(" \t")
-const quotation_margin = ascii_set(" \t>")
 const block_margin = ascii_set(" \t>-*+.)0123456789")
 const label_marks = ascii_set(`[]\`)
 const address_bytes = ascii_set_where(c => 32 < c < 127 and not `"(),:;<>[\]`.has(c))
@@ -59,7 +57,7 @@ pub fn targets_in(text: [u8], labels: [Label]) -> List<Target> {
 
 fn begins_block(text: [u8], at: Size) -> Bool {
   earlier = text[..at].find_last_where(byte => not block_margin.has(byte)) else return true
-  is_line_break(text, earlier) or text[..=earlier] == "\u{feff}".bytes
+  is_line_break(text, earlier) or text[..=earlier] == byte_order_mark.bytes
 }
 
 fn email_address(text: [u8], start: Size) -> Target? {

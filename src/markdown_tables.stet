@@ -1,5 +1,5 @@
 // Finds where a | may divide the cells of a table, even inside a tag or a link.
-import ./markdown_lines { line_end }
+import ./characters { line_end }
 import ./pieces { Place }
 
 const rule_bytes = ascii_set("|-:> \t\r\n")

@@ -1,7 +1,8 @@
 // A misread byte order mark makes an article's first heading into a line of a paragraph. Bringing
 // the heading back cuts that paragraph short, which can make or break a link, a tag or code.
+import ./characters { line_end }
 import ./markdown_html { html_block_of }
-import ./markdown_lines { line_at, line_end }
+import ./markdown_lines { line_at }
 import ./markdown_links { labels_in, targets_in }
 import ./pieces { Piece, overlapping }
 

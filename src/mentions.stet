@@ -1,14 +1,14 @@
 // Prose may only mention <script> or <!--, while a later example only shows its ending. The layout
 // takes all between them for one element, and then reads the code after it inside out.
+import ./characters { line_breaks, line_end, quotation_margin }
 import ./layout
 import ./markdown_layout
-import ./markdown_lines { line_breaks, line_end, shortest_fence }
+import ./markdown_lines { shortest_fence }
 import ./markdown_tables
 import ./pieces { Piece, Place, kind_suggested_by, overlapping, overlay }
 import ./stray_backticks
 import ./syntax { Syntax }
 
-const margin = ascii_set(" \t>")
 const markup_openers = ascii_set("<]")
 
 // Returns `pieces`, with all that such a mention may affect put in doubt.
@@ -119,7 +119,7 @@ fn holder_of(article: Str, meant: [Piece], at: Size) -> Holder? {
 
 fn leads_up_to(article: Str, lead: Piece, element: Piece) -> Bool {
   lead.kind is :prose(_)
-    and article[lead.start..element.start].trim_end_chars(margin).bytes.last()
+    and article[lead.start..element.start].trim_end_chars(quotation_margin).bytes.last()
       is not some('\r' | '\n')
 }
 

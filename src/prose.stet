@@ -1,6 +1,7 @@
 // Examines a run of prose: as one stretch if one chain explains it, and otherwise word by word, as
 // when someone has typed a new sentence into a damaged paragraph.
 import unicode
+import ./characters { blanks }
 import ./escapes
 import ./fields { Field }
 import ./repair { Repair }
@@ -18,8 +19,6 @@ pub fn Finding.held(self) -> Finding {
   if @outcome is :flagged(_) { return self }
   Finding { ..self, outcome: :flagged(:would_be_markup) }
 }
-
-const blanks = ascii_set(" \t\r\n")
 
 // The stems of the words that an article would use to talk about a code that it shows on purpose.
 const escaping_terms: List<Text> = ["entity", "entities", "escap", "encod", "garbled", "mojibake"]

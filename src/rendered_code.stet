@@ -1,13 +1,11 @@
 // Finds the code that a renderer shows where the layout of Markdown has prose. The layout knows
 // neither cells nor footnotes, and it ends a paragraph at a line like a row, a command or a
 // definition.
+import ./characters { line_end, quotation_margin }
 import ./markdown_layout { Block }
-import ./markdown_lines { line_end }
 import ./markdown_spans { protected_spans }
 import ./markdown_tables
 import ./pieces { Piece, Place, overlapping, overlay }
-
-const margin = ascii_set(" \t>")
 
 // Without one of these, the layout finds the same code.
 const layout_marks: List<Text> = ["|", "$ ", "]:"]
@@ -70,7 +68,7 @@ fn footnote_fences(text: Str, start: Size) -> List<Place> {
   var lines = List<Place>(), at = start, is_in_footnote = false, is_in_fence = false
   while at < text.size {
     line = text[at..line_end(text, at)]
-    var body = line.trim_start_chars(margin)
+    var body = line.trim_start_chars(quotation_margin)
     if body.starts_with("[^") and body.cut_text("]:") is (_, some(rest)) {
       (body, is_in_footnote, is_in_fence) = (rest.trim_start(), true, false)
     } else if body.size == line.size {

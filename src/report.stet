@@ -2,8 +2,8 @@
 import json { Json }
 import unicode
 import ./articles { Format }
+import ./characters { line_breaks }
 import ./damage { Layer, Spellings }
-import ./markdown_lines { line_breaks }
 import ./prose { Finding }
 import ./search { Flag }
 

@@ -1,6 +1,7 @@
 // Looks for the marks that damage leaves in text. Each function but `has_damage` takes the text as
 // its reader sees it.
 import unicode
+import ./characters { letters }
 import ./code_pages { CodePage }
 import ./cut_emoji { has_cut_emoji }
 import ./escapes
@@ -111,7 +112,6 @@ pub fn has_loss(seen: Str) -> Bool {
     or (has_dropped_apostrophe(seen) and has_dropped_apostrophe(escapes.unescape_fully(seen).text))
 }
 
-const letters = ascii_set_where(c => c.is_letter())
 const parameter_bytes = ascii_set_where(c => c.is_letter() or c.is_digit() or `_-.[]`.has(c))
 const contraction_endings: List<Text> = ["s", "t", "d", "m", "re", "ve", "ll"]
 

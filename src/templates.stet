@@ -1,5 +1,5 @@
 // Reads the tags of a site generator's templates, and the examples that it highlights.
-import ./markdown_lines { line_end }
+import ./characters { line_end }
 import ./pieces { Piece, Place }
 import ./syntax { Syntax }
 

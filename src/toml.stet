@@ -1,10 +1,8 @@
 // Reads just enough TOML to find the top-level settings whose values are text on one line.
+import ./characters { blanks, line_breaks, spaces }
 import ./fields { Field }
-import ./markdown_lines { line_breaks }
 import ./quoting { Quoting }
 
-const spaces = ascii_set(" \t")
-const blanks = ascii_set(" \t\r\n")
 const key_bytes = ascii_set_where(c => c.is_letter() or c.is_digit() or c is '_' | '-')
 
 // Each field is named for its setting. They begin at `start`, and `text` ends with them.

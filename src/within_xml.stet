@@ -1,5 +1,6 @@
 // Keeps a page that's read as XML well-formed. XML has only five names for characters, so where a
 // repair would leave a new reference by any other, one more layer is undone.
+import ./characters { byte_order_mark }
 import ./damage { Layer }
 import ./escapes
 import ./front_matter
@@ -17,7 +18,8 @@ const known_names: List<Text> = ["&amp;", "&lt;", "&gt;", "&quot;", "&apos;"]
 pub fn is_xml(name: Str, article: Str) -> Bool {
   if name.lower_ascii().ends_with(".xhtml") { return true }
   (lead, some(rest)) = front_matter.page_after(article).cut('<') else return false
-  rest.starts_with("?xml") and (lead.is_blank() or search.may_have_been(lead.trim(), "\u{feff}"))
+  rest.starts_with("?xml")
+    and (lead.is_blank() or search.may_have_been(lead.trim(), byte_order_mark))
 }
 
 // If XML has no room for a whole repair, each word is left alone, repaired by itself, or flagged.

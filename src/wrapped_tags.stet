@@ -1,10 +1,10 @@
 // The layout ends a paragraph at a line that looks like a definition or a row, and after one. A
 // renderer may not, and then a tag that was left open carries on. Restoring a quotation mark there
 // could complete it, or give it another attribute. So could one in a tag that's hidden.
-import ./field_guard { ascii_in }
+import ./characters { ascii_in, line_breaks, quotation_margin }
 import ./hidden_tags
 import ./markdown_guard { is_same_or_held }
-import ./markdown_lines { line_at, line_breaks }
+import ./markdown_lines { line_at }
 import ./markdown_spans { starts_tag }
 import ./markdown_tables
 import ./pieces { Piece, Place, overlapping }
@@ -12,8 +12,8 @@ import ./prose { Finding }
 import ./syntax { Syntax }
 import ./tag_fields
 
-const margin = ascii_set(" \t>")
-const blanks = ascii_set(" \t\r\n>")
+// A tag that wraps in a quotation has its margin among its white space.
+const quoted_blanks = ascii_set(" \t\r\n>")
 const name_bytes = ascii_set_where(c => c.is_letter() or c.is_digit() or c is '-' | '_' | ':')
 
 // Returns the places where a tag may still be open, in order.
@@ -47,7 +47,7 @@ fn merged(tags: [Place]) -> List<Place> {
 fn wrapping(article: Str, pieces: [Piece]) -> List<Place> {
   var runs = List<Place>(), done = 0
   for piece in pieces {
-    is_same_block = article[done..piece.start].trim_chars(margin).is_empty()
+    is_same_block = article[done..piece.start].trim_chars(quotation_margin).is_empty()
     if is_same_block and edit runs.last() is some(run) and run.end == done {
       run.end = piece.end
     } else if piece.kind is :in_doubt and starts_tag(article, piece.start) {
@@ -69,7 +69,7 @@ fn wrapping(article: Str, pieces: [Piece]) -> List<Place> {
 fn has_line_like_row(article: [u8], pieces: [Piece], tag: Place) -> Bool {
   var at = (article[..tag.start].find_last_where(byte => line_breaks.has(byte)) else -1) + 1
   while at <= tag.end {
-    line = line_at(article, article.skip(at, margin), [], follows_text: false)
+    line = line_at(article, article.skip(at, quotation_margin), [], follows_text: false)
     is_in_fence = overlapping(pieces, line.body, line.body + 1)
       .any(it => it.apparent_kind(article) is :code(:fence | :inline_fence))
     if line.kind is :row | :definition | :command and not is_in_fence { return true }
@@ -107,19 +107,19 @@ fn addresses_in(article: Str, tag: Place) -> List<Place> {
   text = article[..tag.end]
   var addresses = List<Place>(), at = tag.start, word_end = 0
   while text.bytes[at..].find('=') is some(offset) {
-    before = text[at..at + offset].trim_end_chars(blanks)
+    before = text[at..at + offset].trim_end_chars(quoted_blanks)
     name = before[before.trim_end_chars(name_bytes).size..].lower_ascii()
     at += offset + 1
     if not tag_fields.may_be_address(name) { continue }
 
     // A renderer may escape the marks that would end a value in a tag that never ends.
-    start = text.bytes.skip(at, blanks)
+    start = text.bytes.skip(at, quoted_blanks)
     if tag.end == article.size { return [Place { ..tag, start }] }
     if text.get(start) is some(mark) and mark is '"' | '\'' {
       end = start + 1 + text.bytes[start + 1..].find_or_end(mark)
       addresses.push(Place { start, end })
     } else if start >= word_end {
-      word_end = start + text.bytes[start..].find_in_or_end(blanks)
+      word_end = start + text.bytes[start..].find_in_or_end(quoted_blanks)
       addresses.push(Place { start, end: word_end })
     }
   }

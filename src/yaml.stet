@@ -1,12 +1,9 @@
 // Reads just enough YAML to find the top-level settings whose values are text on one line.
+import ./characters { blanks, digits, line_breaks, line_end, spaces }
 import ./fields { Field }
-import ./markdown_lines { line_breaks, line_end }
 import ./quoting { Quoting }
 
-const spaces = ascii_set(" \t")
-const blanks = ascii_set(" \t\r\n")
 const indicators = ascii_set("[]\{},#&*!|>'\"%@`")
-const digits = ascii_set("0123456789")
 const time_bytes = ascii_set("0123456789+-.:_tz ")
 
 // Generators use several versions of YAML, so this has the words of all of them.
