@@ -2,15 +2,12 @@
 // on to an ending of its own.
 import ./escaped_code { Span }
 import ./pieces { Piece, overlapping }
+import ./sections { Section }
 import ./syntax { Syntax }
 import ./templates
 
 // Not every <? has a ?> to end it. Word writes <?xml:namespace prefix = o />, for one.
-table Section | opening: Str | ending: Str {
-  php         | "<?php"      | "?>"
-  php_echo    | "<?="        | "?>"
-  cdata       | "<![CDATA["  | "]]>"
-}
+const embedded: List<Section> = [:php, :php_echo, :cdata]
 
 const first_bytes = ascii_set(`<{`)
 
@@ -63,13 +60,14 @@ fn is_in_example(examples: [Span], start: Size, done: Size) -> Bool {
     and done <= example.start < start
 }
 
+// Unlike XML, this allows an opening in any case.
 fn section_at(article: [u8], start: Size) -> Section? {
-  Section.all.first_where(it => article[start..].starts_with_no_case_ascii(it.opening))
+  embedded.first_where(it => article[start..].starts_with_no_case_ascii(it.opening))
 }
 
 fn piece_of(section: Section, article: [u8], start: Size) -> Piece {
   if article[start..].find_bytes(section.ending) is some(offset) {
-    Piece { start, end: start + offset + section.ending.size, kind: :code(:section) }
+    Piece { start, end: start + offset + section.ending.size, kind: :code(:embedded) }
   } else {
     Piece { start, end: article.size, kind: :in_doubt }
   }

@@ -5,6 +5,7 @@ import ./characters { ascii_in, line_breaks }
 import ./fields { Field }
 import ./hidden_tags
 import ./html_layout
+import ./sections { Section }
 import ./syntax { Syntax }
 import ./yaml
 
@@ -72,7 +73,7 @@ fn is_same_markdown(field: Field, before: Str, after: Str) -> Bool {
     and line_starts(after) == line_starts(before)
     and hard_breaks(after) == hard_breaks(before)
     and openings_in(after) == openings_in(before)
-    and after.count("-->") == before.count("-->")
+    and after.count(Section.comment.ending) == before.count(Section.comment.ending)
 }
 
 fn openings_in(text: [u8]) -> List<List<u8>> {

@@ -10,12 +10,13 @@ import ./layout
 import ./markdown_layout { Block }
 import ./markdown_spans { protected_spans, starts_tag }
 import ./pieces { Piece, Place, overlapping }
+import ./sections { Section }
 
 const name_ends = ascii_set("=<>\"'`|")
 const value_ends = ascii_set(" \t\r\n\u{c}=<>\"'`")
 
 // A renderer passes each of these on whole, but a browser ends it at its first >.
-const raw_sections: List<(Text, Text)> = [("<?", "?>"), ("<![CDATA[", "]]>")]
+const raw_sections: List<Section> = [:instruction, :cdata]
 
 // They aren't in order, and may overlap. A site may or may not run a generator first.
 pub fn find(article: Str, pieces: [Piece]) -> List<Place> {
@@ -84,11 +85,13 @@ fn inline_tags(text: Str) -> List<Piece> {
     .filter(tag => overlapping(code, tag.start, tag.start + 1).is_empty())
     .filter(tag => (tag.start - text[..tag.start].trim_end_chars(`\`).size) % 2 == 0)
 
-  for (opening, ending) in raw_sections {
+  for section in raw_sections {
     var end = 0
-    while text.bytes[end..].find_bytes(opening) is some(offset) {
+    while text.bytes[end..].find_bytes(section.opening) is some(offset) {
       start = end + offset
-      end = start + ending.size + (text.bytes[start..].find_bytes(ending) else break)
+      end = start
+        + section.ending.size
+        + (text.bytes[start..].find_bytes(section.ending) else break)
       tags.append(raw_tags(text, start, end))
     }
   }

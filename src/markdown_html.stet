@@ -1,6 +1,7 @@
 // Finds where CommonMark begins a block of HTML. A renderer passes such a block on as it is, so a
 // tag in it can run on over lines that look like bullets or headings.
 import html
+import ./sections { standard_section_at }
 
 pub type HtmlBlock =
   | up_to_blank_line
@@ -21,10 +22,8 @@ const name_bytes = ascii_set_where(c => c.is_letter() or c.is_digit() or c == '-
 // `body` is a line's own text.
 pub fn html_block_of(body: Str, follows_text: Bool) -> HtmlBlock? {
   rest = try body.strip_prefix("<")
-  if rest.starts_with("!--") { return :through("-->") }
-  if rest.starts_with("![CDATA[") { return :through("]]>") }
+  if standard_section_at(body) is some(section) { return :through(section.ending) }
   if rest.starts_with("!") and (try rest.get(1)).is_letter() { return :through(">") }
-  if rest.starts_with("?") { return :through("?>") }
 
   name = try name_of(rest.trim_prefix("/"))
   if raw_elements.has(name) and not rest.starts_with("/") { return :through("</{name}>") }

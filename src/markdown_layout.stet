@@ -6,6 +6,7 @@ import ./markdown_html { HtmlBlock, html_block_of }
 import ./markdown_lines { Container, Line, line_at, line_inside }
 import ./markdown_spans { protected_spans, starts_tag }
 import ./pieces { Piece }
+import ./sections { Section }
 import ./syntax { Syntax }
 
 // What the last line was, as far as that matters to the next. To a renderer, a command is text too.
@@ -64,7 +65,7 @@ pub fn rendered_blocks(article: Str, top: Size) -> List<Block> {
 fn last_endings_in(article: Str) -> List<(Text, Int)> {
   lowered = article.lower_ascii()
   var delimiters = html_layout.code_elements.map(name => ("<{name}", "</{name}"))
-  delimiters.push(("<!--", "-->"))
+  delimiters.push((Section.comment.opening, Section.comment.ending))
   delimiters.filter_map(((opening, ending)) => (opening, try lowered.bytes.find_last_bytes(ending)))
 }
 

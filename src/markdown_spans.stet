@@ -2,6 +2,7 @@
 import ./html_layout
 import ./markdown_lines { shortest_fence }
 import ./pieces { Kind, Piece }
+import ./sections { Section }
 import ./syntax { Syntax, can_follow_bracket }
 
 pub const punctuation =
@@ -16,7 +17,8 @@ pub fn protected_spans(syntax: Syntax, paragraph: Str, is_html_block: Bool = fal
   // In Markdown's own text, neither \<b> nor a <!-- with no ending begins anything. Each still gets
   // a span, since no stretch may hold what a browser would take for the start of a tag.
   is_inline = syntax.is_markdown and not is_html_block
-  last_comment_end = paragraph.bytes.find_last_bytes("-->") else 0
+  comment = Section.comment
+  last_comment_end = paragraph.bytes.find_last_bytes(comment.ending) else 0
   var spans = List<Piece>(), at = 0
 
   // Remembering the runs of backticks that have no partner keeps this from being quadratic.
@@ -24,9 +26,10 @@ pub fn protected_spans(syntax: Syntax, paragraph: Str, is_html_block: Bool = fal
   while at < paragraph.size {
     var span: Piece? = none, size = 1
     if starts_tag(paragraph, at) {
-      is_text = is_inline and at >= last_comment_end and paragraph[at..].starts_with("<!--")
+      is_text =
+        is_inline and at >= last_comment_end and paragraph[at..].starts_with(comment.opening)
       span = if is_text {
-        Piece { start: at, end: at + "<!--".size, kind: :comment_opening }
+        Piece { start: at, end: at + comment.opening.size, kind: :comment_opening }
       } else {
         html_layout.markup_at(paragraph, at)
       }

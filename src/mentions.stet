@@ -6,9 +6,11 @@ import ./markdown_layout
 import ./markdown_lines { shortest_fence }
 import ./markdown_tables
 import ./pieces { Piece, Place, kind_suggested_by, overlapping, overlay }
+import ./sections { Section }
 import ./stray_backticks
 import ./syntax { Syntax }
 
+const comment = Section.comment
 const markup_openers = ascii_set("<]")
 
 // Returns `pieces`, with all that such a mention may affect put in doubt.
@@ -32,7 +34,7 @@ pub fn put_in_doubt(
 }
 
 fn is_open_comment(text: Str) -> Bool {
-  text.starts_with("<!--") and not ["-->", "--!>"].any(it => text.ends_with(it))
+  text.starts_with(comment.opening) and not [comment.ending, "--!>"].any(it => text.ends_with(it))
 }
 
 // The layout ends a paragraph at a line that begins with | or $, and so can miss a comment's
@@ -46,9 +48,9 @@ fn wrapped_comments(article: Str, top: Size, pieces: [Piece]) -> List<Piece> {
   for block in markdown_layout.rendered_blocks(article, top) {
     for opening in overlapping(openings, block.start, block.end()) {
       if opening.start < (comments.last()?.end else 0) { continue }
-      size = article.bytes[opening.start..block.end()].find_bytes("-->") else break
+      size = article.bytes[opening.start..block.end()].find_bytes(comment.ending) else break
       if not overlapping(tables, opening.start, opening.end).is_empty() { break }
-      end = opening.start + size + "-->".size
+      end = opening.start + size + comment.ending.size
       comments.push(Piece { start: opening.start, end, kind: :code(:comment) })
     }
   }

@@ -22,7 +22,7 @@ pub type Code =
   | command  // begins with a shell's prompt
   | element  // such as <pre> or <script>
   | comment
-  | section    // PHP or CDATA
+  | embedded   // PHP or CDATA
   | highlight  // an example that a site generator highlights
   | remainder  // what's left of any of those, once another piece has covered its opening
 

@@ -13,7 +13,7 @@ test kinds {
   "a `b` ``c`` ```d```"                  => "code(span) code(span) code(inline_fence)"
   "~~~\na\n~~~\n$ b"                     => "code(fence) code(command)"
   "a <tt>b</tt> <!-- c --> <i>"          => "code(element) code(comment) markup"
-  "a <?php $b->c ?>"                     => "code(section)"
+  "a <?php $b->c ?>"                     => "code(embedded)"
   `{% highlight a %}b{% endhighlight %}` => "code(highlight)"
 }
 

@@ -4,14 +4,9 @@ import ./front_matter
 import ./markdown_guard { is_same_or_held }
 import ./pieces { Piece, overlapping }
 import ./prose { Finding }
+import ./sections { standard_section_at }
 
 const tag_marks = ascii_set(`<>"'`)
-
-table Section | opening: Str | ending: Str {
-  comment     | "<!--"       | "-->"
-  cdata       | "<![CDATA["  | "]]>"
-  instruction | "<?"         | "?>"
-}
 
 // Holds back every repair from the first place where the two readings differ.
 pub fn hold_back(article: Str, pieces: [Piece], take findings: List<Finding>) -> List<Finding> {
@@ -36,7 +31,7 @@ fn first_in_prose(article: Str, pieces: [Piece]) -> Size? {
 // A doctype stops at the first of the declarations that it holds. A < that begins nothing has
 // size 1.
 fn size_of(markup: [u8]) -> Size? {
-  if Section.all.first_where(it => markup.starts_with(it.opening)) is some(section) {
+  if standard_section_at(markup) is some(section) {
     return (try markup.find_bytes(section.ending)) + section.ending.size
   }
 
