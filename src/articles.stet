@@ -231,7 +231,7 @@ fn is_template_damaged(syntax: Syntax, text: Str) -> Bool {
 }
 
 fn shows_damage_or_loss(syntax: Syntax, text: Str) -> Bool {
-  signs.has_damage(syntax, text) or signs.has_loss(signs.visible(syntax, text))
+  signs.has_damage(syntax, text) or signs.has_loss(signs.as_seen(syntax, text))
 }
 
 table format_of_extension(extension: Str) -> Format? {

@@ -14,6 +14,7 @@ import ./tag_fields
 import ./toml
 import ./wrapped_tags
 import ./yaml
+import ./masking
 
 // A field's text is from byte `start` up to byte `end`, without any quotation marks.
 pub data Field {
@@ -48,6 +49,7 @@ pub type Role =
   | page         // shows it as a page of its own
   | instruction  // follows it, as it does an address, an anchor, a script or an encoding
 
+// Unlike the layout, this masks a template's spaces too, so that they can't divide an attribute.
 const printable = ascii_set_where(c => 32 <= c < 127)
 
 // Returns the fields in order. `also` has the names that were given to --also.
@@ -124,7 +126,7 @@ fn in_body(
 
   written = layout.blocks_in(syntax, article, front)
   templates = templates_in(syntax, article, front_matter.end_of(front), written)
-  templated = layout.masked(article, templates.map(it => it.place()), printable)
+  templated = masking.masked(article, templates.map(it => it.place()), printable)
   blocks = layout.blocks_in(syntax, templated, front)
   values = Set.of(written.flat_map(piece => tag_fields.quoted_values(article, piece)))
   var found = blocks.flat_map(piece => tag_fields.fields_in(names, templated, piece))

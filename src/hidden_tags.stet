@@ -6,11 +6,11 @@ import html
 import ./characters { line_breaks, tag_blanks }
 import ./front_matter
 import ./html_layout
-import ./layout
 import ./markdown_layout { Block }
 import ./markdown_spans { protected_spans, starts_tag }
 import ./pieces { Piece, Place, overlapping }
 import ./sections { Section }
+import ./masking
 
 const name_ends = ascii_set("=<>\"'`|")
 const value_ends = ascii_set(" \t\r\n\u{c}=<>\"'`")
@@ -28,7 +28,7 @@ pub fn find(article: Str, pieces: [Piece]) -> List<Place> {
 
   var tags = tags_in(article, 0)
   if top > 0 or not templates.is_empty() {
-    tags.append(tags_in(layout.masked(article, templates, layout.visible), top))
+    tags.append(tags_in(masking.masked(article, templates, masking.non_space_ascii), top))
   }
 
   tags.filter(tag => not is_known(tag, pieces)).map(tag => tag.place())

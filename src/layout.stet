@@ -16,6 +16,7 @@ import ./rendered_code
 import ./stray_backticks
 import ./syntax { Syntax }
 import ./templates
+import ./masking
 
 // An example can hide the next one until it's been read past. After this many, the rest is in
 // doubt.
@@ -23,7 +24,6 @@ const most_rereadings = 8
 
 // These can begin code or markup that runs on past the end of an example.
 const openers = ascii_set("`~<]")
-pub const visible = ascii_set_where(c => 32 < c < 127)
 
 pub fn divide(syntax: Syntax, article: Str) -> Layout {
   claim every piece in result.pieces {
@@ -53,7 +53,7 @@ fn pieces_either_way(syntax: Syntax, article: Str, front: [Piece]) -> List<Piece
   tags = pieces.filter(piece => piece.kind is :template(_))
   if tags.is_empty() { return pieces }
 
-  untagged = masked(article, tags.map(it => it.place()), visible)
+  untagged = masking.masked(article, tags.map(it => it.place()), masking.non_space_ascii)
   templated = overlay(pieces_in(syntax, untagged, front), tags)
   with_markup = overlay(pieces, templated.filter(piece => piece.kind is :markup | :lone_code))
   overlay(with_markup, hidden_prose(templated, pieces))
@@ -83,7 +83,7 @@ fn pieces_in(syntax: Syntax, article: Str, front: [Piece]) -> List<Piece> {
     if rereadings == most_rereadings { return in_doubt_from(doubt, article, pieces) }
 
     highlights = found
-    blocks = blocks_in(syntax, masked(article, highlights, visible), front)
+    blocks = blocks_in(syntax, masking.masked(article, highlights, masking.non_space_ascii), front)
     rereadings += 1
   }
 }
@@ -146,7 +146,7 @@ fn as_meant(syntax: Syntax, article: Str, elements: [Span], written: [Piece]) ->
     }
 
     sealed = leaky
-    pieces = as_written(syntax, masked(article, sealed, openers)).pieces
+    pieces = as_written(syntax, masking.masked(article, sealed, openers)).pieces
     rereadings += 1
   }
 }
@@ -160,18 +160,6 @@ fn first_difference(a: [Place], b: [Place]) -> Size? {
   var same = 0
   while same < a.size and a.get(same) == b.get(same) { same += 1 }
   [a.get(same)?.start, b.get(same)?.start].filter_map(start => start).min()
-}
-
-// Replaces each of `marks` that's in one of the places by a character that means nothing.
-pub fn masked(article: Str, places: [Place], marks: AsciiSet) -> Text {
-  var bytes = copy article.bytes
-  for place in places {
-    for edit byte in bytes[place.start..place.end] {
-      if marks.has(byte) { byte = ',' }
-    }
-  }
-
-  bytes.into_text() else panic("only ASCII was replaced")
 }
 
 // What was meant as prose, but isn't read as prose, is left alone and flagged if it shows damage.

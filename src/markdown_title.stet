@@ -6,6 +6,7 @@ import ./markdown_lines { line_at }
 import ./markdown_links { labels_in, targets_in }
 import ./pieces { Piece, overlapping }
 
+// Unlike markdown_tables, this looks at a line's body, which is past any > of a quotation.
 const table_rule = ascii_set("|-: \t\r\n")
 
 // Returns whether the rest of the article reads the same if its first line is a block of its own.

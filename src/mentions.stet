@@ -1,7 +1,6 @@
 // Prose may only mention <script> or <!--, while a later example only shows its ending. The layout
 // takes all between them for one element, and then reads the code after it inside out.
 import ./characters { line_breaks, line_end, quotation_margin }
-import ./layout
 import ./markdown_layout
 import ./markdown_lines { shortest_fence }
 import ./markdown_tables
@@ -9,6 +8,7 @@ import ./pieces { Piece, Place, kind_suggested_by, overlapping, overlay }
 import ./sections { Section }
 import ./stray_backticks
 import ./syntax { Syntax }
+import ./masking
 
 const comment = Section.comment
 const markup_openers = ascii_set("<]")
@@ -61,7 +61,7 @@ fn wrapped_comments(article: Str, top: Size, pieces: [Piece]) -> List<Piece> {
 // A doubt begins at an element whose ending would be in code, if there were no tags at all.
 fn doubts_in(syntax: Syntax, article: Str, top: Size, pieces: [Piece]) -> List<Piece> {
   if not pieces.any(it => may_be_mention(article, it)) { return [] }
-  untagged = layout.masked(article, [Place { start: top, end: article.size }], markup_openers)
+  untagged = masking.masked(article, [Place { start: top, end: article.size }], markup_openers)
   meant = stray_backticks.put_in_doubt(untagged, markdown_layout.divide(syntax, untagged, top))
   var doubts = List<Piece>()
   for index, element in pieces {

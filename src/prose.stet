@@ -112,7 +112,7 @@ fn judge_word(syntax: Syntax, word: Str, context: Context) -> Outcome? {
 }
 
 fn context_of(syntax: Syntax, stretch: Str) -> Context {
-  seen = signs.visible(syntax, stretch)
+  seen = signs.as_seen(syntax, stretch)
   lowered = seen.lower_ascii()
   Context {
     is_about_escaping: escaping_terms.any(term => lowered.contains(term)),

@@ -36,14 +36,14 @@ pub fn judge(syntax: Syntax, stretch: Str) -> Outcome? {
   claim if result is some(:repaired(made)) { made.before == stretch }
 
   // A loss is always flagged, and no repair uncovers one or leaves any damage behind.
-  claim if signs.has_loss(signs.visible(syntax, stretch)) { result is some(:flagged(:lost)) }
+  claim if signs.has_loss(signs.as_seen(syntax, stretch)) { result is some(:flagged(:lost)) }
   claim if result is some(:repaired(made)) {
-    not signs.has_loss(signs.visible(syntax, made.after))
+    not signs.has_loss(signs.as_seen(syntax, made.after))
       and not signs.has_damage(syntax, made.after)
   }
 
   readings = readings_of(syntax, stretch)
-  if readings.any(reading => signs.has_loss(signs.visible(syntax, reading.text))) {
+  if readings.any(reading => signs.has_loss(signs.as_seen(syntax, reading.text))) {
     return :flagged(:lost)
   }
 
@@ -54,7 +54,7 @@ pub fn judge(syntax: Syntax, stretch: Str) -> Outcome? {
 
   if clean.is_empty() {
     // Only now is this a sign of loss, since undoing layers in the wrong order also splits clumps.
-    is_lost = readings.any(reading => signs.has_dropped_byte(signs.visible(syntax, reading.text)))
+    is_lost = readings.any(reading => signs.has_dropped_byte(signs.as_seen(syntax, reading.text)))
     return :flagged(if is_lost { :lost } else { :unexplained })
   }
 

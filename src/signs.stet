@@ -6,16 +6,16 @@ import ./code_pages { CodePage }
 import ./cut_emoji { has_cut_emoji }
 import ./escapes
 import ./oddness
-import ./short_clumps { has_short_clump }
+import ./unassigned_bytes { lacks_only_unassigned_bytes }
 import ./syntax { Syntax }
 
 // HTML has one layer of references of its own, which its reader doesn't see.
-pub fn visible(syntax: Syntax, text: Str) -> Text {
+pub fn as_seen(syntax: Syntax, text: Str) -> Text {
   if syntax.is_html { escapes.decode_references(text) } else { text }
 }
 
 pub fn has_damage(syntax: Syntax, text: Str) -> Bool {
-  seen = visible(syntax, text)
+  seen = as_seen(syntax, text)
 
   // A clump can end in a reference that would be deliberate by itself, as Â&nbsp; does.
   has_stray_reference(syntax, seen)
@@ -105,18 +105,19 @@ fn reads_better(characters: [Char], start: Size, end: Size, decoded: Str) -> Boo
 pub fn has_loss(seen: Str) -> Bool {
   seen.contains("\u{fffd}")
     or seen.contains("ï¿½")
-    or has_lost_apostrophe(seen)
-    or has_cut_clump(seen)
+    or has_question_mark_as_apostrophe(seen)
+    or has_clump_without_end(seen)
     or has_cut_emoji(seen)
     // The end of a word may only be where its next letter was escaped, as in blâs&eacute;.
-    or (has_dropped_apostrophe(seen) and has_dropped_apostrophe(escapes.unescape_fully(seen).text))
+    or (has_a_circumflex_as_apostrophe(seen)
+      and has_a_circumflex_as_apostrophe(escapes.unescape_fully(seen).text))
 }
 
 const parameter_bytes = ascii_set_where(c => c.is_letter() or c.is_digit() or `_-.[]`.has(c))
 const contraction_endings: List<Text> = ["s", "t", "d", "m", "re", "ve", "ll"]
 
 // Finds don?t and it???s, but not the addresses page?s=1 and page?s_id=1.
-fn has_lost_apostrophe(seen: [u8]) -> Bool {
+fn has_question_mark_as_apostrophe(seen: [u8]) -> Bool {
   seen.find_all_bytes("?").any(at => {
     if not (seen.get(at - 1) is some(byte) and byte.is_letter()) { return false }
     start = seen.skip(at, "?")
@@ -128,7 +129,7 @@ fn has_lost_apostrophe(seen: [u8]) -> Bool {
 
 // Finds itâs and donât, where only the first character of a clump is left. Since â is a real letter
 // too, as in mât and âme, only a few endings of a word count.
-fn has_dropped_apostrophe(seen: Str) -> Bool {
+fn has_a_circumflex_as_apostrophe(seen: Str) -> Bool {
   seen.bytes.find_all_bytes("â").any(at => {
     start = at + "â".size
     end = seen.bytes.skip(start, letters)
@@ -159,8 +160,9 @@ fn is_letter_or_accent(character: Char) -> Bool {
 }
 
 // Finds the start of a common clump without its end. Systems drop the control characters in a
-// clump, or write ? for them, and turn its no-break spaces into spaces.
-fn has_cut_clump(seen: Str) -> Bool {
+// clump, or write ? for them, and turn its no-break spaces into spaces. These starts are enough by
+// themselves, where the rarer ones of `has_dropped_byte` need a whole clump beside them.
+fn has_clump_without_end(seen: Str) -> Bool {
   if seen.bytes.is_ascii() { return false }
   characters = " {seen} ".char_list()
   var is_after_capital = false
@@ -190,5 +192,7 @@ fn ends_clump(next: Char) -> Bool { Int(next) < 128 and next is not '&' | '\\' }
 // Returns whether a misreading can't be undone only because some of its bytes were dropped.
 pub fn has_dropped_byte(seen: Str) -> Bool {
   could_have_clump(seen)
-    and CodePage.all.any(page => has_short_clump(seen, page) and has_clump(seen.char_list(), page))
+    and CodePage.all.any(
+      page => lacks_only_unassigned_bytes(seen, page) and has_clump(seen.char_list(), page)
+    )
 }

@@ -8,7 +8,7 @@ import ./oddness
 data Remains { start: Size, end: Size, bytes: List<u8> }
 
 // Returns whether the text is all UTF-8 that was read in this code page, but for some such clumps.
-pub fn has_short_clump(text: Str, page: CodePage) -> Bool {
+pub fn lacks_only_unassigned_bytes(text: Str, page: CodePage) -> Bool {
   bytes = page.encode(text) else return false
   found = remains_in(bytes) else return false
   found.any(remains => could_be_short(bytes, remains, page))
