@@ -4,13 +4,14 @@ import ./encodings { older_encoding }
 import ./escapes { decode_references, unescape_fully }
 import ./field_repair
 import ./fields { Field }
+import ./findings { Finding, writes_ascii }
 import ./front_matter
 import ./layout
 import ./markdown_guard
 import ./pages { Page }
 import ./pieces { Layout, Piece, Place, parts_outside }
-import ./prose { Finding }
-import ./rewrite { fits, keeps_marks, kept_syntax, marks, rewritten, tag_count, writes_ascii }
+import ./prose
+import ./rewrite { fits, keeps_marks, kept_syntax, marks, rewritten, tag_count }
 import ./search { Flag }
 import ./signs
 import ./syntax { Syntax }

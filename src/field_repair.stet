@@ -3,13 +3,13 @@ import ./articles
 import ./escaped_code
 import ./field_guard
 import ./fields { Field }
+import ./findings { Finding, writes_ascii }
 import ./html_layout
 import ./markdown_spans { protected_spans }
 import ./own_escapes { Written }
 import ./pages { Page }
 import ./pieces { Piece, overlay }
-import ./prose { Finding }
-import ./rewrite { writes_ascii }
+import ./rewrite
 import ./syntax { Syntax }
 
 // `syntax` is the article's.

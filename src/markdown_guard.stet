@@ -2,12 +2,12 @@
 // bracket or any other mark, but what a mark means can depend on the text around it. Plain text has
 // no links, but does have code.
 import ./characters { byte_order_mark, line_end }
+import ./findings { Finding, is_same_or_held }
 import ./markdown_lines { line_at }
 import ./markdown_links { Label, Target, labels_in, targets_in }
 import ./markdown_spans { starts_tag }
 import ./markdown_title
 import ./pieces { Piece, Place }
-import ./prose { Finding }
 import ./rewrite
 import ./syntax { Syntax }
 
@@ -34,15 +34,6 @@ pub fn hold_back(
   }
 
   findings.map(it => it.held())
-}
-
-pub spec fn is_same_or_held(finding: Finding, earlier: Finding) -> Bool {
-  identical(finding, earlier)
-    or (earlier.outcome is :repaired(_)
-      and finding.outcome is :flagged(:would_be_markup)
-      and finding.start == earlier.start
-      and finding.end == earlier.end
-      and finding.field == earlier.field)
 }
 
 // Returns the positions, among `findings`, of the repairs that change the article's markup.

@@ -2,7 +2,7 @@
 // field's own escapes as one more layer. An escape stays unless what it spells is damaged.
 import ./damage { Layer }
 import ./escapes { Escape, Unescaped }
-import ./prose { Finding }
+import ./findings { Finding }
 import ./quoting { Quoting }
 import ./repair
 import ./within_ascii { divide, narrowed }

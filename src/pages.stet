@@ -1,6 +1,5 @@
 // What an HTML page has room for, beyond what any article has.
-import ./prose { Finding }
-import ./rewrite { writes_ascii }
+import ./findings { Finding, is_part_of, writes_ascii }
 import ./within_ascii
 import ./within_xml
 
@@ -19,11 +18,4 @@ pub fn Page.confine(self, take findings: List<Finding>) -> List<Finding> {
   }
 
   if @is_xml { findings.flat_map(it => within_xml.confine(it, @encoding)) } else { findings }
-}
-
-pub spec fn is_part_of(part: Finding, whole: Finding) -> Bool {
-  whole.start <= part.start
-    and part.end <= whole.end
-    and (part.field is none or whole.field is not none)
-    and (part.outcome is :flagged(_) or whole.outcome is :repaired(_))
 }

@@ -3,22 +3,12 @@
 import unicode
 import ./characters { blanks }
 import ./escapes
-import ./fields { Field }
+import ./findings { Finding }
 import ./repair { Repair }
 import ./search { Outcome }
 import ./separate_accents { twin_of }
 import ./signs
 import ./syntax { Syntax }
-
-// What became of the stretch from byte `start` up to byte `end`.
-pub data Finding { start: Size, end: Size, outcome: Outcome, field: Field? = none }
-  where start <= end
-
-// Turns a repair into a flag, since it isn't safe to make.
-pub fn Finding.held(self) -> Finding {
-  if @outcome is :flagged(_) { return self }
-  Finding { ..self, outcome: :flagged(:would_be_markup) }
-}
 
 // The stems of the words that an article would use to talk about a code that it shows on purpose.
 const escaping_terms: List<Text> = ["entity", "entities", "escap", "encod", "garbled", "mojibake"]

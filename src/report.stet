@@ -4,7 +4,7 @@ import unicode
 import ./articles { Format }
 import ./characters { line_breaks }
 import ./damage { Layer, Spellings }
-import ./prose { Finding }
+import ./findings { Finding }
 import ./search { Flag }
 
 // `failed` names the files and subfolders that couldn't be read or written.

@@ -1,6 +1,6 @@
 // Puts the repairs into an article. Every byte that the program writes to an article comes from
 // here.
-import ./prose { Finding }
+import ./findings { Finding, writes_ascii }
 import ./syntax { Syntax, is_inert }
 
 // The findings have to be in order, and each repair has to be of the text at its place.
@@ -127,13 +127,6 @@ spec fn rewritten_so_far(article: [u8], findings: [Finding]) -> [u8] {
 pub spec fn fits(article: [u8], finding: Finding) -> Bool {
   match finding.outcome {
     :repaired(made) => made.before.bytes == between(article, finding.start, finding.end)
-    :flagged(_) => true
-  }
-}
-
-pub spec fn writes_ascii(finding: Finding) -> Bool {
-  match finding.outcome {
-    :repaired(made) => made.after.bytes.is_ascii()
     :flagged(_) => true
   }
 }

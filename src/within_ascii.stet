@@ -2,9 +2,8 @@
 // works a character at a time, so the chain of a whole stretch also explains each part of it.
 import ./damage { Layer, Spellings }
 import ./escapes
-import ./prose { Finding }
+import ./findings { Finding, writes_ascii }
 import ./repair
-import ./rewrite { writes_ascii }
 
 // Each word of a repair that isn't ASCII is left alone, repaired by itself, or flagged.
 pub fn confine(finding: Finding, encoding: Str) -> List<Finding> {

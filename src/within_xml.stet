@@ -3,12 +3,11 @@
 import ./characters { byte_order_mark }
 import ./damage { Layer }
 import ./escapes
+import ./findings { Finding, writes_ascii }
 import ./front_matter
 import ./own_escapes { layers_used }
-import ./prose { Finding }
 import ./repair
 import ./reversals
-import ./rewrite { writes_ascii }
 import ./search { Outcome }
 import ./within_ascii { divide }
 

@@ -2,13 +2,12 @@
 // renderer may not, and then a tag that was left open carries on. Restoring a quotation mark there
 // could complete it, or give it another attribute. So could one in a tag that's hidden.
 import ./characters { ascii_in, line_breaks, quotation_margin }
+import ./findings { Finding, is_same_or_held }
 import ./hidden_tags
-import ./markdown_guard { is_same_or_held }
 import ./markdown_lines { line_at }
 import ./markdown_spans { starts_tag }
 import ./markdown_tables
 import ./pieces { Piece, Place, overlapping }
-import ./prose { Finding }
 import ./syntax { Syntax }
 import ./tag_fields
 

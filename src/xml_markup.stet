@@ -1,9 +1,8 @@
 // The layout reads a page as HTML, where all that follows <title/> or <iframe/> is text, and so is
 // <_a b="c">. To XML that's markup, which a repair could break.
+import ./findings { Finding, is_same_or_held }
 import ./front_matter
-import ./markdown_guard { is_same_or_held }
 import ./pieces { Piece, overlapping }
-import ./prose { Finding }
 import ./sections { standard_section_at }
 
 const tag_marks = ascii_set(`<>"'`)
