@@ -8,6 +8,7 @@ import ./findings { Finding, writes_ascii }
 import ./front_matter
 import ./layout
 import ./markdown_guard
+import ./open_tags { OpenTags }
 import ./pages { Page }
 import ./pieces { Layout, Piece, Place, parts_outside }
 import ./prose
@@ -16,7 +17,6 @@ import ./search { Flag }
 import ./signs
 import ./syntax { Syntax }
 import ./within_xml
-import ./wrapped_tags
 import ./xml_markup
 
 pub table Format | syntax: Syntax {
@@ -44,7 +44,7 @@ pub fn repair(
   claim with_fields or result.findings.all(it => it.field is none)
   claim every finding in result.findings {
     if finding.field is some(field) {
-      fields.find(format.syntax, article, layout.divide(format.syntax, article), also).has(field)
+      fields_in(format.syntax, article, also).has(field)
         and field.contains(finding.start, finding.end)
     }
   }
@@ -103,15 +103,15 @@ pub fn repair(
 
   divided = layout.divide(format.syntax, article)
   page = if format is :html { page_of(name, article) } else { Page {} }
-  wrapped = wrapped_tags.within_blocks(format.syntax, article, divided.pieces)
+  open = open_tags.find(format.syntax, article, divided.pieces, with_fields)
   var findings = if with_fields {
-    found = fields.find(format.syntax, article, divided, also)
-    findings_with(found, format, article, divided, page)
+    found = fields.find(format.syntax, article, divided, open.assumed, also)
+    findings_with(found, open, format, article, divided, page)
   } else {
-    findings_around([], wrapped, format, article, divided, page)
+    findings_around([], open, format, article, divided, page)
   }
 
-  findings = wrapped_tags.keep_addresses(article, wrapped, findings)
+  findings = open.keep_instructions(article, findings)
   if page.is_xml {
     findings = xml_markup.hold_back(article, divided.pieces, findings)
   }
@@ -130,6 +130,12 @@ fn page_of(name: Str, article: Str) -> Page {
   }
 }
 
+spec fn fields_in(syntax: Syntax, article: Str, also: [Text]) -> [Field] {
+  divided = layout.divide(syntax, article)
+  open = open_tags.find(syntax, article, divided.pieces, with_fields: true)
+  fields.find(syntax, article, divided, open.assumed, also)
+}
+
 // Nothing in code is even reported. A repair touches no code, escaped example, tag or link target.
 spec fn keeps_out_of_code(finding: Finding, divided: Layout) -> Bool {
   divided.is_outside_code(finding.start, finding.end)
@@ -138,6 +144,7 @@ spec fn keeps_out_of_code(finding: Finding, divided: Layout) -> Bool {
 
 fn findings_with(
   found: [Field],
+  open: OpenTags,
   format: Format,
   article: Str,
   divided: Layout,
@@ -153,8 +160,7 @@ fn findings_with(
 
   claim page.encoding is none or result.all(it => writes_ascii(it))
 
-  wrapped = wrapped_tags.find(format.syntax, article, divided.pieces)
-  around = findings_around(found, wrapped, format, article, divided, page)
+  around = findings_around(found, open, format, article, divided, page)
   inside = found.flat_map(field => {
     field_repair.examine(format.syntax, field, article[field.start..field.end], page)
   })
@@ -164,7 +170,7 @@ fn findings_with(
 
 fn findings_around(
   found: [Field],
-  wrapped: [Place],
+  open: OpenTags,
   format: Format,
   article: Str,
   divided: Layout,
@@ -177,8 +183,7 @@ fn findings_around(
   claim page.encoding is none or result.all(it => writes_ascii(it))
 
   holes = found.map(it => it.with_quotes())
-  findings = page.confine(findings_in(format, article, divided, holes))
-  if wrapped.is_empty() { findings } else { findings.map(it => wrapped_tags.held_in(wrapped, it)) }
+  open.keep_ascii(page.confine(findings_in(format, article, divided, holes)))
 }
 
 fn findings_in(format: Format, article: Str, divided: Layout, holes: [Place]) -> List<Finding> {

@@ -12,7 +12,6 @@ import ./quoting { Quoting }
 import ./syntax { Syntax }
 import ./tag_fields
 import ./toml
-import ./wrapped_tags
 import ./yaml
 import ./masking
 
@@ -52,35 +51,49 @@ pub type Role =
 // Unlike the layout, this masks a template's spaces too, so that they can't divide an attribute.
 const printable = ascii_set_where(c => 32 <= c < 127)
 
-// Returns the fields in order. `also` has the names that were given to --also.
-pub fn find(syntax: Syntax, article: Str, divided: Layout, also: [Text]) -> List<Field> {
+// Returns the fields in order. `open` is where a Markdown tag may still be open, and `also` has the
+// names that were given to --also.
+pub fn find(
+  syntax: Syntax,
+  article: Str,
+  divided: Layout,
+  open: [Place],
+  also: [Text],
+) -> List<Field> {
   // More names lose no field, and change none.
-  claim every field in named(field_names.usual, syntax, article, divided) { result.has(field) }
+  claim every field in named(field_names.usual, syntax, article, divided, open) {
+    result.has(field)
+  }
 
   // Without them, there are no others.
-  claim if also.is_empty() { result == named(field_names.usual, syntax, article, divided) }
+  claim if also.is_empty() {
+    result == named(field_names.usual, syntax, article, divided, open)
+  }
 
-  usual = named(field_names.usual, syntax, article, divided)
+  usual = named(field_names.usual, syntax, article, divided, open)
   if also.is_empty() { return usual }
 
   // What's a field already stays the field that it is.
   taken = usual.map(it => it.with_quotes())
-  others = named(field_names.given(also), syntax, article, divided)
+  others = named(field_names.given(also), syntax, article, divided, open)
     .filter(it => overlapping(taken, it.start, it.end).is_empty())
   (usual + others).sorted_by(it => it.start)
 }
 
 // Returns the fields that have these names, and the titles of links, in order.
-pub fn named(names: Names, syntax: Syntax, article: Str, divided: Layout) -> List<Field> {
+pub fn named(
+  names: Names,
+  syntax: Syntax,
+  article: Str,
+  divided: Layout,
+  open: [Place],
+) -> List<Field> {
   front = front_matter.pieces_in(article)
   top = front_matter.end_of(front)
-  open_tags = if syntax is :html {
-    html_layout.tags_before(article, top).map(it => it.place())
-  } else {
-    html_layout.tags_before(article[..top], top).map(it => it.place())
-      + wrapped_tags.find(syntax, article, divided.pieces)
-  }
 
+  // A tag that begins in front matter may be open too. In a page, it can run on into the body.
+  in_front = html_layout.tags_before(if syntax is :html { article } else { article[..top] }, top)
+  open_tags = in_front.map(it => it.place()) + open
   tables: List<Place> = if syntax.is_markdown { markdown_tables.blocks_in(article) } else { [] }
   found = in_front_matter(names, article, front) + in_body(names, syntax, article, front, divided)
   found.map(field => Field {

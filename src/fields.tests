@@ -2,7 +2,7 @@ import ./articles { Format }
 
 // Lists each field's name and text.
 fn found(format: Format, article: Str, also: [Text] = []) -> Text {
-  find(format.syntax, article, layout.divide(format.syntax, article), also)
+  find(format.syntax, article, layout.divide(format.syntax, article), [], also)
     .map(it => "{it.name}={article[it.start..it.end]}")
     .join("|")
 }

@@ -24,7 +24,7 @@ table listed_role(element: Str, attribute: Str) -> Role {
 }
 
 // Returns whether an attribute with this name is an address, an anchor or a script on some element.
-pub fn may_be_address(attribute: Str) -> Bool {
+pub fn may_be_instruction(attribute: Str) -> Bool {
   ["form", "object", "video"].any(element => role_of(element, attribute) is :instruction)
 }
 
