@@ -6,9 +6,10 @@ import ./field_repair
 import ./fields { Field }
 import ./findings { Finding, writes_ascii }
 import ./front_matter
+import ./guards
 import ./layout
 import ./markdown_guard
-import ./open_tags { OpenTags }
+import ./open_tags
 import ./pages { Page }
 import ./pieces { Layout, Piece, Place, parts_outside }
 import ./prose
@@ -17,7 +18,6 @@ import ./search { Flag }
 import ./signs
 import ./syntax { Syntax }
 import ./within_xml
-import ./xml_markup
 
 pub table Format | syntax: Syntax {
   text           | :text
@@ -104,22 +104,15 @@ pub fn repair(
   divided = layout.divide(format.syntax, article)
   page = if format is :html { page_of(name, article) } else { Page {} }
   open = open_tags.find(format.syntax, article, divided.pieces, with_fields)
-  var findings = if with_fields {
-    found = fields.find(format.syntax, article, divided, open.assumed, also)
-    findings_with(found, open, format, article, divided, page)
+  found: List<Field> = if with_fields {
+    fields.find(format.syntax, article, divided, open.assumed, also)
   } else {
-    findings_around([], open, format, article, divided, page)
+    []
   }
 
-  findings = open.keep_instructions(article, findings)
-  if page.is_xml {
-    findings = xml_markup.hold_back(article, divided.pieces, findings)
-  }
-
-  if format is not :html {
-    findings = markdown_guard.hold_back(format.syntax, article, divided.pieces, findings)
-  }
-
+  outside = examine_outside_fields(format, article, divided, found)
+  inside = examine_fields(format, article, found, page)
+  findings = guards.hold_back(format.syntax, article, divided.pieces, page, open, outside, inside)
   Repaired { text: rewrite.apply(format.syntax, article, findings), findings }
 }
 
@@ -142,59 +135,33 @@ spec fn keeps_out_of_code(finding: Finding, divided: Layout) -> Bool {
     and (finding.outcome is :flagged(_) or divided.is_only_prose(finding.start, finding.end))
 }
 
-fn findings_with(
-  found: [Field],
-  open: OpenTags,
-  format: Format,
-  article: Str,
-  divided: Layout,
-  page: Page,
-) -> List<Finding> {
+fn examine_fields(format: Format, article: Str, found: [Field], page: Page) -> List<Finding> {
   claim every finding in result {
-    if finding.field is some(field) {
-      found.has(field) and field.contains(finding.start, finding.end)
-    } else {
-      keeps_out_of_code(finding, divided)
-    }
+    finding.field is some(field) and found.has(field) and field.contains(finding.start, finding.end)
   }
 
   claim page.encoding is none or result.all(it => writes_ascii(it))
 
-  around = findings_around(found, open, format, article, divided, page)
-  inside = found.flat_map(field => {
+  found.flat_map(field => {
     field_repair.examine(format.syntax, field, article[field.start..field.end], page)
   })
-
-  (around + inside).sorted_by(it => it.start)
 }
 
-fn findings_around(
-  found: [Field],
-  open: OpenTags,
+fn examine_outside_fields(
   format: Format,
   article: Str,
   divided: Layout,
-  page: Page,
+  found: [Field],
 ) -> List<Finding> {
   claim every finding in result {
     finding.field is none and keeps_out_of_code(finding, divided)
   }
 
-  claim page.encoding is none or result.all(it => writes_ascii(it))
-
   holes = found.map(it => it.with_quotes())
-  open.keep_ascii(page.confine(findings_in(format, article, divided, holes)))
+  divided.pieces.flat_map(piece => examine_around(holes, format, article, piece))
 }
 
-fn findings_in(format: Format, article: Str, divided: Layout, holes: [Place]) -> List<Finding> {
-  claim every finding in result {
-    finding.field is none and keeps_out_of_code(finding, divided)
-  }
-
-  divided.pieces.flat_map(piece => examine_outside(holes, format, article, piece))
-}
-
-fn examine_outside(holes: [Place], format: Format, article: Str, piece: Piece) -> List<Finding> {
+fn examine_around(holes: [Place], format: Format, article: Str, piece: Piece) -> List<Finding> {
   claim every finding in result { may_report(piece, finding) }
 
   parts_outside(piece, holes).flat_map(part => examine(format, part, article[part.start..part.end]))
