@@ -5,7 +5,7 @@ import ./escapes { Escape, Unescaped }
 import ./findings { Finding }
 import ./quoting { Quoting }
 import ./repair
-import ./within_ascii { divide, narrowed }
+import ./repair_parts { Part, layers_used, whole_of }
 
 pub type Written {
   quoting: Quoting,
@@ -27,7 +27,7 @@ pub fn Written.findings_for(self, findings: [Finding]) -> List<Finding>? {
   var written = List<Finding>()
   for finding in findings {
     match finding.outcome {
-      :repaired(made) => written.append(try @repair(made.chain, made.after, finding.start))
+      :repaired(made) => written.append(try @repair(whole_of(finding, made)))
       :flagged(_) => written.push(@held(finding))
     }
   }
@@ -42,22 +42,18 @@ pub fn Written.held(self, finding: Finding) -> Finding {
 }
 
 // No layer can come off all of \"Don\\'t\", since some of its backslashes stay. But one can come
-// off its middle. `start` is where the damaged text is in the value.
-fn Written.repair(self, chain: [Layer], meant: Str, start: Size) -> List<Finding>? {
-  if @repair_whole(chain, meant, start) is some(findings) { return findings }
-  var parts = divide(meant, (left, right) => left.is_space() != right.is_space())
+// off its middle. The part's place is in the value.
+fn Written.repair(self, whole: Part) -> List<Finding>? {
+  if @repair_whole(whole) is some(findings) { return findings }
+  var parts = whole.words()
   if parts.size == 1 {
-    parts = divide(meant, (left, right) => @divides(left) or @divides(right))
+    parts = whole.cut((left, right) => @divides(left) or @divides(right))
   }
 
   if parts.size == 1 { return none }
 
-  var findings = List<Finding>(), at = start
-  for part in parts {
-    findings.append(try @repair(chain, part, at))
-    at += damage.apply(chain, part).size
-  }
-
+  var findings = List<Finding>()
+  for part in parts { findings.append(try @repair(part)) }
   findings
 }
 
@@ -65,9 +61,10 @@ fn Written.repair(self, chain: [Layer], meant: Str, start: Size) -> List<Finding
 fn Written.divides(self, character: Char) -> Bool { character != '&' and @escaped.has(character) }
 
 // Returns an empty list if there's no damage in this part, and none if no one chain explains it.
-fn Written.repair_whole(self, chain: [Layer], meant: Str, start: Size) -> List<Finding>? {
-  var after = "", own = Map<Char, Text>(), kept = 0, at = start
-  for character in meant.chars {
+fn Written.repair_whole(self, part: Part) -> List<Finding>? {
+  chain = part.chain
+  var after = "", own = Map<Char, Text>(), kept = 0, at = part.start
+  for character in part.meant.chars {
     damaged = damage.apply(chain, "{character}")
     (from, to) = (@value.place_of(at), @value.place_of(at + damaged.size))
     at += damaged.size
@@ -85,7 +82,7 @@ fn Written.repair_whole(self, chain: [Layer], meant: Str, start: Size) -> List<F
     }
   }
 
-  (from, to) = (@value.place_of(start), @value.place_of(at))
+  (from, to) = (@value.place_of(part.start), @value.place_of(part.end))
   if after == @text[from..to] { return [] }
   undone = layers_used(chain[kept..] + [Layer.backslashes(own)], after)
   made = try repair.check(:html, @text[from..to], after, undone)
@@ -102,15 +99,4 @@ fn layers_to_keep(quoting: Quoting, chain: [Layer], character: Char) -> Size? {
   }
 
   none
-}
-
-pub fn layers_used(chain: [Layer], repaired: Str) -> List<Layer> {
-  var used = List<Layer>(), text: Text = repaired
-  for layer in chain {
-    damaged = layer.apply(text)
-    if damaged != text { used.push(narrowed(layer, text)) }
-    text = damaged
-  }
-
-  used
 }

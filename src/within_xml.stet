@@ -5,11 +5,10 @@ import ./damage { Layer }
 import ./escapes
 import ./findings { Finding, writes_ascii }
 import ./front_matter
-import ./own_escapes { layers_used }
 import ./repair
+import ./repair_parts { layers_used, whole_of }
 import ./reversals
 import ./search { Outcome }
-import ./within_ascii { divide }
 
 const known_names: List<Text> = ["&amp;", "&lt;", "&gt;", "&quot;", "&apos;"]
 
@@ -34,15 +33,11 @@ pub fn confine(finding: Finding, encoding: Text?) -> List<Finding> {
     return [Finding { ..finding, outcome: whole }]
   }
 
-  var findings = List<Finding>(), start = finding.start
-  for word in divide(made.after, (left, right) => left.is_space() != right.is_space()) {
-    end = start + damage.apply(made.chain, word).size
-    if end > finding.end { panic("a word is outside its stretch") }
-    if judge(made.chain, word, encoding) is some(outcome) {
-      findings.push(Finding { start, end, outcome })
+  var findings = List<Finding>()
+  for word in whole_of(finding, made).words() {
+    if judge(word.chain, word.meant, encoding) is some(outcome) {
+      findings.push(Finding { start: word.start, end: word.end, outcome })
     }
-
-    start = end
   }
 
   findings
