@@ -1,14 +1,8 @@
 import html
 import unicode
 import ./code_pages { CodePage }
-
-fn repaired(format: Format, article: Str) -> Text { repair(format, article).text }
-
-fn flags(format: Format, article: Str) -> List<Flag> {
-  repair(format, article).findings.filter_map(finding => {
-    if finding.outcome is :flagged(flag) { flag } else { none }
-  })
-}
+import ./helpers { Declaration, Newline, flags, repaired, tags_in }
+import ./systems { Sentence, System, Systems, as_ascii_html, latin_letters, mangled }
 
 test "each paragraph gets its own chain, and the layout is kept" {
   article = "\u{feff}# Q&amp;amp;A\r\n\r\n- Itâ€™s\r\n- It\\'s  \r\n\r\n> It‚Äôs"
@@ -173,48 +167,6 @@ test guess_format {
   "", "\n<!DOCTYPE html>" => :html
 }
 
-// The tests from here on are generated. Their systems share no code with the program.
-table Sentence | text: Str {
-  apostrophe   | "It’s in the café’s menu."
-  quotes       | `Click "Save", and don't close Q&A.`
-  mixed        | `We're “done” – see C:\Temp & the résumé.`
-  russian      | "Откройте «Настройки» и нажмите 'OK'."
-  emoji        | "Thanks, you're all set 🎉"
-}
-
-type System = html_escaper | numeric_escaper | add_slashes | json_encoder | windows | latin_1
-type Systems = List<System> where it.size <= 5
-
-const windows_extras =
-  "€\u{81}\u{201a}ƒ„…†‡ˆ‰Š\u{2039}Œ\u{8d}Ž\u{8f}\u{90}‘’“”•–—˜™š\u{203a}œ\u{9d}žŸ"
-
-fn System.mangle(self, text: Str) -> Text {
-  match self {
-    :html_escaper => text.replace("&", "&amp;").replace(`"`, "&quot;").replace("'", "&#039;")
-    :numeric_escaper => text.replace("&", "&amp;")
-      .char_list()
-      .map(c => if Int(c) < 160 { "{c}" } else { "&#{Int(c)};" })
-      .join("")
-    :add_slashes => text.replace(`\`, `\\`).replace("'", `\'`).replace(`"`, `\"`)
-    :json_encoder => text
-      .replace(`\`, `\\`)
-      .replace(`"`, `\"`)
-      .to_utf16()
-      .map(unit => if unit < 128 { "{Char(u8(unit))}" } else { "\\u{Int(unit).hex(4)}" })
-      .join("")
-    :windows => Text.from_chars(text.bytes.map(byte => {
-      if 0x80 <= byte <= 0x9f { windows_extras.char_list()[byte - 0x80] } else { Char(byte) }
-    }))
-    :latin_1 => Text.from_latin1(text)
-  }
-}
-
-fn mangled(sentence: Sentence, systems: [System]) -> Text {
-  var text: Text = sentence.text
-  for system in systems { text = system.mangle(text) }
-  text
-}
-
 // A layer that only doubles the backslash in a path leaves no evidence, so it can't be undone.
 // That's a tie, except in Markdown, where the layers above it still come off.
 fn recovered(format: Format, sentence: Sentence, systems: [System]) -> Text {
@@ -229,7 +181,11 @@ fn recovered(format: Format, sentence: Sentence, systems: [System]) -> Text {
     text = next
   }
 
-  if doubled == sentence.text or format is :markdown { doubled } else { mangled(sentence, systems) }
+  if doubled == sentence.text or format is :markdown {
+    doubled
+  } else {
+    mangled(sentence.text, systems)
+  }
 }
 
 test "paragraphs that went through different systems all come back" (
@@ -239,8 +195,9 @@ test "paragraphs that went through different systems all come back" (
   second_systems: Systems,
   is_text: Bool,
 ) {
-  code = "```\n{mangled(first, second_systems)}\n```"
-  article = "{mangled(first, first_systems)}\n\n{code}\n- {mangled(second, second_systems)}\n"
+  code = "```\n{mangled(first.text, second_systems)}\n```"
+  article =
+    "{mangled(first.text, first_systems)}\n\n{code}\n- {mangled(second.text, second_systems)}\n"
   format: Format = if is_text { :text } else { :markdown }
   first_text = recovered(format, first, first_systems)
   second_text = recovered(format, second, second_systems)
@@ -248,11 +205,9 @@ test "paragraphs that went through different systems all come back" (
 }
 
 test "a browser shows a repaired page as it was written" (sentence: Sentence, systems: Systems) {
-  page = "<p>{System.html_escaper.mangle(mangled(sentence, systems))}</p>"
+  page = "<p>{System.html_escaper.mangle(mangled(sentence.text, systems))}</p>"
   expect html.unescape(repaired(:html, page)) == "<p>{recovered(:html, sentence, systems)}</p>"
 }
-
-const latin_letters: List<Char> = "ÀÅÆÇÉÎÑÖÜßàáâãäåæçèéêëìíîïðñòóôõöøùúûüýþÿœš".char_list()
 
 // Each % is a letter. With some letters, these look like a clump, or have a place for an accent.
 const word_shapes: List<Text> = ["caf%", "Jo%o", "ma%tre", "s%k", "l’%cole", "CAF%™", "N%®"]
@@ -368,8 +323,7 @@ test "a sentence comes back wherever its author put marks of emphasis" (
     parts[Int(place) % parts.size].add(marks[Int(mark) % marks.size])
   }
 
-  var article = parts.join("")
-  for system in systems { article = system.mangle(article) }
+  article = mangled(parts.join(""), systems)
   expect repaired(:markdown, article) == parts.join("")
 }
 
@@ -408,8 +362,7 @@ test "a contraction that lost part of its apostrophe is flagged, whatever came a
 ) {
   remains = System.latin_1.mangle("’").replace("\u{80}\u{99}", loser.replacement.repeat(2))
   word = contraction.text.replace("’", remains)
-  var article = setting.before + word + System.latin_1.mangle(setting.after)
-  for system in systems { article = system.mangle(article) }
+  article = mangled(setting.before + word + System.latin_1.mangle(setting.after), systems)
 
   expect repaired(format, article) == article
   expect flags(format, article) == [:lost]
@@ -457,8 +410,7 @@ test "a stretch whose code page couldn't hold one of its bytes is flagged, whate
   systems: Systems,
   format: Format,
 ) {
-  var article = with_bytes_lost(casualty.text, casualty.page, loser)
-  for system in systems { article = system.mangle(article) }
+  article = mangled(with_bytes_lost(casualty.text, casualty.page, loser), systems)
 
   expect repaired(format, article) == article
   expect flags(format, article) == [:lost]
@@ -610,8 +562,7 @@ test "two close readings are a tie in every format, under any layers that came a
   block: Block,
   format: Format,
 ) {
-  var word: Text = doubt.text
-  for system in systems { word = system.mangle(word) }
+  word = mangled(doubt.text, systems)
 
   article = "{block.before}the {word} menu{block.after}"
   expect repaired(format, article) == article
@@ -632,24 +583,11 @@ test "no root, size or tolerance is ever changed" {
   expect repaired(:text, measurement) == measurement
 }
 
-// Writes the text in ASCII, as a page in any encoding can hold it.
-fn as_ascii_html(text: Str) -> Text {
-  text.char_list().map(c => if Int(c) < 128 and c != '&' { "{c}" } else { "&#{Int(c)};" }).join("")
-}
-
 table Separator | text: Str {
   nothing       | ""
   space         | " "
   bracket       | " <"
   paragraph     | "<p>"
-}
-
-// The last says one thing to a browser that reads it as XHTML, and another as HTML.
-table Declaration | text: Str {
-  charset         | "<meta charset=latin1>"
-  header          | "<meta http-equiv=content-type content='text/html; charset=latin1'>"
-  xml             | "<?xml version='1.0' encoding = 'latin1'?>"
-  xml_and_meta    | `<?xml version="1.0" encoding="latin1"?><meta charset="utf-8"/>`
 }
 
 type Parts = List<(Sentence, Systems)> where it.size <= 4
@@ -660,7 +598,7 @@ test "a browser that reads a page as Latin-1 sees every repair that ASCII can ho
   separator: Separator,
   declaration: Declaration,
 ) {
-  sentences = parts.map(((sentence, systems)) => as_ascii_html(mangled(sentence, systems)))
+  sentences = parts.map(((sentence, systems)) => as_ascii_html(mangled(sentence.text, systems)))
   body = sentences.join(separator.text)
   page = declaration.text + body
   output = repaired(:html, page)
@@ -714,7 +652,7 @@ fn example_of(element: Element, is_fancy: Bool, listing: Listing, escapers: TagE
   name: Text = if element is :variable { "var" } else { element.name }
   opening: Text = if is_fancy { "<{name.upper_ascii()} title=\"a > b\"\nid=c>" } else { "<{name}>" }
   lines: List<Text> = listing.map(line => match line {
-    :sentence(sentence, systems) => "\n{mangled(sentence, systems)}"
+    :sentence(sentence, systems) => "\n{mangled(sentence.text, systems)}"
     :blank => "\n\n"
     :indented => "\n\n    it\\'s "
     :bullet => "\n- it\\'s "
@@ -739,8 +677,7 @@ test "however an example's tags were escaped, it's kept and flagged, and the pro
   later_systems: Systems,
   format: Format,
 ) {
-  var example = example_of(element, is_fancy, listing, escapers)
-  for system in later_systems { example = system.mangle(example) }
+  example = mangled(example_of(element, is_fancy, listing, escapers), later_systems)
 
   article = "Itâ€™s {example}\n\ncafÃ© {example}\n\nÃ©tÃ©"
   outcome = repair(format, article)
@@ -986,12 +923,6 @@ table Wrapper | first: Str | rest: Str {
   number      | "10. "     | "    "
   late_start  | "1)\n   "  | "   "
   quotation   | "> "       | "> "
-}
-
-table Newline | text: Str {
-  unix        | "\n"
-  windows     | "\r\n"
-  old_mac     | "\r"
 }
 
 type Nesting = List<(Blocks, Wrapper, Blocks)> where it.size <= 4
@@ -1459,10 +1390,6 @@ const fragments: List<Text> = [
   "%>",
 ]
 
-fn tags_in(page: Str) -> List<html.Token> {
-  html.tokens(page).filter(token => token is not :text(_))
-}
-
 test "a hostile page in an older encoding stays ASCII, and keeps its tags" (choices: List<u8>) {
   body = choices
     .map(choice => fragments[Int(choice) % fragments.size])
@@ -1519,7 +1446,7 @@ test "a field comes to say what prose in a page would, or else it stays and is f
   holder: Holder,
   any_format: Format,
 ) {
-  damaged = mangled(sentence, systems)
+  damaged = mangled(sentence.text, systems)
   written = if holder.system is some(system) { system.mangle(damaged) } else { damaged }
   (before, some(after)) = holder.shape.cut('@') else panic("no field")
   outcome = repair(holder.format else any_format, "{before}{written}{after}", with_fields: true)
@@ -1597,11 +1524,8 @@ test "a stretch whose backslashes may all be its author's is a tie, whatever els
 ) {
   // Markdown has its own \/, and a system that escapes backslashes leaves others that aren't typed.
   for typed in typed_backslashes.filter(it => format is not :markdown or not it.contains("/")) {
-    var article = "It’s " + typed.replace("%", `\`)
-    for system in systems.filter(it => it is not :add_slashes | :json_encoder) {
-      article = system.mangle(article)
-    }
-
+    others = systems.filter(it => it is not :add_slashes | :json_encoder)
+    article = mangled("It’s " + typed.replace("%", `\`), others)
     expect repaired(format, article) == article and flags(format, article) is [:tied(_)]
   }
 }
@@ -1629,8 +1553,7 @@ test "whatever a cut clump follows, a stretch that was misread elsewhere too is 
 ) {
   for word in ["pdf", "PDF", "A", "CAFÉ", "Straße", "ДА", "5"] {
     for cut in ["\u{a0}file", "\u{a0}:", "à b", "\u{a0}"] {
-      var article = System.windows.mangle("It’s {word}{cut}").replace("\u{a0}", " ")
-      for system in systems { article = system.mangle(article) }
+      article = mangled(System.windows.mangle("It’s {word}{cut}").replace("\u{a0}", " "), systems)
       expect repaired(format, article) == article and flags(format, article) == [:lost]
     }
   }
@@ -1640,8 +1563,7 @@ test "a word in capitals that ends in Ã or Â is good text, and comes back from
   systems: Systems,
 ) {
   for meant in ["HÂLÂ burada", "IRMÃ E irmão", "It’s AMANHÃ?"] {
-    var article: Text = meant
-    for system in systems { article = system.mangle(article) }
+    article = mangled(meant, systems)
     expect repaired(:text, article) == meant and flags(:text, article) == []
   }
 }
@@ -1687,8 +1609,7 @@ test "so is a face that Windows-1251 couldn't hold, and an emoji under any later
     ("❌", :windows_1252),
     ("⚠️", :windows_1252),
   ] {
-    var article = "Say \"{with_bytes_lost(emoji, page, :drops)}\" now"
-    for system in systems { article = system.mangle(article) }
+    article = mangled("Say \"{with_bytes_lost(emoji, page, :drops)}\" now", systems)
     expect repaired(format, article) == article and flags(format, article) == [:lost]
   }
 }

@@ -1,10 +1,4 @@
-import ./articles
-
-// Returns the repaired article, and whether a repair was held back.
-fn guarded(article: Str, with_fields: Bool) -> (Text, Bool) {
-  outcome = articles.repair(:markdown, article, with_fields)
-  (outcome.text, outcome.findings.any(it => it.outcome == :flagged(:would_be_markup)))
-}
+import ./helpers { guarded }
 
 test "whatever hides the start of a tag, a repair can't complete it" {
   hider = each(

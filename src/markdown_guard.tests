@@ -1,10 +1,5 @@
 import ./articles
-
-// Returns the repaired article, and whether a repair was held back.
-fn guarded(article: Str) -> (Text, Bool) {
-  outcome = articles.repair(:markdown, article)
-  (outcome.text, outcome.findings.any(it => it.outcome == :flagged(:would_be_markup)))
-}
+import ./helpers { guarded }
 
 test "a repair that would make, break or change a link is held back, and the others are made" {
   hazard = each(
