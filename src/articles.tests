@@ -234,7 +234,7 @@ test "a letter that's both escaped and misread never turns into something else" 
   }
 }
 
-test "nor does it within one word" {
+test "a letter that's both escaped and misread within one word never turns into something else" {
   letter = "{each(latin_letters)}"
   word = each(word_shapes).replace("%", letter)
   damaged = "{System.numeric_escaper.mangle(word)}/{each(CodePage.all).decode(word)}"
@@ -249,7 +249,7 @@ test "two words that come back by themselves also do if one is escaped and the o
   expect repaired(:text, each(damaged, damaged.reversed()).join(". ")) == "{word}. {word}"
 }
 
-test "nor does it if a third word was misread, or if the misread word was escaped too" {
+test "an escaped and misread letter is safe beside a third misread word, or if escaped again" {
   letter = "{each(latin_letters)}"
   word = each(word_shapes).replace("%", letter)
   escaped = System.numeric_escaper.mangle(word)
@@ -695,7 +695,7 @@ test "real code is left alone after a lone backtick or fence in an escaped examp
   expect repaired(format, fence) == fence
 }
 
-test "prose that such a backtick makes a renderer show as code is flagged, and not changed" {
+test "prose that a backtick in an escaped example turns into code is flagged, and not changed" {
   article = "&lt;kbd&gt;`&lt;/kbd&gt; isnâ€™t `Ã©` but itâ€™s"
   expect repaired(:markdown, article) == "&lt;kbd&gt;`&lt;/kbd&gt; isnâ€™t `Ã©` but it’s"
   expect flags(:markdown, article) == [:after_unclosed]
@@ -1325,7 +1325,7 @@ test "where no generator runs, a tag that begins in a highlighted example gains 
   expect attribute_counts(output) == attribute_counts(page)
 }
 
-test "nor does a tag that begins in front matter" {
+test "where no generator runs, a tag that begins in front matter gains no attribute" {
   opening = each(`<a title="`, "<a title='", "<a title=", "<a ", `<pre><a title="`)
   text = each(html_fragments + ["b&#32;c=d", `\u0022 b`])
   page = "{each("", "ï»¿")}---\na: {opening}\n---\nÃ© {text} \"'>"
@@ -1600,7 +1600,7 @@ test "what's left of any emoji is lost, where it stands as a word" {
   }
 }
 
-test "so is a face that Windows-1251 couldn't hold, and an emoji under any later damage" (
+test "what's left of an emoji is lost in Windows-1251 too, and under any later damage" (
   systems: Systems,
   format: Format,
 ) {
@@ -1614,7 +1614,7 @@ test "so is a face that Windows-1251 couldn't hold, and an emoji under any later
   }
 }
 
-test "so is one in curly quotation marks" {
+test "what's left of an emoji is lost in curly quotation marks" {
   article = each("“%”", "‘%’,", "«%»", "“% No”").replace("%", each("âŒ", "â³", "â–¶ï¸"))
   expect repaired(:text, article) == article and flags(:text, article) == [:lost]
 
@@ -1631,7 +1631,7 @@ test "a symbol that lost nothing isn't taken for what's left of an emoji" {
   }
 }
 
-test "nor is good text" {
+test "good text isn't taken for what's left of an emoji" {
   article = each("Dewch â ni, â’r plant", "The letter “â” or „â“", "в\u{a0}5 часов, в№5", "âœuf")
   expect repair(each(Format.all), article).findings == []
 }
@@ -1722,7 +1722,7 @@ test "whatever prose mentions, later code is kept, and later prose is repaired o
   if mention.is_text and not is_text { expect repairs.size == findings.size }
 }
 
-test "so is code in the same paragraph, or after a mention that begins its line" {
+test "code is kept in the same paragraph as a mention, or after a mention that begins its line" {
   (opening, ending) = each(("<!--", "-->"), ("<style>", "</style>"), ("<pre>", "</pre>"))
   rest = each(" or `@`, `%` and `b`", "\n```\n@\n%\n```\n", " a\n\n~~~\n@\n\n%\n~~~\n")
     .replace("@", ending)

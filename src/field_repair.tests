@@ -119,7 +119,7 @@ test "on an ASCII page in an older encoding, a setting's repairs are ASCII too" 
   expect in_page(page) == page.replace("&amp;amp;", "&amp;") + " [page_encoding summary]"
 }
 
-test "on such a page, a setting's own escapes stay" {
+test "on an ASCII page in an older encoding, a setting's own escapes stay" {
   page =
     "---\ntitle: \"\\u00e9 Q&amp;amp;A\"\nsummary: \"\\u00c3\\u00a9\"\n---\n<meta charset=latin1>"
   expect in_page(page) == page.replace("&amp;amp;", "&amp;") + " [page_encoding summary]"
@@ -206,7 +206,7 @@ test "an address or a declaration stays, even if --also names it" {
     == "{tag.replace("Ã©", "é")} [would_be_markup {name}]"
 }
 
-test "the same names are text anywhere else" {
+test "src and action are text in a setting, in a meta, or where they give no address" {
   page = "---\nsrc: Ã©\n---\n<meta name=src content='Ã©'><my-form action='Ã©'>"
   expect summary(:html, page, ["src", "action"]) == page.replace("Ã©", "é")
 }
@@ -237,7 +237,7 @@ test "a script, an anchor or an address is treated just as href is, wherever it'
     == summary(format, shape.replace("@", "href"), ["href"]).replace("href", name)
 }
 
-test "a name that only looks like one of those is text, and so is a setting or a meta" {
+test "a setting, a meta, or a name that only looks like a script's or an address's, is text" {
   name = each("on-label", "one2", "data-onclick", "idea", "data-id", "cited")
   page = "---\nid: Ã©\n---\n<meta name=cite content='Ã©'><b {name}='Ã©'>"
   expect summary(:html, page, [name, "id", "cite"]) == page.replace("Ã©", "é")

@@ -33,7 +33,7 @@ test "after a tag that's left open in HTML, a repair changes no ASCII" {
   expect guarded(article, with_fields: each(false, true)) == (article.replace("â€™", "’"), true)
 }
 
-test "nor can a field's repair complete a tag or a comment" {
+test "a field's repair can't complete a tag or a comment" {
   article = each(
     `[a](<b c=') <i title="\u0027 d=\u0027">'>`,
     "<div><a title='b\n\n<div title=\"\\u0027 onclick=c\">",

@@ -53,7 +53,7 @@ test "a word that ends like a contraction with â for its apostrophe is a loss" 
   expect has_loss(each("", "a ", "(") + word + each("", " a", ".", "-a", "&nbsp;a", `\"`))
 }
 
-test "any other â is a letter" {
+test "an â that doesn't begin a contraction's ending is a letter" {
   expect not has_loss(
     each(
       "mât dégât cât pâle âme",

@@ -9,7 +9,7 @@ test "a repair of prose can't complete a tag that began on a line like a row" {
   expect repaired(article, with_fields: each(false, true)) == article
 }
 
-test "nor one that wraps to such a line, or over a definition or a command" {
+test "a repair of prose can't complete a tag that wraps to a row, a definition or a command" {
   article = each(
     "a <b c=\"\n| d&quot; >",
     "- a\n  - b\n    - | <b c=\"\n      d&quot; >",
@@ -22,12 +22,12 @@ test "nor one that wraps to such a line, or over a definition or a command" {
   expect repaired(article, with_fields: each(false, true)) == article
 }
 
-test "a repair that changes no ASCII is still made there" {
+test "in a wrapped tag, a repair that changes no ASCII is still made" {
   tag = each("| a <b\nc='cafÃ©'>", "| <a href='/b'\ndata-src='cafÃ©' src=c>", "| <a href=é\ncafÃ©>")
   expect repaired(tag, with_fields: each(false, true)) == tag.replace("Ã©", "é")
 }
 
-test "but not in an address" {
+test "in a wrapped tag, no repair is made in an address" {
   article = each(
     "\r\n| <a href=\"&amp;\r\nâ€œ\">",
     "> | <a\n> HREF =\n> '/a cafÃ©'>",
