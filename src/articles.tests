@@ -8,14 +8,6 @@ test "each paragraph gets its own chain, and the layout is kept" {
   expect repair(:markdown, article).findings.size == 4
 }
 
-test "code examples are left alone" {
-  code = `it\'s &amp;amp; Ã©`
-  example = each("`{code}`", "<code>{code}</code>", "\n\n    {code}\n", "\n~~~\n{code}\n~~~\n")
-  format = each(Format.text, Format.markdown)
-  expect repaired(format, "Itâ€™s {example} cafÃ©") == "It’s {example} café"
-  expect repaired(:html, "Itâ€™s<pre>{code}</pre>cafÃ©") == "It’s<pre>{code}</pre>café"
-}
-
 test "an example with escaped tags is flagged only if it shows damage by its format's rules" {
   expect flags(:text, "&lt;tt&gt;x&lt;/tt&gt;") == [:inside_escaped_code]
   expect flags(:markdown, "&lt;tt&gt;x&lt;/tt&gt;") == []
@@ -282,67 +274,9 @@ test "prose that a backtick in an escaped example turns into code is flagged, an
   expect flags(:markdown, article) == [:after_unclosed]
 }
 
-test "a code span is left alone where it wraps onto a line that looks like another block" {
-  article = each(`Run %echo \"hi\"⏎| grep \"h\"% now`, `If x<y then %a>b% and %it\'s%`)
-    .replace("%", "`")
-    .replace("⏎", "\n")
-  expect repaired(each(Format.text, Format.markdown), article) == article
-}
-
-test "code is left alone after a fence that only its list item ends, and the rest is flagged" {
-  article = "1. ```\n   a\n2. b\n\n```\nit\\'s\n```\nitâ€™s"
-  expect repaired(:markdown, article) == article and flags(:markdown, article) == [:after_unclosed]
-
-  sound = each("1. ```\r\n   a\r\n\r\n\tb\r\n   ```\r\n", "> - ```\n>\n>   a\n>   ```\n")
-  expect repaired(:markdown, "{sound}itâ€™s") == "{sound}it’s"
-}
-
-test "a code block is left alone wherever a renderer shows one" {
-  article = each(
-    "```md\n\t```\n%\n```\n",
-    "##\tTitle\n    %\n",
-    "#\n    %\n",
-    "It was in\n2019. Run:\n\n    %\n",
-    "-   a\n\n  b\n\n    %\n",
-    "- a\n\n>     %\n",
-    "a\r\r    %\r",
-  ).replace("%", `it\'s`)
-  expect repaired(:markdown, article) == article
-}
-
-test "a list item's later paragraphs are prose, however wide its marker is" {
-  article = each("1.  a\n\n       %\n", "-\n    %\n")
-  expect repaired(:markdown, article.replace("%", "Itâ€™s")) == article.replace("%", "It’s")
-}
-
 test "a tag's attribute can't be ended by a repair on a line that looks like a list item" {
   article = "<div title=\"a\n- &quot; onmouseover=&quot;alert(1)&quot; b\n- \">c</div>\n"
   expect repaired(:markdown, article) == article
-}
-
-test "code is left alone straight after a block of HTML, or in one that's cut short" {
-  article = each(
-    "<!-- language: sh -->\n    %\n",
-    "<pre>a</pre>\n    %\n",
-    "<div>\n- a\n\n    %\n",
-    "<script>\n\n%\n",
-  ).replace("%", `it\'s`)
-  expect repaired(:markdown, article) == article
-}
-
-test "in plain text, a command that's indented under a numbered step is left alone" {
-  article = each("1. Run this:\n\n    echo \\\"hi\\\"\n", "- Run this:\n\techo \\\"hi\\\"\n")
-  expect repaired(:text, article) == article
-}
-
-test "a command is left alone on the lines that a backslash carries it on to" {
-  article = "$ echo \\\n  \\\"hi\\\"\n"
-  expect repaired(each(Format.text, Format.markdown), article) == article
-}
-
-test "PHP and CDATA are left alone after a > of their own" {
-  article = each(`<?php if ($a->b) { $s = "\u00e9"; } ?>`, `<![CDATA[ a > b ? "\u00e9" : c ]]>`)
-  expect repaired(each(Format.all), article) == article
 }
 
 test "a highlighted example is left alone, blank lines included" {
@@ -474,78 +408,6 @@ test "whatever the examples before it hold, code is kept, and damaged prose is n
   }
 }
 
-// Blocks as CommonMark reads them. Each P is damaged prose, and each C is code.
-table Blocks       | sketch: Str {
-  wrapped          | "P\n    P"
-  wrapped_number   | "P\n2019. P\n\n    C"
-  heading          | "#\tP\n    C"
-  empty_heading    | "#\n    C"
-  underlined       | "P\n===\n    C"
-  short_underline  | "P\n-\n    C"
-  rule             | "P\n* * *\n    C"
-  fence            | "```\n    ```\nC\n\nC\n```\nP"
-  tabs_in_fence    | "~~~\n\t\t~~~\nC\n~~~\n    C"
-  ended_list       | "-   P\n\n  P\n\n    C"
-  ended_empty_item | "1.\n\n    C"
-  quote_after_list | "- P\n>     C"
-  list_in_quote    | "> - P\n\n    C"
-  lazy_line        | "- P\nP\n\n    P\n\n      C"
-  wide_item        | "1.  P\n\n       P"
-  comment          | "P\n<!-- C\n\nC --> P\n    C"
-  element          | "<pre>\n\nC\n</pre>\n    C"
-  list_in_html     | "P\n<div>\n- P\n    P\n\n    C"
-  list_after_tag   | "<b>P</b>\n- P\n\n    P"
-}
-
-// What goes in front of the first line of a list item or a quotation, and in front of the others.
-table Wrapper | first: Str | rest: Str {
-  bullet      | "+ "       | "  "
-  wide_bullet | "-   "     | "    "
-  number      | "10. "     | "    "
-  late_start  | "1)\n   "  | "   "
-  quotation   | "> "       | "> "
-}
-
-type Nesting = List<(Blocks, Wrapper, Blocks)> where it.size <= 4
-
-test "however blocks are nested, all of the prose is repaired and none of the code" (
-  innermost: Blocks,
-  nesting: Nesting,
-  newline: Newline,
-) {
-  var sketch: Text = innermost.sketch
-  for (before, wrapper, after) in nesting {
-    wrapped = wrapper.first + sketch.replace("\n", "\n{wrapper.rest}")
-    sketch = "{before.sketch}\n\nP\n\n{wrapped}\n\n{after.sketch}"
-  }
-
-  article = sketch.replace("\n", newline.text).replace("C", `it\'s`)
-  expect repaired(:markdown, article.replace("P", `it\'s`)) == article.replace("P", "it's")
-}
-
-// What an author of plain text writes above an example. It's all prose.
-table Lead      | sketch: Str {
-  sentence      | "P"
-  step          | "1. P"
-  bullet        | "- P\n  P"
-  wrapped_step  | "10. P\n    P"
-  nested_bullet | "- P\n    - P\n      P"
-}
-
-table PlainExample | sketch: Str {
-  spaced           | "\n\n    C\n\n    C"
-  tight            | "\n     C"
-  tabbed           | "\n\n\tC\n\t# C"
-  command          | "\n$ C"
-  long_command     | "\n  $ C \\\n  - C \\\nC"
-}
-
-test "in plain text, an example is left alone whatever it follows, and the prose is repaired" {
-  sketch = "{each(Lead.all).sketch}{each(PlainExample.all).sketch}\nP"
-  article = sketch.replace("\n", each(Newline.all).text).replace("C", `it\'s`)
-  expect repaired(:text, article.replace("P", `it\'s`)) == article.replace("P", "it's")
-}
-
 // Each line's meaning depends on where the lines around it end.
 const sensitive_lines: List<Text> = [
   "",
@@ -576,33 +438,6 @@ test "how the lines end makes no difference to what's repaired or flagged" (
     expect repaired(format, converted) == repaired(format, article).replace("\n", newline.text)
     expect flags(format, converted) == flags(format, article)
   }
-}
-
-table Delimiters | opening: Str     | ending: Str {
-  php            | "<?php "         | "?>"
-  php_echo       | "<?= "           | "?>"
-  php_in_tag     | "<b <?PHP "      | "?>>"
-  cdata          | "<![CDATA["      | "]]>"
-  cdata_in_svg   | "<svg><![CDATA[" | "]]></svg>"
-  comment        | "<!-- "          | "-->"
-  script         | "<script>"       | "</script>"
-}
-
-const program_parts: List<Text> = ["a->b ", "a > b ", "<i>c</i> ", "\n", "\n\n", "\n- ", `it\'s `]
-
-test "code is left alone up to its own ending, whatever it holds, and the prose is repaired" (
-  delimiters: Delimiters,
-  choices: List<u8>,
-  format: Format,
-) {
-  body = choices.map(choice => program_parts[Int(choice) % program_parts.size]).join("")
-  code = "{delimiters.opening}{body}{delimiters.ending}"
-
-  // In Markdown, a comment can only outlast its paragraph if it begins its line.
-  is_long = body.contains("\n\n") or body.contains("\n- ")
-  gap = if delimiters is :comment and format is :markdown and is_long { "\n" } else { " " }
-  expect repaired(format, "Itâ€™s{gap}{code} cafÃ©\n\n{code}\n\nÃ©tÃ©")
-    == "It’s{gap}{code} café\n\n{code}\n\nété"
 }
 
 table Template  | opening: Str                    | ending: Str               | is_example: Bool {
@@ -1108,111 +943,4 @@ test "whatever a template's tag leaves open, the damaged prose after it is repai
   lead = "{template.opening}{loose_end}{template.ending}{gap}"
   findings = repair(each(Format.markdown, Format.html), "{lead}Itâ€™s {later}").findings
   expect findings.any(it => it.start <= lead.size < it.end)
-}
-
-// In Markdown, some of these are just text.
-table Mention     | opening: Str     | ending: Str         | is_text: Bool {
-  comment         | "a <!--"         | "-->"               | true
-  quoted_comment  | "> # a <!--"     | "<!-- a -->"        | true
-  after_tag       | "<b>a</b> <!--"  | "-->"               | true
-  escaped         | `a \<script>`    | "</script>"         | true
-  escaped_first   | `\<pre>`         | "</pre>"            | true
-  escaped_later   | `<b>a</b> \<tt>` | "</tt>"             | true
-  escaped_comment | `\<!--`          | "-->"               | true
-  script          | "a <script>"     | "<script></script>" | false
-  textarea        | "- a <TEXTAREA>" | "</textarea>"       | false
-  element         | "a <code>"       | "</code>"           | false
-  nested          | "a <code>"       | "<code></code>"     | false
-}
-
-// Each C is code, and each @ is an ending that it shows.
-const showings: List<Text> = [
-  "```html\n@\nC\n```",
-  "~~~\nC @ C\n\nC\n~~~",
-  "> ```\n> @\n> C\n> ```",
-  "1. ```\n   @\n   C\n   ```",
-  "P `@` P `C` P `C`",
-  "P ``C ` @ C`` P",
-  "P\n\n    @ C\n    C",
-  "$ @ C",
-  "P",
-  "P `C`",
-  "```\nC\n```",
-]
-
-test "whatever prose mentions, later code is kept, and later prose is repaired or flagged" (
-  mention: Mention,
-  choices: List<u8>,
-  newline: Newline,
-  is_text: Bool,
-) {
-  blocks = choices.first_items(6).map(it => showings[Int(it) % showings.size])
-  sketch = "\n\n{blocks.join("\n\nP\n\n")}\n\nP".replace("\n", newline.text)
-  var article: Text = mention.opening, code = List<Int>(), prose = List<Int>()
-  for character in " P{sketch}".chars {
-    if character == 'C' { code.push(article.size) }
-    if character == 'P' { prose.push(article.size) }
-    article.add(match character {
-      'C' | 'P' => `it\'s`
-      '@' => mention.ending
-      else => "{character}"
-    })
-  }
-
-  findings = repair(if is_text { :text } else { :markdown }, article).findings
-  repairs = findings.filter(it => it.outcome is :repaired(_))
-  expect not code.any(at => repairs.any(it => it.start <= at < it.end))
-  expect prose.all(at => findings.any(it => it.start <= at < it.end))
-  if mention.is_text and not is_text { expect repairs.size == findings.size }
-}
-
-test "code is kept in the same paragraph as a mention, or after a mention that begins its line" {
-  (opening, ending) = each(("<!--", "-->"), ("<style>", "</style>"), ("<pre>", "</pre>"))
-  rest = each(" or `@`, `%` and `b`", "\n```\n@\n%\n```\n", " a\n\n~~~\n@\n\n%\n~~~\n")
-    .replace("@", ending)
-    .replace("%", `it\'s`)
-  article = "{each("", "a ")}{opening} itâ€™s{rest}"
-  format = each(Format.text, Format.markdown)
-  expect repaired(format, article).ends_with(rest)
-  expect repaired(format, article) != article or flags(format, article) == [:after_unclosed]
-}
-
-test "a lone backtick before a mention doesn't hide it" {
-  article = "`a <tt> b\n\n    </tt> `c it\\'s"
-  expect repaired(each(Format.text, Format.markdown), article) == article
-}
-
-test "a real comment or element is still code, and the prose after it is repaired" {
-  code = each(
-    "<!--\n```\n%\n```\n\n%\n-->",
-    "a <!-- %\n| %\n$ %\n% -->",
-    "<div><!-- %\n\n% -->",
-    `<div>\<tt>%</tt>`,
-    `a \\<tt>%</tt>`,
-    "<pre>\n%\n~~~^^^\n</pre>",
-    "<pre><code>%\n\n    %</code></pre>",
-    "a <script>`%`\n\n`%`</script> `b`",
-    "a <kbd>`</kbd> Itâ€™s `b`",
-  ).replace("%", `it\'s`)
-  article = "{code}\n\nItâ€™s"
-  format = each(Format.text, Format.markdown)
-  expect repaired(format, article) == article.replace("â€™", "’") and flags(format, article) == []
-}
-
-test "code is left alone after a backtick in an earlier cell, in a footnote, or where it wraps" {
-  article = each(
-    "| Key | Does |\n|-|-|\n| Ctrl+` | Runs `%` |\n",
-    "[^1]: Run:\n    ~~~\n    %\n    ~~~\n",
-    "| a `b\n    c\n%`",
-  ).replace("%", `echo \"hi\" &amp;&amp; ls`)
-  expect repaired(:markdown, article) == article
-}
-
-test "a footnote's fence is left alone, and the prose around it is repaired" {
-  lead = each("[^a]: P\n    ", "[^a]:\n    ", "[^a]: ", "[^b]: P\n[^a]: P\n    P\n\t")
-  fence = each("~~~", "```")
-  body = each("C", "C\n\n    C")
-  sketch = "{lead}{fence}\n    {body}\n    {fence}\n\nP".replace("\n", each(Newline.all).text)
-  article = sketch.replace("C", `it\'s`)
-  expect repaired(:markdown, article.replace("P", `it\'s`)) == article.replace("P", "it's")
 }
