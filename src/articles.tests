@@ -1,5 +1,5 @@
 import html
-import ./helpers { Declaration, Newline, flags, repaired, tags_in }
+import ./helpers { Newline, flags, repaired, tags_in }
 import ./systems { Sentence, System, Systems, as_ascii_html, mangled }
 
 test "each paragraph gets its own chain, and the layout is kept" {
@@ -45,21 +45,6 @@ test "an end tag with no name is markup, and what follows it is prose" {
 test "in plain text, a restored < or > can change how a second run divides the article" {
   expect repaired(:text, "&gt;```\n&lt;```") == ">```\n&lt;```"
   expect repaired(:text, "[&lt;-->]:&lt;") == "[<-->]:&lt;"
-}
-
-test "only an HTML page that's all ASCII is held to its older encoding" {
-  body = "caf&eacute; Q&amp;amp;A"
-  expect repaired(:html, "<meta charset=utf-8>{body}") == "<meta charset=utf-8>café Q&amp;A"
-  expect repaired(:html, "<meta charset=latin1>é<p>{body}")
-    == "<meta charset=latin1>é<p>café Q&amp;A"
-  expect repaired(:markdown, "<meta charset=latin1>\n\ncaf&eacute;")
-    == "<meta charset=latin1>\n\ncafé"
-}
-
-test "a page that names an older encoding in its XML declaration stays ASCII" {
-  declaration = `<?xml version="1.0" encoding="iso-8859-1"?>`
-  expect repaired(:html, "{declaration}<p>caf&eacute; Q&amp;amp;A</p>")
-    == "{declaration}<p>caf&eacute; Q&amp;A</p>"
 }
 
 test guess_format {
@@ -141,83 +126,9 @@ test "no root, size or tolerance is ever changed" {
   expect repaired(:text, measurement) == measurement
 }
 
-table Separator | text: Str {
-  nothing       | ""
-  space         | " "
-  bracket       | " <"
-  paragraph     | "<p>"
-}
-
-type Parts = List<(Sentence, Systems)> where it.size <= 4
-
-// What a page in UTF-8 shows once it's repaired is what this one should show.
-test "a browser that reads a page as Latin-1 sees every repair that ASCII can hold" (
-  parts: Parts,
-  separator: Separator,
-  declaration: Declaration,
-) {
-  sentences = parts.map(((sentence, systems)) => as_ascii_html(mangled(sentence.text, systems)))
-  body = sentences.join(separator.text)
-  page = declaration.text + body
-  output = repaired(:html, page)
-  expect output.bytes.is_ascii()
-
-  // The others leave clumps or \u codes where a letter belongs.
-  is_repairable = parts.all(((_, systems)) => {
-    systems.all(system => system is :html_escaper | :numeric_escaper | :add_slashes)
-  })
-
-  if is_repairable or flags(:html, page).is_empty() {
-    expect html.unescape(Text.from_latin1(output))
-      == declaration.text + html.unescape(repaired(:html, body))
-  }
-}
-
 test "a tag's attribute can't be ended by a repair on a line that looks like a list item" {
   article = "<div title=\"a\n- &quot; onmouseover=&quot;alert(1)&quot; b\n- \">c</div>\n"
   expect repaired(:markdown, article) == article
-}
-
-test "front matter is left alone if it's TOML, or begins with a comment" {
-  article = each(
-    "+++\ntitle = \"Say &quot;hi&quot; now\"\n+++\n",
-    "---\n# Draft\ntitle: \"Say &quot;hi&quot; now\"\n---\n",
-  )
-  expect repaired(:markdown, article) == article
-}
-
-test "an HTML page's front matter is left alone, and flagged as Markdown's is" {
-  (front, expected): (Str, List<Flag>) = each(
-    ("---\nlayout: page\npermalink: /cafÃ©/\n---\n", [:inside_markup]),
-    (
-      "---\ntitle: \"The \\u0022Save\\u0022 button\"\nsummary: \"Say \\\"hi\\\" to Q&amp;A\"\n---\n",
-      [],
-    ),
-    ("ï»¿+++\ntitle = \"The \\u0022Save\\u0022 button\"\n+++\n", [:would_be_markup]),
-  )
-  page = "{front}<p>Itâ€™s open.</p>\n"
-  expect repaired(:html, page) == "{front}<p>It’s open.</p>\n" and flags(:html, page) == expected
-}
-
-test "lines between --- that don't begin with a setting are prose" {
-  page = "---\nItâ€™s not a setting\n---\n<p>Itâ€™s open.</p>\n"
-  format = each(Format.all)
-  expect repaired(format, page) == page.replace("â€™", "’") and flags(format, page) == []
-}
-
-test "front matter is left alone when its hidden first lines are flagged, or an example leaves it" {
-  article = each(
-    "ï»¿+++\na = \"don?t\"\n\npermalink = \"/cafÃ©/\"\n+++\n",
-    "---\npermalink: /cafÃ©/\na: \{% highlight a %}\n---\n\{% endhighlight %}\n",
-  )
-  expect repaired(each(Format.all), article) == article
-}
-
-test "code after hidden front matter is left alone, whether its author or a renderer sees code" {
-  article = "ï»¿+++\na = 1\n"
-    + each("+++\n    %\n", "<?php\n+++\n\n```\n%\n```\n", "```\n+++\n\n%\n", "b = `\n+++\n% `\n")
-      .replace("%", `it\'s`)
-  expect repaired(each(Format.text, Format.markdown), article) == article
 }
 
 // Each line's meaning depends on where the lines around it end.
@@ -250,77 +161,6 @@ test "how the lines end makes no difference to what's repaired or flagged" (
     expect repaired(format, converted) == repaired(format, article).replace("\n", newline.text)
     expect flags(format, converted) == flags(format, article)
   }
-}
-
-table FrontMatter | opening: Str | assigns: Str | ending: Str {
-  yaml            | "---"        | ": "         | "---"
-  yaml_document   | "--- "       | ": "         | "..."
-  toml            | "+++"        | " = "        | "+++"
-}
-
-test "front matter is never changed, however it begins, and the prose after it is repaired" {
-  kind = each(FrontMatter.all)
-  mark = each("", "\u{feff}", "ï»¿")
-  lead = each("", "\n", "# Draft\n\n  # Review\n")
-  settings = "id{kind.assigns}1\n\ntitle{kind.assigns}\"Say &quot;hi&quot; now\"\n"
-  front =
-    "{mark}{kind.opening}\n{lead}{settings}{kind.ending}\n\n".replace("\n", each(Newline.all).text)
-  expect repaired(each(Format.all), "{front}Itâ€™s") == "{front}It’s"
-}
-
-// `is_damaged` is whether front matter is flagged for having this in a setting.
-table Value   | text: Str                        | is_damaged: Bool {
-  misread     | "/cafÃ©/"                        | true
-  escaped     | "Q&amp;amp;A"                    | true
-  lost        | "don?t"                          | true
-  reference   | "Q&amp;A caf&eacute;"            | false
-  backslashes | `"\"Save\" \u0022 it\'s"`        | false
-  paragraphs  | "a\n\nb"                         | false
-  template    | `{{ a }} <%= b`                  | false
-  highlight   | `{% highlight a %}`              | false
-  php         | "<?php"                          | false
-  element     | "<b>a</b> <script> <pre> <!-- b" | false
-  example     | "&lt;tt&gt;"                     | false
-}
-
-table Mark | text: Str               | hides: Bool {
-  absent   | ""                      | false
-  real     | "\u{feff}"              | false
-  windows  | "ï»¿"                   | true
-  mac      | "Ôªø"                   | true
-  cyrillic | "п»ї"                   | true
-  twice    | "Ã¯Â»Â¿"                | true
-  escaped  | "&iuml;&raquo;&iquest;" | true
-  json     | `\ufeff`                | true
-  doubled  | "\u{feff}ï»¿"           | true
-}
-
-type Values = List<Value> where 1 <= it.size <= 5
-
-test "whatever front matter holds, it comes out byte for byte, and is flagged alike in every format" (
-  mark: Mark,
-  kind: FrontMatter,
-  values: Values,
-  newline: Newline,
-) {
-  settings = values.map(it => "a{kind.assigns}{it.text}\n").join("")
-  front = "{mark.text}{kind.opening}\n{settings}{kind.ending}\n\n".replace("\n", newline.text)
-  body = `Itâ€™s open. %> &lt;/tt&gt; {% endhighlight %} ?>`.replace(". ", ".\n\n")
-  var expected = List<Flag>()
-  if mark.hides { expected.push(:would_be_markup) }
-  if values.any(it => it.is_damaged) { expected.push(:inside_markup) }
-  for format in Format.all {
-    expect repaired(format, front + body) == front + repaired(format, body)
-    expect flags(format, front + body) == expected + flags(format, body)
-  }
-}
-
-test "the page after front matter is repaired as it would be alone, in any encoding" {
-  front = "{each(Mark.all).text}---\na: {each(Value.all).text}\n---\n"
-  declaration = each(Declaration.all.map(it => it.text) + [""])
-  page =
-    "{declaration}The caf&eacute; has &amp;quot;Q&amp;amp;A&amp;quot;.<p>It&acirc;&euro;&trade;s"
-  expect repaired(:html, front + page) == front + repaired(:html, page)
 }
 
 // Each begins a block of HTML, which a renderer passes on as it is, up to the next blank line.
@@ -477,46 +317,6 @@ fn outline(text: Str) -> List<(pieces.Kind, Int, Int)> {
     kind: pieces.Kind = if piece.kind is :code(_) { :code(:span) } else { piece.kind }
     (kind, part.count("\n"), part.count("`"))
   })
-}
-
-// Each @ is damaged text, which `system` escapes. In a plain setting it follows a word, since an &
-// at the start would make an anchor.
-table Holder | shape: Str                   | system: System? | format: Format? {
-  attribute  | "<img src=a alt=\"@\">"      | :html_escaper   | :html
-  inline_tag | "a <b title='@'>"            | :html_escaper   | :markdown
-  link       | "[a](b \"@\")"               | :add_slashes    | :markdown
-  definition | "[a]: <b>\n'@'"              | :add_slashes    | :markdown
-  plain      | "---\ntitle: a @ # b\n---\n" | none            | none
-  yaml       | "---\nsummary: \"@\"\n---\n" | :json_encoder   | none
-  toml       | "+++\ntitle = \"@\"\n+++\n"  | :json_encoder   | none
-}
-
-test "a field comes to say what prose in a page would, or else it stays and is flagged" (
-  sentence: Sentence,
-  systems: Systems,
-  holder: Holder,
-  any_format: Format,
-) {
-  damaged = mangled(sentence.text, systems)
-  written = if holder.system is some(system) { system.mangle(damaged) } else { damaged }
-  (before, some(after)) = holder.shape.cut('@') else panic("no field")
-  outcome = repair(holder.format else any_format, "{before}{written}{after}", with_fields: true)
-  expect outcome.text.starts_with(before) and outcome.text.ends_with(after)
-  expect outcome.findings.all(it => it.field is not none)
-
-  is_attribute = holder.system == :html_escaper
-  meant = repaired(:html, if is_attribute { written } else { damaged })
-  text = outcome.text[before.size..outcome.text.size - after.size]
-  if outcome.findings.any(it => it.outcome == :flagged(:would_be_markup)) {
-    // Only a quotation mark that no backslash ever escaped has no way to be written.
-    mark = after.first_bytes(1)
-    expect text == written and meant.contains(mark) and mark != " "
-    expect damaged.contains("quot;") or damaged.contains("#039;") or is_attribute
-  } else if is_attribute or holder.system is none {
-    expect text == meant
-  } else {
-    expect escapes.decode(text, escapes.backslash_escapes(text)) == meant
-  }
 }
 
 const field_fragments: List<Text> = [

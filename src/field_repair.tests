@@ -1,4 +1,7 @@
-import ./articles { Format }
+import ./articles { Format, repair }
+import ./escapes
+import ./helpers { repaired }
+import ./systems { Sentence, System, Systems, mangled }
 
 // Returns the repaired article, and then each flag with the name of its field.
 fn summary(format: Format, article: Str, also: [Text] = []) -> Text {
@@ -241,4 +244,44 @@ test "a setting, a meta, or a name that only looks like a script's or an address
   name = each("on-label", "one2", "data-onclick", "idea", "data-id", "cited")
   page = "---\nid: Ã©\n---\n<meta name=cite content='Ã©'><b {name}='Ã©'>"
   expect summary(:html, page, [name, "id", "cite"]) == page.replace("Ã©", "é")
+}
+
+// Each @ is damaged text, which `system` escapes. In a plain setting it follows a word, since an &
+// at the start would make an anchor.
+table Holder | shape: Str                   | system: System? | format: Format? {
+  attribute  | "<img src=a alt=\"@\">"      | :html_escaper   | :html
+  inline_tag | "a <b title='@'>"            | :html_escaper   | :markdown
+  link       | "[a](b \"@\")"               | :add_slashes    | :markdown
+  definition | "[a]: <b>\n'@'"              | :add_slashes    | :markdown
+  plain      | "---\ntitle: a @ # b\n---\n" | none            | none
+  yaml       | "---\nsummary: \"@\"\n---\n" | :json_encoder   | none
+  toml       | "+++\ntitle = \"@\"\n+++\n"  | :json_encoder   | none
+}
+
+test "a field comes to say what prose in a page would, or else it stays and is flagged" (
+  sentence: Sentence,
+  systems: Systems,
+  holder: Holder,
+  any_format: Format,
+) {
+  damaged = mangled(sentence.text, systems)
+  written = if holder.system is some(system) { system.mangle(damaged) } else { damaged }
+  (before, some(after)) = holder.shape.cut('@') else panic("no field")
+  outcome = repair(holder.format else any_format, "{before}{written}{after}", with_fields: true)
+  expect outcome.text.starts_with(before) and outcome.text.ends_with(after)
+  expect outcome.findings.all(it => it.field is not none)
+
+  is_attribute = holder.system == :html_escaper
+  meant = repaired(:html, if is_attribute { written } else { damaged })
+  text = outcome.text[before.size..outcome.text.size - after.size]
+  if outcome.findings.any(it => it.outcome == :flagged(:would_be_markup)) {
+    // Only a quotation mark that no backslash ever escaped has no way to be written.
+    mark = after.first_bytes(1)
+    expect text == written and meant.contains(mark) and mark != " "
+    expect damaged.contains("quot;") or damaged.contains("#039;") or is_attribute
+  } else if is_attribute or holder.system is none {
+    expect text == meant
+  } else {
+    expect escapes.decode(text, escapes.backslash_escapes(text)) == meant
+  }
 }
