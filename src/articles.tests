@@ -22,18 +22,6 @@ test "damage where it isn't safe to repair is flagged" {
   expect flags(:html, "If x<y then it&acirc;s less") == [:after_unclosed]
 }
 
-test "a price or a formula that only looks like a clump isn't changed" {
-  article = each("That's 2×£5 a month.", "The integral is √π.", "220 В±10%", "a Ø¾ inch pipe")
-  expect repaired(each(Format.all), article) == article
-}
-
-test guess_format {
-  "a.TXT", "<html>"       => :text
-  "a.htm", "a"            => :html
-  "html", "<p>a</p>"      => :markdown
-  "", "\n<!DOCTYPE html>" => :html
-}
-
 // A layer that only doubles the backslash in a path leaves no evidence, so it can't be undone.
 // That's a tie, except in Markdown, where the layers above it still come off.
 fn recovered(format: Format, sentence: Sentence, systems: [System]) -> Text {
@@ -92,6 +80,11 @@ test "a sentence comes back wherever its author put marks of emphasis" (
   expect repaired(:markdown, article) == parts.join("")
 }
 
+test "a price or a formula that only looks like a clump isn't changed" {
+  article = each("That's 2×£5 a month.", "The integral is √π.", "220 В±10%", "a Ø¾ inch pipe")
+  expect repaired(each(Format.all), article) == article
+}
+
 test "no sum or price is ever changed" {
   operator = each("×", "÷", "≈", "≠", "≤", "≥", "±", "−", "–", "~")
   operand = each("£5", "€5", "¥5", "½", "π", "∞", "±5", "√2")
@@ -136,4 +129,11 @@ test "how the lines end makes no difference to what's repaired or flagged" (
     expect repaired(format, converted) == repaired(format, article).replace("\n", newline.text)
     expect flags(format, converted) == flags(format, article)
   }
+}
+
+test guess_format {
+  "a.TXT", "<html>"       => :text
+  "a.htm", "a"            => :html
+  "html", "<p>a</p>"      => :markdown
+  "", "\n<!DOCTYPE html>" => :html
 }
