@@ -8,9 +8,7 @@ import json
 import os
 import random
 import re
-import subprocess
 import sys
-import tempfile
 from html.parser import HTMLParser
 
 try:
@@ -21,7 +19,8 @@ except ImportError:
         file.write("PyYAML or tomllib isn't installed")
     sys.exit()
 
-from chains import check_replay, misread
+from chains import misread
+from folders import repair_all
 
 COUNT = 6000
 WORDS = [*" '\"\\#:-,&<>[]*|=é’\u2028", " ", " ", "a", "b", "1", "true", "<b", "café", "It's", "Q&A"]
@@ -106,24 +105,9 @@ def settings(load, article, names):
     ]
 
 
-def repair_all(articles, extension, option):
-    with tempfile.TemporaryDirectory(dir=".") as folder:
-        os.mkdir(f"{folder}/in")
-        for number, article in enumerate(articles):
-            with open(f"{folder}/in/{number}.{extension}", "wb") as file:
-                file.write(article.encode())
-        command = [os.environ["PROGRAM"], option, "-q", "in", "-o", "out", "-r", "report.json"]
-        run = subprocess.run(command, cwd=folder, capture_output=True)
-        assert run.returncode in (0, 1), run.stderr
-        with open(f"{folder}/report.json", encoding="utf-8") as file:
-            reports = {it["file"]: it["stretches"] for it in json.load(file)["articles"]}
-
-        outputs = []
-        for number, article in enumerate(articles):
-            with open(f"{folder}/out/{number}.{extension}", "rb") as file:
-                outputs.append(file.read().decode())
-            check_replay(article, outputs[-1], reports[f"{number}.{extension}"])
-
+def before_and_after(articles, extension, option):
+    """Enough of the articles have to change for a comparison to mean something."""
+    outputs = [output for output, _ in repair_all(articles, extension, option)]
     changed = sum(article != output for article, output in zip(articles, outputs))
     assert changed > len(articles) // 6, (extension, changed)
     return zip(articles, outputs)
@@ -138,11 +122,11 @@ def check(option, names, attributes):
                 for _ in range(COUNT // 3)
             )
             valid = [it for it in drawn if settings(load, it, names)]
-            for article, output in repair_all(valid, extension, option):
+            for article, output in before_and_after(valid, extension, option):
                 assert settings(load, output, names) == settings(load, article, names), (article, output)
 
     pages = [tag(attributes) + tag(attributes) for _ in range(COUNT)]
-    for article, output in repair_all(pages, "html", option):
+    for article, output in before_and_after(pages, "html", option):
         assert tags(output, attributes) == tags(article, attributes), (article, output)
 
 
@@ -152,5 +136,5 @@ check("--fields", NAMES, ATTRIBUTES)
 check("--also=linkTitle,sub-title,data-tip,href", ["title", "linkTitle", "sub-title"], ["alt", "data-tip"])
 
 frames = [f'<iframe srcdoc="{html.escape(mangled())}"></iframe>' for _ in range(COUNT)]
-for article, output in repair_all(frames, "html", "--also=srcdoc"):
+for article, output in before_and_after(frames, "html", "--also=srcdoc"):
     assert framed_tags(output) == framed_tags(article), (article, output)
