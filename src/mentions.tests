@@ -69,6 +69,13 @@ test "code is kept in the same paragraph as a mention, or after a mention that b
   expect repaired(format, article) != article or flags(format, article) == [:after_unclosed]
 }
 
+test "an ending in three backticks puts all the rest in doubt, as one in a fence does" {
+  for (marks, is_repaired) in [("``", true), ("```", false)] {
+    article = "a <tt> b\n\nc {marks}</tt>{marks}\n\nItâ€™s"
+    expect repaired(:markdown, article).ends_with("It’s") == is_repaired
+  }
+}
+
 test "a lone backtick before a mention doesn't hide it" {
   article = "`a <tt> b\n\n    </tt> `c it\\'s"
   expect repaired(each(Format.text, Format.markdown), article) == article
